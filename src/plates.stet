@@ -1,0 +1,91 @@
+// Plates, and the stacks that can be built from them.
+//
+// Plates are only ever handled in pairs. An item of a Pile stands for two equal plates, one for
+// each end of a bar, so a lopsided bar can't be written down.
+import ./units { Grams }
+
+// Pairs of plates. On a bar, the first is the innermost.
+pub type Pile = List<Grams>
+
+// How many ways to make one weight are kept. More would give the order of turns more to choose
+// from, and take longer.
+const ways_per_weight = 6
+
+pub spec fn is_part_of(part: [Grams], whole: [Grams]) -> Bool {
+  every plate: Grams { part.count_of(plate) <= whole.count_of(plate) }
+}
+
+// What the plates add to a bar, with both ends counted.
+pub fn weight(stack: [Grams]) -> Int { 2 * stack.sum(plate => Int(plate)) }
+
+pub fn heaviest_first(take pile: Pile) -> Pile {
+  claim every plate: Grams { result.count_of(plate) == (old pile).count_of(plate) }
+
+  pile.sort_by(plate => -plate)
+  pile
+}
+
+// Returns stacks for every weight up to `limit` that the pile can make. Those of one weight are
+// together, with the shortest first.
+pub fn stacks_up_to(pile: [Grams], limit: Int) -> List<Pile> {
+  claim every stack in result { is_part_of(stack, pile) }
+
+  var stacks: List<Pile> = [[]]
+  for at, plate in pile {
+    invariant every stack in stacks { is_part_of(stack, pile[..at]) }
+
+    taller =
+      stacks.filter(stack => weight(stack) + 2 * plate <= limit).map(stack => stack + [plate])
+    stacks = shortest_of_each_weight(stacks + taller)
+  }
+
+  stacks
+}
+
+fn shortest_of_each_weight(take stacks: List<Pile>) -> List<Pile> {
+  claim every stack in result { (old stacks).has(stack) }
+
+  stacks.sort_by(stack => (weight(stack), stack.size, stack[..]))
+  var kept = List<Pile>()
+  for stack in take stacks {
+    is_repeat = kept.last() is some(last) and last == stack
+    has_enough =
+      kept.get(kept.size - ways_per_weight) is some(first) and weight(first) == weight(stack)
+    if not is_repeat and not has_enough { kept.push(stack) }
+  }
+
+  kept
+}
+
+// Rounds down: returns the stacks that come closest to `limit` without passing it.
+pub fn closest(stacks: [Pile], limit: Int) -> List<Pile> {
+  claim every stack in result { stacks.has(stack) and weight(stack) <= limit }
+
+  best = stacks.map(stack => weight(stack)).filter(total => total <= limit).max() else return []
+  stacks.filter(stack => weight(stack) == best)
+}
+
+// What to do at each end of a bar. Both lists are in the order that the plates are handled.
+pub data Change { remove: Pile, add: Pile }
+
+pub fn change(from: [Grams], to: [Grams]) -> Change {
+  // The plates to remove are the outermost, and what's left then becomes the new stack.
+  claim result.remove.size <= from.size
+  claim from[from.size - result.remove.size..].reversed() == result.remove
+  claim from[..from.size - result.remove.size] + result.add == to
+
+  staying = plates_in_common(from, to)
+  Change { remove: from[staying..].reversed(), add: copy to[staying..] }
+}
+
+// The number of pairs that `change` handles.
+pub fn pairs_moved(from: [Grams], to: [Grams]) -> Int {
+  from.size + to.size - 2 * plates_in_common(from, to)
+}
+
+// A plate can stay on the bar only if all those inside it do.
+fn plates_in_common(from: [Grams], to: [Grams]) -> Size {
+  var count = 0
+  while count < from.size and count < to.size and from[count] == to[count] { count += 1 }
+  count
+}
