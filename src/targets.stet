@@ -1,0 +1,93 @@
+// A member's targets, and the coach's rule that lowers them after a miss.
+import ./units { Grams, Permille }
+
+// Tenths of a percent.
+pub type Cut = Int where 1 <= it <= 999
+
+pub table Start | words: Str {
+  next_set      | "from the next set"
+  next_session  | "from the next session"
+}
+
+pub data Rule { cut: Cut = 50, start: Start = :next_set }
+
+// Where a set comes in the plan. `session` is an id, which orders the sessions of one day.
+pub data Place { week: Int, day: Int, session: Int, set: Int }
+
+// A miss keeps the rule of its time, so a new rule doesn't reach back.
+pub data Miss { place: Place, rule: Rule }
+
+// A member's best in one lift, and the sets that she has missed since it was entered.
+pub data Best { weight: Grams, misses: List<Miss> = [] }
+
+pub fn Miss.lowers(self, place: Place) -> Bool {
+  // A miss never reaches back, and always reaches a later week.
+  claim if place == @place or place.week < @place.week { not result }
+  claim if place.week > @place.week { result }
+
+  missed_in = (@place.week, @place.day, @place.session)
+  session = (place.week, place.day, place.session)
+  if session != missed_in { return session > missed_in }
+  match @rule.start {
+    :next_set => place.set > @place.set
+    :next_session => false
+  }
+}
+
+spec fn after_misses(weight: Int, misses: [Miss], place: Place) -> Int {
+  last = misses.last() else return weight
+  before = after_misses(weight, misses[..misses.size - 1], place)
+  if last.lowers(place) { before * (1000 - last.rule.cut) / 1000 } else { before }
+}
+
+// The weight that the percentages of a set at this place are taken from.
+pub fn Best.working_weight(self, place: Place) -> Int {
+  claim result == after_misses(@weight, @misses, place)
+  claim 0 <= result <= @weight
+
+  var grams = Int(@weight)
+  for at, miss in @misses {
+    invariant 0 <= grams <= @weight and grams == after_misses(@weight, @misses[..at], place)
+
+    if miss.lowers(place) { grams = grams * (1000 - miss.rule.cut) / 1000 }
+  }
+
+  grams
+}
+
+pub fn Best.target(self, share: Permille, place: Place) -> Int {
+  // Nobody is asked for more than the coach's percentage of her best.
+  claim 0 <= result * 1000 <= @weight * share
+
+  @working_weight(place) * share / 1000
+}
+
+pub fn Best.add_miss(edit self, miss: Miss) {
+  // The rule: a later set's working weight loses the cut, and any other stays as it was.
+  claim every place: Place {
+    after_misses(@weight, @misses, place)
+      == if miss.lowers(place) {
+        after_misses(@weight, old @misses, place) * (1000 - miss.rule.cut) / 1000
+      } else {
+        after_misses(@weight, old @misses, place)
+      }
+  }
+
+  claim @weight == old @weight
+
+  @misses.push(miss)
+}
+
+pub fn Best.forget_miss(edit self, place: Place) { @misses.retain(miss => miss.place != place) }
+
+// The harm: failing a set never earns a heavier one.
+pub proof fn a_miss_never_raises_a_target(
+  before: Best,
+  after: Best,
+  miss: Miss,
+  share: Permille,
+  place: Place,
+) {
+  require after.weight == before.weight, after.misses == before.misses + [miss]
+  claim after.target(share, place) <= before.target(share, place)
+}
