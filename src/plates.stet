@@ -15,6 +15,39 @@ pub spec fn is_part_of(part: [Grams], whole: [Grams]) -> Bool {
   every plate: Grams { part.count_of(plate) <= whole.count_of(plate) }
 }
 
+pub fn can_build(stack: [Grams], pile: [Grams]) -> Bool {
+  claim if result { is_part_of(stack, pile) }
+
+  without(stack, pile).is_empty()
+}
+
+// Returns what's left of `pile` when as many of `taken` as it has are gone.
+pub fn without(pile: [Grams], taken: [Grams]) -> Pile {
+  claim every plate: Grams {
+    result.count_of(plate) == max(pile.count_of(plate) - taken.count_of(plate), 0)
+  }
+
+  var left = copy pile
+  for done, gone in taken {
+    invariant every plate: Grams {
+      left.count_of(plate) == max(pile.count_of(plate) - taken[..done].count_of(plate), 0)
+    }
+
+    if left.find(gone) is some(at) { _ = left.remove(at) }
+  }
+
+  left
+}
+
+// Returns the smallest pile from which either of these can be built.
+pub fn enough_for_either(a: [Grams], b: [Grams]) -> Pile {
+  claim every plate: Grams {
+    result.count_of(plate) == max(a.count_of(plate), b.count_of(plate))
+  }
+
+  heaviest_first(a + without(b, a))
+}
+
 // What the plates add to a bar, with both ends counted.
 pub fn weight(stack: [Grams]) -> Int { 2 * stack.sum(plate => Int(plate)) }
 

@@ -1,0 +1,106 @@
+// One bar in a session: the plates set aside for it, its turns to come, and those that are over.
+import ./order
+import ./plates { Pile, is_part_of }
+import ./units { Grams, Permille }
+
+// One of a member's sets. `number` counts her sets in the session from 1.
+pub data WorkSet { member: Int, number: Int, reps: Int, share_of_best: Permille, target: Int }
+
+// `stack` goes on each end. It's none if even the empty bar is heavier than the target.
+pub data Turn { set: WorkSet, stack: Pile? }
+
+pub type Outcome = made | missed | skipped
+pub data Record { turn: Turn, outcome: Outcome }
+
+// Every turn in `queue` is built from `kit`, which no other bar uses. That's what lets the bars of
+// a session go at their own pace.
+pub data Station { bar: Grams, kit: Pile = [], done: List<Record> = [], queue: List<Turn> = [] }
+
+pub spec fn can_be_lifted(turn: Turn, bar: Int, kit: [Grams]) -> Bool {
+  if turn.stack is some(stack) {
+    is_part_of(stack, kit) and bar + 2 * stack.sum(plate => Int(plate)) <= turn.set.target
+  } else {
+    turn.set.target < bar
+  }
+}
+
+// The queue holds only these sets, each within its target and the kit.
+pub spec fn serves(station: Station, sets: [WorkSet]) -> Bool {
+  every turn in station.queue {
+    sets.has(turn.set) and can_be_lifted(turn, station.bar, station.kit)
+  }
+}
+
+// The weight of the bar and both its ends.
+pub fn Station.weight_of(self, turn: Turn) -> Int? { @bar + plates.weight(try turn.stack) }
+
+// A skipped set's plates never went on.
+pub fn Record.stack_loaded(self) -> Pile? {
+  if @outcome is :skipped { none } else { @turn.stack }
+}
+
+// What the last recorded set left on each end.
+pub fn Station.on_bar(self) -> Pile {
+  @done.filter_map(record => record.stack_loaded()).last() else []
+}
+
+// Replaces the queue with turns for `sets`, and adds the plates that they need to the kit.
+pub fn Station.load(edit self, sets: [WorkSet], available: [Grams]) {
+  claim serves(self, sets)
+  claim if is_part_of(old @kit, available) { is_part_of(@kit, available) }
+  claim @done == old @done and @bar == old @bar
+
+  queue = @turns_for(sets, available)
+  for turn in queue {
+    if turn.stack is some(stack) { @kit = plates.enough_for_either(@kit, stack) }
+  }
+
+  @queue = queue
+}
+
+fn Station.turns_for(self, sets: [WorkSet], available: [Grams]) -> List<Turn> {
+  claim every turn in result { sets.has(turn.set) and can_be_lifted(turn, @bar, available) }
+
+  heaviest = sets.map(set => set.target).max() else return []
+  stacks = plates.stacks_up_to(plates.heaviest_first(available), heaviest - @bar)
+  requests = sets.map(set => order.Request {
+    lifter: set.member,
+    round: set.number,
+    stacks: plates.closest(stacks, set.target - @bar),
+  })
+
+  last_lifter = @done.last_where(record => record.outcome is not :skipped)?.turn.set.member
+  var turns = List<Turn>()
+  for pick in order.arrange(requests, @on_bar(), last_lifter) {
+    invariant every turn in turns { sets.has(turn.set) and can_be_lifted(turn, @bar, available) }
+
+    set = sets[pick.request]
+    if set.target < @bar {
+      turns.push(Turn { set, stack: none })
+    } else {
+      way = pick.stack else panic("the empty bar is always light enough")
+      turns.push(Turn { set, stack: requests[pick.request].stacks[way] })
+    }
+  }
+
+  turns
+}
+
+// Moves a turn from the queue to the record. The other turns keep their order and their stacks.
+pub fn Station.record(edit self, at: Size, outcome: Outcome) {
+  require at < @queue.size
+  claim @done == old @done + [Record { turn: (old @queue)[at], outcome }]
+
+  @done.push(Record { turn: @queue.remove(at), outcome })
+}
+
+// Undoes a record that was made by mistake. The turn goes to the front of its round.
+pub fn Station.take_back(edit self, at: Size) -> Record {
+  require at < @done.size
+  claim @done == (old @done)[..at] + (old @done)[at + 1..]
+
+  record = @done.remove(at)
+  front = @queue.find_where(turn => turn.set.number >= record.turn.set.number) else @queue.size
+  @queue.insert(front, record.turn)
+  record
+}

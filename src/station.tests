@@ -1,0 +1,42 @@
+fn set_of(member: Int, number: Int, target: Int) -> WorkSet {
+  WorkSet { member, number, reps: 5, share_of_best: 750, target }
+}
+
+fn loaded(sets: [WorkSet]) -> Station {
+  var station = Station { bar: 15_000 }
+  station.load(sets, [2500, 5000, 10_000, 20_000])
+  station
+}
+
+test "each set is rounded down, and the kit has just the plates that are used" {
+  station = loaded([set_of(1, 1, 44_000), set_of(1, 2, 46_000)])
+  expect station.queue.map(turn => station.weight_of(turn)) == [40_000, 45_000]
+  expect station.kit == [10_000, 5000, 2500]
+}
+
+test "a target below the bar gets no bar, and one equal to it gets no plates" {
+  station = loaded([set_of(1, 1, 14_999), set_of(1, 2, 15_000)])
+  expect station.queue.map(turn => station.weight_of(turn)) == [none, 15_000]
+}
+
+test "a skipped set leaves the bar as it was" {
+  var station = loaded([set_of(1, 1, 35_000), set_of(1, 2, 55_000)])
+  station.record(0, :made)
+  station.record(0, :skipped)
+  expect station.on_bar() == [10_000] and station.queue.is_empty()
+}
+
+test "a new queue doesn't begin with whoever has just lifted" {
+  var station = loaded([set_of(1, 1, 35_000)])
+  station.record(0, :missed)
+  station.load([set_of(1, 2, 35_000), set_of(2, 2, 55_000)], [20_000, 10_000])
+  expect station.queue.map(turn => turn.set.member) == [2, 1]
+}
+
+test "taking back the last record puts everything as it was" {
+  before = loaded([set_of(1, 1, 35_000), set_of(2, 1, 55_000), set_of(1, 2, 40_000)])
+  var station = copy before
+  station.record(0, each(Outcome.all))
+  _ = station.take_back(0)
+  expect station == before
+}
