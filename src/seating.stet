@@ -1,0 +1,63 @@
+// Decides which bars a session uses, and who shares each.
+import ./station { WorkSet }
+import ./units { Grams }
+
+pub data Team { bar: Grams, sets: List<WorkSet> }
+
+type Lifter { lightest: Int, heaviest: Int, sets: List<WorkSet> }
+
+// Lifters of like strength share a bar, so that few plates move between their turns. The teams come
+// lightest first, and there are at most `bar_count` of them.
+pub fn teams(sets: [WorkSet], bars: [Grams], bar_count: Int) -> List<Team> {
+  lifters = weakest_first(sets)
+  count = min(bar_count, min(bars.size, lifters.size))
+  if count <= 0 { return [] }
+
+  squads = List.filled_by(
+    count,
+    at => copy lifters[at * lifters.size / count..(at + 1) * lifters.size / count],
+  )
+  var teams = choose_bars(squads, bars).map(bar => Team { bar, sets: [] })
+  for at, squad in squads {
+    for lifter in squad {
+      // If her squad's bar is too heavy for her, she joins a lighter one.
+      lightest_usable = max(lifter.lightest, teams[0].bar)
+      seat = teams[..at + 1].find_last_where(team => team.bar <= lightest_usable)
+        else panic("the first bar always qualifies")
+      teams[seat].sets.extend(lifter.sets)
+    }
+  }
+
+  teams.filter(team => not team.sets.is_empty())
+}
+
+fn weakest_first(sets: [WorkSet]) -> List<Lifter> {
+  var lifters = Map<Int, Lifter>()
+  for set in sets {
+    edit lifter = lifters.get_or_insert(set.member, Lifter {
+      lightest: set.target,
+      heaviest: set.target,
+      sets: [],
+    })
+
+    lifter.lightest = min(lifter.lightest, set.target)
+    lifter.heaviest = max(lifter.heaviest, set.target)
+    lifter.sets.push(set)
+  }
+
+  lifters.values().sorted_by(lifter => lifter.heaviest)
+}
+
+// Each squad, from the strongest down, asks for the heaviest bar that all of its sets allow, since
+// that leaves the most plates for the others.
+fn choose_bars(squads: [List<Lifter>], bars: [Grams]) -> List<Grams> {
+  require squads.size <= bars.size
+
+  var free = bars.sorted(), chosen = List<Grams>()
+  for _, squad in reverse squads {
+    at = free.find_last_where(bar => squad.all(lifter => bar <= lifter.lightest)) else 0
+    chosen.push(free.remove(at))
+  }
+
+  chosen.sorted()
+}
