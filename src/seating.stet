@@ -9,6 +9,10 @@ type Lifter { lightest: Int, heaviest: Int, sets: List<WorkSet> }
 // Lifters of like strength share a bar, so that few plates move between their turns. The teams come
 // lightest first, and there are at most `bar_count` of them.
 pub fn teams(sets: [WorkSet], bars: [Grams], bar_count: Int) -> List<Team> {
+  claim every team in result {
+    every set in team.sets { sets.has(set) }
+  }
+
   lifters = weakest_first(sets)
   count = min(bar_count, min(bars.size, lifters.size))
   if count <= 0 { return [] }
@@ -32,6 +36,10 @@ pub fn teams(sets: [WorkSet], bars: [Grams], bar_count: Int) -> List<Team> {
 }
 
 fn weakest_first(sets: [WorkSet]) -> List<Lifter> {
+  claim every lifter in result {
+    every set in lifter.sets { sets.has(set) }
+  }
+
   var lifters = Map<Int, Lifter>()
   for set in sets {
     edit lifter = lifters.get_or_insert(set.member, Lifter {

@@ -44,6 +44,16 @@ pub fn Station.on_bar(self) -> Pile {
   @done.filter_map(record => record.stack_loaded()).last() else []
 }
 
+// Whether the queue holds exactly these sets, and each can be lifted as it stands.
+pub fn Station.is_loaded_for(self, sets: [WorkSet]) -> Bool {
+  claim if result { serves(self, sets) }
+
+  @queue.map(turn => turn.set) == sets and @queue.all(turn => match turn.stack {
+    some(stack) => plates.can_build(stack, @kit) and @bar + plates.weight(stack) <= turn.set.target
+    none => turn.set.target < @bar
+  })
+}
+
 // Replaces the queue with turns for `sets`, and adds the plates that they need to the kit.
 pub fn Station.load(edit self, sets: [WorkSet], available: [Grams]) {
   claim serves(self, sets)

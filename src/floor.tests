@@ -1,0 +1,54 @@
+const stock: Pile = [20_000, 10_000, 10_000, 5000, 5000, 2500, 2500, 1250]
+
+// Each lifter has two sets, at this many kilograms.
+fn sets_at(targets: [Int]) -> List<WorkSet> {
+  var sets = List<WorkSet>()
+  for member, target in targets {
+    for number in 1..=2 {
+      sets.push(WorkSet { member, number, reps: 5, share_of_best: 750, target: target * 1000 })
+    }
+  }
+
+  sets
+}
+
+fn weights_to_come(station: Station) -> List<Int> {
+  station.queue.filter_map(turn => station.weight_of(turn)).sorted()
+}
+
+// The light bar has had its first set.
+fn under_way() -> List<Station> {
+  var stations = start(sets_at([30, 40, 60, 70]), [20_000, 20_000], 2, stock)
+  stations[0].record(0, :made)
+  stations
+}
+
+test "two bars share the plates, and everyone gets her target" {
+  [light, heavy] =
+    start(sets_at([30, 60, 40, 70]), [20_000, 20_000], 2, stock) else panic("two bars")
+  expect weights_to_come(light) == [30_000, 30_000, 40_000, 40_000]
+  expect weights_to_come(heavy) == [60_000, 60_000, 70_000, 70_000]
+}
+
+test "a session whose targets haven't changed isn't shuffled" {
+  expect resume(under_way(), sets_at([30, 40, 60, 70]), stock) == under_way()
+}
+
+test "a new target changes only that bar, which may take a spare pair" {
+  stations = resume(under_way(), sets_at([30, 40, 60, 63]), stock)
+  expect stations[0] == under_way()[0]
+  expect weights_to_come(stations[1]) == [60_000, 60_000, 62_500, 62_500]
+}
+
+test "if the gym loses plates, what's left is divided again" {
+  stations = resume(under_way(), sets_at([30, 40, 60, 70]), [10_000, 5000])
+  expect stations.map(station => station.kit) == [[5000], [10_000]]
+  expect stations[0].done == under_way()[0].done
+}
+
+test "a saved turn that's too heavy, or not in the kit, is planned again" {
+  var damaged = under_way()
+  damaged[1].queue[0].stack = each(Pile.filled(1, 50_000), Pile.filled(2, 1250))
+  stations = resume(damaged, sets_at([30, 40, 60, 70]), stock)
+  expect weights_to_come(stations[1]) == [60_000, 60_000, 70_000, 70_000]
+}
