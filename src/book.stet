@@ -1,0 +1,148 @@
+// All that the coach has entered and recorded.
+//
+// Weights to come aren't kept here. `plan` works them out whenever it's asked, so they can't fall
+// behind a change.
+import ./floor
+import ./gym { Gym }
+import ./station { Station, WorkSet, can_be_lifted }
+import ./targets { Best, Place, Rule }
+import ./units { Grams, Permille }
+
+pub type Count = Int where 1 <= it <= 999
+pub type Day = Int where 1 <= it <= 7
+
+// `bests` is by the name of the lift. A member with a blank group is in no session.
+pub data Member { name: Text, group: Text, bests: Map<Text, Best> }
+
+// Sets that are all alike, such as three sets of five at 75%.
+pub data Block { sets: Count, reps: Count, share_of_best: Permille }
+
+// One group's work on one lift, at up to `bars` bars.
+pub data Session {
+  group: Text,
+  week: Count,
+  day: Day,
+  lift: Text,
+  blocks: List<Block>,
+  bars: Count,
+}
+
+// Members and sessions are kept by an id, which is never used again.
+pub type Book {
+  pub readonly gym: Gym = Gym {},
+  pub readonly rule: Rule = Rule {},
+  pub readonly members: Map<Int, Member> = Map(),
+  pub readonly sessions: Map<Int, Session> = Map(),
+  last_id: Size = 0,
+}
+
+pub fn Book.new() -> Book { Book {} }
+
+pub fn Book.set_gym(edit self, take gym: Gym) { @gym = gym }
+
+pub fn Book.set_rule(edit self, rule: Rule) { @rule = rule }
+
+// Adds a member, or changes the one with this id, and returns her id. A best lift that has changed
+// is a fresh start, so earlier misses no longer lower it.
+pub fn Book.save_member(
+  edit self,
+  id: Int?,
+  name: Str,
+  group: Str,
+  weights: Map<Text, Grams>,
+) -> Int {
+  member_id = id else @new_id()
+  var bests = Map<Text, Best>()
+  for lift, weight in weights {
+    had = @best(member_id, lift)
+    bests[lift] = if had is some(best) and best.weight == weight { best } else { Best { weight } }
+  }
+
+  @members[member_id] = Member { name, group, bests }
+  member_id
+}
+
+pub fn Book.remove_member(edit self, id: Int) { @members.retain((other, _) => other != id) }
+
+// Adds a session, or changes the one with this id, and returns its id.
+pub fn Book.save_session(edit self, id: Int?, take session: Session) -> Int {
+  session_id = id else @new_id()
+  @sessions[session_id] = session
+  session_id
+}
+
+pub fn Book.remove_session(edit self, id: Int) { @sessions.retain((other, _) => other != id) }
+
+fn Book.new_id(edit self) -> Int {
+  @last_id += 1
+  @last_id
+}
+
+pub fn Book.member(self, id: Int) -> read Member {
+  @members.get(id) else panic("no member has that id")
+}
+
+pub fn Book.session(self, id: Int) -> read Session {
+  @sessions.get(id) else panic("no session has that id")
+}
+
+pub fn Book.best(self, member: Int, lift: Str) -> read Best? {
+  (try @members.get(member)).bests.get(lift)
+}
+
+pub fn Book.members_of(self, group: Str) -> List<Int> {
+  @members.filter_map((id, member) => if member.group == group { id } else { none })
+}
+
+// The ids of the sessions, in the order that they're held.
+pub fn Book.timetable(self) -> List<Int> {
+  @sessions.keys().sorted_by(id => (@session(id).week, @session(id).day, id))
+}
+
+fn Session.place(self, id: Int, set: Int) -> Place {
+  Place { week: @week, day: @day, session: id, set }
+}
+
+// The set's target is what the member's best lift and her misses give today.
+spec fn Book.is_current(self, id: Int, set: WorkSet) -> Bool {
+  @sessions.get(id) is some(session)
+    and @best(set.member, session.lift) is some(best)
+    and set.target == best.target(set.share_of_best, session.place(id, set.number))
+}
+
+// The bars of a session, with their turns.
+pub fn Book.plan(self, id: Int) -> List<Station> {
+  // Nobody's bar is heavier than her target.
+  claim every station in result {
+    every turn in station.queue {
+      @is_current(id, turn.set) and can_be_lifted(turn, station.bar, station.kit)
+    }
+  }
+
+  // Both ends of all the bars' kits together are no more than the gym owns.
+  claim every plate: Grams {
+    2 * result.sum(station => station.kit.count_of(plate)) <= @gym.owned(plate)
+  }
+
+  session = @session(id)
+  floor.start(@sets_for(id, @members_of(session.group)), @gym.bars, session.bars, @gym.pairs())
+}
+
+// A member who has no best in the session's lift has no sets.
+fn Book.sets_for(self, id: Int, members: [Int]) -> List<WorkSet> {
+  claim every set in result { @is_current(id, set) }
+
+  session = @session(id)
+  blocks = session.blocks.flat_map(block => List.filled(block.sets, block))
+  var sets = List<WorkSet>()
+  for member in members {
+    best = @best(member, session.lift) else continue
+    for at, Block { reps, share_of_best, .. } in blocks {
+      number = at + 1
+      target = best.target(share_of_best, session.place(id, number))
+      sets.push(WorkSet { member, number, reps, share_of_best, target })
+    }
+  }
+
+  sets
+}
