@@ -1,11 +1,10 @@
 // All that the coach has entered and recorded.
 //
-// Weights to come aren't kept here. `plan` works them out whenever it's asked, so they can't fall
-// behind a change.
+// `plan` works out the weights to come whenever it's asked, so they can't fall behind a change.
 import ./floor
 import ./gym { Gym }
-import ./station { Station, WorkSet, can_be_lifted }
-import ./targets { Best, Place, Rule }
+import ./station { Outcome, Record, Station, WorkSet, can_be_lifted }
+import ./targets { Best, Miss, Place, Rule }
 import ./units { Grams, Permille }
 
 pub type Count = Int where 1 <= it <= 999
@@ -33,7 +32,16 @@ pub type Book {
   pub readonly rule: Rule = Rule {},
   pub readonly members: Map<Int, Member> = Map(),
   pub readonly sessions: Map<Int, Session> = Map(),
+  // The bars of each session that has begun, as they stood at its latest record.
+  begun: Map<Int, List<Station>> = Map(),
   last_id: Size = 0,
+}
+  // Nothing else that the coach does touches a recorded set.
+  claim every method except [record, take_back] { identical(@begun, old @begun) }
+
+pub table Refusal | message: Str {
+  session_begun   | "That session has recorded sets, so it stays as it is."
+  member_lifted   | "She has recorded sets. To take her out of later sessions, clear her group."
 }
 
 pub fn Book.new() -> Book { Book {} }
@@ -62,16 +70,26 @@ pub fn Book.save_member(
   member_id
 }
 
-pub fn Book.remove_member(edit self, id: Int) { @members.retain((other, _) => other != id) }
+pub fn Book.remove_member(edit self, id: Int) {
+  has_lifted = @begun.any((_, stations) => stations.any(station => station.has_record_of(id)))
+  if has_lifted { fail Refusal.member_lifted }
+  @members.retain((other, _) => other != id)
+}
 
 // Adds a session, or changes the one with this id, and returns its id.
 pub fn Book.save_session(edit self, id: Int?, take session: Session) -> Int {
+  if id is some(known) and @has_begun(known) { fail Refusal.session_begun }
   session_id = id else @new_id()
   @sessions[session_id] = session
   session_id
 }
 
-pub fn Book.remove_session(edit self, id: Int) { @sessions.retain((other, _) => other != id) }
+pub fn Book.remove_session(edit self, id: Int) {
+  if @has_begun(id) { fail Refusal.session_begun }
+  @sessions.retain((other, _) => other != id)
+}
+
+pub fn Book.has_begun(self, id: Int) -> Bool { @begun.has(id) }
 
 fn Book.new_id(edit self) -> Int {
   @last_id += 1
@@ -124,6 +142,18 @@ pub fn Book.plan(self, id: Int) -> List<Station> {
     2 * result.sum(station => station.kit.count_of(plate)) <= @gym.owned(plate)
   }
 
+  // Recalculating leaves the recorded sets as they are.
+  claim if @begun.get(id) is some(before) {
+    floor.same_records(result, before)
+  } else {
+    every station in result { station.done.is_empty() }
+  }
+
+  if @begun.get(id) is some(stations) {
+    lifters = Set.of(stations.flat_map(station => station.queue.map(turn => turn.set.member)))
+    return floor.resume(stations, @sets_for(id, lifters.keys()), @gym.pairs())
+  }
+
   session = @session(id)
   floor.start(@sets_for(id, @members_of(session.group)), @gym.bars, session.bars, @gym.pairs())
 }
@@ -145,4 +175,66 @@ fn Book.sets_for(self, id: Int, members: [Int]) -> List<WorkSet> {
   }
 
   sets
+}
+
+spec fn Book.records(self, id: Int, bar: Int) -> [Record] {
+  stations = @begun.get(id) else return []
+  if 0 <= bar < stations.size { stations[bar].done } else { [] }
+}
+
+// Records how a turn went. `bar` and `turn` are positions in the session's plan and in its queue.
+pub fn Book.record(edit self, id: Int, bar: Size, turn: Size, outcome: Outcome) {
+  // One record is added, and every earlier one stays.
+  claim @records(id, bar).size > 0
+    and @records(id, bar)[..@records(id, bar).size - 1] == (old self).records(id, bar)
+  claim every other: Int, at: Int {
+    (other == id and at == bar) or @records(other, at) == (old self).records(other, at)
+  }
+
+  var stations = @plan(id)
+  set = stations[bar].queue[turn].set
+  stations[bar].record(turn, outcome)
+  @begun[id] = stations
+  if outcome is :missed {
+    session = @session(id)
+    edit member = @members.get(set.member) else panic("only members have turns")
+    edit best = member.bests.get(session.lift) else panic("a target comes from a best lift")
+    best.add_miss(Miss { place: session.place(id, set.number), rule: @rule })
+  }
+}
+
+// Skips all of a member's remaining sets in the session.
+pub fn mark_absent(edit book: Book, id: Int, member: Int) {
+  for bar, station in book.plan(id) {
+    var skipped = 0
+    for at, turn in station.queue {
+      if turn.set.member != member { continue }
+      book.record(id, bar, at - skipped, :skipped)
+      skipped += 1
+    }
+  }
+}
+
+// Undoes a record that was made by mistake, and its cut if it was a miss.
+pub fn Book.take_back(edit self, id: Int, bar: Size, record: Size) {
+  // Only that record goes.
+  claim @records(id, bar)
+    == (old self).records(id, bar)[..record] + (old self).records(id, bar)[record + 1..]
+  claim every other: Int, at: Int {
+    (other == id and at == bar) or @records(other, at) == (old self).records(other, at)
+  }
+
+  var stations = @plan(id)
+  set = stations[bar].take_back(record).turn.set
+  if stations.all(station => station.done.is_empty()) {
+    @begun.retain((other, _) => other != id)
+  } else {
+    @begun[id] = stations
+  }
+
+  session = @session(id)
+  edit member = @members.get(set.member) else panic("a member with records isn't removed")
+  if edit member.bests.get(session.lift) is some(best) {
+    best.forget_miss(session.place(id, set.number))
+  }
 }

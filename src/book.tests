@@ -42,3 +42,72 @@ test "the timetable goes by week, then day, then the order of entry" {
   book.remove_session(week_1)
   expect book.timetable() == [same_day, later_day, week_2]
 }
+
+fn Book.record_next(edit self, session: Int, member: Int, outcome: Outcome) {
+  for bar, station in @plan(session) {
+    if station.queue.find_where(turn => turn.set.member == member) is some(at) {
+      return @record(session, bar, at, outcome)
+    }
+  }
+
+  panic("she has no turn left")
+}
+
+test "a miss lowers her next set and her later weeks, and nobody else's" {
+  var book = sample_book()
+  book.record_next(week_1, sara, :missed)
+  expect book.to_come(week_1, sara) == [(71_250, 70_000)]
+  expect book.to_come(week_2, sara) == [(71_250, 70_000), (71_250, 70_000)]
+  expect book.to_come(week_2, lama) == [(60_000, 60_000), (60_000, 60_000)]
+}
+
+test "a miss that's entered late leaves a later completed set alone" {
+  var book = sample_book()
+  book.record_next(week_2, sara, :made)
+  completed = book.plan(week_2)[1].done
+  book.record_next(week_1, sara, :missed)
+  expect book.plan(week_2)[1].done == completed and completed[0].turn.set.target == 75_000
+  expect book.to_come(week_2, sara) == [(71_250, 70_000)]
+}
+
+test "a new rule doesn't reach back, and only a changed best clears her misses" {
+  var book = sample_book()
+  book.record_next(week_1, sara, :missed)
+  book.set_rule(Rule { cut: 500 })
+  _ = book.save_member(sara, "Sarah", "Morning", squat_of(100_000))
+  expect book.to_come(week_2, sara)[0].0 == 71_250
+  _ = book.save_member(sara, "Sarah", "Morning", squat_of(96_000))
+  expect book.to_come(week_2, sara)[0].0 == 72_000
+}
+
+test "taking back the only record leaves no trace" {
+  var book = sample_book()
+  book.record_next(week_1, sara, each(Outcome.all))
+  book.take_back(week_1, 1, 0)
+  expect book == sample_book()
+}
+
+test "an absent member's sets are skipped, and her targets stay" {
+  var book = sample_book()
+  mark_absent(edit book, week_1, sara)
+  expect book.to_come(week_1, sara) == [] and book.to_come(week_1, lama).size == 2
+  expect book.plan(week_1)[1].done.map(record => record.turn.set.number) == [1, 2]
+  expect book.plan(week_2) == sample_book().plan(week_2)
+}
+
+test "a session that has begun keeps its lifters" {
+  var book = sample_book()
+  book.record_next(week_1, sara, :made)
+  _ = book.save_member(lama, "Lama", "", squat_of(80_000))
+  newcomer = book.save_member(none, "Hind", "Morning", squat_of(60_000))
+  expect book.to_come(week_1, lama).size == 2 and book.to_come(week_2, lama) == []
+  expect book.to_come(week_1, newcomer) == [] and book.to_come(week_2, newcomer).size == 2
+}
+
+test "what a record refers to can't be changed or removed" {
+  var book = sample_book()
+  book.record_next(week_1, sara, :made)
+  expect book.save_session(week_1, squats(3)) fails :session_begun
+  expect book.remove_session(week_1) fails :session_begun
+  expect book.remove_member(sara) fails :member_lifted
+}

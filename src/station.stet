@@ -44,6 +44,10 @@ pub fn Station.on_bar(self) -> Pile {
   @done.filter_map(record => record.stack_loaded()).last() else []
 }
 
+pub fn Station.has_record_of(self, member: Int) -> Bool {
+  @done.any(record => record.turn.set.member == member)
+}
+
 // Whether the queue holds exactly these sets, and each can be lifted as it stands.
 pub fn Station.is_loaded_for(self, sets: [WorkSet]) -> Bool {
   claim if result { serves(self, sets) }
