@@ -3,6 +3,7 @@
 // `plan` works out the weights to come whenever it's asked, so they can't fall behind a change.
 import ./floor
 import ./gym { Gym }
+import ./plates { Pile }
 import ./station { Outcome, Record, Station, WorkSet, can_be_lifted }
 import ./targets { Best, Miss, Place, Rule }
 import ./units { Grams, Permille }
@@ -156,6 +157,18 @@ pub fn Book.plan(self, id: Int) -> List<Station> {
 
   session = @session(id)
   floor.start(@sets_for(id, @members_of(session.group)), @gym.bars, session.bars, @gym.pairs())
+}
+
+// The harm: whichever of its turns each bar has reached, nobody finds the rack short of a plate.
+pub proof fn bars_never_run_short(book: Book, id: Int, loaded: [Pile], plate: Grams) {
+  require loaded.size == book.plan(id).size
+  require every bar, stack in loaded {
+    stack.is_empty() or any turn in book.plan(id)[bar].queue { turn.stack == stack }
+  }
+
+  claim 2 * loaded.sum(stack => stack.count_of(plate)) <= book.gym.owned(plate)
+
+  floor.stacks_within_kits(loaded, book.plan(id), plate)
 }
 
 // A member who has no best in the session's lift has no sets.

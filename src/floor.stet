@@ -11,6 +11,16 @@ pub spec fn kits_fit(stations: [Station], stock: [Grams]) -> Bool {
   }
 }
 
+pub proof fn stacks_within_kits(stacks: [Pile], stations: [Station], plate: Grams) {
+  require stacks.size == stations.size
+  require every at, stack in stacks { stack.count_of(plate) <= stations[at].kit.count_of(plate) }
+  claim stacks.sum(stack => stack.count_of(plate))
+    <= stations.sum(station => station.kit.count_of(plate))
+
+  last = stacks.size - 1
+  if last >= 0 { stacks_within_kits(stacks[..last], stations[..last], plate) }
+}
+
 // Plans a session that hasn't begun.
 pub fn start(sets: [WorkSet], bars: [Grams], bar_count: Int, stock: [Grams]) -> List<Station> {
   claim kits_fit(result, stock)
