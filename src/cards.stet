@@ -1,0 +1,125 @@
+// The card for each bar: its turns in order, and what to remove and add before each.
+import unicode
+import ./book { Book, Session }
+import ./plates { Change, Pile }
+import ./station { Outcome, Station, Turn }
+import ./units { Grams, kg }
+
+// `change` is none if the turn doesn't use the bar.
+pub data Line { turn: Turn, outcome: Outcome?, change: Change? }
+
+// The recorded turns, and then those to come. The bar starts empty.
+pub fn lines(station: Station) -> List<Line> {
+  var all = List<Line>(), on_bar = Pile()
+  for record in station.done {
+    change = reload(edit on_bar, record.stack_loaded())
+    all.push(Line { turn: record.turn, outcome: record.outcome, change })
+  }
+
+  for turn in station.queue {
+    all.push(Line { turn, outcome: none, change: reload(edit on_bar, turn.stack) })
+  }
+
+  all
+}
+
+fn reload(edit on_bar: Pile, stack: Pile?) -> Change? {
+  next = try stack
+  plates.change(replace(edit on_bar, next), next)
+}
+
+pub fn title(session: Session) -> Text {
+  "Week {session.week}, day {session.day}: {session.lift} for {session.group}"
+}
+
+pub fn listed(pile: [Grams]) -> Text {
+  if pile.is_empty() { "-" } else { pile.map(plate => kg(plate)).join(", ") }
+}
+
+// The kit in single plates, as in "20 x 2, 5 x 4".
+pub fn kit_text(station: Station) -> Text {
+  if station.kit.is_empty() { return "none" }
+  station.kit.chunks_by(plate => plate).map(pairs => "{kg(pairs[0])} x {2 * pairs.size}").join(", ")
+}
+
+pub fn load_text(station: Station, turn: Turn) -> Text {
+  if station.weight_of(turn) is some(grams) { kg(grams) } else { "no bar" }
+}
+
+// Says who in the group has no turn, and why.
+pub fn left_out(book: Book, id: Int, stations: [Station]) -> List<Text> {
+  if book.gym.bars.is_empty() and stations.is_empty() { return ["The gym has no bars yet."] }
+  session = book.session(id)
+  members = book.members_of(session.group)
+  if members.is_empty() and stations.is_empty() { return ["Nobody is in {session.group} yet."] }
+
+  lifters = Set.of(stations.flat_map(station => lines(station).map(line => line.turn.set.member)))
+  members.filter(member => not lifters.has(member)).map(member => {
+    name = book.member(member).name
+    if book.best(member, session.lift) is none {
+      "Left out, with no best {session.lift}: {name}"
+    } else {
+      "Left out, since the session began without her: {name}"
+    }
+  })
+}
+
+// The cards of all the sessions in a week, ready to print. It's empty if there are none.
+pub fn for_week(book: Book, week: Int) -> Text {
+  ids = book.timetable().filter(id => book.session(id).week == week)
+  ids.map(id => for_session(book, id)).join("")
+}
+
+const cut_here = "- ".repeat(39) + "-\n"
+
+fn for_session(book: Book, id: Int) -> Text {
+  stations = book.plan(id)
+  heading = title(book.session(id))
+  var text = ""
+  for at, station in stations {
+    text.add("{heading}\nBar {at + 1} of {stations.size}: {card(book, station)}\n{cut_here}\n")
+  }
+
+  notes = left_out(book, id, stations)
+  if not notes.is_empty() { text.add("{heading}\n{notes.join("\n")}\n\n{cut_here}\n") }
+  text
+}
+
+const headings: List<Text> = [
+  "", "Set", "Reps", "Target", "Load", "Remove", "Add", "Each end", "Lifter",
+]
+
+table mark(outcome: Outcome?) -> Str {
+  none           => "[ ]"
+  some(:made)    => "made"
+  some(:missed)  => "missed"
+  some(:skipped) => "skipped"
+}
+
+// The name comes last on a line, so that one written from right to left can't reorder the numbers.
+fn card(book: Book, station: Station) -> Text {
+  var rows: List<List<Text>> = [headings]
+  all = lines(station)
+  for Line { turn, outcome, change } in all {
+    rows.push([
+      mark(outcome),
+      "{turn.set.number}",
+      "{turn.set.reps}",
+      kg(turn.set.target),
+      load_text(station, turn),
+      listed(change?.remove else []),
+      listed(change?.add else []),
+      listed(turn.stack else []),
+      book.member(turn.set.member).name,
+    ])
+  }
+
+  var text = "the {kg(station.bar)} kg bar\nSet aside (kg x plates): {kit_text(station)}\n"
+  text.add("Start with an empty bar, and make each change at both ends.\n\n")
+  text.add(unicode.format_table(rows, [:left, :right, :right, :right, :right]))
+  if all.any(line => line.turn.stack is none) {
+    text.add("\nno bar: the empty bar is over her target, so give her something lighter.\n")
+  }
+
+  text
+}

@@ -1,0 +1,74 @@
+import ./book { Block }
+import ./gym
+import ./sample { noura, sample_book, sara, squats, week_1 }
+
+test "a card has the plates to fetch, and each turn's change" {
+  expect for_week(sample_book(), 1).starts_with("""
+    Week 1, day 1: Squat for Morning
+    Bar 1 of 2: the 15 kg bar
+    Set aside (kg x plates): 10 x 2, 5 x 2, 2.5 x 2, 1.25 x 2
+    Start with an empty bar, and make each change at both ends.
+
+         Set  Reps  Target  Load  Remove    Add       Each end  Lifter
+    [ ]    1     5    37.5  37.5  -         10, 1.25  10, 1.25  Reem
+    [ ]    1     5      30    30  1.25, 10  5, 2.5    5, 2.5    Noura
+    [ ]    2     5    37.5  37.5  2.5, 5    10, 1.25  10, 1.25  Reem
+    [ ]    2     5      30    30  1.25, 10  5, 2.5    5, 2.5    Noura
+    """)
+}
+
+test "a week has only its own cards" {
+  expect for_week(sample_book(), 2).count("Week 2, day 1") == 2
+  expect not for_week(sample_book(), 2).contains("Week 1") and for_week(sample_book(), 3) == ""
+}
+
+test "the cards say who is left out, and who can't use the bar" {
+  var book = sample_book()
+  _ = book.save_member(noura, "Noura", "Morning", Map.of_pairs([("Squat", 18_000)]))
+  _ = book.save_member(sara, "سارة", "Morning", Map())
+  expect for_week(book, 1).contains("Left out, with no best Squat: سارة")
+  expect for_week(book, 1).contains("13.5  no bar")
+    and for_week(book, 1).contains("something lighter")
+}
+
+test "the cards say why a session has no bars" {
+  var book = sample_book()
+  _ = book.save_session(week_1, Session { ..squats(1), group: "Evening" })
+  expect for_week(book, 1).contains("Nobody is in Evening yet.")
+  book.set_gym(gym.Gym {})
+  expect for_week(book, 2).contains("The gym has no bars yet.")
+}
+
+fn read_plates(cell: Str) -> Pile {
+  if cell == "-" { return [] }
+  cell.split(',').map(plate => units.parse_kg(plate) else panic("that's no plate"))
+}
+
+type Shares = List<units.Permille> where 1 <= it.size <= 4
+type Outcomes = List<Outcome> where it.size <= 2
+
+test "doing what's printed builds the load that's printed" (shares: Shares, recorded: Outcomes) {
+  var book = sample_book()
+  blocks = shares.map(share_of_best => Block { sets: 1, reps: 5, share_of_best })
+  _ = book.save_session(week_1, Session { ..squats(1), blocks })
+  for outcome in recorded {
+    if not book.plan(week_1)[0].queue.is_empty() { book.record(week_1, 0, 0, outcome) }
+  }
+
+  var bar = 0, end = Pile(), turns = 0
+  for line in for_week(book, 1).lines() {
+    if line.words().list() is ["Bar", _, "of", _, "the", weight, ..] {
+      (bar, end) = (units.parse_kg(weight) else panic("that's no bar"), [])
+    }
+
+    cells = line.split_text("  ").map(cell => cell.trim()).filter(cell => not cell.is_empty())
+    [box, _, _, _, load, remove, add, each_end, _] = cells else continue
+    turns += 1
+    for plate in read_plates(remove) { expect end.pop() == plate }
+    end.append(read_plates(add))
+    if box == "skipped" or load == "no bar" { continue }
+    expect end == read_plates(each_end) and kg(bar + 2 * end.sum(plate => Int(plate))) == load
+  }
+
+  expect turns == 4 * shares.size
+}
