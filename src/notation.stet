@@ -1,0 +1,126 @@
+// The short notation that the coach types, such as "20x4" for plates and "3x5@75" for sets.
+import unicode
+import ./book { Block, Count }
+import ./gym { PlateCount }
+import ./units { Grams, Permille, kg, percent }
+
+// The message says what to type instead.
+pub data Unreadable { message: Text }
+
+// Also reads the digits and marks of an Arabic keyboard.
+fn in_ascii(text: Str) -> Text {
+  var plain = ""
+  for char in unicode.trim(text).chars {
+    match char {
+      '٫' => plain.push('.')
+      '٪' => plain.push('%')
+      '×' | 'X' | '*' => plain.push('x')
+      else => if unicode.digit_value(char) is some(digit) {
+        plain.add_int(digit)
+      } else {
+        plain.push_char(char)
+      }
+    }
+  }
+
+  plain
+}
+
+fn items(text: Str) -> List<Text> {
+  text.replace("،", ",").split(',').map(item => read_name(item)).filter(item => not item.is_empty())
+}
+
+// Drops the invisible marks that come along when a name is pasted.
+pub fn read_name(text: Str) -> Text {
+  var visible = ""
+  for char in text.chars {
+    if not char.is_unsafe_to_print() { visible.push_char(char) }
+  }
+
+  copy unicode.trim(visible)
+}
+
+pub fn read_number(text: Str) -> Int? { in_ascii(text).to_int() }
+
+pub fn read_count(text: Str) -> Count {
+  number = read_number(text).map(number => Count.of(number))
+  some(some(count)) = number
+    else fail Unreadable { message: "\"{text}\" isn't a whole number from 1 to 999." }
+  count
+}
+
+pub fn read_percent(text: Str) -> Permille {
+  units.parse_percent(in_ascii(text))
+    else fail Unreadable { message: "\"{text}\" isn't a percentage from 0.1 to 200." }
+}
+
+fn read_weight(text: Str) -> Grams {
+  units.parse_kg(in_ascii(text))
+    else fail Unreadable { message: "\"{text}\" isn't a weight from 0.001 to 1000 kg." }
+}
+
+pub fn read_bars(text: Str) -> List<Grams> { items(text).map(item => read_weight(item)) }
+
+pub fn write_bars(bars: [Grams]) -> Text { bars.map(bar => kg(bar)).join(", ") }
+
+pub fn read_plates(text: Str) -> Map<Grams, PlateCount> {
+  var plates = Map<Grams, PlateCount>()
+  for item in items(text) {
+    plain = in_ascii(item)
+    (weight, some(count)) = plain.cut('x')
+      else fail Unreadable { message: "\"{item}\" needs a count, as in 20x4." }
+    plate = read_weight(weight)
+    if plates.has(plate) {
+      fail Unreadable { message: "The {kg(plate)} kg plate is listed twice." }
+    }
+
+    plates[plate] = read_count(count)
+  }
+
+  plates
+}
+
+pub fn write_plates(plates: Map<Grams, PlateCount>) -> Text {
+  plates.map((plate, count) => "{kg(plate)}x{count}").join(", ")
+}
+
+// Returns each lift's name and weight.
+pub fn read_bests(text: Str) -> List<(Text, Grams)> {
+  var bests = List<(Text, Grams)>()
+  for item in items(text) {
+    (lift, some(weight)) = item.trim_suffix("kg").trim().cut_last(' ')
+      else fail Unreadable { message: "\"{item}\" needs a lift and a weight, as in Squat 60." }
+    if bests.any(best => unicode.name_key(best.0) == unicode.name_key(lift)) {
+      fail Unreadable { message: "{lift} is listed twice." }
+    }
+
+    bests.push((read_name(lift), read_weight(weight)))
+  }
+
+  bests
+}
+
+pub fn read_blocks(text: Str) -> List<Block> {
+  blocks = items(text).map(item => {
+    plain = in_ascii(item)
+    (work, share) = plain.cut('@')
+    (sets, reps) = work.cut('x')
+    (some(each_set), some(of_best)) = (reps, share)
+      else fail Unreadable { message: "\"{item}\" should be sets x reps @ percent, as in 3x5@75." }
+    Block {
+      sets: read_count(sets),
+      reps: read_count(each_set),
+      share_of_best: read_percent(of_best),
+    }
+  })
+
+  if blocks.is_empty() {
+    fail Unreadable { message: "Enter some sets, such as 3x5@75." }
+  }
+
+  blocks
+}
+
+pub fn write_blocks(blocks: [Block]) -> Text {
+  blocks.map(block => "{block.sets}x{block.reps}@{percent(block.share_of_best)}").join(", ")
+}

@@ -1,0 +1,38 @@
+test "sets may have spaces and a percent sign" {
+  expect read_blocks("2 X 5 @ 60%, 1×3@72.5,") == [
+    Block { sets: 2, reps: 5, share_of_best: 600 },
+    Block { sets: 1, reps: 3, share_of_best: 725 },
+  ]
+}
+
+test "sets that are incomplete or out of range are refused" {
+  text = each("", " , ", "3x5", "5@75", "0x5@75", "3x-5@75", "3x5@750", "3x5@72,5", "3x5@75 1x1@90")
+  expect read_blocks(text) fails Unreadable { .. }
+}
+
+test "plates need a count, and each size comes once" {
+  expect read_plates("20 kg x 4, 1.25x3") == Map.of_pairs([(20_000, 4), (1250, 3)])
+  expect read_plates(each("20", "20x", "20x0", "2,5x4", "5x2, 5.0x2")) fails Unreadable { .. }
+}
+
+test "a lift's name may have several words" {
+  expect read_bests("Front  squat 62.5 kg, Bench 40kg")
+    == [("Front  squat", 62_500), ("Bench", 40_000)]
+  expect read_bests(each("Squat", "60", "Squat 62,5", "Squat 60, squat 70")) fails Unreadable { .. }
+}
+
+test "an Arabic keyboard's digits and marks are read" {
+  expect read_bests("سكوات ٦٢٫٥، بنش ٤٠") == [("سكوات", 62_500), ("بنش", 40_000)]
+  expect read_blocks("٣×٥@٧٥٪") == [Block { sets: 3, reps: 5, share_of_best: 750 }]
+  expect read_name(" \u{200f}نورة\x1b ") == "نورة"
+}
+
+test "what's written reads back" (
+  bars: List<Grams>,
+  plates: Map<Grams, PlateCount>,
+  first: Block,
+  more: List<Block>,
+) {
+  expect read_bars(write_bars(bars)) == bars and read_plates(write_plates(plates)) == plates
+  expect read_blocks(write_blocks([first] + more)) == [first] + more
+}
