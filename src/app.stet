@@ -2,7 +2,13 @@
 import ./book { Book }
 import ./form { Form }
 
-pub type App { pub readonly book: Book, pub form: Form? = none }
+pub type App {
+  pub readonly book: Book,
+  pub readonly has_unsaved_changes: Bool = false,
+  // Why the last save failed, until one succeeds.
+  pub readonly save_error: Text? = none,
+  pub form: Form? = none,
+}
 
 pub fn App.new(take book: Book) -> App { App { book } }
 
@@ -13,4 +19,12 @@ pub fn App.submit_form(edit self) {
     @form = Form { ..filled, problem }
     return
   }
+
+  @book_changed()
 }
+
+fn App.book_changed(edit self) { @has_unsaved_changes = true }
+
+pub fn App.note_saved(edit self) { (@has_unsaved_changes, @save_error) = (false, none) }
+
+pub fn App.note_save_failed(edit self, reason: Str) { @save_error = reason }

@@ -1,6 +1,7 @@
 // All that the coach has entered and recorded.
 //
 // `plan` works out the weights to come whenever it's asked, so they can't fall behind a change.
+import json { Json }
 import ./floor
 import ./gym { Gym }
 import ./plates { Pile }
@@ -40,12 +41,24 @@ pub type Book {
   // Nothing else that the coach does touches a recorded set.
   claim every method except [record, take_back] { identical(@begun, old @begun) }
 
+pub Book is Json { is_saved = true }
+
 pub table Refusal | message: Str {
   session_begun   | "That session has recorded sets, so it stays as it is."
   member_lifted   | "She has recorded sets. To take her out of later sessions, clear her group."
 }
 
 pub fn Book.new() -> Book { Book {} }
+
+// A book that was edited by hand may name a member or a session that isn't there.
+pub fn Book.has_valid_ids(self) -> Bool {
+  (@members.keys() + @sessions.keys()).all(id => id <= @last_id)
+    and @begun.all(
+      (id, stations) => @sessions.has(id) and stations.all(station => {
+        station.done.all(record => @members.has(record.turn.set.member))
+      })
+    )
+}
 
 pub fn Book.set_gym(edit self, take gym: Gym) { @gym = gym }
 

@@ -1,44 +1,73 @@
-// plates
+// plates [FOLDER]
 //
-// A strength coach's table, on the terminal.
+// A strength coach's table, on the terminal. Every change is saved in FOLDER as it's made.
 import cli
 import io
+import json
 import screen_io { ScreenIo }
 import terminal
 import extra/term_ui as ui
 import ./app { App }
 import ./book { Book }
+import ./storage { Failure }
 import ./view
 
 // Turns training percentages into weights that the gym can load.
-data Options is cli.Cli {}
+data Options {
+  folder: cli.File?,  // where the plan is kept (default: plates-data)
+}
+
+Options is cli.Cli { folder as "FOLDER" }
 
 // How long the program has to finish after a signal such as SIGTERM.
 const time_to_stop = 5s
+const time_between_tries = 2s
+
+// The group won't wait for a full disk, so the coach carries on, and the save is tried again.
+fn keep_saved(folder: Path, edit app: App) {
+  if not app.has_unsaved_changes { return }
+  if app.save_error is not none and not ui.every("save", time_between_tries) { return }
+  storage.save(folder, app.book) catch e { return app.note_save_failed("{e}") }
+  app.note_saved()
+}
 
 // Takes over the terminal, runs the view until it ends, and then puts the terminal back.
-fn run_on_screen(edit app: App) -> ui.Ending {
+fn run_on_screen(folder: Path, edit app: App) -> ui.Ending {
+  // No key uses Alt, so a key that quickly follows Esc is just the next key.
+  options = ui.Options { uses_alt: false }
   (ending, received) = terminal.full_screen(time_to_stop, screen => with ScreenIo = screen.io() {
-    ui.run(edit app, (edit draft, edit provider) => with ui.View = edit provider {
+    ui.run(edit app, options, (edit draft, edit provider) => with ui.View = edit provider {
       view.show(edit draft)
+      keep_saved(folder, edit draft)
     })
-  })
+  }) catch e {
+    fail Failure { message: "can't use the terminal: {e}" }
+  }
 
   // If a signal stopped the program, it exits by that signal once main has returned.
   if received is some(signal) { Signals.exit_with_signal(signal) }
   ending
 }
 
-fn main() -> u8 {
-  _ = cli.read<Options>("plates") catch e { return cli.report(e) }
-  var app = App.new(Book.new())
-  ending = run_on_screen(edit app) catch e {
-    return io.report(1, "plates: can't use the terminal: {e}")
+fn coach(folder: Path) -> u8 {
+  _lock = storage.claim_folder(folder)
+  var app = App.new(storage.load(folder) else Book.new())
+  ending = run_on_screen(folder, edit app)
+  if app.has_unsaved_changes {
+    storage.save(folder, app.book) catch e {
+      Console.print(json.encode(app.book))
+      fail Failure { message: "can't save book.json, so its text is printed above: {e}" }
+    }
   }
 
-  // Save the user's work however it ended, but act on what they chose only after a quit.
   match ending {
     :quit => 0
     :interrupted => 130  // as a shell reports Ctrl-C
   }
+}
+
+fn main() -> u8 {
+  options = cli.read<Options>("plates") catch e { return cli.report(e) }
+  folder: Path = if options.folder is some(named) { named.path() } else { "plates-data" }
+  coach(folder) catch failure { io.report(1, "plates: {failure.message}") }
 }

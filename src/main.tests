@@ -1,37 +1,99 @@
-// These tests run the real main on a fake terminal. Time is simulated, so waiting takes no time.
-import sockets { FakeSignals }
-import system { FakeEnv, FakeLog, FakeStdin, FakeStdout }
-import unix { FakeTerminal }
+// These tests run the real main on a simulated machine, where waiting takes no time.
+import extra/tui
+import server/scenarios {
+  HostProcess, becomes_true, power_loss, read_file, run_command, set_disk_fault, start_command,
+  write_file,
+}
+import ./sample { sample_book }
 
-with Env = FakeEnv.new(),
-  Log = FakeLog.new(),
-  Signals = FakeSignals.new(),
-  Stdin = FakeStdin { input: [], stays_open: true },
-  Stdout, Console = FakeStdout.new(),
-  Terminal = FakeTerminal.new()
+const book_file = "plates-data/book.json"
 
-test "q quits, and the terminal is put back" {
-  // If the q were lost, the program would rightly keep running.
-  run_as_written()
-  Stdin.after(2s, "q")
-  expect main() == 0 and Terminal.mode is :normal
-  expect Stdout.out.contains("Plates on the Bar")
+fn screen(app: HostProcess) -> Text {
+  var pane = tui.Pane.new(80, 24, 0)
+  _ = pane.push(app.terminal_output().bytes)
+  pane.frame(0).text()
 }
 
-test "Ctrl-C isn't a success" {
-  run_as_written()
-  Stdin.after(1s, "\x03")
-  expect main() == 130
+// Types the keys, and waits for the screen to show the text.
+fn press(app: HostProcess, keys: Str, expected: Str) {
+  app.type_text(keys)
+  expect becomes_true(5s, () => screen(app).contains(expected))
 }
 
-test "the terminal is put back after SIGTERM" {
-  run_as_written()  // If the signal were lost, the program would rightly keep running.
-  Signals.after(1s, :term)
-  _ = main()
-  expect Terminal.mode is :normal and Signals.exit_signal == :term
+fn open(folder: Str = "") -> HostProcess {
+  app = start_command(folder, has_terminal: true)
+  press(app, "", "Plates on the Bar")
+  app
 }
 
-test "it says so if there's no terminal" {
-  Terminal.attached = false
-  expect main() == 1 and Log.lines.any(line => line.contains("can't use the terminal"))
+test "a change outlives a power cut" with scenarios {
+  scenarios.run(main, autostart: false, () => {
+    press(open("gym"), "e20, 15\r10x4\r", "Bars: 20 kg, 15 kg")
+    power_loss()
+    app = open("gym")
+    press(app, "", "Bars: 20 kg, 15 kg")
+    app.type_text("q")
+    expect app.wait_for_exit(1s) == 0
+  })
+}
+
+test "a second window can't open the same folder" with scenarios {
+  scenarios.run(main, autostart: false, () => {
+    first = open()
+    second = run_command("", has_terminal: true)
+    expect second.exit_code == 1
+    expect (second.stdout + second.stderr).contains("open in another window")
+    first.type_text("\x03")
+    expect first.wait_for_exit(1s) == 130
+  })
+}
+
+test "a full disk is shown, and the save is tried again" with scenarios {
+  scenarios.run(main, autostart: false, () => {
+    app = open()
+    set_disk_fault(:full)
+    press(app, "e17.5\r\r", "Not saved")
+    set_disk_fault(:ok)
+    expect becomes_true(5s, () => not screen(app).contains("Not saved"))
+    expect read_file(book_file) is some(saved) and saved.contains("17500")
+  })
+}
+
+test "a book that can't be saved is printed at the end" with scenarios {
+  scenarios.run(main, autostart: false, () => {
+    app = open()
+    set_disk_fault(:full)
+    app.type_text("e17.5\r\rq")
+    expect app.wait_for_exit(5s) == 1 and app.terminal_output().contains(`"bars":[17500]`)
+  })
+}
+
+test "a damaged book is left alone" with scenarios {
+  whole = json.encode(sample_book())
+  damaged = each(
+    copy whole[..whole.size / 2],
+    whole.replace(`"last_id":6`, `"last_id":2`),
+    whole.replace(`"begun":[]`, `"begun":[[9,[]]]`),
+  )
+  scenarios.run(main, autostart: false, () => {
+    write_file(book_file, damaged)
+    result = run_command("")
+    expect result.exit_code == 1 and result.stderr.contains("book.json is damaged")
+    expect read_file(book_file) == damaged
+  })
+}
+
+test "it says so if there's no terminal" with scenarios {
+  scenarios.run(main, autostart: false, () => {
+    result = run_command("")
+    expect result.exit_code == 1 and result.stderr.contains("can't use the terminal")
+  })
+}
+
+test "the terminal is put back after SIGTERM" with scenarios {
+  scenarios.run(main, autostart: false, () => {
+    app = open()
+    app.signal(:term)
+    expect app.wait_for_exit(10s) == 143 and app.terminal_output().contains("\x1b[?1049l")
+  })
 }

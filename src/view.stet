@@ -18,6 +18,7 @@ pub fn show(edit app: App) {
   ui.label(" Plates on the Bar", style: strong)
   ui.column(height: :fill, padding: (1, 0), () => gym_screen(edit app))
   if ui.is_pressed(:char('q'), help: "quit") { ui.quit() }
+  if app.save_error is some(reason) { ui.text("Not saved: {reason}", style: alarm) }
   ui.key_help()
   form_dialog(edit app)
 }
