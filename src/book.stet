@@ -126,6 +126,20 @@ pub fn Book.members_of(self, group: Str) -> List<Int> {
   @members.filter_map((id, member) => if member.group == group { id } else { none })
 }
 
+// The ids of the members, group by group.
+pub fn Book.roster(self) -> List<Int> { @members.keys().sorted_by(id => @member(id).group[..]) }
+
+pub fn Book.groups(self) -> List<Text> {
+  names = @members.map((_, member) => member.group) + @sessions.map((_, session) => session.group)
+  Set.of(names.filter(name => not name.is_empty())).keys().sorted()
+}
+
+pub fn Book.lifts(self) -> List<Text> {
+  var names = Set.of(@sessions.map((_, session) => session.lift))
+  for _, member in @members { names.extend(member.bests.keys()) }
+  names.keys()
+}
+
 // The ids of the sessions, in the order that they're held.
 pub fn Book.timetable(self) -> List<Int> {
   @sessions.keys().sorted_by(id => (@session(id).week, @session(id).day, id))

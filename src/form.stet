@@ -1,11 +1,12 @@
 // The forms that the coach fills in, and what each does to the book.
+import unicode
 import ./book { Book }
 import ./gym { Gym }
 import ./notation { Unreadable }
 import ./targets { Cut, Rule, Start }
-import ./units { percent }
+import ./units { Grams, kg, percent }
 
-pub type Subject = equipment | rule
+pub type Subject = equipment | rule | member(id: Int?)
 
 pub data Field { label: Text, example: Text, value: Text }
 pub data Problem { field: Size, message: Text }
@@ -42,15 +43,71 @@ pub fn for_rule(rule: Rule) -> Form {
   }
 }
 
+pub fn for_new_member(group: Str) -> Form { member_form(none, "New member", "", group, "") }
+
+pub fn for_member(book: Book, id: Int) -> Form {
+  member = book.member(id)
+  bests = member.bests.map((lift, best) => "{lift} {kg(best.weight)}").join(", ")
+  member_form(id, "Edit member", member.name, member.group, bests)
+}
+
+fn member_form(id: Int?, title: Str, name: Str, group: Str, bests: Str) -> Form {
+  Form {
+    subject: :member(id),
+    title,
+    fields: [
+      Field { label: "Name", example: "Noura", value: name },
+      Field { label: "Group", example: "Morning", value: group },
+      Field { label: "Best lifts (kg)", example: "Squat 60, Bench 37.5", value: bests },
+    ],
+  }
+}
+
 // Changes the book, or else fails with the first field that's wrong and leaves the book alone.
-pub fn Form.submit(self, edit book: Book) {
+// Returns the id of what was saved, if it has one.
+pub fn Form.submit(self, edit book: Book) -> Int? {
   match @subject {
     :equipment => book.set_gym(Gym {
       bars: @read(0, notation.read_bars),
       plates: @read(1, notation.read_plates),
     })
     :rule => book.set_rule(Rule { cut: @read(0, read_cut), start: @read(1, read_start) })
+    :member(id) => return @submit_member(edit book, id)
   }
+
+  none
+}
+
+fn Form.submit_member(self, edit book: Book, id: Int?) -> Int {
+  name = @read(0, read_needed_name)
+  if book.members.any((other, member) => other != id and is_same_name(member.name, name)) {
+    fail Problem { field: 0, message: "Another member has that name, so cards would mix them up." }
+  }
+
+  group = as_known(notation.read_name(@fields[1].value), book.groups())
+  var weights = Map<Text, Grams>()
+  for (lift, weight) in @read(2, notation.read_bests) {
+    weights[as_known(lift, book.lifts())] = weight
+  }
+
+  book.save_member(id, name, group, weights)
+}
+
+fn is_same_name(a: Str, b: Str) -> Bool { unicode.name_key(a) == unicode.name_key(b) }
+
+// The book compares names exactly, so "squat" has to become the "Squat" that it already has.
+fn as_known(name: Str, known: [Text]) -> Text {
+  if known.first_where(other => is_same_name(other, name)) is some(spelling) {
+    spelling
+  } else {
+    name
+  }
+}
+
+fn read_needed_name(text: Str) -> Text {
+  name = notation.read_name(text)
+  if name.is_empty() { fail Unreadable { message: "This can't be blank." } }
+  name
 }
 
 fn Form.read<T: Owned>(self, field: Size, reader: fn(Str) -> T fails Unreadable) -> T {

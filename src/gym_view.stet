@@ -4,7 +4,7 @@ part of view
 fn gym_screen(edit app: App) {
   gym = app.book.gym
   rule = app.book.rule
-  ui.scroll("gym", () => ui.column(gap: 1, padding: (0, 1), () => {
+  ui.scroll("gym", () => ui.column(gap: 1, () => {
     ui.text(
       "A missed set lowers her targets in that lift by {percent(rule.cut)}, {rule.start.words}."
     )

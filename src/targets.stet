@@ -55,6 +55,11 @@ pub fn Best.working_weight(self, place: Place) -> Int {
   grams
 }
 
+// The working weight once all her misses have taken effect.
+pub fn Best.weight_after_misses(self) -> Int {
+  @working_weight(Place { week: Int.max_value(), day: 1, session: 1, set: 1 })
+}
+
 pub fn Best.target(self, share: Permille, place: Place) -> Int {
   // Nobody is asked for more than the coach's percentage of her best.
   claim 0 <= result * 1000 <= @weight * share

@@ -1,24 +1,68 @@
 // What the screen shows, and what each key does.
 import extra/term_ui as ui
 import extra/tui { Style }
-import ./app { App }
+import ./app { App, Screen }
 import ./form
 import ./plates
+import ./targets { Best }
 import ./units { kg, percent }
 
-part gym_view, form_view
+part members_view, gym_view, form_view
 
 const strong = Style { bold: true }
 const muted = Style { dim: true }
+const good = Style { color: :green }
 const alarm = Style { color: :red, bold: true }
 
 // This runs again after every key or timer, so change the state only inside a handler, such as
 // `if ui.is_pressed(…)` or `if ui.every(…)`.
 pub fn show(edit app: App) {
-  ui.label(" Plates on the Bar", style: strong)
-  ui.column(height: :fill, padding: (1, 0), () => gym_screen(edit app))
+  ui.intercept_keys(_ => {
+    app.notice = none
+    false
+  })
+
+  title_bar(edit app)
+  ui.column(height: :fill, padding: (1, 0), () => match app.screen {
+    :members => members_screen(edit app)
+    :gym => gym_screen(edit app)
+  })
+
   if ui.is_pressed(:char('q'), help: "quit") { ui.quit() }
   if app.save_error is some(reason) { ui.text("Not saved: {reason}", style: alarm) }
+  if app.notice is some(notice) {
+    ui.text(notice.text, style: if notice.is_problem { alarm } else { good })
+  }
+
   ui.key_help()
   form_dialog(edit app)
+  removal_dialog(edit app)
+}
+
+fn title_bar(edit app: App) {
+  ui.row(gap: 1, padding: (1, 0), () => {
+    ui.label("Plates on the Bar  ", style: strong)
+    for screen in Screen.all {
+      ui.row(() => {
+        ui.label(" {screen.key} {screen.title} ", style: Style { reverse: screen == app.screen })
+        if ui.is_pressed(:char(screen.key)) or ui.is_clicked() { app.screen = screen }
+      })
+    }
+  })
+
+  ui.separator()
+}
+
+fn removal_dialog(edit app: App) {
+  removal = app.removal else return
+  name = match removal {
+    :member(id) => app.book.member(id).name
+  }
+
+  ui.dialog("removal", "Remove this?", gap: 1, () => {
+    ui.text(name)
+    if ui.is_pressed(:char('y'), help: "remove") { app.confirm_removal() }
+    if ui.is_pressed(:escape, help: "keep") or ui.is_pressed(:char('n')) { app.removal = none }
+    ui.key_help()
+  })
 }

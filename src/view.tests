@@ -1,6 +1,6 @@
 // A Session runs the view with no terminal.
 import ./book { Book }
-import ./sample { sample_book }
+import ./sample { sample_book, sara, week_1 }
 
 type Desk { app: App, session: ui.Session = ui.Session.new((80, 24)) }
 
@@ -14,11 +14,12 @@ fn Desk.press(edit self, keys: Str) -> Text {
 
 const clear = "\x15"
 const save = "\x13"
+const down = "\x1b[B"
 const escape = "\x1b"
 
 test "the gym's equipment is entered and shown" {
   var desk = desk_with(Book.new())
-  expect desk.press("").contains("Press e to enter")
+  expect desk.press("4").contains("Press e to enter")
   screen = desk.press("e20, 15\r5x3, 20x4\r")
   expect screen.contains("Bars: 20 kg, 15 kg") and screen.contains("20 kg x 4")
   expect screen.contains("the odd one isn't used")
@@ -26,20 +27,55 @@ test "the gym's equipment is entered and shown" {
 
 test "a mistake keeps the form open at that field, and changes nothing" {
   var desk = desk_with(Book.new())
-  expect desk.press("eheavy\r20x4\r").contains(`"heavy" isn't a weight`)
+  expect desk.press("4eheavy\r20x4\r").contains(`"heavy" isn't a weight`)
   expect desk.app.book == Book.new()
   expect desk.press("{clear}20{save}").contains("Bars: 20 kg")
 }
 
 test "Esc drops what was typed" {
   var desk = desk_with(sample_book())
-  _ = desk.press("e{clear}7q{escape}")
+  _ = desk.press("4e{clear}7q{escape}")
   expect desk.app.book == sample_book() and desk.app.form is none and not desk.session.has_quit()
 }
 
 test "the coach sets her rule" {
   var desk = desk_with(Book.new())
-  expect desk.press("r{clear}100{save}").contains("under 100%")
+  expect desk.press("4r{clear}100{save}").contains("under 100%")
   expect desk.press("{clear}7.5\r{clear}week\r").contains("Type set or session.")
   expect desk.press("{clear}Session\r").contains("by 7.5%, from the next session")
+}
+
+test "members are added, and a group or a lift keeps its first spelling" {
+  var desk = desk_with(Book.new())
+  _ = desk.press("3aNoura\rMorning\rSquat 60, Bench 37.5\r")
+  screen = desk.press("aReem\r{clear}MORNING\rsquat 70\r")
+  expect screen.contains("Squat 60, Bench 37.5") and screen.contains("Squat 70")
+  expect desk.app.book.groups() == ["Morning"]
+}
+
+test "a member needs a name of her own" {
+  var desk = desk_with(sample_book())
+  expect desk.press("3a{save}").contains("can't be blank")
+  expect desk.press(" noura{save}").contains("Another member has that name")
+}
+
+test "the selection follows a member to another group" {
+  var desk = desk_with(sample_book())
+  _ = desk.press("3{down}e\r{clear}Night{save}")
+  expect desk.app.member_row == 3 and desk.press("e").contains("Squat 50")
+}
+
+test "removing a member asks first" {
+  var desk = desk_with(sample_book())
+  expect desk.press("3dn").contains("Noura")
+  expect not desk.press("dy").contains("Noura")
+}
+
+test "a member's misses are shown, and her records keep her in the book" {
+  var book = sample_book()
+  book.record(week_1, 1, 1, :missed)
+  var desk = desk_with(book)
+  expect desk.press("3").contains("Squat 100 (now 95)")
+  expect desk.press("{down}{down}{down}dy").contains("She has recorded sets")
+  expect desk.app.book.members.has(sara) and not desk.press(down).contains("She has recorded")
 }
