@@ -1,13 +1,15 @@
 // The state of the interface, and what the coach can do to it. It knows nothing about the screen.
 import ./book { Book }
 import ./form { Form }
+import ./station { Station }
 
 pub table Screen | title: Str | key: Char {
+  plan           | "Plan"     | '1'
   members        | "Members"  | '3'
   gym            | "Gym"      | '4'
 }
 
-pub type Removal = member(Int)
+pub type Removal = member(Int) | session(Int)
 pub data Notice { text: Text, is_problem: Bool = false }
 
 pub type App {
@@ -15,16 +17,58 @@ pub type App {
   pub readonly has_unsaved_changes: Bool = false,
   // Why the last save failed, until one succeeds.
   pub readonly save_error: Text? = none,
-  pub screen: Screen = :gym,
+  pub screen: Screen,
+  // The selected session. It's none only if there are no sessions.
+  pub readonly session: Int?,
+  // The first member that the plan's table shows, when they don't all fit.
+  pub first_column: Size = 0,
   pub member_row: Size = 0,
   pub form: Form? = none,
   // What the coach is being asked to confirm.
   pub removal: Removal? = none,
   // It's shown until the next key.
   pub notice: Notice? = none,
+  // The plans that have been drawn since the book last changed, by session.
+  plans: Map<Int, Frozen<List<Station>>> = Map(),
 }
 
-pub fn App.new(take book: Book) -> App { App { book } }
+// Opens at whatever the coach has to do next.
+pub fn App.new(take book: Book) -> App {
+  screen: Screen = if book.gym.bars.is_empty() {
+    :gym
+  } else if book.members.is_empty() {
+    :members
+  } else {
+    :plan
+  }
+
+  timetable = book.timetable()
+  session = timetable.find_last_where(id => book.has_begun(id)).map(at => timetable[at])
+    else timetable.first()
+  App { book, screen, session }
+}
+
+pub fn App.plan(edit self, id: Int) -> Frozen<List<Station>> {
+  @plans.get_or_insert_by(id, () => Frozen.of(@book.plan(id)))
+}
+
+// The sessions of the selected session's group.
+pub fn App.group_sessions(self) -> List<Int> {
+  group = @book.session(@session else return []).group
+  @book.timetable().filter(id => @book.session(id).group == group)
+}
+
+pub fn App.select_session(edit self, id: Int?) { @session = id }
+
+// Goes to the next group that has a session, in the same week if it can.
+pub fn App.next_group(edit self) {
+  current = @book.session(@session else return)
+  @first_column = 0
+  @select_session(@book.timetable().min_by(id => {
+    other = @book.session(id)
+    (other.group <= current.group, other.group[..], (other.week - current.week).abs())
+  }))
+}
 
 // The form closes, unless it has a problem to show.
 pub fn App.submit_form(edit self) {
@@ -38,6 +82,8 @@ pub fn App.submit_form(edit self) {
   if filled.subject is :member(_) and saved is some(id) {
     @member_row = @book.roster().find(id) else panic("she has just been saved")
   }
+
+  if filled.subject is :session(_) { @select_session(saved) }
 }
 
 pub fn App.selected_member(self) -> Int? { @book.roster().get(@member_row) }
@@ -47,6 +93,7 @@ pub fn App.confirm_removal(edit self) {
   {
     match removal {
       :member(id) => @book.remove_member(id)
+      :session(id) => @remove_session(id)
     }
   } catch refusal {
     return @warn(refusal.message)
@@ -55,9 +102,19 @@ pub fn App.confirm_removal(edit self) {
   @book_changed()
 }
 
+fn App.remove_session(edit self, id: Int) {
+  rows = @group_sessions()
+  at = rows.find(id) else panic("only the selected session is removed")
+  @book.remove_session(id)
+  @select_session(rows.get(at + 1) else rows.get(at - 1) else @book.timetable().first())
+}
+
 pub fn App.warn(edit self, text: Str) { @notice = Notice { text, is_problem: true } }
 
-fn App.book_changed(edit self) { @has_unsaved_changes = true }
+fn App.book_changed(edit self) {
+  @has_unsaved_changes = true
+  @plans.clear()
+}
 
 pub fn App.note_saved(edit self) { (@has_unsaved_changes, @save_error) = (false, none) }
 

@@ -1,12 +1,12 @@
 // The forms that the coach fills in, and what each does to the book.
 import unicode
-import ./book { Book }
+import ./book { Book, Day, Session }
 import ./gym { Gym }
 import ./notation { Unreadable }
 import ./targets { Cut, Rule, Start }
 import ./units { Grams, kg, percent }
 
-pub type Subject = equipment | rule | member(id: Int?)
+pub type Subject = equipment | rule | member(id: Int?) | session(id: Int?)
 
 pub data Field { label: Text, example: Text, value: Text }
 pub data Problem { field: Size, message: Text }
@@ -63,6 +63,48 @@ fn member_form(id: Int?, title: Str, name: Str, group: Str, bests: Str) -> Form 
   }
 }
 
+// Starts from a session that's like the new one, or with none, from the book's first group and
+// lift.
+pub fn for_new_session(book: Book, like: Session?) -> Form {
+  session = like else Session {
+    group: book.groups().first() else "",
+    week: 1,
+    day: 1,
+    lift: book.lifts().first() else "",
+    blocks: [],
+    bars: 2,
+  }
+
+  session_form(none, "New session", session, session.week)
+}
+
+pub fn for_next_week(session: Session) -> Form {
+  session_form(none, "Copy to another week", session, session.week + 1)
+}
+
+pub fn for_session(book: Book, id: Int) -> Form {
+  session_form(id, "Edit session", book.session(id), book.session(id).week)
+}
+
+fn session_form(id: Int?, title: Str, session: Session, week: Int) -> Form {
+  Form {
+    subject: :session(id),
+    title,
+    fields: [
+      Field { label: "Group", example: "Morning", value: session.group },
+      Field { label: "Week", example: "1", value: "{week}" },
+      Field { label: "Day (1 to 7)", example: "1", value: "{session.day}" },
+      Field { label: "Lift", example: "Squat", value: session.lift },
+      Field {
+        label: "Sets x reps @ %",
+        example: "1x5@60, 3x5@75",
+        value: notation.write_blocks(session.blocks),
+      },
+      Field { label: "Bars to use", example: "2", value: "{session.bars}" },
+    ],
+  }
+}
+
 // Changes the book, or else fails with the first field that's wrong and leaves the book alone.
 // Returns the id of what was saved, if it has one.
 pub fn Form.submit(self, edit book: Book) -> Int? {
@@ -73,6 +115,7 @@ pub fn Form.submit(self, edit book: Book) -> Int? {
     })
     :rule => book.set_rule(Rule { cut: @read(0, read_cut), start: @read(1, read_start) })
     :member(id) => return @submit_member(edit book, id)
+    :session(id) => return @submit_session(edit book, id)
   }
 
   none
@@ -91,6 +134,21 @@ fn Form.submit_member(self, edit book: Book, id: Int?) -> Int {
   }
 
   book.save_member(id, name, group, weights)
+}
+
+fn Form.submit_session(self, edit book: Book, id: Int?) -> Int {
+  session = Session {
+    group: as_known(@read(0, read_needed_name), book.groups()),
+    week: @read(1, notation.read_count),
+    day: @read(2, read_day),
+    lift: as_known(@read(3, read_needed_name), book.lifts()),
+    blocks: @read(4, notation.read_blocks),
+    bars: @read(5, notation.read_count),
+  }
+
+  book.save_session(id, session) catch refusal {
+    fail Problem { field: 0, message: refusal.message }
+  }
 }
 
 fn is_same_name(a: Str, b: Str) -> Bool { unicode.name_key(a) == unicode.name_key(b) }
@@ -112,6 +170,11 @@ fn read_needed_name(text: Str) -> Text {
 
 fn Form.read<T: Owned>(self, field: Size, reader: fn(Str) -> T fails Unreadable) -> T {
   reader(@fields[field].value) catch e { fail Problem { field, message: e.message } }
+}
+
+fn read_day(text: Str) -> Day {
+  if notation.read_number(text) is some(number) and Day.of(number) is some(day) { return day }
+  fail Unreadable { message: "The day is a number from 1 to 7." }
 }
 
 fn read_cut(text: Str) -> Cut {

@@ -31,7 +31,7 @@ test "a change outlives a power cut" with scenarios {
     press(open("gym"), "e20, 15\r10x4\r", "Bars: 20 kg, 15 kg")
     power_loss()
     app = open("gym")
-    press(app, "", "Bars: 20 kg, 15 kg")
+    press(app, "4", "Bars: 20 kg, 15 kg")
     app.type_text("q")
     expect app.wait_for_exit(1s) == 0
   })

@@ -1,17 +1,22 @@
 // What the screen shows, and what each key does.
 import extra/term_ui as ui
-import extra/tui { Style }
+import extra/tui { Run, Style }
 import ./app { App, Screen }
+import ./book { Refusal }
+import ./cards
 import ./form
+import ./notation
 import ./plates
+import ./station { Station }
 import ./targets { Best }
 import ./units { kg, percent }
 
-part members_view, gym_view, form_view
+part plan_view, members_view, gym_view, form_view
 
 const strong = Style { bold: true }
 const muted = Style { dim: true }
 const good = Style { color: :green }
+const caution = Style { color: :yellow }
 const alarm = Style { color: :red, bold: true }
 
 // This runs again after every key or timer, so change the state only inside a handler, such as
@@ -24,6 +29,7 @@ pub fn show(edit app: App) {
 
   title_bar(edit app)
   ui.column(height: :fill, padding: (1, 0), () => match app.screen {
+    :plan => plan_screen(edit app)
     :members => members_screen(edit app)
     :gym => gym_screen(edit app)
   })
@@ -55,8 +61,9 @@ fn title_bar(edit app: App) {
 
 fn removal_dialog(edit app: App) {
   removal = app.removal else return
-  name = match removal {
+  name: Text = match removal {
     :member(id) => app.book.member(id).name
+    :session(id) => cards.title(app.book.session(id))
   }
 
   ui.dialog("removal", "Remove this?", gap: 1, () => {

@@ -15,6 +15,7 @@ fn Desk.press(edit self, keys: Str) -> Text {
 const clear = "\x15"
 const save = "\x13"
 const down = "\x1b[B"
+const right = "\x1b[C"
 const escape = "\x1b"
 
 test "the gym's equipment is entered and shown" {
@@ -78,4 +79,53 @@ test "a member's misses are shown, and her records keep her in the book" {
   expect desk.press("3").contains("Squat 100 (now 95)")
   expect desk.press("{down}{down}{down}dy").contains("She has recorded sets")
   expect desk.app.book.members.has(sara) and not desk.press(down).contains("She has recorded")
+}
+
+// The words of the first line that has this text.
+fn row(screen: Str, text: Str) -> Text {
+  line = screen.lines().first_where(line => line.contains(text)) else panic("no {text} in {screen}")
+  line.words().list().join(" ")
+}
+
+test "the table has each member's heaviest load, and a copy goes to the next week" {
+  var desk = desk_with(sample_book())
+  expect row(desk.press(""), "Week") == "Week Day Lift Sets Done Noura Reem Lama Sara"
+  expect row(desk.press(""), "2x5@75%") == "1 1 Squat 2x5@75% 0/8 30 37.5 60 75"
+  screen = desk.press("{down}c\r\r\r\r{clear}1x3@80\r\r")
+  expect row(screen, "1x3@80%") == "3 1 Squat 1x3@80% 0/4 30 40 62.5 80"
+}
+
+test "the table follows a change to the plates" {
+  var desk = desk_with(sample_book())
+  _ = desk.press("")
+  expect row(desk.press("4e\r{clear}10x4\r1"), "2x5@75%").ends_with("15 35 40 40")
+}
+
+test "a session is checked, and says who has no best in its lift" {
+  var desk = desk_with(sample_book())
+  expect desk.press("e\r\r{clear}8{save}").contains("from 1 to 7")
+  expect desk.press("{clear}2\r{clear}Bench{save}").contains("with no best Bench: Noura")
+}
+
+test "each group has a table of its own" {
+  var desk = desk_with(sample_book())
+  expect desk.press("a{clear}Evening{save}").contains("Nobody is in Evening")
+  expect desk.press("g").contains("Noura") and desk.press("g").contains("Evening")
+  expect desk.press("dy").contains("Noura")
+  expect desk.press("dydy").contains("Press a to plan a session")
+}
+
+test "a session that has begun isn't edited or removed" {
+  var book = sample_book()
+  book.record(week_1, 1, 1, :missed)
+  var desk = desk_with(book)
+  expect desk.press(each("e", "dy")).contains("has recorded sets") and desk.app.book == book
+  expect row(desk.press(""), "1/8").ends_with("75!")
+}
+
+test "members who don't fit are reached with the arrows" {
+  var desk = desk_with(sample_book())
+  for number in 1..=4 { _ = desk.press("3aExtra {number}\r\rSquat 50\r") }
+  expect not desk.press("1").contains("Extra 4")
+  expect desk.press(right.repeat(9)).contains("Extra 4")
 }

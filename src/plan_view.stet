@@ -1,0 +1,120 @@
+// The coach's table: a group's sessions down the side, and its members across the top.
+part of view
+
+const session_columns = [
+  ui.TableColumn { title: "Week", width: :fixed(4) },
+  ui.TableColumn { title: "Day", width: :fixed(3) },
+  ui.TableColumn { title: "Lift", width: :at_most(10) },
+  ui.TableColumn { title: "Sets" },
+  ui.TableColumn { title: "Done", width: :fit },
+]
+
+// What the session's own columns need, with enough left for its sets.
+const session_width = 42
+const member_width = 7
+
+fn plan_screen(edit app: App) {
+  id = app.session else {
+    ui.text("Press a to plan a session: a group, a lift, and its sets.", style: strong)
+    if ui.is_pressed(:char('a'), help: "add") { app.form = form.for_new_session(app.book, none) }
+    return
+  }
+
+  session = copy app.book.session(id)
+  ui.styled_text(
+    [
+      Run { text: session.group, style: strong },
+      Run { text: "   each member's heaviest load in kg, with ! for a miss", style: muted },
+    ],
+    wraps: false,
+  )
+  ui.with_size((width, _) => plan_table(edit app, session.group, width))
+  left_out_notes(edit app, id)
+
+  if ui.is_pressed(:char('a'), help: "add") { app.form = form.for_new_session(app.book, session) }
+  if ui.is_pressed(:char('c'), help: "copy") { app.form = form.for_next_week(session) }
+  if ui.is_pressed(:char('e'), help: "edit") {
+    if app.book.has_begun(id) {
+      app.warn(Refusal.session_begun.message)
+    } else {
+      app.form = form.for_session(app.book, id)
+    }
+  }
+
+  if ui.is_pressed(:char('d'), help: "delete") { app.removal = :session(id) }
+  if ui.is_pressed(:char('g'), help: "next group") { app.next_group() }
+}
+
+fn plan_table(edit app: App, group: Str, width: Size) {
+  everyone = app.book.members_of(group)
+  room = max((width - session_width) / (member_width + 2), 1)
+  hidden = max(everyone.size - room, 0)
+  first = min(app.first_column, hidden)
+  members = everyone[first..].first_items(room)
+  names = members.map(member => app.book.member(member).name)
+  var columns = copy session_columns[..]
+  for name in names {
+    columns.push(ui.TableColumn { title: name, width: :fixed(member_width), align: :right })
+  }
+
+  rows = app.group_sessions()
+  selected = rows.find_where(id => app.session == id) else return
+  chosen = ui.table_list("sessions", columns, rows.size, selected, (row, column) => {
+    id = rows[row]
+    if members.get(column - session_columns.size) is some(member) {
+      load_cell(app.plan(id).value, member)
+    } else {
+      session_cell(edit app, id, column)
+    }
+  })
+
+  if chosen != selected { app.select_session(rows[chosen]) }
+
+  if hidden == 0 { return }
+  ui.label(
+    "← members {first + 1} to {first + members.size} of {everyone.size} →",
+    style: muted,
+    align: :right,
+  )
+  if ui.is_pressed(:left) { app.first_column = max(first - 1, 0) }
+  if ui.is_pressed(:right) { app.first_column = min(first + 1, hidden) }
+}
+
+fn session_cell(edit app: App, id: Int, column: Size) {
+  match column {
+    0 => ui.label("{app.book.session(id).week}")
+    1 => ui.label("{app.book.session(id).day}")
+    2 => ui.label(app.book.session(id).lift)
+    3 => ui.text(notation.write_blocks(app.book.session(id).blocks))
+    else => ui.label(progress(app.plan(id).value))
+  }
+}
+
+fn progress(stations: [Station]) -> Text {
+  done = stations.sum(station => station.done.size)
+  "{done}/{done + stations.sum(station => station.queue.size)}"
+}
+
+fn load_cell(stations: [Station], member: Int) {
+  for station in stations {
+    hers = cards.lines(station)
+      .filter(line => line.turn.set.member == member and line.outcome != :skipped)
+    heaviest = hers.max_by(line => station.weight_of(line.turn) else 0) else continue
+    load = cards.load_text(station, heaviest.turn)
+    if hers.any(line => line.outcome == :missed) {
+      return ui.label("{load}!", style: alarm, align: :right)
+    }
+
+    return ui.label(load, align: :right)
+  }
+
+  ui.label("-", style: muted, align: :right)
+}
+
+fn left_out_notes(edit app: App, id: Int) {
+  stations = app.plan(id).value
+  ui.column(
+    height: :at_most(4),
+    () => for note in cards.left_out(app.book, id, stations) { ui.label(note, style: caution) },
+  )
+}
