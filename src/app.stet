@@ -1,10 +1,13 @@
 // The state of the interface, and what the coach can do to it. It knows nothing about the screen.
 import ./book { Book }
+import ./cards
 import ./form { Form }
-import ./station { Station }
+import ./station { Outcome, Station }
+import ./units
 
 pub table Screen | title: Str | key: Char {
   plan           | "Plan"     | '1'
+  floor          | "Floor"    | '2'
   members        | "Members"  | '3'
   gym            | "Gym"      | '4'
 }
@@ -22,6 +25,9 @@ pub type App {
   pub readonly session: Int?,
   // The first member that the plan's table shows, when they don't all fit.
   pub first_column: Size = 0,
+  // The selected bar of that session, and the selected line of its card.
+  bar: Size = 0,
+  line: Size? = none,
   pub member_row: Size = 0,
   pub form: Form? = none,
   // What the coach is being asked to confirm.
@@ -58,7 +64,7 @@ pub fn App.group_sessions(self) -> List<Int> {
   @book.timetable().filter(id => @book.session(id).group == group)
 }
 
-pub fn App.select_session(edit self, id: Int?) { @session = id }
+pub fn App.select_session(edit self, id: Int?) { (@session, @bar, @line) = (id, 0, none) }
 
 // Goes to the next group that has a session, in the same week if it can.
 pub fn App.next_group(edit self) {
@@ -86,6 +92,50 @@ pub fn App.submit_form(edit self) {
   if filled.subject is :session(_) { @select_session(saved) }
 }
 
+// Positions in the session's plan, and in that bar's card.
+pub data Cursor { session: Int, bar: Size, line: Size }
+
+// Until the coach moves it, the cursor is on the bar's next turn, or else on its last.
+pub fn App.cursor(edit self) -> Cursor? {
+  session = try @session
+  stations = @plan(session).value
+  bar = try Size.of(min(@bar, stations.size - 1))
+  station = stations[bar]
+  last_line = station.done.size + station.queue.size - 1
+  Cursor { session, bar, line: try Size.of(min(@line else station.done.size, last_line)) }
+}
+
+pub fn App.select_bar(edit self, bar: Size) { (@bar, @line) = (bar, none) }
+
+pub fn App.select_line(edit self, line: Size) { @line = line }
+
+pub fn App.record(edit self, at: Cursor, outcome: Outcome) {
+  station = @plan(at.session).value[at.bar]
+  turn = Size.of(at.line - station.done.size) else return @warn("That set is recorded already.")
+  member = station.queue[turn].set.member
+  @book.record(at.session, at.bar, turn, outcome)
+  @book_changed()
+  if outcome is :missed {
+    rule = @book.rule
+    @inform("Down {units.percent(rule.cut)} {rule.start.words}: {@book.member(member).name}")
+  }
+}
+
+pub fn App.mark_absent(edit self, at: Cursor) {
+  member = cards.lines(@plan(at.session).value[at.bar])[at.line].turn.set.member
+  book.mark_absent(edit @book, at.session, member)
+  @book_changed()
+  @inform("Her remaining sets are skipped: {@book.member(member).name}")
+}
+
+// Takes back the selected record, or the bar's latest if the cursor is on a turn to come.
+pub fn App.take_back(edit self, at: Cursor) {
+  last_record = @plan(at.session).value[at.bar].done.size - 1
+  record = Size.of(min(at.line, last_record)) else return @warn("Nothing is recorded at this bar.")
+  @book.take_back(at.session, at.bar, record)
+  @book_changed()
+}
+
 pub fn App.selected_member(self) -> Int? { @book.roster().get(@member_row) }
 
 pub fn App.confirm_removal(edit self) {
@@ -109,11 +159,14 @@ fn App.remove_session(edit self, id: Int) {
   @select_session(rows.get(at + 1) else rows.get(at - 1) else @book.timetable().first())
 }
 
+pub fn App.inform(edit self, text: Str) { @notice = Notice { text } }
+
 pub fn App.warn(edit self, text: Str) { @notice = Notice { text, is_problem: true } }
 
 fn App.book_changed(edit self) {
   @has_unsaved_changes = true
   @plans.clear()
+  @line = none
 }
 
 pub fn App.note_saved(edit self) { (@has_unsaved_changes, @save_error) = (false, none) }

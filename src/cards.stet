@@ -85,7 +85,7 @@ fn for_session(book: Book, id: Int) -> Text {
   text
 }
 
-const headings: List<Text> = [
+pub const headings: List<Text> = [
   "", "Set", "Reps", "Target", "Load", "Remove", "Add", "Each end", "Lifter",
 ]
 
@@ -97,23 +97,24 @@ table mark(outcome: Outcome?) -> Str {
 }
 
 // The name comes last on a line, so that one written from right to left can't reorder the numbers.
-fn card(book: Book, station: Station) -> Text {
-  var rows: List<List<Text>> = [headings]
-  all = lines(station)
-  for Line { turn, outcome, change } in all {
-    rows.push([
-      mark(outcome),
-      "{turn.set.number}",
-      "{turn.set.reps}",
-      kg(turn.set.target),
-      load_text(station, turn),
-      listed(change?.remove else []),
-      listed(change?.add else []),
-      listed(turn.stack else []),
-      book.member(turn.set.member).name,
-    ])
-  }
+pub fn cells(book: Book, station: Station, line: Line) -> List<Text> {
+  Line { turn, outcome, change } = line
+  [
+    mark(outcome),
+    "{turn.set.number}",
+    "{turn.set.reps}",
+    kg(turn.set.target),
+    load_text(station, turn),
+    listed(change?.remove else []),
+    listed(change?.add else []),
+    listed(turn.stack else []),
+    book.member(turn.set.member).name,
+  ]
+}
 
+fn card(book: Book, station: Station) -> Text {
+  all = lines(station)
+  rows = [headings] + all.map(line => cells(book, station, line))
   var text = "the {kg(station.bar)} kg bar\nSet aside (kg x plates): {kit_text(station)}\n"
   text.add("Start with an empty bar, and make each change at both ends.\n\n")
   text.add(unicode.format_table(rows, [:left, :right, :right, :right, :right]))

@@ -31,6 +31,7 @@ fn plan_screen(edit app: App) {
   ui.with_size((width, _) => plan_table(edit app, session.group, width))
   left_out_notes(edit app, id)
 
+  if ui.is_pressed(:enter, help: "open") { app.screen = :floor }
   if ui.is_pressed(:char('a'), help: "add") { app.form = form.for_new_session(app.book, session) }
   if ui.is_pressed(:char('c'), help: "copy") { app.form = form.for_next_week(session) }
   if ui.is_pressed(:char('e'), help: "edit") {

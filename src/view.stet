@@ -1,17 +1,17 @@
 // What the screen shows, and what each key does.
 import extra/term_ui as ui
 import extra/tui { Run, Style }
-import ./app { App, Screen }
-import ./book { Refusal }
-import ./cards
+import ./app { App, Cursor, Screen }
+import ./book { Book, Refusal }
+import ./cards { Line }
 import ./form
 import ./notation
 import ./plates
 import ./station { Station }
 import ./targets { Best }
-import ./units { kg, percent }
+import ./units { Grams, kg, percent }
 
-part plan_view, members_view, gym_view, form_view
+part plan_view, floor_view, members_view, gym_view, form_view
 
 const strong = Style { bold: true }
 const muted = Style { dim: true }
@@ -30,6 +30,7 @@ pub fn show(edit app: App) {
   title_bar(edit app)
   ui.column(height: :fill, padding: (1, 0), () => match app.screen {
     :plan => plan_screen(edit app)
+    :floor => floor_screen(edit app)
     :members => members_screen(edit app)
     :gym => gym_screen(edit app)
   })

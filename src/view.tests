@@ -129,3 +129,55 @@ test "members who don't fit are reached with the arrows" {
   expect not desk.press("1").contains("Extra 4")
   expect desk.press(right.repeat(9)).contains("Extra 4")
 }
+
+test "the floor shows whose turn it is, and what to change" {
+  var desk = desk_with(sample_book())
+  screen = desk.press("\r{right} ")
+  expect row(screen, "Next").starts_with("Next: 75 kg for 5 reps")
+    and row(screen, "Next").ends_with("Sara")
+  expect screen.contains("Each end: add 5, 2.5") and row(screen, "2.5 5") == "2.5 5 20 20 5 2.5"
+  expect row(screen, "made") == "made 1 5 60 60 - 20 20 Lama"
+}
+
+test "a miss lowers the table's later weeks, until it's taken back" {
+  var desk = desk_with(sample_book())
+  expect desk.press("2{right} m").contains("Down 5% from the next set: Sara")
+  expect row(desk.press("1"), "0/8").ends_with("60 70")
+  expect row(desk.press("2u1"), "0/8").ends_with("60 75")
+}
+
+test "a set is recorded only once, and a finished bar says so" {
+  var desk = desk_with(sample_book())
+  expect desk.press("2u").contains("Nothing is recorded")
+  expect desk.press("  s ").contains("All done")
+  finished = desk.app.book
+  expect desk.press("m").contains("recorded already") and desk.app.book == finished
+}
+
+test "an absent member's turns are skipped, and the changes allow for that" {
+  var desk = desk_with(sample_book())
+  screen = desk.press("2{right}a")
+  expect screen.count("skipped ") == 2 and screen.contains("Each end: add 20, 5, 2.5")
+}
+
+type Choices = List<u8> where it.size <= 40
+
+test "no keys break the view, or leave a book that can't be opened" (
+  choices: Choices,
+  columns: u8,
+  rows: u8,
+) {
+  var desk = Desk {
+    app: App.new(sample_book()),
+    session: ui.Session.new((Int(columns), Int(rows) / 4)),
+  }
+
+  for choice in choices {
+    _ = desk.press("")
+    events = desk.session.active_events()
+    desk.session.send_event(events[choice % events.size])
+  }
+
+  _ = desk.press("")
+  expect desk.app.book.has_valid_ids()
+}

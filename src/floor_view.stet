@@ -1,0 +1,142 @@
+// The screen for a session in progress: one bar's card, with the selected turn drawn large.
+part of view
+
+// These go with `cards.headings`.
+const card_widths: List<ui.Length> = [
+  :fixed(7),
+  :fit,
+  :fit,
+  :fit,
+  :fit,
+  :fill,
+  :fill,
+  :fill,
+  :at_most(12),
+]
+
+fn floor_screen(edit app: App) {
+  if ui.is_pressed(:escape) { app.screen = :plan }
+  id = app.session
+    else return ui.text("There's no session yet. Press 1 to plan one.", style: strong)
+  ui.label(cards.title(app.book.session(id)), style: strong)
+  if app.cursor() is some(at) { bar_panel(edit app, at) }
+  left_out_notes(edit app, id)
+}
+
+fn bar_panel(edit app: App, at: Cursor) {
+  stations = app.plan(at.session).value
+  station = stations[at.bar]
+  lines = cards.lines(station)
+  bar_tabs(edit app, stations, at.bar)
+  ui.label("Set aside: {cards.kit_text(station)}", style: muted)
+  ui.canvas(height: :fixed(picture_height), (edit frame) => {
+    if lines[at.line].turn.stack is some(stack) { draw_bar(edit frame, station.bar, stack) }
+  })
+
+  turn_caption(app.book, station, lines[at.line], at.line)
+  ui.separator()
+
+  columns = List.filled_by(card_widths.size, column => ui.TableColumn {
+    title: cards.headings[column],
+    width: card_widths[column],
+  })
+
+  chosen = ui.table_list("card {at.bar}", columns, lines.size, at.line, (row, column) => {
+    style = if lines[row].outcome == :missed {
+      alarm
+    } else {
+      Style { dim: row < station.done.size }
+    }
+
+    ui.text(cards.cells(app.book, station, lines[row])[column], style: style)
+  })
+
+  if chosen != at.line { app.select_line(chosen) }
+
+  if ui.is_pressed(:char(' '), help: "made") { app.record(at, :made) }
+  if ui.is_pressed(:char('m'), help: "missed") { app.record(at, :missed) }
+  if ui.is_pressed(:char('s'), help: "skip") { app.record(at, :skipped) }
+  if ui.is_pressed(:char('a'), help: "absent") { app.mark_absent(at) }
+  if ui.is_pressed(:char('u'), help: "take back") { app.take_back(at) }
+}
+
+// Those before the selected bar give way to it if they don't all fit.
+fn bar_tabs(edit app: App, stations: [Station], selected: Size) {
+  var runs = List<Run>()
+  for bar in max(selected - 2, 0)..stations.size {
+    text = " Bar {bar + 1}: {kg(stations[bar].bar)} kg, {progress(stations[bar..bar + 1])} "
+    runs.push(Run { text, style: Style { reverse: bar == selected } })
+  }
+
+  ui.styled_text(runs, wraps: false)
+  if stations.size == 1 { return }
+  if ui.is_pressed(:left) { app.select_bar((selected - 1).floor_mod(stations.size)) }
+  if ui.is_pressed(:right, help: "next bar") { app.select_bar((selected + 1) % stations.size) }
+}
+
+fn turn_caption(book: Book, station: Station, line: Line, position: Size) {
+  set = line.turn.set
+  status = if line.outcome is some(outcome) {
+    "Recorded as {outcome.name}"
+  } else if position == station.done.size {
+    "Next"
+  } else {
+    "Later"
+  }
+
+  load = if station.weight_of(line.turn) is some(grams) { "{kg(grams)} kg" } else { "no bar" }
+  ui.label(
+    "{status}: {load} for {set.reps.with_noun("rep", "reps")} at {percent(set.share_of_best)}, by {book.member(set.member).name}",
+    style: strong,
+    align: :center,
+  )
+  ui.label(instruction(station, line), style: good, align: :center)
+}
+
+fn instruction(station: Station, line: Line) -> Text {
+  if station.queue.is_empty() { return "All done at this bar." }
+  if line.outcome is not none { return "" }
+  change =
+    line.change else return "The empty bar is over her target, so give her something lighter."
+  var steps = List<Text>()
+  if not change.remove.is_empty() { steps.push("remove {cards.listed(change.remove)}") }
+  if not change.add.is_empty() { steps.push("add {cards.listed(change.add)}") }
+  if steps.is_empty() { "Leave the bar as it is." } else { "Each end: {steps.join(", then ")}" }
+}
+
+// Five rows of plates, and one for their weights.
+const picture_height = 6
+
+// A plate from the side, from top to bottom.
+table plate_shape(plate: Int) -> [Str; 5] {
+  10_000.. => ["█", "█", "█", "█", "█"]
+  5000..   => ["▄", "█", "█", "█", "▀"]
+  2000..   => [" ", "█", "█", "█", " "]
+  else     => [" ", "▄", "█", "▀", " "]
+}
+
+fn draw_bar(edit frame: tui.Frame, bar: Grams, stack: [Grams]) {
+  middle = frame.columns / 2
+  grip = 9
+  sleeve = max(stack.sum(plate => plate_width(plate) + 1) + 2, 18)
+  frame.put(middle - grip - sleeve, 2, "═".repeat(2 * (grip + sleeve)), muted)
+  name = " {kg(bar)} kg "
+  frame.put(middle - name.size / 2, 2, name, Style {})
+
+  var offset = grip
+  for plate in stack {
+    width = plate_width(plate)
+    for column in [middle + offset, middle - offset - width] {
+      for row, slice in plate_shape(plate) {
+        frame.put(column, row, slice.repeat(width), plate_style(plate))
+      }
+
+      frame.put(column, 5, kg(plate), Style {})
+    }
+
+    offset += width + 1
+  }
+}
+
+// A plate is as wide as the weight that's written below it.
+fn plate_width(plate: Grams) -> Size { max(kg(plate).size, 2) }
