@@ -34,6 +34,8 @@ pub type App {
   pub removal: Removal? = none,
   // It's shown until the next key.
   pub notice: Notice? = none,
+  // The week whose cards the coach has asked for, until they're written.
+  pub week_to_print: Int? = none,
   // The plans that have been drawn since the book last changed, by session.
   plans: Map<Int, Frozen<List<Station>>> = Map(),
 }

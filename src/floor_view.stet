@@ -57,7 +57,7 @@ fn bar_panel(edit app: App, at: Cursor) {
   if ui.is_pressed(:char('m'), help: "missed") { app.record(at, :missed) }
   if ui.is_pressed(:char('s'), help: "skip") { app.record(at, :skipped) }
   if ui.is_pressed(:char('a'), help: "absent") { app.mark_absent(at) }
-  if ui.is_pressed(:char('u'), help: "take back") { app.take_back(at) }
+  if ui.is_pressed(:char('u'), help: "undo") { app.take_back(at) }
 }
 
 // Those before the selected bar give way to it if they don't all fit.
@@ -71,7 +71,7 @@ fn bar_tabs(edit app: App, stations: [Station], selected: Size) {
   ui.styled_text(runs, wraps: false)
   if stations.size == 1 { return }
   if ui.is_pressed(:left) { app.select_bar((selected - 1).floor_mod(stations.size)) }
-  if ui.is_pressed(:right, help: "next bar") { app.select_bar((selected + 1) % stations.size) }
+  if ui.is_pressed(:right, help: "bar") { app.select_bar((selected + 1) % stations.size) }
 }
 
 fn turn_caption(book: Book, station: Station, line: Line, position: Size) {

@@ -97,3 +97,25 @@ test "the terminal is put back after SIGTERM" with scenarios {
     expect app.wait_for_exit(10s) == 143 and app.terminal_output().contains("\x1b[?1049l")
   })
 }
+
+test "the cards that are printed follow a miss, from either command" with scenarios {
+  scenarios.run(main, autostart: false, () => {
+    write_file(book_file, json.encode(sample_book()))
+    press(open(), "2\x1b[C m1\x1b[Bp", "ready to print: plates-data/cards-week-2.txt")
+    printed = run_command("--cards 2")
+    expect printed.exit_code == 0 and printed.stdout.contains("71.25    70")
+    expect read_file("plates-data/cards-week-2.txt") == printed.stdout
+  })
+}
+
+test "it says why there are no cards" with scenarios {
+  scenarios.run(main, autostart: false, () => {
+    expect run_command("--cards 1").stderr.contains("nothing is planned")
+    write_file(book_file, json.encode(sample_book()))
+    expect run_command("--cards 3")
+      == scenarios.CommandResult { exit_code: 1, stderr: "plates: week 3 has no sessions\n" }
+    app = open()
+    set_disk_fault(:full)
+    press(app, "p", "The cards weren't written")
+  })
+}

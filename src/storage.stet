@@ -1,4 +1,4 @@
-// The coach's folder, which holds her book.
+// The coach's folder, which holds her book and the cards that she has printed.
 import io
 import json
 import ./book { Book }
@@ -38,3 +38,10 @@ pub fn load(folder: Path) -> Book? {
 }
 
 pub fn save(folder: Path, book: Book) { io.save("{folder}/book.json", json.encode(book)) }
+
+// Returns the file's path.
+pub fn save_cards(folder: Path, week: Int, cards: Str) -> Path {
+  path: Path = "{folder}/cards-week-{week}.txt"
+  io.save(path, cards)
+  path
+}

@@ -35,6 +35,12 @@ pub fn show(edit app: App) {
     :gym => gym_screen(edit app)
   })
 
+  if app.screen is :plan | :floor
+      and app.session is some(id)
+      and ui.is_pressed(:char('p'), help: "print") {
+    app.week_to_print = app.book.session(id).week
+  }
+
   if ui.is_pressed(:char('q'), help: "quit") { ui.quit() }
   if app.save_error is some(reason) { ui.text("Not saved: {reason}", style: alarm) }
   if app.notice is some(notice) {
