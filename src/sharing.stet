@@ -3,6 +3,7 @@
 // The plates are dealt out evenly, and then bars trade them for as long as that brings the sets
 // closer to their targets. That's quick, but it may stop short of the best division.
 import ./plates { Pile, is_part_of }
+import ./sums { Sums }
 import ./units { Grams }
 
 // A bar's weight, and the target of each set that's lifted on it.
@@ -16,11 +17,16 @@ pub fn divide(stock: [Grams], demands: [Demand]) -> List<Pile> {
   }
 
   if demands.is_empty() { return [] }
+  unavoidable = demands.map(demand => shortfall(stock, demand))
   var piles = deal(stock, demands.size), is_settled = false
   while not is_settled {
     is_settled = true
     for first in 0..demands.size {
       for second in 0..first {
+        if [first, second].all(at => shortfall(piles[at], demands[at]) == unavoidable[at]) {
+          continue
+        }
+
         (mine, theirs) =
           best_trade(piles[first], piles[second], demands[first], demands[second]) else continue
         piles[first] = mine
@@ -98,22 +104,12 @@ fn handfuls(pile: [Grams]) -> List<Pile> {
 // beginner matters as much as anyone, and is squared, so that one lifter doesn't bear it all.
 fn shortfall(pile: [Grams], demand: Demand) -> Int {
   heaviest = demand.targets.max() else return 0
-  weights = loadable_weights(demand.bar, pile, heaviest)
-  demand.targets.filter(target => target >= demand.bar).sum(target => {
-    loaded = weights[weights.partition_point(weight => weight <= target) - 1]
+  if heaviest < demand.bar { return 0 }
+  sums = Sums(pile, (heaviest - demand.bar) / 2)
+  demand.targets.sum(target => {
+    if target < demand.bar { return 0 }
+    loaded = demand.bar + 2 * sums.at_most((target - demand.bar) / 2)
     gap = (target - loaded) * 10_000 / target
     gap * gap
   })
-}
-
-// The weight of the bar and all that it can be loaded to within `limit`, in rising order.
-fn loadable_weights(bar: Grams, pile: [Grams], limit: Int) -> List<Int> {
-  var weights: List<Int> = [bar]
-  for plate in pile {
-    weights.append(weights.map(weight => weight + 2 * plate).filter(weight => weight <= limit))
-    weights.sort()
-    weights.dedup()
-  }
-
-  weights
 }
