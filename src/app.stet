@@ -50,10 +50,16 @@ pub fn App.new(take book: Book) -> App {
     :plan
   }
 
-  timetable = book.timetable()
-  session = timetable.find_last_where(id => book.has_begun(id)).map(at => timetable[at])
-    else timetable.first()
+  session = session_due(book)
   App { book, screen, session }
+}
+
+// The latest session to have begun, or the one after it if it's over.
+fn session_due(book: Book) -> Int? {
+  timetable = book.timetable()
+  at = timetable.find_last_where(id => book.has_begun(id)) else return timetable.first()
+  is_over = book.plan(timetable[at]).all(station => station.queue.is_empty())
+  if is_over and at + 1 < timetable.size { timetable[at + 1] } else { timetable[at] }
 }
 
 pub fn App.plan(edit self, id: Int) -> Frozen<List<Station>> {

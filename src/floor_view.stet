@@ -1,17 +1,16 @@
 // The screen for a session in progress: one bar's card, with the selected turn drawn large.
 part of view
 
-// These go with `cards.headings`.
-const card_widths: List<ui.Length> = [
-  :fixed(7),
-  :fit,
-  :fit,
-  :fit,
-  :fit,
-  :fill,
-  :fill,
-  :fill,
-  :at_most(12),
+// Positions in `cards.headings`, and their widths. The picture stands in for "Each end".
+const card_columns: List<(Size, ui.Length)> = [
+  (0, :fixed(7)),
+  (1, :fit),
+  (2, :fit),
+  (3, :fit),
+  (4, :fit),
+  (5, :fill),
+  (6, :fill),
+  (8, :at_most(12)),
 ]
 
 fn floor_screen(edit app: App) {
@@ -36,11 +35,8 @@ fn bar_panel(edit app: App, at: Cursor) {
   turn_caption(app.book, station, lines[at.line], at.line)
   ui.separator()
 
-  columns = List.filled_by(card_widths.size, column => ui.TableColumn {
-    title: cards.headings[column],
-    width: card_widths[column],
-  })
-
+  columns =
+    card_columns.map(((cell, width)) => ui.TableColumn { title: cards.headings[cell], width })
   chosen = ui.table_list("card {at.bar}", columns, lines.size, at.line, (row, column) => {
     style = if lines[row].outcome == :missed {
       alarm
@@ -48,7 +44,11 @@ fn bar_panel(edit app: App, at: Cursor) {
       Style { dim: row < station.done.size }
     }
 
-    ui.text(cards.cells(app.book, station, lines[row])[column], style: style)
+    (cell, width) = card_columns[column]
+    text = cards.cells(app.book, station, lines[row])[cell]
+
+    // A list of plates wraps, since all of it has to be read.
+    if width is :fill { ui.text(text, style: style) } else { ui.label(text, style: style) }
   })
 
   if chosen != at.line { app.select_line(chosen) }

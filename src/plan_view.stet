@@ -4,7 +4,7 @@ part of view
 const session_columns = [
   ui.TableColumn { title: "Week", width: :fixed(4) },
   ui.TableColumn { title: "Day", width: :fixed(3) },
-  ui.TableColumn { title: "Lift", width: :at_most(10) },
+  ui.TableColumn { title: "Lift", width: :at_most(lift_width) },
   ui.TableColumn { title: "Sets" },
   ui.TableColumn { title: "Done", width: :fit },
 ]
@@ -12,6 +12,7 @@ const session_columns = [
 // What the session's own columns need, with enough left for its sets.
 const session_width = 42
 const member_width = 7
+const lift_width = 10
 
 fn plan_screen(edit app: App) {
   id = app.session else {
@@ -52,7 +53,7 @@ fn plan_table(edit app: App, group: Str, width: Size) {
   hidden = max(everyone.size - room, 0)
   first = min(app.first_column, hidden)
   members = everyone[first..].first_items(room)
-  names = members.map(member => app.book.member(member).name)
+  names = members.map(member => fenced(app.book.member(member).name, member_width))
   var columns = copy session_columns[..]
   for name in names {
     columns.push(ui.TableColumn { title: name, width: :fixed(member_width), align: :right })
@@ -85,10 +86,18 @@ fn session_cell(edit app: App, id: Int, column: Size) {
   match column {
     0 => ui.label("{app.book.session(id).week}")
     1 => ui.label("{app.book.session(id).day}")
-    2 => ui.label(app.book.session(id).lift)
+    2 => ui.label(fenced(app.book.session(id).lift, lift_width))
     3 => ui.text(notation.write_blocks(app.book.session(id).blocks))
     else => ui.label(progress(app.plan(id).value))
   }
+}
+
+// A terminal that lays Arabic out from right to left would swap neighboring names, but not the
+// loads below them. A Latin letter after each name prevents that, and U+01C0 is one that looks like
+// a rule.
+fn fenced(name: Str, width: Int) -> Text {
+  if not name.chars.any(char => unicode.script(char) is :arabic) { return name }
+  "{unicode.truncate(name, width - 1)}\u{1c0}"
 }
 
 fn progress(stations: [Station]) -> Text {

@@ -1,4 +1,5 @@
 // What the screen shows, and what each key does.
+import unicode
 import extra/term_ui as ui
 import extra/tui { Run, Style }
 import ./app { App, Cursor, Screen }
@@ -42,14 +43,18 @@ pub fn show(edit app: App) {
   }
 
   if ui.is_pressed(:char('q'), help: "quit") { ui.quit() }
+  ui.column(padding: (1, 0), () => status_lines(app))
+  form_dialog(edit app)
+  removal_dialog(edit app)
+}
+
+fn status_lines(app: App) {
   if app.save_error is some(reason) { ui.text("Not saved: {reason}", style: alarm) }
   if app.notice is some(notice) {
     ui.text(notice.text, style: if notice.is_problem { alarm } else { good })
   }
 
   ui.key_help()
-  form_dialog(edit app)
-  removal_dialog(edit app)
 }
 
 fn title_bar(edit app: App) {

@@ -1,6 +1,6 @@
 // A Session runs the view with no terminal.
 import ./book { Book }
-import ./sample { sample_book, sara, week_1 }
+import ./sample { sample_book, sara, week_1, week_2 }
 
 type Desk { app: App, session: ui.Session = ui.Session.new((80, 24)) }
 
@@ -136,7 +136,7 @@ test "the floor shows whose turn it is, and what to change" {
   expect row(screen, "Next").starts_with("Next: 75 kg for 5 reps")
     and row(screen, "Next").ends_with("Sara")
   expect screen.contains("Each end: add 5, 2.5") and row(screen, "2.5 5") == "2.5 5 20 20 5 2.5"
-  expect row(screen, "made") == "made 1 5 60 60 - 20 20 Lama"
+  expect row(screen, "made") == "made 1 5 60 60 - 20 Lama"
 }
 
 test "a miss lowers the table's later weeks, until it's taken back" {
@@ -158,6 +158,20 @@ test "an absent member's turns are skipped, and the changes allow for that" {
   var desk = desk_with(sample_book())
   screen = desk.press("2{right}a")
   expect screen.count("skipped ") == 2 and screen.contains("Each end: add 20, 5, 2.5")
+}
+
+test "the program reopens at the session that's due" {
+  var desk = desk_with(sample_book())
+  _ = desk.press("2    ")
+  expect App.new(desk.app.book).session == week_1
+  _ = desk.press("{right}    ")
+  expect App.new(desk.app.book).session == week_2
+}
+
+test "Arabic names are kept apart in the table's heading" {
+  var desk = desk_with(sample_book())
+  screen = desk.press("3e{clear}نورة{save}{down}e{clear}ريم{save}1")
+  expect row(screen, "Week").ends_with("نورةǀ ريمǀ Lama Sara")
 }
 
 type Choices = List<u8> where it.size <= 40
