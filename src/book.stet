@@ -222,6 +222,13 @@ spec fn Book.records(self, id: Int, bar: Int) -> [Record] {
   if 0 <= bar < stations.size { stations[bar].done } else { [] }
 }
 
+spec fn gained_miss(before: Best?, after: Best?, place: Place, rule: Rule) -> Bool {
+  before is some(was)
+    and after is some(now)
+    and now.weight == was.weight
+    and now.misses == was.misses + [Miss { place, rule }]
+}
+
 // Records how a turn went. `bar` and `turn` are positions in the session's plan and in its queue.
 pub fn Book.record(edit self, id: Int, bar: Size, turn: Size, outcome: Outcome) {
   // One record is added, and every earlier one stays.
@@ -229,6 +236,22 @@ pub fn Book.record(edit self, id: Int, bar: Size, turn: Size, outcome: Outcome) 
     and @records(id, bar)[..@records(id, bar).size - 1] == (old self).records(id, bar)
   claim every other: Int, at: Int {
     (other == id and at == bar) or @records(other, at) == (old self).records(other, at)
+  }
+
+  // Only a miss changes a best lift: hers, in this lift, by the rule of the day.
+  claim if @records(id, bar).last() is some(added) and @sessions.get(id) is some(session) {
+    every member: Int, lift: Text {
+      if outcome is :missed and member == added.turn.set.member and lift == session.lift {
+        gained_miss(
+          (old self).best(member, lift),
+          @best(member, lift),
+          session.place(id, added.turn.set.number),
+          @rule,
+        )
+      } else {
+        @best(member, lift) == (old self).best(member, lift)
+      }
+    }
   }
 
   var stations = @plan(id)
