@@ -1,11 +1,23 @@
 // Types into the built program, PROGRAM, on a terminal of its own, and checks what it draws.
 //
-// Keep this to starting, a key or two and quitting. Test whole screens with a ui.Session.
+// It follows the first steps in README.md. Whole screens are tested in src/view.tests.
 import exec
 import net
 import settings
 import tasks
 import extra/tui
+
+// The keys to type, and what the screen shows then.
+const steps = [
+  ("", "Press e"),
+  ("e20, 15\r20x2, 10x4, 5x4, 2.5x4, 1.25x2\r", "Bars: 20 kg, 15 kg"),
+  ("3aNoura\rMorning\rSquat 60, Bench 37.5\r", "Squat 60, Bench 37.5"),
+  ("1a\r\r\r\r1x5@60, 3x5@75\r\r", "0/4"),
+  ("c\x13\x1b[A\r", "Next: 35 kg"),
+  (" ", "Next: 45 kg"),
+  ("m", "Next: 42.5 kg"),
+  ("p", "plates-data/cards-week-1.txt"),
+]
 
 // Plays the program's output on `screen`, which is a terminal emulator, until that shows `text`.
 fn wait_for(terminal: net.Conn, edit screen: tui.Pane, text: Str) {
@@ -25,13 +37,14 @@ fn main() {
     input_permit: exec.any_input(),
   }
 
-  // To pass arguments, write "{program} ARG" in place of `program`.
   :started(child) = exec.start(program, options) else panic("it didn't start")
   terminal = Exec.stream(child, :input) else panic("it has no terminal")
   var screen = tui.Pane.new(80, 24, 0)
-  wait_for(terminal, edit screen, "Press e")
-  terminal.add("e20\r10x2\r".bytes)
-  wait_for(terminal, edit screen, "Bars: 20 kg")
+  for (keys, expected) in steps {
+    terminal.add(keys.bytes)
+    wait_for(terminal, edit screen, expected)
+  }
+
   terminal.add("q".bytes)
 
   // Read to the end, since it can't end while the terminal's buffer is full.
