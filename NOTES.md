@@ -6,6 +6,8 @@
   next set.
 - **Do two groups ever train at once?** We assume that they don't. The bars "in use together" are
   those of one session, and sessions on the same day follow one another.
+- **When do old misses stop counting?** When the coach enters a different best for that lift. Until
+  then each miss takes its cut from what the earlier ones left.
 - **What if a target is lighter than the bar?** Even the empty bar would exceed it, so that set gets
   no bar, and its card says so.
 
@@ -14,8 +16,35 @@
 2. The bars of a session never need more plates than the gym owns, however far one gets ahead of
    another.
 3. I'm never handed a bar that weighs more than my target.
-4. A set that I've completed stays as it was recorded, whatever is recalculated.
+4. A set that I've completed stays as it was recorded, whatever is recalculated. Only the coach
+   can take it back.
 5. When I miss a set, my later targets in that lift go down by the coach's rule, and no other
    target changes.
 6. If I remove and add what the card says, the bar holds what the card says.
 7. Every set that the coach planned for me gets exactly one turn.
+
+## Other rules
+- Each bar has plates set aside for the whole session, so a pair that one bar needs once is never
+  lent to another. Collars weigh nothing, and an odd plate isn't used.
+- Lifters of like strength share a bar, which is the heaviest that their lightest set allows. A
+  member stays at one bar for the session.
+- Everyone at a bar takes a set before anyone takes her next. A rest between her sets comes before
+  saving plate changes, and so does getting closer to her target.
+- Plates go on heaviest first, and an inner one comes off only after those outside it.
+- Sessions go by week, then day, then the order in which they were entered. Each has one lift.
+- A miss keeps the rule that held when it was recorded. A skipped set lowers nothing.
+- Sets can be recorded in any order. A set that's lowered is recorded at its new weight, so a coach
+  who lifts from paper and records afterward should have the rule start from the next session.
+- A session has begun once it has a record. It then keeps its bars and its lifters, and can't be
+  edited or removed until every record is taken back. Its remaining sets still follow misses, best
+  lifts and the gym's plates, and go if their member or her best in that lift is removed.
+- A made or skipped set doesn't reorder the other turns. A miss replans only that bar in that
+  session, but in later sessions it may move other members' bars and rounding.
+- A member with no best in a session's lift is left out of it, and the cards say so.
+- A member with records can't be removed. A blank group takes her out of sessions to come.
+- Names are compared without case. No two members share one, and a group or a lift keeps the
+  spelling that it first had.
+- Weights are from 0.001 to 1000 kg, percentages from 0.1 to 200 in tenths, and a cut is under 100%.
+  Weeks, sets, reps, bars to use and plate counts are from 1 to 999.
+- One window can have a folder open at a time. If the book can't be saved, the screen says so and it's
+  tried again, and if it still can't at the end, it's printed. A damaged book is never overwritten.
