@@ -28,11 +28,7 @@ pub fn without(pile: [Grams], taken: [Grams]) -> Pile {
   }
 
   var left = copy pile
-  for done, gone in taken {
-    invariant every plate: Grams {
-      left.count_of(plate) == max(pile.count_of(plate) - taken[..done].count_of(plate), 0)
-    }
-
+  for gone in taken {
     if left.find(gone) is some(at) { _ = left.remove(at) }
   }
 

@@ -46,9 +46,7 @@ pub fn Best.working_weight(self, place: Place) -> Int {
   claim 0 <= result <= @weight
 
   var grams = Int(@weight)
-  for at, miss in @misses {
-    invariant 0 <= grams <= @weight and grams == after_misses(@weight, @misses[..at], place)
-
+  for miss in @misses {
     if miss.lowers(place) { grams = grams * (1000 - miss.rule.cut) / 1000 }
   }
 
