@@ -14,7 +14,7 @@
 ## Rules that must always hold
 1. Both ends of my bar carry the same plates.
 2. The bars of a session never need more plates than the gym owns, however far one gets ahead of
-   another.
+   another. That counts the plates still on a bar from its last recorded set.
 3. I'm never handed a bar that weighs more than my target.
 4. A set that I've completed stays as it was recorded, whatever is recalculated. Only the coach
    can take it back.
@@ -26,6 +26,9 @@
 ## Other rules
 - Each bar has plates set aside for the whole session, so a pair that one bar needs once is never
   lent to another. Collars weigh nothing, and an odd plate isn't used.
+- If the kits no longer fit the gym's plates, each bar keeps the plates that are on it, even if it
+  has finished, and the rest are shared out again. If the bars hold more of a plate than the gym now
+  owns, the first bars keep it, and none is told to add one that it doesn't hold.
 - Lifters of like strength share a bar, which is the heaviest that their lightest set allows. A
   member stays at one bar for the session.
 - Everyone at a bar takes a set before anyone takes her next. A rest between her sets comes before

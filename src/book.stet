@@ -5,7 +5,7 @@ import json { Json }
 import ./floor
 import ./gym { Gym }
 import ./plates { Pile }
-import ./station { Outcome, Record, Station, WorkSet, can_be_lifted }
+import ./station { Outcome, Record, Station, WorkSet, can_be_lifted, left_on_bar }
 import ./targets { Best, Miss, Place, Rule }
 import ./units { Grams, Permille }
 
@@ -170,6 +170,12 @@ pub fn Book.plan(self, id: Int) -> List<Station> {
     2 * result.sum(station => station.kit.count_of(plate)) <= @gym.owned(plate)
   }
 
+  // The same goes for the kits and what's still on the bars, unless the bars alone hold more.
+  claim every plate: Grams {
+    result.sum(station => station.ties_up(plate))
+      <= max(@gym.owned(plate) / 2, result.sum(station => station.holds(plate)))
+  }
+
   // Recalculating leaves the recorded sets as they are.
   claim if @begun.get(id) is some(before) {
     floor.same_records(result, before)
@@ -196,6 +202,21 @@ pub proof fn bars_never_run_short(book: Book, id: Int, loaded: [Pile], plate: Gr
   claim 2 * loaded.sum(stack => stack.count_of(plate)) <= book.gym.owned(plate)
 
   floor.stacks_within_kits(loaded, book.plan(id), plate)
+}
+
+// Nor is she sent for a plate that's still on a bar which is behind hers, or has finished. If a
+// correction leaves the bars holding more than the gym owns, they never need more than they hold.
+pub proof fn no_plate_is_on_two_bars(book: Book, id: Int, loaded: [Pile], plate: Grams) {
+  require loaded.size == book.plan(id).size
+  require every bar, stack in loaded {
+    stack == left_on_bar(book.plan(id)[bar].done)
+      or any turn in book.plan(id)[bar].queue { turn.stack == stack }
+  }
+
+  claim 2 * loaded.sum(stack => stack.count_of(plate))
+    <= max(book.gym.owned(plate), 2 * book.plan(id).sum(station => station.holds(plate)))
+
+  floor.stacks_are_tied_up(loaded, book.plan(id), plate)
 }
 
 // A member who has no best in the session's lift has no sets.

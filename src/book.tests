@@ -1,3 +1,4 @@
+import ./notation
 import ./sample { lama, noura, reem, sample_book, sara, squats, week_1, week_2 }
 
 // The target and the weight on the bar, for each of her sets to come.
@@ -110,4 +111,52 @@ test "what a record refers to can't be changed or removed" {
   expect book.save_session(week_1, squats(3)) fails :session_begun
   expect book.remove_session(week_1) fails :session_begun
   expect book.remove_member(sara) fails :member_lifted
+}
+
+fn gym_of(bars: Str, plates: Str) -> Gym {
+  Gym { bars: notation.read_bars(bars), plates: notation.read_plates(plates) }
+}
+
+// Reem and Sara have a bar each, and have made their first sets. Reem's has the only 1.25s on it.
+fn after_a_set_each() -> Book {
+  var book = sample_book()
+  for member in [noura, lama] { book.remove_member(member) }
+  _ = book.save_member(reem, "Reem", "Morning", squat_of(55_000))
+  blocks = notation.read_blocks("1x5@60, 1x5@75")
+  _ = book.save_session(week_1, Session { ..squats(1), blocks })
+  for member in [reem, sara] { book.record_next(week_1, member, :made) }
+  book
+}
+
+test "when plates are lost, nobody is told to add a pair that's still on another bar" {
+  var book = after_a_set_each()
+  book.set_gym(gym_of("20, 15", "20x2, 10x4, 5x4, 2.5x2, 1.25x2"))
+  [light, heavy] = book.plan(week_1) else panic("two bars")
+  expect light.on_bar() == [5000, 2500, 1250] and heavy.on_bar() == [20_000]
+  expect heavy.queue[0].stack is some(stack) and stack == [20_000, 5000]
+}
+
+test "a finished bar keeps the plates that were left on it" {
+  var book = after_a_set_each()
+  book.record_next(week_1, reem, :skipped)
+  book.set_gym(gym_of("20, 15", "20x2, 10x4, 5x4, 2.5x2, 1.25x2"))
+  expect book.to_come(week_1, sara) == [(75_000, 70_000)]
+}
+
+test "taking a record back doesn't put a pair on one bar that another is about to add" {
+  var book = after_a_set_each()
+  book.record_next(week_1, reem, :made)
+  book.set_gym(gym_of("20, 15", "20x2, 10x4, 5x4, 2.5x2, 1.25x2"))
+  expect book.to_come(week_1, sara) == [(75_000, 72_500)]
+  book.take_back(week_1, 0, 1)
+  expect book.plan(week_1)[0].on_bar() == [5000, 2500, 1250]
+  expect book.to_come(week_1, sara) == [(75_000, 70_000)]
+}
+
+test "a plate that the gym no longer owns comes off, and isn't used again" {
+  var book = after_a_set_each()
+  book.set_gym(gym_of("20, 15", "10x6, 5x4, 2.5x4, 1.25x2"))
+  heavy = book.plan(week_1)[1]
+  expect heavy.on_bar() == [20_000] and not heavy.kit.has(20_000)
+  expect book.to_come(week_1, sara) == [(75_000, 75_000)]
 }

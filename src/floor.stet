@@ -11,6 +11,25 @@ pub spec fn kits_fit(stations: [Station], stock: [Grams]) -> Bool {
   }
 }
 
+// No plate is in one bar's kit while it's on another bar. If the records put more of a plate on
+// the bars than there are, as they may after a correction, no bar gets one that it doesn't hold.
+pub spec fn nothing_is_lent(stations: [Station], stock: [Grams]) -> Bool {
+  every plate: Grams {
+    stations.sum(station => station.ties_up(plate))
+      <= max(stock.count_of(plate), stations.sum(station => station.holds(plate)))
+  }
+}
+
+pub proof fn stacks_are_tied_up(stacks: [Pile], stations: [Station], plate: Grams) {
+  require stacks.size == stations.size
+  require every at, stack in stacks { stack.count_of(plate) <= stations[at].ties_up(plate) }
+  claim stacks.sum(stack => stack.count_of(plate))
+    <= stations.sum(station => station.ties_up(plate))
+
+  last = stacks.size - 1
+  if last >= 0 { stacks_are_tied_up(stacks[..last], stations[..last], plate) }
+}
+
 pub proof fn stacks_within_kits(stacks: [Pile], stations: [Station], plate: Grams) {
   require stacks.size == stations.size
   require every at, stack in stacks { stack.count_of(plate) <= stations[at].kit.count_of(plate) }
@@ -23,31 +42,21 @@ pub proof fn stacks_within_kits(stacks: [Pile], stations: [Station], plate: Gram
 
 // Plans a session that hasn't begun.
 pub fn start(sets: [WorkSet], bars: [Grams], bar_count: Int, stock: [Grams]) -> List<Station> {
-  claim kits_fit(result, stock)
+  claim kits_fit(result, stock) and nothing_is_lent(result, stock)
   claim every station in result { serves(station, sets) and station.done.is_empty() }
 
   teams = seating.teams(sets, bars, bar_count)
-  divide_and_load(teams.map(team => Station { bar: team.bar }), teams.map(team => team.sets), stock)
+  supply(teams.map(team => Station { bar: team.bar }), teams.map(team => team.sets), stock)
 }
 
 // Brings a session that has begun up to date with the targets in `sets`, and with the stock.
 // Lifters stay at their bars, and a bar whose turns are still right is left exactly as it was.
 pub fn resume(begun: [Station], sets: [WorkSet], stock: [Grams]) -> List<Station> {
-  claim kits_fit(result, stock)
+  claim kits_fit(result, stock) and nothing_is_lent(result, stock)
   claim every station in result { serves(station, sets) }
   claim same_records(result, begun)
 
-  wanted = begun.map(station => still_to_lift(station, sets))
-  if not plates.can_build(all_kits(begun), stock) { return divide_and_load(begun, wanted, stock) }
-
-  var stations = copy begun
-  for at in 0..stations.size {
-    if stations[at].is_loaded_for(wanted[at]) { continue }
-    spare = plates.without(stock, all_kits(stations))
-    stations[at].load(wanted[at], stations[at].kit + spare)
-  }
-
-  stations
+  supply(within_stock(begun, stock), begun.map(station => still_to_lift(station, sets)), stock)
 }
 
 pub spec fn same_records(now: [Station], before: [Station]) -> Bool {
@@ -75,23 +84,123 @@ fn all_kits(stations: [Station]) -> Pile {
   all
 }
 
-fn divide_and_load(before: [Station], wanted: [List<WorkSet>], stock: [Grams]) -> List<Station> {
+fn all_tied_up(stations: [Station]) -> Pile {
+  claim every plate: Grams {
+    result.count_of(plate) == stations.sum(station => station.ties_up(plate))
+  }
+
+  var all = Pile()
+  for station in stations { all.extend(station.tied_up()) }
+  all
+}
+
+fn all_on_bars(stations: [Station]) -> Pile {
+  claim every plate: Grams {
+    result.count_of(plate) == stations.sum(station => station.holds(plate))
+  }
+
+  var all = Pile()
+  for station in stations { all.extend(station.on_bar()) }
+  all
+}
+
+// The plates that are neither in a kit nor on a bar.
+fn spare_plates(stations: [Station], stock: [Grams]) -> Pile {
+  claim every plate: Grams {
+    result.count_of(plate)
+      == max(stock.count_of(plate) - stations.sum(station => station.ties_up(plate)), 0)
+  }
+
+  plates.without(stock, all_tied_up(stations))
+}
+
+// If the kits no longer fit the stock, each bar keeps only the plates that are on it.
+fn within_stock(begun: [Station], stock: [Grams]) -> List<Station> {
+  claim kits_fit(result, stock) and nothing_is_lent(result, stock)
+  claim same_records(result, begun)
+
+  still_fit = plates.can_build(all_kits(begun), stock)
+    and plates.can_build(all_tied_up(begun), plates.enough_for_either(stock, all_on_bars(begun)))
+  var stations = if still_fit {
+    copy begun
+  } else {
+    begun.map(station => Station { ..station, kit: [] })
+  }
+
+  prove same_records(stations, begun)
+  prove kits_fit(stations, stock)
+  prove nothing_is_lent(stations, stock)
+  for at in 0..stations.size {
+    invariant same_records(stations, begun)
+    invariant kits_fit(stations, stock)
+    invariant nothing_is_lent(stations, stock)
+
+    unclaimed = plates.without(stock, all_kits(stations))
+    stations[at].keep_plates_on_bar(unclaimed)
+  }
+
+  stations
+}
+
+// Loads each bar that isn't ready for the sets that it wants, from its kit and the spare plates.
+fn supply(before: [Station], wanted: [List<WorkSet>], stock: [Grams]) -> List<Station> {
   require wanted.size == before.size
-  claim kits_fit(result, stock)
+  proved require kits_fit(before, stock) and nothing_is_lent(before, stock)
+  claim kits_fit(result, stock) and nothing_is_lent(result, stock)
   claim same_records(result, before)
   claim every at, station in result { serves(station, wanted[at]) }
 
+  spare = spare_plates(before, stock)
   demands = List.filled_by(before.size, at => Demand {
     bar: before[at].bar,
-    targets: wanted[at].map(set => set.target),
+    targets: if before[at].is_loaded_for(wanted[at]) {
+      []
+    } else {
+      wanted[at].map(set => set.target)
+    },
+    kept: before[at].kit,
   })
 
-  var stations = List<Station>()
-  for at, pile in sharing.divide(stock, demands) {
-    var station = Station { ..before[at], kit: [] }
-    station.load(wanted[at], pile)
-    stations.push(station)
+  // A bar that has no rival is offered all the spare plates, which gives it more stacks to choose
+  // from.
+  var stations = if demands.count(demand => not demand.targets.is_empty()) > 1 {
+    with_shares(before, wanted, sharing.divide(spare, demands))
+  } else {
+    copy before
   }
 
+  for at in 0..stations.size {
+    invariant same_records(stations, before)
+    invariant kits_fit(stations, stock)
+    invariant nothing_is_lent(stations, stock)
+    invariant every earlier in 0..at { serves(stations[earlier], wanted[earlier]) }
+
+    left_over = spare_plates(stations, stock)
+    stations[at].catch_up(wanted[at], left_over)
+  }
+
+  stations
+}
+
+fn with_shares(before: [Station], wanted: [List<WorkSet>], shares: [Pile]) -> List<Station> {
+  require wanted.size == before.size, shares.size == before.size
+  claim same_records(result, before)
+  claim every plate: Grams {
+    result.sum(station => station.kit.count_of(plate))
+      <= before.sum(station => station.kit.count_of(plate))
+        + shares.sum(share => share.count_of(plate))
+  }
+
+  claim every plate: Grams {
+    result.sum(station => station.ties_up(plate))
+      <= before.sum(station => station.ties_up(plate)) + shares.sum(share => share.count_of(plate))
+  }
+
+  claim every plate: Grams {
+    result.sum(station => station.holds(plate)) == before.sum(station => station.holds(plate))
+  }
+
+  var stations = copy before
+  for at, share in shares { stations[at].catch_up(wanted[at], share) }
   stations
 }

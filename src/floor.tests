@@ -41,8 +41,17 @@ test "a new target changes only that bar, which may take a spare pair" {
 }
 
 test "if the gym loses plates, what's left is divided again" {
-  stations = resume(under_way(), sets_at([30, 40, 60, 70]), [10_000, 5000])
+  var begun = start(sets_at([30, 40, 60, 70]), [20_000, 20_000], 2, stock)
+  begun[0].record(0, :skipped)
+  stations = resume(begun, sets_at([30, 40, 60, 70]), [10_000, 5000])
   expect stations.map(station => station.kit) == [[5000], [10_000]]
+  expect stations[0].done == begun[0].done
+}
+
+test "a pair that's on a bar stays with it, even if another has more need of it" {
+  stations = resume(under_way(), sets_at([30, 40, 60, 70]), [10_000, 5000])
+  expect under_way()[0].on_bar() == [10_000]
+  expect stations.map(station => station.kit) == [[10_000], [5000]]
   expect stations[0].done == under_way()[0].done
 }
 
@@ -51,4 +60,11 @@ test "a saved turn that's too heavy, or not in the kit, is planned again" {
   damaged[1].queue[0].stack = each(Pile.filled(1, 50_000), Pile.filled(2, 1250))
   stations = resume(damaged, sets_at([30, 40, 60, 70]), stock)
   expect weights_to_come(stations[1]) == [60_000, 60_000, 70_000, 70_000]
+}
+
+test "if two bars hold the only pair, one keeps it and the other takes it off" {
+  var stations = start(sets_at([40, 40]), [20_000, 20_000], 2, [10_000, 10_000])
+  for edit station in stations { station.record(0, :made) }
+  expect resume(stations, sets_at([40, 40]), [10_000]).map(station => weights_to_come(station))
+    == [[40_000], [20_000]]
 }

@@ -6,8 +6,8 @@ import ./plates { Pile, is_part_of }
 import ./sums { Sums }
 import ./units { Grams }
 
-// A bar's weight, and the target of each set that's lifted on it.
-pub data Demand { bar: Grams, targets: List<Int> }
+// A bar's weight, the target of each set that's lifted on it, and the plates that it has already.
+pub data Demand { bar: Grams, targets: List<Int>, kept: Pile = [] }
 
 // Returns a pile for each demand.
 pub fn divide(stock: [Grams], demands: [Demand]) -> List<Pile> {
@@ -105,7 +105,7 @@ fn handfuls(pile: [Grams]) -> List<Pile> {
 fn shortfall(pile: [Grams], demand: Demand) -> Int {
   heaviest = demand.targets.max() else return 0
   if heaviest < demand.bar { return 0 }
-  sums = Sums(pile, (heaviest - demand.bar) / 2)
+  sums = Sums(demand.kept + pile, (heaviest - demand.bar) / 2)
   demand.targets.sum(target => {
     if target < demand.bar { return 0 }
     loaded = demand.bar + 2 * sums.at_most((target - demand.bar) / 2)

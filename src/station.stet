@@ -39,9 +39,50 @@ pub fn Record.stack_loaded(self) -> Pile? {
   if @outcome is :skipped { none } else { @turn.stack }
 }
 
+// The stack of the latest set that was lifted on the bar. It stays on until the next one is loaded.
+pub spec fn left_on_bar(done: [Record]) -> [Grams] {
+  last = done.last() else return []
+  if last.outcome is not :skipped and last.turn.stack is some(stack) { return stack }
+  left_on_bar(done[..done.size - 1])
+}
+
+// How many pairs of this plate are on the bar.
+pub spec fn Station.holds(self, plate: Grams) -> Int { left_on_bar(@done).count_of(plate) }
+
+// How many pairs of this plate no other bar can count on.
+pub spec fn Station.ties_up(self, plate: Grams) -> Int { max(@kit.count_of(plate), @holds(plate)) }
+
 // What the last recorded set left on each end.
 pub fn Station.on_bar(self) -> Pile {
-  @done.filter_map(record => record.stack_loaded()).last() else []
+  claim result == left_on_bar(@done)
+
+  for at, record in reverse @done {
+    invariant left_on_bar(@done) == left_on_bar(@done[..at])
+
+    if record.stack_loaded() is some(stack) { return stack }
+  }
+
+  []
+}
+
+// The kit, and any other plates that are still on the bar.
+pub fn Station.tied_up(self) -> Pile {
+  claim every plate: Grams { result.count_of(plate) == @ties_up(plate) }
+
+  plates.enough_for_either(@kit, @on_bar())
+}
+
+// Adds the plates on the bar to the kit, as far as they're among `unclaimed`.
+pub fn Station.keep_plates_on_bar(edit self, unclaimed: [Grams]) {
+  claim every plate: Grams {
+    @kit.count_of(plate)
+      == min((old self).ties_up(plate), (old @kit).count_of(plate) + unclaimed.count_of(plate))
+  }
+
+  claim @done == old @done and @bar == old @bar
+
+  wanted = @tied_up()
+  @kit = plates.without(wanted, plates.without(wanted, @kit + unclaimed))
 }
 
 pub fn Station.has_record_of(self, member: Int) -> Bool {
@@ -58,9 +99,25 @@ pub fn Station.is_loaded_for(self, sets: [WorkSet]) -> Bool {
   })
 }
 
-// Replaces the queue with turns for `sets`, and adds the plates that they need to the kit.
-pub fn Station.load(edit self, sets: [WorkSet], available: [Grams]) {
+// Loads the bar for `sets`, unless it's ready for them. It may add plates from `offered` to its
+// kit.
+pub fn Station.catch_up(edit self, sets: [WorkSet], offered: [Grams]) {
   claim serves(self, sets)
+  claim every plate: Grams {
+    (old @kit).count_of(plate)
+      <= @kit.count_of(plate)
+      <= (old @kit).count_of(plate) + offered.count_of(plate)
+  }
+
+  claim @done == old @done and @bar == old @bar
+
+  if not @is_loaded_for(sets) { @load(sets, @kit + offered) }
+}
+
+// Replaces the queue with turns for `sets`, and adds the plates that they need to the kit.
+fn Station.load(edit self, sets: [WorkSet], available: [Grams]) {
+  claim serves(self, sets)
+  claim is_part_of(old @kit, @kit)
   claim if is_part_of(old @kit, available) { is_part_of(@kit, available) }
   claim @done == old @done and @bar == old @bar
 
