@@ -29,6 +29,8 @@
 - If the kits no longer fit the gym's plates, each bar keeps the plates that are on it, even if it
   has finished, and the rest are shared out again. If the bars hold more of a plate than the gym now
   owns, the first bars keep it, and none is told to add one that it doesn't hold.
+- In a begun session, plates that are added go to the bars whose sets they bring closer to their
+  targets. The other bars' cards stay as they were, and no kit gives up a plate.
 - Lifters of like strength share a bar, which is the heaviest that their lightest set allows. A
   member stays at one bar for the session.
 - Everyone at a bar takes a set before anyone takes her next. A rest between her sets comes before

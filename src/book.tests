@@ -160,3 +160,38 @@ test "a plate that the gym no longer owns comes off, and isn't used again" {
   expect heavy.on_bar() == [20_000] and not heavy.kit.has(20_000)
   expect book.to_come(week_1, sara) == [(75_000, 75_000)]
 }
+
+// Each of these members squats 100 kg at a bar of her own, and has made the first of three sets.
+fn short_of_plates(members: [Int], plates: Str) -> Book {
+  var book = sample_book()
+  book.set_gym(gym_of("20, 20", plates))
+  for member in [noura, reem, lama, sara] {
+    group = if members.has(member) { "Morning" } else { "" }
+    _ = book.save_member(member, "No. {member}", group, squat_of(100_000))
+  }
+
+  _ = book.save_session(week_1, Session { ..squats(1), blocks: notation.read_blocks("3x5@60") })
+  for member in members { book.record_next(week_1, member, :made) }
+  book
+}
+
+test "a begun session's remaining sets use plates that are added" {
+  var book = short_of_plates([sara], "10x2")
+  expect book.to_come(week_1, sara) == [(60_000, 40_000), (60_000, 40_000)]
+  book.set_gym(gym_of("20, 20", "10x4"))
+  expect book.to_come(week_1, sara) == [(60_000, 60_000), (60_000, 60_000)]
+  expect book.plan(week_1)[0].done.map(record => record.turn.stack?.size) == [1]
+}
+
+test "added plates are shared among the bars that are short" {
+  var book = short_of_plates([lama, sara], "5x4")
+  book.set_gym(gym_of("20, 20", "5x8"))
+  expect book.to_come(week_1, each(lama, sara)) == [(60_000, 40_000), (60_000, 40_000)]
+}
+
+test "added plates that bring no set closer leave the cards as they were" {
+  var book = short_of_plates([sara], "10x4")
+  before = book.plan(week_1)
+  book.set_gym(gym_of("20, 20", "20x2, 10x6, 1.25x2"))
+  expect book.plan(week_1) == before
+}

@@ -153,7 +153,7 @@ fn supply(before: [Station], wanted: [List<WorkSet>], stock: [Grams]) -> List<St
   spare = spare_plates(before, stock)
   demands = List.filled_by(before.size, at => Demand {
     bar: before[at].bar,
-    targets: if before[at].is_loaded_for(wanted[at]) {
+    targets: if before[at].is_loaded_for(wanted[at], spare) {
       []
     } else {
       wanted[at].map(set => set.target)

@@ -1,6 +1,7 @@
 // One bar in a session: the plates set aside for it, its turns to come, and those that are over.
 import ./order
 import ./plates { Pile, is_part_of }
+import ./sums { Sums }
 import ./units { Grams, Permille }
 
 // One of a member's sets. `number` counts her sets in the session from 1.
@@ -89,14 +90,28 @@ pub fn Station.has_record_of(self, member: Int) -> Bool {
   @done.any(record => record.turn.set.member == member)
 }
 
-// Whether the queue holds exactly these sets, and each can be lifted as it stands.
-pub fn Station.is_loaded_for(self, sets: [WorkSet]) -> Bool {
+// Whether the queue holds exactly these sets, each can be lifted as it stands, and none would come
+// closer to its target with the plates in `offered`.
+pub fn Station.is_loaded_for(self, sets: [WorkSet], offered: [Grams]) -> Bool {
   claim if result { serves(self, sets) }
 
-  @queue.map(turn => turn.set) == sets and @queue.all(turn => match turn.stack {
-    some(stack) => plates.can_build(stack, @kit) and @bar + plates.weight(stack) <= turn.set.target
-    none => turn.set.target < @bar
-  })
+  @queue.map(turn => turn.set) == sets
+    and @queue.all(turn => match turn.stack {
+      some(stack) =>
+        plates.can_build(stack, @kit) and @bar + plates.weight(stack) <= turn.set.target
+      none => turn.set.target < @bar
+    })
+    and not @could_come_closer(@kit + offered)
+}
+
+fn Station.could_come_closer(self, available: [Grams]) -> Bool {
+  heaviest = @queue.map(turn => turn.set.target).max() else return false
+  if heaviest < @bar { return false }
+  sums = Sums(available, (heaviest - @bar) / 2)
+  @queue.any(
+    turn => turn.stack is some(stack)
+      and plates.weight(stack) < 2 * sums.at_most((turn.set.target - @bar) / 2)
+  )
 }
 
 // Loads the bar for `sets`, unless it's ready for them. It may add plates from `offered` to its
@@ -111,7 +126,7 @@ pub fn Station.catch_up(edit self, sets: [WorkSet], offered: [Grams]) {
 
   claim @done == old @done and @bar == old @bar
 
-  if not @is_loaded_for(sets) { @load(sets, @kit + offered) }
+  if not @is_loaded_for(sets, offered) { @load(sets, @kit + offered) }
 }
 
 // Replaces the queue with turns for `sets`, and adds the plates that they need to the kit.
