@@ -44,7 +44,8 @@
   edited or removed until every record is taken back. Its remaining sets still follow misses, best
   lifts and the gym's plates, and go if their member or her best in that lift is removed.
 - A made or skipped set doesn't reorder the other turns. A miss replans only that bar in that
-  session, but in later sessions it may move other members' bars and rounding.
+  session, but in later sessions it may move other members' bars and rounding. The exception is
+  while the bars hold more of a plate than the gym owns, when a record may share the plates out again.
 - A member with no best in a session's lift is left out of it, and the cards say so.
 - A member with records can't be removed. A blank group takes her out of sessions to come.
 - Names are compared without case. No two members share one, and a group or a lift keeps the

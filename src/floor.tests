@@ -68,3 +68,16 @@ test "if two bars hold the only pair, one keeps it and the other takes it off" {
   expect resume(stations, sets_at([40, 40]), [10_000]).map(station => weights_to_come(station))
     == [[40_000], [20_000]]
 }
+
+test "once a bar has taken a disputed pair off, it isn't told to add it again" {
+  var sets = sets_at([40, 40])
+  sets[1].target = 20_000
+  sets.push(WorkSet { ..sets[0], number: 3 })
+  var stations = start(sets, [20_000, 20_000], 2, [10_000, 10_000])
+  for edit station in stations { station.record(0, :made) }
+  stations = resume(stations, sets, [10_000])
+  expect weights_to_come(stations[0]) == [20_000, 40_000]
+  stations[0].record(0, :made)
+  stations = resume(stations, sets, [10_000])
+  expect weights_to_come(stations[0]) == [20_000] and stations[1].on_bar() == [10_000]
+}

@@ -1,146 +1,440 @@
 // Runs a coach's steps on a Book, and on a plain model that's written from the rules in NOTES.md.
-import ./book { Book }
+import arrays
+import json
+import random
+import ./book { Block, Book, Session, mark_absent }
 import ./gym { Gym }
-import ./sample { noura, sample_book, squats, week_1, week_2 }
-import ./station { Outcome, Record, Station }
+import ./sample { lama, noura, reem, sample_book, sara, squats, week_1, week_2 }
+import ./station { Outcome, Record, Station, WorkSet }
 import ./targets { Cut, Rule, Start }
-import ./units { Grams }
+import ./units { Grams, Permille }
 
-type Week = Int where 1 <= it <= 2
-type Lifter = Int where 0 <= it <= 3
-type Owned = Int where 0 <= it <= 7
-
+// A u8 chooses among whatever there is at the time. Few values make steps overlap.
 type Step =
-  | record(Week, u8, u8, Outcome)
-  | take_back(Week, u8, u8)
-  | new_best(Lifter, u8)
+  | record(u8, u8, u8, Outcome)
+  | take_back(u8, u8, u8)
+  | absent(u8, u8)
+  | add_member(Choice, u8)
+  | new_best(u8, Choice, u8?)
+  | new_group(u8, Choice)
+  | remove_member(u8)
+  | save_session(u8?, Draft)
+  | remove_session(u8)
   | new_rule(Cut, Start)
   | new_plates([Owned; 5])
+  | new_bars([Choice; 3])
+  | reopen
 
-type Steps = List<Step> where it.size <= 25
-type Missed { member: Int, week: Int, set: Int, cut: Int, start: Start }
+type Choice = Int where 0 <= it <= 2
+type Owned = Int where 0 <= it <= 7
+
+type Draft {
+  group: Choice,
+  lift: Choice,
+  week: Choice,
+  day: Choice,
+  bars: Choice,
+  shares: [Permille; 2],
+}
+
+const groups: List<Text> = ["Morning", "Morning", "Evening"]
+const lifts: List<Text> = ["Squat", "Squat", "Bench"]
+
+type Missed { member: Int, session: Int, set: Int, cut: Int, start: Start }
+
+// Each bar's weight, its records, and the member and number of each set that it has left.
+type Bar { weight: Int, records: List<Record> = [], waiting: List<(Int, Int)> }
 
 type Model {
-  bests: List<Int> = [40_000, 50_000, 80_000, 100_000],
+  gym: Gym = sample_book().gym,
   cut: Int = 50,
   start: Start = :next_set,
+  groups: Map<Int, Text> = Map.of([noura, reem, lama, sara], id => (id, Text("Morning"))),
+  // By member and lift.
+  bests: Map<(Int, Text), Grams> = Map.of_pairs([
+    ((noura, "Squat"), 40_000),
+    ((reem, "Squat"), 50_000),
+    ((lama, "Squat"), 80_000),
+    ((sara, "Squat"), 100_000),
+  ]),
   misses: List<Missed> = [],
-  // By week and bar.
-  records: Map<(Int, Int), List<Record>> = Map(),
+  sessions: Map<Int, Session> = Map.of_pairs([(week_1, squats(1)), (week_2, squats(2))]),
+  begun: Map<Int, List<Bar>> = Map(),
+  ids_used: List<Int> = [noura, reem, lama, sara, week_1, week_2],
 }
 
-fn session_of(week: Int) -> Int {
-  if week == 1 { week_1 } else { week_2 }
+// Sessions go by week, then day, then the order in which they were entered.
+fn Model.rank(self, id: Int) -> Int {
+  @sessions[id].week * 100_000 + @sessions[id].day * 1000 + (@ids_used.find(id) else panic("no id"))
 }
 
-fn Model.target(self, member: Int, week: Int, set: Int) -> Int {
-  var best = @bests[member - noura]
+// The set as it stands today, or none if she has no best in its lift.
+fn Model.set(self, id: Int, member: Int, number: Int) -> WorkSet? {
+  session = @sessions[id]
+  var best = Int(try @bests.get((member, session.lift)))
   for miss in @misses {
-    is_later =
-      week > miss.week or (week == miss.week and set > miss.set and miss.start is :next_set)
-    if miss.member == member and is_later { best -= (best * miss.cut).ceil_div(1000) }
+    if miss.member != member or @sessions[miss.session].lift != session.lift { continue }
+    is_later = @rank(id) > @rank(miss.session)
+      or (id == miss.session and number > miss.set and miss.start is :next_set)
+    if is_later { best -= (best * miss.cut).ceil_div(1000) }
   }
 
-  best * 3 / 4
+  var left = number
+  for Block { sets, reps, share_of_best } in session.blocks {
+    left -= sets
+    if left <= 0 {
+      return WorkSet { member, number, reps, share_of_best, target: best * share_of_best / 1000 }
+    }
+  }
+
+  panic("the session has no such set")
 }
 
-fn take_step(edit book: Book, edit model: Model, step: Step) {
-  match step {
-    :record(week, bar_choice, turn_choice, outcome) => {
-      before = book.plan(session_of(week))
-      bar = Int(bar_choice) % before.size
-      if before[bar].queue.is_empty() { return }
-      at = Int(turn_choice) % before[bar].queue.size
-      turn = before[bar].queue[at]
-      book.record(session_of(week), bar, at, outcome)
-      model.records.get_or_insert((week, bar), []).push(Record { turn, outcome })
-      if outcome is :missed {
-        model.misses.push(Missed {
-          member: turn.set.member,
-          week,
-          set: turn.set.number,
-          cut: model.cut,
-          start: model.start,
-        })
-      }
+fn names_of(station: Station) -> List<(Int, Int)> {
+  station.queue.map(turn => (turn.set.member, turn.set.number))
+}
 
-      // The printed cards stay good, apart from that of a bar where a set was missed.
-      for other, station in book.plan(session_of(week)) {
-        if other != bar { expect station == before[other] }
-        if outcome is not :missed {
-          expect station.queue == before[other].queue.filter(next => next != turn)
+// The model takes the seating from the plan that the session began with.
+fn Model.record(edit self, id: Int, plan: [Station], bar: Size, record: Record) {
+  if not @begun.has(id) {
+    @begun[id] = plan.map(station => Bar { weight: station.bar, waiting: names_of(station) })
+  }
+
+  @drop_sets_without_a_best(id)
+  WorkSet { member, number, .. } = record.turn.set
+  @begun[id][bar].records.push(record)
+  @begun[id][bar].waiting.retain(name => name != (member, number))
+  if record.outcome is :missed {
+    @misses.push(Missed { member, session: id, set: number, cut: @cut, start: @start })
+  }
+}
+
+fn Model.take_back(edit self, id: Int, bar: Size, at: Size) {
+  @drop_sets_without_a_best(id)
+  WorkSet { member, number, .. } = @begun[id][bar].records.remove(at).turn.set
+  @begun[id][bar].waiting.push((member, number))
+  @misses.retain(miss => (miss.member, miss.session, miss.set) != (member, id, number))
+  if @begun[id].all(each_bar => each_bar.records.is_empty()) { _ = @begun.swap_remove(id) }
+}
+
+fn Model.drop_sets_without_a_best(edit self, id: Int) {
+  lift = copy @sessions[id].lift
+  for edit bar in @begun[id] {
+    bar.waiting.retain(((member, _)) => @bests.has((member, lift)))
+  }
+}
+
+fn Model.set_best(edit self, member: Int, lift: Text, best: Grams?) {
+  if @bests.get((member, lift)) == best { return }
+  @misses.retain(miss => miss.member != member or @sessions[miss.session].lift != lift)
+  if best is some(grams) {
+    @bests[(member, lift)] = grams
+  } else {
+    _ = @bests.swap_remove((member, lift))
+  }
+}
+
+fn Model.bests_of(self, member: Int) -> Map<Text, Grams> {
+  Map.of_pairs(@bests.filter_map((key, best) => if key.0 == member { (key.1, best) } else { none }))
+}
+
+fn Model.note_new_id(edit self, id: Int) {
+  expect not @ids_used.has(id)
+  @ids_used.push(id)
+}
+
+fn choose(ids: [Int], choice: u8) -> Int? { ids.get(Int(choice) % max(ids.size, 1)) }
+
+fn best_of(choice: u8) -> Grams { 1000 + Int(choice) * 500 }
+
+fn take_step(edit book: Book, edit model: Model, step: Step) {
+  (members, sessions) = (model.groups.keys(), model.sessions.keys())
+  match step {
+    :record(session, bar, turn, outcome) => {
+      record(edit book, edit model, choose(sessions, session) else return, bar, turn, outcome)
+    }
+    :take_back(session, bar_choice, record_choice) => {
+      id = choose(model.begun.keys(), session) else return
+      bar = Int(bar_choice) % model.begun[id].size
+      if model.begun[id][bar].records.is_empty() { return }
+      at = Int(record_choice) % model.begun[id][bar].records.size
+      book.take_back(id, bar, at)
+      model.take_back(id, bar, at)
+    }
+    :absent(session, member_choice) => {
+      id = choose(sessions, session) else return
+      member = choose(members, member_choice) else return
+      plan = book.plan(id)
+      mark_absent(edit book, id, member)
+      for bar, station in plan {
+        for turn in station.queue.filter(turn => turn.set.member == member) {
+          model.record(id, plan, bar, Record { turn, outcome: :skipped })
         }
       }
     }
-    :take_back(week, bar_choice, record_choice) => {
-      bar = Int(bar_choice) % 2
-      edit records = model.records.get_or_insert((week, bar), [])
-      if records.is_empty() { return }
-      at = Int(record_choice) % records.size
-      set = records.remove(at).turn.set
-      book.take_back(session_of(week), bar, at)
-      model.misses.retain(
-        miss => (miss.member, miss.week, miss.set) != (set.member, week, set.number)
-      )
+    :add_member(group, best) => {
+      bests = Map.of_pairs([(lifts[0], best_of(best)), (lifts[2], best_of(best / 2))])
+      id = book.save_member(none, "Newcomer", groups[group], bests)
+      model.note_new_id(id)
+      model.groups[id] = groups[group]
+      for lift, grams in bests { model.set_best(id, lift, grams) }
     }
-    :new_best(lifter, kilos) => {
-      best = Grams(1000 + Int(kilos) * 500)
-      if best != model.bests[lifter] { model.misses.retain(miss => miss.member != noura + lifter) }
-      model.bests[lifter] = best
-      _ = book.save_member(noura + lifter, "Lifter {lifter}", "Morning", Map.of_pairs([
-        ("Squat", best),
-      ]))
+    :new_best(member, lift, best) => {
+      id = choose(members, member) else return
+      model.set_best(id, lifts[lift], best.map(choice => best_of(choice)))
+      expect book.save_member(id, "Lifter {id}", model.groups[id], model.bests_of(id)) == id
+    }
+    :new_group(member, group) => {
+      id = choose(members, member) else return
+      model.groups[id] = if group == 1 { "" } else { groups[group] }
+      expect book.save_member(id, "Moved {id}", model.groups[id], model.bests_of(id)) == id
+    }
+    :remove_member(member) => {
+      id = choose(members, member) else return
+      records = model.begun.values().flat_map(bars => bars.flat_map(bar => bar.records))
+      if records.any(made => made.turn.set.member == id) {
+        expect book.remove_member(id) fails :member_lifted
+      } else {
+        book.remove_member(id)
+        _ = model.groups.swap_remove(id)
+        model.bests.retain((key, _) => key.0 != id)
+      }
+    }
+    :save_session(choice, draft) => {
+      known = if choice is some(which) { choose(sessions, which) } else { none }
+      if known is some(id) and model.begun.has(id) {
+        expect book.save_session(id, session_of(draft)) fails :session_begun
+        return
+      }
+
+      id = book.save_session(known, session_of(draft))
+      if known is none { model.note_new_id(id) } else { expect id == known }
+      model.sessions[id] = session_of(draft)
+    }
+    :remove_session(session) => {
+      id = choose(sessions, session) else return
+      if model.begun.has(id) {
+        expect book.remove_session(id) fails :session_begun
+      } else {
+        book.remove_session(id)
+        _ = model.sessions.swap_remove(id)
+      }
     }
     :new_rule(cut, start) => {
       (model.cut, model.start) = (cut, start)
       book.set_rule(Rule { cut, start })
     }
     :new_plates(counts) => {
-      var owned = Gym { bars: book.gym.bars }
+      model.gym.plates.clear()
       for at, plate in [20_000, 15_000, 5000, 2500, 1250] {
-        if counts[at] > 0 { owned.plates[plate] = counts[at] }
+        if counts[at] > 0 { model.gym.plates[plate] = counts[at] }
       }
 
-      book.set_gym(owned)
+      book.set_gym(model.gym)
+    }
+    :new_bars(counts) => {
+      model.gym.bars.clear()
+      for at, bar in [20_000, 10_000, 15_000] { model.gym.bars.grow_by(counts[at], bar) }
+      book.set_gym(model.gym)
+    }
+    :reopen => {
+      reopened = json.decode_saved<Book>(json.encode(book))
+      expect reopened.has_valid_ids() and reopened == book
+      for id in sessions { expect reopened.plan(id) == book.plan(id) }
+      book = reopened
     }
   }
 }
 
-fn check_week(book: Book, model: Model, week: Int) {
-  stations = book.plan(session_of(week))
-  var sets = List<(Int, Int)>(), needed = Map<Grams, Int>()
-  for bar, station in stations {
-    expect station.done == (model.records.get((week, bar)) else [])
-    sets.append(station.done.map(record => (record.turn.set.member, record.turn.set.number)))
+fn session_of(draft: Draft) -> Session {
+  Session {
+    group: groups[draft.group],
+    week: 1 + draft.week,
+    day: 1 + draft.day,
+    lift: lifts[draft.lift],
+    blocks: [
+      Block { sets: 1, reps: 8, share_of_best: draft.shares[0] },
+      Block { sets: 2, reps: 3, share_of_best: draft.shares[1] },
+    ],
+    bars: 1 + draft.bars,
+  }
+}
 
-    var most_on_bar = Map<Grams, Int>()
+fn record(
+  edit book: Book,
+  edit model: Model,
+  id: Int,
+  bar_choice: u8,
+  turn_choice: u8,
+  outcome: Outcome,
+) {
+  before = book.plan(id)
+  if before.is_empty() { return }
+  bar = Int(bar_choice) % before.size
+  if before[bar].queue.is_empty() { return }
+  at = Int(turn_choice) % before[bar].queue.size
+  turn = before[bar].queue[at]
+  book.record(id, bar, at, outcome)
+  model.record(id, before, bar, Record { turn, outcome })
+
+  // Rule 2 comes first while it's unknown which of the bars really has a pair.
+  if outcome is not :skipped and has_disputed_plate(model.gym, before) { return }
+
+  // The printed cards stay good, apart from that of a bar where a set was missed.
+  for other, station in book.plan(id) {
+    if other != bar { expect station == before[other] }
+    if outcome is not :missed {
+      expect station.queue == before[other].queue.filter(next => next != turn)
+    }
+  }
+}
+
+fn owned(gym: Gym, plate: Grams) -> Int { gym.plates.get(plate) else 0 }
+
+// Both ends of the last set that was lifted on the bar.
+fn still_on(station: Station) -> List<Grams> {
+  lifted = station.done.filter(made => made.outcome is not :skipped)
+  stack = lifted.filter_map(made => made.turn.stack).last() else return []
+  stack + stack
+}
+
+// The gym has a pair of some plate, but fewer than the records put on the bars.
+fn has_disputed_plate(gym: Gym, plan: [Station]) -> Bool {
+  on_bars = plan.flat_map(station => still_on(station))
+  on_bars.any(plate => 2 <= owned(gym, plate) < on_bars.count(other => other == plate))
+}
+
+// Rules 4, 5 and 7: the records are as they were made, and each other set has one turn.
+fn check_sets(model: Model, id: Int, plan: [Station]) {
+  session = model.sessions[id]
+  for station in plan {
     for turn in station.queue {
-      sets.push((turn.set.member, turn.set.number))
-      target = model.target(turn.set.member, week, turn.set.number)
-      expect turn.set.target == target and (turn.stack is none) == (target < station.bar)
-      stack = turn.stack else continue
-      both_ends = stack + stack
-      expect station.bar + both_ends.sum(plate => Int(plate)) <= target
-      for plate in both_ends {
-        edit most = most_on_bar.get_or_insert(plate, 0)
-        most = max(most, both_ends.count(other => other == plate))
+      expect turn.set == model.set(id, turn.set.member, turn.set.number)
+    }
+  }
+
+  if model.begun.get(id) is some(bars) {
+    expect plan.map(station => Int(station.bar)) == bars.map(bar => bar.weight)
+    for at, bar in bars {
+      expect plan[at].done == bar.records
+      expect names_of(plan[at]).sorted()
+        == bar.waiting.filter(((member, _)) => model.bests.has((member, session.lift))).sorted()
+    }
+
+    return
+  }
+
+  var planned = List<(Int, Int)>()
+  for member, group in model.groups {
+    if group != session.group or not model.bests.has((member, session.lift)) { continue }
+    for number in 1..=session.blocks.sum(block => Int(block.sets)) {
+      planned.push((member, number))
+    }
+  }
+
+  if model.gym.bars.is_empty() { planned.clear() }
+  expect plan.flat_map(station => names_of(station)).sorted() == planned.sorted()
+  expect plan.size <= session.bars and plan.all(station => station.done.is_empty())
+  for station in plan {
+    expect plan.count(other => other.bar == station.bar)
+      <= model.gym.bars.count(bar => bar == station.bar)
+  }
+}
+
+const plate_sizes: List<Grams> = [20_000, 15_000, 10_000, 5000, 2500, 1250]
+
+// Rule 2, with each bar at the turn where it has the most of a plate.
+fn check_plates(gym: Gym, plan: [Station]) {
+  for plate in plate_sizes {
+    var held = 0, to_come = 0, at_worst = 0
+    for station in plan {
+      now = still_on(station).count(other => other == plate)
+      stacks = station.queue.filter_map(turn => turn.stack)
+      later = stacks.map(stack => 2 * stack.count(other => other == plate)).max() else 0
+      (held, to_come, at_worst) = (held + now, to_come + later, at_worst + max(now, later))
+    }
+
+    expect to_come <= owned(gym, plate) and at_worst <= max(owned(gym, plate), held)
+  }
+}
+
+// Rule 3, and that no load is lighter than the bar's own plates and the unused ones can make.
+fn check_loads(gym: Gym, plan: [Station]) {
+  for at, station in plan {
+    var totals = Set.of([Int(station.bar)])
+    for plate in plate_sizes {
+      var left = owned(gym, plate)
+      for other in plan[..at] + plan[at + 1..] {
+        left -= max(
+          2 * other.kit.count(its => its == plate),
+          still_on(other).count(its => its == plate),
+        )
+      }
+
+      for _ in 0..max(left / 2, station.kit.count(its => its == plate)) {
+        totals.extend(totals.keys().map(total => total + 2 * plate))
       }
     }
 
-    for plate, count in most_on_bar { needed.get_or_insert(plate, 0) += count }
+    for turn in station.queue {
+      load = turn.stack.map(stack => station.bar + 2 * stack.sum(plate => Int(plate)))
+      expect load == totals.keys().filter(total => total <= turn.set.target).max()
+    }
   }
-
-  for plate, count in needed {
-    expect book.gym.plates.get(plate) is some(owned) and count <= owned
-  }
-
-  expect sets.sorted() == List.filled_by(8, at => (noura + at / 2, 1 + at % 2))
 }
 
-test "whatever the coach does, the plan keeps the rules" (steps: Steps) {
+fn check_steps(steps: [Step]) {
   var book = sample_book(), model = Model {}
   for step in steps {
     take_step(edit book, edit model, step)
-    for week in 1..=2 { check_week(book, model, week) }
+    expect book.timetable() == model.sessions.keys().sorted_by(id => model.rank(id))
+    expect book.members.keys().sorted() == model.groups.keys().sorted()
+    for id in book.timetable() {
+      plan = book.plan(id)
+      check_sets(model, id, plan)
+      check_plates(model.gym, plan)
+      check_loads(model.gym, plan)
+    }
   }
+}
+
+type Steps = List<Step> where it.size <= 25
+
+test "whatever the coach does, the plan keeps the rules" (steps: Steps) { check_steps(steps) }
+
+// Generated steps seldom get far into a session, so nearly half of these are records.
+fn busy_step(edit rng: random.Rng) -> Step {
+  any_of = arrays.map([0; 3], _ => u8(rng.below(256)))
+  choices = arrays.map([0; 5], _ => Choice(rng.below(3)))
+  match rng.below(24) {
+    0..=9 => :record(any_of[0] % 3, any_of[1], any_of[2], Outcome.all[choices[0]])
+    10..=12 => :take_back(any_of[0], any_of[1], any_of[2])
+    13..=15 => :new_plates(arrays.map([0; 5], _ => Owned(rng.below(8))))
+    16 => :absent(any_of[0], any_of[1])
+    17 => if choices[0] == 0 {
+      :remove_member(any_of[0])
+    } else {
+      :add_member(choices[1], any_of[0])
+    }
+    18 => :new_best(any_of[0], choices[0], if choices[1] == 0 { none } else { any_of[1] })
+    19 => :new_group(any_of[0], choices[0])
+    20 | 21 => {
+      [group, lift, week, day, bars] = choices
+      shares = arrays.map([0; 2], _ => Permille(300 + rng.below(800)))
+      known = if any_of[0] < 64 { any_of[1] } else { none }
+      :save_session(known, Draft { group, lift, week, day, bars, shares })
+    }
+    22 => if choices[0] == 0 {
+      :remove_session(any_of[0])
+    } else {
+      :new_rule(1 + rng.below(300), Start.all[any_of[0] % 2])
+    }
+    else => if choices[3] == 0 { :new_bars([choices[0], choices[1], choices[2]]) } else { :reopen }
+  }
+}
+
+test "the plan keeps the rules through a busy week" (seed: u64) {
+  set_time_limit(120s)
+  var rng = random.new(seed)
+  check_steps(List.filled_by(50, _ => busy_step(edit rng)))
 }
