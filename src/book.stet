@@ -6,7 +6,7 @@ import ./floor
 import ./gym { Gym }
 import ./plates { Pile }
 import ./station { Outcome, Record, Station, WorkSet, can_be_lifted, left_on_bar }
-import ./targets { Best, Miss, Place, Rule }
+import ./targets { Best, Miss, Place, Rule, after_misses, is_earlier_session }
 import ./units { Grams, Permille }
 
 pub type Count = Int where 1 <= it <= 999
@@ -142,10 +142,23 @@ pub fn Book.lifts(self) -> List<Text> {
 
 // The ids of the sessions, in the order that they're held.
 pub fn Book.timetable(self) -> List<Int> {
+  claim is_permutation(result, @sessions.keys())
+
+  // It's the order in which misses take effect.
+  claim every later in 0..result.size {
+    every earlier in 0..later {
+      @sessions.get(result[earlier]) is some(first)
+        and @sessions.get(result[later]) is some(second)
+        and is_earlier_session(first.place(result[earlier], 1), second.place(result[later], 1))
+    }
+  }
+
   @sessions.keys().sorted_by(id => (@session(id).week, @session(id).day, id))
 }
 
 fn Session.place(self, id: Int, set: Int) -> Place {
+  claim result.week == @week and result.day == @day and result.session == id and result.set == set
+
   Place { week: @week, day: @day, session: id, set }
 }
 
@@ -153,7 +166,9 @@ fn Session.place(self, id: Int, set: Int) -> Place {
 spec fn Book.is_current(self, id: Int, set: WorkSet) -> Bool {
   @sessions.get(id) is some(session)
     and @best(set.member, session.lift) is some(best)
-    and set.target == best.target(set.share_of_best, session.place(id, set.number))
+    and set.target
+      == after_misses(best.weight, best.misses, session.place(id, set.number)) * set.share_of_best
+        / 1000
 }
 
 // The bars of a session, with their turns.

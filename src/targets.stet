@@ -20,7 +20,24 @@ pub data Miss { place: Place, rule: Rule }
 // A member's best in one lift, and the sets that she has missed since it was entered.
 pub data Best { weight: Grams, misses: List<Miss> = [] }
 
+// Sessions go by week, then day, then the order in which they were entered.
+pub spec fn is_earlier_session(first: Place, second: Place) -> Bool {
+  if first.week != second.week { return first.week < second.week }
+  if first.day != second.day { return first.day < second.day }
+  first.session < second.session
+}
+
+// A miss counts against every later session, and the rest of its own if its rule says so.
+pub spec fn counts_against(miss: Miss, place: Place) -> Bool {
+  is_earlier_session(miss.place, place)
+    or (miss.rule.start is :next_set
+      and place == Place { ..miss.place, set: place.set }
+      and place.set > miss.place.set)
+}
+
 pub fn Miss.lowers(self, place: Place) -> Bool {
+  claim result == counts_against(self, place)
+
   // A miss never reaches back, and always reaches a later week.
   claim if place == @place or place.week < @place.week { not result }
   claim if place.week > @place.week { result }
@@ -34,10 +51,11 @@ pub fn Miss.lowers(self, place: Place) -> Bool {
   }
 }
 
-spec fn after_misses(weight: Int, misses: [Miss], place: Place) -> Int {
+// Each miss that counts takes its cut from what the earlier ones left, rounded down to the gram.
+pub spec fn after_misses(weight: Int, misses: [Miss], place: Place) -> Int {
   last = misses.last() else return weight
   before = after_misses(weight, misses[..misses.size - 1], place)
-  if last.lowers(place) { before * (1000 - last.rule.cut) / 1000 } else { before }
+  if counts_against(last, place) { before * (1000 - last.rule.cut) / 1000 } else { before }
 }
 
 // The weight that the percentages of a set at this place are taken from.
@@ -59,6 +77,13 @@ pub fn Best.weight_after_misses(self) -> Int {
 }
 
 pub fn Best.target(self, share: Permille, place: Place) -> Int {
+  claim result == after_misses(@weight, @misses, place) * share / 1000
+
+  // Until a miss counts against the set, it's the full percentage, to the gram.
+  claim if every miss in @misses { not counts_against(miss, place) } {
+    result == @weight * share / 1000
+  }
+
   // Nobody is asked for more than the coach's percentage of her best.
   claim 0 <= result * 1000 <= @weight * share
 
@@ -69,7 +94,7 @@ pub fn Best.add_miss(edit self, miss: Miss) {
   // The rule: a later set's working weight loses the cut, and any other stays as it was.
   claim every place: Place {
     after_misses(@weight, @misses, place)
-      == if miss.lowers(place) {
+      == if counts_against(miss, place) {
         after_misses(@weight, old @misses, place) * (1000 - miss.rule.cut) / 1000
       } else {
         after_misses(@weight, old @misses, place)
@@ -93,4 +118,28 @@ pub proof fn a_miss_never_raises_a_target(
 ) {
   require after.weight == before.weight, after.misses == before.misses + [miss]
   claim after.target(share, place) <= before.target(share, place)
+}
+
+// Nor does the cut get lost on the way to a later target, beyond a gram of rounding.
+pub proof fn a_miss_lowers_a_later_target(
+  before: Best,
+  after: Best,
+  miss: Miss,
+  share: Permille,
+  place: Place,
+) {
+  require after.weight == before.weight, after.misses == before.misses + [miss]
+  require counts_against(miss, place)
+  claim 1000 * after.target(share, place)
+    <= (before.target(share, place) + 1) * (1000 - miss.rule.cut)
+
+  cut_carries_over(after_misses(before.weight, before.misses, place), 1000 - miss.rule.cut, share)
+}
+
+proof fn cut_carries_over(weight: Int, kept: Int, share: Int) {
+  require weight >= 0, kept >= 0, share >= 0
+  claim 1000 * (weight * kept / 1000 * share / 1000) <= (weight * share / 1000 + 1) * kept
+
+  prove 1000 * (weight * kept / 1000) * share <= weight * kept * share
+  prove weight * share * kept <= 1000 * (weight * share / 1000 + 1) * kept
 }
