@@ -6,7 +6,7 @@ import ./floor
 import ./gym { Gym }
 import ./plates { Pile }
 import ./station { Outcome, Record, Station, WorkSet, can_be_lifted, left_on_bar }
-import ./targets { Best, Miss, Place, Rule, after_misses, is_earlier_session }
+import ./targets { Best, Miss, Place, Rule, after_misses, is_earlier_session, other_misses }
 import ./units { Grams, Permille }
 
 pub type Count = Int where 1 <= it <= 999
@@ -40,6 +40,10 @@ pub type Book {
 }
   // Nothing else that the coach does touches a recorded set.
   claim every method except [record, take_back] { identical(@begun, old @begun) }
+  // Nor does a change to the gym, the rule or the timetable touch a best lift or its misses.
+  claim every method except [record, take_back, save_member, remove_member] {
+    identical(@members, old @members)
+  }
 
 pub Book is Json { is_saved = true }
 
@@ -64,6 +68,13 @@ pub fn Book.set_gym(edit self, take gym: Gym) { @gym = gym }
 
 pub fn Book.set_rule(edit self, rule: Rule) { @rule = rule }
 
+spec fn is_reentered(before: Best?, entered: Grams?, after: Best?) -> Bool {
+  weight = entered else return after is none
+  now = after else return false
+  if before is some(was) and was.weight == weight { return now == was }
+  now.weight == weight and now.misses.is_empty()
+}
+
 // Adds a member, or changes the one with this id, and returns her id. A best lift that has changed
 // is a fresh start, so earlier misses no longer lower it.
 pub fn Book.save_member(
@@ -73,9 +84,26 @@ pub fn Book.save_member(
   group: Str,
   weights: Map<Text, Grams>,
 ) -> Int {
+  claim if id is some(known) { result == known }
+  claim every other: Int {
+    other == result or identical(@members.get(other), (old @members).get(other))
+  }
+
+  claim every lift: Text {
+    is_reentered((old self).best(result, lift), weights.get(lift), @best(result, lift))
+  }
+
   member_id = id else @new_id()
   var bests = Map<Text, Best>()
   for lift, weight in weights {
+    invariant every key: Text {
+      is_reentered(
+        @best(member_id, key),
+        if _rest.has(key) { none } else { weights.get(key) },
+        bests.get(key),
+      )
+    }
+
     had = @best(member_id, lift)
     bests[lift] = if had is some(best) and best.weight == weight { best } else { Best { weight } }
   }
@@ -85,6 +113,10 @@ pub fn Book.save_member(
 }
 
 pub fn Book.remove_member(edit self, id: Int) {
+  claim every other: Int {
+    other == id or identical(@members.get(other), (old @members).get(other))
+  }
+
   has_lifted = @begun.any((_, stations) => stations.any(station => station.has_record_of(id)))
   if has_lifted { fail Refusal.member_lifted }
   @members.retain((other, _) => other != id)
@@ -265,6 +297,11 @@ spec fn gained_miss(before: Best?, after: Best?, place: Place, rule: Rule) -> Bo
     and now.misses == was.misses + [Miss { place, rule }]
 }
 
+spec fn lost_miss(before: Best?, after: Best?, place: Place) -> Bool {
+  was = before else return after is none
+  after is some(now) and now.weight == was.weight and now.misses == other_misses(was.misses, place)
+}
+
 // Records how a turn went. `bar` and `turn` are positions in the session's plan and in its queue.
 pub fn Book.record(edit self, id: Int, bar: Size, turn: Size, outcome: Outcome) {
   // One record is added, and every earlier one stays.
@@ -289,6 +326,8 @@ pub fn Book.record(edit self, id: Int, bar: Size, turn: Size, outcome: Outcome) 
       }
     }
   }
+
+  claim identical(self, Book { ..old self, members: @members, begun: @begun })
 
   var stations = @plan(id)
   set = stations[bar].queue[turn].set
@@ -322,6 +361,23 @@ pub fn Book.take_back(edit self, id: Int, bar: Size, record: Size) {
   claim every other: Int, at: Int {
     (other == id and at == bar) or @records(other, at) == (old self).records(other, at)
   }
+
+  // That set's cut goes, and every other stays.
+  claim (old self).records(id, bar).get(record) is some(taken)
+    and @sessions.get(id) is some(session)
+    and every member: Int, lift: Text {
+      if member == taken.turn.set.member and lift == session.lift {
+        lost_miss(
+          (old self).best(member, lift),
+          @best(member, lift),
+          session.place(id, taken.turn.set.number),
+        )
+      } else {
+        @best(member, lift) == (old self).best(member, lift)
+      }
+    }
+
+  claim identical(self, Book { ..old self, members: @members, begun: @begun })
 
   var stations = @plan(id)
   set = stations[bar].take_back(record).turn.set

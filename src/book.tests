@@ -195,3 +195,13 @@ test "added plates that bring no set closer leave the cards as they were" {
   book.set_gym(gym_of("20, 20", "20x2, 10x6, 1.25x2"))
   expect book.plan(week_1) == before
 }
+
+test "taking back one of her misses keeps the others, and everyone else's" {
+  var book = sample_book()
+  for member in [sara, lama] { book.record_next(week_1, member, :missed) }
+  book.set_rule(Rule { cut: 200 })
+  book.record_next(week_1, sara, :missed)
+  expect book.to_come(week_2, sara)[0].0 == 57_000
+  book.take_back(week_1, 1, 0)
+  expect book.to_come(week_2, sara)[0].0 == 60_000 and book.to_come(week_2, lama)[0].0 == 57_000
+}

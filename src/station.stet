@@ -183,6 +183,7 @@ pub fn Station.record(edit self, at: Size, outcome: Outcome) {
 // Undoes a record that was made by mistake. The turn goes to the front of its round.
 pub fn Station.take_back(edit self, at: Size) -> Record {
   require at < @done.size
+  claim result == (old @done)[at]
   claim @done == (old @done)[..at] + (old @done)[at + 1..]
 
   record = @done.remove(at)

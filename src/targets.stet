@@ -106,7 +106,42 @@ pub fn Best.add_miss(edit self, miss: Miss) {
   @misses.push(miss)
 }
 
-pub fn Best.forget_miss(edit self, place: Place) { @misses.retain(miss => miss.place != place) }
+// The misses of every set but the one at `place`, in the order that they happened.
+pub spec fn other_misses(misses: [Miss], place: Place) -> [Miss] {
+  misses.filter(miss => miss.place != place)
+}
+
+pub fn Best.forget_miss(edit self, place: Place) {
+  claim @weight == old @weight and @misses == other_misses(old @misses, place)
+
+  @misses.retain(miss => miss.place != place)
+}
+
+// The harm: taking a miss back never costs her weight, or moves a set that it hadn't lowered.
+pub proof fn forgetting_only_gives_back(
+  weight: Grams,
+  misses: [Miss],
+  forgotten: Place,
+  place: Place,
+) {
+  claim 0
+    <= after_misses(weight, misses, place)
+    <= after_misses(weight, other_misses(misses, forgotten), place)
+  claim if every miss in misses { miss.place != forgotten or not counts_against(miss, place) } {
+    after_misses(weight, misses, place)
+      == after_misses(weight, other_misses(misses, forgotten), place)
+  }
+
+  if misses.size > 0 {
+    forgetting_only_gives_back(weight, misses[..misses.size - 1], forgotten, place)
+  }
+}
+
+// A set's only miss leaves no trace once it's forgotten, whatever was missed before or since.
+pub proof fn a_forgotten_miss_leaves_no_trace(before: [Miss], miss: Miss, since: [Miss]) {
+  require every other in before + since { other.place != miss.place }
+  claim other_misses(before + [miss] + since, miss.place) == before + since
+}
 
 // The harm: failing a set never earns a heavier one.
 pub proof fn a_miss_never_raises_a_target(
