@@ -15,6 +15,40 @@ pub spec fn is_part_of(part: [Grams], whole: [Grams]) -> Bool {
   every plate: Grams { part.count_of(plate) <= whole.count_of(plate) }
 }
 
+pub spec fn one_end(stack: [Grams]) -> Int { stack.sum(plate => Int(plate)) }
+
+// No choice of plates from the pile comes closer to `limit` than the stack, without passing it.
+pub spec fn is_closest(stack: [Grams], pile: [Grams], limit: Int) -> Bool {
+  every other: Pile {
+    if is_part_of(other, pile) and 2 * one_end(other) <= limit { one_end(other) <= one_end(stack) }
+  }
+}
+
+// Some of the pile's plates add up to `total` on one end.
+pub spec fn can_make(pile: [Grams], total: Int) -> Bool {
+  claim if result { total >= 0 }
+
+  last = pile.last() else return total == 0
+  can_make(pile[..pile.size - 1], total) or can_make(pile[..pile.size - 1], total - last)
+}
+
+pub proof fn any_part_can_be_made(part: [Grams], pile: [Grams]) {
+  require is_part_of(part, pile)
+  claim can_make(pile, one_end(part))
+
+  if pile.last() is some(last) {
+    rest = pile[..pile.size - 1]
+    if part.find(last) is some(at) {
+      sum_without(part, at, plate => Int(plate))
+      any_part_can_be_made(part.without(at), rest)
+    } else {
+      any_part_can_be_made(part, rest)
+    }
+  } else if part.size > 0 {
+    count_of_positive(part, part[0])
+  }
+}
+
 pub fn can_build(stack: [Grams], pile: [Grams]) -> Bool {
   claim if result { is_part_of(stack, pile) }
 
@@ -45,7 +79,11 @@ pub fn enough_for_either(a: [Grams], b: [Grams]) -> Pile {
 }
 
 // What the plates add to a bar, with both ends counted.
-pub fn weight(stack: [Grams]) -> Int { 2 * stack.sum(plate => Int(plate)) }
+pub fn weight(stack: [Grams]) -> Int {
+  claim result == 2 * one_end(stack)
+
+  2 * stack.sum(plate => Int(plate))
+}
 
 pub fn heaviest_first(take pile: Pile) -> Pile {
   claim every plate: Grams { result.count_of(plate) == (old pile).count_of(plate) }
@@ -54,17 +92,39 @@ pub fn heaviest_first(take pile: Pile) -> Pile {
   pile
 }
 
+pub spec fn has_total(stacks: [Pile], total: Int) -> Bool {
+  any stack in stacks { one_end(stack) == total }
+}
+
 // Returns stacks for every weight up to `limit` that the pile can make. Those of one weight are
 // together, with the shortest first.
 pub fn stacks_up_to(pile: [Grams], limit: Int) -> List<Pile> {
   claim every stack in result { is_part_of(stack, pile) }
+  claim every total: Int {
+    if can_make(pile, total) and 2 * total <= limit { has_total(result, total) }
+  }
 
   var stacks: List<Pile> = [[]]
   for at, plate in pile {
     invariant every stack in stacks { is_part_of(stack, pile[..at]) }
+    invariant every total: Int {
+      if can_make(pile[..at], total) and 2 * total <= limit { has_total(stacks, total) }
+    }
 
     taller =
       stacks.filter(stack => weight(stack) + 2 * plate <= limit).map(stack => stack + [plate])
+    prove every stack in stacks {
+      if 2 * (one_end(stack) + plate) <= limit { has_total(taller, one_end(stack) + plate) }
+    }
+
+    prove every total: Int {
+      if can_make(pile[..at + 1], total) and 2 * total <= limit {
+        has_total(stacks + taller, total)
+      }
+    } by {
+      cases can_make(pile[..at], total)
+    }
+
     stacks = shortest_of_each_weight(stacks + taller)
   }
 
@@ -73,6 +133,7 @@ pub fn stacks_up_to(pile: [Grams], limit: Int) -> List<Pile> {
 
 fn shortest_of_each_weight(take stacks: List<Pile>) -> List<Pile> {
   claim every stack in result { (old stacks).has(stack) }
+  claim every stack in old stacks { has_total(result, one_end(stack)) }
 
   stacks.sort_by(stack => (weight(stack), stack.size, stack[..]))
   var kept = List<Pile>()
@@ -89,6 +150,11 @@ fn shortest_of_each_weight(take stacks: List<Pile>) -> List<Pile> {
 // Rounds down: returns the stacks that come closest to `limit` without passing it.
 pub fn closest(stacks: [Pile], limit: Int) -> List<Pile> {
   claim every stack in result { stacks.has(stack) and weight(stack) <= limit }
+  claim every other in stacks {
+    if 2 * one_end(other) <= limit {
+      result.size > 0 and every stack in result { one_end(other) <= one_end(stack) }
+    }
+  }
 
   best = stacks.map(stack => weight(stack)).filter(total => total <= limit).max() else return []
   stacks.filter(stack => weight(stack) == best)
