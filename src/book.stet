@@ -212,6 +212,9 @@ pub fn Book.plan(self, id: Int) -> List<Station> {
     }
   }
 
+  // Nor is it lighter than it need be, with the plates that the other bars leave.
+  claim every station in result { floor.wastes_nothing(station, result, @gym.pairs()) }
+
   // Both ends of all the bars' kits together are no more than the gym owns.
   claim every plate: Grams {
     2 * result.sum(station => station.kit.count_of(plate)) <= @gym.owned(plate)

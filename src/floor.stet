@@ -1,5 +1,5 @@
 // The plan for all of a session's bars together.
-import ./plates { Pile, is_part_of }
+import ./plates { Pile, is_part_of, one_end }
 import ./seating
 import ./sharing { Demand }
 import ./station { Station, WorkSet, serves }
@@ -17,6 +17,42 @@ pub spec fn nothing_is_lent(stations: [Station], stock: [Grams]) -> Bool {
   every plate: Grams {
     stations.sum(station => station.ties_up(plate))
       <= max(stock.count_of(plate), stations.sum(station => station.holds(plate)))
+  }
+}
+
+// The stack needs only the bar's own kit, and plates that no other bar has in its kit or on it.
+pub spec fn is_free_for(
+  stack: [Grams],
+  station: Station,
+  stations: [Station],
+  stock: [Grams],
+) -> Bool {
+  every plate: Grams {
+    stack.count_of(plate) <= max(
+      station.kit.count_of(plate),
+      stock.count_of(plate) - stations.sum(other => other.ties_up(plate)) + station.ties_up(plate),
+    )
+  }
+}
+
+// No stack that's free for this bar would bring one of its turns closer to the target.
+pub spec fn wastes_nothing(station: Station, stations: [Station], stock: [Grams]) -> Bool {
+  every turn in station.queue {
+    every other: Pile {
+      if turn.stack is some(stack)
+          and is_free_for(other, station, stations, stock)
+          and station.bar + 2 * one_end(other) <= turn.set.target {
+        one_end(other) <= one_end(stack)
+      }
+    }
+  }
+}
+
+// What's on the bar is in its kit, unless the stock ran out first.
+spec fn keeps_its_plates(station: Station, stations: [Station], stock: [Grams]) -> Bool {
+  every plate: Grams {
+    station.holds(plate) <= station.kit.count_of(plate)
+      or stations.sum(other => other.kit.count_of(plate)) >= stock.count_of(plate)
   }
 }
 
@@ -44,6 +80,7 @@ pub proof fn stacks_within_kits(stacks: [Pile], stations: [Station], plate: Gram
 pub fn start(sets: [WorkSet], bars: [Grams], bar_count: Int, stock: [Grams]) -> List<Station> {
   claim kits_fit(result, stock) and nothing_is_lent(result, stock)
   claim every station in result { serves(station, sets) and station.done.is_empty() }
+  claim every station in result { wastes_nothing(station, result, stock) }
 
   teams = seating.teams(sets, bars, bar_count)
   supply(teams.map(team => Station { bar: team.bar }), teams.map(team => team.sets), stock)
@@ -53,7 +90,10 @@ pub fn start(sets: [WorkSet], bars: [Grams], bar_count: Int, stock: [Grams]) -> 
 // Lifters stay at their bars, and a bar whose turns are still right is left exactly as it was.
 pub fn resume(begun: [Station], sets: [WorkSet], stock: [Grams]) -> List<Station> {
   claim kits_fit(result, stock) and nothing_is_lent(result, stock)
-  claim every station in result { serves(station, sets) }
+  claim every station in result {
+    serves(station, sets) and wastes_nothing(station, result, stock)
+  }
+
   claim same_records(result, begun)
 
   supply(within_stock(begun, stock), begun.map(station => still_to_lift(station, sets)), stock)
@@ -118,6 +158,7 @@ fn spare_plates(stations: [Station], stock: [Grams]) -> Pile {
 fn within_stock(begun: [Station], stock: [Grams]) -> List<Station> {
   claim kits_fit(result, stock) and nothing_is_lent(result, stock)
   claim same_records(result, begun)
+  claim every station in result { keeps_its_plates(station, result, stock) }
 
   still_fit = plates.can_build(all_kits(begun), stock)
     and plates.can_build(all_tied_up(begun), plates.enough_for_either(stock, all_on_bars(begun)))
@@ -134,6 +175,7 @@ fn within_stock(begun: [Station], stock: [Grams]) -> List<Station> {
     invariant same_records(stations, begun)
     invariant kits_fit(stations, stock)
     invariant nothing_is_lent(stations, stock)
+    invariant every earlier in 0..at { keeps_its_plates(stations[earlier], stations, stock) }
 
     unclaimed = plates.without(stock, all_kits(stations))
     stations[at].keep_plates_on_bar(unclaimed)
@@ -146,9 +188,11 @@ fn within_stock(begun: [Station], stock: [Grams]) -> List<Station> {
 fn supply(before: [Station], wanted: [List<WorkSet>], stock: [Grams]) -> List<Station> {
   require wanted.size == before.size
   proved require kits_fit(before, stock) and nothing_is_lent(before, stock)
+  proved require every station in before { keeps_its_plates(station, before, stock) }
   claim kits_fit(result, stock) and nothing_is_lent(result, stock)
   claim same_records(result, before)
   claim every at, station in result { serves(station, wanted[at]) }
+  claim every station in result { wastes_nothing(station, result, stock) }
 
   spare = spare_plates(before, stock)
   demands = List.filled_by(before.size, at => Demand {
@@ -174,9 +218,40 @@ fn supply(before: [Station], wanted: [List<WorkSet>], stock: [Grams]) -> List<St
     invariant kits_fit(stations, stock)
     invariant nothing_is_lent(stations, stock)
     invariant every earlier in 0..at { serves(stations[earlier], wanted[earlier]) }
+    invariant every station in stations { keeps_its_plates(station, stations, stock) }
+    invariant every earlier in 0..at { wastes_nothing(stations[earlier], stations, stock) }
 
+    spec was = stations
     left_over = spare_plates(stations, stock)
     stations[at].catch_up(wanted[at], left_over)
+    prove every plate: Grams {
+      was.sum(other => other.ties_up(plate)) <= stations.sum(other => other.ties_up(plate))
+    }
+
+    prove every earlier in 0..at {
+      every other: Pile {
+        if is_free_for(other, stations[earlier], stations, stock) {
+          is_free_for(other, was[earlier], was, stock)
+        }
+      }
+    }
+
+    prove every plate: Grams {
+      was.sum(other => other.ties_up(plate)) - was[at].ties_up(plate)
+        >= was.sum(other => other.kit.count_of(plate)) - was[at].kit.count_of(plate)
+    } by {
+      sum_without(was, at, other => other.ties_up(plate))
+      sum_without(was, at, other => other.kit.count_of(plate))
+      sum_le(was.without(at), other => other.kit.count_of(plate), other => other.ties_up(plate))
+    }
+
+    prove every other: Pile {
+      if is_free_for(other, stations[at], stations, stock) {
+        is_part_of(other, was[at].kit + left_over)
+      }
+    }
+
+    prove wastes_nothing(stations[at], stations, stock)
   }
 
   stations
@@ -184,6 +259,12 @@ fn supply(before: [Station], wanted: [List<WorkSet>], stock: [Grams]) -> List<St
 
 fn with_shares(before: [Station], wanted: [List<WorkSet>], shares: [Pile]) -> List<Station> {
   require wanted.size == before.size, shares.size == before.size
+  claim every at, station in result { is_part_of(before[at].kit, station.kit) }
+  claim every plate: Grams {
+    result.sum(station => station.kit.count_of(plate))
+      >= before.sum(station => station.kit.count_of(plate))
+  }
+
   claim same_records(result, before)
   claim every plate: Grams {
     result.sum(station => station.kit.count_of(plate))

@@ -1,6 +1,6 @@
 // One bar in a session: the plates set aside for it, its turns to come, and those that are over.
 import ./order
-import ./plates { Pile, is_part_of }
+import ./plates { Pile, is_closest, is_part_of }
 import ./sums { Sums }
 import ./units { Grams, Permille }
 
@@ -30,6 +30,11 @@ pub spec fn serves(station: Station, sets: [WorkSet]) -> Bool {
   every turn in station.queue {
     sets.has(turn.set) and can_be_lifted(turn, station.bar, station.kit)
   }
+}
+
+// No stack from `available` would bring the turn closer to its target.
+pub spec fn is_rounded_closely(turn: Turn, bar: Int, available: [Grams]) -> Bool {
+  if turn.stack is some(stack) { is_closest(stack, available, turn.set.target - bar) }
 }
 
 // The weight of the bar and both its ends.
@@ -94,6 +99,9 @@ pub fn Station.has_record_of(self, member: Int) -> Bool {
 // closer to its target with the plates in `offered`.
 pub fn Station.is_loaded_for(self, sets: [WorkSet], offered: [Grams]) -> Bool {
   claim if result { serves(self, sets) }
+  claim if result {
+    every turn in @queue { is_rounded_closely(turn, @bar, @kit + offered) }
+  }
 
   @queue.map(turn => turn.set) == sets
     and @queue.all(turn => match turn.stack {
@@ -105,19 +113,33 @@ pub fn Station.is_loaded_for(self, sets: [WorkSet], offered: [Grams]) -> Bool {
 }
 
 fn Station.could_come_closer(self, available: [Grams]) -> Bool {
+  claim result or every turn in @queue { is_rounded_closely(turn, @bar, available) }
+
+  prove every other: Pile {
+    if is_part_of(other, available) { plates.can_make(available, plates.one_end(other)) }
+  } by {
+    plates.any_part_can_be_made(other, available)
+  }
+
   heaviest = @queue.map(turn => turn.set.target).max() else return false
+  prove every turn in @queue { turn.set.target <= heaviest }
   if heaviest < @bar { return false }
   sums = Sums(available, (heaviest - @bar) / 2)
-  @queue.any(
-    turn => turn.stack is some(stack)
-      and plates.weight(stack) < 2 * sums.at_most((turn.set.target - @bar) / 2)
-  )
+  for at, turn in @queue {
+    invariant every earlier in @queue[..at] { is_rounded_closely(earlier, @bar, available) }
+
+    stack = turn.stack else continue
+    if plates.weight(stack) < 2 * sums.at_most((turn.set.target - @bar) / 2) { return true }
+  }
+
+  false
 }
 
 // Loads the bar for `sets`, unless it's ready for them. It may add plates from `offered` to its
 // kit.
 pub fn Station.catch_up(edit self, sets: [WorkSet], offered: [Grams]) {
   claim serves(self, sets)
+  claim every turn in @queue { is_rounded_closely(turn, @bar, old @kit + offered) }
   claim every plate: Grams {
     (old @kit).count_of(plate)
       <= @kit.count_of(plate)
@@ -132,6 +154,7 @@ pub fn Station.catch_up(edit self, sets: [WorkSet], offered: [Grams]) {
 // Replaces the queue with turns for `sets`, and adds the plates that they need to the kit.
 fn Station.load(edit self, sets: [WorkSet], available: [Grams]) {
   claim serves(self, sets)
+  claim every turn in @queue { is_rounded_closely(turn, @bar, available) }
   claim is_part_of(old @kit, @kit)
   claim if is_part_of(old @kit, available) { is_part_of(@kit, available) }
   claim @done == old @done and @bar == old @bar
@@ -146,9 +169,20 @@ fn Station.load(edit self, sets: [WorkSet], available: [Grams]) {
 
 fn Station.turns_for(self, sets: [WorkSet], available: [Grams]) -> List<Turn> {
   claim every turn in result { sets.has(turn.set) and can_be_lifted(turn, @bar, available) }
+  claim every turn in result { is_rounded_closely(turn, @bar, available) }
 
   heaviest = sets.map(set => set.target).max() else return []
-  stacks = plates.stacks_up_to(plates.heaviest_first(available), heaviest - @bar)
+  prove every set in sets { set.target <= heaviest }
+  pile = plates.heaviest_first(available)
+  stacks = plates.stacks_up_to(pile, heaviest - @bar)
+  prove every other: Pile {
+    if is_part_of(other, available) and 2 * plates.one_end(other) <= heaviest - @bar {
+      plates.has_total(stacks, plates.one_end(other))
+    }
+  } by {
+    plates.any_part_can_be_made(other, pile)
+  }
+
   requests = sets.map(set => order.Request {
     lifter: set.member,
     round: set.number,
@@ -159,6 +193,7 @@ fn Station.turns_for(self, sets: [WorkSet], available: [Grams]) -> List<Turn> {
   var turns = List<Turn>()
   for pick in order.arrange(requests, @on_bar(), last_lifter) {
     invariant every turn in turns { sets.has(turn.set) and can_be_lifted(turn, @bar, available) }
+    invariant every turn in turns { is_rounded_closely(turn, @bar, available) }
 
     set = sets[pick.request]
     if set.target < @bar {
