@@ -2,7 +2,7 @@
 import ./plates { Pile, is_part_of, one_end }
 import ./seating
 import ./sharing { Demand }
-import ./station { Station, WorkSet, serves }
+import ./station { Station, WorkSet, copies, has_turns_for, is_named, serves }
 import ./units { Grams }
 
 pub spec fn kits_fit(stations: [Station], stock: [Grams]) -> Bool {
@@ -82,6 +82,12 @@ pub fn start(sets: [WorkSet], bars: [Grams], bar_count: Int, stock: [Grams]) -> 
   claim every station in result { serves(station, sets) and station.done.is_empty() }
   claim every station in result { wastes_nothing(station, result, stock) }
 
+  claim if bar_count > 0 and bars.size > 0 {
+    every member: Int, number: Int {
+      result.sum(station => station.waiting(member, number)) == copies(sets, member, number)
+    }
+  }
+
   teams = seating.teams(sets, bars, bar_count)
   supply(teams.map(team => Station { bar: team.bar }), teams.map(team => team.sets), stock)
 }
@@ -95,6 +101,12 @@ pub fn resume(begun: [Station], sets: [WorkSet], stock: [Grams]) -> List<Station
   }
 
   claim same_records(result, begun)
+  claim every at, station in result {
+    every member: Int, number: Int {
+      station.waiting(member, number)
+        == if copies(sets, member, number) > 0 { begun[at].waiting(member, number) } else { 0 }
+    }
+  }
 
   supply(within_stock(begun, stock), begun.map(station => still_to_lift(station, sets)), stock)
 }
@@ -108,10 +120,28 @@ pub spec fn same_records(now: [Station], before: [Station]) -> Bool {
 // The sets of the station's queue as they now stand. Those of a member who has left are gone.
 fn still_to_lift(station: Station, sets: [WorkSet]) -> List<WorkSet> {
   claim every set in result { sets.has(set) }
+  claim every member: Int, number: Int {
+    copies(result, member, number)
+      == if copies(sets, member, number) > 0 { station.waiting(member, number) } else { 0 }
+  }
 
-  station.queue.filter_map(
-    turn => sets.first_where(set => set.member == turn.set.member and set.number == turn.set.number)
-  )
+  var left = List<WorkSet>()
+  for at, turn in station.queue {
+    invariant every member: Int, number: Int {
+      copies(left, member, number)
+        == if copies(sets, member, number) > 0 {
+          station.queue[..at].count(earlier => is_named(earlier.set, member, number))
+        } else {
+          0
+        }
+    }
+
+    now = sets.first_where(set => set.member == turn.set.member and set.number == turn.set.number)
+    prove (now is none) == (copies(sets, turn.set.member, turn.set.number) == 0)
+    left.push(now else continue)
+  }
+
+  left
 }
 
 fn all_kits(stations: [Station]) -> Pile {
@@ -191,7 +221,10 @@ fn supply(before: [Station], wanted: [List<WorkSet>], stock: [Grams]) -> List<St
   proved require every station in before { keeps_its_plates(station, before, stock) }
   claim kits_fit(result, stock) and nothing_is_lent(result, stock)
   claim same_records(result, before)
-  claim every at, station in result { serves(station, wanted[at]) }
+  claim every at, station in result {
+    serves(station, wanted[at]) and has_turns_for(station, wanted[at])
+  }
+
   claim every station in result { wastes_nothing(station, result, stock) }
 
   spare = spare_plates(before, stock)
@@ -218,6 +251,7 @@ fn supply(before: [Station], wanted: [List<WorkSet>], stock: [Grams]) -> List<St
     invariant kits_fit(stations, stock)
     invariant nothing_is_lent(stations, stock)
     invariant every earlier in 0..at { serves(stations[earlier], wanted[earlier]) }
+    invariant every earlier in 0..at { has_turns_for(stations[earlier], wanted[earlier]) }
     invariant every station in stations { keeps_its_plates(station, stations, stock) }
     invariant every earlier in 0..at { wastes_nothing(stations[earlier], stations, stock) }
 

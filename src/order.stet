@@ -37,6 +37,8 @@ type Search { requests: [Request], found_on_bar: [Grams], trail: List<Step> = []
 
 // Returns one pick for each request. `on_bar` and `last_lifter` say how the bar was left.
 pub fn arrange(requests: [Request], on_bar: [Grams], last_lifter: Int?) -> List<Pick> {
+  claim is_permutation(result.map(pick => Int(pick.request)), range_list(0, requests.size))
+
   var search = Search { requests, found_on_bar: on_bar }
   var routes: List<Route> = [Route { lifter: last_lifter }]
   for flight in flights(requests) {
@@ -45,7 +47,17 @@ pub fn arrange(requests: [Request], on_bar: [Grams], last_lifter: Int?) -> List<
   }
 
   best = routes.min_by(route => route.cost()) else panic("every request has a way to be served")
-  search.picks_of(best)
+  picks = search.picks_of(best)
+  if not picks_each_once(picks, requests.size) { panic("the search lost or repeated a set") }
+  picks
+}
+
+fn picks_each_once(picks: [Pick], requests: Size) -> Bool {
+  claim if result {
+    is_permutation(picks.map(pick => Int(pick.request)), range_list(0, requests))
+  }
+
+  picks.map(pick => Int(pick.request)).sorted() == List.filled_by(requests, at => Int(at))
 }
 
 fn flights(requests: [Request]) -> List<List<Size>> {

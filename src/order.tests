@@ -88,3 +88,8 @@ test "no order is better than the one chosen" (sets: [Ways?; 6], start: Stack, w
 
   expect (unrested, moved) == least
 }
+
+test "the final check notices a set that's lost, repeated or made up" {
+  wrong: List<List<Size>> = [[0], [0, 0], [0, 1, 1], [0, 2]]
+  expect not picks_each_once(each(wrong).map(request => Pick { request, stack: none }), 2)
+}

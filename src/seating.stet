@@ -1,5 +1,5 @@
 // Decides which bars a session uses, and who shares each.
-import ./station { WorkSet }
+import ./station { WorkSet, copies }
 import ./units { Grams }
 
 pub data Team { bar: Grams, sets: List<WorkSet> }
@@ -13,6 +13,12 @@ pub fn teams(sets: [WorkSet], bars: [Grams], bar_count: Int) -> List<Team> {
     every set in team.sets { sets.has(set) }
   }
 
+  claim if bar_count > 0 and bars.size > 0 {
+    every member: Int, number: Int {
+      result.sum(team => copies(team.sets, member, number)) == copies(sets, member, number)
+    }
+  }
+
   lifters = weakest_first(sets)
   count = min(bar_count, min(bars.size, lifters.size))
   if count <= 0 { return [] }
@@ -23,7 +29,19 @@ pub fn teams(sets: [WorkSet], bars: [Grams], bar_count: Int) -> List<Team> {
   )
   var teams = choose_bars(squads, bars).map(bar => Team { bar, sets: [] })
   for at, squad in squads {
-    for lifter in squad {
+    invariant every member: Int, number: Int {
+      teams.sum(team => copies(team.sets, member, number))
+        == lifters[..at * lifters.size / count].sum(lifter => copies(lifter.sets, member, number))
+    }
+
+    for seated, lifter in squad {
+      invariant every member: Int, number: Int {
+        teams.sum(team => copies(team.sets, member, number))
+          == lifters[..at * lifters.size / count + seated].sum(
+            other => copies(other.sets, member, number)
+          )
+      }
+
       // If her squad's bar is too heavy for her, she joins a lighter one.
       lightest_usable = max(lifter.lightest, teams[0].bar)
       seat = teams[..at + 1].find_last_where(team => team.bar <= lightest_usable)
@@ -40,8 +58,21 @@ fn weakest_first(sets: [WorkSet]) -> List<Lifter> {
     every set in lifter.sets { sets.has(set) }
   }
 
+  claim every member: Int, number: Int {
+    result.sum(lifter => copies(lifter.sets, member, number)) == copies(sets, member, number)
+  }
+
   var lifters = Map<Int, Lifter>()
-  for set in sets {
+  for at, set in sets {
+    invariant every _, other in lifters {
+      every hers in other.sets { sets.has(hers) }
+    }
+
+    invariant every member: Int, number: Int {
+      lifters.values().sum(other => copies(other.sets, member, number))
+        == copies(sets[..at], member, number)
+    }
+
     edit lifter = lifters.get_or_insert(set.member, Lifter {
       lightest: set.target,
       heaviest: set.target,

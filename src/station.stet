@@ -17,6 +17,32 @@ pub data Record { turn: Turn, outcome: Outcome }
 // a session go at their own pace.
 pub data Station { bar: Grams, kit: Pile = [], done: List<Record> = [], queue: List<Turn> = [] }
 
+// Whether it's that set of that member, whatever its target has become.
+pub spec fn is_named(set: WorkSet, member: Int, number: Int) -> Bool {
+  set.member == member and set.number == number
+}
+
+pub spec fn copies(sets: [WorkSet], member: Int, number: Int) -> Int {
+  sets.count(set => is_named(set, member, number))
+}
+
+// How many turns to come are for that set.
+pub spec fn Station.waiting(self, member: Int, number: Int) -> Int {
+  @queue.count(turn => is_named(turn.set, member, number))
+}
+
+// How many turns that set has had, or has to come.
+pub spec fn Station.turns(self, member: Int, number: Int) -> Int {
+  @done.count(record => is_named(record.turn.set, member, number)) + @waiting(member, number)
+}
+
+// Each of these sets has one turn in the queue.
+pub spec fn has_turns_for(station: Station, sets: [WorkSet]) -> Bool {
+  every member: Int, number: Int {
+    station.waiting(member, number) == copies(sets, member, number)
+  }
+}
+
 pub spec fn can_be_lifted(turn: Turn, bar: Int, kit: [Grams]) -> Bool {
   if turn.stack is some(stack) {
     is_part_of(stack, kit) and bar + 2 * stack.sum(plate => Int(plate)) <= turn.set.target
@@ -98,7 +124,7 @@ pub fn Station.has_record_of(self, member: Int) -> Bool {
 // Whether the queue holds exactly these sets, each can be lifted as it stands, and none would come
 // closer to its target with the plates in `offered`.
 pub fn Station.is_loaded_for(self, sets: [WorkSet], offered: [Grams]) -> Bool {
-  claim if result { serves(self, sets) }
+  claim if result { serves(self, sets) and has_turns_for(self, sets) }
   claim if result {
     every turn in @queue { is_rounded_closely(turn, @bar, @kit + offered) }
   }
@@ -138,7 +164,7 @@ fn Station.could_come_closer(self, available: [Grams]) -> Bool {
 // Loads the bar for `sets`, unless it's ready for them. It may add plates from `offered` to its
 // kit.
 pub fn Station.catch_up(edit self, sets: [WorkSet], offered: [Grams]) {
-  claim serves(self, sets)
+  claim serves(self, sets) and has_turns_for(self, sets)
   claim every turn in @queue { is_rounded_closely(turn, @bar, old @kit + offered) }
   claim every plate: Grams {
     (old @kit).count_of(plate)
@@ -153,7 +179,7 @@ pub fn Station.catch_up(edit self, sets: [WorkSet], offered: [Grams]) {
 
 // Replaces the queue with turns for `sets`, and adds the plates that they need to the kit.
 fn Station.load(edit self, sets: [WorkSet], available: [Grams]) {
-  claim serves(self, sets)
+  claim serves(self, sets) and has_turns_for(self, sets)
   claim every turn in @queue { is_rounded_closely(turn, @bar, available) }
   claim is_part_of(old @kit, @kit)
   claim if is_part_of(old @kit, available) { is_part_of(@kit, available) }
@@ -170,6 +196,9 @@ fn Station.load(edit self, sets: [WorkSet], available: [Grams]) {
 fn Station.turns_for(self, sets: [WorkSet], available: [Grams]) -> List<Turn> {
   claim every turn in result { sets.has(turn.set) and can_be_lifted(turn, @bar, available) }
   claim every turn in result { is_rounded_closely(turn, @bar, available) }
+  claim every member: Int, number: Int {
+    result.count(turn => is_named(turn.set, member, number)) == copies(sets, member, number)
+  }
 
   heaviest = sets.map(set => set.target).max() else return []
   prove every set in sets { set.target <= heaviest }
@@ -191,7 +220,9 @@ fn Station.turns_for(self, sets: [WorkSet], available: [Grams]) -> List<Turn> {
 
   last_lifter = @done.last_where(record => record.outcome is not :skipped)?.turn.set.member
   var turns = List<Turn>()
-  for pick in order.arrange(requests, @on_bar(), last_lifter) {
+  picks = order.arrange(requests, @on_bar(), last_lifter)
+  for at, pick in picks {
+    invariant turns.size == at and every i in 0..at { sets.get(picks[i].request) == turns[i].set }
     invariant every turn in turns { sets.has(turn.set) and can_be_lifted(turn, @bar, available) }
     invariant every turn in turns { is_rounded_closely(turn, @bar, available) }
 
@@ -204,13 +235,45 @@ fn Station.turns_for(self, sets: [WorkSet], available: [Grams]) -> List<Turn> {
     }
   }
 
+  prove every member: Int, number: Int {
+    turns.count(turn => is_named(turn.set, member, number)) == copies(sets, member, number)
+  } by {
+    order_keeps_the_count(turns, picks.map(pick => Int(pick.request)), sets, member, number)
+  }
+
   turns
+}
+
+proof fn order_keeps_the_count(
+  turns: [Turn],
+  positions: [Int],
+  sets: [WorkSet],
+  member: Int,
+  number: Int,
+) {
+  require is_permutation(positions, range_list(0, sets.size)), turns.size == positions.size
+  require every i in 0..turns.size { sets.get(positions[i]) == turns[i].set }
+  claim turns.count(turn => is_named(turn.set, member, number)) == copies(sets, member, number)
+
+  permutation_sum(
+    positions,
+    range_list(0, sets.size),
+    at => Int(sets.get(at) is some(set) and is_named(set, member, number)),
+  )
+  prove turns.map(turn => Int(is_named(turn.set, member, number)))
+    == positions.map(at => Int(sets.get(at) is some(set) and is_named(set, member, number)))
+  prove sets.map(set => Int(is_named(set, member, number))) == range_list(0, sets.size)
+    .map(at => Int(sets.get(at) is some(set) and is_named(set, member, number)))
 }
 
 // Moves a turn from the queue to the record. The other turns keep their order and their stacks.
 pub fn Station.record(edit self, at: Size, outcome: Outcome) {
   require at < @queue.size
   claim @done == old @done + [Record { turn: (old @queue)[at], outcome }]
+  claim @queue == (old @queue).without(at)
+  claim every member: Int, number: Int {
+    @turns(member, number) == (old self).turns(member, number)
+  }
 
   @done.push(Record { turn: @queue.remove(at), outcome })
 }
@@ -220,6 +283,9 @@ pub fn Station.take_back(edit self, at: Size) -> Record {
   require at < @done.size
   claim result == (old @done)[at]
   claim @done == (old @done)[..at] + (old @done)[at + 1..]
+  claim every member: Int, number: Int {
+    @turns(member, number) == (old self).turns(member, number)
+  }
 
   record = @done.remove(at)
   front = @queue.find_where(turn => turn.set.number >= record.turn.set.number) else @queue.size
