@@ -5,7 +5,7 @@ import json { Json }
 import ./floor
 import ./gym { Gym }
 import ./plates { Pile }
-import ./station { Outcome, Record, Station, WorkSet, can_be_lifted, left_on_bar }
+import ./station { Outcome, Record, Station, WorkSet, can_be_lifted, copies, left_on_bar }
 import ./targets { Best, Miss, Place, Rule, after_misses, is_earlier_session, other_misses }
 import ./units { Grams, Permille }
 
@@ -154,8 +154,23 @@ pub fn Book.best(self, member: Int, lift: Str) -> read Best? {
   (try @members.get(member)).bests.get(lift)
 }
 
+spec fn Book.is_in_group(self, id: Int, group: Str) -> Bool {
+  @members.get(id) is some(member) and member.group == group
+}
+
 pub fn Book.members_of(self, group: Str) -> List<Int> {
-  @members.filter_map((id, member) => if member.group == group { id } else { none })
+  claim every id: Int { result.count_of(id) == Int(@is_in_group(id, group)) }
+
+  var ids = List<Int>()
+  for id, member in @members {
+    invariant every other: Int {
+      ids.count_of(other) == Int(not _rest.has(other) and @is_in_group(other, group))
+    }
+
+    if member.group == group { ids.push(id) }
+  }
+
+  ids
 }
 
 // The ids of the members, group by group.
@@ -194,9 +209,48 @@ fn Session.place(self, id: Int, set: Int) -> Place {
   Place { week: @week, day: @day, session: id, set }
 }
 
-// The set's target is what the member's best lift and her misses give today.
+// The block that a member's set belongs to, if she has that many. Sets are numbered from 1.
+spec fn block_of(blocks: [Block], number: Int) -> Block? {
+  claim (result is not none) == (1 <= number <= blocks.sum(block => Int(block.sets)))
+
+  last = blocks.last() else return none
+  earlier = blocks[..blocks.size - 1]
+  if 1 <= number - earlier.sum(block => Int(block.sets)) <= last.sets {
+    last
+  } else {
+    block_of(earlier, number)
+  }
+}
+
+// Repeats each block once for each of its sets.
+fn one_per_set(blocks: [Block]) -> List<Block> {
+  claim result.size == blocks.sum(block => Int(block.sets))
+  claim every at, block in result { block_of(blocks, at + 1) == block }
+
+  var all = List<Block>()
+  for done, next in blocks {
+    invariant all.size == blocks[..done].sum(block => Int(block.sets))
+    invariant every at, block in all { block_of(blocks[..done], at + 1) == block }
+
+    all.grow_by(next.sets, next)
+  }
+
+  all
+}
+
+// The session has a set of that number, and she has a best in its lift.
+spec fn Book.is_planned(self, id: Int, member: Int, number: Int) -> Bool {
+  @sessions.get(id) is some(session)
+    and @best(member, session.lift) is not none
+    and block_of(session.blocks, number) is not none
+}
+
+// The set is as the coach wrote it, with the target that the member's best and misses give today.
 spec fn Book.is_current(self, id: Int, set: WorkSet) -> Bool {
   @sessions.get(id) is some(session)
+    and block_of(session.blocks, set.number) is some(block)
+    and set.reps == block.reps
+    and set.share_of_best == block.share_of_best
     and @best(set.member, session.lift) is some(best)
     and set.target
       == after_misses(best.weight, best.misses, session.place(id, set.number)) * set.share_of_best
@@ -233,13 +287,48 @@ pub fn Book.plan(self, id: Int) -> List<Station> {
     every station in result { station.done.is_empty() }
   }
 
+  // Each set that's planned for a member of the group has one turn, and nothing else has any.
+  claim if not @begun.has(id) and @gym.bars.size > 0 and @sessions.get(id) is some(planned) {
+    every member: Int, number: Int {
+      result.sum(station => station.waiting(member, number))
+        == Int(@is_in_group(member, planned.group) and @is_planned(id, member, number))
+    }
+  }
+
+  // Once the session has begun, a set keeps its turn and its bar for as long as it's planned.
+  claim if @begun.get(id) is some(before) {
+    every bar, station in result {
+      every member: Int, number: Int {
+        station.waiting(member, number)
+          == if @is_planned(id, member, number) { before[bar].waiting(member, number) } else { 0 }
+      }
+    }
+  }
+
   if @begun.get(id) is some(stations) {
-    lifters = Set.of(stations.flat_map(station => station.queue.map(turn => turn.set.member)))
-    return floor.resume(stations, @sets_for(id, lifters.keys()), @gym.pairs())
+    return floor.resume(stations, @sets_for(id, still_lifting(stations)), @gym.pairs())
   }
 
   session = @session(id)
   floor.start(@sets_for(id, @members_of(session.group)), @gym.bars, session.bars, @gym.pairs())
+}
+
+// The members who have a turn to come.
+fn still_lifting(stations: [Station]) -> List<Int> {
+  claim every station in stations {
+    every member: Int, number: Int { station.waiting(member, number) == 0 or result.has(member) }
+  }
+
+  var members = Set<Int>()
+  for at, station in stations {
+    invariant every earlier in stations[..at] {
+      every turn in earlier.queue { members.has(turn.set.member) }
+    }
+
+    members.extend(station.queue.map(turn => turn.set.member))
+  }
+
+  members.keys()
 }
 
 // The harm: whichever of its turns each bar has reached, nobody finds the rack short of a plate.
@@ -272,13 +361,30 @@ pub proof fn no_plate_is_on_two_bars(book: Book, id: Int, loaded: [Pile], plate:
 // A member who has no best in the session's lift has no sets.
 fn Book.sets_for(self, id: Int, members: [Int]) -> List<WorkSet> {
   claim every set in result { @is_current(id, set) }
+  claim every lifter: Int, nth: Int {
+    copies(result, lifter, nth)
+      == if @is_planned(id, lifter, nth) { members.count_of(lifter) } else { 0 }
+  }
 
   session = @session(id)
-  blocks = session.blocks.flat_map(block => List.filled(block.sets, block))
+  blocks = one_per_set(session.blocks)
   var sets = List<WorkSet>()
-  for member in members {
+  for done, member in members {
+    invariant every set in sets { @is_current(id, set) }
+    invariant every lifter: Int, nth: Int {
+      copies(sets, lifter, nth)
+        == if @is_planned(id, lifter, nth) { members[..done].count_of(lifter) } else { 0 }
+    }
+
     best = @best(member, session.lift) else continue
     for at, Block { reps, share_of_best, .. } in blocks {
+      invariant every set in sets { @is_current(id, set) }
+      invariant every lifter: Int, nth: Int {
+        copies(sets, lifter, nth)
+          == Int(lifter == member and 1 <= nth <= at)
+            + if @is_planned(id, lifter, nth) { members[..done].count_of(lifter) } else { 0 }
+      }
+
       number = at + 1
       target = best.target(share_of_best, session.place(id, number))
       sets.push(WorkSet { member, number, reps, share_of_best, target })
@@ -291,6 +397,14 @@ fn Book.sets_for(self, id: Int, members: [Int]) -> List<WorkSet> {
 spec fn Book.records(self, id: Int, bar: Int) -> [Record] {
   stations = @begun.get(id) else return []
   if 0 <= bar < stations.size { stations[bar].done } else { [] }
+}
+
+spec fn has_same_turns(now: [Station], before: [Station]) -> Bool {
+  now.size == before.size and every bar, station in now {
+    station.bar == before[bar].bar and every member: Int, number: Int {
+      station.turns(member, number) == before[bar].turns(member, number)
+    }
+  }
 }
 
 spec fn gained_miss(before: Best?, after: Best?, place: Place, rule: Rule) -> Bool {
@@ -313,6 +427,12 @@ pub fn Book.record(edit self, id: Int, bar: Size, turn: Size, outcome: Outcome) 
   claim every other: Int, at: Int {
     (other == id and at == bar) or @records(other, at) == (old self).records(other, at)
   }
+
+  // It's of the turn that was chosen, as it stood, and no set gains or loses a turn.
+  claim @records(id, bar).last() is some(added)
+    and added.turn == (old self).plan(id)[bar].queue[turn]
+    and added.outcome == outcome
+  claim @begun.get(id) is some(now) and has_same_turns(now, (old self).plan(id))
 
   // Only a miss changes a best lift: hers, in this lift, by the rule of the day.
   claim if @records(id, bar).last() is some(added) and @sessions.get(id) is some(session) {
@@ -363,6 +483,11 @@ pub fn Book.take_back(edit self, id: Int, bar: Size, record: Size) {
     == (old self).records(id, bar)[..record] + (old self).records(id, bar)[record + 1..]
   claim every other: Int, at: Int {
     (other == id and at == bar) or @records(other, at) == (old self).records(other, at)
+  }
+
+  // The set gets its turn back. A session that has no records left is planned afresh.
+  claim if @begun.get(id) is some(now) {
+    has_same_turns(now, (old self).plan(id)) and any station in now { station.done.size > 0 }
   }
 
   // That set's cut goes, and every other stays.
