@@ -8,15 +8,50 @@ import ./units { Grams, kg }
 // `change` is none if the turn doesn't use the bar.
 pub data Line { turn: Turn, outcome: Outcome?, change: Change? }
 
+// What goes on each end for this line, if it's lifted on the bar.
+spec fn Line.stack_lifted(self) -> Pile? {
+  if @outcome == :skipped { none } else { @turn.stack }
+}
+
+spec fn on_bar_after(lines: [Line]) -> [Grams] {
+  last = lines.last() else return []
+  if last.stack_lifted() is some(stack) { stack } else { on_bar_after(lines[..lines.size - 1]) }
+}
+
+// Each line's change takes the bar from what the lines above left on it to that line's stack.
+spec fn can_be_followed(lines: [Line]) -> Bool {
+  every at, line in lines {
+    if line.stack_lifted() is some(stack) {
+      line.change is some(change) and change.leads(on_bar_after(lines[..at]), stack)
+    } else {
+      line.change is none
+    }
+  }
+}
+
 // The recorded turns, and then those to come. The bar starts empty.
 pub fn lines(station: Station) -> List<Line> {
+  claim can_be_followed(result)
+  claim result.size == station.done.size + station.queue.size
+  claim every at, record in station.done {
+    result[at].turn == record.turn and result[at].outcome == record.outcome
+  }
+
+  claim every at, turn in station.queue {
+    result[station.done.size + at].turn == turn and result[station.done.size + at].outcome is none
+  }
+
   var all = List<Line>(), on_bar = Pile()
   for record in station.done {
+    invariant can_be_followed(all) and on_bar == on_bar_after(all)
+
     change = reload(edit on_bar, record.stack_loaded())
     all.push(Line { turn: record.turn, outcome: record.outcome, change })
   }
 
   for turn in station.queue {
+    invariant can_be_followed(all) and on_bar == on_bar_after(all)
+
     all.push(Line { turn, outcome: none, change: reload(edit on_bar, turn.stack) })
   }
 

@@ -163,11 +163,14 @@ pub fn closest(stacks: [Pile], limit: Int) -> List<Pile> {
 // What to do at each end of a bar. Both lists are in the order that the plates are handled.
 pub data Change { remove: Pile, add: Pile }
 
+// The plates to remove are the outermost, and what's left then becomes the new stack.
+pub spec fn Change.leads(self, from: [Grams], to: [Grams]) -> Bool {
+  staying = from.size - @remove.size
+  staying >= 0 and from[staying..].reversed() == @remove and from[..staying] + @add == to
+}
+
 pub fn change(from: [Grams], to: [Grams]) -> Change {
-  // The plates to remove are the outermost, and what's left then becomes the new stack.
-  claim result.remove.size <= from.size
-  claim from[from.size - result.remove.size..].reversed() == result.remove
-  claim from[..from.size - result.remove.size] + result.add == to
+  claim result.leads(from, to)
 
   staying = plates_in_common(from, to)
   Change { remove: from[staying..].reversed(), add: copy to[staying..] }
