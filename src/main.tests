@@ -37,6 +37,19 @@ test "a change outlives a power cut" with scenarios {
   })
 }
 
+test "records and their cuts outlive a power cut, and can still be taken back" with scenarios {
+  scenarios.run(main, autostart: false, () => {
+    write_file(book_file, json.encode(sample_book()))
+    press(open(), "2\x1b[C m", "Down 5%")
+    power_loss()
+    expect run_command("--cards 1").stdout.contains("missed")
+    expect run_command("--cards 2").stdout.contains("71.25    70")
+    press(open(), "2\x1b[Cuuu", "Nothing is recorded")
+    power_loss()
+    expect read_file(book_file) == json.encode(sample_book())
+  })
+}
+
 test "a second window can't open the same folder" with scenarios {
   scenarios.run(main, autostart: false, () => {
     first = open()

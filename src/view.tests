@@ -1,6 +1,7 @@
 // A Session runs the view with no terminal.
 import ./book { Book }
 import ./sample { sample_book, sara, week_1, week_2 }
+import ./station { Outcome, Record }
 
 type Desk { app: App, session: ui.Session = ui.Session.new((80, 24)) }
 
@@ -14,6 +15,7 @@ fn Desk.press(edit self, keys: Str) -> Text {
 
 const clear = "\x15"
 const save = "\x13"
+const up = "\x1b[A"
 const down = "\x1b[B"
 const right = "\x1b[C"
 const escape = "\x1b"
@@ -174,6 +176,47 @@ test "Arabic names are kept apart in the table's heading" {
   expect row(screen, "Week").ends_with("نورةǀ ريمǀ Lama Sara")
 }
 
+// The app keeps the plans that it has drawn, and saves only when it knows of a change.
+test "every kind of change is saved, and shows in plans that were drawn before it" {
+  var book = sample_book()
+  book.record(week_1, 1, 1, :missed)
+  var desk = desk_with(book)
+  _ = desk.press("")
+  keys = each(
+    "2 ",
+    "2m",
+    "2s",
+    "2a",
+    "2{right}u",
+    "3dy",
+    "3e\r\r{clear}Squat 45\r",
+    "4e\r{clear}10x4\r",
+    "4r{clear}10{save}",
+    "{down}e\r\r\r\r{clear}1x1@90{save}",
+    "{down}dy",
+  )
+  _ = desk.press(keys)
+  expect desk.app.book != book and desk.app.has_unsaved_changes
+  for id in desk.app.book.timetable() { expect desk.app.plan(id).value == desk.app.book.plan(id) }
+}
+
+test "a key records the turn that's selected" {
+  var desk = desk_with(sample_book())
+  (key, outcome) = each((" ", Outcome.made), ("m", Outcome.missed), ("s", Outcome.skipped))
+  _ = desk.press("2{right} {down}")
+  selected = desk.app.book.plan(week_1)[1].queue[1]
+  _ = desk.press(key)
+  expect desk.app.book.plan(week_1)[1].done[1] == Record { turn: selected, outcome }
+}
+
+test "undo takes back the record that's selected, and not the latest" {
+  var desk = desk_with(sample_book())
+  _ = desk.press("2{right}m s")
+  before = desk.app.book.plan(week_1)[1].done
+  _ = desk.press("{up}{up}u")
+  expect desk.app.book.plan(week_1)[1].done == [before[0], before[2]]
+}
+
 type Choices = List<u8> where it.size <= 40
 
 test "no keys break the view, or leave a book that can't be opened" (
@@ -194,4 +237,6 @@ test "no keys break the view, or leave a book that can't be opened" (
 
   _ = desk.press("")
   expect desk.app.book.has_valid_ids()
+  expect desk.app.book == sample_book() or desk.app.has_unsaved_changes
+  for id in desk.app.book.timetable() { expect desk.app.plan(id).value == desk.app.book.plan(id) }
 }
