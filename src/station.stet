@@ -129,13 +129,28 @@ pub fn Station.is_loaded_for(self, sets: [WorkSet], offered: [Grams]) -> Bool {
     every turn in @queue { is_rounded_closely(turn, @bar, @kit + offered) }
   }
 
-  @queue.map(turn => turn.set) == sets
-    and @queue.all(turn => match turn.stack {
-      some(stack) =>
-        plates.can_build(stack, @kit) and @bar + plates.weight(stack) <= turn.set.target
-      none => turn.set.target < @bar
-    })
-    and not @could_come_closer(@kit + offered)
+  queued = @queue.map(turn => turn.set)
+  if not are_same_sets(queued, sets) { return false }
+  prove every member: Int, number: Int {
+    @waiting(member, number) == copies(queued, member, number)
+  }
+
+  prove every member: Int, number: Int {
+    copies(queued, member, number) == copies(sets, member, number)
+  } by {
+    permutation_sum(queued, sets, set => Int(is_named(set, member, number)))
+  }
+
+  @queue.all(turn => match turn.stack {
+    some(stack) => plates.can_build(stack, @kit) and @bar + plates.weight(stack) <= turn.set.target
+    none => turn.set.target < @bar
+  }) and not @could_come_closer(@kit + offered)
+}
+
+fn are_same_sets(a: [WorkSet], b: [WorkSet]) -> Bool {
+  claim if result { is_permutation(a, b) }
+
+  a.sorted_by(set => (set.member, set.number)) == b.sorted_by(set => (set.member, set.number))
 }
 
 fn Station.could_come_closer(self, available: [Grams]) -> Bool {

@@ -40,3 +40,9 @@ test "taking back the last record puts everything as it was" {
   _ = station.take_back(0)
   expect station == before
 }
+
+test "a bar that has just been loaded is ready, though its turns are in another order" {
+  sets = [set_of(1, 1, 35_000), set_of(1, 2, 35_000), set_of(2, 1, 55_000), set_of(2, 2, 55_000)]
+  expect loaded(sets).queue.map(turn => turn.set) != sets
+  expect loaded(sets).is_loaded_for(sets, []) and not loaded(sets).is_loaded_for(sets[1..], [])
+}
