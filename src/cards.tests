@@ -17,6 +17,10 @@ test "a card has the plates to fetch, and each turn's change" {
     """)
 }
 
+test "a kit is listed in single plates" {
+  expect kit_text(Station { bar: 20_000, kit: [20_000, 5000, 5000, 5000] }) == "20 x 2, 5 x 6"
+}
+
 test "a week has only its own cards" {
   expect for_week(sample_book(), 2).count("Week 2, day 1") == 2
   expect not for_week(sample_book(), 2).contains("Week 1") and for_week(sample_book(), 3) == ""

@@ -81,3 +81,16 @@ test "once a bar has taken a disputed pair off, it isn't told to add it again" {
   stations = resume(stations, sets, [10_000])
   expect weights_to_come(stations[0]) == [20_000] and stations[1].on_bar() == [10_000]
 }
+
+test "added plates go where they complete what a bar already has" {
+  sets = sets_at([40, 65])
+  stations =
+    resume(start(sets, [20_000, 20_000], 2, [20_000, 5000]), sets, [20_000, 5000, 5000, 2500])
+  expect stations.map(station => weights_to_come(station)) == [[40_000, 40_000], [65_000, 65_000]]
+}
+
+test "the only bar to change has its pick of the spare plates" {
+  begun = start(sets_at([60, 60]), [20_000, 20_000], 2, [20_000, 20_000])
+  stations = resume(begun, sets_at([80, 60]), [20_000, 20_000, 10_000, 5000, 5000, 5000])
+  expect stations.map(station => station.kit) == [[20_000, 10_000], [20_000]]
+}

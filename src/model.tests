@@ -308,6 +308,7 @@ fn has_disputed_plate(gym: Gym, plan: [Station]) -> Bool {
 fn check_sets(model: Model, id: Int, plan: [Station]) {
   session = model.sessions[id]
   for station in plan {
+    expect station.queue.map(turn => turn.set.number).is_sorted()
     for turn in station.queue {
       expect turn.set == model.set(id, turn.set.member, turn.set.number)
     }

@@ -28,9 +28,16 @@ test "a skipped set leaves the bar as it was" {
 
 test "a new queue doesn't begin with whoever has just lifted" {
   var station = loaded([set_of(1, 1, 35_000)])
-  station.record(0, :missed)
+  station.record(0, each(Outcome.made, Outcome.missed))
   station.load([set_of(1, 2, 35_000), set_of(2, 2, 55_000)], [20_000, 10_000])
   expect station.queue.map(turn => turn.set.member) == [2, 1]
+}
+
+test "a new queue builds on what's left on the bar" {
+  var station = loaded([set_of(1, 1, 35_000)])
+  station.record(0, :made)
+  station.load([set_of(1, 2, 45_000)], [15_000, 10_000, 5000])
+  expect station.queue[0].stack is some(stack) and stack == [10_000, 5000]
 }
 
 test "taking back the last record puts everything as it was" {

@@ -162,6 +162,18 @@ test "an absent member's turns are skipped, and the changes allow for that" {
   expect screen.count("skipped ") == 2 and screen.contains("Each end: add 20, 5, 2.5")
 }
 
+test "it's the selected member who is marked absent, and the table shows no load for her" {
+  var desk = desk_with(sample_book())
+  _ = desk.press("2{right}{down}a")
+  expect desk.app.book.plan(week_1)[1].done.map(record => record.turn.set.member) == [sara, sara]
+  expect row(desk.press("1"), "2/8").ends_with("60 -")
+}
+
+test "the floor says to take the outermost plate off first, and only then to add" {
+  var desk = desk_with(sample_book())
+  expect desk.press("2 ").contains("Each end: remove 1.25, 10, then add 5, 2.5")
+}
+
 test "the program reopens at the session that's due" {
   var desk = desk_with(sample_book())
   _ = desk.press("2    ")
