@@ -163,10 +163,6 @@ pub fn Book.members_of(self, group: Str) -> List<Int> {
 
   var ids = List<Int>()
   for id, member in @members {
-    invariant every other: Int {
-      ids.count_of(other) == Int(not _rest.has(other) and @is_in_group(other, group))
-    }
-
     if member.group == group { ids.push(id) }
   }
 
@@ -370,7 +366,6 @@ fn Book.sets_for(self, id: Int, members: [Int]) -> List<WorkSet> {
   blocks = one_per_set(session.blocks)
   var sets = List<WorkSet>()
   for done, member in members {
-    invariant every set in sets { @is_current(id, set) }
     invariant every lifter: Int, nth: Int {
       copies(sets, lifter, nth)
         == if @is_planned(id, lifter, nth) { members[..done].count_of(lifter) } else { 0 }
@@ -378,7 +373,6 @@ fn Book.sets_for(self, id: Int, members: [Int]) -> List<WorkSet> {
 
     best = @best(member, session.lift) else continue
     for at, Block { reps, share_of_best, .. } in blocks {
-      invariant every set in sets { @is_current(id, set) }
       invariant every lifter: Int, nth: Int {
         copies(sets, lifter, nth)
           == Int(lifter == member and 1 <= nth <= at)

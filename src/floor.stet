@@ -137,7 +137,6 @@ fn still_to_lift(station: Station, sets: [WorkSet]) -> List<WorkSet> {
     }
 
     now = sets.first_where(set => set.member == turn.set.member and set.number == turn.set.number)
-    prove (now is none) == (copies(sets, turn.set.member, turn.set.number) == 0)
     left.push(now else continue)
   }
 
@@ -258,6 +257,8 @@ fn supply(before: [Station], wanted: [List<WorkSet>], stock: [Grams]) -> List<St
     spec was = stations
     left_over = spare_plates(stations, stock)
     stations[at].catch_up(wanted[at], left_over)
+
+    // Kits only grow, so no earlier bar has gained a plate that's free for it.
     prove every plate: Grams {
       was.sum(other => other.ties_up(plate)) <= stations.sum(other => other.ties_up(plate))
     }
@@ -270,6 +271,7 @@ fn supply(before: [Station], wanted: [List<WorkSet>], stock: [Grams]) -> List<St
       }
     }
 
+    // And this bar was offered every plate that's free for it.
     prove every plate: Grams {
       was.sum(other => other.ties_up(plate)) - was[at].ties_up(plate)
         >= was.sum(other => other.kit.count_of(plate)) - was[at].kit.count_of(plate)
@@ -291,6 +293,7 @@ fn supply(before: [Station], wanted: [List<WorkSet>], stock: [Grams]) -> List<St
   stations
 }
 
+// Offers each bar its own share of the spare plates.
 fn with_shares(before: [Station], wanted: [List<WorkSet>], shares: [Pile]) -> List<Station> {
   require wanted.size == before.size, shares.size == before.size
   claim every at, station in result { is_part_of(before[at].kit, station.kit) }

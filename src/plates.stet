@@ -39,13 +39,10 @@ pub proof fn any_part_can_be_made(part: [Grams], pile: [Grams]) {
   if pile.last() is some(last) {
     rest = pile[..pile.size - 1]
     if part.find(last) is some(at) {
-      sum_without(part, at, plate => Int(plate))
       any_part_can_be_made(part.without(at), rest)
     } else {
       any_part_can_be_made(part, rest)
     }
-  } else if part.size > 0 {
-    count_of_positive(part, part[0])
   }
 }
 

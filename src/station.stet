@@ -88,9 +88,7 @@ pub spec fn Station.ties_up(self, plate: Grams) -> Int { max(@kit.count_of(plate
 pub fn Station.on_bar(self) -> Pile {
   claim result == left_on_bar(@done)
 
-  for at, record in reverse @done {
-    invariant left_on_bar(@done) == left_on_bar(@done[..at])
-
+  for record in reverse @done {
     if record.stack_loaded() is some(stack) { return stack }
   }
 
@@ -135,12 +133,6 @@ pub fn Station.is_loaded_for(self, sets: [WorkSet], offered: [Grams]) -> Bool {
     @waiting(member, number) == copies(queued, member, number)
   }
 
-  prove every member: Int, number: Int {
-    copies(queued, member, number) == copies(sets, member, number)
-  } by {
-    permutation_sum(queued, sets, set => Int(is_named(set, member, number)))
-  }
-
   @queue.all(turn => match turn.stack {
     some(stack) => plates.can_build(stack, @kit) and @bar + plates.weight(stack) <= turn.set.target
     none => turn.set.target < @bar
@@ -163,12 +155,9 @@ fn Station.could_come_closer(self, available: [Grams]) -> Bool {
   }
 
   heaviest = @queue.map(turn => turn.set.target).max() else return false
-  prove every turn in @queue { turn.set.target <= heaviest }
   if heaviest < @bar { return false }
   sums = Sums(available, (heaviest - @bar) / 2)
-  for at, turn in @queue {
-    invariant every earlier in @queue[..at] { is_rounded_closely(earlier, @bar, available) }
-
+  for turn in @queue {
     stack = turn.stack else continue
     if plates.weight(stack) < 2 * sums.at_most((turn.set.target - @bar) / 2) { return true }
   }
@@ -275,10 +264,6 @@ proof fn order_keeps_the_count(
     range_list(0, sets.size),
     at => Int(sets.get(at) is some(set) and is_named(set, member, number)),
   )
-  prove turns.map(turn => Int(is_named(turn.set, member, number)))
-    == positions.map(at => Int(sets.get(at) is some(set) and is_named(set, member, number)))
-  prove sets.map(set => Int(is_named(set, member, number))) == range_list(0, sets.size)
-    .map(at => Int(sets.get(at) is some(set) and is_named(set, member, number)))
 }
 
 // Moves a turn from the queue to the record. The other turns keep their order and their stacks.

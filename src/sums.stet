@@ -27,27 +27,13 @@ pub fn Sums.new(pile: [Grams], limit: Size) -> Sums {
   var words = List.filled(limit / step / 64 + 1, u64(0))
   words[0] = 1
   for at, plate in pile {
-    invariant words.size == limit / step / 64 + 1
     invariant every total: Int {
       if can_make(pile[..at], total) and total <= limit {
         total % step == 0 and has_bit(words, total / step)
       }
     }
 
-    spec before = words
     add_shifted(edit words, plate / step)
-    prove every total: Int {
-      if can_make(pile[..at + 1], total) and total <= limit {
-        total % step == 0 and has_bit(words, total / step)
-      }
-    } by {
-      if not can_make(pile[..at], total) {
-        prove can_make(pile[..at], total - plate)
-        steps_add(total - plate, plate, step)
-        steps_keep_order(total, limit, step)
-        prove has_bit(before, total / step - plate / step)
-      }
-    }
   }
 
   Sums { step, words }
@@ -57,34 +43,9 @@ fn common_step(pile: [Grams]) -> Int {
   claim result > 0 and every plate in pile { plate % result == 0 }
 
   var step = Int(pile.first() else 1)
-  for at, plate in pile {
-    invariant step > 0 and every earlier in pile[..at] { earlier % step == 0 }
-
-    spec before = step
-    step = step.gcd(plate)
-    prove every earlier in pile[..at] { earlier % step == 0 } by {
-      divides_through(earlier, before, step)
-    }
-  }
+  for plate in pile { step = step.gcd(plate) }
 
   step
-}
-
-proof fn divides_through(whole: Int, part: Int, step: Int) {
-  require whole >= 0, part > 0, step > 0, whole % part == 0, part % step == 0
-  claim whole % step == 0
-
-  prove whole == whole / part * (part / step) * step
-}
-
-proof fn steps_add(a: Int, b: Int, step: Int) {
-  require a >= 0, b >= 0, step > 0, a % step == 0, b % step == 0
-  claim (a + b) % step == 0 and (a + b) / step == a / step + b / step
-}
-
-proof fn steps_keep_order(a: Int, b: Int, step: Int) {
-  require 0 <= a <= b, step > 0
-  claim a / step <= b / step
 }
 
 // Going from the top down means that no plate is added to a total that already has it.
@@ -95,11 +56,6 @@ fn add_shifted(edit words: [u64], distance: Size) {
 
   (whole, part) = (distance / 64, distance % 64)
   for at in reverse min(whole, words.size)..words.size {
-    invariant every lower in 0..at { words[lower] == (old words)[lower] }
-    invariant every n in 64 * at..64 * words.size {
-      if has_bit(old words, n) or has_bit(old words, n - distance) { has_bit(words, n) }
-    }
-
     below = if at > whole { words[at - whole - 1] } else { 0 }
     words[at] = with_shifted(words[at], words[at - whole], below, part)
   }
@@ -123,15 +79,7 @@ pub fn Sums.at_most(self, grams: Size) -> Int {
     if @has(total) and 0 <= total <= grams { total <= result }
   }
 
-  found = highest_bit(@words, grams / @step)
-  prove every total: Int {
-    if @has(total) and 0 <= total <= grams { total <= found * @step }
-  } by {
-    steps_keep_order(total, grams, @step)
-    prove total / @step <= found
-  }
-
-  found * @step
+  highest_bit(@words, grams / @step) * @step
 }
 
 fn highest_bit(words: [u64], top: Size) -> Int {
@@ -144,7 +92,6 @@ fn highest_bit(words: [u64], top: Size) -> Int {
 
   // This ends, since no plates at all make a total of 0.
   while word == 0 {
-    invariant 0 <= at <= top / 64
     invariant every n in 0..=top {
       if has_bit(words, n) { n / 64 < at or (n / 64 == at and is_set(word, n % 64)) }
     }

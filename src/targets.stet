@@ -176,5 +176,4 @@ proof fn cut_carries_over(weight: Int, kept: Int, share: Int) {
   claim 1000 * (weight * kept / 1000 * share / 1000) <= (weight * share / 1000 + 1) * kept
 
   prove 1000 * (weight * kept / 1000) * share <= weight * kept * share
-  prove weight * share * kept <= 1000 * (weight * share / 1000 + 1) * kept
 }
