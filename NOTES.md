@@ -10,6 +10,11 @@
   then each miss takes its cut from what the earlier ones left.
 - **What if a target is lighter than the bar?** Even the empty bar would exceed it, so that set gets
   no bar, and its card says so.
+- **Is a bar that has finished still in use?** No card says to strip it, so we assume that it is,
+  and its last plates aren't offered to another bar.
+- **What if a correction leaves the bars holding more of a plate than the gym owns?** Nothing says
+  which of them really has it. The first bars keep it, and no bar is told to add one that it doesn't
+  hold. Until the bars are back within the count, a record may share the plates out again.
 
 ## Rules that must always hold
 1. Both ends of my bar carry the same plates.
@@ -26,9 +31,9 @@
 ## Other rules
 - Each bar has plates set aside for the whole session, so a pair that one bar needs once is never
   lent to another. Collars weigh nothing, and an odd plate isn't used.
-- If the kits no longer fit the gym's plates, each bar keeps the plates that are on it, even if it
-  has finished, and the rest are shared out again. If the bars hold more of a plate than the gym now
-  owns, the first bars keep it, and none is told to add one that it doesn't hold.
+- If a begun session's kits no longer fit the gym's plates, each bar keeps the plates that are on it,
+  and the rest are shared out again. Taking a record back does that too, if the set before it used a
+  plate that has since gone to another bar.
 - In a begun session, plates that are added go to the bars whose sets they bring closer to their
   targets. The other bars' cards stay as they were, and no kit gives up a plate.
 - Lifters of like strength share a bar, which is the heaviest that their lightest set allows. A
@@ -43,9 +48,10 @@
 - A session has begun once it has a record. It then keeps its bars and its lifters, and can't be
   edited or removed until every record is taken back. Its remaining sets still follow misses, best
   lifts and the gym's plates, and go if their member or her best in that lift is removed.
+  They come back with a new best, unless a set was recorded or taken back there in between.
 - A made or skipped set doesn't reorder the other turns. A miss replans only that bar in that
-  session, but in later sessions it may move other members' bars and rounding. The exception is
-  while the bars hold more of a plate than the gym owns, when a record may share the plates out again.
+  session, but in later sessions it may move other members' bars and rounding. The one exception is
+  while the bars hold more of a plate than the gym owns, as above.
 - A member with no best in a session's lift is left out of it, and the cards say so.
 - A member with records can't be removed. A blank group takes her out of sessions to come.
 - Names are compared without case. No two members share one, and a group or a lift keeps the

@@ -42,29 +42,54 @@ A card for two lifters:
 Names and digits may be in Arabic. NOTES.md has the finer rules.
 
 ## What's proved
-- No turn to come weighs more than its target, and a target is never more than the set's percentage
-  of the member's best lift.
-- Whichever of its remaining turns each bar has reached, a session's bars together need no more
-  plates than the gym owns.
-- Recalculating, or changing the gym, the rule, a member or a session, changes no recorded set.
-  Recording adds one record, and taking one back removes only that one.
-- A miss counts against that member's best in that lift, and no other. It takes the rule's cut from
-  the weight that her later weeks' targets are worked out from, leaves earlier weeks alone, and
-  never raises a target. Which sets of the same week count as later is only tested.
-- The plates to remove and add turn one stack into the next, outermost first. That the cards and the
-  screen show them for the right two stacks is only tested.
+These hold of the plan for any gym, members and sessions. The proofs cover calls that return, and
+don't rule out a crash. They stop short of the forms, the screens, the cards' text and the disk.
+
+- **Targets.** Each turn has the reps and the percentage that the coach wrote for that set. Its
+  target is that percentage of the member's best lift, less the cuts of the misses that count against
+  it, rounded down to the gram.
+- **Loads.** No turn to come weighs more than its target. Nor could it come closer with its bar's
+  kit and the plates that no other bar has, including any that were added after the session began. A
+  set gets no bar only if its own empty bar is over the target.
+- **Plates.** Whichever of its remaining turns each bar has reached, a session's bars together need
+  no more plates than the gym owns. That counts a bar that still holds its last recorded set. If the
+  records put more of a plate on the bars than the gym now owns, they never need more than they hold.
+- **Turns.** If the gym has a bar, each set of each member of the group who has a best in the lift
+  gets exactly one turn. Once the session has begun, a set keeps that turn, at that bar, for as long
+  as she has a best. This relies on the check of the order of turns, below.
+- **Records.** Recalculating, or changing the gym, the rule, a member or a session, changes no
+  recorded set. Recording moves the chosen turn to the records, and taking one back removes only that
+  one.
+- **Misses.** A miss counts against that member's best in that lift, and no other. It takes the
+  rule's cut from her sets in the sessions that are later in the timetable, and from the rest of its
+  own if the rule says so. It changes no other target, and never raises one.
+- **Taking back.** Taking a record back removes that set's cut, keeps every other, and never lowers a
+  target. A cut otherwise goes only when that best is changed or removed, or its member is.
+- **Cards.** Starting from an empty bar, each line's plates to remove and add turn what the lines
+  above left into that line's stack, outermost first.
 
 Both ends of a bar always match, because the program only has one stack for both.
 
-## What's only tested
-- Every planned set gets exactly one turn.
-- A load is the closest below its target that the bar's share of the plates can make.
-- For up to six lifters at a bar, no order of the same rounds rests them better, or rests them as
-  well with fewer plate moves, among the six shortest stacks for each weight. This is compared with
-  trying every order for three lifters. A larger team goes in flights of six.
-- The plates are shared out by a quick search, which may miss the best division. In the tests' small
-  gym it finds it at least nine times in ten.
-- The forms, the screens, the cards' text, and saving, with a power cut, a full disk, a damaged file
-  and a second window. Arabic hasn't been tried on a terminal that lays it out from right to left.
+## What's checked at run time
+- The search for the order of turns is checked on every call to have picked each set once. If it
+  hadn't, the program would report a bug and give no plan.
+- Numbers are checked as they're typed or loaded, and so are a saved book's ids. A turn that's added
+  to book.json or removed from it by hand isn't noticed.
 
-Numbers are checked at run time, as they're typed or loaded.
+## What's only tested
+src/model.tests runs random steps on the book and on a plain model of NOTES.md, with every kind of
+change that the coach can make, and with saving and reopening.
+
+- Who shares which bar, and that she gets one that she can lift if the gym has it.
+- Which plates go in which bar's kit. They're shared out by a quick search, which may miss the best
+  division. In the tests' small gym it finds it at least nine times in ten.
+- Everyone at a bar takes a set before anyone takes her next. For up to six lifters at a bar, no
+  order of the same rounds rests them better, or rests them as well with fewer plate moves, among the
+  six shortest stacks for each weight. This is compared with trying every order for three lifters. A
+  larger team goes in flights of six.
+- A record leaves the other turns and cards as they were, apart from the bar where a set was missed.
+- Marking a member absent, and refusing to change a begun session or remove a member with records.
+- The forms, the screens, the cards' text, and that they show the plan as it now stands.
+- Saving, with a power cut, a full disk, a damaged file and a second window.
+
+Arabic hasn't been tried on a terminal that lays it out from right to left.
