@@ -54,9 +54,9 @@ don't rule out a crash. They stop short of the forms, the screens, the cards' te
 - **Plates.** Whichever of its remaining turns each bar has reached, a session's bars together need
   no more plates than the gym owns. That counts a bar that still holds its last recorded set. If the
   records put more of a plate on the bars than the gym now owns, they never need more than they hold.
-- **Turns.** If the gym has a bar, each set of each member of the group who has a best in the lift
-  gets exactly one turn. Once the session has begun, a set keeps that turn, at that bar, for as long
-  as she has a best. This relies on the check of the order of turns, below.
+- **Turns.** If the gym has a bar, a session starts with exactly one turn for each set of each member
+  of the group who has a best in the lift. Once it has begun, a set keeps that turn, at that bar, for
+  as long as she has a best. This relies on the check of the order of turns, below.
 - **Records.** Recalculating, or changing the gym, the rule, a member or a session, changes no
   recorded set. Recording moves the chosen turn to the records, and taking one back removes only that
   one.

@@ -1,5 +1,4 @@
 // Runs a coach's steps on a Book, and on a plain model that's written from the rules in NOTES.md.
-import arrays
 import json
 import random
 import ./book { Block, Book, Session, mark_absent }
@@ -405,12 +404,12 @@ test "whatever the coach does, the plan keeps the rules" (steps: Steps) { check_
 
 // Generated steps seldom get far into a session, so nearly half of these are records.
 fn busy_step(edit rng: random.Rng) -> Step {
-  any_of = arrays.map([0; 3], _ => u8(rng.below(256)))
-  choices = arrays.map([0; 5], _ => Choice(rng.below(3)))
+  any_of = List.filled_by(3, _ => u8(rng.below(256)))
+  choices = List.filled_by(5, _ => Choice(rng.below(3)))
   match rng.below(24) {
     0..=9 => :record(any_of[0] % 3, any_of[1], any_of[2], Outcome.all[choices[0]])
     10..=12 => :take_back(any_of[0], any_of[1], any_of[2])
-    13..=15 => :new_plates(arrays.map([0; 5], _ => Owned(rng.below(8))))
+    13..=15 => :new_plates([rng.below(8), rng.below(8), rng.below(8), rng.below(8), rng.below(8)])
     16 => :absent(any_of[0], any_of[1])
     17 => if choices[0] == 0 {
       :remove_member(any_of[0])
@@ -420,8 +419,8 @@ fn busy_step(edit rng: random.Rng) -> Step {
     18 => :new_best(any_of[0], choices[0], if choices[1] == 0 { none } else { any_of[1] })
     19 => :new_group(any_of[0], choices[0])
     20 | 21 => {
-      [group, lift, week, day, bars] = choices
-      shares = arrays.map([0; 2], _ => Permille(300 + rng.below(800)))
+      [group, lift, week, day, bars] = choices else panic("there are five")
+      shares: [Permille; 2] = [300 + rng.below(800), 300 + rng.below(800)]
       known = if any_of[0] < 64 { any_of[1] } else { none }
       :save_session(known, Draft { group, lift, week, day, bars, shares })
     }
