@@ -1,6 +1,6 @@
 // A Session runs the view with no terminal.
 import ./book { Book }
-import ./sample { sample_book, sara, week_1, week_2 }
+import ./sample { noura, reem, sample_book, sara, week_1, week_2 }
 import ./station { Outcome, Record }
 
 type Desk { app: App, session: ui.Session = ui.Session.new((80, 24)) }
@@ -172,6 +172,15 @@ test "it's the selected member who is marked absent, and the table shows no load
 test "the floor says to take the outermost plate off first, and only then to add" {
   var desk = desk_with(sample_book())
   expect desk.press("2 ").contains("Each end: remove 1.25, 10, then add 5, 2.5")
+}
+
+test "a bar that everyone has left doesn't hide the other bars" {
+  var book = sample_book()
+  book.record(week_1, 1, 0, :made)
+  for member in [noura, reem] { book.remove_member(member) }
+  var desk = desk_with(book)
+  expect desk.press("2{right}").contains("Next: 75 kg")
+  expect desk.press(right).contains("Nobody is left at this bar.")
 }
 
 test "the program reopens at the session that's due" {
