@@ -1,6 +1,7 @@
 // A Session runs the view with no terminal.
-import ./book { Book }
-import ./sample { noura, reem, sample_book, sara, week_1, week_2 }
+import ./book { Book, Session }
+import ./gym { Gym }
+import ./sample { lama, noura, reem, sample_book, sara, squats, week_1, week_2 }
 import ./station { Outcome, Record }
 
 type Desk { app: App, session: ui.Session = ui.Session.new((80, 24)) }
@@ -18,6 +19,7 @@ const save = "\x13"
 const up = "\x1b[A"
 const down = "\x1b[B"
 const right = "\x1b[C"
+const left = "\x1b[D"
 const escape = "\x1b"
 
 test "the gym's equipment is entered and shown" {
@@ -236,6 +238,40 @@ test "undo takes back the record that's selected, and not the latest" {
   before = desk.app.book.plan(week_1)[1].done
   _ = desk.press("{up}{up}u")
   expect desk.app.book.plan(week_1)[1].done == [before[0], before[2]]
+}
+
+type Fate = stays | removed | loses_her_best
+type BarCount = Int where 1 <= it <= 4
+
+// Week 1 begins at up to four bars, and then some of its lifters leave.
+fn after_departures(bars: BarCount, first_bar: u8, fates: [Fate; 4]) -> Book {
+  var book = sample_book()
+  book.set_gym(Gym { ..book.gym, bars: [20_000, 20_000, 15_000, 15_000] })
+  _ = book.save_session(week_1, Session { ..squats(1), bars })
+  book.record(week_1, Int(first_bar) % bars, 0, :made)
+  for at, member in [noura, reem, lama, sara] {
+    match fates[at] {
+      :stays => {}
+      :removed => book.remove_member(member) catch :member_lifted {}
+      :loses_her_best => _ = book.save_member(member, "No. {member}", "Morning", Map())
+    }
+  }
+
+  book
+}
+
+test "whoever has left, the floor's keys reach every turn and every record" (
+  bars: BarCount,
+  first_bar: u8,
+  fates: [Fate; 4],
+  goes_left: Bool,
+) {
+  var desk = desk_with(after_departures(bars, first_bar, fates))
+  arrow = if goes_left { left } else { right }
+  _ = desk.press("2" + "{" ".repeat(8)}{arrow}".repeat(bars))
+  expect desk.app.book.plan(week_1).all(station => station.queue.is_empty())
+  _ = desk.press("{"u".repeat(8)}{arrow}".repeat(bars))
+  expect not desk.app.book.has_begun(week_1)
 }
 
 type Choices = List<u8> where it.size <= 40
