@@ -103,12 +103,17 @@ pub fn App.submit_form(edit self) {
 // Positions in the session's plan, and in that bar's card.
 pub data Cursor { session: Int, bar: Size, line: Size }
 
-// Until the coach moves it, the cursor is on the bar's next turn, or else on its last.
+// It's none if the session has no bars.
+pub fn App.selected_bar(edit self) -> Size? {
+  Size.of(min(@bar, @plan(try @session).value.size - 1))
+}
+
+// Until the coach moves it, the cursor is on the bar's next turn, or else on its last. A bar that
+// everyone has left has no line for it to be on.
 pub fn App.cursor(edit self) -> Cursor? {
   session = try @session
-  stations = @plan(session).value
-  bar = try Size.of(min(@bar, stations.size - 1))
-  station = stations[bar]
+  bar = try @selected_bar()
+  station = @plan(session).value[bar]
   last_line = station.done.size + station.queue.size - 1
   Cursor { session, bar, line: try Size.of(min(@line else station.done.size, last_line)) }
 }

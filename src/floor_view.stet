@@ -18,15 +18,18 @@ fn floor_screen(edit app: App) {
   id = app.session
     else return ui.text("There's no session yet. Press 1 to plan one.", style: strong)
   ui.label(cards.title(app.book.session(id)), style: strong)
-  if app.cursor() is some(at) { bar_panel(edit app, at) }
+  if app.selected_bar() is some(bar) {
+    bar_tabs(edit app, id, bar)
+    bar_panel(edit app)
+  }
+
   left_out_notes(edit app, id)
 }
 
-fn bar_panel(edit app: App, at: Cursor) {
-  stations = app.plan(at.session).value
-  station = stations[at.bar]
+fn bar_panel(edit app: App) {
+  at = app.cursor() else return ui.text("Nobody is left at this bar.", style: strong)
+  station = app.plan(at.session).value[at.bar]
   lines = cards.lines(station)
-  bar_tabs(edit app, stations, at.bar)
   ui.label("Set aside: {cards.kit_text(station)}", style: muted)
   ui.canvas(height: :fixed(picture_height), (edit frame) => {
     if lines[at.line].turn.stack is some(stack) { draw_bar(edit frame, station.bar, stack) }
@@ -61,7 +64,8 @@ fn bar_panel(edit app: App, at: Cursor) {
 }
 
 // Those before the selected bar give way to it if they don't all fit.
-fn bar_tabs(edit app: App, stations: [Station], selected: Size) {
+fn bar_tabs(edit app: App, id: Int, selected: Size) {
+  stations = app.plan(id).value
   var runs = List<Run>()
   for bar in max(selected - 2, 0)..stations.size {
     text = " Bar {bar + 1}: {kg(stations[bar].bar)} kg, {progress(stations[bar..bar + 1])} "
