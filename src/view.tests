@@ -176,6 +176,16 @@ test "the floor says to take the outermost plate off first, and only then to add
   expect desk.press("2 ").contains("Each end: remove 1.25, 10, then add 5, 2.5")
 }
 
+test "a turn that's taken early is loaded from what's on the bar" {
+  var desk = desk_with(sample_book())
+
+  // Lama has made 60 kg, and takes her second set before Sara's first.
+  expect desk.press("2{right} {down}").contains("Leave the bar as it is.")
+
+  // Sara has made 75 kg, and goes again before Lama. Adding to that would make it 90.
+  expect desk.press("{up} {down}").contains("Leave the bar as it is.")
+}
+
 test "a bar that everyone has left doesn't hide the other bars" {
   var book = sample_book()
   book.record(week_1, 1, 0, :made)
