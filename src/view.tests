@@ -235,10 +235,10 @@ test "every kind of change is saved, and shows in plans that were drawn before i
 
 test "a key records the turn that's selected" {
   var desk = desk_with(sample_book())
-  (key, outcome) = each((" ", Outcome.made), ("m", Outcome.missed), ("s", Outcome.skipped))
+  outcome = each(Outcome.all)
   _ = desk.press("2{right} {down}")
   selected = desk.app.book.plan(week_1)[1].queue[1]
-  _ = desk.press(key)
+  _ = desk.press(key_for(outcome))
   expect desk.app.book.plan(week_1)[1].done[1] == Record { turn: selected, outcome }
 }
 
@@ -282,6 +282,60 @@ test "whoever has left, the floor's keys reach every turn and every record" (
   expect desk.app.book.plan(week_1).all(station => station.queue.is_empty())
   _ = desk.press("{"u".repeat(8)}{arrow}".repeat(bars))
   expect not desk.app.book.has_begun(week_1)
+}
+
+// What the coach does at one bar. A u8 chooses among the lines of its card.
+type Move = lift(u8, Outcome) | look(u8)
+type Moves = List<Move> where it.size <= 12
+
+fn plates_in(list: Str) -> List<Grams> {
+  list.split(',').map(plate => units.parse_kg(plate) else panic("that's no plate"))
+}
+
+// Does what the screen says to one end of a real bar.
+fn follow(screen: Str, edit end: List<Grams>) {
+  if screen.contains("Leave the bar as it is.") { return }
+  for step in row(screen, "Each end: ").trim_prefix("Each end: ").split_text(", then ") {
+    match step.cut(' ') {
+      ("remove", some(list)) => for plate in plates_in(list) { expect end.pop() == plate }
+      ("add", some(list)) => end.append(plates_in(list))
+      else => panic("nobody can follow {step}")
+    }
+  }
+}
+
+fn Desk.select_line(edit self, line: Int) -> Text { @press(up.repeat(12) + down.repeat(line)) }
+
+// Rules 3 and 6.
+test "doing what the floor says puts the chosen turn's plates on the bar" (moves: Moves) {
+  set_time_limit(120s)
+  var book = sample_book()
+  blocks = notation.read_blocks("1x5@60, 2x5@75")
+  _ = book.save_session(week_1, Session { ..squats(1), blocks, bars: 1 })
+  var desk = desk_with(book), end = List<Grams>()
+  _ = desk.press("2")
+  for move in moves {
+    station = desk.app.book.plan(week_1)[0]
+    match move {
+      :lift(choice, outcome) => {
+        at = Int(choice) % station.queue.size
+        screen = desk.select_line(station.done.size + at)
+        if outcome is not :skipped and station.queue[at].stack is some(stack) {
+          follow(screen, edit end)
+          expect end == stack
+        }
+
+        _ = desk.press(key_for(outcome))
+      }
+      :look(line) => _ = desk.select_line(Int(line) % 12)
+    }
+  }
+}
+
+table key_for(outcome: Outcome) -> Str {
+  :made    => " "
+  :missed  => "m"
+  :skipped => "s"
 }
 
 type Choices = List<u8> where it.size <= 40
