@@ -45,6 +45,7 @@
 - A miss keeps the rule that held when it was recorded. A skipped set lowers nothing.
 - Sets can be recorded in any order. A set that's lowered is recorded at its new weight, so a coach
   who lifts from paper and records afterward should have the rule start from the next session.
+- The floor says how to load the chosen turn from what's on the bar, even if it's out of turn.
 - A session has begun once it has a record. It then keeps its bars and its lifters, and can't be
   edited or removed until every record is taken back. Its remaining sets still follow misses, best
   lifts and the gym's plates, and go if their member or her best in that lift is removed.

@@ -85,7 +85,7 @@ fn turn_caption(book: Book, station: Station, line: Line, position: Size) {
   } else if position == station.done.size {
     "Next"
   } else {
-    "Later"
+    "Out of turn"
   }
 
   load = if station.weight_of(line.turn) is some(grams) { "{kg(grams)} kg" } else { "no bar" }
@@ -94,14 +94,17 @@ fn turn_caption(book: Book, station: Station, line: Line, position: Size) {
     style: strong,
     align: :center,
   )
-  ui.label(instruction(station, line), style: good, align: :center)
+  ui.text(instruction(station, line), style: good, align: :center)
 }
 
+// The coach may take any turn next, so this starts from what's on the bar, and not from the line
+// above.
 fn instruction(station: Station, line: Line) -> Text {
   if station.queue.is_empty() { return "All done at this bar." }
   if line.outcome is not none { return "" }
-  change =
-    line.change else return "The empty bar is over her target, so give her something lighter."
+  stack =
+    line.turn.stack else return "The empty bar is over her target, so give her something lighter."
+  change = plates.change(station.on_bar(), stack)
   var steps = List<Text>()
   if not change.remove.is_empty() { steps.push("remove {cards.listed(change.remove)}") }
   if not change.add.is_empty() { steps.push("add {cards.listed(change.add)}") }
