@@ -186,6 +186,24 @@ test "a turn that's taken early is loaded from what's on the bar" {
   expect desk.press("{up} {down}").contains("Leave the bar as it is.")
 }
 
+test "correcting an earlier record doesn't change what's on the bar" {
+  var desk = desk_with(sample_book())
+
+  // Lama's 60 kg is recorded as missed by mistake, and is corrected after Sara has made 75 kg.
+  screen = desk.press("2{right}m {up}{up}u ")
+  var end: List<Grams> = [20_000, 5000, 2500]
+  follow(screen, edit end)
+  expect end == desk.app.book.plan(week_1)[1].queue[0].stack
+}
+
+test "a corrected record keeps the weight that was lifted" {
+  var book = sample_book()
+  book.record(week_1, 1, 1, :made)
+  _ = book.save_member(sara, "Sara", "Morning", Map.of_pairs([("Squat", 80_000)]))
+  var desk = desk_with(book)
+  expect row(desk.press("2{right}um"), "missed ").starts_with("missed 1 5 75 75")
+}
+
 test "a bar that everyone has left doesn't hide the other bars" {
   var book = sample_book()
   book.record(week_1, 1, 0, :made)
