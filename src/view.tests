@@ -302,9 +302,8 @@ test "whoever has left, the floor's keys reach every turn and every record" (
   expect not desk.app.book.has_begun(week_1)
 }
 
-// What the coach does at one bar. A u8 chooses among the lines of its card.
-type Move = lift(u8, Outcome) | look(u8)
-type Moves = List<Move> where it.size <= 12
+// The coach has some turn taken, and may then correct a record from made to missed, or back.
+type Move { turn: u8, outcome: Outcome, corrected: u8? }
 
 fn plates_in(list: Str) -> List<Grams> {
   list.split(',').map(plate => units.parse_kg(plate) else panic("that's no plate"))
@@ -324,8 +323,10 @@ fn follow(screen: Str, edit end: List<Grams>) {
 
 fn Desk.select_line(edit self, line: Int) -> Text { @press(up.repeat(12) + down.repeat(line)) }
 
-// Rules 3 and 6.
-test "doing what the floor says puts the chosen turn's plates on the bar" (moves: Moves) {
+fn Desk.station(self) -> Station { @app.book.plan(week_1)[0] }
+
+// Rules 3, 4 and 6.
+test "doing what the floor says puts the chosen turn's plates on the bar" (moves: [Move; 12]) {
   set_time_limit(120s)
   var book = sample_book()
   blocks = notation.read_blocks("1x5@60, 2x5@75")
@@ -333,21 +334,26 @@ test "doing what the floor says puts the chosen turn's plates on the bar" (moves
   var desk = desk_with(book), end = List<Grams>()
   _ = desk.press("2")
   for move in moves {
-    station = desk.app.book.plan(week_1)[0]
-    match move {
-      :lift(choice, outcome) => {
-        at = Int(choice) % station.queue.size
-        screen = desk.select_line(station.done.size + at)
-        if outcome is not :skipped and station.queue[at].stack is some(stack) {
-          follow(screen, edit end)
-          expect end == stack
-        }
-
-        _ = desk.press(key_for(outcome))
-      }
-      :look(line) => _ = desk.select_line(Int(line) % 12)
+    Station { done, queue, .. } = desk.station()
+    at = Int(move.turn) % queue.size
+    screen = desk.select_line(done.size + at)
+    if move.outcome is not :skipped and queue[at].stack is some(stack) {
+      follow(screen, edit end)
+      expect end == stack
     }
+
+    _ = desk.press(key_for(move.outcome))
+    if move.corrected is some(choice) { desk.correct(Int(choice) % (done.size + 1)) }
   }
+}
+
+fn Desk.correct(edit self, line: Int) {
+  was = @station().done[line]
+  if was.outcome is :skipped { return }
+  outcome: Outcome = if was.outcome is :made { :missed } else { :made }
+  _ = @select_line(line)
+  _ = @press("u{key_for(outcome)}")
+  expect @station().done.has(Record { turn: was.turn, outcome })
 }
 
 table key_for(outcome: Outcome) -> Str {
