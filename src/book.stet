@@ -39,9 +39,9 @@ pub type Book {
   last_id: Size = 0,
 }
   // Nothing else that the coach does touches a recorded set.
-  claim every method except [record, take_back] { identical(@begun, old @begun) }
+  claim every method except [record, correct, take_back] { identical(@begun, old @begun) }
   // Nor does a change to the gym, the rule or the timetable touch a best lift or its misses.
-  claim every method except [record, take_back, save_member, remove_member] {
+  claim every method except [record, correct, take_back, save_member, remove_member] {
     identical(@members, old @members)
   }
 
@@ -467,6 +467,54 @@ pub fn mark_absent(edit book: Book, id: Int, member: Int) {
       book.record(id, bar, at - skipped, :skipped)
       skipped += 1
     }
+  }
+}
+
+// Changes how a recorded set went. Taking it back and recording it again would be a new lift, at
+// today's target, whose plates would then count as being on the bar.
+pub fn Book.correct(edit self, id: Int, bar: Size, record: Size, outcome: Outcome) {
+  // The record keeps its place and its weight, and only its outcome changes.
+  claim @records(id, bar).size == (old self).records(id, bar).size
+  claim every at, was in (old self).records(id, bar) {
+    @records(id, bar)[at] == if at == record { Record { ..was, outcome } } else { was }
+  }
+
+  claim every other: Int, at: Int {
+    (other == id and at == bar) or @records(other, at) == (old self).records(other, at)
+  }
+
+  claim @begun.get(id) is some(now) and has_same_turns(now, (old self).plan(id))
+
+  // That set gains a cut if it has become a miss, and loses its cut if it has stopped being one.
+  claim (old self).records(id, bar).get(record) is some(was)
+    and @sessions.get(id) is some(session)
+    and every member: Int, lift: Text {
+      (before, after) = ((old self).best(member, lift), @best(member, lift))
+      place = session.place(id, was.turn.set.number)
+      is_hers = member == was.turn.set.member and lift == session.lift and before is not none
+      if is_hers and outcome is :missed and was.outcome is not :missed {
+        gained_miss(before, after, place, @rule)
+      } else if is_hers and outcome is not :missed {
+        lost_miss(before, after, place)
+      } else {
+        after == before
+      }
+    }
+
+  claim identical(self, Book { ..old self, members: @members, begun: @begun })
+
+  var stations = @plan(id)
+  was = stations[bar].correct(record, outcome)
+  @begun[id] = stations
+
+  session = @session(id)
+  place = session.place(id, was.turn.set.number)
+  edit member = @members.get(was.turn.set.member) else panic("a member with records isn't removed")
+  edit best = member.bests.get(session.lift) else return
+  if outcome is not :missed {
+    best.forget_miss(place)
+  } else if was.outcome is not :missed {
+    best.add_miss(Miss { place, rule: @rule })
   }
 }
 

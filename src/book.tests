@@ -88,6 +88,17 @@ test "taking back the only record leaves no trace" {
   expect book == sample_book()
 }
 
+test "a correction moves her later targets, and none of her completed sets" {
+  var book = sample_book()
+  for _ in 0..2 { book.record_next(week_1, sara, :made) }
+  completed = book.plan(week_1)[1].done.map(record => record.turn)
+  for _ in 0..2 { book.correct(week_1, 1, 0, :missed) }
+  expect book.plan(week_1)[1].done.map(record => record.turn) == completed
+  expect book.to_come(week_2, sara)[0].0 == 71_250
+  book.correct(week_1, 1, 0, each(Outcome.made, Outcome.skipped))
+  expect book.to_come(week_2, sara)[0].0 == 75_000
+}
+
 test "an absent member's sets are skipped, and her targets stay" {
   var book = sample_book()
   mark_absent(edit book, week_1, sara)

@@ -11,6 +11,7 @@ import ./units { Grams, Permille }
 // A u8 chooses among whatever there is at the time. Few values make steps overlap.
 type Step =
   | record(u8, u8, u8, Outcome)
+  | correct(u8, u8, u8, Outcome)
   | take_back(u8, u8, u8)
   | absent(u8, u8)
   | add_member(Choice, u8)
@@ -108,6 +109,16 @@ fn Model.record(edit self, id: Int, plan: [Station], bar: Size, record: Record) 
   }
 }
 
+fn Model.correct(edit self, id: Int, bar: Size, at: Size, outcome: Outcome) {
+  @drop_sets_without_a_best(id)
+  WorkSet { member, number, .. } = copy @begun[id][bar].records[at].turn.set
+  if replace(edit @begun[id][bar].records[at].outcome, outcome) == outcome { return }
+  @misses.retain(miss => (miss.member, miss.session, miss.set) != (member, id, number))
+  if outcome is :missed {
+    @misses.push(Missed { member, session: id, set: number, cut: @cut, start: @start })
+  }
+}
+
 fn Model.take_back(edit self, id: Int, bar: Size, at: Size) {
   @drop_sets_without_a_best(id)
   WorkSet { member, number, .. } = @begun[id][bar].records.remove(at).turn.set
@@ -144,6 +155,13 @@ fn Model.note_new_id(edit self, id: Int) {
 
 fn choose(ids: [Int], choice: u8) -> Int? { ids.get(Int(choice) % max(ids.size, 1)) }
 
+fn Model.choose_record(self, session: u8, bar_choice: u8, record_choice: u8) -> (Int, Int, Int)? {
+  id = try choose(@begun.keys(), session)
+  bar = Int(bar_choice) % @begun[id].size
+  if @begun[id][bar].records.is_empty() { return none }
+  (id, bar, Int(record_choice) % @begun[id][bar].records.size)
+}
+
 fn best_of(choice: u8) -> Grams { 1000 + Int(choice) * 500 }
 
 fn take_step(edit book: Book, edit model: Model, step: Step) {
@@ -152,11 +170,13 @@ fn take_step(edit book: Book, edit model: Model, step: Step) {
     :record(session, bar, turn, outcome) => {
       record(edit book, edit model, choose(sessions, session) else return, bar, turn, outcome)
     }
+    :correct(session, bar_choice, record_choice, outcome) => {
+      (id, bar, at) = model.choose_record(session, bar_choice, record_choice) else return
+      book.correct(id, bar, at, outcome)
+      model.correct(id, bar, at, outcome)
+    }
     :take_back(session, bar_choice, record_choice) => {
-      id = choose(model.begun.keys(), session) else return
-      bar = Int(bar_choice) % model.begun[id].size
-      if model.begun[id][bar].records.is_empty() { return }
-      at = Int(record_choice) % model.begun[id][bar].records.size
+      (id, bar, at) = model.choose_record(session, bar_choice, record_choice) else return
       book.take_back(id, bar, at)
       model.take_back(id, bar, at)
     }
@@ -402,11 +422,11 @@ type Steps = List<Step> where it.size <= 25
 
 test "whatever the coach does, the plan keeps the rules" (steps: Steps) { check_steps(steps) }
 
-// Generated steps seldom get far into a session, so nearly half of these are records.
+// Generated steps seldom get far into a session, so over a third of these are records.
 fn busy_step(edit rng: random.Rng) -> Step {
   any_of = List.filled_by(3, _ => u8(rng.below(256)))
   choices = List.filled_by(5, _ => Choice(rng.below(3)))
-  match rng.below(24) {
+  match rng.below(26) {
     0..=9 => :record(any_of[0] % 3, any_of[1], any_of[2], Outcome.all[choices[0]])
     10..=12 => :take_back(any_of[0], any_of[1], any_of[2])
     13..=15 => :new_plates([rng.below(8), rng.below(8), rng.below(8), rng.below(8), rng.below(8)])
@@ -429,6 +449,7 @@ fn busy_step(edit rng: random.Rng) -> Step {
     } else {
       :new_rule(1 + rng.below(300), Start.all[any_of[0] % 2])
     }
+    23 | 24 => :correct(any_of[0], any_of[1], any_of[2], Outcome.all[choices[0]])
     else => if choices[3] == 0 { :new_bars([choices[0], choices[1], choices[2]]) } else { :reopen }
   }
 }

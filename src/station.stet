@@ -278,6 +278,21 @@ pub fn Station.record(edit self, at: Size, outcome: Outcome) {
   @done.push(Record { turn: @queue.remove(at), outcome })
 }
 
+// Changes a record's outcome, and returns the record as it was.
+pub fn Station.correct(edit self, at: Size, outcome: Outcome) -> Record {
+  require at < @done.size
+  claim result == (old @done)[at]
+  claim every member: Int, number: Int {
+    @turns(member, number) == (old self).turns(member, number)
+  }
+
+  claim @done.size == (old @done).size and every other, was in old @done {
+    @done[other] == if other == at { Record { ..was, outcome } } else { was }
+  }
+
+  replace(edit @done[at], Record { ..@done[at], outcome })
+}
+
 // Undoes a record that was made by mistake. The turn goes to the front of its round.
 pub fn Station.take_back(edit self, at: Size) -> Record {
   require at < @done.size
