@@ -22,7 +22,7 @@
    another. That counts the plates still on a bar from its last recorded set.
 3. I'm never handed a bar that weighs more than my target.
 4. A set that I've completed stays as it was recorded, whatever is recalculated. Only the coach
-   can take it back.
+   can correct how it went, or take it back.
 5. When I miss a set, my later targets in that lift go down by the coach's rule, and no other
    target changes.
 6. If I remove and add what the card says, the bar holds what the card says.
@@ -46,10 +46,12 @@
 - Sets can be recorded in any order. A set that's lowered is recorded at its new weight, so a coach
   who lifts from paper and records afterward should have the rule start from the next session.
 - The floor says how to load the chosen turn from what's on the bar, even if it's out of turn.
+- A corrected record keeps its place and its weight. If it becomes a miss, it takes the rule of that
+  moment. One that's taken back counts as never lifted, and is planned again.
 - A session has begun once it has a record. It then keeps its bars and its lifters, and can't be
   edited or removed until every record is taken back. Its remaining sets still follow misses, best
   lifts and the gym's plates, and go if their member or her best in that lift is removed.
-  They come back with a new best, unless a set was recorded or taken back there in between.
+  They come back with a new best, unless one of its records was made or changed in between.
 - A made or skipped set doesn't reorder the other turns. A miss replans only that bar in that
   session, but in later sessions it may move other members' bars and rounding. The one exception is
   while the bars hold more of a plate than the gym owns, as above.

@@ -21,8 +21,9 @@ Enter goes to the next field and saves at the last, Ctrl-S saves at once, and Es
 3. **Plan** (`1`). Press `a`, and enter the sets as `1x5@60, 3x5@75`, which is sets x reps @
    percent. `c` copies a session to the next week, and `g` shows the next group.
 4. **Floor** (`2`, or Enter on a session). Space records a set as made, `m` as missed and `s` as
-   skipped. `a` skips all of an absent member's sets, and `u` takes a record back. Left and Right
-   change bars, and Up and Down choose another turn.
+   skipped, and `a` skips all of an absent member's sets. `u` opens a record: Space, `m` or `s` then
+   corrects it, and `u` again takes it back. Left and Right change bars, and Up and Down choose
+   another turn.
 5. `p` writes that week's cards to `cards-week-1.txt` in the folder. They're plain text, and tall
    stacks need a landscape page. Print them again after a miss.
 

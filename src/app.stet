@@ -32,6 +32,8 @@ pub type App {
   pub form: Form? = none,
   // What the coach is being asked to confirm.
   pub removal: Removal? = none,
+  // The record that she's being asked to correct or take back.
+  pub record_in_question: Cursor? = none,
   // It's shown until the next key.
   pub notice: Notice? = none,
   // The week whose cards the coach has asked for, until they're written.
@@ -141,11 +143,23 @@ pub fn App.mark_absent(edit self, at: Cursor) {
   @inform("Her remaining sets are skipped: {@book.member(member).name}")
 }
 
-// Takes back the selected record, or the bar's latest if the cursor is on a turn to come.
-pub fn App.take_back(edit self, at: Cursor) {
+// Asks about the selected record, or the bar's latest if the cursor is on a turn to come. Only the
+// coach knows whether that set is over or still to be lifted, and what's on the bar depends on it.
+pub fn App.question_record(edit self, at: Cursor) {
   last_record = @plan(at.session).value[at.bar].done.size - 1
-  record = Size.of(min(at.line, last_record)) else return @warn("Nothing is recorded at this bar.")
-  @book.take_back(at.session, at.bar, record)
+  line = Size.of(min(at.line, last_record)) else return @warn("Nothing is recorded at this bar.")
+  @record_in_question = Cursor { ..at, line }
+}
+
+pub fn App.correct(edit self, outcome: Outcome) {
+  at = @record_in_question.take() else return
+  @book.correct(at.session, at.bar, at.line, outcome)
+  @book_changed()
+}
+
+pub fn App.take_back(edit self) {
+  at = @record_in_question.take() else return
+  @book.take_back(at.session, at.bar, at.line)
   @book_changed()
 }
 

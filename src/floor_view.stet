@@ -60,7 +60,26 @@ fn bar_panel(edit app: App) {
   if ui.is_pressed(:char('m'), help: "missed") { app.record(at, :missed) }
   if ui.is_pressed(:char('s'), help: "skip") { app.record(at, :skipped) }
   if ui.is_pressed(:char('a'), help: "absent") { app.mark_absent(at) }
-  if ui.is_pressed(:char('u'), help: "undo") { app.take_back(at) }
+  if ui.is_pressed(:char('u'), help: "undo") { app.question_record(at) }
+}
+
+fn record_dialog(edit app: App) {
+  at = app.record_in_question else return
+  station = app.plan(at.session).value[at.bar]
+  Record { turn, outcome } = station.done[at.line]
+  ui.dialog("record", "Change this record?", width: :fixed(66), gap: 1, () => {
+    ui.text(
+      "Set {turn.set.number}, {outcome.name}: {turn_text(app.book, station, turn)}",
+      style: strong,
+    )
+    ui.text("Say how it really went, or take it back if it's still to come.")
+    if ui.is_pressed(:char(' '), help: "made") { app.correct(:made) }
+    if ui.is_pressed(:char('m'), help: "missed") { app.correct(:missed) }
+    if ui.is_pressed(:char('s'), help: "skipped") { app.correct(:skipped) }
+    if ui.is_pressed(:char('u'), help: "take back") { app.take_back() }
+    if ui.is_pressed(:escape, help: "keep") { app.record_in_question = none }
+    ui.key_help()
+  })
 }
 
 // Those before the selected bar give way to it if they don't all fit.
@@ -79,7 +98,6 @@ fn bar_tabs(edit app: App, id: Int, selected: Size) {
 }
 
 fn turn_caption(book: Book, station: Station, line: Line, position: Size) {
-  set = line.turn.set
   status = if line.outcome is some(outcome) {
     "Recorded as {outcome.name}"
   } else if position == station.done.size {
@@ -88,13 +106,14 @@ fn turn_caption(book: Book, station: Station, line: Line, position: Size) {
     "Out of turn"
   }
 
-  load = if station.weight_of(line.turn) is some(grams) { "{kg(grams)} kg" } else { "no bar" }
-  ui.label(
-    "{status}: {load} for {set.reps.with_noun("rep", "reps")} at {percent(set.share_of_best)}, by {book.member(set.member).name}",
-    style: strong,
-    align: :center,
-  )
+  ui.label("{status}: {turn_text(book, station, line.turn)}", style: strong, align: :center)
   ui.text(instruction(station, line), style: good, align: :center)
+}
+
+fn turn_text(book: Book, station: Station, turn: Turn) -> Text {
+  set = turn.set
+  load = if station.weight_of(turn) is some(grams) { "{kg(grams)} kg" } else { "no bar" }
+  "{load} for {set.reps.with_noun("rep", "reps")} at {percent(set.share_of_best)}, by {book.member(set.member).name}"
 }
 
 // The coach may take any turn next, so this starts from what's on the bar, and not from the line

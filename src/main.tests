@@ -44,7 +44,7 @@ test "records and their cuts outlive a power cut, and can still be taken back" w
     power_loss()
     expect run_command("--cards 1").stdout.contains("missed")
     expect run_command("--cards 2").stdout.contains("71.25    70")
-    press(open(), "2\x1b[Cuuu", "Nothing is recorded")
+    press(open(), "2\x1b[Cuuuuu", "Nothing is recorded")
     power_loss()
     expect read_file(book_file) == json.encode(sample_book())
   })

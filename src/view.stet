@@ -8,7 +8,7 @@ import ./cards { Line }
 import ./form
 import ./notation
 import ./plates
-import ./station { Station }
+import ./station { Record, Station, Turn }
 import ./targets { Best }
 import ./units { Grams, kg, percent }
 
@@ -46,6 +46,7 @@ pub fn show(edit app: App) {
   ui.column(padding: (1, 0), () => status_lines(app))
   form_dialog(edit app)
   removal_dialog(edit app)
+  record_dialog(edit app)
 }
 
 fn status_lines(app: App) {

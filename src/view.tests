@@ -2,7 +2,7 @@
 import ./book { Book, Session }
 import ./gym { Gym }
 import ./sample { lama, noura, reem, sample_book, sara, squats, week_1, week_2 }
-import ./station { Outcome, Record }
+import ./station { Outcome }
 
 type Desk { app: App, session: ui.Session = ui.Session.new((80, 24)) }
 
@@ -147,7 +147,7 @@ test "a miss lowers the table's later weeks, until it's taken back" {
   var desk = desk_with(sample_book())
   expect desk.press("2{right} m").contains("Down 5% from the next set: Sara")
   expect row(desk.press("1"), "0/8").ends_with("60 70")
-  expect row(desk.press("2u1"), "0/8").ends_with("60 75")
+  expect row(desk.press("2uu1"), "0/8").ends_with("60 75")
 }
 
 test "a set is recorded only once, and a finished bar says so" {
@@ -184,6 +184,17 @@ test "a turn that's taken early is loaded from what's on the bar" {
 
   // Sara has made 75 kg, and goes again before Lama. Adding to that would make it 90.
   expect desk.press("{up} {down}").contains("Leave the bar as it is.")
+}
+
+test "undo says which record it's about, and changes nothing until it's answered" {
+  var desk = desk_with(sample_book())
+  _ = desk.press("2{right}m")
+  before = desk.app.book
+  expect desk.press("u").contains("Set 1, missed: 60 kg for 5 reps at 75%, by Lama")
+  expect desk.press(escape).contains("Next: 75 kg") and desk.app.book == before
+  outcome = each(Outcome.all)
+  _ = desk.press("u{key_for(outcome)}")
+  expect desk.app.book.plan(week_1)[1].done.map(record => record.outcome) == [outcome]
 }
 
 test "correcting an earlier record doesn't change what's on the bar" {
@@ -238,7 +249,8 @@ test "every kind of change is saved, and shows in plans that were drawn before i
     "2m",
     "2s",
     "2a",
-    "2{right}u",
+    "2{right}uu",
+    "2{right}u ",
     "3dy",
     "3e\r\r{clear}Squat 45\r",
     "4e\r{clear}10x4\r",
@@ -264,7 +276,7 @@ test "undo takes back the record that's selected, and not the latest" {
   var desk = desk_with(sample_book())
   _ = desk.press("2{right}m s")
   before = desk.app.book.plan(week_1)[1].done
-  _ = desk.press("{up}{up}u")
+  _ = desk.press("{up}{up}uu")
   expect desk.app.book.plan(week_1)[1].done == [before[0], before[2]]
 }
 
@@ -298,7 +310,7 @@ test "whoever has left, the floor's keys reach every turn and every record" (
   arrow = if goes_left { left } else { right }
   _ = desk.press("2" + "{" ".repeat(8)}{arrow}".repeat(bars))
   expect desk.app.book.plan(week_1).all(station => station.queue.is_empty())
-  _ = desk.press("{"u".repeat(8)}{arrow}".repeat(bars))
+  _ = desk.press("{"uu".repeat(8)}{arrow}".repeat(bars))
   expect not desk.app.book.has_begun(week_1)
 }
 
