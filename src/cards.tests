@@ -35,6 +35,18 @@ test "the cards say who is left out, and who can't use the bar" {
     and for_week(book, 1).contains("something lighter")
 }
 
+test "the cards say when a member has lost some of her sets" {
+  var book = sample_book()
+  book.record(week_1, 1, 1, :made)
+  _ = book.save_member(sara, "Sara", "Morning", Map.of_pairs([("Sqaut", 100_000)]))
+  expect for_week(book, 1).contains("Left out of 1 set, with no best Squat: Sara")
+
+  book.record(week_1, 0, 0, :made)
+  _ = book.save_member(sara, "Sara", "Morning", Map.of_pairs([("Squat", 100_000)]))
+  expect for_week(book, 1)
+    .contains("Left out of 1 set, since the session went on without her: Sara")
+}
+
 test "the cards say why a session has no bars" {
   var book = sample_book()
   _ = book.save_session(week_1, Session { ..squats(1), group: "Evening" })
