@@ -2,6 +2,7 @@
 import json
 import random
 import ./book { Block, Book, Session, mark_absent }
+import ./cards
 import ./gym { Gym }
 import ./sample { lama, noura, reem, sample_book, sara, squats, week_1, week_2 }
 import ./station { Outcome, Record, Station, WorkSet }
@@ -193,7 +194,7 @@ fn take_step(edit book: Book, edit model: Model, step: Step) {
     }
     :add_member(group, best) => {
       bests = Map.of_pairs([(lifts[0], best_of(best)), (lifts[2], best_of(best / 2))])
-      id = book.save_member(none, "Newcomer", groups[group], bests)
+      id = book.save_member(none, "Newcomer {model.ids_used.size}", groups[group], bests)
       model.note_new_id(id)
       model.groups[id] = groups[group]
       for lift, grams in bests { model.set_best(id, lift, grams) }
@@ -361,6 +362,21 @@ fn check_sets(model: Model, id: Int, plan: [Station]) {
   }
 }
 
+// The harm behind rule 7: nobody in the group, or at one of the bars, goes without a set
+// unannounced.
+fn check_notes(book: Book, model: Model, id: Int, plan: [Station]) {
+  if model.gym.bars.is_empty() and plan.is_empty() { return }
+  session = model.sessions[id]
+  turns = plan.flat_map(station => station.done.map(made => made.turn) + station.queue)
+  notes = cards.left_out(book, id, plan)
+  for member, group in model.groups {
+    hers = turns.count(turn => turn.set.member == member)
+    is_short =
+      (group == session.group or hers > 0) and hers < session.blocks.sum(block => Int(block.sets))
+    expect notes.count(note => note.ends_with(": {book.member(member).name}")) == Int(is_short)
+  }
+}
+
 const plate_sizes: List<Grams> = [20_000, 15_000, 10_000, 5000, 2500, 1250]
 
 // Rule 2, with each bar at the turn where it has the most of a plate.
@@ -412,6 +428,7 @@ fn check_steps(steps: [Step]) {
     for id in book.timetable() {
       plan = book.plan(id)
       check_sets(model, id, plan)
+      check_notes(book, model, id, plan)
       check_plates(model.gym, plan)
       check_loads(model.gym, plan)
     }
