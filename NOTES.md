@@ -55,7 +55,8 @@
 - A made or skipped set doesn't reorder the other turns. A miss replans only that bar in that
   session, but in later sessions it may move other members' bars and rounding. The one exception is
   while the bars hold more of a plate than the gym owns, as above.
-- A member with no best in a session's lift is left out of it, and the cards say so.
+- A member with no best in a session's lift is left out of it. The cards and the screens name anyone
+  who's left out of some or all of its sets.
 - A member with records can't be removed. A blank group takes her out of sessions to come.
 - Names are compared without case. No two members share one, and a group or a lift keeps the
   spelling that it first had.

@@ -81,21 +81,29 @@ pub fn load_text(station: Station, turn: Turn) -> Text {
   if station.weight_of(turn) is some(grams) { kg(grams) } else { "no bar" }
 }
 
-// Says who in the group has no turn, and why.
+// Says who doesn't have a turn for each of the session's sets, and why.
 pub fn left_out(book: Book, id: Int, stations: [Station]) -> List<Text> {
   if book.gym.bars.is_empty() and stations.is_empty() { return ["The gym has no bars yet."] }
   session = book.session(id)
   members = book.members_of(session.group)
   if members.is_empty() and stations.is_empty() { return ["Nobody is in {session.group} yet."] }
 
-  lifters = Set.of(stations.flat_map(station => lines(station).map(line => line.turn.set.member)))
-  members.filter(member => not lifters.has(member)).map(member => {
-    name = book.member(member).name
-    if book.best(member, session.lift) is none {
-      "Left out, with no best {session.lift}: {name}"
+  var turns = Map.of(members, member => (member, 0))
+  for station in stations {
+    for line in lines(station) { turns.increment(line.turn.set.member) }
+  }
+
+  sets = session.blocks.sum(block => Int(block.sets))
+  turns.filter_map((member, hers) => {
+    if hers >= sets { return none }
+    extent = if hers == 0 { "" } else { " of {(sets - hers).with_noun("set", "sets")}" }
+    reason = if book.best(member, session.lift) is none {
+      "with no best {session.lift}"
     } else {
-      "Left out, since the session began without her: {name}"
+      "since the session went on without her"
     }
+
+    "Left out{extent}, {reason}: {book.member(member).name}"
   })
 }
 
