@@ -113,6 +113,7 @@ pub fn Book.save_member(
 }
 
 pub fn Book.remove_member(edit self, id: Int) {
+  claim if succeeds { not @members.has(id) } else { identical(self, old self) }
   claim every other: Int {
     other == id or identical(@members.get(other), (old @members).get(other))
   }
@@ -274,6 +275,13 @@ pub fn Book.plan(self, id: Int) -> List<Station> {
   claim every plate: Grams {
     result.sum(station => station.ties_up(plate))
       <= max(@gym.owned(plate) / 2, result.sum(station => station.holds(plate)))
+  }
+
+  // A session starts with bars that the gym owns, so those weights are the real ones.
+  claim if not @begun.has(id) {
+    every bar: Grams {
+      result.count(station => station.bar == bar) <= @gym.bars.count_of(bar)
+    }
   }
 
   // Recalculating leaves the recorded sets as they are.

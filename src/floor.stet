@@ -81,6 +81,9 @@ pub fn start(sets: [WorkSet], bars: [Grams], bar_count: Int, stock: [Grams]) -> 
   claim kits_fit(result, stock) and nothing_is_lent(result, stock)
   claim every station in result { serves(station, sets) and station.done.is_empty() }
   claim every station in result { wastes_nothing(station, result, stock) }
+  claim every bar: Grams {
+    result.count(station => station.bar == bar) <= bars.count_of(bar)
+  }
 
   claim if bar_count > 0 and bars.size > 0 {
     every member: Int, number: Int {

@@ -13,6 +13,7 @@ pub fn teams(sets: [WorkSet], bars: [Grams], bar_count: Int) -> List<Team> {
     every set in team.sets { sets.has(set) }
   }
 
+  claim every bar: Grams { result.count(team => team.bar == bar) <= bars.count_of(bar) }
   claim if bar_count > 0 and bars.size > 0 {
     every member: Int, number: Int {
       result.sum(team => copies(team.sets, member, number)) == copies(sets, member, number)
@@ -91,9 +92,14 @@ fn weakest_first(sets: [WorkSet]) -> List<Lifter> {
 // that leaves the most plates for the others.
 fn choose_bars(squads: [List<Lifter>], bars: [Grams]) -> List<Grams> {
   require squads.size <= bars.size
+  claim every bar: Grams { result.count_of(bar) <= bars.count_of(bar) }
 
   var free = bars.sorted(), chosen = List<Grams>()
   for _, squad in reverse squads {
+    invariant every bar: Grams {
+      chosen.count_of(bar) + free.count_of(bar) == bars.count_of(bar)
+    }
+
     at = free.find_last_where(bar => squad.all(lifter => bar <= lifter.lightest)) else 0
     chosen.push(free.remove(at))
   }
