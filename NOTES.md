@@ -15,6 +15,19 @@
 - **What if a correction leaves the bars holding more of a plate than the gym owns?** Nothing says
   which of them really has it. The first bars keep it, and no bar is told to add one that it doesn't
   hold. Until the bars are back within the count, a record may share the plates out again.
+- **What if a bar's weight is corrected, or a bar is removed, once a session has begun?** The session
+  keeps the old weight and doesn't warn, so a bar that's really heavier puts its sets over their
+  targets. The coach could instead be asked which bar replaces it.
+- **Should marking someone absent ahead of time begin a session?** It does, so a member who joins
+  afterward is left out of it. A latecomer could instead be seated at a begun bar.
+- **Should sets come back whenever a removed best does?** They don't if a record was made or changed
+  in between, and the cards say so. Removing the best could instead be refused.
+- **May a miss give a member a heavier load?** In a later session it may, within her lowered target,
+  because the plates are shared out again. The load could instead be capped at what it was.
+- **How far under its target may a load be?** Any distance, with no warning, though the card shows
+  both. Where plates are scarce, a slower search could sometimes share them better.
+- **Should the forms guess at a stray or missing comma?** They don't. The bars `20, 7,5` are three
+  bars, and `Squat 40 Bench 30` is one lift, which replaces her squat and its cuts.
 
 ## Rules that must always hold
 1. Both ends of my bar carry the same plates.

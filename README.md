@@ -25,7 +25,8 @@ Enter goes to the next field and saves at the last, Ctrl-S saves at once, and Es
    corrects it, and `u` again takes it back. Left and Right change bars, and Up and Down choose
    another turn.
 5. `p` writes that week's cards to `cards-week-1.txt` in the folder. They're plain text, and tall
-   stacks need a landscape page. Print them again after a miss.
+   stacks need a landscape page. Print them again after a miss. After a skip or a set out of turn,
+   the paper's Remove and Add no longer follow, so print again or load by Each end.
 
 A card for two lifters:
 
@@ -51,7 +52,8 @@ don't rule out a crash. They stop short of the forms, the screens, the cards' te
   it, rounded down to the gram.
 - **Loads.** No turn to come weighs more than its target. Nor could it come closer with its bar's
   kit and the plates that no other bar has, including any that were added after the session began. A
-  set gets no bar only if its own empty bar is over the target.
+  set gets no bar only if its own empty bar is over the target. A session starts with bars that the
+  gym owns, and keeps their weights even if the gym's list is changed after it has begun.
 - **Plates.** Whichever of its remaining turns each bar has reached, a session's bars together need
   no more plates than the gym owns. That counts a bar that still holds its last recorded set. If the
   records put more of a plate on the bars than the gym now owns, they never need more than they hold.
@@ -59,13 +61,15 @@ don't rule out a crash. They stop short of the forms, the screens, the cards' te
   of the group who has a best in the lift. Once it has begun, a set keeps that turn, at that bar, for
   as long as she has a best. This relies on the check of the order of turns, below.
 - **Records.** Recalculating, or changing the gym, the rule, a member or a session, changes no
-  recorded set. Recording moves the chosen turn to the records, and taking one back removes only that
-  one.
+  recorded set. Recording moves the chosen turn to the records. Correcting one changes only how it
+  went, and taking one back removes only that one.
 - **Misses.** A miss counts against that member's best in that lift, and no other. It takes the
   rule's cut from her sets in the sessions that are later in the timetable, and from the rest of its
-  own if the rule says so. It changes no other target, and never raises one.
-- **Taking back.** Taking a record back removes that set's cut, keeps every other, and never lowers a
-  target. A cut otherwise goes only when that best is changed or removed, or its member is.
+  own if the rule says so. It changes no other target, and never raises one. A later session's
+  load can still rise, within its target, since its plates are shared out again.
+- **Taking back.** Taking a miss back, or correcting it, removes that set's cut, keeps every other,
+  and never lowers a target. A cut otherwise goes only when that best is changed or removed, or its
+  member is.
 - **Cards.** Starting from an empty bar, each line's plates to remove and add turn what the lines
   above left into that line's stack, outermost first.
 
@@ -75,7 +79,7 @@ Both ends of a bar always match, because the program only has one stack for both
 - The search for the order of turns is checked on every call to have picked each set once. If it
   hadn't, the program would report a bug and give no plan.
 - Numbers are checked as they're typed or loaded, and so are a saved book's ids. A turn that's added
-  to book.json or removed from it by hand isn't noticed.
+  to book.json by hand isn't noticed, and one that's removed only shows as a set left out.
 
 ## What's only tested
 src/model.tests runs random steps on the book and on a plain model of NOTES.md, with every kind of
@@ -83,13 +87,17 @@ change that the coach can make, and with saving and reopening.
 
 - Who shares which bar, and that she gets one that she can lift if the gym has it.
 - Which plates go in which bar's kit. They're shared out by a quick search, which may miss the best
-  division. In the tests' small gym it finds it at least nine times in ten.
+  division. In the tests' small gym it finds it at least nine times in ten. The proofs alone would
+  let one bar have every plate.
 - Everyone at a bar takes a set before anyone takes her next. For up to six lifters at a bar, no
   order of the same rounds rests them better, or rests them as well with fewer plate moves, among the
   six shortest stacks for each weight. This is compared with trying every order for three lifters. A
   larger team goes in flights of six.
-- A record leaves the other turns and cards as they were, apart from the bar where a set was missed.
+- A record leaves the session's other turns and loads as they were, apart from the bar where a set
+  was missed.
 - Marking a member absent, and refusing to change a begun session or remove a member with records.
+- Doing what the floor says loads the chosen turn, in any order and after corrections.
+- Anyone who's left out of a set is named.
 - The forms, the screens, the cards' text, and that they show the plan as it now stands.
 - Saving, with a power cut, a full disk, a damaged file and a second window.
 
