@@ -307,6 +307,7 @@ test "whoever has left, the floor's keys reach every turn and every record" (
   goes_left: Bool,
 ) {
   var desk = desk_with(after_departures(bars, first_bar, fates))
+  desk.app.select_session(week_1)  // If nobody has a turn left, it opens at week 2.
   arrow = if goes_left { left } else { right }
   _ = desk.press("2" + "{" ".repeat(8)}{arrow}".repeat(bars))
   expect desk.app.book.plan(week_1).all(station => station.queue.is_empty())
