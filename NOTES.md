@@ -63,8 +63,8 @@
   moment. One that's taken back counts as never lifted, and is planned again.
 - A session has begun once it has a record. It then keeps its bars and its lifters, and can't be
   edited or removed until every record is taken back. Its remaining sets still follow misses, best
-  lifts and the gym's plates, and go if their member or her best in that lift is removed.
-  They come back with a new best, unless one of its records was made or changed in between.
+  lifts and the gym's plates, and go if their member or her best in that lift is removed. They come
+  back with a new best, unless one of its records was made or changed in between.
 - A made or skipped set doesn't reorder the other turns. A miss replans only that bar in that
   session, but in later sessions it may move other members' bars and rounding. The one exception is
   while the bars hold more of a plate than the gym owns, as above.

@@ -65,8 +65,8 @@ don't rule out a crash. They stop short of the forms, the screens, the cards' te
   went, and taking one back removes only that one.
 - **Misses.** A miss counts against that member's best in that lift, and no other. It takes the
   rule's cut from her sets in the sessions that are later in the timetable, and from the rest of its
-  own if the rule says so. It changes no other target, and never raises one. A later session's
-  load can still rise, within its target, since its plates are shared out again.
+  own if the rule says so. It changes no other target, and never raises one. A later session's load
+  can still rise, within its target, since its plates are shared out again.
 - **Taking back.** Taking a miss back, or correcting it, removes that set's cut, keeps every other,
   and never lowers a target. A cut otherwise goes only when that best is changed or removed, or its
   member is.
