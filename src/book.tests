@@ -1,3 +1,4 @@
+import ./cards
 import ./notation
 import ./sample { lama, noura, reem, sample_book, sara, squats, week_1, week_2 }
 
@@ -215,4 +216,62 @@ test "taking back one of her misses keeps the others, and everyone else's" {
   expect book.to_come(week_2, sara)[0].0 == 57_000
   book.take_back(week_1, 1, 0)
   expect book.to_come(week_2, sara)[0].0 == 60_000 and book.to_come(week_2, lama)[0].0 == 57_000
+}
+
+const usual_plates = "20x2, 10x4, 5x4, 2.5x4, 1.25x2"
+
+fn Book.set_bars(edit self, bars: Str) { @set_gym(gym_of(bars, usual_plates)) }
+
+// Only these members are in week 1, which has up to a bar for each.
+fn session_for(bests: [(Int, Grams)], bars: Str, sets: Str = "3x5@75") -> Book {
+  var book = sample_book()
+  book.set_bars(bars)
+  for member in book.members.keys() {
+    if bests.first_where(pair => pair.0 == member) is some((_, best)) {
+      _ = book.save_member(member, copy book.member(member).name, "Morning", squat_of(best))
+    } else {
+      book.remove_member(member)
+    }
+  }
+
+  blocks = notation.read_blocks(sets)
+  _ = book.save_session(week_1, Session { ..squats(1), blocks, bars: bests.size })
+  book
+}
+
+// The load and one end's plates, for each of a bar's records and then each of its turns to come.
+fn Book.loads(self, bar: Size) -> List<Text> {
+  station = @plan(week_1)[bar]
+  cards.lines(station).map(line => {
+    cells = cards.cells(self, station, line)
+    "{cells[4]}: {cells[7]}"
+  })
+}
+
+test "a corrected bar is loaded for its new weight, and its records stay" {
+  var book = session_for([(noura, 60_000)], "15")
+  book.record_next(week_1, noura, :made)
+  book.set_bars("20")
+  expect book.loads(0) == ["45: 10, 5", "45: 10, 2.5", "45: 10, 2.5"]
+  book.take_back(week_1, 0, 0)
+  expect book.loads(0) == ["45: 10, 2.5", "45: 10, 2.5", "45: 10, 2.5"]
+  expect book.plan(week_1)[0].on_bar() == []
+}
+
+test "a removed bar's sets have no bar until the gym has one free" {
+  var book = session_for([(noura, 60_000), (sara, 80_000)], "20, 15")
+  for member in [noura, sara] { book.record_next(week_1, member, :made) }
+  saras = book.plan(week_1)[1]
+  book.set_bars("20")
+  expect book.loads(0) == ["45: 10, 5", "no bar: -", "no bar: -"] and book.plan(week_1)[1] == saras
+  book.set_bars("20, 10")
+  expect book.loads(0) == ["45: 10, 5", "45: 10, 5, 2.5", "45: 10, 5, 2.5"]
+  expect book.plan(week_1)[1] == saras
+}
+
+test "a bar is replaced by the heaviest that its lightest set to come allows" {
+  var book = session_for([(noura, 25_000)], "15", "1x5@80, 2x5@70")
+  book.record_next(week_1, noura, :made)
+  book.set_bars("20, 10")
+  expect book.loads(0) == ["20: 2.5", "17.5: 2.5, 1.25", "17.5: 2.5, 1.25"]
 }
