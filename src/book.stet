@@ -284,6 +284,12 @@ pub fn Book.plan(self, id: Int) -> List<Station> {
     }
   }
 
+  // Begun or not, every load to come is on a bar that the gym owns now, and no two share one.
+  claim every bar: Grams {
+    result.count(station => station.bar == bar and station.has_load_to_come())
+      <= @gym.bars.count_of(bar)
+  }
+
   // Recalculating leaves the recorded sets as they are.
   claim if @begun.get(id) is some(before) {
     floor.same_records(result, before)

@@ -394,6 +394,15 @@ fn check_plates(gym: Gym, plan: [Station]) {
   }
 }
 
+// The harm behind rule 3: a load that's worked out for a bar that isn't there.
+fn check_bars(gym: Gym, plan: [Station]) {
+  in_use = plan.filter(station => station.queue.any(turn => turn.stack is not none))
+  for station in in_use {
+    expect in_use.count(other => other.bar == station.bar)
+      <= gym.bars.count(bar => bar == station.bar)
+  }
+}
+
 // Rule 3, and that no load is lighter than the bar's own plates and the unused ones can make.
 fn check_loads(gym: Gym, plan: [Station]) {
   for at, station in plan {
@@ -430,6 +439,7 @@ fn check_steps(steps: [Step]) {
       check_sets(model, id, plan)
       check_notes(book, model, id, plan)
       check_plates(model.gym, plan)
+      check_bars(model.gym, plan)
       check_loads(model.gym, plan)
     }
   }
@@ -443,7 +453,7 @@ test "whatever the coach does, the plan keeps the rules" (steps: Steps) { check_
 fn busy_step(edit rng: random.Rng) -> Step {
   any_of = List.filled_by(3, _ => u8(rng.below(256)))
   choices = List.filled_by(5, _ => Choice(rng.below(3)))
-  match rng.below(26) {
+  match rng.below(28) {
     0..=9 => :record(any_of[0] % 3, any_of[1], any_of[2], Outcome.all[choices[0]])
     10..=12 => :take_back(any_of[0], any_of[1], any_of[2])
     13..=15 => :new_plates([rng.below(8), rng.below(8), rng.below(8), rng.below(8), rng.below(8)])
@@ -467,7 +477,8 @@ fn busy_step(edit rng: random.Rng) -> Step {
       :new_rule(1 + rng.below(300), Start.all[any_of[0] % 2])
     }
     23 | 24 => :correct(any_of[0], any_of[1], any_of[2], Outcome.all[choices[0]])
-    else => if choices[3] == 0 { :new_bars([choices[0], choices[1], choices[2]]) } else { :reopen }
+    25 | 26 => :new_bars([choices[0], choices[1], choices[2]])
+    else => :reopen
   }
 }
 

@@ -36,6 +36,8 @@ pub spec fn Station.turns(self, member: Int, number: Int) -> Int {
   @done.count(record => is_named(record.turn.set, member, number)) + @waiting(member, number)
 }
 
+pub spec fn Station.has_load_to_come(self) -> Bool { any turn in @queue { turn.stack is not none } }
+
 // Each of these sets has one turn in the queue.
 pub spec fn has_turns_for(station: Station, sets: [WorkSet]) -> Bool {
   every member: Int, number: Int {
