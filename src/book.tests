@@ -1,13 +1,13 @@
 import ./cards
 import ./notation
-import ./sample { lama, noura, reem, sample_book, sara, squats, week_1, week_2 }
+import ./sample { lama, noura, older_book, reem, sample_book, sara, squats, week_1, week_2 }
 
 // The target and the weight on the bar, for each of her sets to come.
 fn Book.to_come(self, session: Int, member: Int) -> List<(Int, Int?)> {
   @plan(session).flat_map(
     station => station.queue
       .filter(turn => turn.set.member == member)
-      .map(turn => (turn.set.target, station.weight_of(turn)))
+      .map(turn => (turn.set.target, turn.weight()))
   )
 }
 
@@ -241,9 +241,8 @@ fn session_for(bests: [(Int, Grams)], bars: Str, sets: Str = "3x5@75") -> Book {
 
 // The load and one end's plates, for each of a bar's records and then each of its turns to come.
 fn Book.loads(self, bar: Size) -> List<Text> {
-  station = @plan(week_1)[bar]
-  cards.lines(station).map(line => {
-    cells = cards.cells(self, station, line)
+  cards.lines(@plan(week_1)[bar]).map(line => {
+    cells = cards.cells(self, line)
     "{cells[4]}: {cells[7]}"
   })
 }
@@ -274,4 +273,11 @@ test "a bar is replaced by the heaviest that its lightest set to come allows" {
   book.record_next(week_1, noura, :made)
   book.set_bars("20, 10")
   expect book.loads(0) == ["20: 2.5", "17.5: 2.5, 1.25", "17.5: 2.5, 1.25"]
+}
+
+test "an older book's records are on the bar that their session had" {
+  book = json.decode_saved<Book>(older_book)
+  expect book.plan(2)[0].done.map(record => (record.turn.bar, record.turn.weight()))
+    == [(15_000, 45_000)]
+  expect json.decode_saved<Book>(json.encode(book)) == book
 }

@@ -77,8 +77,8 @@ pub fn kit_text(station: Station) -> Text {
   station.kit.chunks_by(plate => plate).map(pairs => "{kg(pairs[0])} x {2 * pairs.size}").join(", ")
 }
 
-pub fn load_text(station: Station, turn: Turn) -> Text {
-  if station.weight_of(turn) is some(grams) { kg(grams) } else { "no bar" }
+pub fn load_text(turn: Turn) -> Text {
+  if turn.weight() is some(grams) { kg(grams) } else { "no bar" }
 }
 
 // Says who doesn't have a turn for each of the session's sets, and why.
@@ -140,14 +140,14 @@ table mark(outcome: Outcome?) -> Str {
 }
 
 // The name comes last on a line, so that one written from right to left can't reorder the numbers.
-pub fn cells(book: Book, station: Station, line: Line) -> List<Text> {
+pub fn cells(book: Book, line: Line) -> List<Text> {
   Line { turn, outcome, change } = line
   [
     mark(outcome),
     "{turn.set.number}",
     "{turn.set.reps}",
     kg(turn.set.target),
-    load_text(station, turn),
+    load_text(turn),
     listed(change?.remove else []),
     listed(change?.add else []),
     listed(turn.stack else []),
@@ -157,7 +157,7 @@ pub fn cells(book: Book, station: Station, line: Line) -> List<Text> {
 
 fn card(book: Book, station: Station) -> Text {
   all = lines(station)
-  rows = [headings] + all.map(line => cells(book, station, line))
+  rows = [headings] + all.map(line => cells(book, line))
   var text = "the {kg(station.bar)} kg bar\nSet aside (kg x plates): {kit_text(station)}\n"
   text.add("Start with an empty bar, and make each change at both ends.\n\n")
   text.add(unicode.format_table(rows, [:left, :right, :right, :right, :right]))

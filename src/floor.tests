@@ -13,7 +13,7 @@ fn sets_at(targets: [Int]) -> List<WorkSet> {
 }
 
 fn weights_to_come(station: Station) -> List<Int> {
-  station.queue.filter_map(turn => station.weight_of(turn)).sorted()
+  station.queue.filter_map(turn => turn.weight()).sorted()
 }
 
 // The light bar has had its first set.

@@ -32,7 +32,8 @@ fn bar_panel(edit app: App) {
   lines = cards.lines(station)
   ui.label("Set aside: {cards.kit_text(station)}", style: muted)
   ui.canvas(height: :fixed(picture_height), (edit frame) => {
-    if lines[at.line].turn.stack is some(stack) { draw_bar(edit frame, station.bar, stack) }
+    turn = lines[at.line].turn
+    if turn.stack is some(stack) { draw_bar(edit frame, turn.bar, stack) }
   })
 
   turn_caption(app.book, station, lines[at.line], at.line)
@@ -48,7 +49,7 @@ fn bar_panel(edit app: App) {
     }
 
     (cell, width) = card_columns[column]
-    text = cards.cells(app.book, station, lines[row])[cell]
+    text = cards.cells(app.book, lines[row])[cell]
 
     // A list of plates wraps, since all of it has to be read.
     if width is :fill { ui.text(text, style: style) } else { ui.label(text, style: style) }
@@ -68,10 +69,7 @@ fn record_dialog(edit app: App) {
   station = app.plan(at.session).value[at.bar]
   Record { turn, outcome } = station.done[at.line]
   ui.dialog("record", "Change this record?", width: :fixed(66), gap: 1, () => {
-    ui.text(
-      "Set {turn.set.number}, {outcome.name}: {turn_text(app.book, station, turn)}",
-      style: strong,
-    )
+    ui.text("Set {turn.set.number}, {outcome.name}: {turn_text(app.book, turn)}", style: strong)
     ui.text("Say how it really went, or take it back if it's still to come.")
     if ui.is_pressed(:char(' '), help: "made") { app.correct(:made) }
     if ui.is_pressed(:char('m'), help: "missed") { app.correct(:missed) }
@@ -106,13 +104,13 @@ fn turn_caption(book: Book, station: Station, line: Line, position: Size) {
     "Out of turn"
   }
 
-  ui.label("{status}: {turn_text(book, station, line.turn)}", style: strong, align: :center)
+  ui.label("{status}: {turn_text(book, line.turn)}", style: strong, align: :center)
   ui.text(instruction(station, line), style: good, align: :center)
 }
 
-fn turn_text(book: Book, station: Station, turn: Turn) -> Text {
+fn turn_text(book: Book, turn: Turn) -> Text {
   set = turn.set
-  load = if station.weight_of(turn) is some(grams) { "{kg(grams)} kg" } else { "no bar" }
+  load = if turn.weight() is some(grams) { "{kg(grams)} kg" } else { "no bar" }
   "{load} for {set.reps.with_noun("rep", "reps")} at {percent(set.share_of_best)}, by {book.member(set.member).name}"
 }
 

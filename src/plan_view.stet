@@ -109,8 +109,8 @@ fn load_cell(stations: [Station], member: Int) {
   for station in stations {
     hers = cards.lines(station)
       .filter(line => line.turn.set.member == member and line.outcome != :skipped)
-    heaviest = hers.max_by(line => station.weight_of(line.turn) else 0) else continue
-    load = cards.load_text(station, heaviest.turn)
+    heaviest = hers.max_by(line => line.turn.weight() else 0) else continue
+    load = cards.load_text(heaviest.turn)
     if hers.any(line => line.outcome == :missed) {
       return ui.label("{load}!", style: alarm, align: :right)
     }

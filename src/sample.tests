@@ -29,3 +29,17 @@ pub fn sample_book() -> Book {
   for week in 1..=2 { _ = sample.save_session(none, squats(week)) }
   sample
 }
+
+// As it was saved before turns had a bar of their own. Noura made set 1 of session 2 on a 15 kg
+// bar, and then the gym's bars became `20`.
+pub const older_book = `{"gym":{"bars":[20000],"plates":[[20000,2],[10000,4],[5000,4],[2500,4],`
+  + `[1250,2]]},"rule":{"cut":50,"start":"next_set"},"members":[[1,{"name":"Noura",`
+  + `"group":"Morning","bests":{"Squat":{"weight":60000,"misses":[]}}}]],"sessions":[[2,`
+  + `{"group":"Morning","week":1,"day":1,"lift":"Squat","blocks":[{"sets":3,"reps":5,`
+  + `"share_of_best":750}],"bars":2}]],"begun":[[2,[{"bar":15000,"kit":[10000,5000],"done":[`
+  + `{"turn":{"set":{"member":1,"number":1,"reps":5,"share_of_best":750,"target":45000},`
+  + `"stack":[10000,5000]},"outcome":"made"}],"queue":[`
+  + `{"set":{"member":1,"number":2,"reps":5,"share_of_best":750,"target":45000},`
+  + `"stack":[10000,5000]},`
+  + `{"set":{"member":1,"number":3,"reps":5,"share_of_best":750,"target":45000},`
+  + `"stack":[10000,5000]}]}]]],"last_id":2}`

@@ -1,4 +1,5 @@
 // One bar in a session: the plates set aside for it, its turns to come, and those that are over.
+import json { Json }
 import ./order
 import ./plates { Pile, is_closest, is_part_of }
 import ./sums { Sums }
@@ -7,8 +8,9 @@ import ./units { Grams, Permille }
 // One of a member's sets. `number` counts her sets in the session from 1.
 pub data WorkSet { member: Int, number: Int, reps: Int, share_of_best: Permille, target: Int }
 
-// `stack` goes on each end. It's none if even the empty bar is heavier than the target.
-pub data Turn { set: WorkSet, stack: Pile? }
+// `stack` goes on each end of a bar that weighs `bar`. It's none if even the empty bar is heavier
+// than the target.
+pub data Turn { set: WorkSet, bar: Grams, stack: Pile? }
 
 pub type Outcome = made | missed | skipped
 pub data Record { turn: Turn, outcome: Outcome }
@@ -16,6 +18,31 @@ pub data Record { turn: Turn, outcome: Outcome }
 // Every turn in `queue` is built from `kit`, which no other bar uses. That's what lets the bars of
 // a session go at their own pace.
 pub data Station { bar: Grams, kit: Pile = [], done: List<Record> = [], queue: List<Turn> = [] }
+
+pub Station is Json {
+  version = 2
+
+  fn upgrade(take old: StationV1) -> Station {
+    Station {
+      bar: old.bar,
+      kit: old.kit,
+      done: old.done.map(record => Record {
+        turn: record.turn.on(old.bar),
+        outcome: record.outcome,
+      }),
+      queue: old.queue.map(turn => turn.on(old.bar)),
+    }
+  }
+}
+
+// In older books, every turn is on its station's bar.
+data StationV1 { bar: Grams, kit: Pile = [], done: List<RecordV1> = [], queue: List<TurnV1> = [] }
+data RecordV1 { turn: TurnV1, outcome: Outcome }
+data TurnV1 { set: WorkSet, stack: Pile? }
+
+pub StationV1 is Json
+
+fn TurnV1.on(self, bar: Grams) -> Turn { Turn { set: @set, bar, stack: @stack } }
 
 // Whether it's that set of that member, whatever its target has become.
 pub spec fn is_named(set: WorkSet, member: Int, number: Int) -> Bool {
@@ -36,7 +63,9 @@ pub spec fn Station.turns(self, member: Int, number: Int) -> Int {
   @done.count(record => is_named(record.turn.set, member, number)) + @waiting(member, number)
 }
 
-pub spec fn Station.has_load_to_come(self) -> Bool { any turn in @queue { turn.stack is not none } }
+pub spec fn Station.has_load_to_come(self) -> Bool {
+  any turn in @queue { turn.stack is not none }
+}
 
 // Each of these sets has one turn in the queue.
 pub spec fn has_turns_for(station: Station, sets: [WorkSet]) -> Bool {
@@ -46,11 +75,12 @@ pub spec fn has_turns_for(station: Station, sets: [WorkSet]) -> Bool {
 }
 
 pub spec fn can_be_lifted(turn: Turn, bar: Int, kit: [Grams]) -> Bool {
-  if turn.stack is some(stack) {
-    is_part_of(stack, kit) and bar + 2 * stack.sum(plate => Int(plate)) <= turn.set.target
-  } else {
-    turn.set.target < bar
-  }
+  turn.bar == bar
+    and if turn.stack is some(stack) {
+      is_part_of(stack, kit) and bar + 2 * stack.sum(plate => Int(plate)) <= turn.set.target
+    } else {
+      turn.set.target < bar
+    }
 }
 
 // The queue holds only these sets, each within its target and the kit.
@@ -66,7 +96,7 @@ pub spec fn is_rounded_closely(turn: Turn, bar: Int, available: [Grams]) -> Bool
 }
 
 // The weight of the bar and both its ends.
-pub fn Station.weight_of(self, turn: Turn) -> Int? { @bar + plates.weight(try turn.stack) }
+pub fn Turn.weight(self) -> Int? { @bar + plates.weight(try @stack) }
 
 // A skipped set's plates never went on.
 pub fn Record.stack_loaded(self) -> Pile? {
@@ -135,10 +165,13 @@ pub fn Station.is_loaded_for(self, sets: [WorkSet], offered: [Grams]) -> Bool {
     @waiting(member, number) == copies(queued, member, number)
   }
 
-  @queue.all(turn => match turn.stack {
-    some(stack) => plates.can_build(stack, @kit) and @bar + plates.weight(stack) <= turn.set.target
-    none => turn.set.target < @bar
-  }) and not @could_come_closer(@kit + offered)
+  @queue.all(
+    turn => turn.bar == @bar and match turn.stack {
+      some(stack) =>
+        plates.can_build(stack, @kit) and @bar + plates.weight(stack) <= turn.set.target
+      none => turn.set.target < @bar
+    }
+  ) and not @could_come_closer(@kit + offered)
 }
 
 fn are_same_sets(a: [WorkSet], b: [WorkSet]) -> Bool {
@@ -234,10 +267,10 @@ fn Station.turns_for(self, sets: [WorkSet], available: [Grams]) -> List<Turn> {
 
     set = sets[pick.request]
     if set.target < @bar {
-      turns.push(Turn { set, stack: none })
+      turns.push(Turn { set, bar: @bar, stack: none })
     } else {
       way = pick.stack else panic("the empty bar is always light enough")
-      turns.push(Turn { set, stack: requests[pick.request].stacks[way] })
+      turns.push(Turn { set, bar: @bar, stack: requests[pick.request].stacks[way] })
     }
   }
 

@@ -10,13 +10,13 @@ fn loaded(sets: [WorkSet]) -> Station {
 
 test "each set is rounded down, and the kit has just the plates that are used" {
   station = loaded([set_of(1, 1, 44_000), set_of(1, 2, 46_000)])
-  expect station.queue.map(turn => station.weight_of(turn)) == [40_000, 45_000]
+  expect station.queue.map(turn => turn.weight()) == [40_000, 45_000]
   expect station.kit == [10_000, 5000, 2500]
 }
 
 test "a target below the bar gets no bar, and one equal to it gets no plates" {
   station = loaded([set_of(1, 1, 14_999), set_of(1, 2, 15_000)])
-  expect station.queue.map(turn => station.weight_of(turn)) == [none, 15_000]
+  expect station.queue.map(turn => turn.weight()) == [none, 15_000]
 }
 
 test "a skipped set leaves the bar as it was" {
