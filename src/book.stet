@@ -34,12 +34,15 @@ pub type Book {
   pub readonly rule: Rule = Rule {},
   pub readonly members: Map<Int, Member> = Map(),
   pub readonly sessions: Map<Int, Session> = Map(),
-  // The bars of each session that has begun, as they stood at its latest record.
+  // The bars of each session that has begun. Their turns are as they stood at its latest record.
   begun: Map<Int, List<Station>> = Map(),
   last_id: Size = 0,
 }
   // Nothing else that the coach does touches a recorded set.
-  claim every method except [record, correct, take_back] { identical(@begun, old @begun) }
+  claim every method except [record, correct, take_back] { only_bars_changed(@begun, old @begun) }
+  claim every method except [record, correct, take_back, set_gym, save_member, settle_bars] {
+    identical(@begun, old @begun)
+  }
   // Nor does a change to the gym, the rule or the timetable touch a best lift or its misses.
   claim every method except [record, correct, take_back, save_member, remove_member] {
     identical(@members, old @members)
@@ -64,7 +67,32 @@ pub fn Book.has_valid_ids(self) -> Bool {
     )
 }
 
-pub fn Book.set_gym(edit self, take gym: Gym) { @gym = gym }
+pub fn Book.set_gym(edit self, take gym: Gym) {
+  @gym = gym
+  @settle_bars()
+}
+
+spec fn only_bars_changed(now: Map<Int, List<Station>>, before: Map<Int, List<Station>>) -> Bool {
+  every id: Int {
+    if now.get(id) is some(stations) {
+      before.get(id) is some(were) and floor.differ_only_in_bars(stations, were)
+    } else {
+      not before.has(id)
+    }
+  }
+}
+
+// Stores the bars that `plan` would choose, so that it can't choose others later. Call it whenever
+// a begun session may have come to need a bar, or to find one free.
+pub fn Book.settle_bars(edit self) {
+  claim only_bars_changed(@begun, old @begun)
+  claim identical(self, Book { ..old self, begun: @begun })
+
+  for id in @begun.keys() {
+    sets = @sets_for(id, still_lifting(@begun[id]))
+    @begun[id] = floor.on_owned_bars(@begun[id], sets, @gym.bars)
+  }
+}
 
 pub fn Book.set_rule(edit self, rule: Rule) { @rule = rule }
 
@@ -109,6 +137,7 @@ pub fn Book.save_member(
   }
 
   @members[member_id] = Member { name, group, bests }
+  @settle_bars()  // A new best can bring her turns back.
   member_id
 }
 
@@ -259,7 +288,7 @@ pub fn Book.plan(self, id: Int) -> List<Station> {
   // Nobody's bar is heavier than her target.
   claim every station in result {
     every turn in station.queue {
-      @is_current(id, turn.set) and can_be_lifted(turn, station.bar, station.kit)
+      @is_current(id, turn.set) and can_be_lifted(turn, station, station.kit)
     }
   }
 
@@ -284,15 +313,28 @@ pub fn Book.plan(self, id: Int) -> List<Station> {
     }
   }
 
-  // Begun or not, every load to come is on a bar that the gym owns now, and no two share one.
-  claim every bar: Grams {
-    result.count(station => station.bar == bar and station.has_load_to_come())
-      <= @gym.bars.count_of(bar)
+  // Sets go without a bar only while the session is using all of the gym's.
+  claim every station in result {
+    if station.is_gone and station.queue.size > 0 {
+      every bar: Grams { floor.in_use(result, bar) == @gym.bars.count_of(bar) }
+    }
   }
 
-  // Recalculating leaves the recorded sets as they are.
+  // Begun or not, every load to come is on a bar that the gym owns now, and no two share one.
+  claim every bar: Grams { floor.loaded_bars(result, bar) <= @gym.bars.count_of(bar) }
+
+  // A begun session keeps each bar that the gym still owns.
   claim if @begun.get(id) is some(before) {
-    floor.same_records(result, before)
+    every at, station in result {
+      if floor.is_still_owned(before, at, @gym.bars) {
+        station.bar == before[at].bar and not station.is_gone
+      }
+    }
+  }
+
+  // Recalculating leaves the recorded sets as they are, with the bars that they were lifted on.
+  claim if @begun.get(id) is some(before) {
+    result.size == before.size and every at, station in result { station.done == before[at].done }
   } else {
     every station in result { station.done.is_empty() }
   }
@@ -316,7 +358,8 @@ pub fn Book.plan(self, id: Int) -> List<Station> {
   }
 
   if @begun.get(id) is some(stations) {
-    return floor.resume(stations, @sets_for(id, still_lifting(stations)), @gym.pairs())
+    sets = @sets_for(id, still_lifting(stations))
+    return floor.resume(floor.on_owned_bars(stations, sets, @gym.bars), sets, @gym.pairs())
   }
 
   session = @session(id)
@@ -409,10 +452,14 @@ spec fn Book.records(self, id: Int, bar: Int) -> [Record] {
 
 spec fn has_same_turns(now: [Station], before: [Station]) -> Bool {
   now.size == before.size and every bar, station in now {
-    station.bar == before[bar].bar and every member: Int, number: Int {
+    every member: Int, number: Int {
       station.turns(member, number) == before[bar].turns(member, number)
     }
   }
+}
+
+spec fn has_same_bars(now: [Station], before: [Station]) -> Bool {
+  now.size == before.size and every bar, station in now { station.bar == before[bar].bar }
 }
 
 spec fn gained_miss(before: Best?, after: Best?, place: Place, rule: Rule) -> Bool {
@@ -440,7 +487,9 @@ pub fn Book.record(edit self, id: Int, bar: Size, turn: Size, outcome: Outcome) 
   claim @records(id, bar).last() is some(added)
     and added.turn == (old self).plan(id)[bar].queue[turn]
     and added.outcome == outcome
-  claim @begun.get(id) is some(now) and has_same_turns(now, (old self).plan(id))
+  claim @begun.get(id) is some(now)
+    and has_same_turns(now, (old self).plan(id))
+    and has_same_bars(now, (old self).plan(id))
 
   // Only a miss changes a best lift: hers, in this lift, by the rule of the day.
   claim if @records(id, bar).last() is some(added) and @sessions.get(id) is some(session) {
@@ -497,7 +546,9 @@ pub fn Book.correct(edit self, id: Int, bar: Size, record: Size, outcome: Outcom
     (other == id and at == bar) or @records(other, at) == (old self).records(other, at)
   }
 
-  claim @begun.get(id) is some(now) and has_same_turns(now, (old self).plan(id))
+  claim @begun.get(id) is some(now)
+    and has_same_turns(now, (old self).plan(id))
+    and has_same_bars(now, (old self).plan(id))
 
   // That set gains a cut if it has become a miss, and loses its cut if it has stopped being one.
   claim (old self).records(id, bar).get(record) is some(was)
@@ -576,4 +627,6 @@ pub fn Book.take_back(edit self, id: Int, bar: Size, record: Size) {
   if edit member.bests.get(session.lift) is some(best) {
     best.forget_miss(session.place(id, set.number))
   }
+
+  @settle_bars()
 }

@@ -281,3 +281,60 @@ test "an older book's records are on the bar that their session had" {
     == [(15_000, 45_000)]
   expect json.decode_saved<Book>(json.encode(book)) == book
 }
+
+fn Book.bars(self) -> List<Grams?> {
+  @plan(week_1).map(station => if station.is_gone { none } else { station.bar })
+}
+
+// Noura is at the first bar and Sara at the second, and each has made one set of two.
+fn begun_on(bars: Str) -> Book {
+  var book = session_for([(noura, 60_000), (sara, 80_000)], bars, "2x5@75")
+  for member in [noura, sara] { book.record_next(week_1, member, :made) }
+  book
+}
+
+test "a bar that the gym still owns stays, and the others choose in their order" {
+  (before, after, expected) = each(
+    ("20, 15", "20, 10", [some(Grams(10_000)), 20_000]),
+    ("20, 15", "10, 25, 12", [some(Grams(25_000)), 12_000]),
+    ("20, 15", "10", [some(Grams(10_000)), none]),
+    ("20, 15", "70, 50", [some(Grams(50_000)), 70_000]),
+    ("20, 20", "20", [some(Grams(20_000)), none]),
+    ("20, 20", "15, 20", [some(Grams(20_000)), 15_000]),
+  )
+  var book = begun_on(before)
+  book.set_bars(after)
+  expect book.bars() == expected
+}
+
+test "a session keeps its new bar, whatever else changes" {
+  var book = begun_on("20, 15")
+  book.set_bars("20, 10, 12")
+  book.set_bars("20, 10, 12, 15")
+  _ = book.save_member(noura, "Noura", "Morning", squat_of(15_000))
+  expect book.bars() == [12_000, 20_000]
+}
+
+test "bars that are cleared and typed in again are as they were" {
+  var book = begun_on("20, 15")
+  book.set_bars("")
+  expect book.bars() == [none, none]
+  book.set_bars("20, 15")
+  expect book == begun_on("20, 15")
+}
+
+test "a finished bar is replaced only when a record is taken back, and then for good" {
+  var book = begun_on("20, 15")
+  book.record_next(week_1, noura, :made)
+  book.set_bars("20, 10")
+  expect book.plan(week_1)[0].bar == 15_000
+  book.take_back(week_1, 0, 1)
+  book.set_bars("20, 10, 15")
+  expect book.loads(0) == ["45: 10, 5", "45: 10, 5, 2.5"]
+}
+
+test "a bar that's gone takes no share of added plates" {
+  var book = short_of_plates([lama, sara], "5x4")
+  book.set_gym(gym_of("20", "5x8"))
+  expect book.to_come(week_1, lama) == [(60_000, 50_000), (60_000, 50_000)]
+}

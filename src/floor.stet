@@ -2,7 +2,7 @@
 import ./plates { Pile, is_part_of, one_end }
 import ./seating
 import ./sharing { Demand }
-import ./station { Station, WorkSet, copies, has_turns_for, is_named, serves }
+import ./station { Station, WorkSet, copies, has_same_bar, has_turns_for, is_named, serves }
 import ./units { Grams }
 
 pub spec fn kits_fit(stations: [Station], stock: [Grams]) -> Bool {
@@ -79,10 +79,13 @@ pub proof fn stacks_within_kits(stacks: [Pile], stations: [Station], plate: Gram
 // Plans a session that hasn't begun.
 pub fn start(sets: [WorkSet], bars: [Grams], bar_count: Int, stock: [Grams]) -> List<Station> {
   claim kits_fit(result, stock) and nothing_is_lent(result, stock)
-  claim every station in result { serves(station, sets) and station.done.is_empty() }
+  claim every station in result {
+    serves(station, sets) and station.done.is_empty() and not station.is_gone
+  }
+
   claim every station in result { wastes_nothing(station, result, stock) }
   claim every bar: Grams {
-    result.count(station => station.bar == bar) <= bars.count_of(bar)
+    loaded_bars(result, bar) <= result.count(station => station.bar == bar) <= bars.count_of(bar)
   }
 
   claim if bar_count > 0 and bars.size > 0 {
@@ -95,6 +98,97 @@ pub fn start(sets: [WorkSet], bars: [Grams], bar_count: Int, stock: [Grams]) -> 
   supply(teams.map(team => Station { bar: team.bar }), teams.map(team => team.sets), stock)
 }
 
+// How many of the gym's bars of this weight the session is using. One that has finished counts.
+pub spec fn in_use(stations: [Station], bar: Grams) -> Int {
+  stations.count(station => station.bar == bar and not station.is_gone)
+}
+
+// How many bars of this weight have a load to come.
+pub spec fn loaded_bars(stations: [Station], bar: Grams) -> Int {
+  stations.count(station => station.bar == bar and station.has_load_to_come())
+}
+
+// The gym owns the bar at this position, once the lower-numbered bars have had theirs.
+pub spec fn is_still_owned(stations: [Station], at: Int, bars: [Grams]) -> Bool {
+  0 <= at < stations.size
+    and stations[..at].count(other => other.bar == stations[at].bar)
+      < bars.count_of(stations[at].bar)
+}
+
+// One of the station's turns to come is for one of these sets.
+spec fn has_sets_left(station: Station, sets: [WorkSet]) -> Bool {
+  any turn in station.queue { copies(sets, turn.set.member, turn.set.number) > 0 }
+}
+
+pub spec fn differ_only_in_bars(now: [Station], before: [Station]) -> Bool {
+  now.size == before.size and every at, station in now {
+    station.done == before[at].done
+      and station.queue == before[at].queue
+      and station.kit == before[at].kit
+  }
+}
+
+// Puts a session that has begun on the bars that the gym owns now. It doesn't load them.
+pub fn on_owned_bars(begun: [Station], sets: [WorkSet], bars: [Grams]) -> List<Station> {
+  claim differ_only_in_bars(result, begun)
+  claim every bar: Grams { in_use(result, bar) <= bars.count_of(bar) }
+  claim every station in result {
+    if station.is_gone and has_sets_left(station, sets) {
+      every bar: Grams { in_use(result, bar) == bars.count_of(bar) }
+    }
+  }
+
+  claim every at, station in result {
+    if is_still_owned(begun, at, bars) { station.bar == begun[at].bar and not station.is_gone }
+  }
+
+  var stations = copy begun, free = bars.sorted()
+  for at in 0..stations.size {
+    invariant differ_only_in_bars(stations, begun)
+    invariant every other, station in stations { station.bar == begun[other].bar }
+    invariant every earlier in 0..at {
+      stations[earlier].is_gone != is_still_owned(begun, earlier, bars)
+    }
+
+    invariant every bar: Grams {
+      in_use(stations[..at], bar) + free.count_of(bar) == bars.count_of(bar)
+    }
+
+    invariant every bar: Grams {
+      free.count_of(bar)
+        == max(bars.count_of(bar) - begun[..at].count(other => other.bar == bar), 0)
+    }
+
+    own = free.find(stations[at].bar)
+    stations[at].is_gone = own is none
+    if own is some(found) { _ = free.remove(found) }
+  }
+
+  for at in 0..stations.size {
+    invariant differ_only_in_bars(stations, begun)
+    invariant every bar: Grams {
+      in_use(stations, bar) + free.count_of(bar) == bars.count_of(bar)
+    }
+
+    invariant every other, station in stations {
+      if is_still_owned(begun, other, bars) {
+        station.bar == begun[other].bar and not station.is_gone
+      }
+    }
+
+    invariant free.is_empty()
+      or every station in stations[..at] { not (station.is_gone and has_sets_left(station, sets)) }
+
+    if not stations[at].is_gone or free.is_empty() { continue }
+    lightest = still_to_lift(stations[at], sets).map(set => set.target).min() else continue
+    chosen = free.remove(free.find_last_where(bar => bar <= lightest) else 0)
+    stations[at].former_bar = replace(edit stations[at].bar, chosen)
+    stations[at].is_gone = false
+  }
+
+  stations
+}
+
 // Brings a session that has begun up to date with the targets in `sets`, and with the stock.
 // Lifters stay at their bars, and a bar whose turns are still right is left exactly as it was.
 pub fn resume(begun: [Station], sets: [WorkSet], stock: [Grams]) -> List<Station> {
@@ -103,7 +197,12 @@ pub fn resume(begun: [Station], sets: [WorkSet], stock: [Grams]) -> List<Station
     serves(station, sets) and wastes_nothing(station, result, stock)
   }
 
-  claim same_records(result, begun)
+  claim same_bars_and_records(result, begun)
+  claim every bar: Grams {
+    loaded_bars(result, bar) <= in_use(result, bar) == in_use(begun, bar)
+  }
+
+  claim every at, station in result { station.queue.is_empty() or has_sets_left(begun[at], sets) }
   claim every at, station in result {
     every member: Int, number: Int {
       station.waiting(member, number)
@@ -114,15 +213,16 @@ pub fn resume(begun: [Station], sets: [WorkSet], stock: [Grams]) -> List<Station
   supply(within_stock(begun, stock), begun.map(station => still_to_lift(station, sets)), stock)
 }
 
-pub spec fn same_records(now: [Station], before: [Station]) -> Bool {
+pub spec fn same_bars_and_records(now: [Station], before: [Station]) -> Bool {
   now.size == before.size and every at, station in now {
-    station.done == before[at].done and station.bar == before[at].bar
+    station.done == before[at].done and has_same_bar(station, before[at])
   }
 }
 
 // The sets of the station's queue as they now stand. Those of a member who has left are gone.
 fn still_to_lift(station: Station, sets: [WorkSet]) -> List<WorkSet> {
   claim every set in result { sets.has(set) }
+  claim result.is_empty() != has_sets_left(station, sets)
   claim every member: Int, number: Int {
     copies(result, member, number)
       == if copies(sets, member, number) > 0 { station.waiting(member, number) } else { 0 }
@@ -130,6 +230,10 @@ fn still_to_lift(station: Station, sets: [WorkSet]) -> List<WorkSet> {
 
   var left = List<WorkSet>()
   for at, turn in station.queue {
+    invariant left.is_empty() != any earlier in station.queue[..at] {
+      copies(sets, earlier.set.member, earlier.set.number) > 0
+    }
+
     invariant every member: Int, number: Int {
       copies(left, member, number)
         == if copies(sets, member, number) > 0 {
@@ -189,7 +293,7 @@ fn spare_plates(stations: [Station], stock: [Grams]) -> Pile {
 // If the kits no longer fit the stock, each bar keeps only the plates that are on it.
 fn within_stock(begun: [Station], stock: [Grams]) -> List<Station> {
   claim kits_fit(result, stock) and nothing_is_lent(result, stock)
-  claim same_records(result, begun)
+  claim same_bars_and_records(result, begun)
   claim every station in result { keeps_its_plates(station, result, stock) }
 
   still_fit = plates.can_build(all_kits(begun), stock)
@@ -200,11 +304,11 @@ fn within_stock(begun: [Station], stock: [Grams]) -> List<Station> {
     begun.map(station => Station { ..station, kit: [] })
   }
 
-  prove same_records(stations, begun)
+  prove same_bars_and_records(stations, begun)
   prove kits_fit(stations, stock)
   prove nothing_is_lent(stations, stock)
   for at in 0..stations.size {
-    invariant same_records(stations, begun)
+    invariant same_bars_and_records(stations, begun)
     invariant kits_fit(stations, stock)
     invariant nothing_is_lent(stations, stock)
     invariant every earlier in 0..at { keeps_its_plates(stations[earlier], stations, stock) }
@@ -222,7 +326,7 @@ fn supply(before: [Station], wanted: [List<WorkSet>], stock: [Grams]) -> List<St
   proved require kits_fit(before, stock) and nothing_is_lent(before, stock)
   proved require every station in before { keeps_its_plates(station, before, stock) }
   claim kits_fit(result, stock) and nothing_is_lent(result, stock)
-  claim same_records(result, before)
+  claim same_bars_and_records(result, before)
   claim every at, station in result {
     serves(station, wanted[at]) and has_turns_for(station, wanted[at])
   }
@@ -232,7 +336,7 @@ fn supply(before: [Station], wanted: [List<WorkSet>], stock: [Grams]) -> List<St
   spare = spare_plates(before, stock)
   demands = List.filled_by(before.size, at => Demand {
     bar: before[at].bar,
-    targets: if before[at].is_loaded_for(wanted[at], spare) {
+    targets: if before[at].is_gone or before[at].is_loaded_for(wanted[at], spare) {
       []
     } else {
       wanted[at].map(set => set.target)
@@ -249,7 +353,7 @@ fn supply(before: [Station], wanted: [List<WorkSet>], stock: [Grams]) -> List<St
   }
 
   for at in 0..stations.size {
-    invariant same_records(stations, before)
+    invariant same_bars_and_records(stations, before)
     invariant kits_fit(stations, stock)
     invariant nothing_is_lent(stations, stock)
     invariant every earlier in 0..at { serves(stations[earlier], wanted[earlier]) }
@@ -305,7 +409,7 @@ fn with_shares(before: [Station], wanted: [List<WorkSet>], shares: [Pile]) -> Li
       >= before.sum(station => station.kit.count_of(plate))
   }
 
-  claim same_records(result, before)
+  claim same_bars_and_records(result, before)
   claim every plate: Grams {
     result.sum(station => station.kit.count_of(plate))
       <= before.sum(station => station.kit.count_of(plate))

@@ -4,7 +4,7 @@ import server/scenarios {
   HostProcess, becomes_true, power_loss, read_file, run_command, set_disk_fault, start_command,
   write_file,
 }
-import ./sample { sample_book }
+import ./sample { older_book, sample_book }
 
 const book_file = "plates-data/book.json"
 
@@ -47,6 +47,17 @@ test "records and their cuts outlive a power cut, and can still be taken back" w
     press(open(), "2\x1b[Cuuuuu", "Nothing is recorded")
     power_loss()
     expect read_file(book_file) == json.encode(sample_book())
+  })
+}
+
+test "an older book's session moves to a bar that the gym owns, and keeps it" with scenarios {
+  scenarios.run(main, autostart: false, () => {
+    write_file(book_file, older_book)
+    press(open(), "2", "Each end: remove 5, then add 2.5")
+    power_loss()
+    press(open(), "4e, 15\x13", "Bars: 20 kg, 15 kg")
+    power_loss()
+    press(open(), "2", "Each end: remove 5, then add 2.5")
   })
 }
 

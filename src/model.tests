@@ -44,7 +44,13 @@ const lifts: List<Text> = ["Squat", "Squat", "Bench"]
 type Missed { member: Int, session: Int, set: Int, cut: Int, start: Start }
 
 // Each bar's weight, its records, and the member and number of each set that it has left.
-type Bar { weight: Int, records: List<Record> = [], waiting: List<(Int, Int)> }
+type Bar {
+  weight: Int,
+  is_gone: Bool = false,
+  former: Int? = none,
+  records: List<Record> = [],
+  waiting: List<(Int, Int)>,
+}
 
 type Model {
   gym: Gym = sample_book().gym,
@@ -133,6 +139,29 @@ fn Model.drop_sets_without_a_best(edit self, id: Int) {
   for edit bar in @begun[id] {
     bar.waiting.retain(((member, _)) => @bests.has((member, lift)))
   }
+}
+
+// A bar that the gym no longer owns becomes a free one, if it has turns to come.
+fn Model.replace_bars(edit self, id: Int) {
+  var bars = copy @begun[id]
+  for at in 0..bars.size {
+    weight = bars[at].weight
+    bars[at].is_gone =
+      bars[..at].count(other => other.weight == weight) >= @gym.bars.count(bar => bar == weight)
+  }
+
+  for at in 0..bars.size {
+    targets = bars[at].waiting.filter_map(((member, number)) => @set(id, member, number)?.target)
+    if not bars[at].is_gone or targets.is_empty() { continue }
+    free = @gym.bars.filter(
+      bar => bars.count(other => other.weight == bar) < @gym.bars.count(other => other == bar)
+    )
+    allowed = free.filter(bar => targets.all(target => bar <= target))
+    weight = allowed.max() else free.min() else continue
+    bars[at] = Bar { ..bars[at], weight, is_gone: false, former: bars[at].weight }
+  }
+
+  @begun[id] = bars
 }
 
 fn Model.set_best(edit self, member: Int, lift: Text, best: Grams?) {
@@ -337,6 +366,8 @@ fn check_sets(model: Model, id: Int, plan: [Station]) {
   if model.begun.get(id) is some(bars) {
     expect plan.map(station => Int(station.bar)) == bars.map(bar => bar.weight)
     for at, bar in bars {
+      expect plan[at].is_gone == bar.is_gone
+      expect plan[at].former_bar.map(weight => Int(weight)) == bar.former
       expect plan[at].done == bar.records
       expect names_of(plan[at]).sorted()
         == bar.waiting.filter(((member, _)) => model.bests.has((member, session.lift))).sorted()
@@ -423,7 +454,8 @@ fn check_loads(gym: Gym, plan: [Station]) {
 
     for turn in station.queue {
       load = turn.stack.map(stack => station.bar + 2 * stack.sum(plate => Int(plate)))
-      expect load == totals.keys().filter(total => total <= turn.set.target).max()
+      possible = totals.keys().filter(total => total <= turn.set.target and not station.is_gone)
+      expect load == possible.max() and turn.weight() == load
     }
   }
 }
@@ -432,6 +464,7 @@ fn check_steps(steps: [Step]) {
   var book = sample_book(), model = Model {}
   for step in steps {
     take_step(edit book, edit model, step)
+    for id in model.begun.keys() { model.replace_bars(id) }
     expect book.timetable() == model.sessions.keys().sorted_by(id => model.rank(id))
     expect book.members.keys().sorted() == model.groups.keys().sorted()
     for id in book.timetable() {

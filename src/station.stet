@@ -8,8 +8,8 @@ import ./units { Grams, Permille }
 // One of a member's sets. `number` counts her sets in the session from 1.
 pub data WorkSet { member: Int, number: Int, reps: Int, share_of_best: Permille, target: Int }
 
-// `stack` goes on each end of a bar that weighs `bar`. It's none if even the empty bar is heavier
-// than the target.
+// `stack` goes on each end of a bar that weighs `bar`. It's none if that bar is gone, or if even
+// the empty bar is heavier than the target.
 pub data Turn { set: WorkSet, bar: Grams, stack: Pile? }
 
 pub type Outcome = made | missed | skipped
@@ -17,7 +17,16 @@ pub data Record { turn: Turn, outcome: Outcome }
 
 // Every turn in `queue` is built from `kit`, which no other bar uses. That's what lets the bars of
 // a session go at their own pace.
-pub data Station { bar: Grams, kit: Pile = [], done: List<Record> = [], queue: List<Turn> = [] }
+pub data Station {
+  bar: Grams,
+  // The gym no longer owns this bar, and no other has taken its place.
+  is_gone: Bool = false,
+  // The bar whose place this one took, after the session began.
+  former_bar: Grams? = none,
+  kit: Pile = [],
+  done: List<Record> = [],
+  queue: List<Turn> = [],
+}
 
 pub Station is Json {
   version = 2
@@ -74,19 +83,22 @@ pub spec fn has_turns_for(station: Station, sets: [WorkSet]) -> Bool {
   }
 }
 
-pub spec fn can_be_lifted(turn: Turn, bar: Int, kit: [Grams]) -> Bool {
-  turn.bar == bar
-    and if turn.stack is some(stack) {
-      is_part_of(stack, kit) and bar + 2 * stack.sum(plate => Int(plate)) <= turn.set.target
-    } else {
-      turn.set.target < bar
-    }
+pub spec fn can_be_lifted(turn: Turn, station: Station, kit: [Grams]) -> Bool {
+  if turn.bar != station.bar { return false }
+  stack = turn.stack else return station.is_gone or turn.set.target < turn.bar
+  not station.is_gone
+    and is_part_of(stack, kit)
+    and turn.bar + 2 * stack.sum(plate => Int(plate)) <= turn.set.target
+}
+
+pub spec fn has_same_bar(now: Station, before: Station) -> Bool {
+  now.bar == before.bar and now.is_gone == before.is_gone
 }
 
 // The queue holds only these sets, each within its target and the kit.
 pub spec fn serves(station: Station, sets: [WorkSet]) -> Bool {
   every turn in station.queue {
-    sets.has(turn.set) and can_be_lifted(turn, station.bar, station.kit)
+    sets.has(turn.set) and can_be_lifted(turn, station, station.kit)
   }
 }
 
@@ -141,7 +153,7 @@ pub fn Station.keep_plates_on_bar(edit self, unclaimed: [Grams]) {
       == min((old self).ties_up(plate), (old @kit).count_of(plate) + unclaimed.count_of(plate))
   }
 
-  claim @done == old @done and @bar == old @bar
+  claim @done == old @done and has_same_bar(self, old self)
 
   wanted = @tied_up()
   @kit = plates.without(wanted, plates.without(wanted, @kit + unclaimed))
@@ -165,13 +177,13 @@ pub fn Station.is_loaded_for(self, sets: [WorkSet], offered: [Grams]) -> Bool {
     @waiting(member, number) == copies(queued, member, number)
   }
 
-  @queue.all(
-    turn => turn.bar == @bar and match turn.stack {
-      some(stack) =>
-        plates.can_build(stack, @kit) and @bar + plates.weight(stack) <= turn.set.target
-      none => turn.set.target < @bar
-    }
-  ) and not @could_come_closer(@kit + offered)
+  @queue.all(turn => @allows(turn)) and not @could_come_closer(@kit + offered)
+}
+
+fn Station.allows(self, turn: Turn) -> Bool {
+  if turn.bar != @bar { return false }
+  stack = turn.stack else return @is_gone or turn.set.target < @bar
+  not @is_gone and plates.can_build(stack, @kit) and @bar + plates.weight(stack) <= turn.set.target
 }
 
 fn are_same_sets(a: [WorkSet], b: [WorkSet]) -> Bool {
@@ -211,7 +223,7 @@ pub fn Station.catch_up(edit self, sets: [WorkSet], offered: [Grams]) {
       <= (old @kit).count_of(plate) + offered.count_of(plate)
   }
 
-  claim @done == old @done and @bar == old @bar
+  claim @done == old @done and has_same_bar(self, old self)
 
   if not @is_loaded_for(sets, offered) { @load(sets, @kit + offered) }
 }
@@ -222,7 +234,7 @@ fn Station.load(edit self, sets: [WorkSet], available: [Grams]) {
   claim every turn in @queue { is_rounded_closely(turn, @bar, available) }
   claim is_part_of(old @kit, @kit)
   claim if is_part_of(old @kit, available) { is_part_of(@kit, available) }
-  claim @done == old @done and @bar == old @bar
+  claim @done == old @done and has_same_bar(self, old self)
 
   queue = @turns_for(sets, available)
   for turn in queue {
@@ -233,12 +245,13 @@ fn Station.load(edit self, sets: [WorkSet], available: [Grams]) {
 }
 
 fn Station.turns_for(self, sets: [WorkSet], available: [Grams]) -> List<Turn> {
-  claim every turn in result { sets.has(turn.set) and can_be_lifted(turn, @bar, available) }
+  claim every turn in result { sets.has(turn.set) and can_be_lifted(turn, self, available) }
   claim every turn in result { is_rounded_closely(turn, @bar, available) }
   claim every member: Int, number: Int {
     result.count(turn => is_named(turn.set, member, number)) == copies(sets, member, number)
   }
 
+  if @is_gone { return sets.map(set => Turn { set, bar: @bar, stack: none }) }
   heaviest = sets.map(set => set.target).max() else return []
   prove every set in sets { set.target <= heaviest }
   pile = plates.heaviest_first(available)
@@ -262,7 +275,7 @@ fn Station.turns_for(self, sets: [WorkSet], available: [Grams]) -> List<Turn> {
   picks = order.arrange(requests, @on_bar(), last_lifter)
   for at, pick in picks {
     invariant turns.size == at and every i in 0..at { sets.get(picks[i].request) == turns[i].set }
-    invariant every turn in turns { sets.has(turn.set) and can_be_lifted(turn, @bar, available) }
+    invariant every turn in turns { sets.has(turn.set) and can_be_lifted(turn, self, available) }
     invariant every turn in turns { is_rounded_closely(turn, @bar, available) }
 
     set = sets[pick.request]

@@ -26,7 +26,7 @@ pub fn load(folder: Path) -> Book? {
     fail Failure { message: "can't read the book: {e}" }
   }
 
-  book = json.decode_saved<Book>(saved) catch e {
+  var book = json.decode_saved<Book>(saved) catch e {
     fail Failure { message: "book.json is damaged: {e}" }
   }
 
@@ -34,6 +34,7 @@ pub fn load(folder: Path) -> Book? {
     fail Failure { message: "book.json is damaged: its ids don't match" }
   }
 
+  book.settle_bars()  // An older book may have a session on a bar that's gone.
   book
 }
 
