@@ -15,9 +15,6 @@
 - **What if a correction leaves the bars holding more of a plate than the gym owns?** Nothing says
   which of them really has it. The first bars keep it, and no bar is told to add one that it doesn't
   hold. Until the bars are back within the count, a record may share the plates out again.
-- **What if a bar's weight is corrected, or a bar is removed, once a session has begun?** The session
-  keeps the old weight and doesn't warn, so a bar that's really heavier puts its sets over their
-  targets. The coach could instead be asked which bar replaces it.
 - **Should marking someone absent ahead of time begin a session?** It does, so a member who joins
   afterward is left out of it. A latecomer could instead be seated at a begun bar.
 - **Should sets come back whenever a removed best does?** They don't if a record was made or changed
@@ -33,9 +30,10 @@
 1. Both ends of my bar carry the same plates.
 2. The bars of a session never need more plates than the gym owns, however far one gets ahead of
    another. That counts the plates still on a bar from its last recorded set.
-3. I'm never handed a bar that weighs more than my target.
-4. A set that I've completed stays as it was recorded, whatever is recalculated. Only the coach
-   can correct how it went, or take it back.
+3. Every set to come that has a load is on a bar that the gym owns now, and with its plates never
+   weighs more than my target.
+4. A set that I've completed stays as it was recorded, whatever is recalculated, and whatever happens
+   to its bar. Only the coach can correct how it went, or take it back.
 5. When I miss a set, my later targets in that lift go down by the coach's rule, and no other
    target changes.
 6. If I remove and add what the card says, the bar holds what the card says.
@@ -61,10 +59,20 @@
 - The floor says how to load the chosen turn from what's on the bar, even if it's out of turn.
 - A corrected record keeps its place and its weight. If it becomes a miss, it takes the rule of that
   moment. One that's taken back counts as never lifted, and is planned again.
-- A session has begun once it has a record. It then keeps its bars and its lifters, and can't be
-  edited or removed until every record is taken back. Its remaining sets still follow misses, best
-  lifts and the gym's plates, and go if their member or her best in that lift is removed. They come
-  back with a new best, unless one of its records was made or changed in between.
+- A session has begun once it has a record. It then keeps its lifters, and those of its bars that
+  the gym still owns, and can't be edited or removed until every record is taken back. Its remaining
+  sets still follow misses, best lifts and the gym's plates, and go if their member or her best in
+  that lift is removed. They come back with a new best, unless one of its records was made or
+  changed in between.
+- If the gym no longer owns a begun session's bar, and there are turns to come at it, it becomes one
+  that the session isn't using: the heaviest that its lightest set to come allows, or else the
+  lightest. Lower-numbered bars have first choice, also when two weighed the same and one is left.
+  It then keeps that bar. Its lifters stay, and its plates count as still on it.
+- If no bar is free, those sets say "no bar" until the gym has one. If that's its own weight again,
+  it has that one back.
+- The floor and the card say that a bar is gone, or give both weights of its latest change and any
+  other bar that its records were lifted on. A finished bar isn't changed until a record at it is
+  taken back.
 - A made or skipped set doesn't reorder the other turns. A miss replans only that bar in that
   session, but in later sessions it may move other members' bars and rounding. The one exception is
   while the bars hold more of a plate than the gym owns, as above.

@@ -81,6 +81,22 @@ pub fn load_text(turn: Turn) -> Text {
   if turn.weight() is some(grams) { kg(grams) } else { "no bar" }
 }
 
+// Says that the bar is gone or was changed, and names any other that its records were lifted on.
+pub fn bar_note(station: Station) -> Text? {
+  was = if station.lacks_a_bar() { station.bar } else { try station.former_bar }
+  fate = if station.lacks_a_bar() {
+    "is gone, and no other is free"
+  } else {
+    "is now a {kg(station.bar)} kg bar"
+  }
+
+  lifted = station.done.filter(record => record.stack_loaded() is not none)
+  bars = Set.of(lifted.map(record => record.turn.bar)).keys()
+  others = bars.filter(bar => bar != was and bar != station.bar)
+  earlier = if others.is_empty() { "" } else { " Earlier bars (kg): {listed(others)}." }
+  "The {kg(was)} kg bar {fate}.{earlier}"
+}
+
 // Says who doesn't have a turn for each of the session's sets, and why.
 pub fn left_out(book: Book, id: Int, stations: [Station]) -> List<Text> {
   if book.gym.bars.is_empty() and stations.is_empty() { return ["The gym has no bars yet."] }
@@ -158,10 +174,12 @@ pub fn cells(book: Book, line: Line) -> List<Text> {
 fn card(book: Book, station: Station) -> Text {
   all = lines(station)
   rows = [headings] + all.map(line => cells(book, line))
-  var text = "the {kg(station.bar)} kg bar\nSet aside (kg x plates): {kit_text(station)}\n"
+  var text: Text = if station.lacks_a_bar() { "no bar\n" } else { "the {kg(station.bar)} kg bar\n" }
+  if bar_note(station) is some(note) { text.add("{note}\n") }
+  text.add("Set aside (kg x plates): {kit_text(station)}\n")
   text.add("Start with an empty bar, and make each change at both ends.\n\n")
   text.add(unicode.format_table(rows, [:left, :right, :right, :right, :right]))
-  if all.any(line => line.turn.stack is none) {
+  if not station.lacks_a_bar() and all.any(line => line.turn.set.target < line.turn.bar) {
     text.add("\nno bar: the empty bar is over her target, so give her something lighter.\n")
   }
 

@@ -47,6 +47,36 @@ test "the cards say when a member has lost some of her sets" {
     .contains("Left out of 1 set, since the session went on without her: Sara")
 }
 
+// Reem has made her first set on the 15 kg bar, and then the gym has each of these lists of bars.
+fn after_bars(lists: [List<Grams>]) -> Book {
+  var book = sample_book()
+  book.record(week_1, 0, 0, :made)
+  for bars in lists { book.set_gym(gym.Gym { ..book.gym, bars }) }
+  book
+}
+
+test "a card says that its bar was changed, with both weights" {
+  expect for_week(after_bars([[20_000, 10_000]]), 1)
+    .contains("Bar 1 of 2: the 10 kg bar\nThe 15 kg bar is now a 10 kg bar.\nSet aside")
+  expect for_week(after_bars([[20_000, 10_000], [20_000, 12_000]]), 1)
+    .contains("The 10 kg bar is now a 12 kg bar. Earlier bars (kg): 15.\n")
+}
+
+test "a card says that its bar is gone, and the other card stays as it was" {
+  printed = for_week(after_bars([[20_000]]), 1)
+  expect printed.contains("Bar 1 of 2: no bar\nThe 15 kg bar is gone, and no other is free.\n")
+  expect not printed.contains("over her target")
+  expect printed.cut_text("Bar 2 of 2").1 == for_week(after_bars([]), 1).cut_text("Bar 2 of 2").1
+}
+
+test "a finished bar's card stays as it was when the bar is removed" {
+  var book = after_bars([])
+  for _ in 0..3 { book.record(week_1, 0, 0, :made) }
+  before = for_week(book, 1)
+  book.set_gym(gym.Gym { ..book.gym, bars: [20_000] })
+  expect for_week(book, 1) == before
+}
+
 test "the cards say why a session has no bars" {
   var book = sample_book()
   _ = book.save_session(week_1, Session { ..squats(1), group: "Evening" })

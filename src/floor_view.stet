@@ -30,6 +30,7 @@ fn bar_panel(edit app: App) {
   at = app.cursor() else return ui.text("Nobody is left at this bar.", style: strong)
   station = app.plan(at.session).value[at.bar]
   lines = cards.lines(station)
+  if cards.bar_note(station) is some(note) { ui.text(note, style: caution) }
   ui.label("Set aside: {cards.kit_text(station)}", style: muted)
   ui.canvas(height: :fixed(picture_height), (edit frame) => {
     turn = lines[at.line].turn
@@ -85,7 +86,8 @@ fn bar_tabs(edit app: App, id: Int, selected: Size) {
   stations = app.plan(id).value
   var runs = List<Run>()
   for bar in max(selected - 2, 0)..stations.size {
-    text = " Bar {bar + 1}: {kg(stations[bar].bar)} kg, {progress(stations[bar..bar + 1])} "
+    weight = if stations[bar].lacks_a_bar() { "gone" } else { "{kg(stations[bar].bar)} kg" }
+    text = " Bar {bar + 1}: {weight}, {progress(stations[bar..bar + 1])} "
     runs.push(Run { text, style: Style { reverse: bar == selected } })
   }
 
@@ -119,6 +121,7 @@ fn turn_text(book: Book, turn: Turn) -> Text {
 fn instruction(station: Station, line: Line) -> Text {
   if station.queue.is_empty() { return "All done at this bar." }
   if line.outcome is not none { return "" }
+  if station.lacks_a_bar() { return "This set has no bar until the gym has one free." }
   stack =
     line.turn.stack else return "The empty bar is over her target, so give her something lighter."
   change = plates.change(station.on_bar(), stack)

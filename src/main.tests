@@ -58,6 +58,7 @@ test "an older book's session moves to a bar that the gym owns, and keeps it" wi
     press(open(), "4e, 15\x13", "Bars: 20 kg, 15 kg")
     power_loss()
     press(open(), "2", "Each end: remove 5, then add 2.5")
+    expect run_command("--cards 1").stdout.contains("The 15 kg bar is now a 20 kg bar.")
   })
 }
 

@@ -159,6 +159,9 @@ pub fn Station.keep_plates_on_bar(edit self, unclaimed: [Grams]) {
   @kit = plates.without(wanted, plates.without(wanted, @kit + unclaimed))
 }
 
+// A bar that has finished isn't missed.
+pub fn Station.lacks_a_bar(self) -> Bool { @is_gone and not @queue.is_empty() }
+
 pub fn Station.has_record_of(self, member: Int) -> Bool {
   @done.any(record => record.turn.set.member == member)
 }

@@ -224,6 +224,35 @@ test "a bar that everyone has left doesn't hide the other bars" {
   expect desk.press(right).contains("Nobody is left at this bar.")
 }
 
+// Each member is her name and her best squat. They're all in one session, which is on the screen.
+fn desk_for(bars: Str, plates: Str, members: [(Str, Int)], sets: Str) -> Desk {
+  var desk = desk_with(Book.new())
+  _ = desk.press("e{bars}\r{plates}\r3")
+  for (name, best) in members { _ = desk.press("a{name}\r{clear}Morning\rSquat {best}\r") }
+  _ = desk.press("1a\r\r\r\r{sets}\r\r")
+  desk
+}
+
+const usual_plates = "20x2, 10x4, 5x4, 2.5x4, 1.25x2"
+
+test "the floor says that a bar was changed, and draws each set on its own bar" {
+  var desk = desk_for("15", usual_plates, [("Noura", 60)], "3x5@75")
+  screen = desk.press("2 4e{clear}20{save}2")
+  expect screen.contains("The 15 kg bar is now a 20 kg bar.") and screen.contains("═ 20 kg ═")
+  expect screen.contains("Each end: remove 5, then add 2.5")
+  expect row(screen, "made") == "made 1 5 45 45 - 10, 5 Noura"
+  expect desk.press(up).contains("═ 15 kg ═")
+  afresh = desk.press("uu")
+  expect afresh.contains("Each end: add 10, 2.5") and not afresh.contains("15 kg")
+}
+
+test "the floor says that a bar is gone" {
+  var desk = desk_for("20, 15", usual_plates, [("Noura", 60), ("Sara", 80)], "3x5@75")
+  screen = desk.press("2 4e{clear}20{save}2")
+  expect screen.contains("Bar 1: gone") and screen.contains("The 15 kg bar is gone")
+  expect screen.contains("Next: no bar") and screen.contains("until the gym has one free")
+}
+
 test "the program reopens at the session that's due" {
   var desk = desk_with(sample_book())
   _ = desk.press("2    ")
