@@ -253,6 +253,28 @@ test "the floor says that a bar is gone" {
   expect screen.contains("Next: no bar") and screen.contains("until the gym has one free")
 }
 
+test "a member keeps her best while she has a turn to come in a begun session" {
+  var desk = desk_for("20", usual_plates, [("Noura", 60), ("Sara", 80)], "3x5@75")
+  turn = desk.app.book.plan(3)[0].queue.find_where(turn => turn.set.member == noura)
+    else panic("no turn")
+  _ = desk.press("2{down.repeat(turn)}m")
+  before = desk.app.book
+  screen = desk.press("3{up}e\r\r{clear}Sqaut 60\r")
+  expect screen.contains("week 1, day 1") and screen.contains("absent")
+  expect desk.app.form is not none and desk.app.book == before
+  hers = before.plan(3)[0].queue.filter(next => next.set.member == noura)
+  expect hers.map(next => next.set.target) == [42_750, 42_750]
+
+  expect desk.press("{escape}{down}e\r\r{clear}\r").contains("week 1, day 1")
+  expect desk.app.book == before
+
+  // The cursor is on her missed set.
+  _ = desk.press("{escape}2{up.repeat(6)}a3{up}e\r\r{clear}Bench 30\r")
+  expect desk.app.form is none and desk.app.book.member(noura).bests.keys() == ["Bench"]
+  expect desk.app.book.plan(3)[0].done.map(record => record.turn.set.member)
+    == [noura, noura, noura]
+}
+
 test "the program reopens at the session that's due" {
   var desk = desk_with(sample_book())
   _ = desk.press("2    ")
