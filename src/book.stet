@@ -121,6 +121,11 @@ pub fn Book.save_member(
     is_reentered((old self).best(result, lift), weights.get(lift), @best(result, lift))
   }
 
+  // The harm: editing a member never takes away a turn that anyone has in a begun session.
+  claim every session: Int, bar: Int, member: Int, number: Int {
+    (old self).turns_to_come(session, bar, member, number) <= @turns_to_come(session, bar, member, number)
+  }
+
   member_id = id else @new_id()
   var bests = Map<Text, Best>()
   for lift, weight in weights {
@@ -271,6 +276,12 @@ spec fn Book.is_planned(self, id: Int, member: Int, number: Int) -> Bool {
     and block_of(session.blocks, number) is not none
 }
 
+// How many turns that set has to come, at one bar of a session that has begun.
+spec fn Book.turns_to_come(self, id: Int, bar: Int, member: Int, number: Int) -> Int {
+  stations = @begun.get(id) else return 0
+  if 0 <= bar < stations.size and @is_planned(id, member, number) { stations[bar].waiting(member, number) } else { 0 }
+}
+
 // The set is as the coach wrote it, with the target that the member's best and misses give today.
 spec fn Book.is_current(self, id: Int, set: WorkSet) -> Bool {
   @sessions.get(id) is some(session)
@@ -348,11 +359,10 @@ pub fn Book.plan(self, id: Int) -> List<Station> {
   }
 
   // Once the session has begun, a set keeps its turn and its bar for as long as it's planned.
-  claim if @begun.get(id) is some(before) {
+  claim if @begun.has(id) {
     every bar, station in result {
       every member: Int, number: Int {
-        station.waiting(member, number)
-          == if @is_planned(id, member, number) { before[bar].waiting(member, number) } else { 0 }
+        station.waiting(member, number) == @turns_to_come(id, bar, member, number)
       }
     }
   }

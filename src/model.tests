@@ -460,10 +460,31 @@ fn check_loads(gym: Gym, plan: [Station]) {
   }
 }
 
+// The session, member and number of each set that has a turn or a record in a begun session.
+fn sets_under_way(book: Book) -> Set<(Int, Int, Int)> {
+  var sets = Set<(Int, Int, Int)>()
+  for id in book.timetable().filter(id => book.has_begun(id)) {
+    for station in book.plan(id) {
+      sets.extend(
+        cards.lines(station).map(line => (id, line.turn.set.member, line.turn.set.number))
+      )
+    }
+  }
+
+  sets
+}
+
 fn check_steps(steps: [Step]) {
   var book = sample_book(), model = Model {}
   for step in steps {
+    before = sets_under_way(book)
     take_step(edit book, edit model, step)
+
+    // Only removing her, or taking a record back, can cost a member a set that's under way.
+    if step is not :remove_member(_) | :take_back(_, _, _) {
+      expect sets_under_way(book).has_all(before)
+    }
+
     for id in model.begun.keys() { model.replace_bars(id) }
     expect book.timetable() == model.sessions.keys().sorted_by(id => model.rank(id))
     expect book.members.keys().sorted() == model.groups.keys().sorted()
