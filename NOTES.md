@@ -17,8 +17,6 @@
   hold. Until the bars are back within the count, a record may share the plates out again.
 - **Should marking someone absent ahead of time begin a session?** It does, so a member who joins
   afterward is left out of it. A latecomer could instead be seated at a begun bar.
-- **Should sets come back whenever a removed best does?** They don't if a record was made or changed
-  in between, and the cards say so. Removing the best could instead be refused.
 - **May a miss give a member a heavier load?** In a later session it may, within her lowered target,
   because the plates are shared out again. The load could instead be capped at what it was.
 - **How far under its target may a load be?** Any distance, with no warning, though the card shows
@@ -38,6 +36,7 @@
    target changes.
 6. If I remove and add what the card says, the bar holds what the card says.
 7. Every set that the coach planned for me gets exactly one turn.
+8. Editing my best lifts never takes away a turn that I have in a begun session.
 
 ## Other rules
 - Each bar has plates set aside for the whole session, so a pair that one bar needs once is never
@@ -61,9 +60,12 @@
   moment. One that's taken back counts as never lifted, and is planned again.
 - A session has begun once it has a record. It then keeps its lifters, and those of its bars that
   the gym still owns, and can't be edited or removed until every record is taken back. Its remaining
-  sets still follow misses, best lifts and the gym's plates, and go if their member or her best in
-  that lift is removed. They come back with a new best, unless one of its records was made or
-  changed in between.
+  sets still follow misses, best lifts and the gym's plates, and go if their member is removed.
+- A member can't be saved without her best in a lift while she has a turn to come in a begun session
+  of that lift. The form stays open, names the first such session and says that marking her absent
+  frees her. Nothing changes, her cuts included.
+- If she has no best there already, as in an older book, her sets come back with a new best, unless
+  one of the session's records was made or changed in between.
 - If the gym no longer owns a begun session's bar, and there are turns to come at it, it becomes one
   that the session isn't using: the heaviest that its lightest set to come allows, or else the
   lightest. Lower-numbered bars have first choice, also when two weighed the same and one is left.

@@ -55,6 +55,9 @@ pub table Refusal | message: Str {
   member_lifted   | "She has recorded sets. To take her out of later sessions, clear her group."
 }
 
+// A member can't be saved without her best in this session's lift, since she has a turn to come.
+pub data BestInUse { session: Int }
+
 pub fn Book.new() -> Book { Book {} }
 
 // A book that was edited by hand may name a member or a session that isn't there.
@@ -112,18 +115,38 @@ pub fn Book.save_member(
   group: Str,
   weights: Map<Text, Grams>,
 ) -> Int {
-  claim if id is some(known) { result == known }
-  claim every other: Int {
-    other == result or identical(@members.get(other), (old @members).get(other))
+  claim if succeeds and id is some(known) { result == known }
+  claim if succeeds {
+    every other: Int {
+      other == result or identical(@members.get(other), (old @members).get(other))
+    }
   }
 
-  claim every lift: Text {
-    is_reentered((old self).best(result, lift), weights.get(lift), @best(result, lift))
+  claim if succeeds {
+    every lift: Text {
+      is_reentered((old self).best(result, lift), weights.get(lift), @best(result, lift))
+    }
+  }
+
+  // It's refused only for a best that she still needs, and then nothing changes.
+  claim if fails {
+    identical(self, old self)
+      and id is some(known)
+      and any session in @sessions.keys() { @would_lose_turns(known, session, weights) }
   }
 
   // The harm: editing a member never takes away a turn that anyone has in a begun session.
-  claim every session: Int, bar: Int, member: Int, number: Int {
-    (old self).turns_to_come(session, bar, member, number) <= @turns_to_come(session, bar, member, number)
+  claim if id is not none {
+    every session: Int, bar: Int, member: Int, number: Int {
+      (old self).turns_to_come(session, bar, member, number)
+        <= @turns_to_come(session, bar, member, number)
+    }
+  }
+
+  if id is some(known)
+      and @timetable().first_where(session => @would_lose_turns(known, session, weights))
+        is some(session) {
+    fail BestInUse { session }
   }
 
   member_id = id else @new_id()
@@ -144,6 +167,13 @@ pub fn Book.save_member(
   @members[member_id] = Member { name, group, bests }
   @settle_bars()  // A new best can bring her turns back.
   member_id
+}
+
+// She has a turn to come in that begun session, and `weights` has no best in its lift.
+fn Book.would_lose_turns(self, member: Int, id: Int, weights: Map<Text, Grams>) -> Bool {
+  stations = @begun.get(id) else return false
+  lift = @session(id).lift
+  @best(member, lift) is not none and not weights.has(lift) and still_lifting(stations).has(member)
 }
 
 pub fn Book.remove_member(edit self, id: Int) {
@@ -279,7 +309,11 @@ spec fn Book.is_planned(self, id: Int, member: Int, number: Int) -> Bool {
 // How many turns that set has to come, at one bar of a session that has begun.
 spec fn Book.turns_to_come(self, id: Int, bar: Int, member: Int, number: Int) -> Int {
   stations = @begun.get(id) else return 0
-  if 0 <= bar < stations.size and @is_planned(id, member, number) { stations[bar].waiting(member, number) } else { 0 }
+  if 0 <= bar < stations.size and @is_planned(id, member, number) {
+    stations[bar].waiting(member, number)
+  } else {
+    0
+  }
 }
 
 // The set is as the coach wrote it, with the target that the member's best and misses give today.

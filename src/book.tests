@@ -1,6 +1,8 @@
 import ./cards
 import ./notation
-import ./sample { lama, noura, older_book, reem, sample_book, sara, squats, week_1, week_2 }
+import ./sample {
+  lama, noura, older_book, reem, sample_book, sara, squats, week_1, week_2, with_best_lost,
+}
 
 // The target and the weight on the bar, for each of her sets to come.
 fn Book.to_come(self, session: Int, member: Int) -> List<(Int, Int?)> {
@@ -123,6 +125,21 @@ test "what a record refers to can't be changed or removed" {
   expect book.save_session(week_1, squats(3)) fails :session_begun
   expect book.remove_session(week_1) fails :session_begun
   expect book.remove_member(sara) fails :member_lifted
+}
+
+test "a refusal names the first session in the timetable where she has a turn" {
+  var book = sample_book()
+  for week in [week_2, week_1] { book.record_next(week, sara, :made) }
+  expect book.save_member(noura, "Noura", "", Map()) fails BestInUse { session: week_1 }
+  mark_absent(edit book, week_1, noura)
+  expect book.save_member(noura, "Noura", "", Map()) fails BestInUse { session: week_2 }
+}
+
+test "a member who has already lost her best can still be edited" {
+  var book = sample_book()
+  book.record_next(week_1, sara, :made)
+  book = with_best_lost(book, sara)
+  expect book.save_member(sara, "Sarah", "Morning", Map()) == sara
 }
 
 fn gym_of(bars: Str, plates: Str) -> Gym {

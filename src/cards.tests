@@ -1,6 +1,6 @@
 import ./book { Block }
 import ./gym
-import ./sample { noura, sample_book, sara, squats, week_1 }
+import ./sample { noura, sample_book, sara, squats, week_1, with_best_lost }
 
 test "a card has the plates to fetch, and each turn's change" {
   expect for_week(sample_book(), 1).starts_with("""
@@ -38,7 +38,7 @@ test "the cards say who is left out, and who can't use the bar" {
 test "the cards say when a member has lost some of her sets" {
   var book = sample_book()
   book.record(week_1, 1, 1, :made)
-  _ = book.save_member(sara, "Sara", "Morning", Map.of_pairs([("Sqaut", 100_000)]))
+  book = with_best_lost(book, sara)
   expect for_week(book, 1).contains("Left out of 1 set, with no best Squat: Sara")
 
   book.record(week_1, 0, 0, :made)

@@ -133,7 +133,14 @@ fn Form.submit_member(self, edit book: Book, id: Int?) -> Int {
     weights[as_known(lift, book.lifts())] = weight
   }
 
-  book.save_member(id, name, group, weights)
+  book.save_member(id, name, group, weights) catch refusal {
+    Session { week, day, lift, .. } = book.session(refusal.session)
+    fail Problem {
+      field: 2,
+      message: "She has a turn to come in week {week}, day {day}, so she needs her best {lift}.\n"
+        + "Marking her absent there frees her.",
+    }
+  }
 }
 
 fn Form.submit_session(self, edit book: Book, id: Int?) -> Int {

@@ -1,10 +1,10 @@
 // Runs a coach's steps on a Book, and on a plain model that's written from the rules in NOTES.md.
 import json
 import random
-import ./book { Block, Book, Session, mark_absent }
+import ./book { BestInUse, Block, Book, Session, mark_absent }
 import ./cards
 import ./gym { Gym }
-import ./sample { lama, noura, reem, sample_book, sara, squats, week_1, week_2 }
+import ./sample { lama, noura, reem, sample_book, sara, squats, week_1, week_2, with_best_lost }
 import ./station { Outcome, Record, Station, WorkSet }
 import ./targets { Cut, Rule, Start }
 import ./units { Grams, Permille }
@@ -17,6 +17,7 @@ type Step =
   | absent(u8, u8)
   | add_member(Choice, u8)
   | new_best(u8, Choice, u8?)
+  | slip_in_older_book(u8)
   | new_group(u8, Choice)
   | remove_member(u8)
   | save_session(u8?, Draft)
@@ -174,6 +175,17 @@ fn Model.set_best(edit self, member: Int, lift: Text, best: Grams?) {
   }
 }
 
+// The first begun session of that lift in which she has a turn to come.
+fn Model.first_session_awaiting(self, member: Int, lift: Text) -> Int? {
+  if not @bests.has((member, lift)) { return none }
+  @begun.keys()
+    .filter(
+      id => @sessions[id].lift == lift
+        and @begun[id].any(bar => bar.waiting.any(name => name.0 == member))
+    )
+    .min_by(id => @rank(id))
+}
+
 fn Model.bests_of(self, member: Int) -> Map<Text, Grams> {
   Map.of_pairs(@bests.filter_map((key, best) => if key.0 == member { (key.1, best) } else { none }))
 }
@@ -230,8 +242,22 @@ fn take_step(edit book: Book, edit model: Model, step: Step) {
     }
     :new_best(member, lift, best) => {
       id = choose(members, member) else return
+      if best is none and model.first_session_awaiting(id, lifts[lift]) is some(first) {
+        var bests = model.bests_of(id)
+        _ = bests.swap_remove(lifts[lift])
+        before = book
+        expect book.save_member(id, "Refused", "", bests) fails BestInUse { session: first }
+        expect book == before
+        return
+      }
+
       model.set_best(id, lifts[lift], best.map(choice => best_of(choice)))
       expect book.save_member(id, "Lifter {id}", model.groups[id], model.bests_of(id)) == id
+    }
+    :slip_in_older_book(member) => {
+      id = choose(members.filter(other => model.bests.has((other, "Squat"))), member) else return
+      model.set_best(id, "Squat", none)
+      book = with_best_lost(book, id)
     }
     :new_group(member, group) => {
       id = choose(members, member) else return
@@ -480,8 +506,8 @@ fn check_steps(steps: [Step]) {
     before = sets_under_way(book)
     take_step(edit book, edit model, step)
 
-    // Only removing her, or taking a record back, can cost a member a set that's under way.
-    if step is not :remove_member(_) | :take_back(_, _, _) {
+    // Today, only removing her or taking a record back can cost a member a set that's under way.
+    if step is not :remove_member(_) | :take_back(_, _, _) | :slip_in_older_book(_) {
       expect sets_under_way(book).has_all(before)
     }
 
@@ -518,7 +544,11 @@ fn busy_step(edit rng: random.Rng) -> Step {
       :add_member(choices[1], any_of[0])
     }
     18 => :new_best(any_of[0], choices[0], if choices[1] == 0 { none } else { any_of[1] })
-    19 => :new_group(any_of[0], choices[0])
+    19 => if choices[1] == 0 {
+      :slip_in_older_book(any_of[0])
+    } else {
+      :new_group(any_of[0], choices[0])
+    }
     20 | 21 => {
       [group, lift, week, day, bars] = choices else panic("there are five")
       shares: [Permille; 2] = [300 + rng.below(800), 300 + rng.below(800)]

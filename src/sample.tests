@@ -1,4 +1,5 @@
 // A small gym with one group, for the tests of other modules.
+import json
 import ./book { Block, Book, Session }
 import ./gym { Gym }
 import ./units
@@ -43,3 +44,12 @@ pub const older_book = `{"gym":{"bars":[20000],"plates":[[20000,2],[10000,4],[50
   + `"stack":[10000,5000]},`
   + `{"set":{"member":1,"number":3,"reps":5,"share_of_best":750,"target":45000},`
   + `"stack":[10000,5000]}]}]]],"last_id":2}`
+
+// The book as an older program could save it, with her best squat misspelled.
+pub fn with_best_lost(saved: Book, member: Int) -> Book {
+  name = "\"name\":\"{saved.member(member).name}\""
+  text = json.encode(saved)
+  (before, some(rest)) = text.cut_text(name) else panic("she isn't in the book")
+  (hers, some(after)) = rest.cut_text(`"Squat":`) else panic("she has no best squat")
+  json.decode_saved<Book>("{before}{name}{hers}\"Sqaut\":{after}")
+}

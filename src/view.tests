@@ -1,7 +1,7 @@
 // A Session runs the view with no terminal.
 import ./book { Book, Session }
 import ./gym { Gym }
-import ./sample { lama, noura, reem, sample_book, sara, squats, week_1, week_2 }
+import ./sample { lama, noura, reem, sample_book, sara, squats, week_1, week_2, with_best_lost }
 import ./station { Outcome }
 
 type Desk { app: App, session: ui.Session = ui.Session.new((80, 24)) }
@@ -344,7 +344,7 @@ fn after_departures(bars: BarCount, first_bar: u8, fates: [Fate; 4]) -> Book {
     match fates[at] {
       :stays => {}
       :removed => book.remove_member(member) catch :member_lifted {}
-      :loses_her_best => _ = book.save_member(member, "No. {member}", "Morning", Map())
+      :loses_her_best => book = with_best_lost(book, member)
     }
   }
 
