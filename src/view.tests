@@ -58,6 +58,29 @@ test "members are added, and a group or a lift keeps its first spelling" {
   expect desk.app.book.groups() == ["Morning"]
 }
 
+test "a missing comma between two lifts is refused" {
+  var desk = desk_with(sample_book())
+  who = each("aHind", "e")
+  bests = each("Squat 40 Bench 30", "Squat ٤٠ Bench ٣٠")
+  expect desk.press("3{who}\r\r{clear}{bests}\r").contains("comma")
+  expect desk.app.form is not none and desk.app.book == sample_book()
+}
+
+test "a lift may have digits in a word, or be one that the book already has" {
+  var book = sample_book()
+  _ = book.save_session(none, Session { ..squats(3), lift: "Squat 2" })
+  _ = book.save_member(sara, "Sara", "Morning", Map.of_pairs([("Box 45 Squat", 50_000)]))
+  var desk = desk_with(book)
+  (typed, lifts) = each(
+    ("Squat 40, Bench 30", "Squat/Bench"),
+    ("3s Pause Squat 40", "3s Pause Squat"),
+    ("squat 2 40, Box 45 Squat 30", "Squat 2/Box 45 Squat"),
+  )
+  _ = desk.press("3aHind\r\r{typed}\r")
+  hind = desk.app.selected_member() else panic("she wasn't saved")
+  expect desk.app.form is none and desk.app.book.member(hind).bests.keys().join("/") == lifts
+}
+
 test "a member needs a name of her own" {
   var desk = desk_with(sample_book())
   expect desk.press("3a{save}").contains("can't be blank")
