@@ -36,3 +36,35 @@ test "what's written reads back" (
   expect read_bars(write_bars(bars)) == bars and read_plates(write_plates(plates)) == plates
   expect read_blocks(write_blocks([first] + more)) == [first] + more
 }
+
+type Digits = western | arabic
+type Gap = space | spaces | no_break_space
+type TypedBest { grams: Grams, digits: Digits, has_unit: Bool, gap: Gap, has_comma: Bool }
+
+fn TypedBest.text(self, lift: Str) -> Text {
+  var weight = kg(@grams)
+  if @digits is :arabic {
+    for at, digit in "٠١٢٣٤٥٦٧٨٩".char_list() { weight = weight.replace("{at}", "{digit}") }
+    weight = weight.replace(".", "٫")
+  }
+
+  gap = match @gap {
+    :space => " "
+    :spaces => "  "
+    :no_break_space => "\u{a0}"
+  }
+
+  "{lift} {weight}{if @has_unit { " kg" } else { "" }}{if @has_comma { "," } else { "" }}{gap}"
+}
+
+test "bests are read as they were meant, or else refused for a missing comma" (
+  typed: [TypedBest; 3],
+) {
+  lifts = ["Squat", "3s Pause Bench", "رفعة ميتة"]
+  text = List.filled_by(3, at => typed[at].text(lifts[at])).join("")
+  if typed[0].has_comma and typed[1].has_comma {
+    expect read_bests(text) == List.filled_by(3, at => (Text(lifts[at]), typed[at].grams))
+  } else {
+    expect read_bests(text) fails Unreadable { .. }
+  }
+}
