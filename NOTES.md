@@ -21,8 +21,7 @@
   because the plates are shared out again. The load could instead be capped at what it was.
 - **How far under its target may a load be?** Any distance, with no warning, though the card shows
   both. Where plates are scarce, a slower search could sometimes share them better.
-- **Should the forms guess at a stray or missing comma?** They don't. The bars `20, 7,5` are three
-  bars, and `Squat 40 Bench 30` is one lift, which replaces her squat and its cuts.
+- **Should the forms guess at a stray comma?** They don't. The bars `20, 7,5` are three bars.
 
 ## Rules that must always hold
 1. Both ends of my bar carry the same plates.

@@ -17,7 +17,10 @@ Enter goes to the next field and saves at the last, Ctrl-S saves at once, and Es
 
 1. **Gym** (`4`). Press `e`, and enter the bars as `20, 15` and the plates as
    `20x2, 10x4, 5x4, 2.5x4, 1.25x2`, which counts single plates. `r` sets the rule for a miss.
-2. **Members** (`3`). Press `a`, and enter `Noura`, `Morning` and `Squat 60, Bench 37.5`.
+2. **Members** (`3`). Press `a`, and enter `Noura`, `Morning` and `Squat 60, Bench 37.5`. A lift
+   here can't have a bare number among its words, in either kind of digits, since that looks like a
+   missing comma. `3s Pause Squat` is fine, and so is any lift that the book already has, so to use
+   `Box 45 Squat`, plan a session of it first.
 3. **Plan** (`1`). Press `a`, and enter the sets as `1x5@60, 3x5@75`, which is sets x reps @
    percent. `c` copies a session to the next week, and `g` shows the next group.
 4. **Floor** (`2`, or Enter on a session). Space records a set as made, `m` as missed and `s` as

@@ -129,7 +129,7 @@ fn Form.submit_member(self, edit book: Book, id: Int?) -> Int {
 
   group = as_known(notation.read_name(@fields[1].value), book.groups())
   var weights = Map<Text, Grams>()
-  for (lift, weight) in @read(2, notation.read_bests) {
+  for (lift, weight) in @read(2, text => notation.read_bests(text, book.lifts())) {
     weights[as_known(lift, book.lifts())] = weight
   }
 

@@ -84,12 +84,26 @@ pub fn write_plates(plates: Map<Grams, PlateCount>) -> Text {
   plates.map((plate, count) => "{kg(plate)}x{count}").join(", ")
 }
 
-// Returns each lift's name and weight.
-pub fn read_bests(text: Str) -> List<(Text, Grams)> {
+// It may be too large or too fine to be a weight.
+fn is_bare_number(word: Str) -> Bool {
+  digits = in_ascii(word).replace(".", "")
+  not digits.is_empty() and digits.bytes.all(byte => byte.is_digit())
+}
+
+// Returns each lift's name and weight. A number in a name is taken for a weight that lacks its
+// comma, unless that's one of the `known` lifts.
+pub fn read_bests(text: Str, known: [Text] = []) -> List<(Text, Grams)> {
   var bests = List<(Text, Grams)>()
   for item in items(text) {
     (lift, some(weight)) = item.trim_suffix("kg").trim().cut_last(' ')
       else fail Unreadable { message: "\"{item}\" needs a lift and a weight, as in Squat 60." }
+    if unicode.words(lift).first_where(word => is_bare_number(word)) is some(number)
+        and not known.any(other => unicode.name_key(other) == unicode.name_key(lift)) {
+      fail Unreadable {
+        message: "Is a comma missing after {number}? Type lifts as in Squat 60, Bench 37.5.",
+      }
+    }
+
     if bests.any(best => unicode.name_key(best.0) == unicode.name_key(lift)) {
       fail Unreadable { message: "{lift} is listed twice." }
     }

@@ -21,6 +21,10 @@ test "a lift's name may have several words" {
   expect read_bests(each("Squat", "60", "Squat 62,5", "Squat 60, squat 70")) fails Unreadable { .. }
 }
 
+test "a number in a lift's name is refused even if it's no weight" {
+  expect read_bests("Squat {each("0", "4000", "1.2505", "40.")} Bench 30") fails Unreadable { .. }
+}
+
 test "an Arabic keyboard's digits and marks are read" {
   expect read_bests("سكوات ٦٢٫٥، بنش ٤٠") == [("سكوات", 62_500), ("بنش", 40_000)]
   expect read_blocks("٣×٥@٧٥٪") == [Block { sets: 3, reps: 5, share_of_best: 750 }]
