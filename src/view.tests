@@ -298,6 +298,34 @@ test "a member keeps her best while she has a turn to come in a begun session" {
     == [noura, noura, noura]
 }
 
+const nouras = [("Noura Al-Qahtani", 61), ("Noura Al-Qasim", 97), ("Noura Al-Otaibi", 113)]
+
+fn three_nouras() -> Desk {
+  plates = "25x2, 20x2, 15x2, 10x4, 5x4, 2.5x4, 1.25x2, 1x2, 0.5x2, 0.25x2"
+  desk_for("20", plates, nouras, "1x5@50, 1x5@65, 2x5@82.5")
+}
+
+test "members with like names are told apart in the plan" {
+  var desk = three_nouras()
+  screen = desk.press("")
+  expect row(screen, "Week").ends_with("Noura Al-Qahtani Noura Al-Qasim Noura Al-Otaibi")
+  expect screen.contains("2x5@82.5%")
+}
+
+test "members with like names are told apart on the floor" {
+  var desk = three_nouras()
+  turns = desk.press("2").lines().filter(line => line.contains("[ ]"))
+  for (name, _) in nouras { expect turns.any(line => line.contains(name)) }
+}
+
+test "the floor shows all that the card sets aside" {
+  var desk = three_nouras()
+  screen = desk.press("2")
+  (_, some(kit)) =
+    row(cards.for_week(desk.app.book, 1), "Set aside").cut_text(": ") else panic("no kit")
+  for kind in kit.split_text(", ") { expect screen.contains(" {kind}") }
+}
+
 test "the program reopens at the session that's due" {
   var desk = desk_with(sample_book())
   _ = desk.press("2    ")
