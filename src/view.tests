@@ -326,6 +326,74 @@ test "the floor shows all that the card sets aside" {
   for kind in kit.split_text(", ") { expect screen.contains(" {kind}") }
 }
 
+type NameLength = Int where 2 <= it <= 24
+type NameLengths = List<NameLength> where 1 <= it.size <= 8
+
+// Names of one length differ only in their last character.
+fn like_names(lengths: [NameLength], is_arabic: Bool) -> List<Text> {
+  stem = if is_arabic { "نورة بنت عبدالله القحطانية" } else { "Noura Abdullah Al-Qahtani" }
+  List.filled_by(lengths.size, at => "{unicode.first_graphemes(stem, lengths[at] - 1)}{at}")
+}
+
+test "every screen shows each member's whole name" (
+  lengths: NameLengths,
+  is_arabic: Bool,
+  has_long_lift: Bool,
+) {
+  set_time_limit(120s)
+  names = like_names(lengths, is_arabic)
+  lift = if has_long_lift { "Romanian deadlift" } else { "Squat" }
+  var book = Book.new()
+  book.set_gym(sample_book().gym)
+  for at, name in names {
+    _ = book.save_member(none, name, "Morning", Map.of_pairs([
+      (Text(lift), Grams(40_000 + 9000 * at)),
+    ]))
+  }
+
+  id = book.save_session(none, Session { ..squats(1), lift, bars: 1 })
+  var desk = desk_with(book)
+  pages = List.filled_by(names.size, at => desk.press(if at == 0 { "" } else { right }))
+  expect pages.all(page => page.contains("2x5@75%"))
+  for name in names { expect pages.any(page => row(page, "Week").contains(name)) }
+
+  roster = desk.press("3")
+  for name in names { expect roster.contains(name) }
+
+  _ = desk.press("2")
+  for at, turn in book.plan(id)[0].queue.first_items(names.size) {
+    rows = desk.press(if at == 0 { "" } else { down }).lines().filter(line => line.contains("[ ]"))
+    expect rows.any(line => line.contains(book.member(turn.set.member).name))
+  }
+}
+
+test "a member who has lost sets is named in full" {
+  name = like_names([24], false)[0]
+  var book = sample_book()
+  book.record(week_1, 1, 1, :made)
+  book = with_best_lost(book, sara)
+  book.record(week_1, 0, 0, :made)
+  _ = book.save_member(sara, name, "Morning", Map.of_pairs([("Squat", 100_000)]))
+  var desk = desk_with(book)
+  expect desk.press(each("1", "2")).words().list().join(" ").contains("without her: {name}")
+}
+
+type Kinds = Int where 1 <= it <= 12
+
+test "the floor shows each kind of plate that's set aside, with its count" (
+  kinds: Kinds,
+  extra_grams: [u8; 12],
+) {
+  set_time_limit(120s)
+  var gym = Gym { bars: [20_000] }
+  for at in 0..kinds { gym.plates[1000 + 2000 * at + Int(extra_grams[at])] = 2 }
+
+  // Her target is over all that the gym has, so her set takes every plate.
+  var desk = desk_for("20", notation.write_plates(gym.plates), [("Noura", 900)], "1x5@75")
+  screen = desk.press("2")
+  for plate, _ in gym.plates { expect screen.contains(" {kg(plate)} x 2") }
+}
+
 test "the program reopens at the session that's due" {
   var desk = desk_with(sample_book())
   _ = desk.press("2    ")
