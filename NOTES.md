@@ -82,6 +82,8 @@
 - A member with records can't be removed. A blank group takes her out of sessions to come.
 - Names are compared without case. No two members share one, and a group or a lift keeps the
   spelling that it first had.
+- The plan's headings show whole names, so fewer long ones fit at once. At 80 columns, only a name
+  over 42 wide may be cut. In the other tables, one over 24 wraps. The floor's "Set aside" wraps too.
 - Weights are from 0.001 to 1000 kg, percentages from 0.1 to 200 in tenths, and a cut is under 100%.
   Weeks, sets, reps, bars to use and plate counts are from 1 to 999.
 - One window can have a folder open at a time. If the book can't be saved, the screen says so and it's

@@ -10,7 +10,7 @@ const card_columns: List<(Size, ui.Length)> = [
   (4, :fit),
   (5, :fill),
   (6, :fill),
-  (8, :at_most(12)),
+  (8, :at_most(name_width)),
 ]
 
 fn floor_screen(edit app: App) {
@@ -31,7 +31,7 @@ fn bar_panel(edit app: App) {
   station = app.plan(at.session).value[at.bar]
   lines = cards.lines(station)
   if cards.bar_note(station) is some(note) { ui.text(note, style: caution) }
-  ui.label("Set aside: {cards.kit_text(station)}", style: muted)
+  kit_rows(station)
   ui.canvas(height: :fixed(picture_height), (edit frame) => {
     turn = lines[at.line].turn
     if turn.stack is some(stack) { draw_bar(edit frame, turn.bar, stack) }
@@ -52,8 +52,12 @@ fn bar_panel(edit app: App) {
     (cell, width) = card_columns[column]
     text = cards.cells(app.book, lines[row])[cell]
 
-    // A list of plates wraps, since all of it has to be read.
-    if width is :fill { ui.text(text, style: style) } else { ui.label(text, style: style) }
+    // A list of plates wraps, and so does a name, since all of it has to be read.
+    if width is :fill | :at_most(_) {
+      ui.text(text, style: style)
+    } else {
+      ui.label(text, style: style)
+    }
   })
 
   if chosen != at.line { app.select_line(chosen) }
@@ -63,6 +67,16 @@ fn bar_panel(edit app: App) {
   if ui.is_pressed(:char('s'), help: "skip") { app.record(at, :skipped) }
   if ui.is_pressed(:char('a'), help: "absent") { app.mark_absent(at) }
   if ui.is_pressed(:char('u'), help: "undo") { app.question_record(at) }
+}
+
+// No-break spaces keep each plate on the same row as its count.
+fn kit_rows(station: Station) {
+  text = "Set aside: {cards.kit_text(station)}".replace(" x ", "\u{a0}x\u{a0}")
+  ui.with_size(height: :fit, (width, _) => {
+    for row in wrapping.at_spaces(text, F64(width), word => F64(word.char_count())) {
+      ui.label(row.replace("\u{a0}", " "), style: muted)
+    }
+  })
 }
 
 fn record_dialog(edit app: App) {

@@ -137,7 +137,7 @@ fn Form.submit_member(self, edit book: Book, id: Int?) -> Int {
     Session { week, day, lift, .. } = book.session(refusal.session)
     fail Problem {
       field: 2,
-      message: "She has a turn to come in week {week}, day {day}, so she needs her best {lift}.\n"
+      message: "She has a turn to come in week {week}, day {day}, so she needs her best {lift}. "
         + "Marking her absent there frees her.",
     }
   }

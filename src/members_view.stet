@@ -2,7 +2,7 @@
 part of view
 
 const member_columns = [
-  ui.TableColumn { title: "Name", width: :at_most(20) },
+  ui.TableColumn { title: "Name", width: :at_most(name_width) },
   ui.TableColumn { title: "Group", width: :at_most(14) },
   ui.TableColumn { title: "Best lifts (kg)" },
 ]
@@ -20,7 +20,7 @@ fn members_screen(edit app: App) {
       (row, column) => {
         member = app.book.member(roster[row])
         match column {
-          0 => ui.label(member.name)
+          0 => ui.text(member.name)
           1 => ui.label(member.group)
           else => ui.text(member.bests.map((lift, best) => best_text(lift, best)).join(", "))
         }

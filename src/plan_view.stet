@@ -11,6 +11,11 @@ const session_columns = [
 
 // What the session's own columns need, with enough left for its sets.
 const session_width = 42
+
+// What they keep besides the lift when long names need the room, which leaves one block a row.
+const least_session_width = 25
+
+// A member's column is wider if her name is.
 const member_width = 7
 const lift_width = 10
 
@@ -49,14 +54,18 @@ fn plan_screen(edit app: App) {
 
 fn plan_table(edit app: App, group: Str, width: Size) {
   everyone = app.book.members_of(group)
-  room = max((width - session_width) / (member_width + 2), 1)
-  hidden = max(everyone.size - room, 0)
+  most = max((width - session_width) / (member_width + 2), 1)
+  lifts = app.book.sessions.map((_, session) => unicode.display_width(session.lift))
+  room = width - least_session_width - (lifts.max() else 0).clamp("Lift".size, lift_width)
+  widest = max(room - 1, member_width)
+  names = everyone.map(member => fenced(app.book.member(member).name, widest))
+  widths = names.map(name => unicode.display_width(name).clamp(member_width, widest))
+  hidden = everyone.size - columns_that_fit(widths.last_items(most).reversed(), room)
   first = min(app.first_column, hidden)
-  members = everyone[first..].first_items(room)
-  names = members.map(member => fenced(app.book.member(member).name, member_width))
+  members = everyone[first..].first_items(columns_that_fit(widths[first..].first_items(most), room))
   var columns = copy session_columns[..]
-  for name in names {
-    columns.push(ui.TableColumn { title: name, width: :fixed(member_width), align: :right })
+  for at in first..first + members.size {
+    columns.push(ui.TableColumn { title: names[at], width: :fixed(widths[at]), align: :right })
   }
 
   rows = app.group_sessions()
@@ -80,6 +89,17 @@ fn plan_table(edit app: App, group: Str, width: Size) {
   )
   if ui.is_pressed(:left) { app.first_column = max(first - 1, 0) }
   if ui.is_pressed(:right) { app.first_column = min(first + 1, hidden) }
+}
+
+// Each column has a space before it. The first is shown even if it doesn't fit.
+fn columns_that_fit(widths: [Int], room: Int) -> Size {
+  var used = 0
+  for at, width in widths {
+    used += 1 + width
+    if used > room { return max(at, 1) }
+  }
+
+  widths.size
 }
 
 fn session_cell(edit app: App, id: Int, column: Size) {
@@ -125,6 +145,6 @@ fn left_out_notes(edit app: App, id: Int) {
   stations = app.plan(id).value
   ui.column(
     height: :at_most(4),
-    () => for note in cards.left_out(app.book, id, stations) { ui.label(note, style: caution) },
+    () => for note in cards.left_out(app.book, id, stations) { ui.text(note, style: caution) },
   )
 }

@@ -2,6 +2,7 @@
 import unicode
 import extra/term_ui as ui
 import extra/tui { Run, Style }
+import unicode/wrapping
 import ./app { App, Cursor, Screen }
 import ./book { Book, Refusal }
 import ./cards { Line }
@@ -13,6 +14,9 @@ import ./targets { Best }
 import ./units { Grams, kg, percent }
 
 part plan_view, floor_view, members_view, gym_view, form_view
+
+// A longer name wraps in a table's rows.
+const name_width = 24
 
 const strong = Style { bold: true }
 const muted = Style { dim: true }
