@@ -39,7 +39,9 @@ pub type Book {
   last_id: Size = 0,
 }
   // Nothing else that the coach does touches a recorded set.
-  claim every method except [record, correct, take_back] { only_bars_changed(@begun, old @begun) }
+  claim every method except [record, correct, take_back] {
+    only_lost_bars_changed(@begun, old @begun, @gym.bars)
+  }
   claim every method except [record, correct, take_back, set_gym, save_member, settle_bars] {
     identical(@begun, old @begun)
   }
@@ -75,10 +77,18 @@ pub fn Book.set_gym(edit self, take gym: Gym) {
   @settle_bars()
 }
 
-spec fn only_bars_changed(now: Map<Int, List<Station>>, before: Map<Int, List<Station>>) -> Bool {
+spec fn only_lost_bars_changed(
+  now: Map<Int, List<Station>>,
+  before: Map<Int, List<Station>>,
+  bars: [Grams],
+) -> Bool {
   every id: Int {
     if now.get(id) is some(stations) {
-      before.get(id) is some(were) and floor.differ_only_in_bars(stations, were)
+      before.get(id) is some(were)
+        and floor.differ_only_in_bars(stations, were)
+        and every at, station in stations {
+          station.bar == were[at].bar or not floor.is_still_owned(were, at, bars)
+        }
     } else {
       not before.has(id)
     }
@@ -88,10 +98,14 @@ spec fn only_bars_changed(now: Map<Int, List<Station>>, before: Map<Int, List<St
 // Stores the bars that `plan` would choose, so that it can't choose others later. Call it whenever
 // a begun session may have come to need a bar, or to find one free.
 pub fn Book.settle_bars(edit self) {
-  claim only_bars_changed(@begun, old @begun)
+  claim only_lost_bars_changed(@begun, old @begun, @gym.bars)
   claim identical(self, Book { ..old self, begun: @begun })
 
-  for id in @begun.keys() {
+  ids = @begun.keys()
+  for done, id in ids {
+    invariant only_lost_bars_changed(@begun, old @begun, @gym.bars)
+    invariant every later in ids[done..] { @begun.get(later) == (old @begun).get(later) }
+
     sets = @sets_for(id, still_lifting(@begun[id]))
     @begun[id] = floor.on_owned_bars(@begun[id], sets, @gym.bars)
   }
