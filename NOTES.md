@@ -1,27 +1,12 @@
 # Notes
 
 ## Open questions about the spec
-- **What is the coach's rule?** The spec doesn't say, so she sets it: each missed set takes a
-  percentage off, from the member's next set or from her next session. It starts at 5%, from the
-  next set.
-- **Do two groups ever train at once?** We assume that they don't. The bars "in use together" are
-  those of one session, and sessions on the same day follow one another.
-- **When do old misses stop counting?** When the coach enters a different best for that lift. Until
-  then each miss takes its cut from what the earlier ones left.
-- **What if a target is lighter than the bar?** Even the empty bar would exceed it, so that set gets
-  no bar, and its card says so.
-- **Is a bar that has finished still in use?** No card says to strip it, so we assume that it is,
-  and its last plates aren't offered to another bar.
-- **What if a correction leaves the bars holding more of a plate than the gym owns?** Nothing says
-  which of them really has it. The first bars keep it, and no bar is told to add one that it doesn't
-  hold. Until the bars are back within the count, a record may share the plates out again.
-- **Should marking someone absent ahead of time begin a session?** It does, so a member who joins
-  afterward is left out of it. A latecomer could instead be seated at a begun bar.
-- **May a miss give a member a heavier load?** In a later session it may, within her lowered target,
-  because the plates are shared out again. The load could instead be capped at what it was.
-- **How far under its target may a load be?** Any distance, with no warning, though the card shows
-  both. Where plates are scarce, a slower search could sometimes share them better.
-- **Should the forms guess at a stray comma?** They don't. The bars `20, 7,5` are three bars.
+- **Is `40kg` a bare number?** We take it not to be, so that `16kg Swing` can be a lift. That leaves
+  `Squat 40kg Bench 30` as one lift, which replaces her squat and its cuts unless she has a turn to
+  come in a begun squat session. It could be refused too.
+- **May a record be taken back once its member has no best in that lift?** It may, as when she was
+  marked absent and then lost her best. The set then has no turn, the cards name her, and it can be
+  lost as in an older book, below. Taking it back could instead be refused.
 
 ## Rules that must always hold
 1. Both ends of my bar carry the same plates.
@@ -38,6 +23,20 @@
 8. Editing my best lifts never takes away a turn that I have in a begun session.
 
 ## Other rules
+- The coach sets the rule for a miss: each takes a percentage off, from the member's next set or from
+  her next session. It starts at 5%, from the next set.
+- Each miss takes its cut from what the earlier ones left, until the coach enters a different best
+  for that lift.
+- A miss may raise a later session's load, within her lowered target, because the plates are shared
+  out again.
+- A load may be any distance under its target, with no warning. The card shows both.
+- A set whose target is lighter than the empty bar gets no bar, and its card says so.
+- Groups don't train at once. The bars "in use together" are those of one session, and sessions on
+  the same day follow one another.
+- A bar that has finished is still in use, so neither it nor its last plates are offered to another.
+- If a correction leaves the bars holding more of a plate than the gym owns, the first bars keep it,
+  and no bar is told to add one that it doesn't hold. Until the bars are back within the count, a
+  record may share the plates out again.
 - Each bar has plates set aside for the whole session, so a pair that one bar needs once is never
   lent to another. Collars weigh nothing, and an odd plate isn't used.
 - If a begun session's kits no longer fit the gym's plates, each bar keeps the plates that are on it,
@@ -60,6 +59,7 @@
 - A session has begun once it has a record. It then keeps its lifters, and those of its bars that
   the gym still owns, and can't be edited or removed until every record is taken back. Its remaining
   sets still follow misses, best lifts and the gym's plates, and go if their member is removed.
+- Marking someone absent begins a session, so a member who joins afterward is left out of it.
 - A member can't be saved without her best in a lift while she has a turn to come in a begun session
   of that lift. The form stays open, names the first such session and says that marking her absent
   frees her. Nothing changes, her cuts included.
@@ -84,6 +84,7 @@
   spelling that it first had.
 - The plan's headings show whole names, so fewer long ones fit at once. At 80 columns, only a name
   over 42 wide may be cut. In the other tables, one over 24 wraps. The floor's "Set aside" wraps too.
+- A comma always separates, so the bars `20, 7,5` are three bars.
 - Weights are from 0.001 to 1000 kg, percentages from 0.1 to 200 in tenths, and a cut is under 100%.
   Weeks, sets, reps, bars to use and plate counts are from 1 to 999.
 - One window can have a folder open at a time. If the book can't be saved, the screen says so and it's

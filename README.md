@@ -28,8 +28,9 @@ Enter goes to the next field and saves at the last, Ctrl-S saves at once, and Es
    corrects it, and `u` again takes it back. Left and Right change bars, and Up and Down choose
    another turn.
 5. `p` writes that week's cards to `cards-week-1.txt` in the folder. They're plain text, and tall
-   stacks need a landscape page. Print them again after a miss. After a skip or a set out of turn,
-   the paper's Remove and Add no longer follow, so print again or load by Each end.
+   stacks need a landscape page. Print them again after a miss or a change of bars. After a skip or
+   a set out of turn, the paper's Remove and Add no longer follow, so print again or load by Each
+   end.
 
 A card for two lifters:
 
@@ -54,18 +55,21 @@ don't rule out a crash. They stop short of the forms, the screens, the cards' te
   target is that percentage of the member's best lift, less the cuts of the misses that count against
   it, rounded down to the gram.
 - **Loads.** No turn to come weighs more than its target. Nor could it come closer with its bar's
-  kit and the plates that no other bar has, including any that were added after the session began. A
-  set gets no bar only if its own empty bar is over the target. A session starts with bars that the
-  gym owns, and keeps their weights even if the gym's list is changed after it has begun.
+  kit and the plates that no other bar has, including any that were added after the session began.
+- **Bars.** Every load to come is on a bar that the gym owns now, and no two cards count on the same
+  one. A set gets no bar only if its own empty bar is over the target, or its bar is gone while the
+  session is using all of the gym's. Neither recalculating nor changing the gym, the rule, a member
+  or a session replaces a begun bar that the gym still owns.
 - **Plates.** Whichever of its remaining turns each bar has reached, a session's bars together need
   no more plates than the gym owns. That counts a bar that still holds its last recorded set. If the
   records put more of a plate on the bars than the gym now owns, they never need more than they hold.
-- **Turns.** If the gym has a bar, a session starts with exactly one turn for each set of each member
-  of the group who has a best in the lift. Once it has begun, a set keeps that turn, at that bar, for
-  as long as she has a best. This relies on the check of the order of turns, below.
+- **Turns.** If the gym has a bar, a session starts with exactly one turn for each set of each
+  member of the group who has a best in the lift. Once it has begun, a set keeps that turn, at that
+  bar, for as long as she has a best, and editing a member never takes that turn away. This relies
+  on the check of the order of turns, below.
 - **Records.** Recalculating, or changing the gym, the rule, a member or a session, changes no
-  recorded set. Recording moves the chosen turn to the records. Correcting one changes only how it
-  went, and taking one back removes only that one.
+  recorded set, or the bar and plates that it was lifted with. Recording moves the chosen turn to
+  the records. Correcting one changes only how it went, and taking one back removes only that one.
 - **Misses.** A miss counts against that member's best in that lift, and no other. It takes the
   rule's cut from her sets in the sessions that are later in the timetable, and from the rest of its
   own if the rule says so. It changes no other target, and never raises one. A later session's load
@@ -89,6 +93,8 @@ src/model.tests runs random steps on the book and on a plain model of NOTES.md, 
 change that the coach can make, and with saving and reopening.
 
 - Who shares which bar, and that she gets one that she can lift if the gym has it.
+- Which free bar replaces one that's gone, that the session then keeps it, and that older books open
+  with their records as they were.
 - Which plates go in which bar's kit. They're shared out by a quick search, which may miss the best
   division. In the tests' small gym it finds it at least nine times in ten. The proofs alone would
   let one bar have every plate.
@@ -99,9 +105,11 @@ change that the coach can make, and with saving and reopening.
 - A record leaves the session's other turns and loads as they were, apart from the bar where a set
   was missed.
 - Marking a member absent, and refusing to change a begun session or remove a member with records.
+- That a member's edit is refused only for a best that she still needs, and which session it names.
 - Doing what the floor says loads the chosen turn, in any order and after corrections.
 - Anyone who's left out of a set is named.
-- The forms, the screens, the cards' text, and that they show the plan as it now stands.
+- The forms, the screens, the cards' text, and that they show the plan as it now stands. At 80 by
+  24, they show names of up to 24 characters whole, and up to twelve kinds of plate set aside.
 - Saving, with a power cut, a full disk, a damaged file and a second window.
 
 Arabic hasn't been tried on a terminal that lays it out from right to left.
