@@ -56,10 +56,10 @@ don't rule out a crash. They stop short of the forms, the screens, the cards' te
   it, rounded down to the gram.
 - **Loads.** No turn to come weighs more than its target. Nor could it come closer with its bar's
   kit and the plates that no other bar has, including any that were added after the session began.
-- **Bars.** Every load to come is on a bar that the gym owns now, and no two cards count on the same
-  one. A set gets no bar only if its own empty bar is over the target, or its bar is gone while the
-  session is using all of the gym's. Neither recalculating nor changing the gym, the rule, a member
-  or a session replaces a begun bar that the gym still owns.
+- **Bars.** Every load to come is on a bar that the gym owns now, and no two cards of a session
+  count on the same one. A set gets no bar only if its own empty bar is over the target, or its bar
+  is gone while the session is using all of the gym's. Neither recalculating nor changing the gym,
+  the rule, a member or a session replaces a begun bar that the gym still owns.
 - **Plates.** Whichever of its remaining turns each bar has reached, a session's bars together need
   no more plates than the gym owns. That counts a bar that still holds its last recorded set. If the
   records put more of a plate on the bars than the gym now owns, they never need more than they hold.

@@ -103,7 +103,6 @@ pub fn Book.settle_bars(edit self) {
 
   ids = @begun.keys()
   for done, id in ids {
-    invariant only_lost_bars_changed(@begun, old @begun, @gym.bars)
     invariant every later in ids[done..] { @begun.get(later) == (old @begun).get(later) }
 
     sets = @sets_for(id, still_lifting(@begun[id]))

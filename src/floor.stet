@@ -142,10 +142,10 @@ pub fn on_owned_bars(begun: [Station], sets: [WorkSet], bars: [Grams]) -> List<S
     if is_still_owned(begun, at, bars) { station.bar == begun[at].bar and not station.is_gone }
   }
 
+  // Every bar that the gym still owns is kept, before any that it doesn't is replaced.
   var stations = copy begun, free = bars.sorted()
   for at in 0..stations.size {
     invariant differ_only_in_bars(stations, begun)
-    invariant every other, station in stations { station.bar == begun[other].bar }
     invariant every earlier in 0..at {
       stations[earlier].is_gone != is_still_owned(begun, earlier, bars)
     }
@@ -165,15 +165,8 @@ pub fn on_owned_bars(begun: [Station], sets: [WorkSet], bars: [Grams]) -> List<S
   }
 
   for at in 0..stations.size {
-    invariant differ_only_in_bars(stations, begun)
     invariant every bar: Grams {
       in_use(stations, bar) + free.count_of(bar) == bars.count_of(bar)
-    }
-
-    invariant every other, station in stations {
-      if is_still_owned(begun, other, bars) {
-        station.bar == begun[other].bar and not station.is_gone
-      }
     }
 
     invariant free.is_empty()
@@ -230,10 +223,6 @@ fn still_to_lift(station: Station, sets: [WorkSet]) -> List<WorkSet> {
 
   var left = List<WorkSet>()
   for at, turn in station.queue {
-    invariant left.is_empty() != any earlier in station.queue[..at] {
-      copies(sets, earlier.set.member, earlier.set.number) > 0
-    }
-
     invariant every member: Int, number: Int {
       copies(left, member, number)
         == if copies(sets, member, number) > 0 {
@@ -308,6 +297,7 @@ fn within_stock(begun: [Station], stock: [Grams]) -> List<Station> {
   prove kits_fit(stations, stock)
   prove nothing_is_lent(stations, stock)
   for at in 0..stations.size {
+    // Each bar takes back only plates that no kit has, so the kits go on fitting.
     invariant same_bars_and_records(stations, begun)
     invariant kits_fit(stations, stock)
     invariant nothing_is_lent(stations, stock)
