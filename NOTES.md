@@ -1,12 +1,12 @@
 # Notes
 
 ## Open questions about the spec
-- **Is `40kg` a bare number?** We take it not to be, so that `16kg Swing` can be a lift. That leaves
-  `Squat 40kg Bench 30` as one lift, which replaces her squat and its cuts unless she has a turn to
-  come in a begun squat session. It could be refused too.
-- **May a record be taken back once its member has no best in that lift?** It may, as when she was
-  marked absent and then lost her best. The set then has no turn, the cards name her, and it can be
-  lost as in an older book, below. Taking it back could instead be refused.
+- **Is a correction that leaves a record as it was a change?** We take it not to be, so her rise is
+  neither decided afresh nor brought back, just as a miss that stays a miss keeps its cut. To apply
+  a new rule to an old session, the coach changes a record and changes it back.
+- **May a changed record earn a rise from before her best was re-entered?** It may, since the ticket
+  says that any change decides it afresh, and a record that becomes a miss cuts the new best too.
+  So mending an old count can raise a best that already allows for that session.
 
 ## Rules that must always hold
 1. Both ends of my bar carry the same plates.
@@ -16,19 +16,45 @@
    weighs more than my target.
 4. A set that I've completed stays as it was recorded, whatever is recalculated, and whatever happens
    to its bar. Only the coach can correct how it went, or take it back.
-5. When I miss a set, my later targets in that lift go down by the coach's rule, and no other
-   target changes.
+5. When I miss a set, my later targets in that lift go down by the coach's rule, until a rise wins
+   that back, and no other target changes.
 6. If I remove and add what the card says, the bar holds what the card says.
 7. Every set that the coach planned for me gets exactly one turn.
 8. Editing my best lifts never takes away a turn that I have in a begun session.
+9. My working best never passes the greater of my entered best and the highest estimate from my own
+   open sets in earlier sessions of that lift.
+10. A rise lowers no target, and changes only my targets in later sessions of that lift. Rules 2 to 4
+    hold however targets rise.
 
 ## Other rules
 - The coach sets the rule for a miss: each takes a percentage off, from the member's next set or from
   her next session. It starts at 5%, from the next set.
-- Each miss takes its cut from what the earlier ones left, until the coach enters a different best
-  for that lift.
-- A miss may raise a later session's load, within her lowered target, because the plates are shared
-  out again.
+- An open set, written `1x5+@85`, is as many reps as she can, and at least 5. The `+` goes only
+  after the reps.
+- A count of reps is from 0 to 999, with no sign, since `+3` could mean three extra. Fewer than
+  planned is a miss, and any other is made. A made set with no count had its planned reps.
+- A count is shown as `8/5+` or `3/5`, unless it's just the planned reps of an ordinary set.
+- The rule also has a rise, from 0 to 20% in tenths, and the extra reps that earn it, from 0 to 99.
+  They start at 2.5% and 2, in older books too. At 0% none is earned, and earlier ones stay.
+- She earns one rise in a session when all its sets are made, and an open one beat its reps by at
+  least the extra reps. So she earns none if she was left out of a set. It counts for that lift in
+  sessions that are later in the timetable, begun or not.
+- Her targets are percentages of her working best, which is her entered best after the cuts and
+  rises that count. They apply in timetable and set order, however they were recorded, and each is
+  rounded down to the gram. Entering a different best clears those of that lift.
+- A rise adds its percentage to the working best, up to a ceiling: the greater of her entered best
+  and the highest estimate from her open sets in that session. One that finds the working best at or
+  over the ceiling leaves it as it is, but is still announced and listed, and may tell later if an
+  earlier set becomes a miss.
+- A set's estimate is load x (30 + reps) / 30, rounded down to the gram, up to 1000 kg. A set with no
+  bar has none, but can still earn the rise.
+- A rise keeps the rule that held when it was earned. Changing or taking back one of her records in
+  that session decides it afresh, by the rule of that moment.
+- The working best that a cut or a rise "leaves" is the one just after it in the timetable. "now" on
+  Members is the one after them all.
+- A member's history has all her lifts, latest session first, and each session's sets in their order.
+- A miss may raise a later session's load, and a rise may lower one, within the targets, because the
+  plates are shared out again.
 - A load may be any distance under its target, with no warning. The card shows both.
 - A set whose target is lighter than the empty bar gets no bar, and its card says so.
 - Groups don't train at once. The bars "in use together" are those of one session, and sessions on
@@ -56,6 +82,7 @@
 - The floor says how to load the chosen turn from what's on the bar, even if it's out of turn.
 - A corrected record keeps its place and its weight. If it becomes a miss, it takes the rule of that
   moment. One that's taken back counts as never lifted, and is planned again.
+- A record can't be taken back while its member has no best in that lift. It can be corrected.
 - A session has begun once it has a record. It then keeps its lifters, and those of its bars that
   the gym still owns, and can't be edited or removed until every record is taken back. Its remaining
   sets still follow misses, best lifts and the gym's plates, and go if their member is removed.
@@ -74,9 +101,9 @@
 - The floor and the card say that a bar is gone, or give both weights of its latest change and any
   other bar that its records were lifted on. A finished bar isn't changed until a record at it is
   taken back.
-- A made or skipped set doesn't reorder the other turns. A miss replans only that bar in that
-  session, but in later sessions it may move other members' bars and rounding. The one exception is
-  while the bars hold more of a plate than the gym owns, as above.
+- A made or skipped set doesn't reorder the session's other turns, and a miss replans only that bar.
+  The one exception is while the bars hold more of a plate than the gym owns, as above. In later
+  sessions, a miss or a rise may move other members' bars and rounding.
 - A member with no best in a session's lift is left out of it. The cards and the screens name anyone
   who's left out of some or all of its sets.
 - A member with records can't be removed. A blank group takes her out of sessions to come.
@@ -85,6 +112,7 @@
 - The plan's headings show whole names, so fewer long ones fit at once. At 80 columns, only a name
   over 42 wide may be cut. In the other tables, one over 24 wraps. The floor's "Set aside" wraps too.
 - A comma always separates, so the bars `20, 7,5` are three bars.
+- `40kg` isn't a bare number, so `16kg Swing` can be a lift, and `Squat 40kg Bench 30` is one lift.
 - Weights are from 0.001 to 1000 kg, percentages from 0.1 to 200 in tenths, and a cut is under 100%.
   Weeks, sets, reps, bars to use and plate counts are from 1 to 999.
 - One window can have a folder open at a time. If the book can't be saved, the screen says so and it's
