@@ -159,7 +159,12 @@ pub fn App.correct(edit self, outcome: Outcome) {
 
 pub fn App.take_back(edit self) {
   at = @record_in_question.take() else return
-  @book.take_back(at.session, at.bar, at.line)
+  @book.take_back(at.session, at.bar, at.line) catch refusal {
+    return @warn(
+      "She has no best {refusal.lift}, so that set would get no turn. Enter her best first."
+    )
+  }
+
   @book_changed()
 }
 

@@ -60,6 +60,10 @@ pub table Refusal | message: Str {
 // A member can't be saved without her best in this session's lift, since she has a turn to come.
 pub data BestInUse { session: Int }
 
+// A record can't be taken back while its member has no best in this lift, since it would get no
+// turn.
+pub data NoBest { lift: Text }
+
 pub fn Book.new() -> Book { Book {} }
 
 // A book that was edited by hand may name a member or a session that isn't there.
@@ -642,15 +646,24 @@ pub fn Book.correct(edit self, id: Int, bar: Size, record: Size, outcome: Outcom
 
 // Undoes a record that was made by mistake, and its cut if it was a miss.
 pub fn Book.take_back(edit self, id: Int, bar: Size, record: Size) {
+  // It's refused just when she has no best in the lift, and then nothing changes.
+  claim (old self).records(id, bar).get(record) is some(taken)
+    and @sessions.get(id) is some(session)
+    and fails == ((old self).best(taken.turn.set.member, session.lift) is none)
+  claim if fails { identical(self, old self) }
+
   // Only that record goes.
-  claim @records(id, bar)
-    == (old self).records(id, bar)[..record] + (old self).records(id, bar)[record + 1..]
+  claim if succeeds {
+    @records(id, bar)
+      == (old self).records(id, bar)[..record] + (old self).records(id, bar)[record + 1..]
+  }
+
   claim every other: Int, at: Int {
     (other == id and at == bar) or @records(other, at) == (old self).records(other, at)
   }
 
   // The set gets its turn back. A session that has no records left is planned afresh.
-  claim if @begun.get(id) is some(now) {
+  claim if succeeds and @begun.get(id) is some(now) {
     has_same_turns(now, (old self).plan(id)) and any station in now { station.done.size > 0 }
   }
 
@@ -673,17 +686,14 @@ pub fn Book.take_back(edit self, id: Int, bar: Size, record: Size) {
 
   var stations = @plan(id)
   set = stations[bar].take_back(record).turn.set
+  session = copy @session(id)
+  if @best(set.member, session.lift) is none { fail NoBest { lift: session.lift } }
   if stations.all(station => station.done.is_empty()) {
     @begun.retain((other, _) => other != id)
   } else {
     @begun[id] = stations
   }
 
-  session = @session(id)
-  edit member = @members.get(set.member) else panic("a member with records isn't removed")
-  if edit member.bests.get(session.lift) is some(best) {
-    best.forget_miss(session.place(id, set.number))
-  }
-
+  @members[set.member].bests[session.lift].forget_miss(session.place(id, set.number))
   @settle_bars()
 }

@@ -1,7 +1,7 @@
 // Runs a coach's steps on a Book, and on a plain model that's written from the rules in NOTES.md.
 import json
 import random
-import ./book { BestInUse, Block, Book, Session, mark_absent }
+import ./book { BestInUse, Block, Book, NoBest, Session, mark_absent }
 import ./cards
 import ./gym { Gym }
 import ./sample { lama, noura, reem, sample_book, sara, squats, week_1, week_2, with_best_lost }
@@ -219,6 +219,14 @@ fn take_step(edit book: Book, edit model: Model, step: Step) {
     }
     :take_back(session, bar_choice, record_choice) => {
       (id, bar, at) = model.choose_record(session, bar_choice, record_choice) else return
+      lift = copy model.sessions[id].lift
+      if not model.bests.has((model.begun[id][bar].records[at].turn.set.member, lift)) {
+        before = book
+        expect book.take_back(id, bar, at) fails NoBest { .. }
+        expect book == before
+        return
+      }
+
       book.take_back(id, bar, at)
       model.take_back(id, bar, at)
     }

@@ -298,6 +298,16 @@ test "a member keeps her best while she has a turn to come in a begun session" {
     == [noura, noura, noura]
 }
 
+test "a record isn't taken back while its member has no best in that lift" {
+  var desk = desk_for("20", usual_plates, [("Noura", 70)], "3x5@75")
+  _ = desk.press("2a3e\r\r{clear}Bench 30\r")
+  before = desk.app.book
+  expect desk.press("2uu").contains("She has no best Squat") and desk.app.book == before
+  expect before.plan(2)[0].done.size == 3
+  expect desk.press("3e\r\r{clear}Squat 70\r2uu").contains("Next: 52.5 kg")
+  expect desk.app.book.plan(2)[0].done.size == 2
+}
+
 const nouras = [("Noura Al-Qahtani", 61), ("Noura Al-Qasim", 97), ("Noura Al-Otaibi", 113)]
 
 fn three_nouras() -> Desk {
@@ -481,6 +491,14 @@ test "whoever has left, the floor's keys reach every turn and every record" (
   arrow = if goes_left { left } else { right }
   _ = desk.press("2" + "{" ".repeat(8)}{arrow}".repeat(bars))
   expect desk.app.book.plan(week_1).all(station => station.queue.is_empty())
+
+  // Her record can be taken back only once she has a best again.
+  for row, member in desk.app.book.roster() {
+    if desk.app.book.best(member, "Squat") is none {
+      _ = desk.press("3{up.repeat(4)}{down.repeat(row)}e\r\r{clear}Squat 60\r2")
+    }
+  }
+
   _ = desk.press("{"uu".repeat(8)}{arrow}".repeat(bars))
   expect not desk.app.book.has_begun(week_1)
 }
