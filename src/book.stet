@@ -15,8 +15,9 @@ pub type Day = Int where 1 <= it <= 7
 // `bests` is by the name of the lift. A member with a blank group is in no session.
 pub data Member { name: Text, group: Text, bests: Map<Text, Best> }
 
-// Sets that are all alike, such as three sets of five at 75%.
-pub data Block { sets: Count, reps: Count, share_of_best: Permille }
+// Sets that are all alike, such as three sets of five at 75%. In an open set she does as many reps
+// as she can, and at least `reps`.
+pub data Block { sets: Count, reps: Count, is_open: Bool = false, share_of_best: Permille }
 
 // One group's work on one lift, at up to `bars` bars.
 pub data Session {
@@ -338,6 +339,7 @@ spec fn Book.is_current(self, id: Int, set: WorkSet) -> Bool {
   @sessions.get(id) is some(session)
     and block_of(session.blocks, set.number) is some(block)
     and set.reps == block.reps
+    and set.is_open == block.is_open
     and set.share_of_best == block.share_of_best
     and @best(set.member, session.lift) is some(best)
     and set.target
@@ -490,7 +492,7 @@ fn Book.sets_for(self, id: Int, members: [Int]) -> List<WorkSet> {
     }
 
     best = @best(member, session.lift) else continue
-    for at, Block { reps, share_of_best, .. } in blocks {
+    for at, Block { reps, is_open, share_of_best, .. } in blocks {
       invariant every lifter: Int, nth: Int {
         copies(sets, lifter, nth)
           == Int(lifter == member and 1 <= nth <= at)
@@ -499,7 +501,7 @@ fn Book.sets_for(self, id: Int, members: [Int]) -> List<WorkSet> {
 
       number = at + 1
       target = best.target(share_of_best, session.place(id, number))
-      sets.push(WorkSet { member, number, reps, share_of_best, target })
+      sets.push(WorkSet { member, number, reps, is_open, share_of_best, target })
     }
   }
 

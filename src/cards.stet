@@ -1,6 +1,7 @@
 // The card for each bar: its turns in order, and what to remove and add before each.
 import unicode
 import ./book { Book, Session }
+import ./notation
 import ./plates { Change, Pile }
 import ./station { Outcome, Station, Turn }
 import ./units { Grams, kg }
@@ -161,7 +162,7 @@ pub fn cells(book: Book, line: Line) -> List<Text> {
   [
     mark(outcome),
     "{turn.set.number}",
-    "{turn.set.reps}",
+    notation.write_reps(turn.set.reps, turn.set.is_open),
     kg(turn.set.target),
     load_text(turn),
     listed(change?.remove else []),

@@ -127,7 +127,9 @@ fn turn_caption(book: Book, station: Station, line: Line, position: Size) {
 fn turn_text(book: Book, turn: Turn) -> Text {
   set = turn.set
   load = if turn.weight() is some(grams) { "{kg(grams)} kg" } else { "no bar" }
-  "{load} for {set.reps.with_noun("rep", "reps")} at {percent(set.share_of_best)}, by {book.member(set.member).name}"
+  reps = notation.write_reps(set.reps, set.is_open)
+  noun = if reps == "1" { "rep" } else { "reps" }
+  "{load} for {reps} {noun} at {percent(set.share_of_best)}, by {book.member(set.member).name}"
 }
 
 // The coach may take any turn next, so this starts from what's on the bar, and not from the line

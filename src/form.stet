@@ -97,7 +97,7 @@ fn session_form(id: Int?, title: Str, session: Session, week: Int) -> Form {
       Field { label: "Lift", example: "Squat", value: session.lift },
       Field {
         label: "Sets x reps @ %",
-        example: "1x5@60, 3x5@75",
+        example: "1x5@60, 3x5@75, 1x5+@85",
         value: notation.write_blocks(session.blocks),
       },
       Field { label: "Bars to use", example: "2", value: "{session.bars}" },

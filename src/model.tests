@@ -37,6 +37,7 @@ type Draft {
   day: Choice,
   bars: Choice,
   shares: [Permille; 2],
+  are_open: [Bool; 2],
 }
 
 const groups: List<Text> = ["Morning", "Morning", "Evening"]
@@ -88,10 +89,11 @@ fn Model.set(self, id: Int, member: Int, number: Int) -> WorkSet? {
   }
 
   var left = number
-  for Block { sets, reps, share_of_best } in session.blocks {
+  for Block { sets, reps, is_open, share_of_best } in session.blocks {
     left -= sets
     if left <= 0 {
-      return WorkSet { member, number, reps, share_of_best, target: best * share_of_best / 1000 }
+      target = best * share_of_best / 1000
+      return WorkSet { member, number, reps, is_open, share_of_best, target }
     }
   }
 
@@ -336,8 +338,8 @@ fn session_of(draft: Draft) -> Session {
     day: 1 + draft.day,
     lift: lifts[draft.lift],
     blocks: [
-      Block { sets: 1, reps: 8, share_of_best: draft.shares[0] },
-      Block { sets: 2, reps: 3, share_of_best: draft.shares[1] },
+      Block { sets: 1, reps: 8, is_open: draft.are_open[0], share_of_best: draft.shares[0] },
+      Block { sets: 2, reps: 3, is_open: draft.are_open[1], share_of_best: draft.shares[1] },
     ],
     bars: 1 + draft.bars,
   }
@@ -561,7 +563,8 @@ fn busy_step(edit rng: random.Rng) -> Step {
       [group, lift, week, day, bars] = choices else panic("there are five")
       shares: [Permille; 2] = [300 + rng.below(800), 300 + rng.below(800)]
       known = if any_of[0] < 64 { any_of[1] } else { none }
-      :save_session(known, Draft { group, lift, week, day, bars, shares })
+      are_open = [rng.below(2) == 0, rng.below(2) == 0]
+      :save_session(known, Draft { group, lift, week, day, bars, shares, are_open })
     }
     22 => if choices[0] == 0 {
       :remove_session(any_of[0])

@@ -121,9 +121,15 @@ pub fn read_blocks(text: Str) -> List<Block> {
     (sets, reps) = work.cut('x')
     (some(each_set), some(of_best)) = (reps, share)
       else fail Unreadable { message: "\"{item}\" should be sets x reps @ percent, as in 3x5@75." }
+    written = unicode.trim(each_set)
+    if written.starts_with("+") {
+      fail Unreadable { message: "An open set has its + after the reps, as in 1x5+@85." }
+    }
+
     Block {
       sets: read_count(sets),
-      reps: read_count(each_set),
+      reps: read_count(written.trim_suffix("+")),
+      is_open: written.ends_with("+"),
       share_of_best: read_percent(of_best),
     }
   })
@@ -135,6 +141,14 @@ pub fn read_blocks(text: Str) -> List<Block> {
   blocks
 }
 
+pub fn write_reps(reps: Int, is_open: Bool) -> Text {
+  if is_open { "{reps}+" } else { "{reps}" }
+}
+
 pub fn write_blocks(blocks: [Block]) -> Text {
-  blocks.map(block => "{block.sets}x{block.reps}@{percent(block.share_of_best)}").join(", ")
+  blocks
+    .map(block => {
+      "{block.sets}x{write_reps(block.reps, block.is_open)}@{percent(block.share_of_best)}"
+    })
+    .join(", ")
 }

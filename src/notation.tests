@@ -10,6 +10,13 @@ test "sets that are incomplete or out of range are refused" {
   expect read_blocks(text) fails Unreadable { .. }
 }
 
+test "an open set has one plus, after its reps" {
+  expect read_blocks(each("1x5+@85", "1 x 5 + @ 85%", "١×٥+@٨٥"))
+    == [Block { sets: 1, reps: 5, is_open: true, share_of_best: 850 }]
+  text = each("1x+5@85", "1+x5@85", "1x +5@85", "1x+5+@85", "1x5++@85", "1x+@85", "1x5@85+")
+  expect read_blocks(text) fails Unreadable { .. }
+}
+
 test "plates need a count, and each size comes once" {
   expect read_plates("20 kg x 4, 1.25x3") == Map.of_pairs([(20_000, 4), (1250, 3)])
   expect read_plates(each("20", "20x", "20x0", "2,5x4", "5x2, 5.0x2")) fails Unreadable { .. }

@@ -6,7 +6,14 @@ import ./sums { Sums }
 import ./units { Grams, Permille }
 
 // One of a member's sets. `number` counts her sets in the session from 1.
-pub data WorkSet { member: Int, number: Int, reps: Int, share_of_best: Permille, target: Int }
+pub data WorkSet {
+  member: Int,
+  number: Int,
+  reps: Int,
+  is_open: Bool = false,
+  share_of_best: Permille,
+  target: Int,
+}
 
 // `stack` goes on each end of a bar that weighs `bar`. It's none if that bar is gone, or if even
 // the empty bar is heavier than the target.

@@ -586,3 +586,32 @@ test "no keys break the view, or leave a book that can't be opened" (
   expect desk.app.book == sample_book() or desk.app.has_unsaved_changes
   for id in desk.app.book.timetable() { expect desk.app.plan(id).value == desk.app.book.plan(id) }
 }
+
+const open_sets = "2x5@75, 1x5+@85"
+
+// Noura squats 70, and has these sets in weeks 1 to 3. The floor shows week 1.
+fn noura_alone() -> Desk {
+  var desk = desk_for("20", usual_plates, [("Noura", 70)], open_sets)
+  _ = desk.press("c{save}c{save}{up}{up}2")
+  desk
+}
+
+fn Desk.session_in(self, week: Int) -> Int { @app.book.timetable()[week - 1] }
+
+// The target and the load of each of the week's sets, in their order.
+fn Desk.weights(self, week: Int) -> Text {
+  lines = cards.lines(@app.book.plan(@session_in(week))[0])
+  turns = lines.map(line => line.turn).sorted_by(turn => turn.set.number)
+  turns.map(turn => "{kg(turn.set.target)}: {cards.load_text(turn)}").join(", ")
+}
+
+const at_70 = "52.5: 52.5, 52.5: 52.5, 59.5: 57.5"
+
+test "an open set is shown with its plus, and is loaded like any other" {
+  var desk = noura_alone()
+  expect desk.weights(each(1, 2, 3)) == at_70
+  expect desk.press("  ").contains("Next: 57.5 kg for 5+ reps at 85%")
+  expect row(desk.press(""), "59.5").starts_with("[ ] 3 5+ 59.5 57.5")
+  expect row(cards.for_week(desk.app.book, 1), "59.5").starts_with("[ ] 3 5+ 59.5 57.5")
+  expect desk.press("1").contains("2x5@75%, 1x5+@85%")
+}
