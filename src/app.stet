@@ -2,7 +2,7 @@
 import ./book { Book }
 import ./cards
 import ./form { Form }
-import ./station { Outcome, Station }
+import ./station { Report, Station }
 import ./units
 
 pub table Screen | title: Str | key: Char {
@@ -124,11 +124,12 @@ pub fn App.select_bar(edit self, bar: Size) { (@bar, @line) = (bar, none) }
 
 pub fn App.select_line(edit self, line: Size) { @line = line }
 
-pub fn App.record(edit self, at: Cursor, outcome: Outcome) {
+pub fn App.record(edit self, at: Cursor, report: Report) {
   station = @plan(at.session).value[at.bar]
   turn = Size.of(at.line - station.done.size) else return @warn("That set is recorded already.")
   member = station.queue[turn].set.member
-  @book.record(at.session, at.bar, turn, outcome)
+  outcome = station.queue[turn].recorded_as(report).outcome
+  @book.record(at.session, at.bar, turn, report)
   @book_changed()
   if outcome is :missed {
     rule = @book.rule
@@ -151,9 +152,9 @@ pub fn App.question_record(edit self, at: Cursor) {
   @record_in_question = Cursor { ..at, line }
 }
 
-pub fn App.correct(edit self, outcome: Outcome) {
+pub fn App.correct(edit self, report: Report) {
   at = @record_in_question.take() else return
-  @book.correct(at.session, at.bar, at.line, outcome)
+  @book.correct(at.session, at.bar, at.line, report)
   @book_changed()
 }
 

@@ -5,7 +5,7 @@ import json { Json }
 import ./floor
 import ./gym { Gym }
 import ./plates { Pile }
-import ./station { Outcome, Record, Station, WorkSet, can_be_lifted, copies, left_on_bar }
+import ./station { Record, Report, Station, Turn, WorkSet, can_be_lifted, copies, left_on_bar }
 import ./targets { Best, Miss, Place, Rule, after_misses, is_earlier_session, other_misses }
 import ./units { Grams, Permille }
 
@@ -538,7 +538,7 @@ spec fn lost_miss(before: Best?, after: Best?, place: Place) -> Bool {
 }
 
 // Records how a turn went. `bar` and `turn` are positions in the session's plan and in its queue.
-pub fn Book.record(edit self, id: Int, bar: Size, turn: Size, outcome: Outcome) {
+pub fn Book.record(edit self, id: Int, bar: Size, turn: Size, report: Report) {
   // One record is added, and every earlier one stays.
   claim @records(id, bar).size > 0
     and @records(id, bar)[..@records(id, bar).size - 1] == (old self).records(id, bar)
@@ -548,8 +548,7 @@ pub fn Book.record(edit self, id: Int, bar: Size, turn: Size, outcome: Outcome) 
 
   // It's of the turn that was chosen, as it stood, and no set gains or loses a turn.
   claim @records(id, bar).last() is some(added)
-    and added.turn == (old self).plan(id)[bar].queue[turn]
-    and added.outcome == outcome
+    and added == (old self).plan(id)[bar].queue[turn].recorded_as(report)
   claim @begun.get(id) is some(now)
     and has_same_turns(now, (old self).plan(id))
     and has_same_bars(now, (old self).plan(id))
@@ -557,7 +556,7 @@ pub fn Book.record(edit self, id: Int, bar: Size, turn: Size, outcome: Outcome) 
   // Only a miss changes a best lift: hers, in this lift, by the rule of the day.
   claim if @records(id, bar).last() is some(added) and @sessions.get(id) is some(session) {
     every member: Int, lift: Text {
-      if outcome is :missed and member == added.turn.set.member and lift == session.lift {
+      if added.outcome is :missed and member == added.turn.set.member and lift == session.lift {
         gained_miss(
           (old self).best(member, lift),
           @best(member, lift),
@@ -573,8 +572,9 @@ pub fn Book.record(edit self, id: Int, bar: Size, turn: Size, outcome: Outcome) 
   claim identical(self, Book { ..old self, members: @members, begun: @begun })
 
   var stations = @plan(id)
-  set = stations[bar].queue[turn].set
-  stations[bar].record(turn, outcome)
+  stations[bar].record(turn, report)
+  Record { turn: Turn { set, .. }, outcome, .. } =
+    copy stations[bar].done[stations[bar].done.size - 1]
   @begun[id] = stations
   if outcome is :missed {
     session = @session(id)
@@ -598,11 +598,11 @@ pub fn mark_absent(edit book: Book, id: Int, member: Int) {
 
 // Changes how a recorded set went. Taking it back and recording it again would be a new lift, at
 // today's target, whose plates would then count as being on the bar.
-pub fn Book.correct(edit self, id: Int, bar: Size, record: Size, outcome: Outcome) {
-  // The record keeps its place and its weight, and only its outcome changes.
+pub fn Book.correct(edit self, id: Int, bar: Size, record: Size, report: Report) {
+  // The record keeps its place and its weight, and only its outcome and count change.
   claim @records(id, bar).size == (old self).records(id, bar).size
   claim every at, was in (old self).records(id, bar) {
-    @records(id, bar)[at] == if at == record { Record { ..was, outcome } } else { was }
+    @records(id, bar)[at] == if at == record { was.turn.recorded_as(report) } else { was }
   }
 
   claim every other: Int, at: Int {
@@ -619,6 +619,7 @@ pub fn Book.correct(edit self, id: Int, bar: Size, record: Size, outcome: Outcom
     and every member: Int, lift: Text {
       (before, after) = ((old self).best(member, lift), @best(member, lift))
       place = session.place(id, was.turn.set.number)
+      outcome = was.turn.recorded_as(report).outcome
       is_hers = member == was.turn.set.member and lift == session.lift and before is not none
       if is_hers and outcome is :missed and was.outcome is not :missed {
         gained_miss(before, after, place, @rule)
@@ -632,7 +633,8 @@ pub fn Book.correct(edit self, id: Int, bar: Size, record: Size, outcome: Outcom
   claim identical(self, Book { ..old self, members: @members, begun: @begun })
 
   var stations = @plan(id)
-  was = stations[bar].correct(record, outcome)
+  was = stations[bar].correct(record, report)
+  outcome = stations[bar].done[record].outcome
   @begun[id] = stations
 
   session = @session(id)

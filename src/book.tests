@@ -47,10 +47,10 @@ test "the timetable goes by week, then day, then the order of entry" {
   expect book.timetable() == [same_day, later_day, week_2]
 }
 
-fn Book.record_next(edit self, session: Int, member: Int, outcome: Outcome) {
+fn Book.record_next(edit self, session: Int, member: Int, report: Report) {
   for bar, station in @plan(session) {
     if station.queue.find_where(turn => turn.set.member == member) is some(at) {
-      return @record(session, bar, at, outcome)
+      return @record(session, bar, at, report)
     }
   }
 
@@ -86,7 +86,11 @@ test "a new rule doesn't reach back, and only a changed best clears her misses" 
 
 test "taking back the only record leaves no trace" {
   var book = sample_book()
-  book.record_next(week_1, sara, each(Outcome.all))
+  book.record_next(
+    week_1,
+    sara,
+    each(Report.made, Report.missed, Report.skipped, Report.counted(3), Report.counted(8)),
+  )
   book.take_back(week_1, 1, 0)
   expect book == sample_book()
 }
@@ -98,7 +102,7 @@ test "a correction moves her later targets, and none of her completed sets" {
   for _ in 0..2 { book.correct(week_1, 1, 0, :missed) }
   expect book.plan(week_1)[1].done.map(record => record.turn) == completed
   expect book.to_come(week_2, sara)[0].0 == 71_250
-  book.correct(week_1, 1, 0, each(Outcome.made, Outcome.skipped))
+  book.correct(week_1, 1, 0, each(Report.made, Report.skipped, Report.counted(5)))
   expect book.to_come(week_2, sara)[0].0 == 75_000
 }
 

@@ -3,11 +3,11 @@ import unicode
 import ./book { Book, Session }
 import ./notation
 import ./plates { Change, Pile }
-import ./station { Outcome, Station, Turn }
+import ./station { Outcome, Station, Turn, WorkSet }
 import ./units { Grams, kg }
 
-// `change` is none if the turn doesn't use the bar.
-pub data Line { turn: Turn, outcome: Outcome?, change: Change? }
+// `reps` are those that she did. `change` is none if the turn doesn't use the bar.
+pub data Line { turn: Turn, outcome: Outcome?, reps: Int? = none, change: Change? }
 
 // What goes on each end for this line, if it's lifted on the bar.
 spec fn Line.stack_lifted(self) -> Pile? {
@@ -35,7 +35,9 @@ pub fn lines(station: Station) -> List<Line> {
   claim can_be_followed(result)
   claim result.size == station.done.size + station.queue.size
   claim every at, record in station.done {
-    result[at].turn == record.turn and result[at].outcome == record.outcome
+    result[at].turn == record.turn
+      and result[at].outcome == record.outcome
+      and result[at].reps == record.reps()
   }
 
   claim every at, turn in station.queue {
@@ -47,7 +49,7 @@ pub fn lines(station: Station) -> List<Line> {
     invariant can_be_followed(all) and on_bar == on_bar_after(all)
 
     change = reload(edit on_bar, record.stack_loaded())
-    all.push(Line { turn: record.turn, outcome: record.outcome, change })
+    all.push(Line { turn: record.turn, outcome: record.outcome, reps: record.reps(), change })
   }
 
   for turn in station.queue {
@@ -80,6 +82,16 @@ pub fn kit_text(station: Station) -> Text {
 
 pub fn load_text(turn: Turn) -> Text {
   if turn.weight() is some(grams) { kg(grams) } else { "no bar" }
+}
+
+// The planned reps, after those that she did if they say any more, as in "8/5+".
+pub fn reps_text(set: WorkSet, done: Int?) -> Text {
+  planned = notation.write_reps(set.reps, set.is_open)
+  if done is some(reps) and (set.is_open or reps != set.reps) {
+    "{reps}/{planned}"
+  } else {
+    planned
+  }
 }
 
 // Says that the bar is gone or was changed, and names any other that its records were lifted on.
@@ -158,11 +170,11 @@ table mark(outcome: Outcome?) -> Str {
 
 // The name comes last on a line, so that one written from right to left can't reorder the numbers.
 pub fn cells(book: Book, line: Line) -> List<Text> {
-  Line { turn, outcome, change } = line
+  Line { turn, outcome, reps, change } = line
   [
     mark(outcome),
     "{turn.set.number}",
-    notation.write_reps(turn.set.reps, turn.set.is_open),
+    reps_text(turn.set, reps),
     kg(turn.set.target),
     load_text(turn),
     listed(change?.remove else []),

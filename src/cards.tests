@@ -1,6 +1,6 @@
 import ./book { Block }
 import ./gym
-import ./sample { noura, sample_book, sara, squats, week_1, with_best_lost }
+import ./sample { noura, plainly, sample_book, sara, squats, week_1, with_best_lost }
 
 test "a card has the plates to fetch, and each turn's change" {
   expect for_week(sample_book(), 1).starts_with("""
@@ -15,6 +15,25 @@ test "a card has the plates to fetch, and each turn's change" {
     [ ]    2     5    37.5  37.5  2.5, 5    10, 1.25  10, 1.25  Reem
     [ ]    2     5      30    30  1.25, 10  5, 2.5    5, 2.5    Noura
     """)
+}
+
+test "a card shows a count, unless it's just the planned reps of an ordinary set" {
+  (sets, report, shown) = each(
+    ("1x5@75", station.Report.made, "made 1 5"),
+    ("1x5@75", station.Report.counted(5), "made 1 5"),
+    ("1x5@75", station.Report.counted(6), "made 1 6/5"),
+    ("1x5@75", station.Report.counted(4), "missed 1 4/5"),
+    ("1x5@75", station.Report.missed, "missed 1 5"),
+    ("1x5+@75", station.Report.counted(8), "made 1 8/5+"),
+    ("1x5+@75", station.Report.counted(5), "made 1 5/5+"),
+    ("1x5+@75", station.Report.counted(0), "missed 1 0/5+"),
+    ("1x5+@75", station.Report.missed, "missed 1 5+"),
+    ("1x5+@75", station.Report.skipped, "skipped 1 5+"),
+  )
+  var book = sample_book()
+  _ = book.save_session(week_1, Session { ..squats(1), blocks: notation.read_blocks(sets) })
+  book.record(week_1, 1, 0, report)
+  expect for_week(book, 1).words().list().join(" ").contains("Lifter {shown} 60 60")
 }
 
 test "a kit is listed in single plates" {
@@ -98,7 +117,7 @@ test "doing what's printed builds the load that's printed" (shares: Shares, reco
   blocks = shares.map(share_of_best => Block { sets: 1, reps: 5, share_of_best })
   _ = book.save_session(week_1, Session { ..squats(1), blocks })
   for outcome in recorded {
-    if not book.plan(week_1)[0].queue.is_empty() { book.record(week_1, 0, 0, outcome) }
+    if not book.plan(week_1)[0].queue.is_empty() { book.record(week_1, 0, 0, plainly(outcome)) }
   }
 
   var bar = 0, end = Pile(), turns = 0

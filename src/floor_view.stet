@@ -82,9 +82,10 @@ fn kit_rows(station: Station) {
 fn record_dialog(edit app: App) {
   at = app.record_in_question else return
   station = app.plan(at.session).value[at.bar]
-  Record { turn, outcome } = station.done[at.line]
+  record = station.done[at.line]
   ui.dialog("record", "Change this record?", width: :fixed(66), gap: 1, () => {
-    ui.text("Set {turn.set.number}, {outcome.name}: {turn_text(app.book, turn)}", style: strong)
+    lifted = turn_text(app.book, record.turn, record.reps())
+    ui.text("Set {record.turn.set.number}, {record.outcome.name}: {lifted}", style: strong)
     ui.text("Say how it really went, or take it back if it's still to come.")
     if ui.is_pressed(:char(' '), help: "made") { app.correct(:made) }
     if ui.is_pressed(:char('m'), help: "missed") { app.correct(:missed) }
@@ -120,14 +121,14 @@ fn turn_caption(book: Book, station: Station, line: Line, position: Size) {
     "Out of turn"
   }
 
-  ui.label("{status}: {turn_text(book, line.turn)}", style: strong, align: :center)
+  ui.text("{status}: {turn_text(book, line.turn, line.reps)}", style: strong, align: :center)
   ui.text(instruction(station, line), style: good, align: :center)
 }
 
-fn turn_text(book: Book, turn: Turn) -> Text {
+fn turn_text(book: Book, turn: Turn, reps_done: Int?) -> Text {
   set = turn.set
   load = if turn.weight() is some(grams) { "{kg(grams)} kg" } else { "no bar" }
-  reps = notation.write_reps(set.reps, set.is_open)
+  reps = cards.reps_text(set, reps_done)
   noun = if reps == "1" { "rep" } else { "reps" }
   "{load} for {reps} {noun} at {percent(set.share_of_best)}, by {book.member(set.member).name}"
 }

@@ -4,15 +4,17 @@ import random
 import ./book { BestInUse, Block, Book, NoBest, Session, mark_absent }
 import ./cards
 import ./gym { Gym }
-import ./sample { lama, noura, reem, sample_book, sara, squats, week_1, week_2, with_best_lost }
-import ./station { Outcome, Record, Station, WorkSet }
+import ./sample {
+  lama, noura, plainly, reem, sample_book, sara, squats, week_1, week_2, with_best_lost,
+}
+import ./station { Outcome, Record, Report, Reps, Station, Turn, WorkSet }
 import ./targets { Cut, Rule, Start }
 import ./units { Grams, Permille }
 
 // A u8 chooses among whatever there is at the time. Few values make steps overlap.
 type Step =
-  | record(u8, u8, u8, Outcome)
-  | correct(u8, u8, u8, Outcome)
+  | record(u8, u8, u8, Report)
+  | correct(u8, u8, u8, Report)
   | take_back(u8, u8, u8)
   | absent(u8, u8)
   | add_member(Choice, u8)
@@ -104,6 +106,18 @@ fn names_of(station: Station) -> List<(Int, Int)> {
   station.queue.map(turn => (turn.set.member, turn.set.number))
 }
 
+fn record_of(turn: Turn, report: Report) -> Record {
+  match report {
+    :counted(reps) if reps < turn.set.reps => Record { turn, outcome: :missed, count: reps }
+    :counted(reps) if reps > turn.set.reps or turn.set.is_open => {
+      Record { turn, outcome: :made, count: reps }
+    }
+    :counted(_) | :made => Record { turn, outcome: :made }
+    :missed => Record { turn, outcome: :missed }
+    :skipped => Record { turn, outcome: :skipped }
+  }
+}
+
 // The model takes the seating from the plan that the session began with.
 fn Model.record(edit self, id: Int, plan: [Station], bar: Size, record: Record) {
   if not @begun.has(id) {
@@ -119,12 +133,14 @@ fn Model.record(edit self, id: Int, plan: [Station], bar: Size, record: Record) 
   }
 }
 
-fn Model.correct(edit self, id: Int, bar: Size, at: Size, outcome: Outcome) {
+fn Model.correct(edit self, id: Int, bar: Size, at: Size, report: Report) {
   @drop_sets_without_a_best(id)
   WorkSet { member, number, .. } = copy @begun[id][bar].records[at].turn.set
-  if replace(edit @begun[id][bar].records[at].outcome, outcome) == outcome { return }
+  now = record_of(@begun[id][bar].records[at].turn, report)
+  was = replace(edit @begun[id][bar].records[at], now)
+  if was.outcome == now.outcome { return }
   @misses.retain(miss => (miss.member, miss.session, miss.set) != (member, id, number))
-  if outcome is :missed {
+  if now.outcome is :missed {
     @misses.push(Missed { member, session: id, set: number, cut: @cut, start: @start })
   }
 }
@@ -211,13 +227,13 @@ fn best_of(choice: u8) -> Grams { 1000 + Int(choice) * 500 }
 fn take_step(edit book: Book, edit model: Model, step: Step) {
   (members, sessions) = (model.groups.keys(), model.sessions.keys())
   match step {
-    :record(session, bar, turn, outcome) => {
-      record(edit book, edit model, choose(sessions, session) else return, bar, turn, outcome)
+    :record(session, bar, turn, report) => {
+      record(edit book, edit model, choose(sessions, session) else return, bar, turn, report)
     }
-    :correct(session, bar_choice, record_choice, outcome) => {
+    :correct(session, bar_choice, record_choice, report) => {
       (id, bar, at) = model.choose_record(session, bar_choice, record_choice) else return
-      book.correct(id, bar, at, outcome)
-      model.correct(id, bar, at, outcome)
+      book.correct(id, bar, at, report)
+      model.correct(id, bar, at, report)
     }
     :take_back(session, bar_choice, record_choice) => {
       (id, bar, at) = model.choose_record(session, bar_choice, record_choice) else return
@@ -351,7 +367,7 @@ fn record(
   id: Int,
   bar_choice: u8,
   turn_choice: u8,
-  outcome: Outcome,
+  report: Report,
 ) {
   before = book.plan(id)
   if before.is_empty() { return }
@@ -359,8 +375,9 @@ fn record(
   if before[bar].queue.is_empty() { return }
   at = Int(turn_choice) % before[bar].queue.size
   turn = before[bar].queue[at]
-  book.record(id, bar, at, outcome)
-  model.record(id, before, bar, Record { turn, outcome })
+  book.record(id, bar, at, report)
+  model.record(id, before, bar, record_of(turn, report))
+  outcome = record_of(turn, report).outcome
 
   // Rule 2 comes first while it's unknown which of the bars really has a pair.
   if outcome is not :skipped and has_disputed_plate(model.gym, before) { return }
@@ -543,8 +560,14 @@ test "whatever the coach does, the plan keeps the rules" (steps: Steps) { check_
 fn busy_step(edit rng: random.Rng) -> Step {
   any_of = List.filled_by(3, _ => u8(rng.below(256)))
   choices = List.filled_by(5, _ => Choice(rng.below(3)))
+  report: Report = if rng.below(2) == 0 {
+    plainly(Outcome.all[choices[0]])
+  } else {
+    :counted(Reps(rng.below(14)))
+  }
+
   match rng.below(28) {
-    0..=9 => :record(any_of[0] % 3, any_of[1], any_of[2], Outcome.all[choices[0]])
+    0..=9 => :record(any_of[0] % 3, any_of[1], any_of[2], report)
     10..=12 => :take_back(any_of[0], any_of[1], any_of[2])
     13..=15 => :new_plates([rng.below(8), rng.below(8), rng.below(8), rng.below(8), rng.below(8)])
     16 => :absent(any_of[0], any_of[1])
@@ -571,7 +594,7 @@ fn busy_step(edit rng: random.Rng) -> Step {
     } else {
       :new_rule(1 + rng.below(300), Start.all[any_of[0] % 2])
     }
-    23 | 24 => :correct(any_of[0], any_of[1], any_of[2], Outcome.all[choices[0]])
+    23 | 24 => :correct(any_of[0], any_of[1], any_of[2], report)
     25 | 26 => :new_bars([choices[0], choices[1], choices[2]])
     else => :reopen
   }

@@ -2,6 +2,7 @@
 import json
 import ./book { Block, Book, Session }
 import ./gym { Gym }
+import ./station { Outcome, Report }
 import ./units
 
 pub const noura = 1
@@ -29,6 +30,13 @@ pub fn sample_book() -> Book {
 
   for week in 1..=2 { _ = sample.save_session(none, squats(week)) }
   sample
+}
+
+// The report that gives this outcome, without a count.
+pub table plainly(outcome: Outcome) -> Report {
+  :made    => :made
+  :missed  => :missed
+  :skipped => :skipped
 }
 
 // As it was saved before turns had a bar of their own. Noura made set 1 of session 2 on a 15 kg

@@ -20,7 +20,14 @@ pub data WorkSet {
 pub data Turn { set: WorkSet, bar: Grams, stack: Pile? }
 
 pub type Outcome = made | missed | skipped
-pub data Record { turn: Turn, outcome: Outcome }
+pub type Reps = Int where 0 <= it <= 999
+
+// `count` is the reps that she did. It's left out if they're just those of an ordinary set, so that
+// two records which say the same are equal.
+pub data Record { turn: Turn, outcome: Outcome, count: Reps? = none }
+
+// What the coach says of a set. `made` stands for its planned reps.
+pub type Report = made | missed | skipped | counted(Reps)
 
 // Every turn in `queue` is built from `kit`, which no other bar uses. That's what lets the bars of
 // a session go at their own pace.
@@ -116,6 +123,34 @@ pub spec fn is_rounded_closely(turn: Turn, bar: Int, available: [Grams]) -> Bool
 
 // The weight of the bar and both its ends.
 pub fn Turn.weight(self) -> Int? { @bar + plates.weight(try @stack) }
+
+pub fn Turn.recorded_as(self, report: Report) -> Record {
+  claim result.turn == self
+  claim match report {
+    :made => result.outcome is :made and result.reps() == @set.reps
+    :missed => result.outcome is :missed and result.reps() is none
+    :skipped => result.outcome is :skipped and result.reps() is none
+    :counted(reps) => result.reps() == Int(reps)
+      and if reps < @set.reps { result.outcome is :missed } else { result.outcome is :made }
+  }
+
+  match report {
+    :made => Record { turn: self, outcome: :made }
+    :missed => Record { turn: self, outcome: :missed }
+    :skipped => Record { turn: self, outcome: :skipped }
+    :counted(reps) => Record {
+      turn: self,
+      outcome: if reps < @set.reps { :missed } else { :made },
+      count: if reps == @set.reps and not @set.is_open { none } else { reps },
+    }
+  }
+}
+
+// The reps that she did. It's none for a skip, or a miss that wasn't counted.
+pub fn Record.reps(self) -> Int? {
+  if @count is some(count) { return count }
+  if @outcome is :made { @turn.set.reps } else { none }
+}
 
 // A skipped set's plates never went on.
 pub fn Record.stack_loaded(self) -> Pile? {
@@ -325,19 +360,19 @@ proof fn order_keeps_the_count(
 }
 
 // Moves a turn from the queue to the record. The other turns keep their order and their stacks.
-pub fn Station.record(edit self, at: Size, outcome: Outcome) {
+pub fn Station.record(edit self, at: Size, report: Report) {
   require at < @queue.size
-  claim @done == old @done + [Record { turn: (old @queue)[at], outcome }]
+  claim @done == old @done + [(old @queue)[at].recorded_as(report)]
   claim @queue == (old @queue).without(at)
   claim every member: Int, number: Int {
     @turns(member, number) == (old self).turns(member, number)
   }
 
-  @done.push(Record { turn: @queue.remove(at), outcome })
+  @done.push(@queue.remove(at).recorded_as(report))
 }
 
-// Changes a record's outcome, and returns the record as it was.
-pub fn Station.correct(edit self, at: Size, outcome: Outcome) -> Record {
+// Changes how a set went, and returns the record as it was.
+pub fn Station.correct(edit self, at: Size, report: Report) -> Record {
   require at < @done.size
   claim result == (old @done)[at]
   claim every member: Int, number: Int {
@@ -345,10 +380,10 @@ pub fn Station.correct(edit self, at: Size, outcome: Outcome) -> Record {
   }
 
   claim @done.size == (old @done).size and every other, was in old @done {
-    @done[other] == if other == at { Record { ..was, outcome } } else { was }
+    @done[other] == if other == at { was.turn.recorded_as(report) } else { was }
   }
 
-  replace(edit @done[at], Record { ..@done[at], outcome })
+  replace(edit @done[at], @done[at].turn.recorded_as(report))
 }
 
 // Undoes a record that was made by mistake. The turn goes to the front of its round.

@@ -28,7 +28,7 @@ test "a skipped set leaves the bar as it was" {
 
 test "a new queue doesn't begin with whoever has just lifted" {
   var station = loaded([set_of(1, 1, 35_000)])
-  station.record(0, each(Outcome.made, Outcome.missed))
+  station.record(0, each(Report.made, Report.missed, Report.counted(0)))
   station.load([set_of(1, 2, 35_000), set_of(2, 2, 55_000)], [20_000, 10_000])
   expect station.queue.map(turn => turn.set.member) == [2, 1]
 }
@@ -43,7 +43,7 @@ test "a new queue builds on what's left on the bar" {
 test "taking back the last record puts everything as it was" {
   before = loaded([set_of(1, 1, 35_000), set_of(2, 1, 55_000), set_of(1, 2, 40_000)])
   var station = copy before
-  station.record(0, each(Outcome.all))
+  station.record(0, each(Report.made, Report.missed, Report.skipped, Report.counted(8)))
   _ = station.take_back(0)
   expect station == before
 }

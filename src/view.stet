@@ -9,7 +9,7 @@ import ./cards { Line }
 import ./form
 import ./notation
 import ./plates
-import ./station { Record, Station, Turn }
+import ./station { Station, Turn }
 import ./targets { Best }
 import ./units { Grams, kg, percent }
 

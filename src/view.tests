@@ -2,7 +2,7 @@
 import ./book { Book, Session }
 import ./gym { Gym }
 import ./sample { lama, noura, reem, sample_book, sara, squats, week_1, week_2, with_best_lost }
-import ./station { Outcome }
+import ./station { Outcome, Record }
 
 type Desk { app: App, session: ui.Session = ui.Session.new((80, 24)) }
 
