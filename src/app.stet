@@ -2,7 +2,8 @@
 import ./book { Book }
 import ./cards
 import ./form { Form }
-import ./station { Report, Station }
+import ./notation
+import ./station { Report, Station, Turn }
 import ./units
 
 pub table Screen | title: Str | key: Char {
@@ -14,6 +15,9 @@ pub table Screen | title: Str | key: Char {
 
 pub type Removal = member(Int) | session(Int)
 pub data Notice { text: Text, is_problem: Bool = false }
+
+// How many reps were done in the turn or the record at `at`.
+pub data RepsQuestion { at: Cursor, typed: Text = "", problem: Text? = none }
 
 pub type App {
   pub readonly book: Book,
@@ -34,6 +38,7 @@ pub type App {
   pub removal: Removal? = none,
   // The record that she's being asked to correct or take back.
   pub record_in_question: Cursor? = none,
+  pub reps_question: RepsQuestion? = none,
   // It's shown until the next key.
   pub notice: Notice? = none,
   // The week whose cards the coach has asked for, until they're written.
@@ -124,9 +129,49 @@ pub fn App.select_bar(edit self, bar: Size) { (@bar, @line) = (bar, none) }
 
 pub fn App.select_line(edit self, line: Size) { @line = line }
 
-pub fn App.record(edit self, at: Cursor, report: Report) {
+pub fn App.turn_at(edit self, at: Cursor) -> Turn {
+  cards.lines(@plan(at.session).value[at.bar])[at.line].turn
+}
+
+fn App.is_recorded(edit self, at: Cursor) -> Bool {
+  at.line < @plan(at.session).value[at.bar].done.size
+}
+
+// Only `u` opens a record, so that a stray key can't change one.
+pub fn App.check_is_to_come(edit self, at: Cursor) -> Bool {
+  if @is_recorded(at) { @warn("That set is recorded already.") }
+  not @is_recorded(at)
+}
+
+// Records the turn at the cursor, or corrects the record that's there.
+pub fn App.report(edit self, at: Cursor, report: Report) {
+  @record_in_question = none
+  if @is_recorded(at) { @correct(at, report) } else { @record(at, report) }
+}
+
+// An open set has no planned number to record, so it needs a count.
+pub fn App.report_made(edit self, at: Cursor) {
+  if @turn_at(at).set.is_open { @ask_reps(at) } else { @report(at, :made) }
+}
+
+pub fn App.ask_reps(edit self, at: Cursor) {
+  (@record_in_question, @reps_question) = (none, RepsQuestion { at })
+}
+
+// The question closes, unless it has a problem to show.
+pub fn App.answer_reps(edit self) {
+  question = @reps_question.take() else return
+  reps = notation.read_reps(question.typed) catch e {
+    @reps_question = RepsQuestion { ..question, problem: e.message }
+    return
+  }
+
+  @report(question.at, :counted(reps))
+}
+
+fn App.record(edit self, at: Cursor, report: Report) {
   station = @plan(at.session).value[at.bar]
-  turn = Size.of(at.line - station.done.size) else return @warn("That set is recorded already.")
+  turn = at.line - station.done.size
   member = station.queue[turn].set.member
   outcome = station.queue[turn].recorded_as(report).outcome
   @book.record(at.session, at.bar, turn, report)
@@ -138,7 +183,7 @@ pub fn App.record(edit self, at: Cursor, report: Report) {
 }
 
 pub fn App.mark_absent(edit self, at: Cursor) {
-  member = cards.lines(@plan(at.session).value[at.bar])[at.line].turn.set.member
+  member = @turn_at(at).set.member
   book.mark_absent(edit @book, at.session, member)
   @book_changed()
   @inform("Her remaining sets are skipped: {@book.member(member).name}")
@@ -152,8 +197,7 @@ pub fn App.question_record(edit self, at: Cursor) {
   @record_in_question = Cursor { ..at, line }
 }
 
-pub fn App.correct(edit self, report: Report) {
-  at = @record_in_question.take() else return
+fn App.correct(edit self, at: Cursor, report: Report) {
   @book.correct(at.session, at.bar, at.line, report)
   @book_changed()
 }

@@ -62,9 +62,16 @@ fn bar_panel(edit app: App) {
 
   if chosen != at.line { app.select_line(chosen) }
 
-  if ui.is_pressed(:char(' '), help: "made") { app.record(at, :made) }
-  if ui.is_pressed(:char('m'), help: "missed") { app.record(at, :missed) }
-  if ui.is_pressed(:char('s'), help: "skip") { app.record(at, :skipped) }
+  if ui.is_pressed(:char(' '), help: "made") and app.check_is_to_come(at) { app.report_made(at) }
+  if ui.is_pressed(:char('r'), help: "reps") and app.check_is_to_come(at) { app.ask_reps(at) }
+  if ui.is_pressed(:char('m'), help: "missed") and app.check_is_to_come(at) {
+    app.report(at, :missed)
+  }
+
+  if ui.is_pressed(:char('s'), help: "skip") and app.check_is_to_come(at) {
+    app.report(at, :skipped)
+  }
+
   if ui.is_pressed(:char('a'), help: "absent") { app.mark_absent(at) }
   if ui.is_pressed(:char('u'), help: "undo") { app.question_record(at) }
 }
@@ -83,23 +90,46 @@ fn record_dialog(edit app: App) {
   at = app.record_in_question else return
   station = app.plan(at.session).value[at.bar]
   record = station.done[at.line]
-  ui.dialog("record", "Change this record?", width: :fixed(66), gap: 1, () => {
+  ui.dialog("record", "Change this record?", width: :fixed(72), gap: 1, () => {
     lifted = turn_text(app.book, record.turn, record.reps())
     ui.text("Set {record.turn.set.number}, {record.outcome.name}: {lifted}", style: strong)
     ui.text("Say how it really went, or take it back if it's still to come.")
-    if ui.is_pressed(:char(' '), help: "made") { app.correct(:made) }
-    if ui.is_pressed(:char('m'), help: "missed") { app.correct(:missed) }
-    if ui.is_pressed(:char('s'), help: "skipped") { app.correct(:skipped) }
+    if ui.is_pressed(:char(' '), help: "made") { app.report_made(at) }
+    if ui.is_pressed(:char('r'), help: "reps") { app.ask_reps(at) }
+    if ui.is_pressed(:char('m'), help: "missed") { app.report(at, :missed) }
+    if ui.is_pressed(:char('s'), help: "skipped") { app.report(at, :skipped) }
     if ui.is_pressed(:char('u'), help: "take back") { app.take_back() }
     if ui.is_pressed(:escape, help: "keep") { app.record_in_question = none }
     ui.key_help()
   })
 }
 
+fn reps_dialog(edit app: App) {
+  at = app.reps_question?.at else return
+  turn = app.turn_at(at)
+  heading = "Set {turn.set.number}: {turn_text(app.book, turn, none)}"
+  edit question = app.reps_question else return
+  var is_answered = false, is_canceled = false
+  ui.dialog("reps", "How many reps did she do?", width: :fixed(72), gap: 1, () => {
+    ui.text(heading, style: strong)
+    is_answered = ui.text_input("count", edit question.typed, placeholder: "0 to 999")
+    if question.problem is some(problem) { ui.text(problem, style: alarm) }
+    ui.label("Enter save   Esc cancel", style: muted)
+    if ui.is_pressed(:char('s'), mods: :ctrl) { is_answered = true }
+    if ui.is_pressed(:escape) { is_canceled = true }
+  })
+
+  if is_canceled { app.reps_question = none }
+  if is_answered { app.answer_reps() }
+}
+
 // Those before the selected bar give way to it if they don't all fit.
 fn bar_tabs(edit app: App, id: Int, selected: Size) {
   stations = app.plan(id).value
   var runs = List<Run>()
+
+  // The bottom row has no room to list these keys.
+  if stations.size > 1 { runs.push(Run { text: "←→ ", style: muted }) }
   for bar in max(selected - 2, 0)..stations.size {
     weight = if stations[bar].lacks_a_bar() { "gone" } else { "{kg(stations[bar].bar)} kg" }
     text = " Bar {bar + 1}: {weight}, {progress(stations[bar..bar + 1])} "
@@ -109,7 +139,7 @@ fn bar_tabs(edit app: App, id: Int, selected: Size) {
   ui.styled_text(runs, wraps: false)
   if stations.size == 1 { return }
   if ui.is_pressed(:left) { app.select_bar((selected - 1).floor_mod(stations.size)) }
-  if ui.is_pressed(:right, help: "bar") { app.select_bar((selected + 1) % stations.size) }
+  if ui.is_pressed(:right) { app.select_bar((selected + 1) % stations.size) }
 }
 
 fn turn_caption(book: Book, station: Station, line: Line, position: Size) {

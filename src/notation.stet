@@ -2,6 +2,7 @@
 import unicode
 import ./book { Block, Count }
 import ./gym { PlateCount }
+import ./station { Reps }
 import ./units { Grams, Permille, kg, percent }
 
 // The message says what to type instead.
@@ -47,6 +48,15 @@ pub fn read_count(text: Str) -> Count {
   some(some(count)) = number
     else fail Unreadable { message: "\"{text}\" isn't a whole number from 1 to 999." }
   count
+}
+
+// A sign is refused, since "+3" could mean three more than were planned.
+pub fn read_reps(text: Str) -> Reps {
+  if in_ascii(text).parse_digits(10) is some(number) and Reps.of(number) is some(reps) {
+    return reps
+  }
+
+  fail Unreadable { message: "The reps are a whole number from 0 to 999." }
 }
 
 pub fn read_percent(text: Str) -> Permille {

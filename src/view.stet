@@ -51,6 +51,7 @@ pub fn show(edit app: App) {
   form_dialog(edit app)
   removal_dialog(edit app)
   record_dialog(edit app)
+  reps_dialog(edit app)
 }
 
 fn status_lines(app: App) {

@@ -178,7 +178,8 @@ test "a set is recorded only once, and a finished bar says so" {
   expect desk.press("2u").contains("Nothing is recorded")
   expect desk.press("  s ").contains("All done")
   finished = desk.app.book
-  expect desk.press("m").contains("recorded already") and desk.app.book == finished
+  expect desk.press(each(" ", "r", "m", "s")).contains("recorded already")
+    and desk.app.book == finished
 }
 
 test "an absent member's turns are skipped, and the changes allow for that" {
@@ -427,6 +428,8 @@ test "every kind of change is saved, and shows in plans that were drawn before i
   keys = each(
     "2 ",
     "2m",
+    "2r7\r",
+    "2{right}ur3\r",
     "2s",
     "2a",
     "2{right}uu",
@@ -614,4 +617,59 @@ test "an open set is shown with its plus, and is loaded like any other" {
   expect row(desk.press(""), "59.5").starts_with("[ ] 3 5+ 59.5 57.5")
   expect row(cards.for_week(desk.app.book, 1), "59.5").starts_with("[ ] 3 5+ 59.5 57.5")
   expect desk.press("1").contains("2x5@75%, 1x5+@85%")
+}
+
+fn Desk.card_row(self, text: Str) -> Text { row(cards.for_week(@app.book, 1), text) }
+
+test "Space asks for the reps of an open set, and r for those of any" {
+  var desk = noura_alone()
+  expect desk.press("r3\r").contains("Down 5% from the next set: Noura")
+  expect row(desk.press(""), "3/5").starts_with("missed 1 3/5 52.5 52.5")
+  expect desk.press(" {each(" ", "r")}").contains("How many reps")
+  screen = desk.press("{each("8", "٨")}\r")
+  expect screen.contains("Recorded as made: 55 kg for 8/5+ reps")
+  expect row(screen, "56.525").starts_with("made 3 8/5+")
+  expect desk.card_row("56.525").starts_with("made 3 8/5+")
+}
+
+test "reps that aren't from 0 to 999 are refused, and Esc records nothing" {
+  var desk = noura_alone()
+  _ = desk.press(each("  r", "   ", " ur", "   9\ru "))
+  before = desk.app.book
+  expect desk.press("{each("-1", "2.5", "1000", "", "+3")}\r")
+    .contains("a whole number from 0 to 999")
+  screen = desk.press("{clear}8{escape}")
+  expect not screen.contains("How many reps") and screen.contains("Set aside")
+  expect desk.app.book == before
+}
+
+test "no reps is a miss, and m and s record no count" {
+  var desk = noura_alone()
+  (keys, shown) = each((" 0\r", "missed 3 0/5+"), ("m", "missed 3 5+"), ("s", "skipped 3 5+"))
+  _ = desk.press("  {keys}")
+  expect desk.card_row("59.5").starts_with(shown)
+}
+
+test "the same keys correct a record" {
+  var desk = noura_alone()
+  expect desk.press("   6\ru").contains("Set 3, made: 57.5 kg for 6/5+ reps")
+  (keys, shown) = each(
+    (" 9\r", "made 3 9/5+"),
+    ("r4\r", "missed 3 4/5+"),
+    ("m", "missed 3 5+"),
+    ("s", "skipped 3 5+"),
+  )
+  _ = desk.press(keys)
+  expect desk.card_row("59.5").starts_with(shown)
+  _ = desk.press("{up}{up}ur7\r")
+  expect desk.card_row("52.5").starts_with("made 1 7/5")
+  _ = desk.press("{up}{up}u ")
+  expect desk.card_row("52.5").starts_with("made 1 5 ")
+}
+
+test "the floor lists all of its keys at 80 columns" {
+  var desk = desk_with(sample_book())
+  keys = row(desk.press("2"), "absent")
+  expect row(desk.press(""), "Bar 1").starts_with("←→")
+  expect keys.contains("r reps") and keys.ends_with("q quit")
 }
