@@ -6,7 +6,7 @@ import ./floor
 import ./gym { Gym }
 import ./plates { Pile }
 import ./station { Record, Report, Station, Turn, WorkSet, can_be_lifted, copies, left_on_bar }
-import ./targets { Best, Miss, Place, Rule, after_misses, is_earlier_session, other_misses }
+import ./targets { Best, Effect, Place, Rule, is_earlier_session, working_best }
 import ./units { Grams, Permille }
 
 pub type Count = Int where 1 <= it <= 999
@@ -121,7 +121,7 @@ spec fn is_reentered(before: Best?, entered: Grams?, after: Best?) -> Bool {
   weight = entered else return after is none
   now = after else return false
   if before is some(was) and was.weight == weight { return now == was }
-  now.weight == weight and now.misses.is_empty()
+  now.weight == weight and now.adjustments.is_empty()
 }
 
 // Adds a member, or changes the one with this id, and returns her id. A best lift that has changed
@@ -179,7 +179,7 @@ pub fn Book.save_member(
     }
 
     had = @best(member_id, lift)
-    bests[lift] = if had is some(best) and best.weight == weight { best } else { Best { weight } }
+    bests[lift] = if had is some(best) and best.weight == weight { best } else { Best(weight) }
   }
 
   @members[member_id] = Member { name, group, bests }
@@ -343,8 +343,8 @@ spec fn Book.is_current(self, id: Int, set: WorkSet) -> Bool {
     and set.share_of_best == block.share_of_best
     and @best(set.member, session.lift) is some(best)
     and set.target
-      == after_misses(best.weight, best.misses, session.place(id, set.number)) * set.share_of_best
-        / 1000
+      == working_best(best.weight, best.adjustments, session.place(id, set.number))
+        * set.share_of_best / 1000
 }
 
 // The bars of a session, with their turns.
@@ -526,15 +526,19 @@ spec fn has_same_bars(now: [Station], before: [Station]) -> Bool {
 }
 
 spec fn gained_miss(before: Best?, after: Best?, place: Place, rule: Rule) -> Bool {
-  before is some(was)
-    and after is some(now)
-    and now.weight == was.weight
-    and now.misses == was.misses + [Miss { place, rule }]
+  before is not none and is_adjusted(before, after, place, :cut(rule.cut, rule.start))
 }
 
 spec fn lost_miss(before: Best?, after: Best?, place: Place) -> Bool {
+  is_adjusted(before, after, place, none)
+}
+
+// That place now has this effect, and all else is as it was.
+spec fn is_adjusted(before: Best?, after: Best?, place: Place, effect: Effect?) -> Bool {
   was = before else return after is none
-  after is some(now) and now.weight == was.weight and now.misses == other_misses(was.misses, place)
+  after is some(now) and now.weight == was.weight and every at: Place, its: Effect {
+    now.has_effect(at, its) == if at == place { effect == its } else { was.has_effect(at, its) }
+  }
 }
 
 // Records how a turn went. `bar` and `turn` are positions in the session's plan and in its queue.
@@ -580,7 +584,7 @@ pub fn Book.record(edit self, id: Int, bar: Size, turn: Size, report: Report) {
     session = @session(id)
     edit member = @members.get(set.member) else panic("only members have turns")
     edit best = member.bests.get(session.lift) else panic("a target comes from a best lift")
-    best.add_miss(Miss { place: session.place(id, set.number), rule: @rule })
+    best.adjust(session.place(id, set.number), @rule.for_miss())
   }
 }
 
@@ -642,9 +646,9 @@ pub fn Book.correct(edit self, id: Int, bar: Size, record: Size, report: Report)
   edit member = @members.get(was.turn.set.member) else panic("a member with records isn't removed")
   edit best = member.bests.get(session.lift) else return
   if outcome is not :missed {
-    best.forget_miss(place)
+    best.adjust(place, none)
   } else if was.outcome is not :missed {
-    best.add_miss(Miss { place, rule: @rule })
+    best.adjust(place, @rule.for_miss())
   }
 }
 
@@ -698,6 +702,6 @@ pub fn Book.take_back(edit self, id: Int, bar: Size, record: Size) {
     @begun[id] = stations
   }
 
-  @members[set.member].bests[session.lift].forget_miss(session.place(id, set.number))
+  @members[set.member].bests[session.lift].adjust(session.place(id, set.number), none)
   @settle_bars()
 }

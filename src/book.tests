@@ -1,7 +1,8 @@
 import ./cards
 import ./notation
 import ./sample {
-  lama, noura, older_book, reem, sample_book, sara, squats, week_1, week_2, with_best_lost,
+  book_before_rises, lama, noura, older_book, reem, sample_book, sara, squats, week_1, week_2,
+  with_best_lost,
 }
 
 // The target and the weight on the bar, for each of her sets to come.
@@ -301,6 +302,14 @@ test "an older book's records are on the bar that their session had" {
   expect book.plan(2)[0].done.map(record => (record.turn.bar, record.turn.weight()))
     == [(15_000, 45_000)]
   expect json.decode_saved<Book>(json.encode(book)) == book
+}
+
+test "an older book's misses are put in timetable order, and can still be taken back" {
+  var book = json.decode_saved<Book>(book_before_rises)
+  expect book.best(noura, "Squat")?.weight_now() == 58_193
+  expect json.decode_saved<Book>(json.encode(book)) == book
+  book.take_back(2, 0, 0)
+  expect book.best(noura, "Squat")?.weight_now() == 66_506
 }
 
 fn Book.bars(self) -> List<Grams?> {

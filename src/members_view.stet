@@ -41,5 +41,5 @@ fn members_screen(edit app: App) {
 
 fn best_text(lift: Str, best: Best) -> Text {
   entered = "{lift} {kg(best.weight)}"
-  if best.misses.is_empty() { entered } else { "{entered} (now {kg(best.weight_after_misses())})" }
+  if best.adjustments.is_empty() { entered } else { "{entered} (now {kg(best.weight_now())})" }
 }

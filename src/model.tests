@@ -83,7 +83,7 @@ fn Model.rank(self, id: Int) -> Int {
 fn Model.set(self, id: Int, member: Int, number: Int) -> WorkSet? {
   session = @sessions[id]
   var best = Int(try @bests.get((member, session.lift)))
-  for miss in @misses {
+  for miss in @misses.sorted_by(miss => (@rank(miss.session), miss.set)) {
     if miss.member != member or @sessions[miss.session].lift != session.lift { continue }
     is_later = @rank(id) > @rank(miss.session)
       or (id == miss.session and number > miss.set and miss.start is :next_set)

@@ -53,6 +53,23 @@ pub const older_book = `{"gym":{"bars":[20000],"plates":[[20000,2],[10000,4],[50
   + `{"set":{"member":1,"number":3,"reps":5,"share_of_best":750,"target":45000},`
   + `"stack":[10000,5000]}]}]]],"last_id":2}`
 
+// As it was saved before there were rises. Noura's best is 70.007. She missed week 2's only set at
+// a cut of 5%, and then week 1's at 12.5%.
+pub const book_before_rises = `{"gym":{"bars":[20000],"plates":[[20000,2],[10000,4],[5000,4],[2500,`
+  + `4],[1250,2]]},"rule":{"cut":125,"start":"next_set"},"members":[[1,{"name":"Noura",`
+  + `"group":"Morning","bests":{"Squat":{"weight":70007,"misses":[{"place":{"week":2,"day":1,`
+  + `"session":3,"set":1},"rule":{"cut":50,"start":"next_set"}},{"place":{"week":1,"day":1,`
+  + `"session":2,"set":1},"rule":{"cut":125,"start":"next_set"}}]}}}]],"sessions":[[2,`
+  + `{"group":"Morning","week":1,"day":1,"lift":"Squat","blocks":[{"sets":1,"reps":5,`
+  + `"share_of_best":750}],"bars":2}],[3,{"group":"Morning","week":2,"day":1,"lift":"Squat",`
+  + `"blocks":[{"sets":1,"reps":5,"share_of_best":750}],"bars":2}]],"begun":[[3,`
+  + `[{"stet_version":2,"bar":20000,"is_gone":false,"kit":[10000,5000,1250],`
+  + `"done":[{"turn":{"set":{"member":1,"number":1,"reps":5,"share_of_best":750,"target":52505},`
+  + `"bar":20000,"stack":[10000,5000,1250]},"outcome":"missed"}],"queue":[]}]],[2,`
+  + `[{"stet_version":2,"bar":20000,"is_gone":false,"kit":[10000,5000,1250],`
+  + `"done":[{"turn":{"set":{"member":1,"number":1,"reps":5,"share_of_best":750,"target":52505},`
+  + `"bar":20000,"stack":[10000,5000,1250]},"outcome":"missed"}],"queue":[]}]]],"last_id":3}`
+
 // The book as an older program could save it, with her best squat misspelled.
 pub fn with_best_lost(saved: Book, member: Int) -> Book {
   name = "\"name\":\"{saved.member(member).name}\""

@@ -1,4 +1,5 @@
 // A member's targets, and the coach's rule that lowers them after a miss.
+import json { Json }
 import ./units { Grams, Permille }
 
 // Tenths of a percent.
@@ -14,11 +15,40 @@ pub data Rule { cut: Cut = 50, start: Start = :next_set }
 // Where a set comes in the plan. `session` is an id, which orders the sessions of one day.
 pub data Place { week: Int, day: Int, session: Int, set: Int }
 
-// A miss keeps the rule of its time, so a new rule doesn't reach back.
-pub data Miss { place: Place, rule: Rule }
+// It keeps what the rule said at the time, so a new rule doesn't reach back.
+pub type Effect = | cut(by: Cut, start: Start)
 
-// A member's best in one lift, and the sets that she has missed since it was entered.
-pub data Best { weight: Grams, misses: List<Miss> = [] }
+pub data Adjustment { place: Place, effect: Effect }
+
+// A member's best in one lift, and the cuts that she has had since it was entered.
+pub type Best { pub readonly weight: Grams, pub readonly adjustments: List<Adjustment> = [] }
+  // They're in timetable and set order, however they were recorded, and no place has two.
+  // allow(slow-guard): she has at most one for each set that she has lifted since it was entered.
+  claim every later in 0..@adjustments.size {
+    every earlier in 0..later {
+      comes_before(@adjustments[earlier].place, @adjustments[later].place)
+    }
+  }
+
+pub Best is Json {
+  version = 2
+
+  fn upgrade(take old: BestV1) -> Best {
+    var best = Best(old.weight)
+    for miss in old.misses { best.adjust(miss.place, miss.rule.for_miss()) }
+    best
+  }
+}
+
+// Older books have the misses in the order that they were recorded.
+data BestV1 { weight: Grams, misses: List<Miss> = [] }
+data Miss { place: Place, rule: Rule }
+
+pub BestV1 is Json
+
+pub fn Best.new(weight: Grams) -> Best { Best { weight } }
+
+pub fn Rule.for_miss(self) -> Effect { :cut(@cut, @start) }
 
 // Sessions go by week, then day, then the order in which they were entered.
 pub spec fn is_earlier_session(first: Place, second: Place) -> Bool {
@@ -27,60 +57,83 @@ pub spec fn is_earlier_session(first: Place, second: Place) -> Bool {
   first.session < second.session
 }
 
-// A miss counts against every later session, and the rest of its own if its rule says so.
-pub spec fn counts_against(miss: Miss, place: Place) -> Bool {
-  is_earlier_session(miss.place, place)
-    or (miss.rule.start is :next_set
-      and place == Place { ..miss.place, set: place.set }
-      and place.set > miss.place.set)
+spec fn is_earlier_set(first: Place, second: Place) -> Bool {
+  second == Place { ..first, set: second.set } and first.set < second.set
 }
 
-pub fn Miss.lowers(self, place: Place) -> Bool {
-  claim result == counts_against(self, place)
+fn comes_before(first: Place, second: Place) -> Bool {
+  claim result == (is_earlier_session(first, second) or is_earlier_set(first, second))
 
-  // A miss never reaches back, and always reaches a later week.
+  (first.week, first.day, first.session, first.set)
+    < (second.week, second.day, second.session, second.set)
+}
+
+// A cut counts in every later session, and in the rest of its own if its rule says so.
+pub spec fn counts_at(adjustment: Adjustment, place: Place) -> Bool {
+  is_earlier_session(adjustment.place, place)
+    or (adjustment.effect is :cut(_, :next_set) and is_earlier_set(adjustment.place, place))
+}
+
+fn Adjustment.reaches(self, place: Place) -> Bool {
+  claim result == counts_at(self, place)
+
+  // It never reaches back, and always reaches a later week.
   claim if place == @place or place.week < @place.week { not result }
   claim if place.week > @place.week { result }
 
-  missed_in = (@place.week, @place.day, @place.session)
+  from = (@place.week, @place.day, @place.session)
   session = (place.week, place.day, place.session)
-  if session != missed_in { return session > missed_in }
-  match @rule.start {
-    :next_set => place.set > @place.set
-    :next_session => false
+  if session != from { return session > from }
+  @effect is :cut(_, :next_set) and place.set > @place.set
+}
+
+// One step, which is rounded down to the gram.
+spec fn after_effect(working: Int, effect: Effect) -> Int {
+  match effect {
+    :cut(by, _) => working * (1000 - by) / 1000
   }
 }
 
-// Each miss that counts takes its cut from what the earlier ones left, rounded down to the gram.
-pub spec fn after_misses(weight: Int, misses: [Miss], place: Place) -> Int {
-  last = misses.last() else return weight
-  before = after_misses(weight, misses[..misses.size - 1], place)
-  if counts_against(last, place) { before * (1000 - last.rule.cut) / 1000 } else { before }
+fn Effect.applied_to(self, working: Int) -> Int {
+  claim result == after_effect(working, self)
+
+  match self {
+    :cut(by, _) => working * (1000 - by) / 1000
+  }
+}
+
+// Each adjustment that counts starts from what the earlier ones left.
+pub spec fn working_best(entered: Int, adjustments: [Adjustment], place: Place) -> Int {
+  claim if entered >= 0 { result >= 0 }
+
+  last = adjustments.last() else return entered
+  before = working_best(entered, adjustments[..adjustments.size - 1], place)
+  if counts_at(last, place) { after_effect(before, last.effect) } else { before }
 }
 
 // The weight that the percentages of a set at this place are taken from.
 pub fn Best.working_weight(self, place: Place) -> Int {
-  claim result == after_misses(@weight, @misses, place)
+  claim result == working_best(@weight, @adjustments, place)
   claim 0 <= result <= @weight
 
   var grams = Int(@weight)
-  for miss in @misses {
-    if miss.lowers(place) { grams = grams * (1000 - miss.rule.cut) / 1000 }
+  for adjustment in @adjustments {
+    if adjustment.reaches(place) { grams = adjustment.effect.applied_to(grams) }
   }
 
   grams
 }
 
-// The working weight once all her misses have taken effect.
-pub fn Best.weight_after_misses(self) -> Int {
+// The working weight once all her adjustments have taken effect.
+pub fn Best.weight_now(self) -> Int {
   @working_weight(Place { week: Int.max_value(), day: 1, session: 1, set: 1 })
 }
 
 pub fn Best.target(self, share: Permille, place: Place) -> Int {
-  claim result == after_misses(@weight, @misses, place) * share / 1000
+  claim result == working_best(@weight, @adjustments, place) * share / 1000
 
-  // Until a miss counts against the set, it's the full percentage, to the gram.
-  claim if every miss in @misses { not counts_against(miss, place) } {
+  // Until something counts at the set, it's the full percentage, to the gram.
+  claim if every adjustment in @adjustments { not counts_at(adjustment, place) } {
     result == @weight * share / 1000
   }
 
@@ -90,90 +143,98 @@ pub fn Best.target(self, share: Permille, place: Place) -> Int {
   @working_weight(place) * share / 1000
 }
 
-pub fn Best.add_miss(edit self, miss: Miss) {
-  // The rule: a later set's working weight loses the cut, and any other stays as it was.
-  claim every place: Place {
-    after_misses(@weight, @misses, place)
-      == if counts_against(miss, place) {
-        after_misses(@weight, old @misses, place) * (1000 - miss.rule.cut) / 1000
-      } else {
-        after_misses(@weight, old @misses, place)
-      }
-  }
+// The adjustment at this place, if there is one, has this effect.
+pub spec fn Best.has_effect(self, place: Place, effect: Effect) -> Bool {
+  @adjustments.has(Adjustment { place, effect })
+}
 
+// Replaces whatever was at this place.
+pub fn Best.adjust(edit self, place: Place, effect: Effect?) {
   claim @weight == old @weight
+  claim every at: Place, any_effect: Effect {
+    @has_effect(at, any_effect)
+      == if at == place { effect == any_effect } else { (old self).has_effect(at, any_effect) }
+  }
 
-  @misses.push(miss)
+  @adjustments.retain(other => other.place != place)
+  added = Adjustment { place, effect: effect else return }
+  at = @adjustments.find_where(other => comes_before(place, other.place)) else @adjustments.size
+  @adjustments.insert(at, added)
 }
 
-// The misses of every set but the one at `place`, in the order that they happened.
-pub spec fn other_misses(misses: [Miss], place: Place) -> [Miss] {
-  misses.filter(miss => miss.place != place)
+// Whatever only `lower` has is a cut, and `higher` has nothing of its own, as far as they count
+// here.
+pub spec fn is_no_kinder(lower: [Adjustment], higher: [Adjustment], place: Place) -> Bool {
+  every its in higher { lower.has(its) or not counts_at(its, place) }
 }
 
-pub fn Best.forget_miss(edit self, place: Place) {
-  claim @weight == old @weight and @misses == other_misses(old @misses, place)
-
-  @misses.retain(miss => miss.place != place)
+spec fn is_in_order(adjustments: [Adjustment]) -> Bool {
+  every later in 0..adjustments.size {
+    every earlier in 0..later {
+      comes_before(adjustments[earlier].place, adjustments[later].place)
+    }
+  }
 }
 
-// The harm: taking a miss back never costs her weight, or moves a set that it hadn't lowered.
-pub proof fn forgetting_only_gives_back(
-  weight: Grams,
-  misses: [Miss],
-  forgotten: Place,
+proof fn no_kinder_is_no_heavier(
+  entered: Grams,
+  lower: [Adjustment],
+  higher: [Adjustment],
   place: Place,
 ) {
-  claim 0
-    <= after_misses(weight, misses, place)
-    <= after_misses(weight, other_misses(misses, forgotten), place)
-  claim if every miss in misses { miss.place != forgotten or not counts_against(miss, place) } {
-    after_misses(weight, misses, place)
-      == after_misses(weight, other_misses(misses, forgotten), place)
-  }
+  require is_in_order(lower), is_in_order(higher), is_no_kinder(lower, higher, place)
+  claim working_best(entered, lower, place) <= working_best(entered, higher, place)
 
-  if misses.size > 0 {
-    forgetting_only_gives_back(weight, misses[..misses.size - 1], forgotten, place)
+  if lower.last() is some(last) and not higher.has(last) {
+    no_kinder_is_no_heavier(entered, lower[..lower.size - 1], higher, place)
+  } else if higher.last() is some(last) and not lower.has(last) {
+    no_kinder_is_no_heavier(entered, lower, higher[..higher.size - 1], place)
+  } else if lower.size > 0 {
+    no_kinder_is_no_heavier(entered, lower[..lower.size - 1], higher[..higher.size - 1], place)
   }
 }
 
-// A set's only miss leaves no trace once it's forgotten, whatever was missed before or since.
-pub proof fn a_forgotten_miss_leaves_no_trace(before: [Miss], miss: Miss, since: [Miss]) {
-  require every other in before + since { other.place != miss.place }
-  claim other_misses(before + [miss] + since, miss.place) == before + since
+// `with_it` is `without` and this one adjustment, wherever that falls among the others.
+pub spec fn differ_by(with_it: Best, without: Best, extra: Adjustment) -> Bool {
+  with_it.weight == without.weight and every its: Adjustment {
+    with_it.adjustments.has(its) == (its == extra or without.adjustments.has(its))
+  }
 }
 
-// The harm: failing a set never earns a heavier one.
+// The harm: failing a set never earns a heavier one, and taking the miss back never costs her
+// weight. Neither moves a set that the miss doesn't count at.
 pub proof fn a_miss_never_raises_a_target(
-  before: Best,
-  after: Best,
-  miss: Miss,
+  with_it: Best,
+  without: Best,
+  miss: Adjustment,
   share: Permille,
   place: Place,
 ) {
-  require after.weight == before.weight, after.misses == before.misses + [miss]
-  claim after.target(share, place) <= before.target(share, place)
+  require differ_by(with_it, without, miss)
+  claim with_it.target(share, place) <= without.target(share, place)
+  claim counts_at(miss, place) or with_it.target(share, place) == without.target(share, place)
+
+  no_kinder_is_no_heavier(with_it.weight, with_it.adjustments, without.adjustments, place)
+  if not counts_at(miss, place) {
+    no_kinder_is_no_heavier(with_it.weight, without.adjustments, with_it.adjustments, place)
+  }
 }
 
-// Nor does the cut get lost on the way to a later target, beyond a gram of rounding.
-pub proof fn a_miss_lowers_a_later_target(
-  before: Best,
-  after: Best,
-  miss: Miss,
-  share: Permille,
+// Nor does the cut get lost on the way to a later set, beyond a gram of rounding for each cut after
+// it.
+pub proof fn a_miss_lowers_a_later_working_best(
+  entered: Grams,
+  earlier: [Adjustment],
+  miss: Adjustment,
+  by: Cut,
+  later: [Adjustment],
   place: Place,
 ) {
-  require after.weight == before.weight, after.misses == before.misses + [miss]
-  require counts_against(miss, place)
-  claim 1000 * after.target(share, place)
-    <= (before.target(share, place) + 1) * (1000 - miss.rule.cut)
+  require any start in Start.all { miss.effect == :cut(by, start) }, counts_at(miss, place)
+  claim 1000 * working_best(entered, earlier + [miss] + later, place)
+    <= (working_best(entered, earlier + later, place) + later.size) * (1000 - by)
 
-  cut_carries_over(after_misses(before.weight, before.misses, place), 1000 - miss.rule.cut, share)
-}
-
-proof fn cut_carries_over(weight: Int, kept: Int, share: Int) {
-  require weight >= 0, kept >= 0, share >= 0
-  claim 1000 * (weight * kept / 1000 * share / 1000) <= (weight * share / 1000 + 1) * kept
-
-  prove 1000 * (weight * kept / 1000) * share <= weight * kept * share
+  if later.size > 0 {
+    a_miss_lowers_a_later_working_best(entered, earlier, miss, by, later[..later.size - 1], place)
+  }
 }

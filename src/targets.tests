@@ -1,13 +1,13 @@
 const missed = Place { week: 2, day: 3, session: 7, set: 2 }
 
 fn after_one_miss(start: Start) -> Best {
-  var best = Best { weight: 100_000 }
-  best.add_miss(Miss { place: missed, rule: Rule { cut: 100, start } })
+  var best = Best(100_000)
+  best.adjust(missed, :cut(100, start))
   best
 }
 
 test "a target is a percentage of the best lift, rounded down to the gram" {
-  expect Best { weight: 62_500 }.target(725, missed) == 45_312
+  expect Best(62_500).target(725, missed) == 45_312
 }
 
 test "a miss lowers later sessions, whenever they were entered" {
@@ -38,8 +38,17 @@ test "the rule says whether the rest of the session is lowered" {
 
 test "a second miss takes its cut from what the first left, until it's forgotten" {
   var best = after_one_miss(:next_set)
-  best.add_miss(Miss { place: Place { ..missed, set: 3 }, rule: Rule { cut: 50 } })
+  best.adjust(Place { ..missed, set: 3 }, :cut(50, :next_set))
   expect best.target(1000, Place { ..missed, set: 4 }) == 85_500
-  best.forget_miss(missed)
+  best.adjust(missed, none)
   expect best.target(1000, Place { ..missed, set: 4 }) == 95_000
+}
+
+test "cuts apply in timetable and set order, however they were recorded" {
+  later = each(Place { ..missed, set: 3 }, Place { ..missed, week: 3, set: 1 })
+  var cuts = [(missed, Cut(125)), (later, Cut(50))]
+  if each(true, false) { cuts.reverse() }
+  var best = Best(70_007)
+  for (place, by) in cuts { best.adjust(place, :cut(by, :next_set)) }
+  expect best.weight_now() == 58_193  // The other order rounds to 58.192.
 }
