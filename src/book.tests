@@ -312,6 +312,11 @@ test "an older book's misses are put in timetable order, and can still be taken 
   expect book.best(noura, "Squat")?.weight_now() == 66_506
 }
 
+test "an older book has the rise that a new one starts with" {
+  expect json.decode_saved<Book>(book_before_rises).rule
+    == Rule { cut: 125, rise: 25, extra_reps: 2 }
+}
+
 fn Book.bars(self) -> List<Grams?> {
   @plan(week_1).map(station => if station.is_gone { none } else { station.bar })
 }

@@ -3,7 +3,7 @@ import unicode
 import ./book { Book, Day, Session }
 import ./gym { Gym }
 import ./notation { Unreadable }
-import ./targets { Cut, Rule, Start }
+import ./targets { Cut, ExtraReps, Rule, Start }
 import ./units { Grams, kg, percent }
 
 pub type Subject = equipment | rule | member(id: Int?) | session(id: Int?)
@@ -35,10 +35,12 @@ table start_word(start: Start) -> Str {
 pub fn for_rule(rule: Rule) -> Form {
   Form {
     subject: :rule,
-    title: "After a missed set",
+    title: "The rule for misses and rises",
     fields: [
-      Field { label: "Lower targets by", example: "5%", value: percent(rule.cut) },
+      Field { label: "A miss lowers by", example: "5%", value: percent(rule.cut) },
       Field { label: "From her next", example: "set, or session", value: start_word(rule.start) },
+      Field { label: "A rise adds", example: "2.5%, or 0 for none", value: percent(rule.rise) },
+      Field { label: "Extra reps for it", example: "2", value: "{rule.extra_reps}" },
     ],
   }
 }
@@ -113,7 +115,12 @@ pub fn Form.submit(self, edit book: Book) -> Int? {
       bars: @read(0, notation.read_bars),
       plates: @read(1, notation.read_plates),
     })
-    :rule => book.set_rule(Rule { cut: @read(0, read_cut), start: @read(1, read_start) })
+    :rule => book.set_rule(Rule {
+      cut: @read(0, read_cut),
+      start: @read(1, read_start),
+      rise: @read(2, notation.read_rise),
+      extra_reps: @read(3, read_extra_reps),
+    })
     :member(id) => return @submit_member(edit book, id)
     :session(id) => return @submit_session(edit book, id)
   }
@@ -192,4 +199,12 @@ fn read_cut(text: Str) -> Cut {
 fn read_start(text: Str) -> Start {
   Start.all.first_where(start => start_word(start) == text.trim().lower_ascii())
     else fail Unreadable { message: "Type set or session." }
+}
+
+fn read_extra_reps(text: Str) -> ExtraReps {
+  if notation.read_number(text) is some(number) and ExtraReps.of(number) is some(reps) {
+    return reps
+  }
+
+  fail Unreadable { message: "The extra reps are a whole number from 0 to 99." }
 }

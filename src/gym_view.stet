@@ -8,6 +8,7 @@ fn gym_screen(edit app: App) {
     ui.text(
       "A missed set lowers her targets in that lift by {percent(rule.cut)}, {rule.start.words}."
     )
+    ui.text(rise_text(rule))
     if gym.bars.is_empty() {
       ui.text("Press e to enter the gym's bars and plates.", style: strong)
     } else {
@@ -23,6 +24,12 @@ fn gym_screen(edit app: App) {
 
   if ui.is_pressed(:char('e'), help: "edit equipment") { app.form = form.for_equipment(gym) }
   if ui.is_pressed(:char('r'), help: "change the rule") { app.form = form.for_rule(rule) }
+}
+
+fn rise_text(rule: Rule) -> Text {
+  if rule.rise == 0 { return "Rises are off." }
+  "Making all her sets, with {rule.extra_reps.with_noun("extra rep", "extra reps")} in an open one, "
+    + "raises her targets in that lift by up to {percent(rule.rise)}, from the next session."
 }
 
 fn plate_row(plate: Int, count: Int) {

@@ -3,6 +3,7 @@ import unicode
 import ./book { Block, Count }
 import ./gym { PlateCount }
 import ./station { Reps }
+import ./targets { Rise }
 import ./units { Grams, Permille, kg, percent }
 
 // The message says what to type instead.
@@ -62,6 +63,14 @@ pub fn read_reps(text: Str) -> Reps {
 pub fn read_percent(text: Str) -> Permille {
   units.parse_percent(in_ascii(text))
     else fail Unreadable { message: "\"{text}\" isn't a percentage from 0.1 to 200." }
+}
+
+pub fn read_rise(text: Str) -> Rise {
+  if units.parse_tenths(in_ascii(text)) is some(tenths) and Rise.of(tenths) is some(rise) {
+    return rise
+  }
+
+  fail Unreadable { message: "The rise is a percentage from 0 to 20, in tenths." }
 }
 
 fn read_weight(text: Str) -> Grams {

@@ -4,13 +4,23 @@ import ./units { Grams, Permille }
 
 // Tenths of a percent.
 pub type Cut = Int where 1 <= it <= 999
+pub type Rise = Int where 0 <= it <= 200
+
+pub type ExtraReps = Int where 0 <= it <= 99
 
 pub table Start | words: Str {
   next_set      | "from the next set"
   next_session  | "from the next session"
 }
 
-pub data Rule { cut: Cut = 50, start: Start = :next_set }
+// `cut` and `start` are for a miss. `rise` is for beating an open set by `extra_reps`, unless
+// it's 0.
+pub data Rule {
+  cut: Cut = 50,
+  start: Start = :next_set,
+  rise: Rise = 25,
+  extra_reps: ExtraReps = 2,
+}
 
 // Where a set comes in the plan. `session` is an id, which orders the sessions of one day.
 pub data Place { week: Int, day: Int, session: Int, set: Int }

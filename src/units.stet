@@ -23,10 +23,10 @@ pub fn parse_kg(text: Str) -> Grams? {
   Grams.of(kilograms.units)
 }
 
-pub fn parse_percent(text: Str) -> Permille? {
-  number = try Percent.read(text.trim().trim_suffix("%").trim())
-  Permille.of(number.units)
-}
+// Returns any percentage, in tenths.
+pub fn parse_tenths(text: Str) -> Int? { Percent.read(text.trim().trim_suffix("%").trim())?.units }
+
+pub fn parse_percent(text: Str) -> Permille? { Permille.of(try parse_tenths(text)) }
 
 expect kg(42_500) == "42.5" and kg(100_000) == "100" and kg(125) == "0.125" and kg(0) == "0"
 expect percent(725) == "72.5%" and percent(1000) == "100%"

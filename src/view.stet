@@ -10,7 +10,7 @@ import ./form
 import ./notation
 import ./plates
 import ./station { Station, Turn }
-import ./targets { Best }
+import ./targets { Best, Rule }
 import ./units { Grams, kg, percent }
 
 part plan_view, floor_view, members_view, gym_view, form_view

@@ -46,8 +46,21 @@ test "Esc drops what was typed" {
 test "the coach sets her rule" {
   var desk = desk_with(Book.new())
   expect desk.press("4r{clear}100{save}").contains("under 100%")
-  expect desk.press("{clear}7.5\r{clear}week\r").contains("Type set or session.")
-  expect desk.press("{clear}Session\r").contains("by 7.5%, from the next session")
+  expect desk.press("{clear}7.5\r{clear}week{save}").contains("Type set or session.")
+  expect desk.press("{clear}Session{save}").contains("by 7.5%, from the next session")
+}
+
+test "the coach sets the rise, and the extra reps that earn it" {
+  var desk = desk_with(Book.new())
+  expect row(desk.press("4"), "2 extra reps").contains("Making all her sets")
+    and desk.press("").contains("2.5%")
+  expect desk.press("r\r\r{clear}{each("20.1", "-1", "2.55", "")}{save}").contains("from 0 to 20")
+  expect desk.press("{clear}٢٠\r{clear}{each("100", "-1", "1.5", "")}\r").contains("from 0 to 99")
+  expect desk.app.book == Book.new()
+  _ = desk.press("{clear}99\r")
+  expect desk.app.book.rule == Rule { rise: 200, extra_reps: 99 }
+  expect desk.press("r\r\r{clear}0%\r{clear}0\r").contains("Rises are off.")
+  expect desk.app.book.rule == Rule { rise: 0, extra_reps: 0 }
 }
 
 test "members are added, and a group or a lift keeps its first spelling" {
