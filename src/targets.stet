@@ -1,4 +1,4 @@
-// A member's targets, and the coach's rule that lowers them after a miss.
+// A member's targets, and the coach's rule that lowers and raises them.
 import json { Json }
 import ./units { Grams, Permille }
 
@@ -25,12 +25,13 @@ pub data Rule {
 // Where a set comes in the plan. `session` is an id, which orders the sessions of one day.
 pub data Place { week: Int, day: Int, session: Int, set: Int }
 
-// It keeps what the rule said at the time, so a new rule doesn't reach back.
-pub type Effect = | cut(by: Cut, start: Start)
+// It keeps what the rule said at the time, so a new rule doesn't reach back. `estimate` is the
+// highest from her open sets in that session.
+pub type Effect = cut(by: Cut, start: Start) | rise(by: Rise, estimate: Grams?)
 
 pub data Adjustment { place: Place, effect: Effect }
 
-// A member's best in one lift, and the cuts that she has had since it was entered.
+// A member's best in one lift, and the cuts and rises that she has had since it was entered.
 pub type Best { pub readonly weight: Grams, pub readonly adjustments: List<Adjustment> = [] }
   // They're in timetable and set order, however they were recorded, and no place has two.
   // allow(slow-guard): she has at most one for each set that she has lifted since it was entered.
@@ -78,7 +79,7 @@ fn comes_before(first: Place, second: Place) -> Bool {
     < (second.week, second.day, second.session, second.set)
 }
 
-// A cut counts in every later session, and in the rest of its own if its rule says so.
+// Each counts in every later session. A cut counts in the rest of its own if its rule says so.
 pub spec fn counts_at(adjustment: Adjustment, place: Place) -> Bool {
   is_earlier_session(adjustment.place, place)
     or (adjustment.effect is :cut(_, :next_set) and is_earlier_set(adjustment.place, place))
@@ -98,17 +99,25 @@ fn Adjustment.reaches(self, place: Place) -> Bool {
 }
 
 // One step, which is rounded down to the gram.
-spec fn after_effect(working: Int, effect: Effect) -> Int {
+spec fn after_effect(entered: Int, working: Int, effect: Effect) -> Int {
   match effect {
     :cut(by, _) => working * (1000 - by) / 1000
+    :rise(by, estimate) => {
+      ceiling = if estimate is some(grams) and grams > entered { Int(grams) } else { entered }
+      if working >= ceiling { working } else { min(working + working * by / 1000, ceiling) }
+    }
   }
 }
 
-fn Effect.applied_to(self, working: Int) -> Int {
-  claim result == after_effect(working, self)
+fn Best.step(self, working: Int, effect: Effect) -> Int {
+  claim if working >= 0 { result == after_effect(@weight, working, effect) }
 
-  match self {
+  match effect {
     :cut(by, _) => working * (1000 - by) / 1000
+    :rise(by, estimate) => {
+      ceiling = max(@weight, estimate else @weight)
+      max(working, min(working * (1000 + by) / 1000, ceiling))
+    }
   }
 }
 
@@ -118,17 +127,24 @@ pub spec fn working_best(entered: Int, adjustments: [Adjustment], place: Place) 
 
   last = adjustments.last() else return entered
   before = working_best(entered, adjustments[..adjustments.size - 1], place)
-  if counts_at(last, place) { after_effect(before, last.effect) } else { before }
+  if counts_at(last, place) { after_effect(entered, before, last.effect) } else { before }
+}
+
+// Her entered best is at least this weight, or else a rise that counts here has such an estimate.
+pub spec fn Best.allows(self, grams: Int, place: Place) -> Bool {
+  grams <= @weight or any its in @adjustments {
+    counts_at(its, place) and its.effect is :rise(_, some(estimate)) and grams <= estimate
+  }
 }
 
 // The weight that the percentages of a set at this place are taken from.
 pub fn Best.working_weight(self, place: Place) -> Int {
   claim result == working_best(@weight, @adjustments, place)
-  claim 0 <= result <= @weight
+  claim result >= 0 and @allows(result, place)
 
   var grams = Int(@weight)
   for adjustment in @adjustments {
-    if adjustment.reaches(place) { grams = adjustment.effect.applied_to(grams) }
+    if adjustment.reaches(place) { grams = @step(grams, adjustment.effect) }
   }
 
   grams
@@ -147,8 +163,8 @@ pub fn Best.target(self, share: Permille, place: Place) -> Int {
     result == @weight * share / 1000
   }
 
-  // Nobody is asked for more than the coach's percentage of her best.
-  claim 0 <= result * 1000 <= @weight * share
+  // Nobody is asked for more than the coach's percentage of her working best.
+  claim 0 <= result * 1000 <= @working_weight(place) * share
 
   @working_weight(place) * share / 1000
 }
@@ -172,10 +188,15 @@ pub fn Best.adjust(edit self, place: Place, effect: Effect?) {
   @adjustments.insert(at, added)
 }
 
-// Whatever only `lower` has is a cut, and `higher` has nothing of its own, as far as they count
-// here.
-pub spec fn is_no_kinder(lower: [Adjustment], higher: [Adjustment], place: Place) -> Bool {
-  every its in higher { lower.has(its) or not counts_at(its, place) }
+// Of those that count here, any that only `lower` has is a cut, and any that only `higher` has is a
+// rise.
+spec fn is_no_kinder(lower: [Adjustment], higher: [Adjustment], place: Place) -> Bool {
+  (every its in lower {
+    higher.has(its) or its.effect is :cut(_, _) or not counts_at(its, place)
+  })
+    and every its in higher {
+      lower.has(its) or its.effect is :rise(_, _) or not counts_at(its, place)
+    }
 }
 
 spec fn is_in_order(adjustments: [Adjustment]) -> Bool {
@@ -220,7 +241,7 @@ pub proof fn a_miss_never_raises_a_target(
   share: Permille,
   place: Place,
 ) {
-  require differ_by(with_it, without, miss)
+  require differ_by(with_it, without, miss), miss.effect is :cut(_, _)
   claim with_it.target(share, place) <= without.target(share, place)
   claim counts_at(miss, place) or with_it.target(share, place) == without.target(share, place)
 
@@ -230,8 +251,27 @@ pub proof fn a_miss_never_raises_a_target(
   }
 }
 
-// Nor does the cut get lost on the way to a later set, beyond a gram of rounding for each cut after
-// it.
+// The harm: doing well never costs her weight, or moves a set of that session or an earlier one.
+pub proof fn a_rise_never_lowers_a_target(
+  with_it: Best,
+  without: Best,
+  rise: Adjustment,
+  share: Permille,
+  place: Place,
+) {
+  require differ_by(with_it, without, rise), rise.effect is :rise(_, _)
+  claim with_it.target(share, place) >= without.target(share, place)
+  claim is_earlier_session(rise.place, place)
+    or with_it.target(share, place) == without.target(share, place)
+
+  no_kinder_is_no_heavier(with_it.weight, without.adjustments, with_it.adjustments, place)
+  if not counts_at(rise, place) {
+    no_kinder_is_no_heavier(with_it.weight, with_it.adjustments, without.adjustments, place)
+  }
+}
+
+// A cut doesn't get lost on the way to a later set, beyond a gram of rounding for each cut after
+// it. Only a later rise can win it back.
 pub proof fn a_miss_lowers_a_later_working_best(
   entered: Grams,
   earlier: [Adjustment],
@@ -240,7 +280,8 @@ pub proof fn a_miss_lowers_a_later_working_best(
   later: [Adjustment],
   place: Place,
 ) {
-  require any start in Start.all { miss.effect == :cut(by, start) }, counts_at(miss, place)
+  require miss.effect is :cut(its, _) and its == by, counts_at(miss, place)
+  require every next in later { next.effect is :cut(_, _) or not counts_at(next, place) }
   claim 1000 * working_best(entered, earlier + [miss] + later, place)
     <= (working_best(entered, earlier + later, place) + later.size) * (1000 - by)
 

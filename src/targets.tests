@@ -52,3 +52,33 @@ test "cuts apply in timetable and set order, however they were recorded" {
   for (place, by) in cuts { best.adjust(place, :cut(by, :next_set)) }
   expect best.weight_now() == 58_193  // The other order rounds to 58.192.
 }
+
+const earned = Place { ..missed, set: 0 }
+
+test "a rise adds its percentage, up to the estimate" {
+  (estimate, expected) = each(
+    (some(Grams(72_833)), 71_750),
+    (some(Grams(70_916)), 70_916),
+    (some(Grams(49_000)), 70_000),
+    (none, 70_000),
+  )
+  var best = Best(70_000)
+  best.adjust(earned, :rise(25, estimate))
+  expect best.working_weight(Place { ..earned, session: 8 }) == expected
+  expect best.working_weight(each(Place { ..earned, set: 9 }, Place { ..earned, day: 2 })) == 70_000
+}
+
+test "a rise wins back an earlier cut whatever the estimate, up to her entered best" {
+  (by, expected) = each((Rise(25), 68_162), (Rise(200), 70_000))
+  var best = Best(70_000)
+  best.adjust(earned, :rise(by, each(none, some(Grams(67_833)))))
+  best.adjust(Place { ..missed, week: 1 }, :cut(50, :next_set))
+  expect best.weight_now() == expected
+}
+
+test "a working best that's over the ceiling stays as it is" {
+  var best = Best(70_000)
+  best.adjust(earned, :rise(25, 72_833))
+  best.adjust(Place { ..earned, week: 3 }, :rise(25, 49_000))
+  expect best.weight_now() == 71_750
+}
