@@ -5,8 +5,9 @@ import json { Json }
 import ./floor
 import ./gym { Gym }
 import ./plates { Pile }
-import ./station { Record, Report, Station, Turn, WorkSet, can_be_lifted, copies, left_on_bar }
-import ./targets { Best, Effect, Place, Rule, is_earlier_session, working_best }
+import ./rises
+import ./station { Outcome, Record, Report, Station, WorkSet, can_be_lifted, copies, left_on_bar }
+import ./targets { Best, Effect, Place, Rule, is_earlier_session, whole_session, working_best }
 import ./units { Grams, Permille }
 
 pub type Count = Int where 1 <= it <= 999
@@ -46,8 +47,9 @@ pub type Book {
   claim every method except [record, correct, take_back, set_gym, save_member, settle_bars] {
     identical(@begun, old @begun)
   }
-  // Nor does a change to the gym, the rule or the timetable touch a best lift or its misses.
-  claim every method except [record, correct, take_back, save_member, remove_member] {
+  // Nor does a change to the gym, the rule or the timetable touch a best lift or its cuts and
+  // rises.
+  claim every method except [record, correct, take_back, readjust, save_member, remove_member] {
     identical(@members, old @members)
   }
 
@@ -125,7 +127,7 @@ spec fn is_reentered(before: Best?, entered: Grams?, after: Best?) -> Bool {
 }
 
 // Adds a member, or changes the one with this id, and returns her id. A best lift that has changed
-// is a fresh start, so earlier misses no longer lower it.
+// is a fresh start, so earlier cuts and rises no longer count.
 pub fn Book.save_member(
   edit self,
   id: Int?,
@@ -270,7 +272,7 @@ pub fn Book.lifts(self) -> List<Text> {
 pub fn Book.timetable(self) -> List<Int> {
   claim is_permutation(result, @sessions.keys())
 
-  // It's the order in which misses take effect.
+  // It's the order in which cuts and rises take effect.
   claim every later in 0..result.size {
     every earlier in 0..later {
       @sessions.get(result[earlier]) is some(first)
@@ -334,7 +336,7 @@ spec fn Book.turns_to_come(self, id: Int, bar: Int, member: Int, number: Int) ->
   }
 }
 
-// The set is as the coach wrote it, with the target that the member's best and misses give today.
+// The set is as the coach wrote it, with the target that the member's working best gives today.
 spec fn Book.is_current(self, id: Int, set: WorkSet) -> Bool {
   @sessions.get(id) is some(session)
     and block_of(session.blocks, set.number) is some(block)
@@ -525,20 +527,64 @@ spec fn has_same_bars(now: [Station], before: [Station]) -> Bool {
   now.size == before.size and every bar, station in now { station.bar == before[bar].bar }
 }
 
-spec fn gained_miss(before: Best?, after: Best?, place: Place, rule: Rule) -> Bool {
-  before is not none and is_adjusted(before, after, place, :cut(rule.cut, rule.start))
+// Her records in a session.
+pub fn Book.records_of(self, id: Int, member: Int) -> List<Record> {
+  stations = @begun.get(id) else return []
+  stations.flat_map(station => station.done.filter(record => record.turn.set.member == member))
 }
 
-spec fn lost_miss(before: Best?, after: Best?, place: Place) -> Bool {
-  is_adjusted(before, after, place, none)
+fn Book.rise_earned(self, id: Int, member: Int) -> Effect? {
+  sets = @session(id).blocks.sum(block => Int(block.sets))
+  rises.earned(@records_of(id, member), sets, @rule)
 }
 
-// That place now has this effect, and all else is as it was.
-spec fn is_adjusted(before: Best?, after: Best?, place: Place, effect: Effect?) -> Bool {
-  was = before else return after is none
-  after is some(now) and now.weight == was.weight and every at: Place, its: Effect {
-    now.has_effect(at, its) == if at == place { effect == its } else { was.has_effect(at, its) }
+// Only her best in this lift has changed. The set has a cut just if it's a miss, by today's rule
+// unless it already was one, and the session has the rise that her records earn today, if any.
+spec fn Book.is_readjusted(
+  self,
+  before: Book,
+  id: Int,
+  set: WorkSet,
+  was: Outcome?,
+  now: Outcome?,
+) -> Bool {
+  @sessions.get(id) is some(session) and every member: Int, lift: Text {
+    if member == set.member and lift == session.lift and before.best(member, lift) is some(had) {
+      @best(member, lift) is some(best)
+        and best.weight == had.weight
+        and every at: Place, its: Effect {
+          best.has_effect(at, its)
+            == if at == session.place(id, whole_session) {
+              now is not none and @rise_earned(id, member) == its
+            } else if at == session.place(id, set.number)
+                and not (was == :missed and now == :missed) {
+                  now == :missed and its == :cut(@rule.cut, @rule.start)
+                } else {
+                  had.has_effect(at, its)
+                }
+        }
+    } else {
+      @best(member, lift) == before.best(member, lift)
+    }
   }
+}
+
+// Call it once that set's record has changed. An outcome is none if there was, or is, no record.
+fn Book.readjust(edit self, id: Int, set: WorkSet, was: Outcome?, now: Outcome?) {
+  claim @is_readjusted(old self, id, set, was, now)
+  claim identical(self, Book { ..old self, members: @members })
+
+  rise = if now is none { none } else { @rise_earned(id, set.member) }
+  session = copy @session(id)
+  edit member = @members.get(set.member) else panic("a member with records isn't removed")
+  edit best = member.bests.get(session.lift) else return
+  if now != :missed {
+    best.adjust(session.place(id, set.number), none)
+  } else if was != :missed {
+    best.adjust(session.place(id, set.number), @rule.for_miss())
+  }
+
+  best.adjust(session.place(id, whole_session), rise)
 }
 
 // Records how a turn went. `bar` and `turn` are positions in the session's plan and in its queue.
@@ -557,35 +603,17 @@ pub fn Book.record(edit self, id: Int, bar: Size, turn: Size, report: Report) {
     and has_same_turns(now, (old self).plan(id))
     and has_same_bars(now, (old self).plan(id))
 
-  // Only a miss changes a best lift: hers, in this lift, by the rule of the day.
-  claim if @records(id, bar).last() is some(added) and @sessions.get(id) is some(session) {
-    every member: Int, lift: Text {
-      if added.outcome is :missed and member == added.turn.set.member and lift == session.lift {
-        gained_miss(
-          (old self).best(member, lift),
-          @best(member, lift),
-          session.place(id, added.turn.set.number),
-          @rule,
-        )
-      } else {
-        @best(member, lift) == (old self).best(member, lift)
-      }
-    }
-  }
+  // A miss gets its cut, and her last set may earn a rise.
+  claim @records(id, bar).last() is some(added)
+    and @is_readjusted(old self, id, added.turn.set, none, added.outcome)
 
   claim identical(self, Book { ..old self, members: @members, begun: @begun })
 
   var stations = @plan(id)
   stations[bar].record(turn, report)
-  Record { turn: Turn { set, .. }, outcome, .. } =
-    copy stations[bar].done[stations[bar].done.size - 1]
+  added = copy stations[bar].done[stations[bar].done.size - 1]
   @begun[id] = stations
-  if outcome is :missed {
-    session = @session(id)
-    edit member = @members.get(set.member) else panic("only members have turns")
-    edit best = member.bests.get(session.lift) else panic("a target comes from a best lift")
-    best.adjust(session.place(id, set.number), @rule.for_miss())
-  }
+  @readjust(id, added.turn.set, none, added.outcome)
 }
 
 // Skips all of a member's remaining sets in the session.
@@ -617,42 +645,25 @@ pub fn Book.correct(edit self, id: Int, bar: Size, record: Size, report: Report)
     and has_same_turns(now, (old self).plan(id))
     and has_same_bars(now, (old self).plan(id))
 
-  // That set gains a cut if it has become a miss, and loses its cut if it has stopped being one.
+  // Her cut and her rise follow the record, unless it's just as it was.
   claim (old self).records(id, bar).get(record) is some(was)
-    and @sessions.get(id) is some(session)
-    and every member: Int, lift: Text {
-      (before, after) = ((old self).best(member, lift), @best(member, lift))
-      place = session.place(id, was.turn.set.number)
-      outcome = was.turn.recorded_as(report).outcome
-      is_hers = member == was.turn.set.member and lift == session.lift and before is not none
-      if is_hers and outcome is :missed and was.outcome is not :missed {
-        gained_miss(before, after, place, @rule)
-      } else if is_hers and outcome is not :missed {
-        lost_miss(before, after, place)
-      } else {
-        after == before
-      }
+    and @records(id, bar).get(record) is some(now)
+    and if now == was {
+      identical(@members, old @members)
+    } else {
+      @is_readjusted(old self, id, was.turn.set, was.outcome, now.outcome)
     }
 
   claim identical(self, Book { ..old self, members: @members, begun: @begun })
 
   var stations = @plan(id)
   was = stations[bar].correct(record, report)
-  outcome = stations[bar].done[record].outcome
+  now = copy stations[bar].done[record]
   @begun[id] = stations
-
-  session = @session(id)
-  place = session.place(id, was.turn.set.number)
-  edit member = @members.get(was.turn.set.member) else panic("a member with records isn't removed")
-  edit best = member.bests.get(session.lift) else return
-  if outcome is not :missed {
-    best.adjust(place, none)
-  } else if was.outcome is not :missed {
-    best.adjust(place, @rule.for_miss())
-  }
+  if now != was { @readjust(id, was.turn.set, was.outcome, now.outcome) }
 }
 
-// Undoes a record that was made by mistake, and its cut if it was a miss.
+// Undoes a record that was made by mistake, and the cut or the rise that rested on it.
 pub fn Book.take_back(edit self, id: Int, bar: Size, record: Size) {
   // It's refused just when she has no best in the lift, and then nothing changes.
   claim (old self).records(id, bar).get(record) is some(taken)
@@ -675,33 +686,23 @@ pub fn Book.take_back(edit self, id: Int, bar: Size, record: Size) {
     has_same_turns(now, (old self).plan(id)) and any station in now { station.done.size > 0 }
   }
 
-  // That set's cut goes, and every other stays.
-  claim (old self).records(id, bar).get(record) is some(taken)
-    and @sessions.get(id) is some(session)
-    and every member: Int, lift: Text {
-      if member == taken.turn.set.member and lift == session.lift {
-        lost_miss(
-          (old self).best(member, lift),
-          @best(member, lift),
-          session.place(id, taken.turn.set.number),
-        )
-      } else {
-        @best(member, lift) == (old self).best(member, lift)
-      }
-    }
+  // That set's cut goes, and her rise in the session. Every other stays.
+  claim if succeeds and (old self).records(id, bar).get(record) is some(taken) {
+    @is_readjusted(old self, id, taken.turn.set, taken.outcome, none)
+  }
 
   claim identical(self, Book { ..old self, members: @members, begun: @begun })
 
   var stations = @plan(id)
-  set = stations[bar].take_back(record).turn.set
-  session = copy @session(id)
-  if @best(set.member, session.lift) is none { fail NoBest { lift: session.lift } }
+  taken = stations[bar].take_back(record)
+  lift = @session(id).lift
+  if @best(taken.turn.set.member, lift) is none { fail NoBest { lift } }
   if stations.all(station => station.done.is_empty()) {
     @begun.retain((other, _) => other != id)
   } else {
     @begun[id] = stations
   }
 
-  @members[set.member].bests[session.lift].adjust(session.place(id, set.number), none)
+  @readjust(id, taken.turn.set, taken.outcome, none)
   @settle_bars()
 }

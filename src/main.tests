@@ -50,6 +50,19 @@ test "records and their cuts outlive a power cut, and can still be taken back" w
   })
 }
 
+test "a rise is the same after quitting and opening again" with scenarios {
+  scenarios.run(main, autostart: false, () => {
+    app = open()
+    press(app, "e20\r20x2, 10x4, 5x4, 2.5x4, 1.25x2\r3aNoura\rMorning\rSquat 70\r", "Squat 70")
+    press(app, "1a\r\r\r\r2x5@75, 1x5+@85\r\rc\x13\x1b[A2   8\r", "8/5+")
+    app.type_text("q")
+    expect app.wait_for_exit(1s) == 0
+    press(open(), "3", "Squat 70 (now 71.75)")
+    expect run_command("--cards 1").stdout.contains("8/5+")
+    expect run_command("--cards 2").stdout.contains("60.987    60")
+  })
+}
+
 test "an older book's session moves to a bar that the gym owns, and keeps it" with scenarios {
   scenarios.run(main, autostart: false, () => {
     write_file(book_file, older_book)

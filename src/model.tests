@@ -8,7 +8,7 @@ import ./sample {
   lama, noura, plainly, reem, sample_book, sara, squats, week_1, week_2, with_best_lost,
 }
 import ./station { Outcome, Record, Report, Reps, Station, Turn, WorkSet }
-import ./targets { Cut, Rule, Start }
+import ./targets { Cut, Rise, Rule, Start }
 import ./units { Grams, Permille }
 
 // A u8 chooses among whatever there is at the time. Few values make steps overlap.
@@ -24,7 +24,7 @@ type Step =
   | remove_member(u8)
   | save_session(u8?, Draft)
   | remove_session(u8)
-  | new_rule(Cut, Start)
+  | new_rule(Cut, Start, Rise, Choice)
   | new_plates([Owned; 5])
   | new_bars([Choice; 3])
   | reopen
@@ -46,6 +46,7 @@ const groups: List<Text> = ["Morning", "Morning", "Evening"]
 const lifts: List<Text> = ["Squat", "Squat", "Bench"]
 
 type Missed { member: Int, session: Int, set: Int, cut: Int, start: Start }
+type Earned { member: Int, session: Int, rise: Int }
 
 // Each bar's weight, its records, and the member and number of each set that it has left.
 type Bar {
@@ -60,6 +61,8 @@ type Model {
   gym: Gym = sample_book().gym,
   cut: Int = 50,
   start: Start = :next_set,
+  rise: Int = 25,
+  extra_reps: Int = 2,
   groups: Map<Int, Text> = Map.of([noura, reem, lama, sara], id => (id, Text("Morning"))),
   // By member and lift.
   bests: Map<(Int, Text), Grams> = Map.of_pairs([
@@ -69,6 +72,7 @@ type Model {
     ((sara, "Squat"), 100_000),
   ]),
   misses: List<Missed> = [],
+  rises: List<Earned> = [],
   sessions: Map<Int, Session> = Map.of_pairs([(week_1, squats(1)), (week_2, squats(2))]),
   begun: Map<Int, List<Bar>> = Map(),
   ids_used: List<Int> = [noura, reem, lama, sara, week_1, week_2],
@@ -79,15 +83,46 @@ fn Model.rank(self, id: Int) -> Int {
   @sessions[id].week * 100_000 + @sessions[id].day * 1000 + (@ids_used.find(id) else panic("no id"))
 }
 
+fn Model.records_of(self, id: Int, member: Int) -> List<Record> {
+  bars = @begun.get(id) else return []
+  bars.flat_map(bar => bar.records).filter(record => record.turn.set.member == member)
+}
+
+fn reps_in(made: Record) -> Int {
+  if made.count is some(count) { count } else { made.turn.set.reps }
+}
+
+// The highest estimate from the open sets that she made in the session, or 0.
+fn Model.estimate(self, id: Int, member: Int) -> Int {
+  var highest = 0
+  for record in @records_of(id, member) {
+    if not record.turn.set.is_open or record.outcome is not :made { continue }
+    stack = record.turn.stack else continue
+    load = record.turn.bar + 2 * stack.sum(plate => Int(plate))
+    highest = max(highest, min(load + load * reps_in(record) / 30, 1_000_000))
+  }
+
+  highest
+}
+
 // The set as it stands today, or none if she has no best in its lift.
 fn Model.set(self, id: Int, member: Int, number: Int) -> WorkSet? {
   session = @sessions[id]
-  var best = Int(try @bests.get((member, session.lift)))
-  for miss in @misses.sorted_by(miss => (@rank(miss.session), miss.set)) {
-    if miss.member != member or @sessions[miss.session].lift != session.lift { continue }
-    is_later = @rank(id) > @rank(miss.session)
-      or (id == miss.session and number > miss.set and miss.start is :next_set)
-    if is_later { best -= (best * miss.cut).ceil_div(1000) }
+  entered = Int(try @bests.get((member, session.lift)))
+  var best = entered
+  for other in @begun.keys().sorted_by(other => @rank(other)) {
+    if @sessions[other].lift != session.lift or @rank(other) > @rank(id) { continue }
+    missed = @misses.filter(miss => miss.member == member and miss.session == other)
+    for miss in missed.sorted_by(miss => miss.set) {
+      is_later = other != id or (number > miss.set and miss.start is :next_set)
+      if is_later { best -= (best * miss.cut).ceil_div(1000) }
+    }
+
+    for earned in @rises {
+      if earned.member != member or earned.session != other or other == id { continue }
+      ceiling = max(entered, @estimate(other, member))
+      if best < ceiling { best = min(best + best * earned.rise / 1000, ceiling) }
+    }
   }
 
   var left = number
@@ -131,6 +166,22 @@ fn Model.record(edit self, id: Int, plan: [Station], bar: Size, record: Record) 
   if record.outcome is :missed {
     @misses.push(Missed { member, session: id, set: number, cut: @cut, start: @start })
   }
+
+  @decide_rise(id, member)
+}
+
+fn Model.decide_rise(edit self, id: Int, member: Int) {
+  @rises.retain(earned => (earned.member, earned.session) != (member, id))
+  if @rise == 0 { return }
+  var has_beaten = false
+  for number in 1..=@sessions[id].blocks.sum(block => Int(block.sets)) {
+    record = @records_of(id, member).first_where(its => its.turn.set.number == number) else return
+    if record.outcome is not :made { return }
+    WorkSet { reps, is_open, .. } = record.turn.set
+    if is_open and reps_in(record) - reps >= @extra_reps { has_beaten = true }
+  }
+
+  if has_beaten { @rises.push(Earned { member, session: id, rise: @rise }) }
 }
 
 fn Model.correct(edit self, id: Int, bar: Size, at: Size, report: Report) {
@@ -138,6 +189,7 @@ fn Model.correct(edit self, id: Int, bar: Size, at: Size, report: Report) {
   WorkSet { member, number, .. } = copy @begun[id][bar].records[at].turn.set
   now = record_of(@begun[id][bar].records[at].turn, report)
   was = replace(edit @begun[id][bar].records[at], now)
+  if was != now { @decide_rise(id, member) }
   if was.outcome == now.outcome { return }
   @misses.retain(miss => (miss.member, miss.session, miss.set) != (member, id, number))
   if now.outcome is :missed {
@@ -150,6 +202,7 @@ fn Model.take_back(edit self, id: Int, bar: Size, at: Size) {
   WorkSet { member, number, .. } = @begun[id][bar].records.remove(at).turn.set
   @begun[id][bar].waiting.push((member, number))
   @misses.retain(miss => (miss.member, miss.session, miss.set) != (member, id, number))
+  @decide_rise(id, member)
   if @begun[id].all(each_bar => each_bar.records.is_empty()) { _ = @begun.swap_remove(id) }
 }
 
@@ -186,6 +239,7 @@ fn Model.replace_bars(edit self, id: Int) {
 fn Model.set_best(edit self, member: Int, lift: Text, best: Grams?) {
   if @bests.get((member, lift)) == best { return }
   @misses.retain(miss => miss.member != member or @sessions[miss.session].lift != lift)
+  @rises.retain(earned => earned.member != member or @sessions[earned.session].lift != lift)
   if best is some(grams) {
     @bests[(member, lift)] = grams
   } else {
@@ -321,9 +375,9 @@ fn take_step(edit book: Book, edit model: Model, step: Step) {
         _ = model.sessions.swap_remove(id)
       }
     }
-    :new_rule(cut, start) => {
-      (model.cut, model.start) = (cut, start)
-      book.set_rule(Rule { cut, start })
+    :new_rule(cut, start, rise, extra_reps) => {
+      (model.cut, model.start, model.rise, model.extra_reps) = (cut, start, rise, extra_reps)
+      book.set_rule(Rule { cut, start, rise, extra_reps })
     }
     :new_plates(counts) => {
       model.gym.plates.clear()
@@ -446,6 +500,21 @@ fn check_sets(model: Model, id: Int, plan: [Station]) {
   }
 }
 
+// Rule 9, from her records alone.
+fn check_ceiling(model: Model, id: Int, plan: [Station]) {
+  lift = model.sessions[id].lift
+  earlier = model.begun.keys()
+    .filter(other => model.sessions[other].lift == lift and model.rank(other) < model.rank(id))
+  for turn in plan.flat_map(station => station.queue) {
+    var ceiling = Int(model.bests[(turn.set.member, lift)])
+    for other in earlier {
+      ceiling = max(ceiling, model.estimate(other, turn.set.member))
+    }
+
+    expect turn.set.target * 1000 <= ceiling * turn.set.share_of_best
+  }
+}
+
 // The harm behind rule 7: nobody in the group, or at one of the bars, goes without a set
 // unannounced.
 fn check_notes(book: Book, model: Model, id: Int, plan: [Station]) {
@@ -527,7 +596,9 @@ fn sets_under_way(book: Book) -> Set<(Int, Int, Int)> {
   sets
 }
 
-fn check_steps(steps: [Step]) {
+// Returns whether a rise was ever earned.
+fn check_steps(steps: [Step]) -> Bool {
+  var has_risen = false
   var book = sample_book(), model = Model {}
   for step in steps {
     before = sets_under_way(book)
@@ -544,17 +615,22 @@ fn check_steps(steps: [Step]) {
     for id in book.timetable() {
       plan = book.plan(id)
       check_sets(model, id, plan)
+      check_ceiling(model, id, plan)
       check_notes(book, model, id, plan)
       check_plates(model.gym, plan)
       check_bars(model.gym, plan)
       check_loads(model.gym, plan)
     }
+
+    if not model.rises.is_empty() { has_risen = true }
   }
+
+  has_risen
 }
 
 type Steps = List<Step> where it.size <= 25
 
-test "whatever the coach does, the plan keeps the rules" (steps: Steps) { check_steps(steps) }
+test "whatever the coach does, the plan keeps the rules" (steps: Steps) { _ = check_steps(steps) }
 
 // Generated steps seldom get far into a session, so over a third of these are records.
 fn busy_step(edit rng: random.Rng) -> Step {
@@ -592,7 +668,7 @@ fn busy_step(edit rng: random.Rng) -> Step {
     22 => if choices[0] == 0 {
       :remove_session(any_of[0])
     } else {
-      :new_rule(1 + rng.below(300), Start.all[any_of[0] % 2])
+      :new_rule(1 + rng.below(300), Start.all[any_of[0] % 2], 40 * rng.below(6), choices[1])
     }
     23 | 24 => :correct(any_of[0], any_of[1], any_of[2], report)
     25 | 26 => :new_bars([choices[0], choices[1], choices[2]])
@@ -603,5 +679,45 @@ fn busy_step(edit rng: random.Rng) -> Step {
 test "the plan keeps the rules through a busy week" (seed: u64) {
   set_time_limit(120s)
   var rng = random.new(seed)
-  check_steps(List.filled_by(50, _ => busy_step(edit rng)))
+  _ = check_steps(List.filled_by(50, _ => busy_step(edit rng)))
+}
+
+// A rise needs all of a member's sets made, so here one or two members mostly make their sets, in
+// three sessions that have open ones.
+fn strong_weeks(seed: u64) -> List<Step> {
+  var rng = random.new(seed), steps: List<Step> = [:remove_member(0), :remove_member(0)]
+  if rng.below(2) == 0 { steps.push(:remove_member(0)) }
+  for known in [some(u8(0)), 1, none] {
+    steps.push(:save_session(known, Draft {
+      group: 0,
+      lift: 0,
+      week: Choice(rng.below(3)),
+      day: 0,
+      bars: 1,
+      shares: [100 + rng.below(900), 600 + rng.below(400)],
+      are_open: [rng.below(2) == 0, true],
+    }))
+  }
+
+  for _ in 0..40 {
+    any_of = List.filled_by(3, _ => u8(rng.below(256)))
+    steps.push(match rng.below(10) {
+      0..=5 => :record(any_of[0], any_of[1], any_of[2], :counted(Reps(8 + rng.below(6))))
+      6 => :correct(any_of[0], any_of[1], any_of[2], :counted(Reps(rng.below(12))))
+      7 => :new_rule(1 + rng.below(300), :next_set, 40 * rng.below(6), Choice(rng.below(3)))
+      else => busy_step(edit rng)
+    })
+  }
+
+  steps
+}
+
+test "the plan keeps the rules as targets rise" (seed: u64) {
+  set_time_limit(120s)
+  _ = check_steps(strong_weeks(seed))
+}
+
+test "most of those runs have a rise" {
+  set_time_limit(120s)
+  expect List.filled_by(20, seed => check_steps(strong_weeks(u64(seed)))).count(has => has) >= 15
 }

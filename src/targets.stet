@@ -25,6 +25,9 @@ pub data Rule {
 // Where a set comes in the plan. `session` is an id, which orders the sessions of one day.
 pub data Place { week: Int, day: Int, session: Int, set: Int }
 
+// A rise belongs to no one set, so its place has this for a number. No session has a cut as well.
+pub const whole_session = 0
+
 // It keeps what the rule said at the time, so a new rule doesn't reach back. `estimate` is the
 // highest from her open sets in that session.
 pub type Effect = cut(by: Cut, start: Start) | rise(by: Rise, estimate: Grams?)

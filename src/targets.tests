@@ -53,7 +53,7 @@ test "cuts apply in timetable and set order, however they were recorded" {
   expect best.weight_now() == 58_193  // The other order rounds to 58.192.
 }
 
-const earned = Place { ..missed, set: 0 }
+const earned = Place { ..missed, set: whole_session }
 
 test "a rise adds its percentage, up to the estimate" {
   (estimate, expected) = each(

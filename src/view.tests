@@ -686,3 +686,97 @@ test "the floor lists all of its keys at 80 columns" {
   expect row(desk.press(""), "Bar 1").starts_with("←→")
   expect keys.contains("r reps") and keys.ends_with("q quit")
 }
+
+const at_71_75 = "53.812: 52.5, 53.812: 52.5, 60.987: 60"
+const at_70_916 = "53.187: 52.5, 53.187: 52.5, 60.278: 60"
+const at_68_162 = "51.121: 50, 51.121: 50, 57.937: 57.5"
+
+fn Desk.open_week(edit self, week: Int) { _ = @press("1{up}{up}{down.repeat(week - 1)}\r") }
+
+// She has made week 1, with 8 reps in its open set.
+fn after_a_rise() -> Desk {
+  var desk = noura_alone()
+  _ = desk.press("   8\r")
+  desk
+}
+
+test "beating an open set raises her later weeks" {
+  var desk = after_a_rise()
+  expect desk.card_row("59.5").starts_with("made 3 8/5+")
+  expect desk.weights(1) == at_70 and desk.weights(each(2, 3)) == at_71_75
+  expect desk.press("3").contains("Squat 70 (now 71.75)")
+  expect row(desk.press("1"), "0/3").ends_with("60")
+}
+
+test "a rise stops at the estimate, and needs the extra reps and every set" {
+  var desk = noura_alone()
+  (keys, expected) = each(("   7\r", at_70_916), ("   6\r", at_70), ("s  10\r", at_70))
+  _ = desk.press(keys)
+  expect desk.weights(2) == expected
+}
+
+test "a rise waits for her last set" {
+  var desk = noura_alone()
+  _ = desk.press("{down}{down} 8\r ")
+  expect desk.weights(2) == at_70
+  _ = desk.press(" ")
+  expect desk.weights(2) == at_71_75
+}
+
+// She has had a cut in week 1, and a rise in week 2.
+fn after_a_comeback() -> Desk {
+  var desk = noura_alone()
+  _ = desk.press("r3\r  10\r")
+  expect desk.press("3").contains("(now 66.5)")
+  expect desk.weights(2) == "49.875: 47.5, 49.875: 47.5, 56.525: 55"
+  desk.open_week(2)
+  _ = desk.press("   7\r")
+  desk
+}
+
+test "a rise wins back a cut, though her estimate is under her entered best" {
+  var desk = after_a_comeback()
+  expect desk.weights(3) == at_68_162 and desk.press("3").contains("(now 68.162)")
+}
+
+test "a cut that's recorded late applies before a later week's rise" {
+  var desk = noura_alone()
+  desk.open_week(2)
+  _ = desk.press("   7\r")
+  expect desk.weights(1) == at_70 and desk.weights(3) == at_70_916
+  desk.open_week(1)
+  _ = desk.press("m")
+  expect desk.weights(2) == at_70 and desk.weights(3) == at_68_162
+}
+
+test "a rise keeps its rule until one of its records changes" {
+  var desk = after_a_rise()
+  desk.open_week(2)
+  _ = desk.press(" 4r\r\r{clear}5{save}")
+  desk.open_week(1)
+  expect desk.weights(2) == at_71_75
+  _ = desk.press("u 8\r{up}ur5\r")  // These leave the records as they were.
+  expect desk.weights(2) == at_71_75
+  _ = desk.press("u 9\r")
+  expect desk.weights(2) == "53.812: 52.5, 55.125: 55, 62.475: 60"
+  _ = desk.press("ur4\r")
+  expect desk.weights(2) == "53.812: 52.5, 49.875: 47.5, 56.525: 55"
+  _ = desk.press("uu")
+  expect desk.weights(2) == "53.812: 52.5, 52.5: 52.5, 59.5: 57.5"
+}
+
+// She has had a rise in week 1, and has made 12 reps in a light week 2.
+fn after_a_light_week() -> Desk {
+  var desk = after_a_rise()
+  _ = desk.press("1{down}e\r\r\r\r{clear}1x5+@50{save}")
+  expect desk.weights(2) == "35.875: 35"
+  _ = desk.press("2 12\r")
+  desk
+}
+
+test "a light week leaves her working best, and a new best clears her rises" {
+  var desk = after_a_light_week()
+  expect desk.weights(3) == at_71_75
+  expect not desk.press("3e\r\r{clear}Squat 72.5\r").contains("now")
+  expect desk.weights(3) == "54.375: 52.5, 54.375: 52.5, 61.625: 60"
+}
