@@ -4,6 +4,7 @@ import ./cards
 import ./form { Form }
 import ./notation
 import ./station { Report, Station, Turn }
+import ./targets { whole_session }
 import ./units
 
 pub table Screen | title: Str | key: Char {
@@ -180,6 +181,15 @@ fn App.record(edit self, at: Cursor, report: Report) {
     rule = @book.rule
     @inform("Down {units.percent(rule.cut)} {rule.start.words}: {@book.member(member).name}")
   }
+
+  @announce_rise(at.session, member)
+}
+
+fn App.announce_rise(edit self, session: Int, member: Int) {
+  (_, grams) = @book.change_at(session, member, whole_session) else return
+  @inform(
+    "Rise earned, leaving a working best of {units.kg(grams)} kg: {@book.member(member).name}"
+  )
 }
 
 pub fn App.mark_absent(edit self, at: Cursor) {
@@ -198,8 +208,10 @@ pub fn App.question_record(edit self, at: Cursor) {
 }
 
 fn App.correct(edit self, at: Cursor, report: Report) {
+  was = @plan(at.session).value[at.bar].done[at.line]
   @book.correct(at.session, at.bar, at.line, report)
   @book_changed()
+  if was.turn.recorded_as(report) != was { @announce_rise(at.session, was.turn.set.member) }
 }
 
 pub fn App.take_back(edit self) {

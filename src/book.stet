@@ -533,6 +533,12 @@ pub fn Book.records_of(self, id: Int, member: Int) -> List<Record> {
   stations.flat_map(station => station.done.filter(record => record.turn.set.member == member))
 }
 
+// Her cut for that set, or with `whole_session` her rise, and the working best that it leaves.
+pub fn Book.change_at(self, id: Int, member: Int, set: Int) -> (Effect, Int)? {
+  session = @session(id)
+  (try @best(member, session.lift)).change_at(session.place(id, set))
+}
+
 fn Book.rise_earned(self, id: Int, member: Int) -> Effect? {
   sets = @session(id).blocks.sum(block => Int(block.sets))
   rises.earned(@records_of(id, member), sets, @rule)

@@ -158,6 +158,17 @@ pub fn Best.weight_now(self) -> Int {
   @working_weight(Place { week: Int.max_value(), day: 1, session: 1, set: 1 })
 }
 
+// The cut or the rise at this place, and the working weight that it leaves.
+pub fn Best.change_at(self, place: Place) -> (Effect, Int)? {
+  var grams = Int(@weight)
+  for adjustment in @adjustments {
+    grams = @step(grams, adjustment.effect)
+    if adjustment.place == place { return (adjustment.effect, grams) }
+  }
+
+  none
+}
+
 pub fn Best.target(self, share: Permille, place: Place) -> Int {
   claim result == working_best(@weight, @adjustments, place) * share / 1000
 

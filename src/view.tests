@@ -780,3 +780,21 @@ test "a light week leaves her working best, and a new best clears her rises" {
   expect not desk.press("3e\r\r{clear}Squat 72.5\r").contains("now")
   expect desk.weights(3) == "54.375: 52.5, 54.375: 52.5, 61.625: 60"
 }
+
+test "the floor says when she earns a rise, and what it leaves" {
+  var desk = noura_alone()
+  expect not desk.press("{down}{down} 8\r ").contains("Rise")
+  expect desk.press(" ").contains("Rise earned, leaving a working best of 71.75 kg: Noura")
+  expect not desk.press("u ").contains("Rise")
+  expect desk.press("{up}{up}u 7\r").contains("Rise earned, leaving a working best of 70.916 kg")
+  expect not desk.press("{up}{up}u 6\r").contains("Rise")
+}
+
+test "what a rise leaves doesn't count a later week's cut" {
+  var desk = noura_alone()
+  desk.open_week(2)
+  _ = desk.press("m")
+  desk.open_week(1)
+  expect desk.press("   8\r").contains("a working best of 71.75 kg")
+  expect desk.press("3").contains("(now 68.162)")
+}
