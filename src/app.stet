@@ -2,6 +2,7 @@
 import ./book { Book }
 import ./cards
 import ./form { Form }
+import ./history
 import ./notation
 import ./station { Report, Station, Turn }
 import ./targets { whole_session }
@@ -20,6 +21,9 @@ pub data Notice { text: Text, is_problem: Bool = false }
 // How many reps were done in the turn or the record at `at`.
 pub data RepsQuestion { at: Cursor, typed: Text = "", problem: Text? = none }
 
+// The book can't change while it's open, so its rows are worked out once.
+pub data OpenHistory { name: Text, rows: List<history.Row> }
+
 pub type App {
   pub readonly book: Book,
   pub readonly has_unsaved_changes: Bool = false,
@@ -34,6 +38,7 @@ pub type App {
   bar: Size = 0,
   line: Size? = none,
   pub member_row: Size = 0,
+  pub history: OpenHistory? = none,
   pub form: Form? = none,
   // What the coach is being asked to confirm.
   pub removal: Removal? = none,
@@ -226,6 +231,10 @@ pub fn App.take_back(edit self) {
 }
 
 pub fn App.selected_member(self) -> Int? { @book.roster().get(@member_row) }
+
+pub fn App.open_history(edit self, member: Int) {
+  @history = OpenHistory { name: @book.member(member).name, rows: history.rows(@book, member) }
+}
 
 pub fn App.confirm_removal(edit self) {
   removal = @removal.take() else return

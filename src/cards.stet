@@ -84,6 +84,10 @@ pub fn load_text(turn: Turn) -> Text {
   if turn.weight() is some(grams) { kg(grams) } else { "no bar" }
 }
 
+pub fn load_with_unit(turn: Turn) -> Text {
+  if turn.weight() is some(grams) { "{kg(grams)} kg" } else { "no bar" }
+}
+
 // The planned reps, after those that she did if they say any more, as in "8/5+".
 pub fn reps_text(set: WorkSet, done: Int?) -> Text {
   planned = notation.write_reps(set.reps, set.is_open)

@@ -157,7 +157,7 @@ fn turn_caption(book: Book, station: Station, line: Line, position: Size) {
 
 fn turn_text(book: Book, turn: Turn, reps_done: Int?) -> Text {
   set = turn.set
-  load = if turn.weight() is some(grams) { "{kg(grams)} kg" } else { "no bar" }
+  load = cards.load_with_unit(turn)
   reps = cards.reps_text(set, reps_done)
   noun = if reps == "1" { "rep" } else { "reps" }
   "{load} for {reps} {noun} at {percent(set.share_of_best)}, by {book.member(set.member).name}"

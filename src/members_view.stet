@@ -37,6 +37,30 @@ fn members_screen(edit app: App) {
   id = selected else return
   if ui.is_pressed(:char('e'), help: "edit") { app.form = form.for_member(app.book, id) }
   if ui.is_pressed(:char('d'), help: "delete") { app.removal = :member(id) }
+  if ui.is_pressed(:char('h'), help: "history") { app.open_history(id) }
+}
+
+fn history_dialog(edit app: App) {
+  open = app.history else return
+  var is_closed = false
+  ui.dialog("history", "History: {open.name}", width: :fixed(72), height: :fill, () => {
+    if open.rows.is_empty() {
+      ui.text("She has no recorded sets.")
+      ui.spacer()
+    } else {
+      ui.scroll_list("rows", open.rows.size, at => match open.rows[at] {
+        :session(text) => ui.text(text, style: strong)
+        :set(text) => ui.label("  {text}")
+        :cut(text) => ui.label("  {text}", style: alarm)
+        :rise(text) => ui.label("  {text}", style: good)
+      })
+    }
+
+    ui.label("Up and Down scroll   Esc close", style: muted)
+    is_closed = ui.is_pressed(:escape)
+  })
+
+  if is_closed { app.history = none }
 }
 
 fn best_text(lift: Str, best: Best) -> Text {

@@ -798,3 +798,67 @@ test "what a rise leaves doesn't count a later week's cut" {
   expect desk.press("   8\r").contains("a working best of 71.75 kg")
   expect desk.press("3").contains("(now 68.162)")
 }
+
+// The words of each row inside the history's border, apart from its keys.
+fn history_in(screen: Str) -> List<Text> {
+  inside = screen.lines().filter_map(line => line.split_text("│").get(1))
+  rows = inside.map(line => line.words().list().join(" "))
+  rows.filter(text => not text.is_empty() and not text.contains("Esc close"))
+}
+
+test "her history has the latest session first, with what each cut and rise leaves" {
+  var desk = after_a_comeback()
+  screen = desk.press("3h")
+  expect history_in(screen) == [
+    "Week 2, day 1: Squat",
+    "Set 1 47.5 kg x 5 made",
+    "Set 2 47.5 kg x 5 made",
+    "Set 3 55 kg x 7/5+ made",
+    "Rise of up to 2.5%, leaving a working best of 68.162 kg",
+    "Week 1, day 1: Squat",
+    "Set 1 52.5 kg x 3/5 missed",
+    "Cut of 5%, leaving a working best of 66.5 kg",
+    "Set 2 47.5 kg x 5 made",
+    "Set 3 55 kg x 10/5+ made",
+  ]
+  expect desk.press(escape).contains("(now 68.162)") and desk.app.history is none
+}
+
+test "after a new best, her history has her sets and no rise" {
+  var desk = after_a_light_week()
+  expect desk.press("3h").count("leaving a working best of 71.75 kg") == 2
+  rows = history_in(desk.press("{escape}e\r\r{clear}Squat 72.5\rh"))
+  expect rows.size == 6 and rows.count(text => text.starts_with("Set")) == 4
+}
+
+test "a history has only the chosen member's sets, in all her lifts" {
+  var book = sample_book()
+  _ = book.save_member(sara, "Sara", "Morning", Map.of_pairs([
+    ("Squat", 100_000),
+    ("Bench", 10_000),
+  ]))
+  bench = book.save_session(none, Session { ..squats(1), lift: "Bench", day: 2 })
+  book.record(bench, 0, 1, :skipped)
+  book.record(bench, 0, 0, :missed)
+  for _ in 0..2 { book.record(week_1, 1, 0, :made) }
+  var desk = desk_with(book)
+  expect history_in(desk.press("3h")) == ["She has no recorded sets."]
+  expect history_in(desk.press("{escape}{down}{down}{down}h")) == [
+    "Week 1, day 2: Bench",
+    "Set 1 no bar x 5 missed",
+    "Cut of 5%, leaving a working best of 9.5 kg",
+    "Set 2 no bar x 5 skipped",
+    "Week 1, day 1: Squat",
+    "Set 1 75 kg x 5 made",
+  ]
+}
+
+test "a long history scrolls to every row" {
+  var desk = desk_for("20", usual_plates, [("Noura", 70)], "40x5@75")
+  screen = desk.press("2a3h")
+  expect screen.contains("History: Noura") and screen.contains("Esc close")
+  expect screen.contains("Week 1, day 1") and not screen.contains("Set 40")
+  var seen = screen
+  for _ in 0..30 { seen.add(desk.press(down)) }
+  for number in 1..=40 { expect seen.contains("Set {number} ") }
+}
