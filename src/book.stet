@@ -7,8 +7,12 @@ import ./gym { Gym }
 import ./plates { Pile }
 import ./rises
 import ./station { Outcome, Record, Report, Station, WorkSet, can_be_lifted, copies, left_on_bar }
-import ./targets { Best, Effect, Place, Rule, is_earlier_session, whole_session, working_best }
+import ./targets {
+  Best, Effect, Place, Rise, Rule, is_earlier_session, whole_session, working_best,
+}
 import ./units { Grams, Permille }
+
+part backing
 
 pub type Count = Int where 1 <= it <= 999
 pub type Day = Int where 1 <= it <= 7
@@ -52,6 +56,10 @@ pub type Book {
   claim every method except [record, correct, take_back, readjust, save_member, remove_member] {
     identical(@members, old @members)
   }
+  // No rise outlives the record that its estimate came from.
+  claim every method {
+    if (old self).backs_its_rises() { @backs_its_rises() }
+  }
 
 pub Book is Json { is_saved = true }
 
@@ -67,7 +75,11 @@ pub data BestInUse { session: Int }
 // turn.
 pub data NoBest { lift: Text }
 
-pub fn Book.new() -> Book { Book {} }
+pub fn Book.new() -> Book {
+  claim result.backs_its_rises()
+
+  Book {}
+}
 
 // A book that was edited by hand may name a member or a session that isn't there.
 pub fn Book.has_valid_ids(self) -> Bool {
@@ -185,6 +197,8 @@ pub fn Book.save_member(
   }
 
   @members[member_id] = Member { name, group, bests }
+  proof still_shown(old self, self)
+  prove if (old self).backs_its_rises() { @backs_its_rises() }
   @settle_bars()  // A new best can bring her turns back.
   member_id
 }
@@ -209,8 +223,8 @@ pub fn Book.remove_member(edit self, id: Int) {
 
 // Adds a session, or changes the one with this id, and returns its id.
 pub fn Book.save_session(edit self, id: Int?, take session: Session) -> Int {
-  if id is some(known) and @has_begun(known) { fail Refusal.session_begun }
   session_id = id else @new_id()
+  if @has_begun(session_id) { fail Refusal.session_begun }
   @sessions[session_id] = session
   session_id
 }
@@ -527,8 +541,20 @@ spec fn has_same_bars(now: [Station], before: [Station]) -> Bool {
   now.size == before.size and every bar, station in now { station.bar == before[bar].bar }
 }
 
+spec fn Book.has_record(self, id: Int, record: Record) -> Bool {
+  @begun.get(id) is some(stations) and any station in stations { station.done.has(record) }
+}
+
 // Her records in a session.
 pub fn Book.records_of(self, id: Int, member: Int) -> List<Record> {
+  claim if @begun.get(id) is some(bars) {
+    result.size == bars.sum(bar => bar.done.count(record => record.turn.set.member == member))
+  }
+
+  claim every record: Record {
+    result.has(record) == (record.turn.set.member == member and @has_record(id, record))
+  }
+
   stations = @begun.get(id) else return []
   stations.flat_map(station => station.done.filter(record => record.turn.set.member == member))
 }
@@ -540,6 +566,8 @@ pub fn Book.change_at(self, id: Int, member: Int, set: Int) -> (Effect, Int)? {
 }
 
 fn Book.rise_earned(self, id: Int, member: Int) -> Effect? {
+  claim if result is some(:rise(_, some(estimate))) { @has_shown(id, member, estimate) }
+
   sets = @session(id).blocks.sum(block => Int(block.sets))
   rises.earned(@records_of(id, member), sets, @rule)
 }
@@ -579,7 +607,9 @@ spec fn Book.is_readjusted(
 fn Book.readjust(edit self, id: Int, set: WorkSet, was: Outcome?, now: Outcome?) {
   claim @is_readjusted(old self, id, set, was, now)
   claim identical(self, Book { ..old self, members: @members })
+  claim if (old self).backs_other_rises(id, set.member) { @backs_its_rises() }
 
+  spec before = self
   rise = if now is none { none } else { @rise_earned(id, set.member) }
   session = copy @session(id)
   edit member = @members.get(set.member) else panic("a member with records isn't removed")
@@ -591,6 +621,7 @@ fn Book.readjust(edit self, id: Int, set: WorkSet, was: Outcome?, now: Outcome?)
   }
 
   best.adjust(session.place(id, whole_session), rise)
+  proof still_shown(before, self)
 }
 
 // Records how a turn went. `bar` and `turn` are positions in the session's plan and in its queue.
@@ -619,6 +650,7 @@ pub fn Book.record(edit self, id: Int, bar: Size, turn: Size, report: Report) {
   stations[bar].record(turn, report)
   added = copy stations[bar].done[stations[bar].done.size - 1]
   @begun[id] = stations
+  proof other_rises_stay_backed(old self, self, id, added.turn.set.member)
   @readjust(id, added.turn.set, none, added.outcome)
 }
 
@@ -666,6 +698,7 @@ pub fn Book.correct(edit self, id: Int, bar: Size, record: Size, report: Report)
   was = stations[bar].correct(record, report)
   now = copy stations[bar].done[record]
   @begun[id] = stations
+  proof other_rises_stay_backed(old self, self, id, was.turn.set.member)
   if now != was { @readjust(id, was.turn.set, was.outcome, now.outcome) }
 }
 
@@ -709,6 +742,7 @@ pub fn Book.take_back(edit self, id: Int, bar: Size, record: Size) {
     @begun[id] = stations
   }
 
+  proof other_rises_stay_backed(old self, self, id, taken.turn.set.member)
   @readjust(id, taken.turn.set, taken.outcome, none)
   @settle_bars()
 }

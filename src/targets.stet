@@ -299,7 +299,26 @@ pub proof fn a_miss_lowers_a_later_working_best(
   claim 1000 * working_best(entered, earlier + [miss] + later, place)
     <= (working_best(entered, earlier + later, place) + later.size) * (1000 - by)
 
-  if later.size > 0 {
-    a_miss_lowers_a_later_working_best(entered, earlier, miss, by, later[..later.size - 1], place)
+  last = later.last() else return
+  rest = later[..later.size - 1]
+  a_miss_lowers_a_later_working_best(entered, earlier, miss, by, rest, place)
+  if last.effect is :cut(next, _) {
+    cut_carries_over(
+      working_best(entered, earlier + [miss] + rest, place),
+      working_best(entered, earlier + rest, place),
+      rest.size,
+      1000 - by,
+      1000 - next,
+    )
   }
+}
+
+proof fn cut_carries_over(lowered: Int, weight: Int, slack: Int, kept: Int, next_kept: Int) {
+  require lowered >= 0, weight >= 0, slack >= 0, kept >= 0, 0 <= next_kept <= 1000
+  require 1000 * lowered <= (weight + slack) * kept
+  claim 1000 * (lowered * next_kept / 1000) <= (weight * next_kept / 1000 + slack + 1) * kept
+
+  prove 1000 * lowered * next_kept <= (weight + slack) * kept * next_kept
+  prove (weight + slack) * next_kept <= 1000 * (weight * next_kept / 1000 + slack + 1)
+  prove (weight + slack) * next_kept * kept <= 1000 * (weight * next_kept / 1000 + slack + 1) * kept
 }
