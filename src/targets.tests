@@ -82,3 +82,23 @@ test "a working best that's over the ceiling stays as it is" {
   best.adjust(Place { ..earned, week: 3 }, :rise(25, 49_000))
   expect best.weight_now() == 71_750
 }
+
+type Small = Int where 0 <= it <= 3
+
+test "what a cut or a rise leaves is her working best without the later ones" (
+  weight: Grams,
+  effects: List<(Small, Small, Effect)>,
+  week: Small,
+  set: Small,
+) {
+  var all = Best(weight), so_far = Best(weight), expected: Effect? = none
+  for (its_week, its_set, effect) in effects {
+    place = Place { ..missed, week: its_week, set: its_set }
+    all.adjust(place, effect)
+    if (its_week, its_set) <= (week, set) { so_far.adjust(place, effect) }
+    if (its_week, its_set) == (week, set) { expected = effect }
+  }
+
+  expect all.change_at(Place { ..missed, week, set })
+    == expected.map(effect => (effect, so_far.weight_now()))
+}

@@ -14,13 +14,23 @@ def grams(cell):
     return [] if cell == "-" else [int(Decimal(kg) * 1000) for kg in cell.split(", ")]
 
 
-def check(bests, bars, plates_of_each, sets, permille):
+def check(bests, bars, plates_of_each, sets, permille, rises=0):
+    """Each member has had `rises` rises of 20%, one a week, whose ceiling is 1000 kg."""
+    week = rises + 1
+    adjustments = [
+        {
+            "place": {"week": earlier, "day": 1, "session": -1, "set": 0},
+            "effect": {"rise": [200, 1000000]},
+        }
+        for earlier in range(1, week)
+    ]
+    past = {"stet_version": 2, "adjustments": adjustments} if rises else {}
     members = [
-        [at, {"name": f"M{at}", "group": "G", "bests": {"Squat": {"weight": best}}}]
+        [at, {"name": f"M{at}", "group": "G", "bests": {"Squat": {**past, "weight": best}}}]
         for at, best in enumerate(bests)
     ]
-    blocks = [{"sets": sets, "reps": 5, "share_of_best": permille}]
-    session = {"group": "G", "week": 1, "day": 1, "lift": "Squat", "blocks": blocks, "bars": bars}
+    blocks = [{"sets": sets, "reps": 5, "is_open": rises > 0, "share_of_best": permille}]
+    session = {"group": "G", "week": week, "day": 1, "lift": "Squat", "blocks": blocks, "bars": bars}
     book = {
         "gym": {"bars": [20000] * bars, "plates": [[size, plates_of_each] for size in SIZES]},
         "members": members,
@@ -31,18 +41,21 @@ def check(bests, bars, plates_of_each, sets, permille):
     with open("large/book.json", "w") as file:
         json.dump(book, file)
 
-    command = [os.environ["PROGRAM"], "large", "--cards", "1"]
+    command = [os.environ["PROGRAM"], "large", "--cards", str(week)]
     printed = subprocess.run(command, capture_output=True, text=True, check=True).stdout
+    for _ in range(rises):
+        bests = [min(best * 1200 // 1000, 1000000) for best in bests]
     needed, turns = collections.Counter(), collections.Counter()
     for card in printed.split("Set aside")[1:]:
         end, most = [], collections.Counter()
         for line in re.findall(r"^\[ \].*", card, re.M):
-            _, _, _, _, load, remove, add, _, name = re.split(r"  +", line)
+            _, _, _, target, load, remove, add, _, name = re.split(r"  +", line)
             for plate in grams(remove):
                 assert end.pop() == plate, line
             end += grams(add)
             assert [20000 + 2 * sum(end)] == grams(load), line
             assert grams(load)[0] * 1000 <= bests[int(name[1:])] * permille, line
+            assert grams(target) == [bests[int(name[1:])] * permille // 1000], line
             most |= collections.Counter(end + end)
             turns[name] += 1
         needed += most
@@ -56,3 +69,4 @@ check(club, bars=30, plates_of_each=15, sets=6, permille=750)
 check(club[:12], bars=2, plates_of_each=8, sets=999, permille=750)
 check(club[:12], bars=3, plates_of_each=999, sets=6, permille=750)
 check([1000000] * 12, bars=3, plates_of_each=21, sets=3, permille=2000)
+check(club[:12], bars=3, plates_of_each=21, sets=999, permille=750, rises=998)
