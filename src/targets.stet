@@ -319,6 +319,4 @@ proof fn cut_carries_over(lowered: Int, weight: Int, slack: Int, kept: Int, next
   claim 1000 * (lowered * next_kept / 1000) <= (weight * next_kept / 1000 + slack + 1) * kept
 
   prove 1000 * lowered * next_kept <= (weight + slack) * kept * next_kept
-  prove (weight + slack) * next_kept <= 1000 * (weight * next_kept / 1000 + slack + 1)
-  prove (weight + slack) * next_kept * kept <= 1000 * (weight * next_kept / 1000 + slack + 1) * kept
 }
