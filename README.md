@@ -2,7 +2,8 @@
 
 A strength coach's table, for the terminal. It turns training percentages into weights that the gym
 can really load, orders the lifters at each bar so that few plates move, lowers a member's later
-targets when she misses a set, and prints a card for each bar.
+targets when she misses a set, raises them when she beats an open one, and prints a card for each
+bar.
 
     stet build                     # writes tmp/main
     tmp/main                       # keeps the plan in ./plates-data
@@ -16,21 +17,26 @@ Keys `1` to `4` choose a screen, the bottom row lists that screen's keys, and `q
 Enter goes to the next field and saves at the last, Ctrl-S saves at once, and Esc cancels.
 
 1. **Gym** (`4`). Press `e`, and enter the bars as `20, 15` and the plates as
-   `20x2, 10x4, 5x4, 2.5x4, 1.25x2`, which counts single plates. `r` sets the rule for a miss.
+   `20x2, 10x4, 5x4, 2.5x4, 1.25x2`, which counts single plates. `r` sets the rule for misses and
+   rises.
 2. **Members** (`3`). Press `a`, and enter `Noura`, `Morning` and `Squat 60, Bench 37.5`. A lift
    here can't have a bare number among its words, in either kind of digits, since that looks like a
    missing comma. `3s Pause Squat` is fine, and so is any lift that the book already has, so to use
    `Box 45 Squat`, plan a session of it first.
 3. **Plan** (`1`). Press `a`, and enter the sets as `1x5@60, 3x5@75`, which is sets x reps @
-   percent. `c` copies a session to the next week, and `g` shows the next group.
+   percent. `1x5+@85` is an open set: as many reps as she can, and at least 5. `c` copies a session
+   to the next week, and `g` shows the next group.
 4. **Floor** (`2`, or Enter on a session). Space records a set as made, `m` as missed and `s` as
-   skipped, and `a` skips all of an absent member's sets. `u` opens a record: Space, `m` or `s` then
-   corrects it, and `u` again takes it back. Left and Right change bars, and Up and Down choose
-   another turn.
+   skipped, and `a` skips all of an absent member's sets. `r` asks how many reps she did, and so
+   does Space on an open set. `u` opens a record: Space, `r`, `m` or `s` then corrects it, and `u`
+   again takes it back. Left and Right change bars, and Up and Down choose another turn.
 5. `p` writes that week's cards to `cards-week-1.txt` in the folder. They're plain text, and tall
-   stacks need a landscape page. Print them again after a miss or a change of bars. After a skip or
-   a set out of turn, the paper's Remove and Add no longer follow, so print again or load by Each
-   end.
+   stacks need a landscape page. Print them again after a miss, a rise or a change of bars. After a
+   skip or a set out of turn, the paper's Remove and Add no longer follow, so print again or load by
+   Each end.
+6. If she makes all her sets and beats an open one by 2 reps, her working best rises by up to 2.5%
+   from her next session of that lift. The rule has both numbers. On **Members**, "now" is her
+   working best, and `h` opens her history.
 
 A card for two lifters:
 
@@ -51,9 +57,10 @@ Names and digits may be in Arabic. NOTES.md has the finer rules.
 These hold of the plan for any gym, members and sessions. The proofs cover calls that return, and
 don't rule out a crash. They stop short of the forms, the screens, the cards' text and the disk.
 
-- **Targets.** Each turn has the reps and the percentage that the coach wrote for that set. Its
-  target is that percentage of the member's best lift, less the cuts of the misses that count against
-  it, rounded down to the gram.
+- **Targets.** Each turn has the reps and the percentage that the coach wrote for that set, and is
+  open if she wrote that. Its target is that percentage of the member's working best: her entered
+  best after the cuts and rises that count there, in timetable and set order, each rounded down to
+  the gram.
 - **Loads.** No turn to come weighs more than its target. Nor could it come closer with its bar's
   kit and the plates that no other bar has, including any that were added after the session began.
 - **Bars.** Every load to come is on a bar that the gym owns now, and no two cards of a session
@@ -70,13 +77,23 @@ don't rule out a crash. They stop short of the forms, the screens, the cards' te
 - **Records.** Recalculating, or changing the gym, the rule, a member or a session, changes no
   recorded set, or the bar and plates that it was lifted with. Recording moves the chosen turn to
   the records. Correcting one changes only how it went, and taking one back removes only that one.
+  A count under the planned reps is a miss, and any other is made.
 - **Misses.** A miss counts against that member's best in that lift, and no other. It takes the
   rule's cut from her sets in the sessions that are later in the timetable, and from the rest of its
-  own if the rule says so. It changes no other target, and never raises one. A later session's load
-  can still rise, within its target, since its plates are shared out again.
-- **Taking back.** Taking a miss back, or correcting it, removes that set's cut, keeps every other,
-  and never lowers a target. A cut otherwise goes only when that best is changed or removed, or its
-  member is.
+  own if the rule says so, though a later rise can win that back. It changes no other target, and
+  never raises one. A later session's load can still rise, within its target, since its plates are
+  shared out again.
+- **Rises.** Whenever one of her records is made or changed, she has a rise for that session just if
+  rises are on, her records there are as many as its sets and all made, and an open one beat its
+  reps by the extra reps. It keeps that moment's percentage and the highest estimate from her open
+  sets there. A rise lowers no target, and changes only hers in later sessions of that lift.
+- **The ceiling.** Her working best never passes the greater of her entered best and an estimate
+  from one of her own recorded open sets, in an earlier session of that lift. That holds from a new
+  book through every change, but isn't checked of a book.json that was edited by hand.
+- **Taking back.** Taking a miss back, or correcting it to made or skipped, removes that set's cut
+  and keeps every other, and losing a cut never lowers a target. Taking back any record removes her
+  rise for that session, and is refused just when she has no best in the lift. A cut or a rise
+  otherwise goes only when that best is changed or removed, or its member is.
 - **Cards.** Starting from an empty bar, each line's plates to remove and add turn what the lines
   above left into that line's stack, outermost first.
 
@@ -85,8 +102,9 @@ Both ends of a bar always match, because the program only has one stack for both
 ## What's checked at run time
 - The search for the order of turns is checked on every call to have picked each set once. If it
   hadn't, the program would report a bug and give no plan.
-- Numbers are checked as they're typed or loaded, and so are a saved book's ids. A turn that's added
-  to book.json by hand isn't noticed, and one that's removed only shows as a set left out.
+- Numbers are checked as they're typed or loaded, and so are a saved book's ids and the order of its
+  cuts and rises. A turn that's added to book.json by hand isn't noticed, and one that's removed
+  only shows as a set left out.
 
 ## What's only tested
 src/model.tests runs random steps on the book and on a plain model of NOTES.md, with every kind of
@@ -94,7 +112,7 @@ change that the coach can make, and with saving and reopening.
 
 - Who shares which bar, and that she gets one that she can lift if the gym has it.
 - Which free bar replaces one that's gone, that the session then keeps it, and that older books open
-  with their records as they were.
+  with their records and cuts as they were.
 - Which plates go in which bar's kit. They're shared out by a quick search, which may miss the best
   division. In the tests' small gym it finds it at least nine times in ten. The proofs alone would
   let one bar have every plate.
@@ -107,6 +125,7 @@ change that the coach can make, and with saving and reopening.
 - Marking a member absent, and refusing to change a begun session or remove a member with records.
 - That a member's edit is refused only for a best that she still needs, and which session it names.
 - Doing what the floor says loads the chosen turn, in any order and after corrections.
+- A member's history, and the working best that's shown there, on the floor and as "now".
 - Anyone who's left out of a set is named.
 - The forms, the screens, the cards' text, and that they show the plan as it now stands. At 80 by
   24, they show names of up to 24 characters whole, and up to twelve kinds of plate set aside.
