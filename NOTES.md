@@ -23,8 +23,8 @@
 8. Editing my best lifts never takes away a turn that I have in a begun session.
 9. My working best never passes the greater of my entered best and the highest estimate from my own
    open sets in earlier sessions of that lift.
-10. A rise lowers no target, and changes only my targets in later sessions of that lift. Rules 2 to 4
-    hold however targets rise.
+10. A rise lowers no target, and changes only my targets in later sessions of that lift. Rules 2 to
+    4 hold however targets rise.
 
 ## Other rules
 - The coach sets the rule for a miss: each takes a percentage off, from the member's next set or from
@@ -46,13 +46,13 @@
   and the highest estimate from her open sets in that session. One that finds the working best at or
   over the ceiling leaves it as it is, but is still announced and listed, and may tell later if an
   earlier set becomes a miss.
-- A set's estimate is load x (30 + reps) / 30, rounded down to the gram, up to 1000 kg. A set with no
-  bar has none, but can still earn the rise.
+- A set's estimate is load x (30 + reps) / 30, rounded down to the gram, up to 1000 kg. A set with
+  no bar has none, but can still earn the rise.
 - A rise keeps the rule that held when it was earned. Changing or taking back one of her records in
   that session decides it afresh, by the rule of that moment.
 - The working best that a cut or a rise "leaves" is the one just after it in the timetable. "now" on
   Members is the one after them all.
-- A member's history has all her lifts, latest session first, and each session's sets in their order.
+- A member's history has all her lifts, latest session first, and each session's sets in order.
 - A miss may raise a later session's load, and a rise may lower one, within the targets, because the
   plates are shared out again.
 - A load may be any distance under its target, with no warning. The card shows both.

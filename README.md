@@ -83,10 +83,11 @@ don't rule out a crash. They stop short of the forms, the screens, the cards' te
   own if the rule says so, though a later rise can win that back. It changes no other target, and
   never raises one. A later session's load can still rise, within its target, since its plates are
   shared out again.
-- **Rises.** Whenever one of her records is made or changed, she has a rise for that session just if
-  rises are on, her records there are as many as its sets and all made, and an open one beat its
-  reps by the extra reps. It keeps that moment's percentage and the highest estimate from her open
-  sets there. A rise lowers no target, and changes only hers in later sessions of that lift.
+- **Rises.** Whenever one of her records is made or changed while she has a best in the lift, she
+  has a rise for that session just if rises are on, her records there are as many as its sets and
+  all made, and an open one beat its reps by the extra reps. It keeps that moment's percentage and
+  the highest estimate from her open sets there. A rise lowers no target, and changes only hers in
+  later sessions of that lift.
 - **The ceiling.** Her working best never passes the greater of her entered best and an estimate
   from one of her own recorded open sets, in an earlier session of that lift. That holds from a new
   book through every change, but isn't checked of a book.json that was edited by hand.

@@ -566,6 +566,9 @@ pub fn Book.change_at(self, id: Int, member: Int, set: Int) -> (Effect, Int)? {
 }
 
 fn Book.rise_earned(self, id: Int, member: Int) -> Effect? {
+  claim @sessions.get(id) is some(session)
+    and result
+      == rises.earned(@records_of(id, member), session.blocks.sum(block => Int(block.sets)), @rule)
   claim if result is some(:rise(_, some(estimate))) { @has_shown(id, member, estimate) }
 
   sets = @session(id).blocks.sum(block => Int(block.sets))

@@ -309,14 +309,52 @@ pub proof fn a_miss_lowers_a_later_working_best(
       rest.size,
       1000 - by,
       1000 - next,
+      rest.size,
     )
   }
 }
 
-proof fn cut_carries_over(lowered: Int, weight: Int, slack: Int, kept: Int, next_kept: Int) {
-  require lowered >= 0, weight >= 0, slack >= 0, kept >= 0, 0 <= next_kept <= 1000
-  require 1000 * lowered <= (weight + slack) * kept
-  claim 1000 * (lowered * next_kept / 1000) <= (weight * next_kept / 1000 + slack + 1) * kept
+// The same of the target. A gram of the working best is at most two there, at 200%.
+pub proof fn a_miss_lowers_a_later_target(
+  with_it: Best,
+  without: Best,
+  earlier: [Adjustment],
+  miss: Adjustment,
+  by: Cut,
+  later: [Adjustment],
+  share: Permille,
+  place: Place,
+) {
+  require with_it.weight == without.weight
+  require with_it.adjustments == earlier + [miss] + later, without.adjustments == earlier + later
+  require miss.effect is :cut(its, _) and its == by, counts_at(miss, place)
+  require every next in later { next.effect is :cut(_, _) or not counts_at(next, place) }
+  claim 1000 * with_it.target(share, place)
+    <= (without.target(share, place) + 2 * later.size + 1) * (1000 - by)
 
-  prove 1000 * lowered * next_kept <= (weight + slack) * kept * next_kept
+  a_miss_lowers_a_later_working_best(with_it.weight, earlier, miss, by, later, place)
+  cut_carries_over(
+    with_it.working_weight(place),
+    without.working_weight(place),
+    later.size,
+    1000 - by,
+    share,
+    2 * later.size,
+  )
+}
+
+// The cut shows in a share of the weight too, with what's left of the slack.
+proof fn cut_carries_over(
+  lowered: Int,
+  weight: Int,
+  slack: Int,
+  kept: Int,
+  share: Int,
+  slack_left: Int,
+) {
+  require lowered >= 0, weight >= 0, slack >= 0, kept >= 0, share >= 0
+  require 1000 * lowered <= (weight + slack) * kept, slack * share <= 1000 * slack_left
+  claim 1000 * (lowered * share / 1000) <= (weight * share / 1000 + slack_left + 1) * kept
+
+  prove 1000 * lowered * share <= (weight + slack) * kept * share
 }
