@@ -1,12 +1,11 @@
 # Notes
 
 ## Open questions about the spec
-- **Is a correction that leaves a record as it was a change?** We take it not to be, so her rise is
-  neither decided afresh nor brought back, just as a miss that stays a miss keeps its cut. To apply
-  a new rule to an old session, the coach changes a record and changes it back.
-- **May a changed record earn a rise from before her best was re-entered?** It may, since the ticket
-  says that any change decides it afresh, and a record that becomes a miss cuts the new best too.
-  So mending an old count can raise a best that already allows for that session.
+- **Are the plates that she left on her old bar free for her new one?** We take them not to be, even
+  if nobody is left there, since rule 2 counts them. So if the gym's only 1.25s were on her last
+  set, her loads at the new bar go without them.
+- **Is a bar that the gym no longer owns one of "the session's other bars"?** We take it not to be,
+  since nothing can be loaded on it, so `b` doesn't list it.
 
 ## Rules that must always hold
 1. Both ends of my bar carry the same plates.
@@ -25,6 +24,8 @@
    open sets in earlier sessions of that lift.
 10. A rise lowers no target, and changes only my targets in later sessions of that lift. Rules 2 to
     4 hold however targets rise.
+11. A move changes no target, no record and no other session.
+12. Nobody else changes bars, or gets a lighter load, because the coach moved me.
 
 ## Other rules
 - The coach sets the rule for a miss: each takes a percentage off, from the member's next set or from
@@ -49,7 +50,8 @@
 - A set's estimate is load x (30 + reps) / 30, rounded down to the gram, up to 1000 kg. A set with
   no bar has none, but can still earn the rise.
 - A rise keeps the rule that held when it was earned. Changing or taking back one of her records in
-  that session decides it afresh, by the rule of that moment.
+  that session decides it afresh, by the rule of that moment, even if her best was re-entered since.
+  A correction that leaves the record as it was isn't a change.
 - The working best that a cut or a rise "leaves" is the one just after it in the timetable. "now" on
   Members is the one after them all.
 - A member's history has all her lifts, latest session first, and each session's sets in order.
@@ -59,19 +61,33 @@
 - A set whose target is lighter than the empty bar gets no bar, and its card says so.
 - Groups don't train at once. The bars "in use together" are those of one session, and sessions on
   the same day follow one another.
-- A bar that has finished is still in use, so neither it nor its last plates are offered to another.
+- A bar that has finished is still in use, so it isn't idle, and neither it nor its last plates are
+  offered to another.
 - If a correction leaves the bars holding more of a plate than the gym owns, the first bars keep it,
   and no bar is told to add one that it doesn't hold. Until the bars are back within the count, a
   record may share the plates out again.
 - Each bar has plates set aside for the whole session, so a pair that one bar needs once is never
-  lent to another. Collars weigh nothing, and an odd plate isn't used.
+  lent to another, unless a lifter is moved away. Collars weigh nothing, and an odd plate isn't used.
 - If a begun session's kits no longer fit the gym's plates, each bar keeps the plates that are on it,
   and the rest are shared out again. Taking a record back does that too, if the set before it used a
   plate that has since gone to another bar.
 - In a begun session, plates that are added go to the bars whose sets they bring closer to their
   targets. The other bars' cards stay as they were, and no kit gives up a plate.
 - Lifters of like strength share a bar, which is the heaviest that their lightest set allows. A
-  member stays at one bar for the session.
+  member stays at one bar for the session, unless the coach moves her.
+- `b` moves the lifter of the chosen turn or record. It lists the session's bars other than the one
+  where she is now, by number, and then each weight of bar that the gym has idle, heaviest first. An
+  idle bar joins the session with the next number, even beyond the bars that were planned.
+- A move is refused if the session hasn't begun, if she has no set to come in it, or if there's no
+  other bar.
+- All her sets to come go to the new bar, even if it's over their targets. Her records stay on the
+  old bar's card, and that bar stays in the session. The turns at both are put in order again.
+- Her old bar keeps only the plates that are on it, and those that its remaining turns are loaded
+  with. Her new bar has first pick of the rest, and what it leaves may bring other bars' loads up.
+- A set that's taken back gets its turn at the bar where she is now. If it was lifted at another,
+  that one again gives up the plates that it no longer needs.
+- A move is saved, and is forgotten once the session has no records.
+- The plan's table shows her heaviest load, and any miss, from all the bars that she has been at.
 - Everyone at a bar takes a set before anyone takes her next. A rest between her sets comes before
   saving plate changes, and so does getting closer to her target.
 - Plates go on heaviest first, and an inner one comes off only after those outside it.
@@ -101,7 +117,7 @@
 - The floor and the card say that a bar is gone, or give both weights of its latest change and any
   other bar that its records were lifted on. A finished bar isn't changed until a record at it is
   taken back.
-- A made or skipped set doesn't reorder the session's other turns, and a miss replans only that bar.
+- A made or skipped set doesn't reorder the session's other turns, and a miss replans only her bar.
   The one exception is while the bars hold more of a plate than the gym owns, as above. In later
   sessions, a miss or a rise may move other members' bars and rounding.
 - A member with no best in a session's lift is left out of it. The cards and the screens name anyone
