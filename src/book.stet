@@ -4,6 +4,7 @@
 import json { Json }
 import ./floor
 import ./gym { Gym }
+import ./moves { Destination }
 import ./plates { Pile }
 import ./rises
 import ./station { Outcome, Record, Report, Station, WorkSet, can_be_lifted, copies, left_on_bar }
@@ -66,6 +67,9 @@ pub Book is Json { is_saved = true }
 pub table Refusal | message: Str {
   session_begun   | "That session has recorded sets, so it stays as it is."
   member_lifted   | "She has recorded sets. To take her out of later sessions, clear her group."
+  not_begun       | "Nobody can be moved until the session has begun. Record a set first."
+  nothing_to_come | "She has no set to come in this session, so there's nothing to move."
+  no_other_bar    | "There's no other bar to move her to."
 }
 
 // A member can't be saved without her best in this session's lift, since she has a turn to come.
@@ -748,4 +752,14 @@ pub fn Book.take_back(edit self, id: Int, bar: Size, record: Size) {
   proof other_rises_stay_backed(old self, self, id, taken.turn.set.member)
   @readjust(id, taken.turn.set, taken.outcome, none)
   @settle_bars()
+}
+
+// The bars that she can be moved to. There's at least one.
+pub fn Book.destinations(self, id: Int, member: Int) -> List<Destination> {
+  if not @has_begun(id) { fail Refusal.not_begun }
+  stations = @plan(id)
+  if not stations.any(station => station.has_turn_for(member)) { fail Refusal.nothing_to_come }
+  all = moves.destinations(stations, member, @gym.bars)
+  if all.is_empty() { fail Refusal.no_other_bar }
+  all
 }

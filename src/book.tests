@@ -373,3 +373,28 @@ test "a bar that's gone takes no share of added plates" {
   book.set_gym(gym_of("20", "5x8"))
   expect book.to_come(week_1, lama) == [(60_000, 50_000), (60_000, 50_000)]
 }
+
+test "she can go to the session's other bars, and then to each idle weight, heaviest first" {
+  var book = begun_on("20, 20")
+  book.set_bars("10, 20, 15, 20, 10, 20")
+  expect book.destinations(week_1, noura) == [:bar(1), :idle(20_000), :idle(15_000), :idle(10_000)]
+  book.set_bars("20, 20")
+  expect book.destinations(week_1, sara) == [:bar(0)]
+}
+
+test "a bar that has finished isn't idle, and one that's gone isn't offered" {
+  var book = begun_on("20, 15")
+  book.record_next(week_1, noura, :made)
+  expect book.destinations(week_1, sara) == [:bar(0)]
+  book.set_bars("20, 10")
+  expect book.destinations(week_1, sara) == [:idle(10_000)]
+}
+
+test "a move needs a begun session, a set to come and another bar" {
+  var book = begun_on("20, 15")
+  expect book.destinations(week_2, noura) fails :not_begun
+  book.record_next(week_1, noura, :made)
+  expect book.destinations(week_1, noura) fails :nothing_to_come
+  book.set_bars("20")
+  expect book.destinations(week_1, sara) fails :no_other_bar
+}

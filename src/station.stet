@@ -208,6 +208,10 @@ pub fn Station.has_record_of(self, member: Int) -> Bool {
   @done.any(record => record.turn.set.member == member)
 }
 
+pub fn Station.has_turn_for(self, member: Int) -> Bool {
+  @queue.any(turn => turn.set.member == member)
+}
+
 // Whether the queue holds exactly these sets, each can be lifted as it stands, and none would come
 // closer to its target with the plates in `offered`.
 pub fn Station.is_loaded_for(self, sets: [WorkSet], offered: [Grams]) -> Bool {

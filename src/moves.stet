@@ -1,0 +1,19 @@
+// Moving a lifter to another bar, in a session that has begun.
+import ./plates
+import ./station { Station }
+import ./units { Grams }
+
+// The session's bar at this position, or one of this weight that the session isn't using.
+pub type Destination = bar(Size) | idle(Grams)
+
+// The session's other bars in their order, and then the gym's idle ones, heaviest first.
+pub fn destinations(stations: [Station], member: Int, bars: [Grams]) -> List<Destination> {
+  var all = List<Destination>()
+  for at, station in stations {
+    if not station.is_gone and not station.has_turn_for(member) { all.push(:bar(at)) }
+  }
+
+  in_use = stations.filter(station => not station.is_gone).map(station => station.bar)
+  for bar in plates.heaviest_first(plates.without(bars, in_use)) { all.push_unique(:idle(bar)) }
+  all
+}
