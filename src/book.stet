@@ -763,3 +763,32 @@ pub fn Book.destinations(self, id: Int, member: Int) -> List<Destination> {
   if all.is_empty() { fail Refusal.no_other_bar }
   all
 }
+
+// Moves her to one of her `destinations`, and returns that bar's position in the session's plan.
+pub fn Book.move_lifter(edit self, id: Int, member: Int, destination: Destination) -> Size {
+  require @has_begun(id)
+
+  var stations = @plan(id)
+  if not moves.destinations(stations, member, @gym.bars).has(destination) {
+    panic("that bar wasn't offered")
+  }
+
+  to = match destination {
+    :bar(at) => at
+    :idle(bar) => {
+      stations.push(Station { bar })
+      stations.size - 1
+    }
+  }
+
+  moves.move_sets(edit stations, member, to, @gym.pairs())
+
+  // The plan leaves out a member who has lost her best, but her turns still wait for a new one.
+  lift = @session(id).lift
+  for at, was in @begun[id] {
+    stations[at].queue.append(was.queue.filter(turn => @best(turn.set.member, lift) is none))
+  }
+
+  @begun[id] = stations
+  to
+}

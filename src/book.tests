@@ -398,3 +398,76 @@ test "a move needs a begun session, a set to come and another bar" {
   book.set_bars("20")
   expect book.destinations(week_1, sara) fails :no_other_bar
 }
+
+// Everyone shares one bar, and `first` has made her first set.
+fn sharing_a_bar(bests: [(Int, Grams)], bars: Str, plates: Str, first: Int) -> Book {
+  var book = session_for(bests, bars)
+  book.set_gym(gym_of(bars, plates))
+  _ = book.save_session(week_1, Session { ..book.session(week_1), bars: 1 })
+  book.record_next(week_1, first, :made)
+  book
+}
+
+const one_small_pair = "10x20, 5x20, 2.5x20, 1.25x2"
+
+// Sara has made her first set, at 45. Lama needs the only 1.25s, on the 20 kg bar or on the 15.
+fn lama_and_sara() -> Book {
+  sharing_a_bar([(lama, 50_000), (sara, 60_000)], "20, 15, 10", one_small_pair, sara)
+}
+
+fn Book.loads_of(self, member: Int) -> List<Int?> {
+  @to_come(week_1, member).map(((_, load)) => load)
+}
+
+test "her new bar gets the plates that her old one no longer needs" {
+  var book = lama_and_sara()
+  expect book.move_lifter(week_1, lama, :idle(15_000)) == 1 and book.bars() == [20_000, 15_000]
+  expect book.loads(0) == List.filled(3, "45: 5, 2.5, 2.5, 2.5")
+  expect book.loads(1) == List.filled(3, "37.5: 10, 1.25")
+  expect book.plan(week_1).map(station => cards.kit_text(station))
+    == ["5 x 2, 2.5 x 6", "10 x 2, 1.25 x 2"]
+}
+
+test "a pair that's still on her old bar, or that another lifter needs there, stays with it" {
+  (saras_best, first) = each((Grams(60_000), lama), (Grams(50_000), sara), (Grams(70_000), sara))
+  var book = sharing_a_bar([(lama, 50_000), (sara, saras_best)], "20, 15", one_small_pair, first)
+  saras = book.loads_of(sara)
+  _ = book.move_lifter(week_1, lama, :idle(15_000))
+  expect book.loads_of(lama).all(load => load == 35_000) and book.loads_of(sara) == saras
+}
+
+test "her new bar has first pick of those plates, though a third bar is short of them" {
+  var book = sharing_a_bar(
+    [(noura, 30_000), (lama, 50_000), (sara, 60_000)],
+    "20, 20, 15",
+    one_small_pair,
+    sara,
+  )
+  _ = book.move_lifter(week_1, noura, :idle(20_000))
+  expect book.loads_of(noura) == [20_000, 20_000, 20_000]
+  _ = book.move_lifter(week_1, lama, :idle(15_000))
+  expect book.loads_of(lama) == [37_500, 37_500, 37_500]
+  expect book.loads_of(noura) == [20_000, 20_000, 20_000]
+}
+
+test "those who stay behind still rest between their sets" {
+  bests: List<(Int, Grams)> = [(noura, 40_000), (lama, 50_000), (sara, 60_000)]
+  var book = sharing_a_bar(bests, "20, 15", usual_plates, noura)
+  _ = book.move_lifter(week_1, each(lama, sara), :idle(15_000))
+  lifters = cards.lines(book.plan(week_1)[0]).map(line => line.turn.set.member)
+  expect lifters.size == 6 and lifters.chunks_by(member => member).size == 6
+}
+
+test "she can be moved off a bar that's gone" {
+  var book = begun_on("20, 15")
+  book.set_bars("20")
+  _ = book.move_lifter(week_1, noura, :bar(1))
+  expect book.loads_of(noura) == [45_000] and book.loads(0) == ["45: 10, 5"]
+}
+
+test "a move doesn't cost a member who has lost her best the turns that wait for a new one" {
+  var book = with_best_lost(lama_and_sara(), sara)
+  _ = book.move_lifter(week_1, lama, :idle(15_000))
+  _ = book.save_member(sara, "Sara", "Morning", squat_of(60_000))
+  expect book.loads(0) == List.filled(3, "45: 5, 2.5, 2.5, 2.5")
+}

@@ -270,7 +270,7 @@ fn all_on_bars(stations: [Station]) -> Pile {
 }
 
 // The plates that are neither in a kit nor on a bar.
-fn spare_plates(stations: [Station], stock: [Grams]) -> Pile {
+pub fn spare_plates(stations: [Station], stock: [Grams]) -> Pile {
   claim every plate: Grams {
     result.count_of(plate)
       == max(stock.count_of(plate) - stations.sum(station => station.ties_up(plate)), 0)

@@ -1,6 +1,7 @@
 // Moving a lifter to another bar, in a session that has begun.
+import ./floor
 import ./plates
-import ./station { Station }
+import ./station { Station, WorkSet }
 import ./units { Grams }
 
 // The session's bar at this position, or one of this weight that the session isn't using.
@@ -16,4 +17,15 @@ pub fn destinations(stations: [Station], member: Int, bars: [Grams]) -> List<Des
   in_use = stations.filter(station => not station.is_gone).map(station => station.bar)
   for bar in plates.heaviest_first(plates.without(bars, in_use)) { all.push_unique(:idle(bar)) }
   all
+}
+
+// Puts all her sets to come on the bar at `to`. It's loaded here, and not left to `floor.resume`,
+// so that it has first pick of the plates that her old bar gives up.
+pub fn move_sets(edit stations: List<Station>, member: Int, to: Size, stock: [Grams]) {
+  require to < stations.size
+
+  var hers = List<WorkSet>()
+  for at in 0..stations.size { hers.append(stations[at].see_off(member)) }
+  spare = floor.spare_plates(stations, stock)
+  stations[to].take_in(hers, spare)
 }

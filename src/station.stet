@@ -404,3 +404,30 @@ pub fn Station.take_back(edit self, at: Size) -> Record {
   @queue.insert(front, record.turn)
   record
 }
+
+// Cuts the kit down to the plates that are on the bar, or in one of its turns to come.
+pub fn Station.free_unneeded_plates(edit self) {
+  var needed = @on_bar()
+  for turn in @queue {
+    if turn.stack is some(stack) { needed = plates.enough_for_either(needed, stack) }
+  }
+
+  @kit = plates.without(@kit, plates.without(@kit, needed))
+}
+
+// Removes her turns, and returns their sets. The others are put in order again, since she may have
+// been someone's rest, but only with the plates that they had.
+pub fn Station.see_off(edit self, member: Int) -> List<WorkSet> {
+  if not @has_turn_for(member) { return [] }
+  hers = @queue.map(turn => turn.set).filter(set => set.member == member)
+  @queue.retain(turn => turn.set.member != member)
+  @free_unneeded_plates()
+  @load(@queue.map(turn => turn.set), @kit)
+  @free_unneeded_plates()
+  hers
+}
+
+// Loads the bar for these sets as well as its own. It may add plates from `offered` to its kit.
+pub fn Station.take_in(edit self, sets: [WorkSet], offered: [Grams]) {
+  @load(@queue.map(turn => turn.set) + sets, @kit + offered)
+}
