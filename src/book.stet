@@ -740,7 +740,7 @@ pub fn Book.take_back(edit self, id: Int, bar: Size, record: Size) {
   claim identical(self, Book { ..old self, members: @members, begun: @begun })
 
   var stations = @plan(id)
-  taken = stations[bar].take_back(record)
+  taken = moves.take_back(edit stations, bar, record)
   lift = @session(id).lift
   if @best(taken.turn.set.member, lift) is none { fail NoBest { lift } }
   if stations.all(station => station.done.is_empty()) {

@@ -471,3 +471,38 @@ test "a move doesn't cost a member who has lost her best the turns that wait for
   _ = book.save_member(sara, "Sara", "Morning", squat_of(60_000))
   expect book.loads(0) == List.filled(3, "45: 5, 2.5, 2.5, 2.5")
 }
+
+fn Book.turns_at_each_bar(self, member: Int) -> List<Int> {
+  @plan(week_1).map(station => station.queue.count(turn => turn.set.member == member))
+}
+
+test "a set that's taken back goes to her latest bar, even after she has finished" {
+  var book = lama_and_sara()
+  for bar in [15_000, 10_000] {
+    book.record_next(week_1, lama, :made)
+    _ = book.move_lifter(week_1, lama, :idle(bar))
+  }
+
+  _ = book.move_lifter(week_1, lama, :bar(1))
+  book.record_next(week_1, lama, :made)
+  book.take_back(week_1, 0, 1)
+  expect book.turns_at_each_bar(lama) == [0, 1, 0]
+  expect book.turns_at_each_bar(sara) == [2, 0, 0]
+}
+
+test "her old bar gives up the plates of a set that's taken back" {
+  var book = lama_and_sara()
+  book.record_next(week_1, lama, :made)
+  _ = book.move_lifter(week_1, lama, :idle(15_000))
+  expect book.loads_of(lama) == [35_000, 35_000]
+  book.take_back(week_1, 0, 1)
+  expect book.loads_of(lama) == [37_500, 37_500, 37_500]
+}
+
+test "a move is forgotten once the session has no records" {
+  var book = lama_and_sara()
+  _ = book.move_lifter(week_1, lama, :idle(15_000))
+  book.take_back(week_1, 0, 0)
+  book.record_next(week_1, sara, :made)
+  expect book == lama_and_sara()
+}

@@ -1,7 +1,7 @@
 // Moving a lifter to another bar, in a session that has begun.
 import ./floor
 import ./plates
-import ./station { Station, WorkSet }
+import ./station { Record, Station, WorkSet }
 import ./units { Grams }
 
 // The session's bar at this position, or one of this weight that the session isn't using.
@@ -27,5 +27,16 @@ pub fn move_sets(edit stations: List<Station>, member: Int, to: Size, stock: [Gr
   var hers = List<WorkSet>()
   for at in 0..stations.size { hers.append(stations[at].see_off(member)) }
   spare = floor.spare_plates(stations, stock)
-  stations[to].take_in(hers, spare)
+  stations[to].take_in(member, hers, spare)
+}
+
+// Undoes a record at `bar`. Its set gets its turn at the bar where its lifter is now.
+pub fn take_back(edit stations: List<Station>, bar: Size, record: Size) -> Record {
+  require bar < stations.size, record < stations[bar].done.size
+
+  taken = stations[bar].done.remove(record)
+  now = stations.find_where(station => station.moved_here.has(taken.turn.set.member)) else bar
+  stations[now].put_back(taken.turn)
+  if now != bar { stations[bar].free_unneeded_plates() }
+  taken
 }

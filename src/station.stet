@@ -37,6 +37,8 @@ pub data Station {
   is_gone: Bool = false,
   // The bar whose place this one took, after the session began.
   former_bar: Grams? = none,
+  // The members whose latest move was to this bar. Any other is still where she began.
+  moved_here: List<Int> = [],
   kit: Pile = [],
   done: List<Record> = [],
   queue: List<Turn> = [],
@@ -390,19 +392,15 @@ pub fn Station.correct(edit self, at: Size, report: Report) -> Record {
   replace(edit @done[at], @done[at].turn.recorded_as(report))
 }
 
-// Undoes a record that was made by mistake. The turn goes to the front of its round.
-pub fn Station.take_back(edit self, at: Size) -> Record {
-  require at < @done.size
-  claim result == (old @done)[at]
-  claim @done == (old @done)[..at] + (old @done)[at + 1..]
+// Gives the turn of a record that was taken back its place again, at the front of its round.
+pub fn Station.put_back(edit self, turn: Turn) {
   claim every member: Int, number: Int {
-    @turns(member, number) == (old self).turns(member, number)
+    @turns(member, number)
+      == (old self).turns(member, number) + Int(is_named(turn.set, member, number))
   }
 
-  record = @done.remove(at)
-  front = @queue.find_where(turn => turn.set.number >= record.turn.set.number) else @queue.size
-  @queue.insert(front, record.turn)
-  record
+  front = @queue.find_where(other => other.set.number >= turn.set.number) else @queue.size
+  @queue.insert(front, turn)
 }
 
 // Cuts the kit down to the plates that are on the bar, or in one of its turns to come.
@@ -418,6 +416,7 @@ pub fn Station.free_unneeded_plates(edit self) {
 // Removes her turns, and returns their sets. The others are put in order again, since she may have
 // been someone's rest, but only with the plates that they had.
 pub fn Station.see_off(edit self, member: Int) -> List<WorkSet> {
+  @moved_here.retain(other => other != member)
   if not @has_turn_for(member) { return [] }
   hers = @queue.map(turn => turn.set).filter(set => set.member == member)
   @queue.retain(turn => turn.set.member != member)
@@ -427,7 +426,8 @@ pub fn Station.see_off(edit self, member: Int) -> List<WorkSet> {
   hers
 }
 
-// Loads the bar for these sets as well as its own. It may add plates from `offered` to its kit.
-pub fn Station.take_in(edit self, sets: [WorkSet], offered: [Grams]) {
+// Loads the bar for her sets as well as its own. It may add plates from `offered` to its kit.
+pub fn Station.take_in(edit self, member: Int, sets: [WorkSet], offered: [Grams]) {
+  @moved_here.push(member)
   @load(@queue.map(turn => turn.set) + sets, @kit + offered)
 }

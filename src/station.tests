@@ -44,7 +44,7 @@ test "taking back the last record puts everything as it was" {
   before = loaded([set_of(1, 1, 35_000), set_of(2, 1, 55_000), set_of(1, 2, 40_000)])
   var station = copy before
   station.record(0, each(Report.made, Report.missed, Report.skipped, Report.counted(8)))
-  _ = station.take_back(0)
+  station.put_back(station.done.remove(0).turn)
   expect station == before
 }
 
