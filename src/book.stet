@@ -786,7 +786,9 @@ pub fn Book.move_lifter(edit self, id: Int, member: Int, destination: Destinatio
   // The plan leaves out a member who has lost her best, but her turns still wait for a new one.
   lift = @session(id).lift
   for at, was in @begun[id] {
-    stations[at].queue.append(was.queue.filter(turn => @best(turn.set.member, lift) is none))
+    for turn in was.queue {
+      if @best(turn.set.member, lift) is none { stations[at].put_back(turn) }
+    }
   }
 
   @begun[id] = stations

@@ -4,6 +4,7 @@ import random
 import ./book { BestInUse, Block, Book, NoBest, Session, mark_absent }
 import ./cards
 import ./gym { Gym }
+import ./moves { Destination }
 import ./sample {
   lama, noura, plainly, reem, sample_book, sara, squats, week_1, week_2, with_best_lost,
 }
@@ -17,6 +18,7 @@ type Step =
   | correct(u8, u8, u8, Report)
   | take_back(u8, u8, u8)
   | absent(u8, u8)
+  | move(u8, u8, u8)
   | add_member(Choice, u8)
   | new_best(u8, Choice, u8?)
   | slip_in_older_book(u8)
@@ -75,6 +77,8 @@ type Model {
   rises: List<Earned> = [],
   sessions: Map<Int, Session> = Map.of_pairs([(week_1, squats(1)), (week_2, squats(2))]),
   begun: Map<Int, List<Bar>> = Map(),
+  // The bar that she was last moved to, by session and member.
+  moved: Map<(Int, Int), Int> = Map(),
   ids_used: List<Int> = [noura, reem, lama, sara, week_1, week_2],
 }
 
@@ -200,10 +204,46 @@ fn Model.correct(edit self, id: Int, bar: Size, at: Size, report: Report) {
 fn Model.take_back(edit self, id: Int, bar: Size, at: Size) {
   @drop_sets_without_a_best(id)
   WorkSet { member, number, .. } = @begun[id][bar].records.remove(at).turn.set
-  @begun[id][bar].waiting.push((member, number))
+  now = @moved.get((id, member)) else bar
+  @begun[id][now].waiting.push((member, number))
   @misses.retain(miss => (miss.member, miss.session, miss.set) != (member, id, number))
   @decide_rise(id, member)
-  if @begun[id].all(each_bar => each_bar.records.is_empty()) { _ = @begun.swap_remove(id) }
+  if @begun[id].all(each_bar => each_bar.records.is_empty()) {
+    _ = @begun.swap_remove(id)
+    @moved.retain((key, _) => key.0 != id)
+  }
+}
+
+// The bar at which she has sets to come.
+fn Model.bar_of(self, id: Int, member: Int) -> Int? {
+  if not @bests.has((member, @sessions[id].lift)) { return none }
+  @begun[id].find_where(bar => bar.waiting.any(name => name.0 == member))
+}
+
+fn Model.destinations(self, id: Int, from: Int) -> List<Destination> {
+  bars = @begun[id]
+  var all = List<Destination>()
+  for at, bar in bars {
+    if at != from and not bar.is_gone { all.push(:bar(at)) }
+  }
+
+  for weight in [20_000, 15_000, 10_000] {
+    if bars.count(bar => bar.weight == weight) < @gym.bars.count(bar => bar == weight) {
+      all.push(:idle(weight))
+    }
+  }
+
+  all
+}
+
+fn Model.move(edit self, id: Int, member: Int, from: Int, destination: Destination) -> Int {
+  if destination is :idle(weight) { @begun[id].push(Bar { weight, waiting: [] }) }
+  to = if destination is :bar(at) { Int(at) } else { @begun[id].size - 1 }
+  hers = @begun[id][from].waiting.filter(name => name.0 == member)
+  @begun[id][from].waiting.retain(name => name.0 != member)
+  @begun[id][to].waiting.append(hers)
+  @moved[(id, member)] = to
+  to
 }
 
 fn Model.drop_sets_without_a_best(edit self, id: Int) {
@@ -312,6 +352,10 @@ fn take_step(edit book: Book, edit model: Model, step: Step) {
           model.record(id, plan, bar, Record { turn, outcome: :skipped })
         }
       }
+    }
+    :move(session, member, choice) => {
+      id = choose(sessions, session) else return
+      move(edit book, edit model, id, choose(members, member) else return, choice)
     }
     :add_member(group, best) => {
       bests = Map.of_pairs([(lifts[0], best_of(best)), (lifts[2], best_of(best / 2))])
@@ -445,6 +489,53 @@ fn record(
   }
 }
 
+fn move(edit book: Book, edit model: Model, id: Int, member: Int, choice: u8) {
+  if not model.begun.has(id) {
+    expect book.destinations(id, member) fails :not_begun
+    return
+  }
+
+  from = model.bar_of(id, member) else {
+    expect book.destinations(id, member) fails :nothing_to_come
+    return
+  }
+
+  offered = model.destinations(id, from)
+  if offered.is_empty() {
+    expect book.destinations(id, member) fails :no_other_bar
+    return
+  }
+
+  expect book.destinations(id, member) == offered
+  destination = offered[Int(choice) % offered.size]
+  before = book
+  to = book.move_lifter(id, member, destination)
+  expect to == model.move(id, member, from, destination)
+
+  // Rules 11 and 12. `check_sets` sees to the targets, the records and who is at which bar.
+  for other in book.timetable() { expect other == id or book.plan(other) == before.plan(other) }
+  (was, now) = (before.plan(id), book.plan(id))
+  for at, station in was {
+    for turn in station.queue.filter(turn => turn.set.member != member) {
+      after = now[at].queue.first_where(next => next.set == turn.set) else panic("she has gone")
+      expect (after.weight() else 0) >= (turn.weight() else 0)
+    }
+  }
+
+  // Her new bar has every plate that wasn't another's, or that only she needed at her old one.
+  var others = copy was
+  staying = was[from].queue.filter(turn => turn.set.member != member).filter_map(turn => turn.stack)
+  others[from].kit = plate_sizes.flat_map(
+    plate => List.filled(staying.map(stack => stack.count(its => its == plate)).max() else 0, plate)
+  )
+  if to == was.size { others.push(Station { bar: now[to].bar }) }
+  totals = possible_loads(model.gym, others, to)
+  for turn in now[to].queue {
+    closest = totals.filter(total => total <= turn.set.target).max() else continue
+    expect turn.weight() is some(load) and load >= closest
+  }
+}
+
 fn owned(gym: Gym, plate: Grams) -> Int { gym.plates.get(plate) else 0 }
 
 // Both ends of the last set that was lifted on the bar.
@@ -556,27 +647,33 @@ fn check_bars(gym: Gym, plan: [Station]) {
   }
 }
 
-// Rule 3, and that no load is lighter than the bar's own plates and the unused ones can make.
-fn check_loads(gym: Gym, plan: [Station]) {
-  for at, station in plan {
-    var totals = Set.of([Int(station.bar)])
-    for plate in plate_sizes {
-      var left = owned(gym, plate)
-      for other in plan[..at] + plan[at + 1..] {
-        left -= max(
-          2 * other.kit.count(its => its == plate),
-          still_on(other).count(its => its == plate),
-        )
-      }
-
-      for _ in 0..max(left / 2, station.kit.count(its => its == plate)) {
-        totals.extend(totals.keys().map(total => total + 2 * plate))
-      }
+// The loads that one bar's own plates and the unused ones can make.
+fn possible_loads(gym: Gym, plan: [Station], at: Size) -> List<Int> {
+  var totals = Set.of([Int(plan[at].bar)])
+  for plate in plate_sizes {
+    var left = owned(gym, plate)
+    for other in plan[..at] + plan[at + 1..] {
+      left -= max(
+        2 * other.kit.count(its => its == plate),
+        still_on(other).count(its => its == plate),
+      )
     }
 
+    for _ in 0..max(left / 2, plan[at].kit.count(its => its == plate)) {
+      totals.extend(totals.keys().map(total => total + 2 * plate))
+    }
+  }
+
+  totals.keys()
+}
+
+// Rule 3, and that no load is lighter than it need be.
+fn check_loads(gym: Gym, plan: [Station]) {
+  for at, station in plan {
+    totals = possible_loads(gym, plan, at)
     for turn in station.queue {
       load = turn.stack.map(stack => station.bar + 2 * stack.sum(plate => Int(plate)))
-      possible = totals.keys().filter(total => total <= turn.set.target and not station.is_gone)
+      possible = totals.filter(total => total <= turn.set.target and not station.is_gone)
       expect load == possible.max() and turn.weight() == load
     }
   }
@@ -632,7 +729,7 @@ type Steps = List<Step> where it.size <= 25
 
 test "whatever the coach does, the plan keeps the rules" (steps: Steps) { _ = check_steps(steps) }
 
-// Generated steps seldom get far into a session, so over a third of these are records.
+// Generated steps seldom get far into a session, so a third of these are records.
 fn busy_step(edit rng: random.Rng) -> Step {
   any_of = List.filled_by(3, _ => u8(rng.below(256)))
   choices = List.filled_by(5, _ => Choice(rng.below(3)))
@@ -642,7 +739,7 @@ fn busy_step(edit rng: random.Rng) -> Step {
     :counted(Reps(rng.below(14)))
   }
 
-  match rng.below(28) {
+  match rng.below(30) {
     0..=9 => :record(any_of[0] % 3, any_of[1], any_of[2], report)
     10..=12 => :take_back(any_of[0], any_of[1], any_of[2])
     13..=15 => :new_plates([rng.below(8), rng.below(8), rng.below(8), rng.below(8), rng.below(8)])
@@ -672,6 +769,7 @@ fn busy_step(edit rng: random.Rng) -> Step {
     }
     23 | 24 => :correct(any_of[0], any_of[1], any_of[2], report)
     25 | 26 => :new_bars([choices[0], choices[1], choices[2]])
+    27 | 28 => :move(any_of[0] % 3, any_of[1], any_of[2])
     else => :reopen
   }
 }
@@ -720,4 +818,46 @@ test "the plan keeps the rules as targets rise" (seed: u64) {
 test "most of those runs have a rise" {
   set_time_limit(120s)
   expect List.filled_by(20, seed => check_steps(strong_weeks(u64(seed)))).count(has => has) >= 15
+}
+
+// A move needs a begun session and a choice of bars, so these stay in week 1 of a gym with more.
+fn moving_day(seed: u64) -> List<Step> {
+  var rng = random.new(seed), steps: List<Step> = [:new_bars([2, 1, 1])]
+  for _ in 0..40 {
+    any_of = List.filled_by(2, _ => u8(rng.below(256)))
+    steps.push(match rng.below(10) {
+      0..=2 => :record(0, any_of[0], any_of[1], plainly(Outcome.all[rng.below(3)]))
+      3..=5 => :move(0, any_of[0], any_of[1])
+      6 => :take_back(0, any_of[0], any_of[1])
+      else => busy_step(edit rng)
+    })
+  }
+
+  steps
+}
+
+test "the plan keeps the rules as lifters are moved" (seed: u64) {
+  set_time_limit(120s)
+  _ = check_steps(moving_day(seed))
+}
+
+test "turns that wait for a new best are still in their rounds after a move" {
+  draft = Draft {
+    group: 0,
+    lift: 0,
+    week: 0,
+    day: 0,
+    bars: 0,
+    shares: [1, 1],
+    are_open: [false, false],
+  }
+
+  _ = check_steps([
+    :save_session(none, draft),
+    :absent(1, 0),
+    :slip_in_older_book(2),
+    :move(4, 5, 0),
+    :new_best(158, 0, 0),
+    :new_bars([0, 0, 0]),
+  ])
 }

@@ -392,7 +392,7 @@ pub fn Station.correct(edit self, at: Size, report: Report) -> Record {
   replace(edit @done[at], @done[at].turn.recorded_as(report))
 }
 
-// Gives the turn of a record that was taken back its place again, at the front of its round.
+// Returns a turn to the queue, at the front of its round.
 pub fn Station.put_back(edit self, turn: Turn) {
   claim every member: Int, number: Int {
     @turns(member, number)
