@@ -3,6 +3,7 @@ import ./book { Book }
 import ./cards
 import ./form { Form }
 import ./history
+import ./moves { Destination }
 import ./notation
 import ./station { Report, Station, Turn }
 import ./targets { whole_session }
@@ -20,6 +21,9 @@ pub data Notice { text: Text, is_problem: Bool = false }
 
 // How many reps were done in the turn or the record at `at`.
 pub data RepsQuestion { at: Cursor, typed: Text = "", problem: Text? = none }
+
+// Which of these bars the member is to be moved to.
+pub data MoveQuestion { session: Int, member: Int, choices: List<Destination>, chosen: Size = 0 }
 
 // The book can't change while it's open, so its rows are worked out once.
 pub data OpenHistory { name: Text, rows: List<history.Row> }
@@ -45,6 +49,7 @@ pub type App {
   // The record that she's being asked to correct or take back.
   pub record_in_question: Cursor? = none,
   pub reps_question: RepsQuestion? = none,
+  pub move_question: MoveQuestion? = none,
   // It's shown until the next key.
   pub notice: Notice? = none,
   // The week whose cards the coach has asked for, until they're written.
@@ -202,6 +207,20 @@ pub fn App.mark_absent(edit self, at: Cursor) {
   book.mark_absent(edit @book, at.session, member)
   @book_changed()
   @inform("Her remaining sets are skipped: {@book.member(member).name}")
+}
+
+pub fn App.ask_move(edit self, at: Cursor) {
+  member = @turn_at(at).set.member
+  choices = @book.destinations(at.session, member) catch refusal { return @warn(refusal.message) }
+  @move_question = MoveQuestion { session: at.session, member, choices }
+}
+
+pub fn App.answer_move(edit self) {
+  MoveQuestion { session, member, choices, chosen } = @move_question.take() else return
+  bar = @book.move_lifter(session, member, choices[chosen])
+  @book_changed()
+  @select_bar(bar)
+  @inform("Moved to bar {bar + 1}: {@book.member(member).name}")
 }
 
 // Asks about the selected record, or the bar's latest if the cursor is on a turn to come. Only the

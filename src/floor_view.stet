@@ -73,6 +73,7 @@ fn bar_panel(edit app: App) {
   }
 
   if ui.is_pressed(:char('a'), help: "absent") { app.mark_absent(at) }
+  if ui.is_pressed(:char('b'), help: "bar") { app.ask_move(at) }
   if ui.is_pressed(:char('u'), help: "undo") { app.question_record(at) }
 }
 
@@ -121,6 +122,29 @@ fn reps_dialog(edit app: App) {
 
   if is_canceled { app.reps_question = none }
   if is_answered { app.answer_reps() }
+}
+
+fn move_dialog(edit app: App) {
+  stations = app.plan(app.move_question?.session else return)
+  edit question = app.move_question else return
+  var is_answered = false, is_canceled = false
+  ui.dialog("move", "Move her to which bar?", width: :fixed(72), gap: 1, () => {
+    ui.text(app.book.member(question.member).name, style: strong)
+    choices = question.choices
+    question.chosen = ui.list("bars", choices.size, question.chosen, height: :at_most(10), at => {
+      match choices[at] {
+        :bar(bar) => ui.label("Bar {bar + 1}: {kg(stations.value[bar].bar)} kg")
+        :idle(weight) => ui.label("An idle {kg(weight)} kg bar")
+      }
+    })
+
+    ui.label("Up and Down choose   Enter move   Esc cancel", style: muted)
+    is_answered = ui.is_pressed(:enter)
+    is_canceled = ui.is_pressed(:escape)
+  })
+
+  if is_canceled { app.move_question = none }
+  if is_answered { app.answer_move() }
 }
 
 // Those before the selected bar give way to it if they don't all fit.

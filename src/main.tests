@@ -63,6 +63,25 @@ test "a rise is the same after quitting and opening again" with scenarios {
   })
 }
 
+test "a move is the same after quitting and opening again" with scenarios {
+  scenarios.run(main, autostart: false, () => {
+    app = open()
+    press(app, "e20, 15, 10\r10x20, 5x20, 2.5x20, 1.25x20\r3aHuda\rMorning\rBench 27.5\r", "27.5")
+    press(app, "1a\r\r\r\r3x5@75\r\x151\rc\x13\x1b[A2m", "Next: no bar")
+    week_2 = run_command("--cards 2").stdout
+    press(app, "b\r", "Moved to bar 2: Huda")
+    app.type_text("q")
+    expect app.wait_for_exit(1s) == 0
+    expect run_command("--cards 1").stdout.contains("Bar 2 of 2: the 15 kg bar")
+    expect run_command("--cards 2").stdout == week_2 and week_2.contains("19.593")
+
+    // It's remembered, too, that she's at bar 2 now.
+    again = open()
+    press(again, "2\x1b[C", "Each end: add 1.25")
+    press(again, " \x1b[Duu", "Bar 1: 20 kg, 0/0  Bar 2: 15 kg, 1/3")
+  })
+}
+
 test "an older book's session moves to a bar that the gym owns, and keeps it" with scenarios {
   scenarios.run(main, autostart: false, () => {
     write_file(book_file, older_book)

@@ -125,20 +125,23 @@ fn progress(stations: [Station]) -> Text {
   "{done}/{done + stations.sum(station => station.queue.size)}"
 }
 
+// If she was moved, her sets are on more than one card.
 fn load_cell(stations: [Station], member: Int) {
+  var hers = List<Line>()
   for station in stations {
-    hers = cards.lines(station)
-      .filter(line => line.turn.set.member == member and line.outcome != :skipped)
-    heaviest = hers.max_by(line => line.turn.weight() else 0) else continue
-    load = cards.load_text(heaviest.turn)
-    if hers.any(line => line.outcome == :missed) {
-      return ui.label("{load}!", style: alarm, align: :right)
-    }
-
-    return ui.label(load, align: :right)
+    if not station.has_turn_for(member) and not station.has_record_of(member) { continue }
+    lines = cards.lines(station)
+    hers.append(lines.filter(line => line.turn.set.member == member and line.outcome != :skipped))
   }
 
-  ui.label("-", style: muted, align: :right)
+  heaviest = hers.max_by(line => line.turn.weight() else 0)
+    else return ui.label("-", style: muted, align: :right)
+  load = cards.load_text(heaviest.turn)
+  if hers.any(line => line.outcome == :missed) {
+    ui.label("{load}!", style: alarm, align: :right)
+  } else {
+    ui.label(load, align: :right)
+  }
 }
 
 fn left_out_notes(edit app: App, id: Int) {

@@ -52,6 +52,7 @@ pub fn show(edit app: App) {
   removal_dialog(edit app)
   record_dialog(edit app)
   reps_dialog(edit app)
+  move_dialog(edit app)
   history_dialog(edit app)
 }
 
