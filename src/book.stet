@@ -45,13 +45,19 @@ pub type Book {
   begun: Map<Int, List<Station>> = Map(),
   last_id: Size = 0,
 }
-  // Nothing else that the coach does touches a recorded set.
-  claim every method except [record, correct, take_back] {
+  // Nothing else that the coach does touches a recorded set. A move has its own claim of that.
+  claim every method except [record, correct, take_back, move_lifter] {
     only_lost_bars_changed(@begun, old @begun, @gym.bars)
   }
-  claim every method except [record, correct, take_back, set_gym, save_member, settle_bars] {
-    identical(@begun, old @begun)
-  }
+  claim every method except [
+    record,
+    correct,
+    take_back,
+    move_lifter,
+    set_gym,
+    save_member,
+    settle_bars,
+  ] { identical(@begun, old @begun) }
   // Nor does a change to the gym, the rule or the timetable touch a best lift or its cuts and
   // rises.
   claim every method except [record, correct, take_back, readjust, save_member, remove_member] {
@@ -416,9 +422,12 @@ pub fn Book.plan(self, id: Int) -> List<Station> {
     }
   }
 
-  // Recalculating leaves the recorded sets as they are, with the bars that they were lifted on.
+  // Recalculating leaves the recorded sets as they are, with the bars that they were lifted on,
+  // and forgets no move.
   claim if @begun.get(id) is some(before) {
-    result.size == before.size and every at, station in result { station.done == before[at].done }
+    result.size == before.size and every at, station in result {
+      station.done == before[at].done and station.moved_here == before[at].moved_here
+    }
   } else {
     every station in result { station.done.is_empty() }
   }
@@ -542,7 +551,9 @@ spec fn has_same_turns(now: [Station], before: [Station]) -> Bool {
 }
 
 spec fn has_same_bars(now: [Station], before: [Station]) -> Bool {
-  now.size == before.size and every bar, station in now { station.bar == before[bar].bar }
+  now.size == before.size and every bar, station in now {
+    station.bar == before[bar].bar and station.moved_here == before[bar].moved_here
+  }
 }
 
 spec fn Book.has_record(self, id: Int, record: Record) -> Bool {
@@ -727,9 +738,11 @@ pub fn Book.take_back(edit self, id: Int, bar: Size, record: Size) {
     (other == id and at == bar) or @records(other, at) == (old self).records(other, at)
   }
 
-  // The set gets its turn back. A session that has no records left is planned afresh.
+  // The set gets its turn back, at her bar. A session that has no records left is planned afresh.
   claim if succeeds and @begun.get(id) is some(now) {
-    has_same_turns(now, (old self).plan(id)) and any station in now { station.done.size > 0 }
+    (old self).records(id, bar).get(record) is some(taken)
+      and moves.has_turn_again(now, (old self).plan(id), bar, taken.turn.set)
+      and any station in now { station.done.size > 0 }
   }
 
   // That set's cut goes, and her rise in the session. Every other stays.
@@ -768,9 +781,50 @@ pub fn Book.destinations(self, id: Int, member: Int) -> List<Destination> {
 pub fn Book.move_lifter(edit self, id: Int, member: Int, destination: Destination) -> Size {
   require @has_begun(id)
 
+  // No best, cut or rise changes, and so no target. Nor does any record, or any other session.
+  claim identical(self, Book { ..old self, begun: @begun })
+  claim every other: Int {
+    other == id or identical(@begun.get(other), (old @begun).get(other))
+  }
+
+  claim every other: Int, at: Int { @records(other, at) == (old self).records(other, at) }
+
+  // Every bar stays, an idle one takes the next number, and the move is remembered.
+  claim @begun.get(id) is some(now)
+    and match destination {
+      :bar(at) => result == at and now.size == (old self).plan(id).size
+      :idle(bar) => result == (old self).plan(id).size
+        and now.size == result + 1
+        and now[result].bar == bar
+        and moves.is_remembered(now[result], Station { bar }, member, true)
+    }
+    and every at, was in (old self).plan(id) {
+      now[at].bar == was.bar and moves.is_remembered(now[at], was, member, at == result)
+    }
+
+  // All her sets to come go to that bar, and nobody else changes bars.
+  claim every bar: Int, lifter: Int, number: Int {
+    @turns_to_come(id, bar, lifter, number)
+      == if lifter != member {
+        (old self).turns_to_come(id, bar, lifter, number)
+      } else if bar == result {
+        (old self).plan(id).sum(station => station.waiting(member, number))
+      } else {
+        0
+      }
+  }
+
   var stations = @plan(id)
   if not moves.destinations(stations, member, @gym.bars).has(destination) {
     panic("that bar wasn't offered")
+  }
+
+  spec planned = stations
+  prove every number: Int {
+    @is_planned(id, member, number) or planned.sum(station => station.waiting(member, number)) == 0
+  } by {
+    prove @is_planned(id, member, number)
+      or every station in planned { station.waiting(member, number) == 0 }
   }
 
   to = match destination {
@@ -781,16 +835,40 @@ pub fn Book.move_lifter(edit self, id: Int, member: Int, destination: Destinatio
     }
   }
 
+  prove every number: Int {
+    stations.sum(station => station.waiting(member, number))
+      == planned.sum(station => station.waiting(member, number))
+  }
+
+  prove every at, station in stations {
+    every lifter: Int, number: Int {
+      station.waiting(lifter, number) == @turns_to_come(id, at, lifter, number)
+    }
+  }
+
   moves.move_sets(edit stations, member, to, @gym.pairs())
 
-  // The plan leaves out a member who has lost her best, but her turns still wait for a new one.
+  @keep_turns_without_a_best(id, edit stations)
+  @begun[id] = stations
+  proof still_shown(old self, self)
+  to
+}
+
+// The plan leaves out a member who has lost her best, but her turns still wait for a new one.
+fn Book.keep_turns_without_a_best(self, id: Int, edit stations: List<Station>) {
+  claim floor.differ_only_in_turns(stations, old stations)
+  claim every at, station in stations {
+    every member: Int, number: Int {
+      if @is_planned(id, member, number) {
+        station.waiting(member, number) == (old stations)[at].waiting(member, number)
+      }
+    }
+  }
+
   lift = @session(id).lift
   for at, was in @begun[id] {
     for turn in was.queue {
       if @best(turn.set.member, lift) is none { stations[at].put_back(turn) }
     }
   }
-
-  @begun[id] = stations
-  to
 }

@@ -125,7 +125,12 @@ pub spec fn differ_only_in_bars(now: [Station], before: [Station]) -> Bool {
     station.done == before[at].done
       and station.queue == before[at].queue
       and station.kit == before[at].kit
+      and station.moved_here == before[at].moved_here
   }
+}
+
+pub spec fn differ_only_in_turns(now: [Station], before: [Station]) -> Bool {
+  same_bars_and_records(now, before) and every at, station in now { station.kit == before[at].kit }
 }
 
 // Puts a session that has begun on the bars that the gym owns now. It doesn't load them.

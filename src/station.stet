@@ -108,7 +108,7 @@ pub spec fn can_be_lifted(turn: Turn, station: Station, kit: [Grams]) -> Bool {
 }
 
 pub spec fn has_same_bar(now: Station, before: Station) -> Bool {
-  now.bar == before.bar and now.is_gone == before.is_gone
+  now.bar == before.bar and now.is_gone == before.is_gone and now.moved_here == before.moved_here
 }
 
 // The queue holds only these sets, each within its target and the kit.
@@ -394,9 +394,10 @@ pub fn Station.correct(edit self, at: Size, report: Report) -> Record {
 
 // Returns a turn to the queue, at the front of its round.
 pub fn Station.put_back(edit self, turn: Turn) {
+  claim identical(self, Station { ..old self, queue: @queue })
   claim every member: Int, number: Int {
-    @turns(member, number)
-      == (old self).turns(member, number) + Int(is_named(turn.set, member, number))
+    @waiting(member, number)
+      == (old self).waiting(member, number) + Int(is_named(turn.set, member, number))
   }
 
   front = @queue.find_where(other => other.set.number >= turn.set.number) else @queue.size
@@ -405,6 +406,8 @@ pub fn Station.put_back(edit self, turn: Turn) {
 
 // Cuts the kit down to the plates that are on the bar, or in one of its turns to come.
 pub fn Station.free_unneeded_plates(edit self) {
+  claim identical(self, Station { ..old self, kit: @kit })
+
   var needed = @on_bar()
   for turn in @queue {
     if turn.stack is some(stack) { needed = plates.enough_for_either(needed, stack) }
@@ -416,6 +419,21 @@ pub fn Station.free_unneeded_plates(edit self) {
 // Removes her turns, and returns their sets. The others are put in order again, since she may have
 // been someone's rest, but only with the plates that they had.
 pub fn Station.see_off(edit self, member: Int) -> List<WorkSet> {
+  claim @done == old @done and @bar == old @bar and @is_gone == old @is_gone
+  claim every lifter: Int {
+    @moved_here.has(lifter) == (lifter != member and (old @moved_here).has(lifter))
+  }
+
+  claim every lifter: Int, number: Int {
+    if lifter == member {
+      copies(result, lifter, number) == (old self).waiting(lifter, number)
+        and @waiting(lifter, number) == 0
+    } else {
+      copies(result, lifter, number) == 0
+        and @waiting(lifter, number) == (old self).waiting(lifter, number)
+    }
+  }
+
   @moved_here.retain(other => other != member)
   if not @has_turn_for(member) { return [] }
   hers = @queue.map(turn => turn.set).filter(set => set.member == member)
@@ -428,6 +446,12 @@ pub fn Station.see_off(edit self, member: Int) -> List<WorkSet> {
 
 // Loads the bar for her sets as well as its own. It may add plates from `offered` to its kit.
 pub fn Station.take_in(edit self, member: Int, sets: [WorkSet], offered: [Grams]) {
+  claim @done == old @done and @bar == old @bar and @is_gone == old @is_gone
+  claim @moved_here == old @moved_here + [member]
+  claim every lifter: Int, number: Int {
+    @waiting(lifter, number) == (old self).waiting(lifter, number) + copies(sets, lifter, number)
+  }
+
   @moved_here.push(member)
   @load(@queue.map(turn => turn.set) + sets, @kit + offered)
 }
