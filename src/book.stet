@@ -422,6 +422,15 @@ pub fn Book.plan(self, id: Int) -> List<Station> {
     }
   }
 
+  claim if @begun.has(id) { floor.keeps_its_bars(result, @gym.bars) }
+
+  // Nor does a bar lose a plate, while the kits still fit.
+  claim if @begun.get(id) is some(before)
+      and floor.kits_fit(before, @gym.pairs())
+      and floor.nothing_is_lent(before, @gym.pairs()) {
+    floor.kits_are_kept(result, before)
+  }
+
   // Recalculating leaves the recorded sets as they are, with the bars that they were lifted on,
   // and forgets no move.
   claim if @begun.get(id) is some(before) {
@@ -451,7 +460,16 @@ pub fn Book.plan(self, id: Int) -> List<Station> {
 
   if @begun.get(id) is some(stations) {
     sets = @sets_for(id, still_lifting(stations))
-    return floor.resume(floor.on_owned_bars(stations, sets, @gym.bars), sets, @gym.pairs())
+    owned = floor.on_owned_bars(stations, sets, @gym.bars)
+    proof floor.same_plates_fit(owned, stations, @gym.pairs())
+    prove every at, station in owned {
+      every member: Int, number: Int {
+        @turns_to_come(id, at, member, number)
+          == if copies(sets, member, number) > 0 { station.waiting(member, number) } else { 0 }
+      }
+    }
+
+    return floor.resume(owned, sets, @gym.pairs())
   }
 
   session = @session(id)
@@ -814,6 +832,13 @@ pub fn Book.move_lifter(edit self, id: Int, member: Int, destination: Destinatio
       }
   }
 
+  // The harm: nobody else gets a lighter load, in the plan that the coach sees next.
+  claim if (old self).plan(id) returns before and @plan(id) returns now {
+    moves.others_are_no_lighter(now, before, member)
+  } by {
+    loads_are_kept(old self, self, id, member)
+  }
+
   var stations = @plan(id)
   if not moves.destinations(stations, member, @gym.bars).has(destination) {
     panic("that bar wasn't offered")
@@ -848,10 +873,50 @@ pub fn Book.move_lifter(edit self, id: Int, member: Int, destination: Destinatio
 
   moves.move_sets(edit stations, member, to, @gym.pairs())
 
+  spec moved = stations
+  prove floor.kits_fit(moved, @gym.pairs()) and floor.nothing_is_lent(moved, @gym.pairs())
   @keep_turns_without_a_best(id, edit stations)
+  proof floor.same_plates_fit(stations, moved, @gym.pairs())
+  prove every at, was in planned {
+    if not was.is_gone { floor.is_still_owned(stations, at, @gym.bars) }
+  } by {
+    prove stations[..at].count(other => other.bar == was.bar)
+      == planned[..at].count(other => other.bar == was.bar)
+  }
+
+  prove every at, was in planned { moves.serves_the_others(stations[at], was, member) }
   @begun[id] = stations
   proof still_shown(old self, self)
   to
+}
+
+// Planning the session again gives each of the others at least what her bar's kit can.
+proof fn loads_are_kept(before: Book, after: Book, id: Int, member: Int) {
+  require before.plan(id) returns _, after.plan(id) returns _
+  require identical(after, Book { ..before, begun: after.begun }), after.begun.has(id)
+  require floor.kits_fit(after.begun[id], after.gym.pairs())
+  require floor.nothing_is_lent(after.begun[id], after.gym.pairs())
+  require before.plan(id).size <= after.begun[id].size
+  require every at, was in before.plan(id) {
+    after.begun[id][at].bar == was.bar
+      and (was.is_gone or floor.is_still_owned(after.begun[id], at, after.gym.bars))
+      and moves.serves_the_others(after.begun[id][at], was, member)
+  }
+
+  claim moves.others_are_no_lighter(after.plan(id), before.plan(id), member)
+
+  (planned, now) = (before.plan(id), after.plan(id))
+  prove planned.size <= now.size
+  prove every bar in 0..planned.size {
+    every turn in planned[bar].queue {
+      if turn.set.member != member and turn.stack is not none {
+        moves.is_no_lighter(now[bar], turn)
+      }
+    }
+  } by {
+    prove before.is_current(id, turn.set) and after.is_current(id, turn.set)
+    moves.closest_is_no_lighter(now, bar, after.begun[id][bar], turn, after.gym.pairs())
+  }
 }
 
 // The plan leaves out a member who has lost her best, but her turns still wait for a new one.

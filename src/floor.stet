@@ -48,6 +48,11 @@ pub spec fn wastes_nothing(station: Station, stations: [Station], stock: [Grams]
   }
 }
 
+// No bar has lost a plate from its kit.
+pub spec fn kits_are_kept(now: [Station], before: [Station]) -> Bool {
+  now.size == before.size and every at, station in now { is_part_of(before[at].kit, station.kit) }
+}
+
 // What's on the bar is in its kit, unless the stock ran out first.
 spec fn keeps_its_plates(station: Station, stations: [Station], stock: [Grams]) -> Bool {
   every plate: Grams {
@@ -74,6 +79,30 @@ pub proof fn stacks_within_kits(stacks: [Pile], stations: [Station], plate: Gram
 
   last = stacks.size - 1
   if last >= 0 { stacks_within_kits(stacks[..last], stations[..last], plate) }
+}
+
+// Whether the plates fit depends only on the kits and the records.
+pub proof fn same_plates_fit(now: [Station], before: [Station], stock: [Grams]) {
+  require now.size == before.size
+  require every at, station in now {
+    station.kit == before[at].kit and station.done == before[at].done
+  }
+
+  claim if kits_fit(before, stock) { kits_fit(now, stock) }
+  claim if nothing_is_lent(before, stock) { nothing_is_lent(now, stock) }
+
+  prove every plate: Grams {
+    now.sum(station => station.kit.count_of(plate))
+      == before.sum(station => station.kit.count_of(plate))
+  }
+
+  prove every plate: Grams {
+    now.sum(station => station.holds(plate)) == before.sum(station => station.holds(plate))
+  }
+
+  prove every plate: Grams {
+    now.sum(station => station.ties_up(plate)) == before.sum(station => station.ties_up(plate))
+  }
 }
 
 // Plans a session that hasn't begun.
@@ -115,6 +144,32 @@ pub spec fn is_still_owned(stations: [Station], at: Int, bars: [Grams]) -> Bool 
       < bars.count_of(stations[at].bar)
 }
 
+// Planning the session again would take away no bar that it has.
+pub spec fn keeps_its_bars(stations: [Station], bars: [Grams]) -> Bool {
+  every at, station in stations { station.is_gone or is_still_owned(stations, at, bars) }
+}
+
+// No bar is gone while a later one has a bar of its weight.
+spec fn first_come_first_served(stations: [Station]) -> Bool {
+  every later in 0..stations.size {
+    every earlier in 0..later {
+      if stations[earlier].is_gone and stations[earlier].bar == stations[later].bar {
+        stations[later].is_gone
+      }
+    }
+  }
+}
+
+proof fn bars_in_use_are_kept(stations: [Station], bars: [Grams], at: Int) {
+  require first_come_first_served(stations), 0 <= at < stations.size, not stations[at].is_gone
+  require in_use(stations, stations[at].bar) <= bars.count_of(stations[at].bar)
+  claim is_still_owned(stations, at, bars)
+
+  bar = stations[at].bar
+  prove stations[..at].count(other => other.bar == bar) == in_use(stations[..at], bar)
+  prove in_use(stations[..at + 1], bar) <= in_use(stations, bar)
+}
+
 // One of the station's turns to come is for one of these sets.
 spec fn has_sets_left(station: Station, sets: [WorkSet]) -> Bool {
   any turn in station.queue { copies(sets, turn.set.member, turn.set.number) > 0 }
@@ -147,6 +202,8 @@ pub fn on_owned_bars(begun: [Station], sets: [WorkSet], bars: [Grams]) -> List<S
     if is_still_owned(begun, at, bars) { station.bar == begun[at].bar and not station.is_gone }
   }
 
+  claim keeps_its_bars(result, bars)
+
   // Every bar that the gym still owns is kept, before any that it doesn't is replaced.
   var stations = copy begun, free = bars.sorted()
   for at in 0..stations.size {
@@ -164,6 +221,11 @@ pub fn on_owned_bars(begun: [Station], sets: [WorkSet], bars: [Grams]) -> List<S
         == max(bars.count_of(bar) - begun[..at].count(other => other.bar == bar), 0)
     }
 
+    invariant first_come_first_served(stations[..at])
+    invariant every earlier in 0..at {
+      if stations[earlier].is_gone { free.count_of(stations[earlier].bar) == 0 }
+    }
+
     own = free.find(stations[at].bar)
     stations[at].is_gone = own is none
     if own is some(found) { _ = free.remove(found) }
@@ -177,11 +239,22 @@ pub fn on_owned_bars(begun: [Station], sets: [WorkSet], bars: [Grams]) -> List<S
     invariant free.is_empty()
       or every station in stations[..at] { not (station.is_gone and has_sets_left(station, sets)) }
 
+    invariant first_come_first_served(stations)
+    invariant every station in stations {
+      if station.is_gone { free.count_of(station.bar) == 0 }
+    }
+
     if not stations[at].is_gone or free.is_empty() { continue }
     lightest = still_to_lift(stations[at], sets).map(set => set.target).min() else continue
     chosen = free.remove(free.find_last_where(bar => bar <= lightest) else 0)
     stations[at].former_bar = replace(edit stations[at].bar, chosen)
     stations[at].is_gone = false
+  }
+
+  prove every at in 0..stations.size {
+    if not stations[at].is_gone { is_still_owned(stations, at, bars) }
+  } by {
+    bars_in_use_are_kept(stations, bars, at)
   }
 
   stations
@@ -196,6 +269,7 @@ pub fn resume(begun: [Station], sets: [WorkSet], stock: [Grams]) -> List<Station
   }
 
   claim same_bars_and_records(result, begun)
+  claim if kits_fit(begun, stock) and nothing_is_lent(begun, stock) { kits_are_kept(result, begun) }
   claim every bar: Grams {
     loaded_bars(result, bar) <= in_use(result, bar) == in_use(begun, bar)
   }
@@ -289,6 +363,7 @@ fn within_stock(begun: [Station], stock: [Grams]) -> List<Station> {
   claim kits_fit(result, stock) and nothing_is_lent(result, stock)
   claim same_bars_and_records(result, begun)
   claim every station in result { keeps_its_plates(station, result, stock) }
+  claim if kits_fit(begun, stock) and nothing_is_lent(begun, stock) { kits_are_kept(result, begun) }
 
   still_fit = plates.can_build(all_kits(begun), stock)
     and plates.can_build(all_tied_up(begun), plates.enough_for_either(stock, all_on_bars(begun)))
@@ -304,6 +379,7 @@ fn within_stock(begun: [Station], stock: [Grams]) -> List<Station> {
   for at in 0..stations.size {
     // Each bar takes back only plates that no kit has, so the kits go on fitting.
     invariant same_bars_and_records(stations, begun)
+    invariant if still_fit { kits_are_kept(stations, begun) }
     invariant kits_fit(stations, stock)
     invariant nothing_is_lent(stations, stock)
     invariant every earlier in 0..at { keeps_its_plates(stations[earlier], stations, stock) }
@@ -321,7 +397,7 @@ fn supply(before: [Station], wanted: [List<WorkSet>], stock: [Grams]) -> List<St
   proved require kits_fit(before, stock) and nothing_is_lent(before, stock)
   proved require every station in before { keeps_its_plates(station, before, stock) }
   claim kits_fit(result, stock) and nothing_is_lent(result, stock)
-  claim same_bars_and_records(result, before)
+  claim same_bars_and_records(result, before) and kits_are_kept(result, before)
   claim every at, station in result {
     serves(station, wanted[at]) and has_turns_for(station, wanted[at])
   }
@@ -348,7 +424,7 @@ fn supply(before: [Station], wanted: [List<WorkSet>], stock: [Grams]) -> List<St
   }
 
   for at in 0..stations.size {
-    invariant same_bars_and_records(stations, before)
+    invariant same_bars_and_records(stations, before) and kits_are_kept(stations, before)
     invariant kits_fit(stations, stock)
     invariant nothing_is_lent(stations, stock)
     invariant every earlier in 0..at { serves(stations[earlier], wanted[earlier]) }

@@ -1,7 +1,7 @@
 // Moving a lifter to another bar, in a session that has begun.
 import ./floor
-import ./plates
-import ./station { Record, Station, WorkSet, copies, is_named }
+import ./plates { Pile }
+import ./station { Record, Station, Turn, WorkSet, can_be_lifted, copies, is_named }
 import ./units { Grams }
 
 // The session's bar at this position, or one of this weight that the session isn't using.
@@ -24,6 +24,55 @@ pub spec fn is_remembered(now: Station, before: Station, member: Int, is_hers: B
   every lifter: Int {
     now.moved_here.has(lifter)
       == if lifter == member { is_hers } else { before.moved_here.has(lifter) }
+  }
+}
+
+pub spec fn serves_the_others(now: Station, before: Station, member: Int) -> Bool {
+  every turn in before.queue {
+    if turn.set.member != member and can_be_lifted(turn, before, before.kit) { now.can_match(turn) }
+  }
+}
+
+// If that turn had a load, the same set has one at this bar that's at least as heavy.
+pub spec fn is_no_lighter(station: Station, was: Turn) -> Bool {
+  if was.stack is some(had) {
+    every turn in station.queue {
+      if is_named(turn.set, was.set.member, was.set.number) {
+        turn.bar == was.bar
+          and turn.stack is some(stack)
+          and plates.one_end(had) <= plates.one_end(stack)
+      }
+    }
+  }
+}
+
+pub spec fn others_are_no_lighter(now: [Station], before: [Station], member: Int) -> Bool {
+  before.size <= now.size and every bar, was in before {
+    every turn in was.queue { turn.set.member == member or is_no_lighter(now[bar], turn) }
+  }
+}
+
+pub proof fn closest_is_no_lighter(
+  now: [Station],
+  bar: Int,
+  saved: Station,
+  was: Turn,
+  stock: [Grams],
+) {
+  require 0 <= bar < now.size, not now[bar].is_gone, now[bar].bar == saved.bar, was.bar == saved.bar
+  require saved.can_match(was), plates.is_part_of(saved.kit, now[bar].kit)
+  require floor.wastes_nothing(now[bar], now, stock)
+  require every turn in now[bar].queue {
+    can_be_lifted(turn, now[bar], now[bar].kit)
+      and if is_named(turn.set, was.set.member, was.set.number) {
+        turn.set.target == was.set.target
+      }
+  }
+
+  claim is_no_lighter(now[bar], was)
+
+  prove every other: Pile {
+    if plates.is_part_of(other, saved.kit) { floor.is_free_for(other, now[bar], now, stock) }
   }
 }
 
@@ -51,8 +100,22 @@ pub fn move_sets(edit stations: List<Station>, member: Int, to: Size, stock: [Gr
     }
   }
 
+  // No plate is counted twice, and everyone else's bar can still give her the load that she had.
+  claim if floor.kits_fit(old stations, stock) { floor.kits_fit(stations, stock) }
+  claim if floor.nothing_is_lent(old stations, stock) { floor.nothing_is_lent(stations, stock) }
+  claim every at, was in old stations { serves_the_others(stations[at], was, member) }
+
   var hers = List<WorkSet>()
   for at in 0..stations.size {
+    invariant if floor.kits_fit(old stations, stock) { floor.kits_fit(stations, stock) }
+    invariant if floor.nothing_is_lent(old stations, stock) {
+      floor.nothing_is_lent(stations, stock)
+    }
+
+    invariant every earlier, was in (old stations)[..at] {
+      serves_the_others(stations[earlier], was, member)
+    }
+
     invariant stations.size == (old stations).size
     invariant every later in at..stations.size { stations[later] == (old stations)[later] }
     invariant every earlier, was in (old stations)[..at] {

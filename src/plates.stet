@@ -47,7 +47,11 @@ pub proof fn any_part_can_be_made(part: [Grams], pile: [Grams]) {
 }
 
 pub fn can_build(stack: [Grams], pile: [Grams]) -> Bool {
-  claim if result { is_part_of(stack, pile) }
+  claim result == is_part_of(stack, pile)
+
+  prove if without(stack, pile).first() is some(plate) {
+    stack.count_of(plate) > pile.count_of(plate)
+  }
 
   without(stack, pile).is_empty()
 }

@@ -123,6 +123,17 @@ pub spec fn is_rounded_closely(turn: Turn, bar: Int, available: [Grams]) -> Bool
   if turn.stack is some(stack) { is_closest(stack, available, turn.set.target - bar) }
 }
 
+// The kit can load the bar for that turn's set at least as heavily as the turn does.
+pub spec fn Station.can_match(self, turn: Turn) -> Bool {
+  if turn.stack is some(stack) {
+    any other: Pile {
+      is_part_of(other, @kit)
+        and plates.one_end(stack) <= plates.one_end(other)
+        and @bar + 2 * plates.one_end(other) <= turn.set.target
+    }
+  }
+}
+
 // The weight of the bar and both its ends.
 pub fn Turn.weight(self) -> Int? { @bar + plates.weight(try @stack) }
 
@@ -281,6 +292,10 @@ pub fn Station.catch_up(edit self, sets: [WorkSet], offered: [Grams]) {
 
 // Replaces the queue with turns for `sets`, and adds the plates that they need to the kit.
 fn Station.load(edit self, sets: [WorkSet], available: [Grams]) {
+  claim every set in sets {
+    any turn in @queue { turn.set == set }
+  }
+
   claim serves(self, sets) and has_turns_for(self, sets)
   claim every turn in @queue { is_rounded_closely(turn, @bar, available) }
   claim is_part_of(old @kit, @kit)
@@ -296,6 +311,10 @@ fn Station.load(edit self, sets: [WorkSet], available: [Grams]) {
 }
 
 fn Station.turns_for(self, sets: [WorkSet], available: [Grams]) -> List<Turn> {
+  claim every set in sets {
+    any turn in result { turn.set == set }
+  }
+
   claim every turn in result { sets.has(turn.set) and can_be_lifted(turn, self, available) }
   claim every turn in result { is_rounded_closely(turn, @bar, available) }
   claim every member: Int, number: Int {
@@ -342,6 +361,13 @@ fn Station.turns_for(self, sets: [WorkSet], available: [Grams]) -> List<Turn> {
     turns.count(turn => is_named(turn.set, member, number)) == copies(sets, member, number)
   } by {
     order_keeps_the_count(turns, picks.map(pick => Int(pick.request)), sets, member, number)
+  }
+
+  prove every at in 0..sets.size {
+    any turn in turns { turn.set == sets[at] }
+  } by {
+    prove range_list(0, sets.size).has(at)
+    prove picks.map(pick => Int(pick.request)).has(at)
   }
 
   turns
@@ -407,9 +433,17 @@ pub fn Station.put_back(edit self, turn: Turn) {
 // Cuts the kit down to the plates that are on the bar, or in one of its turns to come.
 pub fn Station.free_unneeded_plates(edit self) {
   claim identical(self, Station { ..old self, kit: @kit })
+  claim is_part_of(@kit, old @kit)
+  claim every turn in @queue {
+    if turn.stack is some(stack) and is_part_of(stack, old @kit) { is_part_of(stack, @kit) }
+  }
 
   var needed = @on_bar()
-  for turn in @queue {
+  for at, turn in @queue {
+    invariant every earlier in @queue[..at] {
+      if earlier.stack is some(stack) { is_part_of(stack, needed) }
+    }
+
     if turn.stack is some(stack) { needed = plates.enough_for_either(needed, stack) }
   }
 
@@ -434,14 +468,39 @@ pub fn Station.see_off(edit self, member: Int) -> List<WorkSet> {
     }
   }
 
+  claim is_part_of(@kit, old @kit)
+  claim every turn in old @queue {
+    if turn.set.member != member and can_be_lifted(turn, old self, old @kit) { @can_match(turn) }
+  }
+
   @moved_here.retain(other => other != member)
   if not @has_turn_for(member) { return [] }
   hers = @queue.map(turn => turn.set).filter(set => set.member == member)
   @queue.retain(turn => turn.set.member != member)
   @free_unneeded_plates()
+  spec staying = self
   @load(@queue.map(turn => turn.set), @kit)
   @free_unneeded_plates()
+  prove every turn in old @queue {
+    if turn.set.member != member and can_be_lifted(turn, old self, old @kit) { @can_match(turn) }
+  } by {
+    prove staying.queue.has(turn)
+    prove staying.queue.map(other => other.set).has(turn.set)
+    closest_turn_matches(self, turn, staying.kit)
+  }
+
   hers
+}
+
+proof fn closest_turn_matches(station: Station, was: Turn, available: [Grams]) {
+  require can_be_lifted(was, station, available)
+  require any turn in station.queue {
+    turn.set == was.set
+      and can_be_lifted(turn, station, station.kit)
+      and is_rounded_closely(turn, station.bar, available)
+  }
+
+  claim station.can_match(was)
 }
 
 // Loads the bar for her sets as well as its own. It may add plates from `offered` to its kit.
@@ -450,6 +509,12 @@ pub fn Station.take_in(edit self, member: Int, sets: [WorkSet], offered: [Grams]
   claim @moved_here == old @moved_here + [member]
   claim every lifter: Int, number: Int {
     @waiting(lifter, number) == (old self).waiting(lifter, number) + copies(sets, lifter, number)
+  }
+
+  claim every plate: Grams {
+    (old @kit).count_of(plate)
+      <= @kit.count_of(plate)
+      <= (old @kit).count_of(plate) + offered.count_of(plate)
   }
 
   @moved_here.push(member)
