@@ -53,6 +53,7 @@ pub fn lines(station: Station) -> List<Line> {
   }
 
   for turn in station.queue {
+    // The turns to come go on from what the records left on the bar.
     invariant can_be_followed(all) and on_bar == on_bar_after(all)
 
     all.push(Line { turn, outcome: none, change: reload(edit on_bar, turn.stack) })

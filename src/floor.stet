@@ -92,16 +92,7 @@ pub proof fn same_plates_fit(now: [Station], before: [Station], stock: [Grams]) 
   claim if nothing_is_lent(before, stock) { nothing_is_lent(now, stock) }
 
   prove every plate: Grams {
-    now.sum(station => station.kit.count_of(plate))
-      == before.sum(station => station.kit.count_of(plate))
-  }
-
-  prove every plate: Grams {
     now.sum(station => station.holds(plate)) == before.sum(station => station.holds(plate))
-  }
-
-  prove every plate: Grams {
-    now.sum(station => station.ties_up(plate)) == before.sum(station => station.ties_up(plate))
   }
 }
 
@@ -167,7 +158,6 @@ proof fn bars_in_use_are_kept(stations: [Station], bars: [Grams], at: Int) {
 
   bar = stations[at].bar
   prove stations[..at].count(other => other.bar == bar) == in_use(stations[..at], bar)
-  prove in_use(stations[..at + 1], bar) <= in_use(stations, bar)
 }
 
 // One of the station's turns to come is for one of these sets.
@@ -207,6 +197,7 @@ pub fn on_owned_bars(begun: [Station], sets: [WorkSet], bars: [Grams]) -> List<S
   // Every bar that the gym still owns is kept, before any that it doesn't is replaced.
   var stations = copy begun, free = bars.sorted()
   for at in 0..stations.size {
+    // This pass only marks the bars that are gone.
     invariant differ_only_in_bars(stations, begun)
     invariant every earlier in 0..at {
       stations[earlier].is_gone != is_still_owned(begun, earlier, bars)

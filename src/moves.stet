@@ -70,10 +70,6 @@ pub proof fn closest_is_no_lighter(
   }
 
   claim is_no_lighter(now[bar], was)
-
-  prove every other: Pile {
-    if plates.is_part_of(other, saved.kit) { floor.is_free_for(other, now[bar], now, stock) }
-  }
 }
 
 // Puts all her sets to come on the bar at `to`. It's loaded here, and not left to `floor.resume`,
