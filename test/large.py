@@ -3,7 +3,9 @@
 import collections
 import json
 import os
+import pty
 import re
+import select
 import subprocess
 from decimal import Decimal
 
@@ -14,7 +16,23 @@ def grams(cell):
     return [] if cell == "-" else [int(Decimal(kg) * 1000) for kg in cell.split(", ")]
 
 
-def check(bests, bars, plates_of_each, sets, permille, rises=0):
+def move_a_lifter():
+    """Skips the first set, to begin the session, and moves the next lifter to bar 2."""
+    ours, theirs = pty.openpty()
+    program = subprocess.Popen([os.environ["PROGRAM"], "large"], stdin=theirs, stdout=theirs)
+    try:
+        for keys, expected in [(b"", b"Plates"), (b"2sb\r", b"Moved"), (b"q", b"\x1b[?1049l")]:
+            os.write(ours, keys)
+            shown = b""
+            while expected not in shown:
+                assert select.select([ours], [], [], 50)[0], (expected, shown)
+                shown += os.read(ours, 65536)
+        assert program.wait(10) == 0
+    finally:
+        program.kill()
+
+
+def check(bests, bars, plates_of_each, sets, permille, rises=0, moves=False):
     """Each member has had `rises` rises of 20%, one a week, whose ceiling is 1000 kg."""
     week = rises + 1
     adjustments = [
@@ -41,11 +59,16 @@ def check(bests, bars, plates_of_each, sets, permille, rises=0):
     with open("large/book.json", "w") as file:
         json.dump(book, file)
 
+    if moves:
+        move_a_lifter()
+
     command = [os.environ["PROGRAM"], "large", "--cards", str(week)]
     printed = subprocess.run(command, capture_output=True, text=True, check=True).stdout
     for _ in range(rises):
         bests = [min(best * 1200 // 1000, 1000000) for best in bests]
     needed, turns = collections.Counter(), collections.Counter()
+    turns.update(re.findall(r"^skipped .* (M\d+)$", printed, re.M))
+    assert sum(turns.values()) == int(moves), turns
     for card in printed.split("Set aside")[1:]:
         end, most = [], collections.Counter()
         for line in re.findall(r"^\[ \].*", card, re.M):
@@ -70,3 +93,5 @@ check(club[:12], bars=2, plates_of_each=8, sets=999, permille=750)
 check(club[:12], bars=3, plates_of_each=999, sets=6, permille=750)
 check([1000000] * 12, bars=3, plates_of_each=21, sets=3, permille=2000)
 check(club[:12], bars=3, plates_of_each=21, sets=999, permille=750, rises=998)
+check(club, bars=30, plates_of_each=15, sets=6, permille=750, moves=True)
+check(club[:12], bars=2, plates_of_each=8, sets=999, permille=750, moves=True)

@@ -16,6 +16,8 @@ const steps = [
   ("c\x13\x1b[A\r", "Next: 35 kg"),
   (" ", "Next: 45 kg"),
   ("m", "Next: 42.5 kg"),
+  ("b", "An idle 15 kg bar"),
+  ("\r", "Moved to bar 2: Noura"),
   ("1\x1b[Be\r\r\r\r\x151x5+@85\x13\r", "Next: 47.5 kg for 5+ reps"),
   (" 8\r", "Rise earned, leaving a working best of 58.425 kg"),
   ("3h", "Cut of 5%, leaving a working best of 57 kg"),
