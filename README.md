@@ -29,11 +29,12 @@ Enter goes to the next field and saves at the last, Ctrl-S saves at once, and Es
 4. **Floor** (`2`, or Enter on a session). Space records a set as made, `m` as missed and `s` as
    skipped, and `a` skips all of an absent member's sets. `r` asks how many reps she did, and so
    does Space on an open set. `u` opens a record: Space, `r`, `m` or `s` then corrects it, and `u`
-   again takes it back. Left and Right change bars, and Up and Down choose another turn.
+   again takes it back. Left and Right change bars, and Up and Down choose another turn. Once the
+   session has begun, `b` moves the chosen turn's lifter to another of its bars, or to an idle one.
 5. `p` writes that week's cards to `cards-week-1.txt` in the folder. They're plain text, and tall
-   stacks need a landscape page. Print them again after a miss, a rise or a change of bars. After a
-   skip or a set out of turn, the paper's Remove and Add no longer follow, so print again or load by
-   Each end.
+   stacks need a landscape page. Print them again after a miss, a rise, a move or a change of bars.
+   After a skip or a set out of turn, the paper's Remove and Add no longer follow, so print again or
+   load by Each end.
 6. If she makes all her sets and beats an open one by 2 reps, her working best rises by up to 2.5%
    from her next session of that lift. The rule has both numbers. On **Members**, "now" is her
    working best, and `h` opens her history.
@@ -71,9 +72,13 @@ don't rule out a crash. They stop short of the forms, the screens, the cards' te
   no more plates than the gym owns. That counts a bar that still holds its last recorded set. If the
   records put more of a plate on the bars than the gym now owns, they never need more than they hold.
 - **Turns.** If the gym has a bar, a session starts with exactly one turn for each set of each
-  member of the group who has a best in the lift. Once it has begun, a set keeps that turn, at that
-  bar, for as long as she has a best, and editing a member never takes that turn away. This relies
-  on the check of the order of turns, below.
+  member of the group who has a best in the lift. Once it has begun, a set keeps that turn for as
+  long as she has a best, at that bar unless she's moved, and editing a member never takes that turn
+  away. This relies on the check of the order of turns, below.
+- **Moves.** A move puts all her sets to come at the chosen bar. An idle one takes the next number,
+  and every other bar stays. It changes no record, no best, cut or rise, and so no target, and
+  nothing that's saved of another session. Everyone else's turns stay at their bars, and in the plan
+  that follows the move, none has a lighter load than it had just before.
 - **Records.** Recalculating, or changing the gym, the rule, a member or a session, changes no
   recorded set, or the bar and plates that it was lifted with. Recording moves the chosen turn to
   the records. Correcting one changes only how it went, and taking one back removes only that one.
@@ -94,7 +99,9 @@ don't rule out a crash. They stop short of the forms, the screens, the cards' te
 - **Taking back.** Taking a miss back, or correcting it to made or skipped, removes that set's cut
   and keeps every other, and losing a cut never lowers a target. Taking back any record removes her
   rise for that session, and is refused just when she has no best in the lift. A cut or a rise
-  otherwise goes only when that best is changed or removed, or its member is.
+  otherwise goes only when that best is changed or removed, or its member is. While the session has
+  other records, the set gets its turn at the bar that she was last moved to, or else where it was
+  lifted.
 - **Cards.** Starting from an empty bar, each line's plates to remove and add turn what the lines
   above left into that line's stack, outermost first.
 
@@ -103,6 +110,7 @@ Both ends of a bar always match, because the program only has one stack for both
 ## What's checked at run time
 - The search for the order of turns is checked on every call to have picked each set once. If it
   hadn't, the program would report a bug and give no plan.
+- A move is checked on every call to be to one of the bars that `b` lists.
 - Numbers are checked as they're typed or loaded, and so are a saved book's ids and the order of its
   cuts and rises. A turn that's added to book.json by hand isn't noticed, and one that's removed
   only shows as a set left out.
@@ -123,6 +131,8 @@ change that the coach can make, and with saving and reopening.
   larger team goes in flights of six.
 - A record leaves the session's other turns and loads as they were, apart from the bar where a set
   was missed.
+- Which bars `b` lists, and when it's refused. That her old bar gives up the plates that it no longer
+  needs, that her new one has first pick of them, and that other sessions' plans stay as they were.
 - Marking a member absent, and refusing to change a begun session or remove a member with records.
 - That a member's edit is refused only for a best that she still needs, and which session it names.
 - Doing what the floor says loads the chosen turn, in any order and after corrections.
