@@ -84,8 +84,8 @@
   old bar's card, and that bar stays in the session. The turns at both are put in order again.
 - Her old bar keeps only the plates that are on it, and those that its remaining turns are loaded
   with. Her new bar has first pick of the rest, and what it leaves may bring other bars' loads up.
-- Plates that a bar has given up don't come back, so a later miss or take-back there is loaded
-  without them if another bar has them by then.
+- After a later miss or take-back at her old bar, it can't count on a plate that it gave up, if
+  another bar has it by then.
 - A set that's taken back gets its turn at the bar where she is now. If it was lifted at another,
   that one again gives up the plates that it no longer needs.
 - A move is saved, and is forgotten once the session has no records.
