@@ -58,16 +58,24 @@ Names and digits may be in Arabic. NOTES.md has the finer rules.
 These hold of the plan for any gym, members and sessions. The proofs cover calls that return, and
 don't rule out a crash. They stop short of the forms, the screens, the cards' text and the disk.
 
-- **Targets.** Each turn has the reps and the percentage that the coach wrote for that set, and is
-  open if she wrote that. Its target is that percentage of the member's working best: her entered
-  best after the cuts and rises that count there, in timetable and set order, each rounded down to
-  the gram.
+A *target* is the weight that a set calls for, and its *load* is what goes on the bar. A bar's *kit*
+is the plates that are set aside for it, and a session has *begun* once it has a record.
+
+It isn't proved that a bar keeps its kit, or that a load stays as it was. The plates may be shared
+out again after a change, so a load can go up or down while its target stays the same. Only Moves,
+below, promises more.
+
+- **Targets.** Each turn to come has the reps and the percentage that the coach wrote for that set,
+  and is open if she wrote that. Its target is that percentage of the member's working best. That's
+  her entered best after the cuts and rises that count there, in timetable and set order, each
+  rounded down to the gram.
 - **Loads.** No turn to come weighs more than its target. Nor could it come closer with its bar's
   kit and the plates that no other bar has, including any that were added after the session began.
 - **Bars.** Every load to come is on a bar that the gym owns now, and no two cards of a session
   count on the same one. A set gets no bar only if its own empty bar is over the target, or its bar
-  is gone while the session is using all of the gym's. Neither recalculating nor changing the gym,
-  the rule, a member or a session replaces a begun bar that the gym still owns.
+  is gone while the session is using all of the gym's. A bar counts as in use even if nobody is left
+  at it. Once a session has begun, it keeps each bar that the gym still owns, through recalculating
+  and any change to the gym, the rule, a member or a session.
 - **Plates.** Whichever of its remaining turns each bar has reached, a session's bars together need
   no more plates than the gym owns. That counts a bar that still holds its last recorded set. If the
   records put more of a plate on the bars than the gym now owns, they never need more than they hold.
@@ -76,32 +84,33 @@ don't rule out a crash. They stop short of the forms, the screens, the cards' te
   long as she has a best, at that bar unless she's moved, and editing a member never takes that turn
   away. This relies on the check of the order of turns, below.
 - **Moves.** A move puts all her sets to come at the chosen bar. An idle one takes the next number,
-  and every other bar stays. It changes no record, no best, cut or rise, and so no target, and
-  nothing that's saved of another session. Everyone else's turns stay at their bars, and in the plan
-  that follows the move, none has a lighter load than it had just before.
+  and every other bar stays. It changes no record, no target, and nothing that's saved of another
+  session. Everyone else stays at her bar, and straight after the move has no lighter load than
+  before. That doesn't cover the lifter who moved, or a later miss, correction or take-back, when a
+  load may be lighter for want of a plate that went with her.
 - **Records.** Recalculating, or changing the gym, the rule, a member or a session, changes no
   recorded set, or the bar and plates that it was lifted with. Recording moves the chosen turn to
   the records. Correcting one changes only how it went, and taking one back removes only that one.
   A count under the planned reps is a miss, and any other is made.
 - **Misses.** A miss counts against that member's best in that lift, and no other. It takes the
-  rule's cut from her sets in the sessions that are later in the timetable, and from the rest of its
-  own if the rule says so, though a later rise can win that back. It changes no other target, and
-  never raises one. A later session's load can still rise, within its target, since its plates are
-  shared out again.
-- **Rises.** Whenever one of her records is made or changed while she has a best in the lift, she
-  has a rise for that session just if rises are on, her records there are as many as its sets and
-  all made, and an open one beat its reps by the extra reps. It keeps that moment's percentage and
-  the highest estimate from her open sets there. A rise lowers no target, and changes only hers in
-  later sessions of that lift.
+  rule's cut from her targets in the sessions that are later in the timetable, and in the rest of
+  its own if the rule says so, though a later rise can win that back. It changes no other target,
+  and never raises one.
+- **Rises.** She earns a rise in a session exactly when rises are on, she has as many records there
+  as it has sets, all are made, and an open one beat its reps by the rule's extra reps. That's
+  decided again whenever one of those records is made or changed, if she has a best in the lift. The
+  rise keeps that moment's percentage, and the highest *estimate* from her open sets there, which is
+  load x (30 + reps) / 30. It lowers no target, and changes only hers in later sessions of that lift.
 - **The ceiling.** Her working best never passes the greater of her entered best and an estimate
   from one of her own recorded open sets, in an earlier session of that lift. That holds from a new
   book through every change, but isn't checked of a book.json that was edited by hand.
-- **Taking back.** Taking a miss back, or correcting it to made or skipped, removes that set's cut
-  and keeps every other, and losing a cut never lowers a target. Taking back any record removes her
-  rise for that session, and is refused just when she has no best in the lift. A cut or a rise
-  otherwise goes only when that best is changed or removed, or its member is. While the session has
-  other records, the set gets its turn at the bar that she was last moved to, or else where it was
-  lifted.
+- **Taking back.** A record can be taken back exactly when she has a best in the lift. If the session
+  has other records, the set gets its turn at the bar that she was last moved to, or else where it
+  was lifted.
+- **Losing a cut or a rise.** Taking a miss back, or correcting it to made or skipped, removes that
+  set's cut and keeps every other, and losing a cut never lowers a target. Her rise in a session
+  goes if one of her records there is taken back, or is corrected so that she no longer earns it.
+  Otherwise a cut or a rise goes only when that best is changed or removed, or she is removed.
 - **Cards.** Starting from an empty bar, each line's plates to remove and add turn what the lines
   above left into that line's stack, outermost first.
 
