@@ -61,3 +61,66 @@ These follow NOTES.md, but could cost a lifter weight, and the program gives no 
   50 and Sara 70 at two bars, Sara makes set 1. Move Lama to bar 2 and back. She falls from 37.5 to
   35, since Sara's bar keeps the pair. An idle bar that was chosen by mistake also stays in the
   session, and prints an empty card.
+
+## 2027-01-08, at e3c7156
+A second review of the same code, which looks where the first didn't. The first one's bugs aren't
+repeated here. I typed into the built program on a terminal, and used the same default inputs.
+
+- 3,600 random steps over four sessions that were entered out of order, with counts, corrections,
+  take-backs, moves, new rules and new bests. History and "now" matched a separate calculation, and
+  neither a new rule nor a best in another lift changed a card.
+- 250 sessions of 2 to 14 lifters at one bar. Everyone had a rest, and up to six lifters no order
+  moved fewer plates. In 3,000 sessions at two bars, with README.md's gym, another division of the
+  plates helped someone and hurt nobody only four times, and by 2.5 kg.
+- Twenty books that were saved by four earlier versions. Each opened with the same records, turns and
+  working bests.
+- Five signals, a closed terminal, a save that fails and then recovers, keys typed ahead, pasted
+  text, and odd arguments. No record was lost.
+- Two years of records for 24 members, with no key over 0.2 s. Two extremes are slow. With 19 kinds
+  of kilo and pound plate, eight of each, and six lifters of 60 to 160 at one bar, a Plan of 18
+  sessions takes 10 s to draw after each change. With 12 members and 999 sets, `a` takes 65 s.
+
+### Bugs, worst first
+1. **A semicolon or a tab in place of the comma replaces her lifts, and loses her cuts.**
+   - Input: Lama has `Squat 60, Bench 40`, and week 2 has the Bench session too. She misses set 1 of
+     week 1 and makes the others, so her week 2 target is 28.5. Edit her bests to
+     `Squat 65; Bench 40`.
+   - Right answer: it's refused, as `Squat 65 Bench 40` is, or read as two lifts. README.md says that
+     a lift can't have a bare number among its words, and the owner has already called this loss a
+     fault, in the ticket at 4488b12. NOTES.md's only exception is a number like `40kg`.
+   - It did: it saved one lift called "Squat 65; Bench", with no warning. Members shows
+     `Squat 65; Bench 40`, which looks right, but her Bench and its cut are gone, and she's left out
+     of week 2. Putting the comma back gives her a target of 30, as if she had never missed.
+   - `؛` and `/` do the same. So does pasting `Squat 65`, a tab and `Bench 40`, as from a spreadsheet.
+     The form shows a gap there, and the lift is saved as "Squat 65Bench".
+2. **At 80 columns, the Floor's picture leaves plates off the bar.**
+   - Input: the pound plates `20.412x2, 11.34x2, 4.536x4, 2.268x2, 1.134x2`, the bar `20`, and Sara
+     with Bench 145. She makes set 1, at 108.452.
+   - Right answer: six plates at each end, or a sign that some don't fit. README.md says that it's
+     laid out for 80 by 24, and the Floor has no "Each end" column, so the picture stands for it.
+   - It did: it drew five, without the 1.134, above "Leave the bar as it is". With kilo plates it
+     takes ten at each end: after nine 5s, a 1.25 is labeled ".25" at one end and "1.2" at the other.
+3. **The Plan cuts the `!` from a missed load of seven characters.**
+   - Input: as in bug 2, and Sara then misses set 2.
+   - Right answer: `108.452!`. NOTES.md says that the table shows her heaviest load and any miss, and
+     the screen says "with ! for a miss".
+   - It did: `108.45…`, with most of the row empty.
+
+### For the owner to decide
+The first two use README.md's gym: bars `20, 15`, and plates `20x2, 10x4, 5x4, 2.5x4, 1.25x2`.
+
+- **Should a miss be able to trade plates with another bar?** Lama 75 and Sara 100 are at two bars,
+  and Lama misses set 1 at 55. Her next target is 53.437, but her load is 32.5, since Sara's bar has
+  all the 10s. Swapping them would give her 52.5 and leave Sara at 75, as week 2's cards do. In 500
+  random sessions at two bars, a 5% miss took 10 kg or more from a load 24 times.
+- **Should an absent member's plates be free?** Go on to mark Sara absent. Her bar was never loaded
+  and has no turn to come, but it keeps the four 10s, and Lama stays at 32.5.
+- **Should an absence put the others in order again, as a move does?** Reem 30, Noura 40 and Lama 50
+  share a bar, and Reem is marked absent. Noura then has sets 2 and 3 in a row, though she and Lama
+  could alternate. NOTES.md says that a skip reorders nothing, and also that a rest comes first.
+- **Should lifts and groups be shown whole, as members are?** Even at 200 columns, the Plan shows
+  both Deadlift Paused and Deadlift Deficit as "Deadlift …", and Members shows both Sunday Morning A
+  and Sunday Morning B as "Sunday Mornin…".
+- **Should names that differ only in their spaces be the same?** A member whose group is typed
+  `Early  birds`, with two spaces, is in no session of `Early birds`, and no note names her. A
+  `Noura Ali` with a no-break space is accepted beside the plain one, and the card shows them alike.
