@@ -1028,3 +1028,39 @@ test "marking her absent from her old bar skips her sets at the new one" {
   _ = desk.press("mb\r{left}a")
   expect desk.card(2) == ["Huda 2 at 17.5 skipped", "Huda 3 at 17.5 skipped"]
 }
+
+// Lama has missed set 1 of week 1 and made the others. Members is on the screen.
+fn lama_with_a_cut() -> Desk {
+  var desk = bench_day([("Lama", "40")])
+  _ = desk.press("3e\r\r{clear}Squat 60, Bench 40\r2m  3")
+  desk
+}
+
+// The lifts that the open form says would be removed.
+fn lifts_warned_of(screen: Str) -> List<Text> {
+  (_, some(rest)) =
+    history_in(screen).join(" ").cut_text("their cuts and rises would go: ") else return []
+  rest.cut_text(" Only a comma").0.split_text(", ").map(lift => Text(lift))
+}
+
+test "a slip between two lifts is pointed out before it costs her the cut" {
+  var desk = lama_with_a_cut()
+  before = desk.app.book
+  screen = desk.press("e\r\r{clear}Squat 65{each(";", " /", "؛")} Bench 40\r")
+  expect lifts_warned_of(screen) == ["Squat", "Bench"] and desk.app.book == before
+  expect desk.press("{clear}Squat 65, Bench 40\r").contains("Squat 65, Bench 40 (now 38)")
+  expect desk.app.form is none and desk.weights(2).starts_with("28.5:")
+}
+
+test "a lift is removed by saving twice, and Esc keeps it" {
+  var desk = lama_with_a_cut()
+  before = desk.app.book
+  for answer in [escape, each("\r", save)] {
+    expect lifts_warned_of(desk.press("e\r\r{clear}Squat 65\r")) == ["Bench"]
+    expect desk.app.book == before
+    _ = desk.press(answer)
+    expect desk.app.form is none
+  }
+
+  expect desk.app.book.member(1).bests.keys() == ["Squat"]
+}
