@@ -1064,3 +1064,38 @@ test "a lift is removed by saving twice, and Esc keeps it" {
 
   expect desk.app.book.member(1).bests.keys() == ["Squat"]
 }
+
+const spellings = ["Squat", "Bench", "Row", "bench", "Bnech", "Squat 65Bench"]
+const separators = [", ", "، ", "; ", "/", " ", ""]
+
+// The coach types a spelling and a separator for each lift, changes the name, or just saves again.
+type Retyping = lifts([u8; 6], u8) | name | nothing
+
+test "whatever is typed, a lift goes only on the second save after it was named" (
+  edits: [Retyping; 6],
+) {
+  set_time_limit(120s)
+  var desk = lama_with_a_cut(), named = List<Text>()
+  _ = desk.press("e\r\r")
+  for retyping in edits {
+    (before, was_typed) = (desk.app.book, desk.app.form?.fields)
+    match retyping {
+      :lifts(choices, count) => {
+        _ = desk.press(clear)
+        for at in 0..Int(count) % 4 {
+          separator = if at == 0 { "" } else { separators[choices[at + 3] % separators.size] }
+          _ = desk.press("{separator}{spellings[choices[at] % spellings.size]} 40")
+        }
+      }
+      :name => _ = desk.press("\x1b[Z\x1b[Za\r\r")
+      :nothing => {}
+    }
+
+    is_unchanged = desk.app.form?.fields == was_typed
+    screen = desk.press(save)
+    gone = before.member(1).bests.keys().filter(lift => desk.app.book.best(1, lift) is none)
+    expect gone == if is_unchanged { named } else { [] }
+    named = lifts_warned_of(screen)
+    if desk.app.form is none { _ = desk.press("e\r\r") } else { expect desk.app.book == before }
+  }
+}
