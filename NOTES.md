@@ -26,6 +26,7 @@
     4 hold however targets rise.
 11. A move changes no target, no record and no other session.
 12. Nobody else changes bars, or gets a lighter load, because the coach moved me.
+13. No edit removes one of my lifts without warning the coach.
 
 ## Other rules
 - The coach sets the rule for a miss: each takes a percentage off, from the member's next set or from
@@ -108,6 +109,8 @@
 - A member can't be saved without her best in a lift while she has a turn to come in a begun session
   of that lift. The form stays open, names the first such session and says that marking her absent
   frees her. Nothing changes, her cuts included.
+- The warning that lifts would be removed comes after every refusal, and is given again if any field
+  has changed since, or if a refusal came in between. Renaming a lift removes the old one.
 - If she has no best there already, as in an older book, her sets come back with a new best, unless
   one of the session's records was made or changed in between.
 - If the gym no longer owns a begun session's bar, and there are turns to come at it, it becomes one

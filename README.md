@@ -19,10 +19,11 @@ Enter goes to the next field and saves at the last, Ctrl-S saves at once, and Es
 1. **Gym** (`4`). Press `e`, and enter the bars as `20, 15` and the plates as
    `20x2, 10x4, 5x4, 2.5x4, 1.25x2`, which counts single plates. `r` sets the rule for misses and
    rises.
-2. **Members** (`3`). Press `a`, and enter `Noura`, `Morning` and `Squat 60, Bench 37.5`. A lift
-   here can't have a bare number among its words, in either kind of digits, since that looks like a
-   missing comma. `3s Pause Squat` is fine, and so is any lift that the book already has, so to use
-   `Box 45 Squat`, plan a session of it first.
+2. **Members** (`3`). Press `a`, and enter `Noura`, `Morning` and `Squat 60, Bench 37.5`. Only a
+   comma separates lifts. A lift here can't have a bare number among its words, in either kind of
+   digits, since that looks like a missing comma. `3s Pause Squat` is fine, and so is any lift that
+   the book already has, so to use `Box 45 Squat`, plan a session of it first. If an edit would
+   remove any of her lifts, the form names them, and saving again goes ahead.
 3. **Plan** (`1`). Press `a`, and enter the sets as `1x5@60, 3x5@75`, which is sets x reps @
    percent. `1x5+@85` is an open set: as many reps as she can, and at least 5. `c` copies a session
    to the next week, and `g` shows the next group.
@@ -144,6 +145,7 @@ change that the coach can make, and with saving and reopening.
   needs, that her new one has first pick of them, and that other sessions' plans stay as they were.
 - Marking a member absent, and refusing to change a begun session or remove a member with records.
 - That a member's edit is refused only for a best that she still needs, and which session it names.
+  That the form names each lift that an edit would remove, before it goes.
 - Doing what the floor says loads the chosen turn, in any order and after corrections.
 - A member's history, and the working best that's shown there, on the floor and as "now".
 - Anyone who's left out of a set is named.

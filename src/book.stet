@@ -185,9 +185,7 @@ pub fn Book.save_member(
     }
   }
 
-  if id is some(known)
-      and @timetable().first_where(session => @would_lose_turns(known, session, weights))
-        is some(session) {
+  if id is some(known) and @session_needing_more(known, weights) is some(session) {
     fail BestInUse { session }
   }
 
@@ -211,6 +209,11 @@ pub fn Book.save_member(
   prove if (old self).backs_its_rises() { @backs_its_rises() }
   @settle_bars()  // A new best can bring her turns back.
   member_id
+}
+
+// The first session in which she needs a best that `weights` lacks.
+pub fn Book.session_needing_more(self, member: Int, weights: Map<Text, Grams>) -> Int? {
+  @timetable().first_where(session => @would_lose_turns(member, session, weights))
 }
 
 // She has a turn to come in that begun session, and `weights` has no best in its lift.

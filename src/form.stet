@@ -1,6 +1,6 @@
 // The forms that the coach fills in, and what each does to the book.
 import unicode
-import ./book { Book, Day, Session }
+import ./book { Book, Day, Member, Session }
 import ./gym { Gym }
 import ./notation { Unreadable }
 import ./targets { Cut, ExtraReps, Rule, Start }
@@ -9,7 +9,10 @@ import ./units { Grams, kg, percent }
 pub type Subject = equipment | rule | member(id: Int?) | session(id: Int?)
 
 pub data Field { label: Text, example: Text, value: Text }
-pub data Problem { field: Size, message: Text }
+
+// If it's only a warning, `allows` has the fields as they were then. Saving just those goes ahead.
+pub data Problem { field: Size, message: Text, allows: List<Field>? = none }
+
 pub data Form { subject: Subject, title: Text, fields: List<Field>, problem: Problem? = none }
 
 pub fn for_equipment(gym: Gym) -> Form {
@@ -140,6 +143,10 @@ fn Form.submit_member(self, edit book: Book, id: Int?) -> Int {
     weights[as_known(lift, book.lifts())] = weight
   }
 
+  if id is some(known) and book.session_needing_more(known, weights) is none {
+    @warn_of_lost_lifts(book.member(known), weights)
+  }
+
   book.save_member(id, name, group, weights) catch refusal {
     Session { week, day, lift, .. } = book.session(refusal.session)
     fail Problem {
@@ -147,6 +154,19 @@ fn Form.submit_member(self, edit book: Book, id: Int?) -> Int {
       message: "She has a turn to come in week {week}, day {day}, so she needs her best {lift}. "
         + "Marking her absent there frees her.",
     }
+  }
+}
+
+// A slip can be read as some other lift, so this goes by what she'd lose, and not by what was
+// typed.
+fn Form.warn_of_lost_lifts(self, member: Member, weights: Map<Text, Grams>) {
+  lost = member.bests.keys().filter(lift => not weights.has(lift))
+  if lost.is_empty() or @problem?.allows == @fields { return }
+  fail Problem {
+    field: 2,
+    message: "This removes lifts, and their cuts and rises would go: {lost.join(", ")}\n"
+      + "Only a comma separates lifts. Save again to go ahead.",
+    allows: @fields,
   }
 }
 

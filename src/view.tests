@@ -306,7 +306,7 @@ test "a member keeps her best while she has a turn to come in a begun session" {
   expect desk.app.book == before
 
   // The cursor is on her missed set.
-  _ = desk.press("{escape}2{up.repeat(6)}a3{up}e\r\r{clear}Bench 30\r")
+  _ = desk.press("{escape}2{up.repeat(6)}a3{up}e\r\r{clear}Bench 30\r\r")
   expect desk.app.form is none and desk.app.book.member(noura).bests.keys() == ["Bench"]
   expect desk.app.book.plan(3)[0].done.map(record => record.turn.set.member)
     == [noura, noura, noura]
@@ -314,11 +314,11 @@ test "a member keeps her best while she has a turn to come in a begun session" {
 
 test "a record isn't taken back while its member has no best in that lift" {
   var desk = desk_for("20", usual_plates, [("Noura", 70)], "3x5@75")
-  _ = desk.press("2a3e\r\r{clear}Bench 30\r")
+  _ = desk.press("2a3e\r\r{clear}Bench 30\r\r")
   before = desk.app.book
   expect desk.press("2uu").contains("She has no best Squat") and desk.app.book == before
   expect before.plan(2)[0].done.size == 3
-  expect desk.press("3e\r\r{clear}Squat 70\r2uu").contains("Next: 52.5 kg")
+  expect desk.press("3e\r\r{clear}Squat 70\r\r2uu").contains("Next: 52.5 kg")
   expect desk.app.book.plan(2)[0].done.size == 2
 }
 
@@ -512,7 +512,7 @@ test "whoever has left, the floor's keys reach every turn and every record" (
   // Her record can be taken back only once she has a best again.
   for row, member in desk.app.book.roster() {
     if desk.app.book.best(member, "Squat") is none {
-      _ = desk.press("3{up.repeat(4)}{down.repeat(row)}e\r\r{clear}Squat 60\r2")
+      _ = desk.press("3{up.repeat(4)}{down.repeat(row)}e\r\r{clear}Squat 60\r\r2")
     }
   }
 
@@ -1046,7 +1046,7 @@ fn lifts_warned_of(screen: Str) -> List<Text> {
 test "a slip between two lifts is pointed out before it costs her the cut" {
   var desk = lama_with_a_cut()
   before = desk.app.book
-  screen = desk.press("e\r\r{clear}Squat 65{each(";", " /", "؛")} Bench 40\r")
+  screen = desk.press("e\r\r{clear}Squat 65{each(";", "/", "؛")} Bench 40\r")
   expect lifts_warned_of(screen) == ["Squat", "Bench"] and desk.app.book == before
   expect desk.press("{clear}Squat 65, Bench 40\r").contains("Squat 65, Bench 40 (now 38)")
   expect desk.app.form is none and desk.weights(2).starts_with("28.5:")
@@ -1063,6 +1063,17 @@ test "a lift is removed by saving twice, and Esc keeps it" {
   }
 
   expect desk.app.book.member(1).bests.keys() == ["Squat"]
+}
+
+test "a refusal comes before the warning, which is then given afresh" {
+  var desk = lama_with_a_cut()
+  before = desk.app.book
+  expect lifts_warned_of(desk.press("e\r\r{clear}Bench 40\r")) == ["Squat"]
+  expect desk.press(" Row 30\r").contains("Is a comma missing")
+  expect lifts_warned_of(desk.press("{clear}Bench 40\r")) == ["Squat"] and desk.app.book == before
+
+  screen = desk.press("{escape}1{down}\r 3e\r\r{clear}Row 30\r{each("", "\r")}")
+  expect screen.contains("a turn to come in week 2") and lifts_warned_of(screen) == []
 }
 
 const spellings = ["Squat", "Bench", "Row", "bench", "Bnech", "Squat 65Bench"]
