@@ -1110,3 +1110,45 @@ test "whatever is typed, a lift goes only on the second save after it was named"
     if desk.app.form is none { _ = desk.press("e\r\r") } else { expect desk.app.book == before }
   }
 }
+
+// Each of her loads to come in week 1, in the order of her sets.
+fn Desk.loads_of(self, name: Str) -> Text {
+  turns = @app.book.plan(@session_in(1)).flat_map(station => station.queue)
+  hers = turns.filter(turn => @app.book.member(turn.set.member).name == name)
+  hers.map(turn => cards.load_text(turn)).join(", ")
+}
+
+// Presses the keys with the cursor on the line of any card that begins with this text.
+fn Desk.press_at(edit self, text: Str, keys: Str) -> Text {
+  for bar in 1..=@app.book.plan(@session_in(1)).size {
+    if not @card(bar).any(line => line.starts_with(text)) { continue }
+    @choose(bar, text)
+    return @press(keys)
+  }
+
+  panic("no {text}")
+}
+
+fn Desk.set_plates(edit self, plates: Str) -> Text { @press("4e\r{clear}{plates}\r2") }
+
+fn Desk.set_best(edit self, row: Int, best: Str) -> Text {
+  @press("3{up.repeat(9)}{down.repeat(row)}e\r\r{clear}Bench {best}\r2")
+}
+
+test "a bar keeps the plates that were added, when more are added" {
+  var desk = bench_day([("Reem", "80"), ("Lama", "80")], "20, 20", "10x4", "1x5@60, 2x5@80", 2)
+  _ = desk.press_at("Reem 1", " ")
+  _ = desk.set_plates("10x6")
+  expect desk.loads_of("Lama") == "40, 60, 60"
+  _ = desk.set_plates("10x6, 1.25x2")
+  expect desk.app.book.plan(desk.session_in(1))[1].kit.count(plate => plate == 10_000) == 2
+  expect desk.loads_of("Lama") == "40, 60, 60"
+}
+
+test "a bar keeps the plates that were added, when another member's best is edited" {
+  var desk = bench_day([("Lama", "55"), ("Sara", "70")], "20, 20", "10x4, 5x4", bars_to_use: 2)
+  _ = desk.press_at("Lama 1", " ")
+  _ = desk.set_plates("10x4, 5x4, 1.25x2")
+  _ = desk.set_best(0, "57")
+  expect desk.loads_of("Sara") == "52.5, 52.5, 52.5" and desk.loads_of("Lama") == "40, 40"
+}
