@@ -27,6 +27,7 @@
 11. A move changes no target, no record and no other session.
 12. Nobody else changes bars, or gets a lighter load, because the coach moved me.
 13. No edit removes one of my lifts without warning the coach.
+14. Adding plates to a begun session gives nobody a lighter load.
 
 ## Other rules
 - The coach sets the rule for a miss: each takes a percentage off, from the member's next set or from

@@ -28,6 +28,7 @@ type Step =
   | remove_session(u8)
   | new_rule(Cut, Start, Rise, Choice)
   | new_plates([Owned; 5])
+  | add_pair(u8)
   | new_bars([Choice; 3])
   | reopen
 
@@ -431,6 +432,11 @@ fn take_step(edit book: Book, edit model: Model, step: Step) {
 
       book.set_gym(model.gym)
     }
+    :add_pair(choice) => {
+      plate = plate_sizes[Int(choice) % plate_sizes.size]
+      model.gym.plates[plate] = owned(model.gym, plate) + 2
+      book.set_gym(model.gym)
+    }
     :new_bars(counts) => {
       model.gym.bars.clear()
       for at, bar in [20_000, 10_000, 15_000] { model.gym.bars.grow_by(counts[at], bar) }
@@ -679,11 +685,47 @@ fn check_loads(gym: Gym, plan: [Station]) {
   }
 }
 
-// The session, member and number of each set that has a turn or a record in a begun session.
-fn sets_under_way(book: Book) -> Set<(Int, Int, Int)> {
+// No set that has the same target and the same bar has a lighter load.
+fn check_no_lighter(was: [Station], now: [Station]) {
+  for at, station in was {
+    for turn in station.queue {
+      after = now[at].queue.first_where(next => next.set == turn.set) else continue
+      if after.bar != turn.bar or now[at].is_gone { continue }
+      expect (after.weight() else 0) >= (turn.weight() else 0)
+    }
+  }
+}
+
+// Rule 14, for a step that wasn't taken at this session's bars, and that lost the gym no plate.
+fn check_kits_are_kept(was: [Station], now: [Station]) {
+  if was.all(station => station.queue.is_empty()) { return }
+  check_no_lighter(was, now)
+  for at, station in was {
+    for plate in station.kit {
+      expect now[at].kit.count(its => its == plate) >= station.kit.count(its => its == plate)
+    }
+  }
+}
+
+// Compares a begun session's plan with the one that the coach saw before the step.
+fn check_change(step: Step, gym_before: Gym, gym: Gym, was: [Station], now: [Station]) {
+  if step is :slip_in_older_book(_) { return }  // It rewrites book.json, behind the program's back.
+  is_elsewhere =
+    step is not :move(_, _, _) and was.map(station => station.done) == now.map(other => other.done)
+  if is_elsewhere and plate_sizes.all(plate => owned(gym, plate) >= owned(gym_before, plate)) {
+    check_kits_are_kept(was, now)
+  }
+}
+
+fn plans_under_way(book: Book) -> Map<Int, List<Station>> {
+  Map.of(book.timetable().filter(id => book.has_begun(id)), id => (id, book.plan(id)))
+}
+
+// The session, member and number of each set that has a turn or a record in those plans.
+fn sets_in(plans: Map<Int, List<Station>>) -> Set<(Int, Int, Int)> {
   var sets = Set<(Int, Int, Int)>()
-  for id in book.timetable().filter(id => book.has_begun(id)) {
-    for station in book.plan(id) {
+  for id, plan in plans {
+    for station in plan {
       sets.extend(
         cards.lines(station).map(line => (id, line.turn.set.member, line.turn.set.number))
       )
@@ -698,12 +740,16 @@ fn check_steps(steps: [Step]) -> Bool {
   var has_risen = false
   var book = sample_book(), model = Model {}
   for step in steps {
-    before = sets_under_way(book)
+    (gym_before, before) = (book.gym, plans_under_way(book))
     take_step(edit book, edit model, step)
+    after = plans_under_way(book)
+    for id, now in after {
+      if before.get(id) is some(was) { check_change(step, gym_before, book.gym, was, now) }
+    }
 
     // Today, only removing her or taking a record back can cost a member a set that's under way.
     if step is not :remove_member(_) | :take_back(_, _, _) | :slip_in_older_book(_) {
-      expect sets_under_way(book).has_all(before)
+      expect sets_in(after).has_all(sets_in(before))
     }
 
     for id in model.begun.keys() { model.replace_bars(id) }
@@ -839,6 +885,37 @@ fn moving_day(seed: u64) -> List<Step> {
 test "the plan keeps the rules as lifters are moved" (seed: u64) {
   set_time_limit(120s)
   _ = check_steps(moving_day(seed))
+}
+
+// Bars compete for plates only when there are few, so here both weeks begin in a gym that has at
+// most two pairs of each, and gains more.
+fn lean_day(seed: u64) -> List<Step> {
+  var rng = random.new(seed)
+  var steps: List<Step> = [
+    :new_bars([2, 1, 1]),
+    :new_plates([rng.below(5), rng.below(3), rng.below(5), rng.below(5), rng.below(3)]),
+    :record(1, 0, 0, :skipped),
+  ]
+  for _ in 0..25 {
+    any_of = List.filled_by(2, _ => u8(rng.below(256)))
+    steps.push(match rng.below(16) {
+      0..=3 => :record(0, any_of[0], 0, :made)
+      4 | 5 => :record(0, any_of[0], 0, :missed)
+      6..=8 => :add_pair(any_of[0])
+      9 | 10 => :new_best(any_of[0], 0, any_of[1])
+      11 | 12 => :move(0, any_of[0], any_of[1])
+      13 => :absent(0, any_of[0])
+      14 => :take_back(1, any_of[0], any_of[1])
+      else => busy_step(edit rng)
+    })
+  }
+
+  steps
+}
+
+test "the plan keeps the rules when plates are short" (seed: u64) {
+  set_time_limit(120s)
+  _ = check_steps(lean_day(seed))
 }
 
 test "turns that wait for a new best are still in their rounds after a move" {
