@@ -75,6 +75,8 @@
   plate that has since gone to another bar.
 - In a begun session, plates that are added go to the bars whose sets they bring closer to their
   targets. The other bars' cards stay as they were, and no kit gives up a plate.
+- Once a begun session's card has set a plate aside, it's that bar's, even if the edit or the miss
+  that called for it is undone.
 - Lifters of like strength share a bar, which is the heaviest that their lightest set allows. A
   member stays at one bar for the session, unless the coach moves her.
 - `b` moves the lifter of the chosen turn or record. It lists the session's bars other than the one

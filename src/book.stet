@@ -41,7 +41,8 @@ pub type Book {
   pub readonly rule: Rule = Rule {},
   pub readonly members: Map<Int, Member> = Map(),
   pub readonly sessions: Map<Int, Session> = Map(),
-  // The bars of each session that has begun. Their turns are as they stood at its latest record.
+  // The bars of each session that has begun. Their kits and turns may be one change behind its
+  // plan.
   begun: Map<Int, List<Station>> = Map(),
   last_id: Size = 0,
 }
@@ -102,8 +103,32 @@ pub fn Book.has_valid_ids(self) -> Bool {
 }
 
 pub fn Book.set_gym(edit self, take gym: Gym) {
+  @keep_plans()
   @gym = gym
   @settle_bars()
+}
+
+// The begun sessions that have turns to come.
+fn Book.under_way(self) -> List<Int> {
+  @begun.keys().filter(id => @begun[id].any(station => not station.queue.is_empty()))
+}
+
+// Stores the kits and turns that the coach sees now. Call it before any change to the plates or the
+// targets, or the next plan would share out afresh the plates that a card has already set aside.
+fn Book.keep_plans(edit self, apart_from: Int? = none) {
+  for id in @under_way() {
+    if id != apart_from { @keep_plan(id, @plan(id)) }
+  }
+}
+
+fn Book.keep_plan(edit self, id: Int, take stations: List<Station>) {
+  @keep_turns_without_a_best(id, edit stations)
+  for at, edit saved in @begun[id] {
+    saved.kit = stations[at].kit
+
+    // A bar that's gone keeps the stacks that it had, in case it comes back.
+    if not stations[at].is_gone { saved.queue = stations[at].queue }
+  }
 }
 
 spec fn only_lost_bars_changed(
@@ -189,6 +214,7 @@ pub fn Book.save_member(
     fail BestInUse { session }
   }
 
+  @keep_plans()
   member_id = id else @new_id()
   var bests = Map<Text, Best>()
   for lift, weight in weights {
@@ -231,6 +257,7 @@ pub fn Book.remove_member(edit self, id: Int) {
 
   has_lifted = @begun.any((_, stations) => stations.any(station => station.has_record_of(id)))
   if has_lifted { fail Refusal.member_lifted }
+  @keep_plans()
   @members.retain((other, _) => other != id)
 }
 
@@ -648,6 +675,7 @@ fn Book.readjust(edit self, id: Int, set: WorkSet, was: Outcome?, now: Outcome?)
   claim identical(self, Book { ..old self, members: @members })
   claim if (old self).backs_other_rises(id, set.member) { @backs_its_rises() }
 
+  @keep_plans(apart_from: id)
   spec before = self
   rise = if now is none { none } else { @rise_earned(id, set.member) }
   session = copy @session(id)
