@@ -1152,3 +1152,23 @@ test "a bar keeps the plates that were added, when another member's best is edit
   _ = desk.set_best(0, "57")
   expect desk.loads_of("Sara") == "52.5, 52.5, 52.5" and desk.loads_of("Lama") == "40, 40"
 }
+
+// The lifter and the set of each turn to come at the first bar.
+fn Desk.turns(self) -> Text {
+  to_come = @card(1)[@app.book.plan(@session_in(1))[0].done.size..]
+  to_come.map(line => line.cut_text(" at ").0).join(", ")
+}
+
+test "a set that's taken back doesn't leave her two in a row" {
+  var desk = bench_day([("Lama", "50"), ("Sara", "60")])
+  for name in ["Lama", "Sara"] { _ = desk.press_at("{name} 1", " ") }
+  _ = desk.press_at("Lama 1", "uu")
+  expect desk.turns() == "Lama 1, Sara 2, Lama 2, Sara 3, Lama 3"
+}
+
+test "the others still alternate when one is absent" {
+  var desk = bench_day([("Reem", "30"), ("Noura", "40"), ("Lama", "50")])
+  _ = desk.press_at("Reem 1", "a")
+  lifters = desk.turns().split_text(", ").map(turn => turn.cut(' ').0)
+  expect lifters.size == 6 and lifters.chunks_by(name => name).size == 6
+}
