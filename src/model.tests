@@ -340,14 +340,17 @@ fn take_step(edit book: Book, edit model: Model, step: Step) {
         return
       }
 
+      plan = book.plan(id)
       book.take_back(id, bar, at)
       model.take_back(id, bar, at)
+      if book.has_begun(id) { check_order(plan, book.plan(id)) }
     }
     :absent(session, member_choice) => {
       id = choose(sessions, session) else return
       member = choose(members, member_choice) else return
       plan = book.plan(id)
       mark_absent(edit book, id, member)
+      check_order(plan, book.plan(id))
       for bar, station in plan {
         for turn in station.queue.filter(turn => turn.set.member == member) {
           model.record(id, plan, bar, Record { turn, outcome: :skipped })
@@ -704,6 +707,41 @@ fn check_kits_are_kept(was: [Station], now: [Station]) {
     for plate in station.kit {
       expect now[at].kit.count(its => its == plate) >= station.kit.count(its => its == plate)
     }
+  }
+}
+
+// Whoever last lifted at the bar, and then the lifter of each of these turns.
+fn lifters_of(station: Station, turns: [(Int, Int)]) -> List<Int> {
+  lifted = station.done.filter(made => made.outcome is not :skipped)
+  lifted.last_items(1).map(made => made.turn.set.member) + turns.map(name => name.0)
+}
+
+fn sets_in_a_row(lifters: [Int]) -> Int { lifters.size - lifters.chunks_by(member => member).size }
+
+// Tries every order of the waiting turns that keeps their rounds.
+fn fewest_in_a_row(lifters: [Int], waiting: [(Int, Int)]) -> Int {
+  round = waiting.map(name => name.1).min() else return sets_in_a_row(lifters)
+  firsts = waiting.filter(name => name.1 == round)
+  tried =
+    firsts.map(first => fewest_in_a_row(lifters + [first.0], waiting.filter(name => name != first)))
+  tried.min() else panic("a round has a turn")
+}
+
+// The turns rest them as well as any order can, and are in the order that they had if that does.
+fn check_rests(station: Station, had: [(Int, Int)]) {
+  if station.is_gone or had.size > 9 or Set.of(had.map(name => name.0)).size > 6 { return }
+  fewest = fewest_in_a_row(lifters_of(station, []), had)
+  expect sets_in_a_row(lifters_of(station, names_of(station))) == fewest
+  if sets_in_a_row(lifters_of(station, had)) == fewest { expect names_of(station) == had }
+}
+
+// Checks each bar that has gained or lost a record or a turn. One that's back heads its round.
+fn check_order(was: [Station], now: [Station]) {
+  for at, station in now {
+    if station.done == was[at].done and station.queue.size == was[at].queue.size { continue }
+    stayed = names_of(was[at]).filter(name => names_of(station).has(name))
+    back = names_of(station).filter(name => not stayed.has(name))
+    check_rests(station, (back + stayed).sorted_by(name => name.1))
   }
 }
 
