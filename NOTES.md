@@ -96,6 +96,9 @@
 - The plan's table shows her heaviest load, and any miss, from all the bars that she has been at.
 - Everyone at a bar takes a set before anyone takes her next. A rest between her sets comes before
   saving plate changes, and so does getting closer to her target.
+- A set that's taken back goes to the front of its round. After that, or an absence, the turns at
+  that bar are put in order again only if fewer then come without a rest. If she was moved, that goes
+  for both the bar where it was lifted and the one where she is now.
 - Plates go on heaviest first, and an inner one comes off only after those outside it.
 - Sessions go by week, then day, then the order in which they were entered. Each has one lift.
 - A miss keeps the rule that held when it was recorded. A skipped set lowers nothing.
@@ -125,7 +128,7 @@
 - The floor and the card say that a bar is gone, or give both weights of its latest change and any
   other bar that its records were lifted on. A finished bar isn't changed until a record at it is
   taken back.
-- A made or skipped set doesn't reorder the session's other turns, and a miss replans only her bar.
+- A made set, or a single skipped one, doesn't reorder the session's other turns, and a miss replans only her bar.
   The one exception is while the bars hold more of a plate than the gym owns, as above. In later
   sessions, a miss or a rise may move other members' bars and rounding.
 - A member with no best in a session's lift is left out of it. The cards and the screens name anyone

@@ -204,7 +204,7 @@ fn App.announce_rise(edit self, session: Int, member: Int) {
 
 pub fn App.mark_absent(edit self, at: Cursor) {
   member = @turn_at(at).set.member
-  book.mark_absent(edit @book, at.session, member)
+  @book.mark_absent(at.session, member)
   @book_changed()
   @inform("Her remaining sets are skipped: {@book.member(member).name}")
 }

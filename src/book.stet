@@ -722,15 +722,11 @@ pub fn Book.record(edit self, id: Int, bar: Size, turn: Size, report: Report) {
 }
 
 // Skips all of a member's remaining sets in the session.
-pub fn mark_absent(edit book: Book, id: Int, member: Int) {
-  for bar, station in book.plan(id) {
-    var skipped = 0
-    for at, turn in station.queue {
-      if turn.set.member != member { continue }
-      book.record(id, bar, at - skipped, :skipped)
-      skipped += 1
-    }
-  }
+pub fn Book.mark_absent(edit self, id: Int, member: Int) {
+  var stations = @plan(id)
+  bar = stations.find_where(station => station.has_turn_for(member)) else return
+  stations[bar].skip_sets_of(member)
+  @begun[id] = stations
 }
 
 // Changes how a recorded set went. Taking it back and recording it again would be a new lift, at
@@ -814,6 +810,19 @@ pub fn Book.take_back(edit self, id: Int, bar: Size, record: Size) {
   proof other_rises_stay_backed(old self, self, id, taken.turn.set.member)
   @readjust(id, taken.turn.set, taken.outcome, none)
   @settle_bars()
+  if @has_begun(id) { @reorder_after_take_back(id, bar, taken.turn.set.member) }
+}
+
+// The plan may have loaded those bars afresh, in any order. Only a better rest is a reason for one.
+fn Book.reorder_after_take_back(edit self, id: Int, bar: Size, member: Int) {
+  var stations = @plan(id)
+  for at, edit station in stations {
+    if at != bar and not station.has_turn_for(member) { continue }
+    station.order_like(@begun[id][at].queue)
+    station.rest_better()
+  }
+
+  @keep_plan(id, stations)
 }
 
 // The bars that she can be moved to. There's at least one.

@@ -109,7 +109,7 @@ test "a correction moves her later targets, and none of her completed sets" {
 
 test "an absent member's sets are skipped, and her targets stay" {
   var book = sample_book()
-  mark_absent(edit book, week_1, sara)
+  book.mark_absent(week_1, sara)
   expect book.to_come(week_1, sara) == [] and book.to_come(week_1, lama).size == 2
   expect book.plan(week_1)[1].done.map(record => record.turn.set.number) == [1, 2]
   expect book.plan(week_2) == sample_book().plan(week_2)
@@ -136,7 +136,7 @@ test "a refusal names the first session in the timetable where she has a turn" {
   var book = sample_book()
   for week in [week_2, week_1] { book.record_next(week, sara, :made) }
   expect book.save_member(noura, "Noura", "", Map()) fails BestInUse { session: week_1 }
-  mark_absent(edit book, week_1, noura)
+  book.mark_absent(week_1, noura)
   expect book.save_member(noura, "Noura", "", Map()) fails BestInUse { session: week_2 }
 }
 

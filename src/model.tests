@@ -1,7 +1,7 @@
 // Runs a coach's steps on a Book, and on a plain model that's written from the rules in NOTES.md.
 import json
 import random
-import ./book { BestInUse, Block, Book, NoBest, Session, mark_absent }
+import ./book { BestInUse, Block, Book, NoBest, Session }
 import ./cards
 import ./gym { Gym }
 import ./moves { Destination }
@@ -349,7 +349,7 @@ fn take_step(edit book: Book, edit model: Model, step: Step) {
       id = choose(sessions, session) else return
       member = choose(members, member_choice) else return
       plan = book.plan(id)
-      mark_absent(edit book, id, member)
+      book.mark_absent(id, member)
       check_order(plan, book.plan(id))
       for bar, station in plan {
         for turn in station.queue.filter(turn => turn.set.member == member) {

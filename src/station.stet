@@ -340,9 +340,8 @@ fn Station.turns_for(self, sets: [WorkSet], available: [Grams]) -> List<Turn> {
     stacks: plates.closest(stacks, set.target - @bar),
   })
 
-  last_lifter = @done.last_where(record => record.outcome is not :skipped)?.turn.set.member
   var turns = List<Turn>()
-  picks = order.arrange(requests, @on_bar(), last_lifter)
+  picks = order.arrange(requests, @on_bar(), @last_lifter())
   for at, pick in picks {
     invariant turns.size == at and every i in 0..at { sets.get(picks[i].request) == turns[i].set }
     invariant every turn in turns { sets.has(turn.set) and can_be_lifted(turn, self, available) }
@@ -428,6 +427,41 @@ pub fn Station.put_back(edit self, turn: Turn) {
 
   front = @queue.find_where(other => other.set.number >= turn.set.number) else @queue.size
   @queue.insert(front, turn)
+}
+
+// Records each of her turns as skipped.
+pub fn Station.skip_sets_of(edit self, member: Int) {
+  hers = @queue.filter(turn => turn.set.member == member)
+  @done.append(hers.map(turn => turn.recorded_as(:skipped)))
+  @queue.retain(turn => turn.set.member != member)
+  @rest_better()
+}
+
+// Puts the turns in the order that their sets have in `former`.
+pub fn Station.order_like(edit self, former: [Turn]) {
+  var places = Map<(Int, Int), Int>()
+  for at, turn in former { places[(turn.set.member, turn.set.number)] = at }
+  @queue.sort_by(turn => places[(turn.set.member, turn.set.number)])
+}
+
+// Puts the turns in order again, but only if fewer of them then come without a rest.
+pub fn Station.rest_better(edit self) {
+  reordered = @turns_for(@queue.map(turn => turn.set), @kit)
+  if @turns_without_rest(reordered) < @turns_without_rest(@queue) { @queue = reordered }
+}
+
+fn Station.turns_without_rest(self, turns: [Turn]) -> Int {
+  var count = 0, previous = @last_lifter()
+  for turn in turns {
+    if previous == turn.set.member { count += 1 }
+    previous = turn.set.member
+  }
+
+  count
+}
+
+fn Station.last_lifter(self) -> Int? {
+  @done.last_where(record => record.outcome is not :skipped)?.turn.set.member
 }
 
 // Cuts the kit down to the plates that are on the bar, or in one of its turns to come.
