@@ -1172,3 +1172,55 @@ test "the others still alternate when one is absent" {
   lifters = desk.turns().split_text(", ").map(turn => turn.cut(' ').0)
   expect lifters.size == 6 and lifters.chunks_by(name => name).size == 6
 }
+
+// Week 1's printed card for that bar, from the row after its headings, with single spaces.
+fn Desk.printed(self, bar: Size) -> List<Text> {
+  card = cards.for_week(@app.book, 1).split_text("Lifter\n")[bar].cut_text("\n\n").0
+  card.lines().map(line => line.words().list().join(" "))
+}
+
+const one_pair_each = "20x2, 10x2, 5x2, 2.5x2, 1.25x2"
+const strip_it = "Strip this bar, since another needs its plates."
+
+test "the bar that she left is stripped for her new one" {
+  var desk = bench_day([("Lama", "100")], plates: one_pair_each, sets: "3x5@80")
+  screen = desk.press(" b\r")
+  expect desk.loads_of("Lama") == "80, 80"
+  expect screen.contains("Strip bar 1.") and screen.contains("From bar 1")
+  expect desk.printed(1) == ["made 1 5 80 80 - 20, 10 20, 10 Lama", strip_it]
+  expect desk.card_row("Bar 1") == "Bar 1 of 2: the 20 kg bar"
+  expect desk.printed(2) == [
+    "From bar 1 (kg x plates): 20 x 2, 10 x 2",
+    "[ ] 2 5 80 80 - 20, 10, 2.5 20, 10, 2.5 Lama",
+    "[ ] 3 5 80 80 - - 20, 10, 2.5 Lama",
+  ]
+  expect not desk.press(" ").contains("bar 1")
+}
+
+test "nothing is stripped if the rack has the plates" {
+  plates = "20x20, 10x20, 5x20, 2.5x20, 1.25x20"
+  var desk = bench_day([("Lama", "100")], plates: plates, sets: "3x5@80")
+  expect not desk.press(" b\r").contains("Strip") and desk.loads_of("Lama") == "80, 80"
+  expect not cards.for_week(desk.app.book, 1).contains("Strip")
+}
+
+test "a bar that was stripped is loaded from empty" {
+  var desk = bench_day([("Lama", "100"), ("Reem", "30")], plates: one_pair_each, sets: "3x5@80")
+  for name in ["Reem", "Lama"] { _ = desk.press_at("{name} 1", " ") }
+  screen = desk.press_at("Lama 2", "b\r")
+  expect desk.loads_of("Lama") == "80, 80" and desk.loads_of("Reem") == "22.5, 22.5"
+  expect screen.contains("Strip bar 1.") and desk.press(left).contains("Each end: add 1.25")
+  expect desk.printed(1)[2..4] == [strip_it, "[ ] 2 5 24 22.5 - 1.25 1.25 Reem"]
+  expect not desk.press(" ").contains("Strip")
+  expect desk.printed(1)[2..4] == [strip_it, "made 2 5 24 22.5 - 1.25 1.25 Reem"]
+}
+
+test "an absent member's plates are free, until the session starts afresh" {
+  var desk = bench_day([("Reem", "80"), ("Lama", "80")], "20, 20", "10x4", bars_to_use: 2)
+  expect not desk.press_at("Lama 1", "a").contains("Strip")
+  expect desk.loads_of("Reem") == "60, 60, 60"
+  _ = desk.press("uu")
+  expect desk.loads_of("Reem") == "60, 60, 60" and desk.loads_of("Lama") == "20"
+  _ = desk.press("uuuu")
+  expect desk.loads_of(each("Reem", "Lama")) == "40, 40, 40"
+}
