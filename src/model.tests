@@ -55,6 +55,8 @@ type Earned { member: Int, session: Int, rise: Int }
 type Bar {
   weight: Int,
   is_gone: Bool = false,
+  // Someone was moved from it, or marked absent at it.
+  was_left: Bool = false,
   former: Int? = none,
   records: List<Record> = [],
   waiting: List<(Int, Int)>,
@@ -242,6 +244,7 @@ fn Model.move(edit self, id: Int, member: Int, from: Int, destination: Destinati
   to = if destination is :bar(at) { Int(at) } else { @begun[id].size - 1 }
   hers = @begun[id][from].waiting.filter(name => name.0 == member)
   @begun[id][from].waiting.retain(name => name.0 != member)
+  @begun[id][from].was_left = true
   @begun[id][to].waiting.append(hers)
   @moved[(id, member)] = to
   to
@@ -354,8 +357,13 @@ fn take_step(edit book: Book, edit model: Model, step: Step) {
       for bar, station in plan {
         for turn in station.queue.filter(turn => turn.set.member == member) {
           model.record(id, plan, bar, Record { turn, outcome: :skipped })
+          model.begun[id][bar].was_left = true
         }
       }
+
+      if book.plan(id) == plan { return }
+      check_no_lighter(plan, book.plan(id))
+      check_left_plates_are_free(model, id, book.plan(id))
     }
     :move(session, member, choice) => {
       id = choose(sessions, session) else return
@@ -524,6 +532,7 @@ fn move(edit book: Book, edit model: Model, id: Int, member: Int, choice: u8) {
   // Rules 11 and 12. `check_sets` sees to the targets, the records and who is at which bar.
   for other in book.timetable() { expect other == id or book.plan(other) == before.plan(other) }
   (was, now) = (before.plan(id), book.plan(id))
+  check_left_plates_are_free(model, id, now)
   for at, station in was {
     for turn in station.queue.filter(turn => turn.set.member != member) {
       after = now[at].queue.first_where(next => next.set == turn.set) else panic("she has gone")
@@ -533,16 +542,30 @@ fn move(edit book: Book, edit model: Model, id: Int, member: Int, choice: u8) {
 
   // Her new bar has every plate that wasn't another's, or that only she needed at her old one.
   var others = copy was
-  staying = was[from].queue.filter(turn => turn.set.member != member).filter_map(turn => turn.stack)
-  others[from].kit = plate_sizes.flat_map(
-    plate => List.filled(staying.map(stack => stack.count(its => its == plate)).max() else 0, plate)
-  )
+  others[from].queue.retain(turn => turn.set.member != member)
+  others[from] = with_only_its_needs(others[from])
   if to == was.size { others.push(Station { bar: now[to].bar }) }
   totals = possible_loads(model.gym, others, to)
   for turn in now[to].queue {
     closest = totals.filter(total => total <= turn.set.target).max() else continue
     expect turn.weight() is some(load) and load >= closest
   }
+}
+
+// The bar with nothing on it, and no plates but those of its turns to come.
+fn with_only_its_needs(station: Station) -> Station {
+  stacks = station.queue.filter_map(turn => turn.stack)
+  kit = plate_sizes.flat_map(
+    plate => List.filled(stacks.map(stack => stack.count(its => its == plate)).max() else 0, plate)
+  )
+  Station { ..station, kit, done: [] }
+}
+
+// No load would come closer with plates that a bar which someone has left no longer needs.
+fn check_left_plates_are_free(model: Model, id: Int, plan: [Station]) {
+  check_loads(model.gym, List.filled_by(plan.size, at => {
+    if model.begun[id][at].was_left { with_only_its_needs(plan[at]) } else { plan[at] }
+  }))
 }
 
 fn owned(gym: Gym, plate: Grams) -> Int { gym.plates.get(plate) else 0 }
