@@ -541,7 +541,7 @@ pub proof fn bars_never_run_short(book: Book, id: Int, loaded: [Pile], plate: Gr
 pub proof fn no_plate_is_on_two_bars(book: Book, id: Int, loaded: [Pile], plate: Grams) {
   require loaded.size == book.plan(id).size
   require every bar, stack in loaded {
-    stack == left_on_bar(book.plan(id)[bar].done)
+    stack == left_on_bar(book.plan(id)[bar].done, book.plan(id)[bar].strips)
       or any turn in book.plan(id)[bar].queue { turn.stack == stack }
   }
 

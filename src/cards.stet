@@ -3,7 +3,7 @@ import unicode
 import ./book { Book, Session }
 import ./notation
 import ./plates { Change, Pile }
-import ./station { Outcome, Station, Turn, WorkSet }
+import ./station { Outcome, Source, Station, Turn, WorkSet }
 import ./units { Grams, kg }
 
 // `reps` are those that she did. `change` is none if the turn doesn't use the bar.
@@ -14,16 +14,19 @@ spec fn Line.stack_lifted(self) -> Pile? {
   if @outcome == :skipped { none } else { @turn.stack }
 }
 
-spec fn on_bar_after(lines: [Line]) -> [Grams] {
+// Each of `strips` is how many lines are above an instruction to strip the bar.
+spec fn on_bar_after(lines: [Line], strips: [Size]) -> [Grams] {
+  if strips.any(after => after == lines.size) { return [] }
   last = lines.last() else return []
-  if last.stack_lifted() is some(stack) { stack } else { on_bar_after(lines[..lines.size - 1]) }
+  if last.stack_lifted() is some(stack) { return stack }
+  on_bar_after(lines[..lines.size - 1], strips)
 }
 
 // Each line's change takes the bar from what the lines above left on it to that line's stack.
-spec fn can_be_followed(lines: [Line]) -> Bool {
+spec fn can_be_followed(lines: [Line], strips: [Size]) -> Bool {
   every at, line in lines {
     if line.stack_lifted() is some(stack) {
-      line.change is some(change) and change.leads(on_bar_after(lines[..at]), stack)
+      line.change is some(change) and change.leads(on_bar_after(lines[..at], strips), stack)
     } else {
       line.change is none
     }
@@ -32,7 +35,7 @@ spec fn can_be_followed(lines: [Line]) -> Bool {
 
 // The recorded turns, and then those to come. The bar starts empty.
 pub fn lines(station: Station) -> List<Line> {
-  claim can_be_followed(result)
+  claim can_be_followed(result, station.strips)
   claim result.size == station.done.size + station.queue.size
   claim every at, record in station.done {
     result[at].turn == record.turn
@@ -46,17 +49,19 @@ pub fn lines(station: Station) -> List<Line> {
 
   var all = List<Line>(), on_bar = Pile()
   for record in station.done {
-    invariant can_be_followed(all) and on_bar == on_bar_after(all)
+    invariant can_be_followed(all, station.strips) and on_bar == on_bar_after(all, station.strips)
 
     change = reload(edit on_bar, record.stack_loaded())
     all.push(Line { turn: record.turn, outcome: record.outcome, reps: record.reps(), change })
+    if station.strips.has(all.size) { on_bar.clear() }
   }
 
   for turn in station.queue {
     // The turns to come go on from what the records left on the bar.
-    invariant can_be_followed(all) and on_bar == on_bar_after(all)
+    invariant can_be_followed(all, station.strips) and on_bar == on_bar_after(all, station.strips)
 
     all.push(Line { turn, outcome: none, change: reload(edit on_bar, turn.stack) })
+    if station.strips.has(all.size) { on_bar.clear() }
   }
 
   all
@@ -75,10 +80,17 @@ pub fn listed(pile: [Grams]) -> Text {
   if pile.is_empty() { "-" } else { pile.map(plate => kg(plate)).join(", ") }
 }
 
-// The kit in single plates, as in "20 x 2, 5 x 4".
+// The pile in single plates, as in "20 x 2, 5 x 4".
+fn counted(pile: [Grams]) -> Text {
+  pile.chunks_by(plate => plate).map(pairs => "{kg(pairs[0])} x {2 * pairs.size}").join(", ")
+}
+
 pub fn kit_text(station: Station) -> Text {
-  if station.kit.is_empty() { return "none" }
-  station.kit.chunks_by(plate => plate).map(pairs => "{kg(pairs[0])} x {2 * pairs.size}").join(", ")
+  if station.kit.is_empty() { "none" } else { counted(station.kit) }
+}
+
+pub fn source_text(source: Source) -> Text {
+  "From bar {source.bar + 1} (kg x plates): {counted(source.plates)}"
 }
 
 pub fn load_text(turn: Turn) -> Text {
@@ -196,7 +208,19 @@ fn card(book: Book, station: Station) -> Text {
   if bar_note(station) is some(note) { text.add("{note}\n") }
   text.add("Set aside (kg x plates): {kit_text(station)}\n")
   text.add("Start with an empty bar, and make each change at both ends.\n\n")
-  text.add(unicode.format_table(rows, [:left, :right, :right, :right, :right]))
+
+  // The headings are row 0, so each row's position is how many of the card's lines it ends.
+  for at, row in unicode.format_table(rows, [:left, :right, :right, :right, :right]).lines() {
+    text.add("{row}\n")
+    if station.strips.has(at) {
+      text.add("Strip this bar, since another needs its plates.\n")
+    }
+
+    for source in station.sources {
+      if source.after == at { text.add("{source_text(source)}\n") }
+    }
+  }
+
   if not station.lacks_a_bar() and all.any(line => line.turn.set.target < line.turn.bar) {
     text.add("\nno bar: the empty bar is over her target, so give her something lighter.\n")
   }

@@ -36,6 +36,19 @@ test "a card shows a count, unless it's just the planned reps of an ordinary set
   expect for_week(book, 1).words().list().join(" ").contains("Lifter {shown} 60 60")
 }
 
+test "a card says where its bar is stripped, and which plates come from another" {
+  var station = copy sample_book().plan(week_1)[1]
+  station.record(0, :made)
+  station.strip()
+  station.sources.push(Source { after: 1, bar: 0, plates: [5000, 5000] })
+  expect card(sample_book(), station).contains("""
+    made    1     5      60    60  -       20          20          Lama
+    Strip this bar, since another needs its plates.
+    From bar 1 (kg x plates): 5 x 4
+    [ ]     1     5      75    75  -       20, 5, 2.5  20, 5, 2.5  Sara
+    """)
+}
+
 test "a kit is listed in single plates" {
   expect kit_text(Station { bar: 20_000, kit: [20_000, 5000, 5000, 5000] }) == "20 x 2, 5 x 6"
 }

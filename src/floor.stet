@@ -81,11 +81,13 @@ pub proof fn stacks_within_kits(stacks: [Pile], stations: [Station], plate: Gram
   if last >= 0 { stacks_within_kits(stacks[..last], stations[..last], plate) }
 }
 
-// Whether the plates fit depends only on the kits and the records.
+// Whether the plates fit depends only on the kits, the records and the strips.
 pub proof fn same_plates_fit(now: [Station], before: [Station], stock: [Grams]) {
   require now.size == before.size
   require every at, station in now {
-    station.kit == before[at].kit and station.done == before[at].done
+    station.kit == before[at].kit
+      and station.done == before[at].done
+      and station.strips == before[at].strips
   }
 
   claim if kits_fit(before, stock) { kits_fit(now, stock) }
@@ -171,6 +173,7 @@ pub spec fn differ_only_in_bars(now: [Station], before: [Station]) -> Bool {
       and station.queue == before[at].queue
       and station.kit == before[at].kit
       and station.moved_here == before[at].moved_here
+      and station.strips == before[at].strips
   }
 }
 

@@ -20,10 +20,33 @@ fn floor_screen(edit app: App) {
   ui.label(cards.title(app.book.session(id)), style: strong)
   if app.selected_bar() is some(bar) {
     bar_tabs(edit app, id, bar)
+    strip_notes(app.plan(id).value, bar)
     bar_panel(edit app)
   }
 
   left_out_notes(edit app, id)
+}
+
+// Nothing records that the coach has stripped a bar, so she's told until a set shows that she has.
+fn strip_notes(stations: [Station], selected: Size) {
+  wanted_from = stations.flat_map(station => awaited_sources(station)).map(source => source.bar)
+  var orders = List<Text>()
+  for at, station in stations {
+    is_wanted = wanted_from.has(at) or (at == selected and not station.queue.is_empty())
+    if is_wanted and station.strips.any(after => station.is_unused_since(after)) {
+      orders.push("Strip bar {at + 1}.")
+    }
+  }
+
+  if not orders.is_empty() { ui.text(orders.join(" "), style: alarm) }
+  for source in awaited_sources(stations[selected]) {
+    ui.text(cards.source_text(source), style: caution)
+  }
+}
+
+fn awaited_sources(station: Station) -> List<Source> {
+  if station.queue.is_empty() { return [] }
+  station.sources.filter(source => station.is_unused_since(source.after))
 }
 
 fn bar_panel(edit app: App) {

@@ -167,7 +167,7 @@ pub fn take_back(edit stations: List<Station>, bar: Size, record: Size) -> Recor
 
   member = stations[bar].done[record].turn.set.member
   now = stations.find_where(station => station.moved_here.has(member)) else bar
-  taken = stations[bar].done.remove(record)
+  taken = stations[bar].remove_record(record)
   stations[now].put_back(taken.turn)
   if now != bar { stations[bar].free_unneeded_plates() }
   taken

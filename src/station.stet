@@ -29,6 +29,10 @@ pub data Record { turn: Turn, outcome: Outcome, count: Reps? = none }
 // What the coach says of a set. `made` stands for its planned reps.
 pub type Report = made | missed | skipped | counted(Reps)
 
+// Plates that come from the session's bar at position `bar`, which is stripped for them. `after` is
+// how many records the bar that needs them had then.
+pub data Source { after: Size, bar: Size, plates: Pile }
+
 // Every turn in `queue` is built from `kit`, which no other bar uses. That's what lets the bars of
 // a session go at their own pace.
 pub data Station {
@@ -39,6 +43,9 @@ pub data Station {
   former_bar: Grams? = none,
   // The members whose latest move was to this bar. Any other is still where she began.
   moved_here: List<Int> = [],
+  // How many records it had, each time that it was stripped.
+  strips: List<Size> = [],
+  sources: List<Source> = [],
   kit: Pile = [],
   done: List<Record> = [],
   queue: List<Turn> = [],
@@ -108,7 +115,10 @@ pub spec fn can_be_lifted(turn: Turn, station: Station, kit: [Grams]) -> Bool {
 }
 
 pub spec fn has_same_bar(now: Station, before: Station) -> Bool {
-  now.bar == before.bar and now.is_gone == before.is_gone and now.moved_here == before.moved_here
+  now.bar == before.bar
+    and now.is_gone == before.is_gone
+    and now.moved_here == before.moved_here
+    and now.strips == before.strips
 }
 
 // The queue holds only these sets, each within its target and the kit.
@@ -170,28 +180,36 @@ pub fn Record.stack_loaded(self) -> Pile? {
   if @outcome is :skipped { none } else { @turn.stack }
 }
 
-// The stack of the latest set that was lifted on the bar. It stays on until the next one is loaded.
-pub spec fn left_on_bar(done: [Record]) -> [Grams] {
+// The stack of the latest set that was lifted on the bar. It stays on until the next one is loaded,
+// or the bar is stripped.
+pub spec fn left_on_bar(done: [Record], strips: [Size]) -> [Grams] {
+  if strips.any(after => after == done.size) { return [] }
   last = done.last() else return []
   if last.outcome is not :skipped and last.turn.stack is some(stack) { return stack }
-  left_on_bar(done[..done.size - 1])
+  left_on_bar(done[..done.size - 1], strips)
 }
 
 // How many pairs of this plate are on the bar.
-pub spec fn Station.holds(self, plate: Grams) -> Int { left_on_bar(@done).count_of(plate) }
+pub spec fn Station.holds(self, plate: Grams) -> Int { left_on_bar(@done, @strips).count_of(plate) }
 
 // How many pairs of this plate no other bar can count on.
 pub spec fn Station.ties_up(self, plate: Grams) -> Int { max(@kit.count_of(plate), @holds(plate)) }
 
-// What the last recorded set left on each end.
+// What the last recorded set left on each end, unless the bar has been stripped since.
 pub fn Station.on_bar(self) -> Pile {
-  claim result == left_on_bar(@done)
+  claim result == left_on_bar(@done, @strips)
 
-  for record in reverse @done {
+  for at, record in reverse @done {
+    if @strips.has(at + 1) { return [] }
     if record.stack_loaded() is some(stack) { return stack }
   }
 
   []
+}
+
+// Whether nothing has been lifted on the bar since it had that many records.
+pub fn Station.is_unused_since(self, records: Size) -> Bool {
+  (@done.find_last_where(record => record.stack_loaded() is not none) else -1) < records
 }
 
 // The kit, and any other plates that are still on the bar.
@@ -417,6 +435,19 @@ pub fn Station.correct(edit self, at: Size, report: Report) -> Record {
   replace(edit @done[at], @done[at].turn.recorded_as(report))
 }
 
+// What was stripped stays stripped, so each strip keeps its place among the other records.
+pub fn Station.remove_record(edit self, at: Size) -> Record {
+  require at < @done.size
+
+  @strips = @strips.map(after => if after > at { after - 1 } else { after })
+  @strips.retain(after => after > 0)
+  for edit source in @sources {
+    if source.after > at { source.after -= 1 }
+  }
+
+  @done.remove(at)
+}
+
 // Returns a turn to the queue, at the front of its round.
 pub fn Station.put_back(edit self, turn: Turn) {
   claim identical(self, Station { ..old self, queue: @queue })
@@ -482,6 +513,12 @@ pub fn Station.free_unneeded_plates(edit self) {
   }
 
   @kit = plates.without(@kit, plates.without(@kit, needed))
+}
+
+// Empties the bar, which then keeps only the plates of its turns to come.
+pub fn Station.strip(edit self) {
+  @strips.push(@done.size)
+  @free_unneeded_plates()
 }
 
 // Removes her turns, and returns their sets. The others are put in order again, since she may have

@@ -53,3 +53,16 @@ test "a bar that has just been loaded is ready, though its turns are in another 
   expect loaded(sets).queue.map(turn => turn.set) != sets
   expect loaded(sets).is_loaded_for(sets, []) and not loaded(sets).is_loaded_for(sets[1..], [])
 }
+
+test "a stripped bar is empty until its next set, whichever record is taken back" {
+  var station = loaded([set_of(1, 1, 35_000), set_of(1, 2, 55_000), set_of(1, 3, 25_000)])
+  for _ in 0..2 { station.record(0, :made) }
+  station.strip()
+  expect station.on_bar() == [] and station.kit == [5000]
+  station.record(0, :made)
+  expect station.on_bar() == [5000]
+  _ = station.remove_record(each(0, 1))
+  expect station.on_bar() == [5000]
+  _ = station.remove_record(1)
+  expect station.on_bar() == []
+}

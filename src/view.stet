@@ -9,7 +9,7 @@ import ./cards { Line }
 import ./form
 import ./notation
 import ./plates
-import ./station { Station, Turn }
+import ./station { Source, Station, Turn }
 import ./targets { Best, Rule }
 import ./units { Grams, kg, percent }
 
