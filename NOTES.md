@@ -1,23 +1,24 @@
 # Notes
 
 ## Open questions about the spec
-- **Are the plates that she left on her old bar free for her new one?** We take them not to be, even
-  if nobody is left there, since rule 2 counts them. So if the gym's only 1.25s were on her last
-  set, her loads at the new bar go without them.
+- **For how long are the plates on a bar that she left free?** We take it to be for the rest of the
+  session, so a later move, absence, or edit of the gym or a member may have that bar stripped. A
+  correction or a take-back never does, so one that puts plates back on it takes them from the bar
+  that had them, as REVIEWS.md describes. That includes a skip that's corrected to a miss.
 - **Is a bar that the gym no longer owns one of "the session's other bars"?** We take it not to be,
   since nothing can be loaded on it, so `b` doesn't list it.
 
 ## Rules that must always hold
 1. Both ends of my bar carry the same plates.
 2. The bars of a session never need more plates than the gym owns, however far one gets ahead of
-   another. That counts the plates still on a bar from its last recorded set.
+   another. That counts the plates still on a bar from its last recorded set, until it's stripped.
 3. Every set to come that has a load is on a bar that the gym owns now, and with its plates never
    weighs more than my target.
 4. A set that I've completed stays as it was recorded, whatever is recalculated, and whatever happens
    to its bar. Only the coach can correct how it went, or take it back.
 5. When I miss a set, my later targets in that lift go down by the coach's rule, until a rise wins
    that back, and no other target changes.
-6. If I remove and add what the card says, the bar holds what the card says.
+6. If I strip, remove and add what the card says, the bar holds what the card says.
 7. Every set that the coach planned for me gets exactly one turn.
 8. Editing my best lifts never takes away a turn that I have in a begun session.
 9. My working best never passes the greater of my entered best and the highest estimate from my own
@@ -25,9 +26,10 @@
 10. A rise lowers no target, and changes only my targets in later sessions of that lift. Rules 2 to
     4 hold however targets rise.
 11. A move changes no target, no record and no other session.
-12. Nobody else changes bars, or gets a lighter load, because the coach moved me.
+12. Nobody else changes bars, or gets a lighter load, because the coach moved me or marked me absent.
 13. No edit removes one of my lifts without warning the coach.
 14. Adding plates to a begun session gives nobody a lighter load.
+15. A bar is never stripped unless a load comes closer for it.
 
 ## Other rules
 - The coach sets the rule for a miss: each takes a percentage off, from the member's next set or from
@@ -64,17 +66,17 @@
 - Groups don't train at once. The bars "in use together" are those of one session, and sessions on
   the same day follow one another.
 - A bar that has finished is still in use, so it isn't idle, and neither it nor its last plates are
-  offered to another.
+  offered to another, unless someone has left it.
 - If a correction leaves the bars holding more of a plate than the gym owns, the first bars keep it,
   and no bar is told to add one that it doesn't hold. Until the bars are back within the count, a
   record may share the plates out again.
 - Each bar has plates set aside for the whole session, so a pair that one bar needs once is never
-  lent to another, unless a lifter is moved away. Collars weigh nothing, and an odd plate isn't used.
+  lent to another, unless a lifter leaves that bar. Collars weigh nothing, and an odd plate isn't used.
 - If a begun session's kits no longer fit the gym's plates, each bar keeps the plates that are on it,
   and the rest are shared out again. Taking a record back does that too, if the set before it used a
   plate that has since gone to another bar.
 - In a begun session, plates that are added go to the bars whose sets they bring closer to their
-  targets. The other bars' cards stay as they were, and no kit gives up a plate.
+  targets. The other bars' cards stay as they were, and no kit gives up a plate that isn't free.
 - Once a begun session's card has set a plate aside, it's that bar's, even if the edit or the miss
   that called for it is undone.
 - Lifters of like strength share a bar, which is the heaviest that their lightest set allows. A
@@ -86,10 +88,17 @@
   other bar.
 - All her sets to come go to the new bar, even if it's over their targets. Her records stay on the
   old bar's card, and that bar stays in the session. The turns at both are put in order again.
-- Her old bar keeps only the plates that are on it, and those that its remaining turns are loaded
-  with. Her new bar has first pick of the rest, and what it leaves may bring other bars' loads up.
+- A lifter leaves a bar when she's moved or marked absent. Its plates that none of its turns to come
+  is loaded with are then free. Those that are on it stay set aside until another bar needs them.
+- Her new bar has first pick of the free plates, and what it leaves may bring other bars' loads up.
+  Of the other bars, the lower-numbered have first pick of plates that have to be stripped.
 - After a later miss or take-back at her old bar, it can't count on a plate that it gave up, if
   another bar has it by then.
+- A bar is stripped whole, and its next turn is loaded from empty. Correcting or taking back a record
+  doesn't undo that.
+- A card says where its bar was stripped, or took plates from one that was, after the records that it
+  had then. The floor says "Strip bar 1" until a set is lifted on that bar, or on those that needed
+  its plates. It goes on saying so at that bar itself, if it has a turn to come.
 - A set that's taken back gets its turn at the bar where she is now. If it was lifted at another,
   that one again gives up the plates that it no longer needs.
 - A move is saved, and is forgotten once the session has no records.

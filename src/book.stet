@@ -8,6 +8,7 @@ import ./moves { Destination }
 import ./plates { Pile }
 import ./rises
 import ./station { Outcome, Record, Report, Station, WorkSet, can_be_lifted, copies, left_on_bar }
+import ./stripping
 import ./targets {
   Best, Effect, Place, Rise, Rule, is_earlier_session, whole_session, working_best,
 }
@@ -106,6 +107,7 @@ pub fn Book.set_gym(edit self, take gym: Gym) {
   @keep_plans()
   @gym = gym
   @settle_bars()
+  @share_left_plates()
 }
 
 // The begun sessions that have turns to come.
@@ -121,10 +123,23 @@ fn Book.keep_plans(edit self, apart_from: Int? = none) {
   }
 }
 
+// Plates that were left behind stay free, so a later edit may find a use for them.
+fn Book.share_left_plates(edit self) {
+  for id in @under_way() {
+    if not @begun[id].any(station => station.was_left) { continue }
+    before = @plan(id)
+    var stations = before
+    stripping.share_out(edit stations, before, @gym.pairs())
+    @keep_plan(id, stations)
+  }
+}
+
 fn Book.keep_plan(edit self, id: Int, take stations: List<Station>) {
   @keep_turns_without_a_best(id, edit stations)
   for at, edit saved in @begun[id] {
     saved.kit = stations[at].kit
+    saved.strips = stations[at].strips
+    saved.sources = stations[at].sources
 
     // A bar that's gone keeps the stacks that it had, in case it comes back.
     if not stations[at].is_gone { saved.queue = stations[at].queue }
@@ -234,6 +249,7 @@ pub fn Book.save_member(
   proof still_shown(old self, self)
   prove if (old self).backs_its_rises() { @backs_its_rises() }
   @settle_bars()  // A new best can bring her turns back.
+  @share_left_plates()
   member_id
 }
 
@@ -723,9 +739,11 @@ pub fn Book.record(edit self, id: Int, bar: Size, turn: Size, report: Report) {
 
 // Skips all of a member's remaining sets in the session.
 pub fn Book.mark_absent(edit self, id: Int, member: Int) {
-  var stations = @plan(id)
-  bar = stations.find_where(station => station.has_turn_for(member)) else return
+  before = @plan(id)
+  bar = before.find_where(station => station.has_turn_for(member)) else return
+  var stations = before
   stations[bar].skip_sets_of(member)
+  stripping.share_out(edit stations, before, @gym.pairs())
   @begun[id] = stations
 }
 
@@ -911,7 +929,9 @@ pub fn Book.move_lifter(edit self, id: Int, member: Int, destination: Destinatio
     }
   }
 
+  before = stations
   moves.move_sets(edit stations, member, to, @gym.pairs())
+  stripping.share_out(edit stations, before, @gym.pairs())
 
   spec moved = stations
   prove floor.kits_fit(moved, @gym.pairs()) and floor.nothing_is_lent(moved, @gym.pairs())

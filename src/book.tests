@@ -428,12 +428,34 @@ test "her new bar gets the plates that her old one no longer needs" {
     == ["5 x 2, 2.5 x 6", "10 x 2, 1.25 x 2"]
 }
 
-test "a pair that's still on her old bar, or that another lifter needs there, stays with it" {
-  (saras_best, first) = each((Grams(60_000), lama), (Grams(50_000), sara), (Grams(70_000), sara))
+test "a pair that another lifter needs at her old bar stays with it" {
+  (saras_best, first) = each((Grams(50_000), lama), (Grams(50_000), sara), (Grams(70_000), sara))
   var book = sharing_a_bar([(lama, 50_000), (sara, saras_best)], "20, 15", one_small_pair, first)
   saras = book.loads_of(sara)
   _ = book.move_lifter(week_1, lama, :idle(15_000))
   expect book.loads_of(lama).all(load => load == 35_000) and book.loads_of(sara) == saras
+}
+
+test "a pair that's on her old bar goes with her, if nobody needs it there" {
+  var book = sharing_a_bar([(lama, 50_000), (sara, 60_000)], "20, 15", one_small_pair, lama)
+  _ = book.move_lifter(week_1, lama, :idle(15_000))
+  expect book.loads_of(lama) == [37_500, 37_500] and book.loads_of(sara) == [45_000, 45_000, 45_000]
+  expect book.plan(week_1).map(station => station.strips) == [[1], []]
+}
+
+test "what she left on a bar stays free for a later edit" {
+  var book = sharing_a_bar([(lama, 80_000)], "20, 20", "20x2, 10x4", lama)
+  _ = book.move_lifter(week_1, lama, :idle(20_000))
+  expect book.loads_of(lama) == [60_000, 60_000] and book.plan(week_1)[0].on_bar() == [20_000]
+  if each(true, false) {
+    _ = book.save_member(lama, "Lama", "Morning", squat_of(110_000))
+  } else {
+    book.set_gym(gym_of("20, 20", "20x2, 10x2"))
+  }
+
+  [left, hers] = book.plan(week_1) else panic("two bars")
+  expect left.on_bar() == [] and hers.kit.has(20_000)
+  expect hers.sources == [station.Source { after: 0, bar: 0, plates: [20_000] }]
 }
 
 test "her new bar has first pick of those plates, though a third bar is short of them" {
@@ -493,10 +515,11 @@ test "a set that's taken back goes to her latest bar, even after she has finishe
 test "her old bar gives up the plates of a set that's taken back" {
   var book = lama_and_sara()
   book.record_next(week_1, lama, :made)
+  book.set_gym(gym_of("20, 15", "10x20, 5x20, 2.5x20, 1.25x4"))
   _ = book.move_lifter(week_1, lama, :idle(15_000))
-  expect book.loads_of(lama) == [35_000, 35_000]
+  expect book.plan(week_1)[0].kit.has(1250)
   book.take_back(week_1, 0, 1)
-  expect book.loads_of(lama) == [37_500, 37_500, 37_500]
+  expect not book.plan(week_1)[0].kit.has(1250) and book.loads_of(lama) == [37_500, 37_500, 37_500]
 }
 
 test "a move is forgotten once the session has no records" {

@@ -279,6 +279,11 @@ pub fn resume(begun: [Station], sets: [WorkSet], stock: [Grams]) -> List<Station
   supply(within_stock(begun, stock), begun.map(station => still_to_lift(station, sets)), stock)
 }
 
+// The same, for a plan whose targets are up to date, and which has given up some plates.
+pub fn share_spare_plates(stations: [Station], stock: [Grams]) -> List<Station> {
+  supply(within_stock(stations, stock), stations.map(station => station.sets_to_come()), stock)
+}
+
 pub spec fn same_bars_and_records(now: [Station], before: [Station]) -> Bool {
   now.size == before.size and every at, station in now {
     station.done == before[at].done and has_same_bar(station, before[at])
@@ -352,6 +357,14 @@ pub fn spare_plates(stations: [Station], stock: [Grams]) -> Pile {
   plates.without(stock, all_tied_up(stations))
 }
 
+pub fn plates_fit(stations: [Station], stock: [Grams]) -> Bool {
+  plates.can_build(all_kits(stations), stock)
+    and plates.can_build(
+      all_tied_up(stations),
+      plates.enough_for_either(stock, all_on_bars(stations)),
+    )
+}
+
 // If the kits no longer fit the stock, each bar keeps only the plates that are on it.
 fn within_stock(begun: [Station], stock: [Grams]) -> List<Station> {
   claim kits_fit(result, stock) and nothing_is_lent(result, stock)
@@ -359,8 +372,7 @@ fn within_stock(begun: [Station], stock: [Grams]) -> List<Station> {
   claim every station in result { keeps_its_plates(station, result, stock) }
   claim if kits_fit(begun, stock) and nothing_is_lent(begun, stock) { kits_are_kept(result, begun) }
 
-  still_fit = plates.can_build(all_kits(begun), stock)
-    and plates.can_build(all_tied_up(begun), plates.enough_for_either(stock, all_on_bars(begun)))
+  still_fit = plates_fit(begun, stock)
   var stations = if still_fit {
     copy begun
   } else {

@@ -82,6 +82,22 @@ test "a move is the same after quitting and opening again" with scenarios {
   })
 }
 
+test "a bar is still stripped after quitting and opening again" with scenarios {
+  scenarios.run(main, autostart: false, () => {
+    app = open()
+    press(app, "e20, 15, 10\r20x2, 10x2, 5x2, 2.5x2, 1.25x2\r3aReem\rMorning\rBench 30\r", "30")
+    press(app, "aLama\r\rBench 100\r1a\r\r\r\r3x5@80\r\x151\r2", "by Reem")
+    press(app, "  \x1b[Ab\r", "Strip bar 1.")
+    printed = run_command("--cards 1").stdout
+    app.type_text("q")
+    expect app.wait_for_exit(1s) == 0
+    again = open()
+    press(again, "2", "Each end: add 1.25")
+    expect screen(again).contains("Strip bar 1.") and printed.contains("Strip this bar")
+    expect run_command("--cards 1").stdout == printed
+  })
+}
+
 test "an older book's session moves to a bar that the gym owns, and keeps it" with scenarios {
   scenarios.run(main, autostart: false, () => {
     write_file(book_file, older_book)

@@ -558,7 +558,7 @@ fn with_only_its_needs(station: Station) -> Station {
   kit = plate_sizes.flat_map(
     plate => List.filled(stacks.map(stack => stack.count(its => its == plate)).max() else 0, plate)
   )
-  Station { ..station, kit, done: [] }
+  Station { ..station, kit, done: [], strips: [] }
 }
 
 // No load would come closer with plates that a bar which someone has left no longer needs.
@@ -570,9 +570,10 @@ fn check_left_plates_are_free(model: Model, id: Int, plan: [Station]) {
 
 fn owned(gym: Gym, plate: Grams) -> Int { gym.plates.get(plate) else 0 }
 
-// Both ends of the last set that was lifted on the bar.
+// Both ends of the last set that was lifted on the bar since it was stripped.
 fn still_on(station: Station) -> List<Grams> {
-  lifted = station.done.filter(made => made.outcome is not :skipped)
+  lifted =
+    station.done[(station.strips.max() else 0)..].filter(made => made.outcome is not :skipped)
   stack = lifted.filter_map(made => made.turn.stack).last() else return []
   stack + stack
 }
@@ -596,7 +597,7 @@ fn check_sets(model: Model, id: Int, plan: [Station]) {
   if model.begun.get(id) is some(bars) {
     expect plan.map(station => Int(station.bar)) == bars.map(bar => bar.weight)
     for at, bar in bars {
-      expect plan[at].is_gone == bar.is_gone
+      expect plan[at].is_gone == bar.is_gone and plan[at].was_left == bar.was_left
       expect plan[at].former_bar.map(weight => Int(weight)) == bar.former
       expect plan[at].done == bar.records
       expect names_of(plan[at]).sorted()
@@ -727,6 +728,7 @@ fn check_kits_are_kept(was: [Station], now: [Station]) {
   if was.all(station => station.queue.is_empty()) { return }
   check_no_lighter(was, now)
   for at, station in was {
+    if station.was_left { continue }
     for plate in station.kit {
       expect now[at].kit.count(its => its == plate) >= station.kit.count(its => its == plate)
     }
@@ -768,9 +770,29 @@ fn check_order(was: [Station], now: [Station]) {
   }
 }
 
+// Rule 15. Had the bar kept what was on it, some other bar couldn't make a load that it now has,
+// and a card that has its plates says so.
+fn check_strip(gym: Gym, was: [Station], now: [Station], bar: Size) {
+  expect now.any(station => station.sources.any(source => source.bar == bar))
+  expect List.filled_by(now.size, at => at).any(at => {
+    var unstripped = copy now
+    unstripped[bar].strips = was[bar].strips
+    unstripped[at] = Station { bar: now[at].bar }
+    totals = possible_loads(gym, unstripped, at)
+    at != bar and now[at].queue.any(turn => turn.weight() is some(load) and not totals.has(load))
+  })
+}
+
 // Compares a begun session's plan with the one that the coach saw before the step.
 fn check_change(step: Step, gym_before: Gym, gym: Gym, was: [Station], now: [Station]) {
   if step is :slip_in_older_book(_) { return }  // It rewrites book.json, behind the program's back.
+  for bar, station in was {
+    if now[bar].strips.size <= station.strips.size { continue }
+    expect now[bar].was_left
+    expect step is not :record(_, _, _, _) | :correct(_, _, _, _) | :take_back(_, _, _)
+    check_strip(gym, was, now, bar)
+  }
+
   is_elsewhere =
     step is not :move(_, _, _) and was.map(station => station.done) == now.map(other => other.done)
   if is_elsewhere and plate_sizes.all(plate => owned(gym, plate) >= owned(gym_before, plate)) {

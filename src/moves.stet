@@ -2,6 +2,7 @@
 import ./floor
 import ./plates { Pile }
 import ./station { Record, Station, Turn, WorkSet, can_be_lifted, copies, is_named }
+import ./stripping
 import ./units { Grams }
 
 // The session's bar at this position, or one of this weight that the session isn't using.
@@ -139,6 +140,7 @@ pub fn move_sets(edit stations: List<Station>, member: Int, to: Size, stock: [Gr
     hers.append(stations[at].see_off(member))
   }
 
+  _ = stripping.free_plates_for(edit stations, to, stations[to].sets_to_come() + hers, stock)
   spare = floor.spare_plates(stations, stock)
   stations[to].take_in(member, hers, spare)
 }

@@ -70,6 +70,15 @@ pub fn without(pile: [Grams], taken: [Grams]) -> Pile {
   left
 }
 
+// Returns the largest pile that can be built from either of these.
+pub fn in_both(a: [Grams], b: [Grams]) -> Pile {
+  claim every plate: Grams {
+    result.count_of(plate) == min(a.count_of(plate), b.count_of(plate))
+  }
+
+  without(a, without(a, b))
+}
+
 // Returns the smallest pile from which either of these can be built.
 pub fn enough_for_either(a: [Grams], b: [Grams]) -> Pile {
   claim every plate: Grams {

@@ -43,6 +43,8 @@ pub data Station {
   former_bar: Grams? = none,
   // The members whose latest move was to this bar. Any other is still where she began.
   moved_here: List<Int> = [],
+  // Someone was moved from it or marked absent at it, so other bars may have what it doesn't need.
+  was_left: Bool = false,
   // How many records it had, each time that it was stripped.
   strips: List<Size> = [],
   sources: List<Source> = [],
@@ -243,6 +245,8 @@ pub fn Station.has_turn_for(self, member: Int) -> Bool {
   @queue.any(turn => turn.set.member == member)
 }
 
+pub fn Station.sets_to_come(self) -> List<WorkSet> { @queue.map(turn => turn.set) }
+
 // Whether the queue holds exactly these sets, each can be lifted as it stands, and none would come
 // closer to its target with the plates in `offered`.
 pub fn Station.is_loaded_for(self, sets: [WorkSet], offered: [Grams]) -> Bool {
@@ -251,7 +255,7 @@ pub fn Station.is_loaded_for(self, sets: [WorkSet], offered: [Grams]) -> Bool {
     every turn in @queue { is_rounded_closely(turn, @bar, @kit + offered) }
   }
 
-  queued = @queue.map(turn => turn.set)
+  queued = @sets_to_come()
   if not are_same_sets(queued, sets) { return false }
   prove every member: Int, number: Int {
     @waiting(member, number) == copies(queued, member, number)
@@ -460,12 +464,14 @@ pub fn Station.put_back(edit self, turn: Turn) {
   @queue.insert(front, turn)
 }
 
-// Records each of her turns as skipped.
+// Records each of her turns as skipped, and gives up the plates that only she needed.
 pub fn Station.skip_sets_of(edit self, member: Int) {
   hers = @queue.filter(turn => turn.set.member == member)
   @done.append(hers.map(turn => turn.recorded_as(:skipped)))
   @queue.retain(turn => turn.set.member != member)
+  @was_left = true
   @rest_better()
+  @free_unneeded_plates()
 }
 
 // Puts the turns in the order that their sets have in `former`.
@@ -477,7 +483,7 @@ pub fn Station.order_like(edit self, former: [Turn]) {
 
 // Puts the turns in order again, but only if fewer of them then come without a rest.
 pub fn Station.rest_better(edit self) {
-  reordered = @turns_for(@queue.map(turn => turn.set), @kit)
+  reordered = @turns_for(@sets_to_come(), @kit)
   if @turns_without_rest(reordered) < @turns_without_rest(@queue) { @queue = reordered }
 }
 
@@ -512,7 +518,7 @@ pub fn Station.free_unneeded_plates(edit self) {
     if turn.stack is some(stack) { needed = plates.enough_for_either(needed, stack) }
   }
 
-  @kit = plates.without(@kit, plates.without(@kit, needed))
+  @kit = plates.in_both(@kit, needed)
 }
 
 // Empties the bar, which then keeps only the plates of its turns to come.
@@ -546,11 +552,12 @@ pub fn Station.see_off(edit self, member: Int) -> List<WorkSet> {
 
   @moved_here.retain(other => other != member)
   if not @has_turn_for(member) { return [] }
-  hers = @queue.map(turn => turn.set).filter(set => set.member == member)
+  hers = @sets_to_come().filter(set => set.member == member)
   @queue.retain(turn => turn.set.member != member)
+  @was_left = true
   @free_unneeded_plates()
   spec staying = self
-  @load(@queue.map(turn => turn.set), @kit)
+  @load(@sets_to_come(), @kit)
   @free_unneeded_plates()
   prove every turn in old @queue {
     if turn.set.member != member and can_be_lifted(turn, old self, old @kit) { @can_match(turn) }
@@ -589,5 +596,5 @@ pub fn Station.take_in(edit self, member: Int, sets: [WorkSet], offered: [Grams]
   }
 
   @moved_here.push(member)
-  @load(@queue.map(turn => turn.set) + sets, @kit + offered)
+  @load(@sets_to_come() + sets, @kit + offered)
 }

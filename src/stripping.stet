@@ -1,0 +1,92 @@
+// Gives the other bars the plates that a lifter leaves behind, when she's moved or absent.
+//
+// Those that are on her old bar stay in its kit until a load would come closer for them, so that
+// it's never stripped for nothing.
+import ./floor
+import ./plates
+import ./station { Source, Station, WorkSet }
+import ./sums { Sums }
+import ./units { Grams }
+
+// Shares out the spare plates and those left behind, until no load would come closer. `before` is
+// the plan that the coach last saw.
+pub fn share_out(edit stations: List<Station>, before: [Station], stock: [Grams]) {
+  loop {
+    were = copy stations
+    for at in 0..stations.size {
+      sets = stations[at].sets_to_come()
+      if not free_plates_for(edit stations, at, sets, stock) { continue }
+      spare = floor.spare_plates(stations, stock)
+      stations[at].catch_up(sets, spare)
+    }
+
+    stations = floor.share_spare_plates(stations, stock)
+    if stations == were { break }
+  }
+
+  note_sources(edit stations, before)
+}
+
+// Makes the plates that were left behind spare, and returns true, if they'd bring one of these sets
+// closer at the bar `to`. It strips no bar whose plates those sets can do without.
+pub fn free_plates_for(
+  edit stations: List<Station>,
+  to: Size,
+  sets: [WorkSet],
+  stock: [Grams],
+) -> Bool {
+  require to < stations.size
+
+  left =
+    List.filled_by(stations.size, at => Size(at)).filter(at => at != to and stations[at].was_left)
+  if left.is_empty() { return false }
+  closest = reach(released(stations, left, left), to, sets, stock)
+  if closest <= reach(stations, to, sets, stock) { return false }
+
+  var stripped = copy left
+  for bar in left {
+    fewer = stripped.filter(other => other != bar)
+    if reach(released(stations, left, fewer), to, sets, stock) == closest { stripped = fewer }
+  }
+
+  freed = released(stations, left, stripped)
+  if not floor.plates_fit(freed, stock) { return false }
+  stations = freed
+  true
+}
+
+// The bars at `left` give up the plates that they don't need, and those at `stripped` come off.
+fn released(stations: [Station], left: [Size], stripped: [Size]) -> List<Station> {
+  var all = copy stations
+  for at, edit station in all {
+    if stripped.has(at) { station.strip() } else if left.has(at) { station.free_unneeded_plates() }
+  }
+
+  all
+}
+
+// All that would go on one end of that bar for these sets, from its kit and the spare plates.
+fn reach(stations: [Station], at: Size, sets: [WorkSet], stock: [Grams]) -> Int {
+  station = stations[at]
+  limits = sets.filter_map(set => Size.of((set.target - station.bar).floor_div(2)))
+  highest = limits.max() else return 0
+  if station.is_gone { return 0 }
+  sums = Sums(station.kit + floor.spare_plates(stations, stock), highest)
+  limits.sum(limit => sums.at_most(limit))
+}
+
+// Tells each bar which of its new plates were on one that has been stripped since `before`.
+fn note_sources(edit stations: List<Station>, before: [Station]) {
+  var gained = List.filled_by(before.size, at => plates.without(stations[at].kit, before[at].kit))
+  for bar, was in before {
+    if stations[bar].strips == was.strips { continue }
+    var given_up = plates.without(was.on_bar(), stations[bar].kit)
+    for at, edit station in stations {
+      taken = plates.in_both(gained[at], given_up)
+      if taken.is_empty() { continue }
+      station.sources.push(Source { after: station.done.size, bar, plates: taken })
+      gained[at] = plates.without(gained[at], taken)
+      given_up = plates.without(given_up, taken)
+    }
+  }
+}
