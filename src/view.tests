@@ -1224,3 +1224,37 @@ test "an absent member's plates are free, until the session starts afresh" {
   _ = desk.press("uuuu")
   expect desk.loads_of(each("Reem", "Lama")) == "40, 40, 40"
 }
+
+fn lama_and_sara_apart() -> Desk {
+  bench_day([("Lama", "75"), ("Sara", "100")], "20, 15", usual_plates, bars_to_use: 2)
+}
+
+test "the bars trade plates when a miss would leave her far under her target" {
+  var desk = lama_and_sara_apart()
+  has_sara_lifted = each(false, true)
+  if has_sara_lifted { _ = desk.press_at("Sara 1 at 75", " ") }
+  screen = desk.press_at("Lama 1 at 55", "m")
+  expect desk.loads_of("Lama") == "52.5, 52.5"
+  expect row(screen, "Strip")
+    == if has_sara_lifted { "Strip bar 1. Strip bar 2." } else { "Strip bar 1." }
+  expect screen.contains("Each end: add 10, 5, 2.5, 1.25")
+  expect desk.printed(1)[1] == strip_it
+  expect desk.printed(1).last() == "[ ] 3 5 53.437 52.5 - - 10, 5, 2.5, 1.25 Lama"
+  expect desk.printed(2).last_items(3 + Int(not has_sara_lifted)).first_items(1)
+    == ["From bar 1 (kg x plates): 20 x 2"]
+  expect desk.printed(2)
+      .count(line => line.contains(" 75 75 ") and line.ends_with(" 20, 5, 2.5 Sara"))
+    == 3 - Int(has_sara_lifted)
+}
+
+test "a miss that leaves her within 10%, or that no trade helps, leaves the other card alone" {
+  (plates, best, missed, loads) = each(
+    ("10x4, 2.5x2, 1.25x4", "60", "Sara 1 at 45", "40, 40"),
+    ("20x4", "80", "Lama 1 at 60", "20, 20"),
+  )
+  var desk = bench_day([("Lama", best), ("Sara", best)], "20, 20", plates, bars_to_use: 2)
+  name = missed.cut(' ').0
+  others = desk.app.book.plan(desk.session_in(1))[Int(name == "Lama")]
+  expect not desk.press_at(missed, "m").contains("Strip") and desk.loads_of(name) == loads
+  expect desk.app.book.plan(desk.session_in(1))[Int(name == "Lama")] == others
+}
