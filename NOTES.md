@@ -3,8 +3,10 @@
 ## Open questions about the spec
 - **For how long are the plates on a bar that she left free?** We take it to be for the rest of the
   session, so a later move, absence, or edit of the gym or a member may have that bar stripped. A
-  correction or a take-back never does, so one that puts plates back on it takes them from the bar
-  that had them, as REVIEWS.md describes. That includes a skip that's corrected to a miss.
+  miss does only in a trade, and a take-back or any other correction never does.
+- **Does rule 16 cover a skip that's corrected to a miss?** We take it not to. Like any correction or
+  take-back that puts plates back on a bar, it takes them from the bar that had them, as REVIEWS.md
+  describes.
 - **Is a bar that the gym no longer owns one of "the session's other bars"?** We take it not to be,
   since nothing can be loaded on it, so `b` doesn't list it.
 
@@ -30,6 +32,8 @@
 13. No edit removes one of my lifts without warning the coach.
 14. Adding plates to a begun session gives nobody a lighter load.
 15. A bar is never stripped unless a load comes closer for it.
+16. While the gym owns all the plates on a session's bars, my miss there gives nobody else a lighter
+    load in it.
 
 ## Other rules
 - The coach sets the rule for a miss: each takes a percentage off, from the member's next set or from
@@ -66,12 +70,12 @@
 - Groups don't train at once. The bars "in use together" are those of one session, and sessions on
   the same day follow one another.
 - A bar that has finished is still in use, so it isn't idle, and neither it nor its last plates are
-  offered to another, unless someone has left it.
+  offered to another, unless someone has left it or a miss calls for a trade.
 - If a correction leaves the bars holding more of a plate than the gym owns, the first bars keep it,
   and no bar is told to add one that it doesn't hold. Until the bars are back within the count, a
   record may share the plates out again.
 - Each bar has plates set aside for the whole session, so a pair that one bar needs once is never
-  lent to another, unless a lifter leaves that bar. Collars weigh nothing, and an odd plate isn't used.
+  lent to another, unless a lifter leaves that bar or a miss calls for a trade. Collars weigh nothing, and an odd plate isn't used.
 - If a begun session's kits no longer fit the gym's plates, each bar keeps the plates that are on it,
   and the rest are shared out again. Taking a record back does that too, if the set before it used a
   plate that has since gone to another bar.
@@ -137,9 +141,16 @@
 - The floor and the card say that a bar is gone, or give both weights of its latest change and any
   other bar that its records were lifted on. A finished bar isn't changed until a record at it is
   taken back.
-- A made set, or a single skipped one, doesn't reorder the session's other turns, and a miss replans only her bar.
+- A made set, or a single skipped one, doesn't reorder the session's other turns, and a miss replans only her bar, unless it calls for a trade.
   The one exception is while the bars hold more of a plate than the gym owns, as above. In later
   sessions, a miss or a rise may move other members' bars and rounding.
+- A miss calls for a trade if it would leave one of her loads in that session more than 10% under its
+  target, even where the cut starts from her next session. So does a record that's corrected to a
+  miss. Her bar then trades with another, if that brings such a load closer and makes no load lighter,
+  not even another of hers. Of the trades that are found, it takes the closest, and then the one that
+  strips fewest bars.
+- After a trade, both bars keep only the plates that they hold or need. Taking the miss back doesn't
+  trade them back.
 - A member with no best in a session's lift is left out of it. The cards and the screens name anyone
   who's left out of some or all of its sets.
 - A member with records can't be removed. A blank group takes her out of sessions to come.

@@ -12,6 +12,7 @@ import ./stripping
 import ./targets {
   Best, Effect, Place, Rise, Rule, is_earlier_session, whole_session, working_best,
 }
+import ./trading
 import ./units { Grams, Permille }
 
 part backing
@@ -735,6 +736,15 @@ pub fn Book.record(edit self, id: Int, bar: Size, turn: Size, report: Report) {
   @begun[id] = stations
   proof other_rises_stay_backed(old self, self, id, added.turn.set.member)
   @readjust(id, added.turn.set, none, added.outcome)
+  if added.outcome is :missed { @trade_after_miss(id, added.turn.set.member) }
+}
+
+fn Book.trade_after_miss(edit self, id: Int, member: Int) {
+  before = @plan(id)
+  var stations = before
+  if not trading.trade_for(edit stations, member, @gym.pairs()) { return }
+  stripping.share_out(edit stations, before, @gym.pairs())
+  @keep_plan(id, stations)
 }
 
 // Skips all of a member's remaining sets in the session.
@@ -781,6 +791,9 @@ pub fn Book.correct(edit self, id: Int, bar: Size, record: Size, report: Report)
   @begun[id] = stations
   proof other_rises_stay_backed(old self, self, id, was.turn.set.member)
   if now != was { @readjust(id, was.turn.set, was.outcome, now.outcome) }
+  if now.outcome is :missed and was.outcome is not :missed {
+    @trade_after_miss(id, was.turn.set.member)
+  }
 }
 
 // Undoes a record that was made by mistake, and the cut or the rise that rested on it.

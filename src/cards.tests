@@ -139,6 +139,7 @@ test "doing what's printed builds the load that's printed" (shares: Shares, reco
       (bar, end) = (units.parse_kg(weight) else panic("that's no bar"), [])
     }
 
+    if line.starts_with("Strip this bar") { end.clear() }
     cells = line.split_text("  ").map(cell => cell.trim()).filter(cell => not cell.is_empty())
     [box, _, _, _, load, remove, add, each_end, _] = cells else continue
     turns += 1

@@ -497,13 +497,31 @@ fn record(
   // Rule 2 comes first while it's unknown which of the bars really has a pair.
   if outcome is not :skipped and has_disputed_plate(model.gym, before) { return }
 
+  after = book.plan(id)
+  check_no_lighter(before, after)
+  if outcome is :missed and has_traded(model.gym, before, after[bar], bar, turn.set.member) {
+    return
+  }
+
   // The printed cards stay good, apart from that of a bar where a set was missed.
-  for other, station in book.plan(id) {
+  for other, station in after {
+    expect station.strips == before[other].strips
     if other != bar { expect station == before[other] }
     if outcome is not :missed {
       expect station.queue == before[other].queue.filter(next => next != turn)
     }
   }
+}
+
+// Her bar's own plates and the spare ones leave her over 10% under a target, and she has more.
+fn has_traded(gym: Gym, before: [Station], now: Station, bar: Size, member: Int) -> Bool {
+  totals = possible_loads(gym, before, bar)
+  now.queue.any(turn => {
+    alone = totals.filter(total => total <= turn.set.target).max() else return false
+    turn.set.member == member
+      and alone * 10 < turn.set.target * 9
+      and alone < (turn.weight() else 0)
+  })
 }
 
 fn move(edit book: Book, edit model: Model, id: Int, member: Int, choice: u8) {
@@ -783,13 +801,18 @@ fn check_strip(gym: Gym, was: [Station], now: [Station], bar: Size) {
   })
 }
 
+fn misses_in(plan: [Station]) -> Int {
+  plan.sum(station => station.done.count(made => made.outcome is :missed))
+}
+
 // Compares a begun session's plan with the one that the coach saw before the step.
 fn check_change(step: Step, gym_before: Gym, gym: Gym, was: [Station], now: [Station]) {
   if step is :slip_in_older_book(_) { return }  // It rewrites book.json, behind the program's back.
   for bar, station in was {
     if now[bar].strips.size <= station.strips.size { continue }
-    expect now[bar].was_left
-    expect step is not :record(_, _, _, _) | :correct(_, _, _, _) | :take_back(_, _, _)
+    is_report = step is :record(_, _, _, _) | :correct(_, _, _, _)
+    expect if is_report { misses_in(now) > misses_in(was) } else { now[bar].was_left }
+    expect step is not :take_back(_, _, _)
     check_strip(gym, was, now, bar)
   }
 

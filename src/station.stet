@@ -527,6 +527,14 @@ pub fn Station.strip(edit self) {
   @free_unneeded_plates()
 }
 
+// Loads the bar from `pile` in place of its kit. It's stripped if that lacks a plate that's on it.
+pub fn Station.exchange_kit(edit self, pile: [Grams]) {
+  if not plates.can_build(plates.in_both(@on_bar(), @kit), pile) { @strips.push(@done.size) }
+  @kit = plates.heaviest_first(pile)
+  @catch_up(@sets_to_come(), [])
+  @free_unneeded_plates()
+}
+
 // Removes her turns, and returns their sets. The others are put in order again, since she may have
 // been someone's rest, but only with the plates that they had.
 pub fn Station.see_off(edit self, member: Int) -> List<WorkSet> {

@@ -1247,6 +1247,12 @@ test "the bars trade plates when a miss would leave her far under her target" {
     == 3 - Int(has_sara_lifted)
 }
 
+test "a record that's corrected to a miss trades too" {
+  var desk = lama_and_sara_apart()
+  expect desk.press_at("Lama 1 at 55", " u{each("m", "r2\r")}").contains("Strip bar 1.")
+  expect desk.loads_of("Lama") == "52.5, 52.5" and desk.loads_of("Sara") == "75, 75, 75"
+}
+
 test "a miss that leaves her within 10%, or that no trade helps, leaves the other card alone" {
   (plates, best, missed, loads) = each(
     ("10x4, 2.5x2, 1.25x4", "60", "Sara 1 at 45", "40, 40"),
