@@ -102,6 +102,7 @@ pub fn move_sets(edit stations: List<Station>, member: Int, to: Size, stock: [Gr
   claim if floor.nothing_is_lent(old stations, stock) { floor.nothing_is_lent(stations, stock) }
   claim every at, was in old stations { serves_the_others(stations[at], was, member) }
 
+  from = stations.find_where(station => station.has_turn_for(member))
   var hers = List<WorkSet>()
   for at in 0..stations.size {
     invariant if floor.kits_fit(old stations, stock) { floor.kits_fit(stations, stock) }
@@ -140,9 +141,32 @@ pub fn move_sets(edit stations: List<Station>, member: Int, to: Size, stock: [Gr
     hers.append(stations[at].see_off(member))
   }
 
-  _ = stripping.free_plates_for(edit stations, to, stations[to].sets_to_come() + hers, stock)
+  sets = stations[to].sets_to_come() + hers
+  if from is some(bar) { reorder_old_bar(edit stations, bar, to, sets, stock) }
+  _ = stripping.free_plates_for(edit stations, to, sets, stock)
   spare = floor.spare_plates(stations, stock)
   stations[to].take_in(member, hers, spare)
+}
+
+// She may have been someone's rest. But the new order may use plates just because they're on the
+// bar, so if the sets at `to` would be the worse for that, they have their pick first.
+fn reorder_old_bar(
+  edit stations: List<Station>,
+  from: Size,
+  to: Size,
+  sets: [WorkSet],
+  stock: [Grams],
+) {
+  var reordered = copy stations
+  reordered[from].reorder()
+  if stripping.best_reach(reordered, to, sets, stock)
+      >= stripping.best_reach(stations, to, sets, stock) {
+    stations = reordered
+    return
+  }
+
+  _ = stripping.free_plates_for(edit stations, to, sets, stock)
+  stations[from].reorder()
 }
 
 // The set that was recorded at `bar` has its turn where its lifter was last moved to, or else

@@ -535,8 +535,7 @@ pub fn Station.exchange_kit(edit self, pile: [Grams]) {
   @free_unneeded_plates()
 }
 
-// Removes her turns, and returns their sets. The others are put in order again, since she may have
-// been someone's rest, but only with the plates that they had.
+// Removes her turns and the plates that only she needed, and returns her sets.
 pub fn Station.see_off(edit self, member: Int) -> List<WorkSet> {
   claim @done == old @done and @bar == old @bar and @is_gone == old @is_gone
   claim every lifter: Int {
@@ -564,18 +563,14 @@ pub fn Station.see_off(edit self, member: Int) -> List<WorkSet> {
   @queue.retain(turn => turn.set.member != member)
   @was_left = true
   @free_unneeded_plates()
-  spec staying = self
+  hers
+}
+
+// Puts the turns in order again, with no plates but its own, and gives up any that it then doesn't
+// need.
+pub fn Station.reorder(edit self) {
   @load(@sets_to_come(), @kit)
   @free_unneeded_plates()
-  prove every turn in old @queue {
-    if turn.set.member != member and can_be_lifted(turn, old self, old @kit) { @can_match(turn) }
-  } by {
-    prove staying.queue.has(turn)
-    prove staying.queue.map(other => other.set).has(turn.set)
-    closest_turn_matches(self, turn, staying.kit)
-  }
-
-  hers
 }
 
 proof fn closest_turn_matches(station: Station, was: Turn, available: [Grams]) {

@@ -37,10 +37,9 @@ pub fn free_plates_for(
 ) -> Bool {
   require to < stations.size
 
-  left =
-    List.filled_by(stations.size, at => Size(at)).filter(at => at != to and stations[at].was_left)
+  left = bars_left(stations, to)
   if left.is_empty() { return false }
-  closest = reach(released(stations, left, left), to, sets, stock)
+  closest = best_reach(stations, to, sets, stock)
   if closest <= reach(stations, to, sets, stock) { return false }
 
   var stripped = copy left
@@ -53,6 +52,11 @@ pub fn free_plates_for(
   if not floor.plates_fit(freed, stock) { return false }
   stations = freed
   true
+}
+
+// The positions of the bars that someone has left, apart from `to`.
+fn bars_left(stations: [Station], to: Size) -> List<Size> {
+  List.filled_by(stations.size, at => Size(at)).filter(at => at != to and stations[at].was_left)
 }
 
 // The bars at `left` give up the plates that they don't need, and those at `stripped` come off.
@@ -73,6 +77,12 @@ fn reach(stations: [Station], at: Size, sets: [WorkSet], stock: [Grams]) -> Int 
   if station.is_gone { return 0 }
   sums = Sums(station.kit + floor.spare_plates(stations, stock), highest)
   limits.sum(limit => sums.at_most(limit))
+}
+
+// The same, with all the plates that were left behind.
+pub fn best_reach(stations: [Station], at: Size, sets: [WorkSet], stock: [Grams]) -> Int {
+  left = bars_left(stations, at)
+  reach(released(stations, left, left), at, sets, stock)
 }
 
 // Tells each bar which of its new plates were on one that has been stripped since `before`.
