@@ -1,4 +1,5 @@
 // A Session runs the view with no terminal.
+import random
 import ./book { Book, Session }
 import ./gym { Gym }
 import ./sample { lama, noura, reem, sample_book, sara, squats, week_1, week_2, with_best_lost }
@@ -1263,4 +1264,33 @@ test "a miss that leaves her within 10%, or that no trade helps, leaves the othe
   others = desk.app.book.plan(desk.session_in(1))[Int(name == "Lama")]
   expect not desk.press_at(missed, "m").contains("Strip") and desk.loads_of(name) == loads
   expect desk.app.book.plan(desk.session_in(1))[Int(name == "Lama")] == others
+}
+
+// Rules 2 and 6, on real bars. The coach sees only the floor that's shown after each key.
+test "stripping and loading as the floor says gives each load, with the plates that the gym owns" (
+  seed: u64,
+) {
+  set_time_limit(120s)
+  var rng = random.new(seed), ends = List.filled(3, List<Grams>())
+  members = [("Reem", "45"), ("Lama", "75"), ("Sara", "100")]
+  owned = if rng.below(2) == 0 { usual_plates } else { one_pair_each }
+  var desk = bench_day(members, plates: owned, bars_to_use: 2)
+  for _ in 0..8 {
+    plan = desk.app.book.plan(desk.session_in(1))
+    bar = rng.below(plan.size)
+    next = plan[bar].queue.first() else continue
+    keys = [" ", " ", "m", "m", "s", "a", "b\r", "b{down}\r"][rng.below(8)]
+    while desk.app.selected_bar() != bar { _ = desk.press(right) }
+    if keys is " " | "m" and next.stack is some(stack) {
+      follow(desk.press(""), edit ends[bar])
+      expect ends[bar] == stack
+      expect plates.can_build(ends.flat_map(end => end), desk.app.book.gym.pairs())
+    }
+
+    if keys.starts_with("b") and not desk.app.book.has_begun(desk.session_in(1)) { continue }
+    screen = desk.press(keys)
+    for at, edit end in ends {
+      if screen.contains("Strip bar {at + 1}.") { end.clear() }
+    }
+  }
 }
