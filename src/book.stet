@@ -753,7 +753,9 @@ pub fn Book.mark_absent(edit self, id: Int, member: Int) {
   bar = before.find_where(station => station.has_turn_for(member)) else return
   var stations = before
   stations[bar].skip_sets_of(member)
+  rested = stations[bar].queue
   stripping.share_out(edit stations, before, @gym.pairs())
+  stations[bar].order_like(rested)  // It may have been loaded afresh, with another bar's plates.
   @begun[id] = stations
 }
 

@@ -357,6 +357,12 @@ pub fn spare_plates(stations: [Station], stock: [Grams]) -> Pile {
   plates.without(stock, all_tied_up(stations))
 }
 
+// That bar's kit, and the plates that no other bar has in its kit or on it.
+pub fn free_for(stations: [Station], at: Size, stock: [Grams]) -> Pile {
+  others = plates.without(all_tied_up(stations), stations[at].tied_up())
+  plates.enough_for_either(stations[at].kit, plates.without(stock, others))
+}
+
 pub fn plates_fit(stations: [Station], stock: [Grams]) -> Bool {
   plates.can_build(all_kits(stations), stock)
     and plates.can_build(

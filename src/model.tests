@@ -791,7 +791,9 @@ fn check_order(was: [Station], now: [Station]) {
 // Rule 15. Had the bar kept what was on it, some other bar couldn't make a load that it now has,
 // and a card that has its plates says so.
 fn check_strip(gym: Gym, was: [Station], now: [Station], bar: Size) {
-  expect now.any(station => station.sources.any(source => source.bar == bar))
+  // If several bars held the only pair, the one that keeps it takes nothing from the others.
+  expect has_disputed_plate(gym, was)
+    or now.any(station => station.sources.any(source => source.bar == bar))
   expect List.filled_by(now.size, at => at).any(at => {
     var unstripped = copy now
     unstripped[bar].strips = was[bar].strips
@@ -1022,6 +1024,20 @@ fn lean_day(seed: u64) -> List<Step> {
 test "the plan keeps the rules when plates are short" (seed: u64) {
   set_time_limit(120s)
   _ = check_steps(lean_day(seed))
+}
+
+test "a bar that gains plates after an absence keeps its order" {
+  _ = check_steps(lean_day(25_769_803_792))
+}
+
+test "of two bars that hold the only pair, the one that she left gives it up" {
+  _ = check_steps([
+    :remove_member(2),
+    :record(0, 0, 0, :made),
+    :record(0, 1, 0, :made),
+    :new_plates([0, 0, 2, 0, 0]),
+    :move(0, 0, 0),
+  ])
 }
 
 test "turns that wait for a new best are still in their rounds after a move" {

@@ -69,13 +69,13 @@ fn released(stations: [Station], left: [Size], stripped: [Size]) -> List<Station
   all
 }
 
-// All that would go on one end of that bar for these sets, from its kit and the spare plates.
+// All that would go on one end of that bar for these sets, from the plates that are free for it.
 fn reach(stations: [Station], at: Size, sets: [WorkSet], stock: [Grams]) -> Int {
   station = stations[at]
   limits = sets.filter_map(set => Size.of((set.target - station.bar).floor_div(2)))
   highest = limits.max() else return 0
   if station.is_gone { return 0 }
-  sums = Sums(station.kit + floor.spare_plates(stations, stock), highest)
+  sums = Sums(floor.free_for(stations, at, stock), highest)
   limits.sum(limit => sums.at_most(limit))
 }
 
