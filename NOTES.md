@@ -73,7 +73,7 @@
   offered to another, unless someone has left it or a miss calls for a trade.
 - If a correction leaves the bars holding more of a plate than the gym owns, the first bars keep it,
   and no bar is told to add one that it doesn't hold. Until the bars are back within the count, a
-  record may share the plates out again.
+  record may share the plates out again, and a bar isn't stripped if it would have to add such a plate.
 - Each bar has plates set aside for the whole session, so a pair that one bar needs once is never
   lent to another, unless a lifter leaves that bar or a miss calls for a trade. Collars weigh nothing, and an odd plate isn't used.
 - If a begun session's kits no longer fit the gym's plates, each bar keeps the plates that are on it,

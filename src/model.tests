@@ -563,6 +563,10 @@ fn move(edit book: Book, edit model: Model, id: Int, member: Int, choice: u8) {
   others[from].queue.retain(turn => turn.set.member != member)
   others[from] = with_only_its_needs(others[from])
   if to == was.size { others.push(Station { bar: now[to].bar }) }
+  if has_disputed_plate(model.gym, was) {
+    others[from] = Station { ..was[from], kit: others[from].kit }
+  }
+
   totals = possible_loads(model.gym, others, to)
   for turn in now[to].queue {
     closest = totals.filter(total => total <= turn.set.target).max() else continue
@@ -581,6 +585,8 @@ fn with_only_its_needs(station: Station) -> Station {
 
 // No load would come closer with plates that a bar which someone has left no longer needs.
 fn check_left_plates_are_free(model: Model, id: Int, plan: [Station]) {
+  // Rule 2 comes first. A bar that was stripped might be told to add a pair that's on another.
+  if has_disputed_plate(model.gym, plan) { return }
   check_loads(model.gym, List.filled_by(plan.size, at => {
     if model.begun[id][at].was_left { with_only_its_needs(plan[at]) } else { plan[at] }
   }))
@@ -1028,16 +1034,6 @@ test "the plan keeps the rules when plates are short" (seed: u64) {
 
 test "a bar that gains plates after an absence keeps its order" {
   _ = check_steps(lean_day(25_769_803_792))
-}
-
-test "of two bars that hold the only pair, the one that she left gives it up" {
-  _ = check_steps([
-    :remove_member(2),
-    :record(0, 0, 0, :made),
-    :record(0, 1, 0, :made),
-    :new_plates([0, 0, 2, 0, 0]),
-    :move(0, 0, 0),
-  ])
 }
 
 test "turns that wait for a new best are still in their rounds after a move" {

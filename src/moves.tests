@@ -21,3 +21,14 @@ test "her old bar goes on with the plates that are on it, unless she needs those
   expect stations[0].queue[0].stack == stays and stations[1].queue[0].stack == hers
   expect stations[0].strips.is_empty() == stays.has(1250)
 }
+
+test "of two bars that hold the only pairs, the one that she left is stripped, unless it needs one" {
+  staying = each(List<Turn>(), [turn_of(2, 30_000, [5000])])
+  held = Station { bar: 20_000, done: [turn_of(3, 35_000, [5000, 2500]).recorded_as(:made)] }
+  left = Station { ..held, kit: [5000, 2500], queue: [turn_of(1, 35_000, [5000, 2500])] + staying }
+  var stations: List<Station> = [left, held]
+  move_sets(edit stations, 1, 1, left.kit)
+  stripping.share_out(edit stations, [left, held], left.kit)
+  expect stations[0].strips.is_empty() != staying.is_empty()
+  expect stations[1].queue[0].weight() == if staying.is_empty() { 35_000 } else { 20_000 }
+}
