@@ -1036,6 +1036,10 @@ test "a bar that gains plates after an absence keeps its order" {
   _ = check_steps(lean_day(25_769_803_792))
 }
 
+test "a bar isn't stripped for one trade when the next has no use for its plates" {
+  _ = check_steps(lean_day(2_600_291_070_504_551_119))
+}
+
 test "turns that wait for a new best are still in their rounds after a move" {
   draft = Draft {
     group: 0,

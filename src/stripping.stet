@@ -24,6 +24,7 @@ pub fn share_out(edit stations: List<Station>, before: [Station], stock: [Grams]
     if stations == were { break }
   }
 
+  cancel_needless_strips(edit stations, before, stock)
   note_sources(edit stations, before)
 }
 
@@ -83,6 +84,17 @@ fn reach(stations: [Station], at: Size, sets: [WorkSet], stock: [Grams]) -> Int 
 pub fn best_reach(stations: [Station], at: Size, sets: [WorkSet], stock: [Grams]) -> Int {
   left = bars_left(stations, at)
   reach(released(stations, left, left), at, sets, stock)
+}
+
+// A bar may have been stripped for a load that has since found better plates.
+fn cancel_needless_strips(edit stations: List<Station>, before: [Station], stock: [Grams]) {
+  for bar, was in before {
+    if stations[bar].strips == was.strips { continue }
+    var kept = copy stations
+    kept[bar].strips = was.strips
+    kept[bar].kit = plates.enough_for_either(kept[bar].kit, plates.in_both(was.on_bar(), was.kit))
+    if floor.plates_fit(kept, stock) { stations = kept }
+  }
 }
 
 // Tells each bar which of its new plates were on one that has been stripped since `before`.
