@@ -742,8 +742,10 @@ pub fn Book.record(edit self, id: Int, bar: Size, turn: Size, report: Report) {
 fn Book.trade_after_miss(edit self, id: Int, member: Int) {
   before = @plan(id)
   var stations = before
-  if not trading.trade_for(edit stations, member, @gym.pairs()) { return }
-  stripping.share_out(edit stations, before, @gym.pairs())
+  if trading.trade_for(edit stations, member, @gym.pairs()) {
+    stripping.share_out(edit stations, before, @gym.pairs())
+  }
+
   @keep_plan(id, stations)
 }
 

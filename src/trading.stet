@@ -86,8 +86,13 @@ fn sides(station: Station) -> List<Side> {
 // Returns the heaviest end over `need.least` that it can give her, and each bar's plates for that.
 fn best_division(need: Need, mine: Side, theirs: Side, spare: [Grams]) -> (Int, Pile, Pile)? {
   pool = mine.kit + spare + theirs.kit
-  wishes =
-    plates.stacks_up_to(plates.heaviest_first(plates.without(pool, theirs.kept)), 2 * need.most)
+
+  // Often the two bars are just short of iron, and this saves the search.
+  to_spare = plates.weight(pool) / 2 - (theirs.needs.map(their => their.least).max() else 0)
+  if to_spare <= need.least { return none }
+
+  offered = plates.heaviest_first(plates.without(pool, theirs.kept))
+  wishes = plates.stacks_up_to(offered, 2 * min(need.most, to_spare))
   for wish in wishes.sorted_by(stack => -plates.weight(stack)) {
     one_end = plates.weight(wish) / 2
     if one_end <= need.least { break }
