@@ -7,7 +7,10 @@ import ./gym { Gym }
 import ./moves { Destination }
 import ./plates { Pile }
 import ./rises
-import ./station { Outcome, Record, Report, Station, WorkSet, can_be_lifted, copies, left_on_bar }
+import ./station {
+  Outcome, Record, Report, Station, Turn, WorkSet, can_be_lifted, copies, has_same_sets, is_named,
+  left_on_bar,
+}
 import ./stripping
 import ./targets {
   Best, Effect, Place, Rise, Rule, is_earlier_session, whole_session, working_best,
@@ -15,7 +18,7 @@ import ./targets {
 import ./trading
 import ./units { Grams, Permille }
 
-part backing
+part backing, loads
 
 pub type Count = Int where 1 <= it <= 999
 pub type Day = Int where 1 <= it <= 7
@@ -49,17 +52,25 @@ pub type Book {
   last_id: Size = 0,
 }
   // Nothing else that the coach does touches a recorded set. A move has its own claim of that.
-  claim every method except [record, correct, take_back, move_lifter] {
+  claim every method except [record, mark_absent, correct, take_back, move_lifter] {
     only_lost_bars_changed(@begun, old @begun, @gym.bars)
   }
   claim every method except [
     record,
+    mark_absent,
     correct,
     take_back,
     move_lifter,
     set_gym,
     save_member,
+    remove_member,
     settle_bars,
+    readjust,
+    keep_plan,
+    keep_plans,
+    share_left_plates,
+    trade_after_miss,
+    reorder_after_take_back,
   ] { identical(@begun, old @begun) }
   // Nor does a change to the gym, the rule or the timetable touch a best lift or its cuts and
   // rises.
@@ -107,44 +118,116 @@ pub fn Book.has_valid_ids(self) -> Bool {
 pub fn Book.set_gym(edit self, take gym: Gym) {
   @keep_plans()
   @gym = gym
+  spec edited = self
   @settle_bars()
+  spec settled = self
   @share_left_plates()
+  proof only_lost_bars_change(old @begun, edited.begun, settled.begun, @begun, @gym.bars)
 }
 
 // The begun sessions that have turns to come.
 fn Book.under_way(self) -> List<Int> {
+  claim every id: Int {
+    result.count_of(id) == Int(
+      @begun.get(id) is some(stations) and any station in stations { station.queue.size > 0 }
+    )
+  }
+
   @begun.keys().filter(id => @begun[id].any(station => not station.queue.is_empty()))
 }
 
 // Stores the kits and turns that the coach sees now. Call it before any change to the plates or the
 // targets, or the next plan would share out afresh the plates that a card has already set aside.
 fn Book.keep_plans(edit self, apart_from: Int? = none) {
-  for id in @under_way() {
-    if id != apart_from { @keep_plan(id, @plan(id)) }
+  claim @is_only_reloaded(old self)
+  claim if apart_from is some(id) { identical(@begun.get(id), (old @begun).get(id)) }
+
+  claim if apart_from is none {
+    every id: Int, bar: Int, was: Turn {
+      if (old self).plan(id) returns planned and (old self).shows(id, planned, bar, was) {
+        @can_give(id, bar, was, @gym.pairs())
+      }
+    }
+  }
+
+  before = self
+  ids = @under_way()
+  for done, id in ids {
+    invariant @is_only_reloaded(before)
+    invariant every later in ids[done..] { identical(@begun.get(later), before.begun.get(later)) }
+    invariant if apart_from is none {
+      every earlier in ids[..done] {
+        before.plan(earlier) returns _ and every bar: Int, was: Turn {
+          if before.shows(earlier, before.plan(earlier), bar, was) {
+            @can_give(earlier, bar, was, @gym.pairs())
+          }
+        }
+      }
+    }
+
+    if id == apart_from { continue }
+    spec last = self
+    stations = before.plan(id)
+    @keep_plan(id, stations)
+    proof saving_keeps_loads(last, self, id, before.plan(id), @gym.pairs())
   }
 }
 
 // Plates that were left behind stay free, so a later edit may find a use for them.
 fn Book.share_left_plates(edit self) {
+  claim @is_only_reloaded(old self) and @gives_as_much(old self, @gym.pairs())
+
   for id in @under_way() {
+    invariant @is_only_reloaded(old self) and @gives_as_much(old self, @gym.pairs())
+
     if not @begun[id].any(station => station.was_left) { continue }
     before = @plan(id)
     var stations = before
     stripping.share_out(edit stations, before, @gym.pairs())
+    spec (last, shared) = (self, stations)
     @keep_plan(id, stations)
+    proof reloading_gives_as_much(last, self, id, shared)
   }
 }
 
 fn Book.keep_plan(edit self, id: Int, take stations: List<Station>) {
-  @keep_turns_without_a_best(id, edit stations)
-  for at, edit saved in @begun[id] {
-    saved.kit = stations[at].kit
-    saved.strips = stations[at].strips
-    saved.sources = stations[at].sources
+  proved require @has_sets_of(id, stations)
+  claim @is_only_reloaded(old self) and @has_saved(old self, id, old stations)
 
+  spec given = stations
+  @keep_turns_without_a_best(id, edit stations)
+  kept = List.filled_by(stations.size, at => Station {
+    ..copy @begun[id][at],
+    kit: stations[at].kit,
+    strips: stations[at].strips,
+    sources: stations[at].sources,
     // A bar that's gone keeps the stacks that it had, in case it comes back.
-    if not stations[at].is_gone { saved.queue = stations[at].queue }
+    queue: if stations[at].is_gone { copy @begun[id][at].queue } else { stations[at].queue },
+  })
+
+  prove every at, station in kept { has_same_sets(station, @begun[id][at]) }
+  prove every at, station in kept {
+    station.kit == given[at].kit and station.strips == given[at].strips
   }
+
+  @begun[id] = kept
+
+  proof still_shown(old self, self)
+}
+
+// Each session has the same bars, records and sets to come, whatever their plates and their order.
+spec fn only_plates_changed(now: Map<Int, List<Station>>, before: Map<Int, List<Station>>) -> Bool {
+  every id: Int {
+    if now.get(id) is some(stations) {
+      before.get(id) is some(were) and floor.have_same_sets(stations, were)
+    } else {
+      not before.has(id)
+    }
+  }
+}
+
+spec fn Book.is_only_reloaded(self, before: Book) -> Bool {
+  identical(self, Book { ..before, begun: @begun }) and only_plates_changed(@begun, before.begun)
 }
 
 spec fn only_lost_bars_changed(
@@ -155,9 +238,10 @@ spec fn only_lost_bars_changed(
   every id: Int {
     if now.get(id) is some(stations) {
       before.get(id) is some(were)
-        and floor.differ_only_in_bars(stations, were)
+        and stations.size == were.size
         and every at, station in stations {
-          station.bar == were[at].bar or not floor.is_still_owned(were, at, bars)
+          has_same_sets(station, were[at])
+            and (station.bar == were[at].bar or not floor.is_still_owned(were, at, bars))
         }
     } else {
       not before.has(id)
@@ -230,7 +314,15 @@ pub fn Book.save_member(
     fail BestInUse { session }
   }
 
+  prove if id is some(known) {
+    every session: Int, bar: Int, number: Int {
+      if @turns_to_come(session, bar, known, number) > 0 { weights.has(@sessions[session].lift) }
+    }
+  }
+
   @keep_plans()
+  spec kept = self
+  proof reloading_keeps_turns(old self, self)
   member_id = id else @new_id()
   var bests = Map<Text, Best>()
   for lift, weight in weights {
@@ -247,10 +339,29 @@ pub fn Book.save_member(
   }
 
   @members[member_id] = Member { name, group, bests }
-  proof still_shown(old self, self)
+  proof still_shown(kept, self)
   prove if (old self).backs_its_rises() { @backs_its_rises() }
+  spec edited = self
+  prove if id is not none {
+    every session: Int, bar: Int, member: Int, number: Int {
+      if kept.turns_to_come(session, bar, member, number) > 0 {
+        @is_planned(session, member, number)
+      }
+    }
+  }
+
   @settle_bars()  // A new best can bring her turns back.
+  spec settled = self
+  prove if id is not none {
+    every session: Int, bar: Int, member: Int, number: Int {
+      (old self).turns_to_come(session, bar, member, number)
+        <= @turns_to_come(session, bar, member, number)
+    }
+  }
+
   @share_left_plates()
+  proof reloading_keeps_turns(settled, self)
+  proof only_lost_bars_change(old @begun, edited.begun, settled.begun, @begun, @gym.bars)
   member_id
 }
 
@@ -469,7 +580,7 @@ pub fn Book.plan(self, id: Int) -> List<Station> {
     }
   }
 
-  claim if @begun.has(id) { floor.keeps_its_bars(result, @gym.bars) }
+  claim floor.keeps_its_bars(result, @gym.bars) and floor.is_within(result, @gym.pairs())
 
   // Nor does a bar lose a plate, while the kits still fit.
   claim if @begun.get(id) is some(before)
@@ -672,7 +783,7 @@ spec fn Book.is_readjusted(
         and every at: Place, its: Effect {
           best.has_effect(at, its)
             == if at == session.place(id, whole_session) {
-              now is not none and @rise_earned(id, member) == its
+              now == :made and @rise_earned(id, member) == its
             } else if at == session.place(id, set.number)
                 and not (was == :missed and now == :missed) {
                   now == :missed and its == :cut(@rule.cut, @rule.start)
@@ -689,12 +800,14 @@ spec fn Book.is_readjusted(
 // Call it once that set's record has changed. An outcome is none if there was, or is, no record.
 fn Book.readjust(edit self, id: Int, set: WorkSet, was: Outcome?, now: Outcome?) {
   claim @is_readjusted(old self, id, set, was, now)
-  claim identical(self, Book { ..old self, members: @members })
+  claim identical(self, Book { ..old self, members: @members, begun: @begun })
+  claim only_plates_changed(@begun, old @begun)
+  claim identical(@begun.get(id), (old @begun).get(id))
   claim if (old self).backs_other_rises(id, set.member) { @backs_its_rises() }
 
   @keep_plans(apart_from: id)
   spec before = self
-  rise = if now is none { none } else { @rise_earned(id, set.member) }
+  rise = if now == :made { @rise_earned(id, set.member) } else { none }
   session = copy @session(id)
   edit member = @members.get(set.member) else panic("a member with records isn't removed")
   edit best = member.bests.get(session.lift) else return
@@ -735,30 +848,77 @@ pub fn Book.record(edit self, id: Int, bar: Size, turn: Size, report: Report) {
   added = copy stations[bar].done[stations[bar].done.size - 1]
   @begun[id] = stations
   proof other_rises_stay_backed(old self, self, id, added.turn.set.member)
+  spec recorded = self
+  prove has_same_turns(@begun[id], (old self).plan(id))
+    and has_same_bars(@begun[id], (old self).plan(id))
   @readjust(id, added.turn.set, none, added.outcome)
+  prove @is_readjusted(old self, id, added.turn.set, none, added.outcome)
   if added.outcome is :missed { @trade_after_miss(id, added.turn.set.member) }
+  proof same_sets_keep_turns(@begun[id], recorded.begun[id], (old self).plan(id))
 }
 
 fn Book.trade_after_miss(edit self, id: Int, member: Int) {
+  proved require @begun.has(id)
+  claim @is_only_reloaded(old self) and @gives_as_much(old self, @gym.pairs())
+
   before = @plan(id)
   var stations = before
   if trading.trade_for(edit stations, member, @gym.pairs()) {
     stripping.share_out(edit stations, before, @gym.pairs())
   }
 
+  spec traded = stations
   @keep_plan(id, stations)
+  proof reloading_gives_as_much(old self, self, id, traded)
 }
 
 // Skips all of a member's remaining sets in the session.
 pub fn Book.mark_absent(edit self, id: Int, member: Int) {
+  claim identical(self, Book { ..old self, begun: @begun })
+  claim every other: Int {
+    other == id or identical(@begun.get(other), (old @begun).get(other))
+  }
+
+  // Every record stays, and any new one is a skip of hers.
+  claim every bar: Int {
+    (old self).records(id, bar).size <= @records(id, bar).size
+      and every at, record in @records(id, bar) {
+        if (old self).records(id, bar).get(at) is some(was) {
+          record == was
+        } else {
+          record.turn.set.member == member and record.outcome is :skipped
+        }
+      }
+  }
+
+  // No set gains or loses a turn, and no bar changes.
+  claim identical(self, old self)
+    or (@begun.get(id) is some(now)
+      and has_same_turns(now, (old self).plan(id))
+      and has_same_bars(now, (old self).plan(id)))
+
+  // The harm: nobody else gets a lighter load.
+  claim if (old self).plan(id) returns planned and @plan(id) returns now {
+    identical(self, old self) or moves.others_are_no_lighter(now, planned, member)
+  } by {
+    if not identical(self, old self) { loads_are_kept((old self).plan(id), self, id, member) }
+  }
+
   before = @plan(id)
   bar = before.find_where(station => station.has_turn_for(member)) else return
   var stations = before
   stations[bar].skip_sets_of(member)
+  spec skipped = stations
+  prove has_same_turns(skipped, before) and has_same_bars(skipped, before)
   rested = stations[bar].queue
   stripping.share_out(edit stations, before, @gym.pairs())
+  spec shared = stations
   stations[bar].order_like(rested)  // It may have been loaded afresh, with another bar's plates.
+  proof floor.same_plates_fit(stations, shared, @gym.pairs())
   @begun[id] = stations
+  proof same_sets_keep_turns(@begun[id], skipped, before)
+  proof others_can_be_given(before, @begun[id], self, id, member, @gym.pairs())
+  proof still_shown(old self, self)
 }
 
 // Changes how a recorded set went. Taking it back and recording it again would be a new lift, at
@@ -794,10 +954,15 @@ pub fn Book.correct(edit self, id: Int, bar: Size, record: Size, report: Report)
   now = copy stations[bar].done[record]
   @begun[id] = stations
   proof other_rises_stay_backed(old self, self, id, was.turn.set.member)
+  spec corrected = self
+  prove has_same_turns(@begun[id], (old self).plan(id))
+    and has_same_bars(@begun[id], (old self).plan(id))
   if now != was { @readjust(id, was.turn.set, was.outcome, now.outcome) }
   if now.outcome is :missed and was.outcome is not :missed {
     @trade_after_miss(id, was.turn.set.member)
   }
+
+  proof same_sets_keep_turns(@begun[id], corrected.begun[id], (old self).plan(id))
 }
 
 // Undoes a record that was made by mistake, and the cut or the rise that rested on it.
@@ -844,12 +1009,26 @@ pub fn Book.take_back(edit self, id: Int, bar: Size, record: Size) {
 
   proof other_rises_stay_backed(old self, self, id, taken.turn.set.member)
   @readjust(id, taken.turn.set, taken.outcome, none)
+  spec undone = self
+  prove if @begun.get(id) is some(now) {
+    moves.has_turn_again(now, (old self).plan(id), bar, taken.turn.set)
+      and any station in now { station.done.size > 0 }
+  }
+
   @settle_bars()
   if @has_begun(id) { @reorder_after_take_back(id, bar, taken.turn.set.member) }
+  prove if @begun.get(id) is some(now) {
+    undone.begun.get(id) is some(were)
+      and now.size == were.size
+      and every at, station in now { has_same_sets(station, were[at]) }
+  }
 }
 
 // The plan may have loaded those bars afresh, in any order. Only a better rest is a reason for one.
 fn Book.reorder_after_take_back(edit self, id: Int, bar: Size, member: Int) {
+  proved require @begun.has(id)
+  claim @is_only_reloaded(old self)
+
   var stations = @plan(id)
   for at, edit station in stations {
     if at != bar and not station.has_turn_for(member) { continue }
@@ -911,7 +1090,7 @@ pub fn Book.move_lifter(edit self, id: Int, member: Int, destination: Destinatio
   claim if (old self).plan(id) returns before and @plan(id) returns now {
     moves.others_are_no_lighter(now, before, member)
   } by {
-    loads_are_kept(old self, self, id, member)
+    loads_are_kept((old self).plan(id), self, id, member)
   }
 
   var stations = @plan(id)
@@ -948,69 +1127,80 @@ pub fn Book.move_lifter(edit self, id: Int, member: Int, destination: Destinatio
 
   before = stations
   moves.move_sets(edit stations, member, to, @gym.pairs())
+  spec seated = stations
   stripping.share_out(edit stations, before, @gym.pairs())
 
   spec moved = stations
-  prove floor.kits_fit(moved, @gym.pairs()) and floor.nothing_is_lent(moved, @gym.pairs())
   @keep_turns_without_a_best(id, edit stations)
   proof floor.same_plates_fit(stations, moved, @gym.pairs())
-  prove every at, was in planned {
-    if not was.is_gone { floor.is_still_owned(stations, at, @gym.bars) }
-  } by {
-    prove stations[..at].count(other => other.bar == was.bar)
-      == planned[..at].count(other => other.bar == was.bar)
+  prove stations.size == seated.size and every at, station in stations {
+    every lifter: Int, number: Int {
+      if @is_planned(id, lifter, number) {
+        station.waiting(lifter, number) == seated[at].waiting(lifter, number)
+      }
+    }
   }
 
   prove every at, was in planned { moves.serves_the_others(stations[at], was, member) }
   @begun[id] = stations
+  proof others_can_be_given(planned, @begun[id], self, id, member, @gym.pairs())
   proof still_shown(old self, self)
   to
 }
 
-// Planning the session again gives each of the others at least what her bar's kit can.
-proof fn loads_are_kept(before: Book, after: Book, id: Int, member: Int) {
-  require before.plan(id) returns _, after.plan(id) returns _
-  require identical(after, Book { ..before, begun: after.begun }), after.begun.has(id)
-  require floor.kits_fit(after.begun[id], after.gym.pairs())
-  require floor.nothing_is_lent(after.begun[id], after.gym.pairs())
-  require before.plan(id).size <= after.begun[id].size
-  require every at, was in before.plan(id) {
-    after.begun[id][at].bar == was.bar
-      and (was.is_gone or floor.is_still_owned(after.begun[id], at, after.gym.bars))
-      and moves.serves_the_others(after.begun[id][at], was, member)
-  }
-
-  claim moves.others_are_no_lighter(after.plan(id), before.plan(id), member)
-
-  (planned, now) = (before.plan(id), after.plan(id))
-  prove planned.size <= now.size
-  prove every bar in 0..planned.size {
-    every turn in planned[bar].queue {
-      if turn.set.member != member and turn.stack is not none {
-        moves.is_no_lighter(now[bar], turn)
-      }
-    }
-  } by {
-    prove before.is_current(id, turn.set) and after.is_current(id, turn.set)
-    moves.closest_is_no_lighter(now, bar, after.begun[id][bar], turn, after.gym.pairs())
-  }
-}
-
 // The plan leaves out a member who has lost her best, but her turns still wait for a new one.
 fn Book.keep_turns_without_a_best(self, id: Int, edit stations: List<Station>) {
+  proved require @begun.has(id)
   claim floor.differ_only_in_turns(stations, old stations)
   claim every at, station in stations {
     every member: Int, number: Int {
-      if @is_planned(id, member, number) {
-        station.waiting(member, number) == (old stations)[at].waiting(member, number)
-      }
+      station.waiting(member, number)
+        == (old stations)[at].waiting(member, number)
+          + if at < @begun[id].size and not @is_planned(id, member, number) {
+            @begun[id][at].waiting(member, number)
+          } else {
+            0
+          }
     }
   }
 
-  lift = @session(id).lift
+  claim every at, station in stations {
+    every was: Turn {
+      if (old stations)[at].can_match(was) { station.can_match(was) }
+    }
+  }
+
+  session = @session(id)
+  sets = session.blocks.sum(block => Int(block.sets))
   for at, was in @begun[id] {
-    for turn in was.queue {
-      if @best(turn.set.member, lift) is none { stations[at].put_back(turn) }
+    invariant every bar, station in stations {
+      every member: Int, number: Int {
+        station.waiting(member, number)
+          == (old stations)[bar].waiting(member, number)
+            + if bar < at and not @is_planned(id, member, number) {
+              @begun[id][bar].waiting(member, number)
+            } else {
+              0
+            }
+      }
+    }
+
+    spec so_far = stations
+    for done, turn in was.queue {
+      invariant stations.size == so_far.size and every bar, station in stations {
+        every member: Int, number: Int {
+          station.waiting(member, number)
+            == so_far[bar].waiting(member, number)
+              + if bar == at and not @is_planned(id, member, number) {
+                was.queue[..done].count(earlier => is_named(earlier.set, member, number))
+              } else {
+                0
+              }
+        }
+      }
+
+      is_planned = @best(turn.set.member, session.lift) is not none and 1 <= turn.set.number <= sets
+      if not is_planned { stations[at].put_back(turn) }
     }
   }
 }

@@ -2,7 +2,10 @@
 import ./plates { Pile, is_part_of, one_end }
 import ./seating
 import ./sharing { Demand }
-import ./station { Station, WorkSet, copies, has_same_bar, has_turns_for, is_named, serves }
+import ./station {
+  Station, WorkSet, copies, has_same_bar, has_same_sets, has_turns_for, is_named, is_reloaded,
+  serves,
+}
 import ./units { Grams }
 
 pub spec fn kits_fit(stations: [Station], stock: [Grams]) -> Bool {
@@ -18,6 +21,21 @@ pub spec fn nothing_is_lent(stations: [Station], stock: [Grams]) -> Bool {
     stations.sum(station => station.ties_up(plate))
       <= max(stock.count_of(plate), stations.sum(station => station.holds(plate)))
   }
+}
+
+pub spec fn is_within(stations: [Station], stock: [Grams]) -> Bool {
+  kits_fit(stations, stock) and nothing_is_lent(stations, stock)
+}
+
+pub spec fn have_same_sets(now: [Station], before: [Station]) -> Bool {
+  now.size == before.size and every at, station in now {
+    has_same_sets(station, before[at]) and station.bar == before[at].bar
+  }
+}
+
+// Only plates and the order of turns have changed, and no load is lighter.
+pub spec fn are_reloaded(now: [Station], before: [Station]) -> Bool {
+  now.size == before.size and every at, station in now { is_reloaded(station, before[at]) }
 }
 
 // The stack needs only the bar's own kit, and plates that no other bar has in its kit or on it.
@@ -135,6 +153,14 @@ pub spec fn is_still_owned(stations: [Station], at: Int, bars: [Grams]) -> Bool 
   0 <= at < stations.size
     and stations[..at].count(other => other.bar == stations[at].bar)
       < bars.count_of(stations[at].bar)
+}
+
+pub proof fn same_bars_are_owned(now: [Station], before: [Station], bars: [Grams], at: Int) {
+  require 0 <= at < before.size <= now.size, every bar, was in before { now[bar].bar == was.bar }
+  claim is_still_owned(now, at, bars) == is_still_owned(before, at, bars)
+
+  prove now[..at].count(other => other.bar == before[at].bar)
+    == before[..at].count(other => other.bar == before[at].bar)
 }
 
 // Planning the session again would take away no bar that it has.
@@ -281,7 +307,18 @@ pub fn resume(begun: [Station], sets: [WorkSet], stock: [Grams]) -> List<Station
 
 // The same, for a plan whose targets are up to date, and which has given up some plates.
 pub fn share_spare_plates(stations: [Station], stock: [Grams]) -> List<Station> {
-  supply(within_stock(stations, stock), stations.map(station => station.sets_to_come()), stock)
+  claim is_within(result, stock)
+  claim if is_within(stations, stock) { are_reloaded(result, stations) }
+
+  shared =
+    supply(within_stock(stations, stock), stations.map(station => station.sets_to_come()), stock)
+  prove every at in 0..shared.size {
+    if is_within(stations, stock) { is_reloaded(shared[at], stations[at]) }
+  } by {
+    station.closest_turns_match(shared[at], stations[at], stations[at].kit)
+  }
+
+  shared
 }
 
 pub spec fn same_bars_and_records(now: [Station], before: [Station]) -> Bool {
@@ -364,6 +401,8 @@ pub fn free_for(stations: [Station], at: Size, stock: [Grams]) -> Pile {
 }
 
 pub fn plates_fit(stations: [Station], stock: [Grams]) -> Bool {
+  claim result == is_within(stations, stock)
+
   plates.can_build(all_kits(stations), stock)
     and plates.can_build(
       all_tied_up(stations),
@@ -414,6 +453,12 @@ fn supply(before: [Station], wanted: [List<WorkSet>], stock: [Grams]) -> List<St
     serves(station, wanted[at]) and has_turns_for(station, wanted[at])
   }
 
+  claim every at, station in result {
+    every set in wanted[at] {
+      any turn in station.queue { turn.set == set }
+    }
+  }
+
   claim every station in result { wastes_nothing(station, result, stock) }
 
   spare = spare_plates(before, stock)
@@ -441,6 +486,12 @@ fn supply(before: [Station], wanted: [List<WorkSet>], stock: [Grams]) -> List<St
     invariant nothing_is_lent(stations, stock)
     invariant every earlier in 0..at { serves(stations[earlier], wanted[earlier]) }
     invariant every earlier in 0..at { has_turns_for(stations[earlier], wanted[earlier]) }
+    invariant every earlier in 0..at {
+      every set in wanted[earlier] {
+        any turn in stations[earlier].queue { turn.set == set }
+      }
+    }
+
     invariant every station in stations { keeps_its_plates(station, stations, stock) }
     invariant every earlier in 0..at { wastes_nothing(stations[earlier], stations, stock) }
 

@@ -29,8 +29,8 @@ pub spec fn is_remembered(now: Station, before: Station, member: Int, is_hers: B
 }
 
 pub spec fn serves_the_others(now: Station, before: Station, member: Int) -> Bool {
-  every turn in before.queue {
-    if turn.set.member != member and can_be_lifted(turn, before, before.kit) { now.can_match(turn) }
+  every turn: Turn {
+    if turn.set.member != member and before.can_match(turn) { now.can_match(turn) }
   }
 }
 
@@ -51,26 +51,6 @@ pub spec fn others_are_no_lighter(now: [Station], before: [Station], member: Int
   before.size <= now.size and every bar, was in before {
     every turn in was.queue { turn.set.member == member or is_no_lighter(now[bar], turn) }
   }
-}
-
-pub proof fn closest_is_no_lighter(
-  now: [Station],
-  bar: Int,
-  saved: Station,
-  was: Turn,
-  stock: [Grams],
-) {
-  require 0 <= bar < now.size, not now[bar].is_gone, now[bar].bar == saved.bar, was.bar == saved.bar
-  require saved.can_match(was), plates.is_part_of(saved.kit, now[bar].kit)
-  require floor.wastes_nothing(now[bar], now, stock)
-  require every turn in now[bar].queue {
-    can_be_lifted(turn, now[bar], now[bar].kit)
-      and if is_named(turn.set, was.set.member, was.set.number) {
-        turn.set.target == was.set.target
-      }
-  }
-
-  claim is_no_lighter(now[bar], was)
 }
 
 // Puts all her sets to come on the bar at `to`. It's loaded here, and not left to `floor.resume`,
@@ -98,8 +78,7 @@ pub fn move_sets(edit stations: List<Station>, member: Int, to: Size, stock: [Gr
   }
 
   // No plate is counted twice, and everyone else's bar can still give her the load that she had.
-  claim if floor.kits_fit(old stations, stock) { floor.kits_fit(stations, stock) }
-  claim if floor.nothing_is_lent(old stations, stock) { floor.nothing_is_lent(stations, stock) }
+  claim if floor.is_within(old stations, stock) { floor.is_within(stations, stock) }
   claim every at, was in old stations { serves_the_others(stations[at], was, member) }
 
   from = stations.find_where(station => station.has_turn_for(member))
@@ -157,6 +136,9 @@ fn reorder_old_bar(
   sets: [WorkSet],
   stock: [Grams],
 ) {
+  claim if floor.is_within(old stations, stock) { floor.is_within(stations, stock) }
+  claim floor.are_reloaded(stations, old stations)
+
   var reordered = copy stations
   reordered[from].reorder()
   if stripping.best_reach(reordered, to, sets, stock)

@@ -135,14 +135,50 @@ pub spec fn is_rounded_closely(turn: Turn, bar: Int, available: [Grams]) -> Bool
   if turn.stack is some(stack) { is_closest(stack, available, turn.set.target - bar) }
 }
 
-// The kit can load the bar for that turn's set at least as heavily as the turn does.
-pub spec fn Station.can_match(self, turn: Turn) -> Bool {
-  if turn.stack is some(stack) {
-    any other: Pile {
-      is_part_of(other, @kit)
-        and plates.one_end(stack) <= plates.one_end(other)
-        and @bar + 2 * plates.one_end(other) <= turn.set.target
+// If that turn has a load, its set has a turn here that's at least as heavy, from the kit.
+pub spec fn Station.can_match(self, was: Turn) -> Bool {
+  if was.stack is some(had) {
+    any turn in @queue {
+      turn.set == was.set
+        and can_be_lifted(turn, self, @kit)
+        and turn.stack is some(stack)
+        and plates.one_end(had) <= plates.one_end(stack)
     }
+  }
+}
+
+// It has the same records and the same sets to come, whatever their plates and their order.
+pub spec fn has_same_sets(now: Station, before: Station) -> Bool {
+  now.done == before.done
+    and now.moved_here == before.moved_here
+    and every member: Int, number: Int {
+      now.waiting(member, number) == before.waiting(member, number)
+    }
+}
+
+// Only its plates and its order have changed, and no load is lighter.
+pub spec fn is_reloaded(now: Station, before: Station) -> Bool {
+  has_same_sets(now, before)
+    and now.bar == before.bar
+    and now.is_gone == before.is_gone
+    and every was: Turn {
+      if before.can_match(was) { now.can_match(was) }
+    }
+}
+
+// Turns that come as close as they can, with all that the kit had, are no lighter than they were.
+pub proof fn closest_turns_match(now: Station, before: Station, available: [Grams]) {
+  require now.bar == before.bar, now.is_gone == before.is_gone, is_part_of(before.kit, available)
+  require every had in before.queue {
+    any turn in now.queue {
+      turn.set == had.set
+        and can_be_lifted(turn, now, now.kit)
+        and is_rounded_closely(turn, now.bar, available)
+    }
+  }
+
+  claim every was: Turn {
+    if before.can_match(was) { now.can_match(was) }
   }
 }
 
@@ -185,10 +221,17 @@ pub fn Record.stack_loaded(self) -> Pile? {
 // The stack of the latest set that was lifted on the bar. It stays on until the next one is loaded,
 // or the bar is stripped.
 pub spec fn left_on_bar(done: [Record], strips: [Size]) -> [Grams] {
-  if strips.any(after => after == done.size) { return [] }
+  if strips.any(after => after >= done.size) { return [] }
   last = done.last() else return []
   if last.outcome is not :skipped and last.turn.stack is some(stack) { return stack }
   left_on_bar(done[..done.size - 1], strips)
+}
+
+pub proof fn skips_leave_the_bar(done: [Record], skips: [Record], strips: [Size]) {
+  require every record in skips { record.outcome is :skipped }
+  claim left_on_bar(done + skips, strips) == left_on_bar(done, strips)
+
+  if skips.size > 0 { skips_leave_the_bar(done, skips[..skips.size - 1], strips) }
 }
 
 // How many pairs of this plate are on the bar.
@@ -202,7 +245,7 @@ pub fn Station.on_bar(self) -> Pile {
   claim result == left_on_bar(@done, @strips)
 
   for at, record in reverse @done {
-    if @strips.has(at + 1) { return [] }
+    if @strips.any(after => after > at) { return [] }
     if record.stack_loaded() is some(stack) { return stack }
   }
 
@@ -245,12 +288,26 @@ pub fn Station.has_turn_for(self, member: Int) -> Bool {
   @queue.any(turn => turn.set.member == member)
 }
 
-pub fn Station.sets_to_come(self) -> List<WorkSet> { @queue.map(turn => turn.set) }
+pub fn Station.sets_to_come(self) -> List<WorkSet> {
+  claim has_turns_for(self, result)
+  claim every turn in @queue { result.has(turn.set) }
+  claim every set in result {
+    any turn in @queue { turn.set == set }
+  }
+
+  @queue.map(turn => turn.set)
+}
 
 // Whether the queue holds exactly these sets, each can be lifted as it stands, and none would come
 // closer to its target with the plates in `offered`.
 pub fn Station.is_loaded_for(self, sets: [WorkSet], offered: [Grams]) -> Bool {
   claim if result { serves(self, sets) and has_turns_for(self, sets) }
+  claim if result {
+    every set in sets {
+      any turn in @queue { turn.set == set }
+    }
+  }
+
   claim if result {
     every turn in @queue { is_rounded_closely(turn, @bar, @kit + offered) }
   }
@@ -296,10 +353,27 @@ fn Station.could_come_closer(self, available: [Grams]) -> Bool {
   false
 }
 
+// Brings its own sets closer, if the plates in `offered` can.
+pub fn Station.come_closer(edit self, offered: [Grams]) {
+  claim is_reloaded(self, old self) and @strips == old @strips by {
+    closest_turns_match(self, old self, old @kit + offered)
+  }
+
+  claim every plate: Grams {
+    @kit.count_of(plate) <= (old @kit).count_of(plate) + offered.count_of(plate)
+  }
+
+  @catch_up(@sets_to_come(), offered)
+}
+
 // Loads the bar for `sets`, unless it's ready for them. It may add plates from `offered` to its
 // kit.
 pub fn Station.catch_up(edit self, sets: [WorkSet], offered: [Grams]) {
   claim serves(self, sets) and has_turns_for(self, sets)
+  claim every set in sets {
+    any turn in @queue { turn.set == set }
+  }
+
   claim every turn in @queue { is_rounded_closely(turn, @bar, old @kit + offered) }
   claim every plate: Grams {
     (old @kit).count_of(plate)
@@ -454,6 +528,10 @@ pub fn Station.remove_record(edit self, at: Size) -> Record {
 
 // Returns a turn to the queue, at the front of its round.
 pub fn Station.put_back(edit self, turn: Turn) {
+  claim every was: Turn {
+    if (old self).can_match(was) { @can_match(was) }
+  }
+
   claim identical(self, Station { ..old self, queue: @queue })
   claim every member: Int, number: Int {
     @waiting(member, number)
@@ -466,7 +544,27 @@ pub fn Station.put_back(edit self, turn: Turn) {
 
 // Records each of her turns as skipped, and gives up the plates that only she needed.
 pub fn Station.skip_sets_of(edit self, member: Int) {
+  claim @done
+    == old @done + (old @queue)
+      .filter(turn => turn.set.member == member)
+      .map(turn => Record { turn, outcome: :skipped })
+  claim has_same_bar(self, old self) and is_part_of(@kit, old @kit)
+  claim every lifter: Int, number: Int {
+    @turns(lifter, number) == (old self).turns(lifter, number)
+  }
+
+  claim every plate: Grams { @holds(plate) == (old self).holds(plate) }
+  claim every lifter: Int, number: Int {
+    @waiting(lifter, number)
+      == if lifter == member { 0 } else { (old self).waiting(lifter, number) }
+  }
+
+  claim every was: Turn {
+    if was.set.member != member and (old self).can_match(was) { @can_match(was) }
+  }
+
   hers = @queue.filter(turn => turn.set.member == member)
+  proof skips_leave_the_bar(@done, hers.map(turn => turn.recorded_as(:skipped)), @strips)
   @done.append(hers.map(turn => turn.recorded_as(:skipped)))
   @queue.retain(turn => turn.set.member != member)
   @was_left = true
@@ -476,6 +574,8 @@ pub fn Station.skip_sets_of(edit self, member: Int) {
 
 // Puts the turns in the order that their sets have in `former`.
 pub fn Station.order_like(edit self, former: [Turn]) {
+  claim identical(self, Station { ..old self, queue: @queue }) and is_reloaded(self, old self)
+
   var places = Map<(Int, Int), Int>()
   for at, turn in former { places[(turn.set.member, turn.set.number)] = at }
   @queue.sort_by(turn => places[(turn.set.member, turn.set.number)])
@@ -483,6 +583,10 @@ pub fn Station.order_like(edit self, former: [Turn]) {
 
 // Puts the turns in order again, but only if fewer of them then come without a rest.
 pub fn Station.rest_better(edit self) {
+  claim identical(self, Station { ..old self, queue: @queue }) and is_reloaded(self, old self) by {
+    if @queue != old @queue { closest_turns_match(self, old self, @kit) }
+  }
+
   reordered = @turns_for(@sets_to_come(), @kit)
   if @turns_without_rest(reordered) < @turns_without_rest(@queue) { @queue = reordered }
 }
@@ -509,6 +613,8 @@ pub fn Station.free_unneeded_plates(edit self) {
     if turn.stack is some(stack) and is_part_of(stack, old @kit) { is_part_of(stack, @kit) }
   }
 
+  claim is_reloaded(self, old self)
+
   var needed = @on_bar()
   for at, turn in @queue {
     invariant every earlier in @queue[..at] {
@@ -523,21 +629,46 @@ pub fn Station.free_unneeded_plates(edit self) {
 
 // Empties the bar, which then keeps only the plates of its turns to come.
 pub fn Station.strip(edit self) {
+  claim is_reloaded(self, old self)
+
   @strips.push(@done.size)
   @free_unneeded_plates()
 }
 
 // Loads the bar from `pile` in place of its kit. It's stripped if that lacks a plate that's on it.
 pub fn Station.exchange_kit(edit self, pile: [Grams]) {
+  claim has_same_sets(self, old self) and @bar == old @bar and @is_gone == old @is_gone
+  claim every turn in @queue { can_be_lifted(turn, self, @kit) }
+
   if not plates.can_build(plates.in_both(@on_bar(), @kit), pile) { @strips.push(@done.size) }
   @kit = plates.heaviest_first(pile)
   @catch_up(@sets_to_come(), [])
   @free_unneeded_plates()
 }
 
+// Whether each set that had a load at `before` has one here that's at least as heavy.
+pub fn Station.is_no_lighter_than(self, before: Station) -> Bool {
+  proved require every turn in @queue { can_be_lifted(turn, self, @kit) }
+  claim if result {
+    every was: Turn {
+      if before.can_match(was) { @can_match(was) }
+    }
+  }
+
+  before.queue.all(was => {
+    had = was.stack else return true
+    @queue.any(
+      turn => turn.set == was.set
+        and turn.stack is some(stack)
+        and plates.weight(had) <= plates.weight(stack)
+    )
+  })
+}
+
 // Removes her turns and the plates that only she needed, and returns her sets.
 pub fn Station.see_off(edit self, member: Int) -> List<WorkSet> {
   claim @done == old @done and @bar == old @bar and @is_gone == old @is_gone
+  claim @strips == old @strips
   claim every lifter: Int {
     @moved_here.has(lifter) == (lifter != member and (old @moved_here).has(lifter))
   }
@@ -553,8 +684,8 @@ pub fn Station.see_off(edit self, member: Int) -> List<WorkSet> {
   }
 
   claim is_part_of(@kit, old @kit)
-  claim every turn in old @queue {
-    if turn.set.member != member and can_be_lifted(turn, old self, old @kit) { @can_match(turn) }
+  claim every was: Turn {
+    if was.set.member != member and (old self).can_match(was) { @can_match(was) }
   }
 
   @moved_here.retain(other => other != member)
@@ -569,24 +700,17 @@ pub fn Station.see_off(edit self, member: Int) -> List<WorkSet> {
 // Puts the turns in order again, with no plates but its own, and gives up any that it then doesn't
 // need.
 pub fn Station.reorder(edit self) {
+  claim is_reloaded(self, old self) and @strips == old @strips and is_part_of(@kit, old @kit)
+
   @load(@sets_to_come(), @kit)
+  proof closest_turns_match(self, old self, old @kit)
   @free_unneeded_plates()
-}
-
-proof fn closest_turn_matches(station: Station, was: Turn, available: [Grams]) {
-  require can_be_lifted(was, station, available)
-  require any turn in station.queue {
-    turn.set == was.set
-      and can_be_lifted(turn, station, station.kit)
-      and is_rounded_closely(turn, station.bar, available)
-  }
-
-  claim station.can_match(was)
 }
 
 // Loads the bar for her sets as well as its own. It may add plates from `offered` to its kit.
 pub fn Station.take_in(edit self, member: Int, sets: [WorkSet], offered: [Grams]) {
   claim @done == old @done and @bar == old @bar and @is_gone == old @is_gone
+  claim @strips == old @strips
   claim @moved_here == old @moved_here + [member]
   claim every lifter: Int, number: Int {
     @waiting(lifter, number) == (old self).waiting(lifter, number) + copies(sets, lifter, number)
@@ -596,6 +720,12 @@ pub fn Station.take_in(edit self, member: Int, sets: [WorkSet], offered: [Grams]
     (old @kit).count_of(plate)
       <= @kit.count_of(plate)
       <= (old @kit).count_of(plate) + offered.count_of(plate)
+  }
+
+  claim every was: Turn {
+    if (old self).can_match(was) { @can_match(was) }
+  } by {
+    closest_turns_match(self, old self, old @kit + offered)
   }
 
   @moved_here.push(member)

@@ -2,7 +2,7 @@
 //
 // Those that are on her old bar stay in its kit until a load would come closer for them, so that
 // it's never stripped for nothing.
-import ./floor
+import ./floor { are_reloaded, is_within }
 import ./plates
 import ./station { Source, Station, WorkSet }
 import ./sums { Sums }
@@ -11,13 +11,20 @@ import ./units { Grams }
 // Shares out the spare plates and those left behind, until no load would come closer. `before` is
 // the plan that the coach last saw.
 pub fn share_out(edit stations: List<Station>, before: [Station], stock: [Grams]) {
+  proved require is_within(stations, stock)
+  claim is_within(stations, stock) and are_reloaded(stations, old stations)
+
   loop {
+    invariant is_within(stations, stock) and are_reloaded(stations, old stations)
+
     were = copy stations
     for at in 0..stations.size {
+      invariant is_within(stations, stock) and are_reloaded(stations, old stations)
+
       sets = stations[at].sets_to_come()
       if not free_plates_for(edit stations, at, sets, stock) { continue }
       spare = floor.spare_plates(stations, stock)
-      stations[at].catch_up(sets, spare)
+      stations[at].come_closer(spare)
     }
 
     stations = floor.share_spare_plates(stations, stock)
@@ -37,6 +44,8 @@ pub fn free_plates_for(
   stock: [Grams],
 ) -> Bool {
   require to < stations.size
+  claim if is_within(old stations, stock) { is_within(stations, stock) }
+  claim are_reloaded(stations, old stations)
 
   left = bars_left(stations, to)
   if left.is_empty() { return false }
@@ -62,6 +71,8 @@ fn bars_left(stations: [Station], to: Size) -> List<Size> {
 
 // The bars at `left` give up the plates that they don't need, and those at `stripped` come off.
 fn released(stations: [Station], left: [Size], stripped: [Size]) -> List<Station> {
+  claim are_reloaded(result, stations)
+
   var all = copy stations
   for at, edit station in all {
     if stripped.has(at) { station.strip() } else if left.has(at) { station.free_unneeded_plates() }
@@ -88,6 +99,9 @@ pub fn best_reach(stations: [Station], at: Size, sets: [WorkSet], stock: [Grams]
 
 // A bar may have been stripped for a load that has since found better plates.
 fn cancel_needless_strips(edit stations: List<Station>, before: [Station], stock: [Grams]) {
+  claim if is_within(old stations, stock) { is_within(stations, stock) }
+  claim are_reloaded(stations, old stations)
+
   for bar, was in before {
     if stations[bar].strips == was.strips { continue }
     var kept = copy stations
@@ -99,6 +113,10 @@ fn cancel_needless_strips(edit stations: List<Station>, before: [Station], stock
 
 // Tells each bar which of its new plates were on one that has been stripped since `before`.
 fn note_sources(edit stations: List<Station>, before: [Station]) {
+  claim stations.size == (old stations).size and every at, station in stations {
+    identical(station, Station { ..(old stations)[at], sources: station.sources })
+  }
+
   var gained = List.filled_by(before.size, at => plates.without(stations[at].kit, before[at].kit))
   for bar, was in before {
     if stations[bar].strips == was.strips { continue }

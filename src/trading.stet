@@ -2,9 +2,9 @@
 //
 // It picks the stack that she'd like, and sees whether both bars can keep their loads with the
 // rest. That's quick, but it tries only one way to divide the rest, and never three bars at once.
-import ./floor
+import ./floor { are_reloaded, is_within }
 import ./plates { Pile }
-import ./station { Station, Turn }
+import ./station { Station, Turn, is_reloaded }
 import ./sums { Sums }
 import ./units { Grams }
 
@@ -19,14 +19,17 @@ type Side { kit: [Grams], needs: List<Need>, kept: Pile }
 
 // Returns whether any plates were traded.
 pub fn trade_for(edit stations: List<Station>, member: Int, stock: [Grams]) -> Bool {
+  claim if is_within(old stations, stock) { is_within(stations, stock) }
+  claim are_reloaded(stations, old stations)
+
   bar = stations.find_where(station => station.has_turn_for(member)) else return false
   var has_traded = false
 
   // This ends, since each trade makes a load heavier and none lighter.
   while next_trade(stations, bar, member, stock) is some(trade) {
     var traded = copy stations
-    traded[bar].exchange_kit(trade.mine)
-    traded[trade.other].exchange_kit(trade.theirs)
+    give(edit traded[bar], trade.mine)
+    give(edit traded[trade.other], trade.theirs)
 
     // That's possible only while the bars hold more of a plate than the gym owns.
     if not floor.plates_fit(traded, stock) { break }
@@ -34,6 +37,14 @@ pub fn trade_for(edit stations: List<Station>, member: Int, stock: [Grams]) -> B
   }
 
   has_traded
+}
+
+fn give(edit station: Station, pile: [Grams]) {
+  claim is_reloaded(station, old station)
+
+  before = copy station
+  station.exchange_kit(pile)
+  if not station.is_no_lighter_than(before) { panic("a trade made a load lighter") }
 }
 
 fn is_far_under(turn: Turn) -> Bool {
