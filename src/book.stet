@@ -116,13 +116,24 @@ pub fn Book.has_valid_ids(self) -> Bool {
 }
 
 pub fn Book.set_gym(edit self, take gym: Gym) {
+  // The harm: adding plates gives nobody a lighter load.
+  claim if plates.is_part_of((old @gym).pairs(), @gym.pairs()) {
+    every id: Int {
+      if (old self).plan(id) returns planned and @plan(id) returns now {
+        @lightens_nobody(old self, id, planned, now)
+      }
+    }
+  }
+
   @keep_plans()
+  spec kept = self
   @gym = gym
   spec edited = self
   @settle_bars()
   spec settled = self
   @share_left_plates()
   proof only_lost_bars_change(old @begun, edited.begun, settled.begun, @begun, @gym.bars)
+  proof edit_keeps_loads(old self, kept, edited, settled, self)
 }
 
 // The begun sessions that have turns to come.
@@ -249,11 +260,24 @@ spec fn only_lost_bars_changed(
   }
 }
 
+// Each begun session has only changed bars, and has lost none that the gym still owns.
+spec fn Book.has_settled(self, before: Book) -> Bool {
+  every id, stations in @begun {
+    before.begun.get(id) is some(were)
+      and floor.differ_only_in_bars(stations, were)
+      and floor.keeps_its_bars(stations, @gym.bars)
+      and every at, station in stations {
+        not (station.is_gone and floor.is_still_owned(were, at, @gym.bars))
+      }
+  }
+}
+
 // Stores the bars that `plan` would choose, so that it can't choose others later. Call it whenever
 // a begun session may have come to need a bar, or to find one free.
 pub fn Book.settle_bars(edit self) {
   claim only_lost_bars_changed(@begun, old @begun, @gym.bars)
   claim identical(self, Book { ..old self, begun: @begun })
+  claim @has_settled(old self)
 
   ids = @begun.keys()
   for done, id in ids {
@@ -310,6 +334,15 @@ pub fn Book.save_member(
     }
   }
 
+  // Nor does it give anyone a lighter load for the same target.
+  claim if succeeds {
+    every session: Int {
+      if (old self).plan(session) returns planned and @plan(session) returns now {
+        @lightens_nobody(old self, session, planned, now)
+      }
+    }
+  }
+
   if id is some(known) and @session_needing_more(known, weights) is some(session) {
     fail BestInUse { session }
   }
@@ -362,6 +395,7 @@ pub fn Book.save_member(
   @share_left_plates()
   proof reloading_keeps_turns(settled, self)
   proof only_lost_bars_change(old @begun, edited.begun, settled.begun, @begun, @gym.bars)
+  proof edit_keeps_loads(old self, kept, edited, settled, self)
   member_id
 }
 
@@ -841,6 +875,13 @@ pub fn Book.record(edit self, id: Int, bar: Size, turn: Size, report: Report) {
   claim @records(id, bar).last() is some(added)
     and @is_readjusted(old self, id, added.turn.set, none, added.outcome)
 
+  // The harm: while the gym owns all that's on the bars, nobody else gets a lighter load.
+  claim if (old self).plan(id) returns planned and @plan(id) returns now {
+    if floor.owns_what_is_loaded(planned, @gym.pairs()) {
+      moves.others_are_no_lighter(now, planned, planned[bar].queue[turn].set.member)
+    }
+  }
+
   claim identical(self, Book { ..old self, members: @members, begun: @begun })
 
   var stations = @plan(id)
@@ -849,12 +890,28 @@ pub fn Book.record(edit self, id: Int, bar: Size, turn: Size, report: Report) {
   @begun[id] = stations
   proof other_rises_stay_backed(old self, self, id, added.turn.set.member)
   spec recorded = self
+  prove if floor.owns_what_is_loaded((old self).plan(id), @gym.pairs()) {
+    floor.is_within(@begun[id], @gym.pairs())
+  } by {
+    floor.loading_a_bar_fits(@begun[id], (old self).plan(id), @gym.pairs())
+  }
+
+  prove every at, was in (old self).plan(id) {
+    moves.serves_the_others(@begun[id][at], was, added.turn.set.member)
+  }
+
   prove has_same_turns(@begun[id], (old self).plan(id))
     and has_same_bars(@begun[id], (old self).plan(id))
   @readjust(id, added.turn.set, none, added.outcome)
+  spec readjusted = self
   prove @is_readjusted(old self, id, added.turn.set, none, added.outcome)
   if added.outcome is :missed { @trade_after_miss(id, added.turn.set.member) }
   proof same_sets_keep_turns(@begun[id], recorded.begun[id], (old self).plan(id))
+  prove if floor.owns_what_is_loaded((old self).plan(id), @gym.pairs()) and @plan(id) returns now {
+    moves.others_are_no_lighter(now, (old self).plan(id), added.turn.set.member)
+  } by {
+    record_keeps_loads(old self, recorded, readjusted, self, id, added.turn.set.member)
+  }
 }
 
 fn Book.trade_after_miss(edit self, id: Int, member: Int) {

@@ -27,6 +27,12 @@ pub spec fn is_within(stations: [Station], stock: [Grams]) -> Bool {
   kits_fit(stations, stock) and nothing_is_lent(stations, stock)
 }
 
+pub spec fn owns_what_is_loaded(stations: [Station], stock: [Grams]) -> Bool {
+  every plate: Grams {
+    stations.sum(station => station.holds(plate)) <= stock.count_of(plate)
+  }
+}
+
 pub spec fn have_same_sets(now: [Station], before: [Station]) -> Bool {
   now.size == before.size and every at, station in now {
     has_same_sets(station, before[at]) and station.bar == before[at].bar
@@ -113,6 +119,21 @@ pub proof fn same_plates_fit(now: [Station], before: [Station], stock: [Grams]) 
 
   prove every plate: Grams {
     now.sum(station => station.holds(plate)) == before.sum(station => station.holds(plate))
+  }
+}
+
+// A set that's lifted comes from its bar's kit, so it ties up no more than was.
+pub proof fn loading_a_bar_fits(now: [Station], before: [Station], stock: [Grams]) {
+  require now.size == before.size, is_within(before, stock), owns_what_is_loaded(before, stock)
+  require every at, station in now {
+    station.kit == before[at].kit
+      and every plate: Grams { station.ties_up(plate) <= before[at].ties_up(plate) }
+  }
+
+  claim is_within(now, stock)
+
+  prove every plate: Grams {
+    now.sum(station => station.ties_up(plate)) <= before.sum(station => station.ties_up(plate))
   }
 }
 

@@ -216,3 +216,121 @@ proof fn same_sets_keep_turns(now: [Station], saved: [Station], planned: [Statio
     has_same_bars(saved, planned)
   claim has_same_turns(now, planned) and has_same_bars(now, planned)
 }
+
+// Each set of a begun session that has the same target, on a bar that the gym owned and still owns.
+spec fn Book.lightens_nobody(
+  self,
+  before: Book,
+  id: Int,
+  planned: [Station],
+  now: [Station],
+) -> Bool {
+  every bar, station in planned {
+    every turn in station.queue {
+      if @keeps_bar(before, id, bar) and @is_current(id, turn.set) {
+        bar < now.size and moves.is_no_lighter(now[bar], turn)
+      }
+    }
+  }
+}
+
+spec fn Book.keeps_bar(self, before: Book, id: Int, bar: Int) -> Bool {
+  before.begun.get(id) is some(saved)
+    and floor.is_still_owned(saved, bar, before.gym.bars)
+    and floor.is_still_owned(saved, bar, @gym.bars)
+}
+
+// The books are those before an edit, and after each of its steps.
+proof fn edit_keeps_loads(before: Book, kept: Book, edited: Book, settled: Book, after: Book) {
+  require before.gym.pairs() returns _, after.gym.pairs() returns _
+  require kept.is_only_reloaded(before), identical(edited.begun, kept.begun)
+  require every id: Int, bar: Int, was: Turn {
+    if before.plan(id) returns planned and before.shows(id, planned, bar, was) {
+      kept.can_give(id, bar, was, before.gym.pairs())
+    }
+  }
+
+  require identical(settled, Book { ..edited, begun: settled.begun })
+  require only_lost_bars_changed(settled.begun, edited.begun, edited.gym.bars)
+  require settled.has_settled(edited)
+  require after.is_only_reloaded(settled), after.gives_as_much(settled, after.gym.pairs())
+  claim if plates.is_part_of(before.gym.pairs(), after.gym.pairs()) {
+    every id: Int {
+      if before.plan(id) returns planned and after.plan(id) returns now {
+        after.lightens_nobody(before, id, planned, now)
+      }
+    }
+  }
+
+  prove every id: Int, bar: Int, was: Turn {
+    if plates.is_part_of(before.gym.pairs(), after.gym.pairs())
+        and before.plan(id) returns planned
+        and after.plan(id) returns now
+        and 0 <= bar < planned.size
+        and planned[bar].queue.has(was)
+        and was.stack is not none
+        and after.keeps_bar(before, id, bar)
+        and after.is_current(id, was.set) {
+      bar < now.size and moves.is_no_lighter(now[bar], was)
+    }
+  } by {
+    prove before.shows(id, before.plan(id), bar, was)
+    prove kept.can_give(id, bar, was, before.gym.pairs())
+    floor.same_bars_are_owned(kept.begun[id], before.begun[id], after.gym.bars, bar)
+    prove edited.can_give(id, bar, was, after.gym.pairs())
+    floor.same_plates_fit(settled.begun[id], edited.begun[id], after.gym.pairs())
+    prove settled.can_give(id, bar, was, after.gym.pairs())
+    prove settled.is_current(id, was.set)
+    load_is_kept(after, id, bar, was)
+  }
+}
+
+// The books are those before a record, and after each of its steps.
+proof fn record_keeps_loads(
+  before: Book,
+  recorded: Book,
+  readjusted: Book,
+  after: Book,
+  id: Int,
+  member: Int,
+) {
+  require before.plan(id) returns _, after.plan(id) returns _, before.gym.pairs() returns _
+  require identical(recorded, Book { ..before, begun: recorded.begun }), recorded.begun.has(id)
+  require floor.is_within(recorded.begun[id], before.gym.pairs())
+  require has_same_bars(recorded.begun[id], before.plan(id))
+  require every at, was in before.plan(id) {
+    moves.serves_the_others(recorded.begun[id][at], was, member)
+  }
+
+  require identical(readjusted, Book {
+    ..before,
+    members: readjusted.members,
+    begun: readjusted.begun,
+  })
+
+  require identical(readjusted.begun.get(id), recorded.begun.get(id))
+  require every other: Int, lift: Text {
+    other == member or readjusted.best(other, lift) == before.best(other, lift)
+  }
+
+  require after.is_only_reloaded(readjusted), after.gives_as_much(readjusted, before.gym.pairs())
+  claim moves.others_are_no_lighter(after.plan(id), before.plan(id), member)
+
+  others_can_be_given(
+    before.plan(id),
+    recorded.begun[id],
+    readjusted,
+    id,
+    member,
+    before.gym.pairs(),
+  )
+  prove every station in before.plan(id) {
+    every turn in station.queue {
+      if turn.set.member != member {
+        readjusted.is_current(id, turn.set) and after.is_current(id, turn.set)
+      }
+    }
+  }
+
+  loads_are_kept(before.plan(id), after, id, member)
+}

@@ -491,6 +491,11 @@ pub fn Station.record(edit self, at: Size, report: Report) {
   require at < @queue.size
   claim @done == old @done + [(old @queue)[at].recorded_as(report)]
   claim @queue == (old @queue).without(at)
+  claim @kit == old @kit and has_same_bar(self, old self)
+  claim if can_be_lifted((old @queue)[at], old self, @kit) {
+    every plate: Grams { @ties_up(plate) <= (old self).ties_up(plate) }
+  }
+
   claim every member: Int, number: Int {
     @turns(member, number) == (old self).turns(member, number)
   }
