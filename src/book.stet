@@ -164,7 +164,6 @@ fn Book.keep_plans(edit self, apart_from: Int? = none) {
   before = self
   ids = @under_way()
   for done, id in ids {
-    invariant @is_only_reloaded(before)
     invariant every later in ids[done..] { identical(@begun.get(later), before.begun.get(later)) }
     invariant if apart_from is none {
       every earlier in ids[..done] {
@@ -205,7 +204,6 @@ fn Book.keep_plan(edit self, id: Int, take stations: List<Station>) {
   proved require @has_sets_of(id, stations)
   claim @is_only_reloaded(old self) and @has_saved(old self, id, old stations)
 
-  spec given = stations
   @keep_turns_without_a_best(id, edit stations)
   kept = List.filled_by(stations.size, at => Station {
     ..copy @begun[id][at],
@@ -217,9 +215,6 @@ fn Book.keep_plan(edit self, id: Int, take stations: List<Station>) {
   })
 
   prove every at, station in kept { has_same_sets(station, @begun[id][at]) }
-  prove every at, station in kept {
-    station.kit == given[at].kit and station.strips == given[at].strips
-  }
 
   @begun[id] = kept
 

@@ -49,8 +49,6 @@ pub fn lines(station: Station) -> List<Line> {
 
   var all = List<Line>(), on_bar = Pile()
   for record in station.done {
-    invariant can_be_followed(all, station.strips) and on_bar == on_bar_after(all, station.strips)
-
     change = reload(edit on_bar, record.stack_loaded())
     all.push(Line { turn: record.turn, outcome: record.outcome, reps: record.reps(), change })
     if station.strips.has(all.size) { on_bar.clear() }

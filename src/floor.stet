@@ -131,10 +131,6 @@ pub proof fn loading_a_bar_fits(now: [Station], before: [Station], stock: [Grams
   }
 
   claim is_within(now, stock)
-
-  prove every plate: Grams {
-    now.sum(station => station.ties_up(plate)) <= before.sum(station => station.ties_up(plate))
-  }
 }
 
 // Plans a session that hasn't begun.
@@ -179,9 +175,6 @@ pub spec fn is_still_owned(stations: [Station], at: Int, bars: [Grams]) -> Bool 
 pub proof fn same_bars_are_owned(now: [Station], before: [Station], bars: [Grams], at: Int) {
   require 0 <= at < before.size <= now.size, every bar, was in before { now[bar].bar == was.bar }
   claim is_still_owned(now, at, bars) == is_still_owned(before, at, bars)
-
-  prove now[..at].count(other => other.bar == before[at].bar)
-    == before[..at].count(other => other.bar == before[at].bar)
 }
 
 // Planning the session again would take away no bar that it has.
@@ -445,16 +438,10 @@ fn within_stock(begun: [Station], stock: [Grams]) -> List<Station> {
     begun.map(station => Station { ..station, kit: [] })
   }
 
-  prove same_bars_and_records(stations, begun)
-  prove kits_fit(stations, stock)
-  prove nothing_is_lent(stations, stock)
   for at in 0..stations.size {
     // Each bar takes back only plates that no kit has, so the kits go on fitting.
     invariant same_bars_and_records(stations, begun)
-    invariant if still_fit { kits_are_kept(stations, begun) }
     invariant kits_fit(stations, stock)
-    invariant nothing_is_lent(stations, stock)
-    invariant every earlier in 0..at { keeps_its_plates(stations[earlier], stations, stock) }
 
     unclaimed = plates.without(stock, all_kits(stations))
     stations[at].keep_plates_on_bar(unclaimed)

@@ -37,7 +37,6 @@ proof fn load_is_kept(book: Book, id: Int, bar: Int, was: Turn) {
   claim moves.is_no_lighter(book.plan(id)[bar], was) and book.plan(id)[bar].can_match(was)
 
   now = book.plan(id)
-  prove now[bar].bar == was.bar and not now[bar].is_gone
   prove plates.is_part_of(book.begun[id][bar].kit, now[bar].kit)
   prove now[bar].waiting(was.set.member, was.set.number) > 0
   prove every turn in now[bar].queue {
@@ -63,7 +62,6 @@ proof fn loads_are_kept(planned: [Station], after: Book, id: Int, member: Int) {
   claim moves.others_are_no_lighter(after.plan(id), planned, member)
 
   now = after.plan(id)
-  prove planned.size <= now.size
   prove every bar in 0..planned.size {
     every turn in planned[bar].queue {
       if turn.set.member != member and turn.stack is not none {
@@ -98,16 +96,6 @@ proof fn others_can_be_given(
         after.can_give(id, bar, turn, stock)
       }
     }
-  }
-
-  prove every bar, was in planned {
-    if not was.is_gone { floor.is_still_owned(saved, bar, after.gym.bars) }
-  } by {
-    floor.same_bars_are_owned(saved, planned, after.gym.bars, bar)
-  }
-
-  prove every was in planned {
-    every turn in was.queue { was.can_match(turn) }
   }
 }
 
@@ -200,14 +188,6 @@ proof fn only_lost_bars_change(
   require only_plates_changed(kept, before), only_lost_bars_changed(settled, kept, bars)
   require only_plates_changed(shared, settled)
   claim only_lost_bars_changed(shared, before, bars)
-
-  prove every id: Int, at: Int {
-    if before.has(id) and 0 <= at < before[id].size {
-      floor.is_still_owned(kept[id], at, bars) == floor.is_still_owned(before[id], at, bars)
-    }
-  } by {
-    floor.same_bars_are_owned(kept[id], before[id], bars, at)
-  }
 }
 
 proof fn same_sets_keep_turns(now: [Station], saved: [Station], planned: [Station]) {

@@ -314,9 +314,6 @@ pub fn Station.is_loaded_for(self, sets: [WorkSet], offered: [Grams]) -> Bool {
 
   queued = @sets_to_come()
   if not are_same_sets(queued, sets) { return false }
-  prove every member: Int, number: Int {
-    @waiting(member, number) == copies(queued, member, number)
-  }
 
   @queue.all(turn => @allows(turn)) and not @could_come_closer(@kit + offered)
 }
@@ -588,9 +585,7 @@ pub fn Station.order_like(edit self, former: [Turn]) {
 
 // Puts the turns in order again, but only if fewer of them then come without a rest.
 pub fn Station.rest_better(edit self) {
-  claim identical(self, Station { ..old self, queue: @queue }) and is_reloaded(self, old self) by {
-    if @queue != old @queue { closest_turns_match(self, old self, @kit) }
-  }
+  claim identical(self, Station { ..old self, queue: @queue }) and is_reloaded(self, old self)
 
   reordered = @turns_for(@sets_to_come(), @kit)
   if @turns_without_rest(reordered) < @turns_without_rest(@queue) { @queue = reordered }
@@ -708,7 +703,6 @@ pub fn Station.reorder(edit self) {
   claim is_reloaded(self, old self) and @strips == old @strips and is_part_of(@kit, old @kit)
 
   @load(@sets_to_come(), @kit)
-  proof closest_turns_match(self, old self, old @kit)
   @free_unneeded_plates()
 }
 
