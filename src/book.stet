@@ -18,7 +18,7 @@ import ./targets {
 import ./trading
 import ./units { Grams, Permille }
 
-part backing, loads
+part backing, loads, upkeep
 
 pub type Count = Int where 1 <= it <= 999
 pub type Day = Int where 1 <= it <= 7
@@ -46,12 +46,12 @@ pub type Book {
   pub readonly rule: Rule = Rule {},
   pub readonly members: Map<Int, Member> = Map(),
   pub readonly sessions: Map<Int, Session> = Map(),
-  // The bars of each session that has begun. Their kits and turns may be one change behind its
-  // plan.
+  // The bars of each session that has begun. Their kits and turns may be a change behind its plan.
   begun: Map<Int, List<Station>> = Map(),
   last_id: Size = 0,
 }
-  // Nothing else that the coach does touches a recorded set. A move has its own claim of that.
+  // Nothing else that the coach does touches a recorded set. A move and an absence have their
+  // own claims of that.
   claim every method except [record, mark_absent, correct, take_back, move_lifter] {
     only_lost_bars_changed(@begun, old @begun, @gym.bars)
   }
@@ -134,106 +134,6 @@ pub fn Book.set_gym(edit self, take gym: Gym) {
   @share_left_plates()
   proof only_lost_bars_change(old @begun, edited.begun, settled.begun, @begun, @gym.bars)
   proof edit_keeps_loads(old self, kept, edited, settled, self)
-}
-
-// The begun sessions that have turns to come.
-fn Book.under_way(self) -> List<Int> {
-  claim every id: Int {
-    result.count_of(id) == Int(
-      @begun.get(id) is some(stations) and any station in stations { station.queue.size > 0 }
-    )
-  }
-
-  @begun.keys().filter(id => @begun[id].any(station => not station.queue.is_empty()))
-}
-
-// Stores the kits and turns that the coach sees now. Call it before any change to the plates or the
-// targets, or the next plan would share out afresh the plates that a card has already set aside.
-fn Book.keep_plans(edit self, apart_from: Int? = none) {
-  claim @is_only_reloaded(old self)
-  claim if apart_from is some(id) { identical(@begun.get(id), (old @begun).get(id)) }
-
-  claim if apart_from is none {
-    every id: Int, bar: Int, was: Turn {
-      if (old self).plan(id) returns planned and (old self).shows(id, planned, bar, was) {
-        @can_give(id, bar, was, @gym.pairs())
-      }
-    }
-  }
-
-  before = self
-  ids = @under_way()
-  for done, id in ids {
-    invariant every later in ids[done..] { identical(@begun.get(later), before.begun.get(later)) }
-    invariant if apart_from is none {
-      every earlier in ids[..done] {
-        before.plan(earlier) returns _ and every bar: Int, was: Turn {
-          if before.shows(earlier, before.plan(earlier), bar, was) {
-            @can_give(earlier, bar, was, @gym.pairs())
-          }
-        }
-      }
-    }
-
-    if id == apart_from { continue }
-    spec last = self
-    stations = before.plan(id)
-    @keep_plan(id, stations)
-    proof saving_keeps_loads(last, self, id, before.plan(id), @gym.pairs())
-  }
-}
-
-// Plates that were left behind stay free, so a later edit may find a use for them.
-fn Book.share_left_plates(edit self) {
-  claim @is_only_reloaded(old self) and @gives_as_much(old self, @gym.pairs())
-
-  for id in @under_way() {
-    invariant @is_only_reloaded(old self) and @gives_as_much(old self, @gym.pairs())
-
-    if not @begun[id].any(station => station.was_left) { continue }
-    before = @plan(id)
-    var stations = before
-    stripping.share_out(edit stations, before, @gym.pairs())
-    spec (last, shared) = (self, stations)
-    @keep_plan(id, stations)
-    proof reloading_gives_as_much(last, self, id, shared)
-  }
-}
-
-fn Book.keep_plan(edit self, id: Int, take stations: List<Station>) {
-  proved require @has_sets_of(id, stations)
-  claim @is_only_reloaded(old self) and @has_saved(old self, id, old stations)
-
-  @keep_turns_without_a_best(id, edit stations)
-  kept = List.filled_by(stations.size, at => Station {
-    ..copy @begun[id][at],
-    kit: stations[at].kit,
-    strips: stations[at].strips,
-    sources: stations[at].sources,
-    // A bar that's gone keeps the stacks that it had, in case it comes back.
-    queue: if stations[at].is_gone { copy @begun[id][at].queue } else { stations[at].queue },
-  })
-
-  prove every at, station in kept { has_same_sets(station, @begun[id][at]) }
-
-  @begun[id] = kept
-
-  proof still_shown(old self, self)
-}
-
-// Each session has the same bars, records and sets to come, whatever their plates and their order.
-spec fn only_plates_changed(now: Map<Int, List<Station>>, before: Map<Int, List<Station>>) -> Bool {
-  every id: Int {
-    if now.get(id) is some(stations) {
-      before.get(id) is some(were) and floor.have_same_sets(stations, were)
-    } else {
-      not before.has(id)
-    }
-  }
-}
-
-spec fn Book.is_only_reloaded(self, before: Book) -> Bool {
-  identical(self, Book { ..before, begun: @begun }) and only_plates_changed(@begun, before.begun)
 }
 
 spec fn only_lost_bars_changed(
@@ -909,21 +809,6 @@ pub fn Book.record(edit self, id: Int, bar: Size, turn: Size, report: Report) {
   }
 }
 
-fn Book.trade_after_miss(edit self, id: Int, member: Int) {
-  proved require @begun.has(id)
-  claim @is_only_reloaded(old self) and @gives_as_much(old self, @gym.pairs())
-
-  before = @plan(id)
-  var stations = before
-  if trading.trade_for(edit stations, member, @gym.pairs()) {
-    stripping.share_out(edit stations, before, @gym.pairs())
-  }
-
-  spec traded = stations
-  @keep_plan(id, stations)
-  proof reloading_gives_as_much(old self, self, id, traded)
-}
-
 // Skips all of a member's remaining sets in the session.
 pub fn Book.mark_absent(edit self, id: Int, member: Int) {
   claim identical(self, Book { ..old self, begun: @begun })
@@ -1076,21 +961,6 @@ pub fn Book.take_back(edit self, id: Int, bar: Size, record: Size) {
   }
 }
 
-// The plan may have loaded those bars afresh, in any order. Only a better rest is a reason for one.
-fn Book.reorder_after_take_back(edit self, id: Int, bar: Size, member: Int) {
-  proved require @begun.has(id)
-  claim @is_only_reloaded(old self)
-
-  var stations = @plan(id)
-  for at, edit station in stations {
-    if at != bar and not station.has_turn_for(member) { continue }
-    station.order_like(@begun[id][at].queue)
-    station.rest_better()
-  }
-
-  @keep_plan(id, stations)
-}
-
 // The bars that she can be moved to. There's at least one.
 pub fn Book.destinations(self, id: Int, member: Int) -> List<Destination> {
   if not @has_begun(id) { fail Refusal.not_begun }
@@ -1198,61 +1068,4 @@ pub fn Book.move_lifter(edit self, id: Int, member: Int, destination: Destinatio
   proof others_can_be_given(planned, @begun[id], self, id, member, @gym.pairs())
   proof still_shown(old self, self)
   to
-}
-
-// The plan leaves out a member who has lost her best, but her turns still wait for a new one.
-fn Book.keep_turns_without_a_best(self, id: Int, edit stations: List<Station>) {
-  proved require @begun.has(id)
-  claim floor.differ_only_in_turns(stations, old stations)
-  claim every at, station in stations {
-    every member: Int, number: Int {
-      station.waiting(member, number)
-        == (old stations)[at].waiting(member, number)
-          + if at < @begun[id].size and not @is_planned(id, member, number) {
-            @begun[id][at].waiting(member, number)
-          } else {
-            0
-          }
-    }
-  }
-
-  claim every at, station in stations {
-    every was: Turn {
-      if (old stations)[at].can_match(was) { station.can_match(was) }
-    }
-  }
-
-  session = @session(id)
-  sets = session.blocks.sum(block => Int(block.sets))
-  for at, was in @begun[id] {
-    invariant every bar, station in stations {
-      every member: Int, number: Int {
-        station.waiting(member, number)
-          == (old stations)[bar].waiting(member, number)
-            + if bar < at and not @is_planned(id, member, number) {
-              @begun[id][bar].waiting(member, number)
-            } else {
-              0
-            }
-      }
-    }
-
-    spec so_far = stations
-    for done, turn in was.queue {
-      invariant stations.size == so_far.size and every bar, station in stations {
-        every member: Int, number: Int {
-          station.waiting(member, number)
-            == so_far[bar].waiting(member, number)
-              + if bar == at and not @is_planned(id, member, number) {
-                was.queue[..done].count(earlier => is_named(earlier.set, member, number))
-              } else {
-                0
-              }
-        }
-      }
-
-      is_planned = @best(turn.set.member, session.lift) is not none and 1 <= turn.set.number <= sets
-      if not is_planned { stations[at].put_back(turn) }
-    }
-  }
 }
