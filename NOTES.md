@@ -3,10 +3,10 @@
 ## Open questions about the spec
 - **For how long are the plates on a bar that she left free?** We take it to be for the rest of the
   session, so a later move, absence, or edit of the gym or a member may have that bar stripped. A
-  miss does only in a trade, and a take-back or any other correction never does.
-- **Does rule 16 cover a skip that's corrected to a miss?** We take it not to. Like any correction or
-  take-back that puts plates back on a bar, it takes them from the bar that had them, as REVIEWS.md
-  describes.
+  miss at another bar does only in a trade.
+- **Should a correction or a take-back that puts plates back on a bar have it stripped?** We take it
+  not to, so it takes them from the bar that had them, as REVIEWS.md describes. The one exception is
+  a skip that's corrected to a miss, where the bar is stripped if rule 16 calls for that.
 - **Is a bar that the gym no longer owns one of "the session's other bars"?** We take it not to be,
   since nothing can be loaded on it, so `b` doesn't list it.
 

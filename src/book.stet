@@ -70,6 +70,7 @@ pub type Book {
     keep_plans,
     share_left_plates,
     trade_after_miss,
+    strip_rather_than_lighten,
     reorder_after_take_back,
   ] { identical(@begun, old @begun) }
   // Nor does a change to the gym, the rule or the timetable touch a best lift or its cuts and
@@ -896,6 +897,7 @@ pub fn Book.correct(edit self, id: Int, bar: Size, record: Size, report: Report)
     and has_same_bars(@begun[id], (old self).plan(id))
   if now != was { @readjust(id, was.turn.set, was.outcome, now.outcome) }
   if now.outcome is :missed and was.outcome is not :missed {
+    @strip_rather_than_lighten(id, bar, was.turn.set.member)
     @trade_after_miss(id, was.turn.set.member)
   }
 

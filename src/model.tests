@@ -330,8 +330,13 @@ fn take_step(edit book: Book, edit model: Model, step: Step) {
     }
     :correct(session, bar_choice, record_choice, report) => {
       (id, bar, at) = model.choose_record(session, bar_choice, record_choice) else return
+      plan = book.plan(id)
       book.correct(id, bar, at, report)
       model.correct(id, bar, at, report)
+      is_a_miss = model.begun[id][bar].records[at].outcome is :missed
+      if is_a_miss and not has_disputed_plate(model.gym, plan) {
+        check_no_lighter(plan, book.plan(id), apart_from: plan[bar].done[at].turn.set.member)
+      }
     }
     :take_back(session, bar_choice, record_choice) => {
       (id, bar, at) = model.choose_record(session, bar_choice, record_choice) else return
@@ -737,9 +742,9 @@ fn check_loads(gym: Gym, plan: [Station]) {
 }
 
 // No set that has the same target and the same bar has a lighter load.
-fn check_no_lighter(was: [Station], now: [Station]) {
+fn check_no_lighter(was: [Station], now: [Station], apart_from: Int? = none) {
   for at, station in was {
-    for turn in station.queue {
+    for turn in station.queue.filter(turn => turn.set.member != apart_from) {
       after = now[at].queue.first_where(next => next.set == turn.set) else continue
       if after.bar != turn.bar or now[at].is_gone { continue }
       expect (after.weight() else 0) >= (turn.weight() else 0)
@@ -800,6 +805,10 @@ fn check_strip(gym: Gym, was: [Station], now: [Station], bar: Size) {
   // If several bars held the only pair, the one that keeps it takes nothing from the others.
   expect has_disputed_plate(gym, was)
     or now.any(station => station.sources.any(source => source.bar == bar))
+
+  // A corrected skip's strip keeps the other cards as they are, and looks for no other plates.
+  if skips_in(now[bar]) < skips_in(was[bar]) { return }
+
   expect List.filled_by(now.size, at => at).any(at => {
     var unstripped = copy now
     unstripped[bar].strips = was[bar].strips
@@ -808,6 +817,8 @@ fn check_strip(gym: Gym, was: [Station], now: [Station], bar: Size) {
     at != bar and now[at].queue.any(turn => turn.weight() is some(load) and not totals.has(load))
   })
 }
+
+fn skips_in(station: Station) -> Int { station.done.count(made => made.outcome is :skipped) }
 
 fn misses_in(plan: [Station]) -> Int {
   plan.sum(station => station.done.count(made => made.outcome is :missed))
@@ -1030,6 +1041,12 @@ fn lean_day(seed: u64) -> List<Step> {
 test "the plan keeps the rules when plates are short" (seed: u64) {
   set_time_limit(120s)
   _ = check_steps(lean_day(seed))
+}
+
+test "the plan keeps the rules when records are then corrected to misses" (seed: u64) {
+  set_time_limit(120s)
+  corrections = List.filled_by(6, at => Step.correct(1, u8(at), u8(seed % 8), :missed))
+  _ = check_steps(lean_day(seed).first_items(15) + corrections)
 }
 
 test "a bar that gains plates after an absence keeps its order" {

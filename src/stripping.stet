@@ -31,6 +31,15 @@ pub fn share_out(edit stations: List<Station>, before: [Station], stock: [Grams]
     if stations == were { break }
   }
 
+  settle_strips(edit stations, before, stock)
+}
+
+// Call it once each plate has found its bar. It keeps only the strips since `before` that someone
+// still needs, and tells her card where those plates come from.
+pub fn settle_strips(edit stations: List<Station>, before: [Station], stock: [Grams]) {
+  proved require is_within(stations, stock)
+  claim is_within(stations, stock) and are_reloaded(stations, old stations)
+
   cancel_needless_strips(edit stations, before, stock)
   note_sources(edit stations, before)
 }

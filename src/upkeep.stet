@@ -166,12 +166,39 @@ fn Book.trade_after_miss(edit self, id: Int, member: Int) {
   before = @plan(id)
   var stations = before
   if trading.trade_for(edit stations, member, @gym.pairs()) {
-    stripping.share_out(edit stations, before, @gym.pairs())
+    stations = floor.share_spare_plates(stations, @gym.pairs())
+    stripping.settle_strips(edit stations, before, @gym.pairs())
   }
 
   spec traded = stations
   @keep_plan(id, stations)
   proof reloading_gives_as_much(old self, self, id, traded)
+}
+
+// A skip that's corrected to a miss puts its plates on the bar, though another may have them by
+// now.
+fn Book.strip_rather_than_lighten(edit self, id: Int, bar: Size, member: Int) {
+  proved require @begun.has(id)
+  claim @is_only_reloaded(old self)
+
+  if floor.plates_fit(@begun[id], @gym.pairs()) { return }
+  unstripped = @plan(id)
+  var saved = copy @begun[id], is_anyone_lighter = false
+  for at, edit station in saved {
+    var others = copy station
+    others.queue.retain(turn => turn.set.member != member)
+    if not unstripped[at].is_no_lighter_than(others) { is_anyone_lighter = true }
+    station.free_unneeded_plates()
+  }
+
+  // It may be enough for the bars to give up what they don't need.
+  if not floor.plates_fit(saved, @gym.pairs()) { saved[bar].strip() }
+  if not is_anyone_lighter or not floor.plates_fit(saved, @gym.pairs()) { return }
+  @begun[id] = saved
+  proof still_shown(old self, self)
+  var stations = @plan(id)
+  stripping.settle_strips(edit stations, unstripped, @gym.pairs())
+  @keep_plan(id, stations)
 }
 
 // The plan may have loaded those bars afresh, in any order. Only a better rest is a reason for one.

@@ -1254,6 +1254,13 @@ test "a record that's corrected to a miss trades too" {
   expect desk.loads_of("Lama") == "52.5, 52.5" and desk.loads_of("Sara") == "75, 75, 75"
 }
 
+test "a skip that's corrected to a miss doesn't take its plates back from another bar" {
+  var desk = bench_day([("Reem", "80"), ("Lama", "80")], "20, 20", "10x4", bars_to_use: 2)
+  expect desk.press_at("Lama 1", "aum").contains("Strip bar 2.")
+  expect desk.loads_of("Reem") == "60, 60, 60"
+  expect desk.printed(1)[0] == "From bar 2 (kg x plates): 10 x 2"
+}
+
 test "a miss that leaves her within 10%, or that no trade helps, leaves the other card alone" {
   (plates, best, missed, loads) = each(
     ("10x4, 2.5x2, 1.25x4", "60", "Sara 1 at 45", "40, 40"),
