@@ -1053,6 +1053,10 @@ test "a bar that gains plates after an absence keeps its order" {
   _ = check_steps(lean_day(25_769_803_792))
 }
 
+test "a bar isn't stripped for a lifter who ends up with better plates" {
+  _ = check_steps(moving_day(94_489_280_530))
+}
+
 test "a bar isn't stripped for one trade when the next has no use for its plates" {
   _ = check_steps(lean_day(2_600_291_070_504_551_119))
 }

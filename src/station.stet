@@ -605,8 +605,8 @@ fn Station.last_lifter(self) -> Int? {
   @done.last_where(record => record.outcome is not :skipped)?.turn.set.member
 }
 
-// Cuts the kit down to the plates that are on the bar, or in one of its turns to come.
-pub fn Station.free_unneeded_plates(edit self) {
+// Cuts the kit down to the plates that are on the bar, in one of its turns to come, or in `kept`.
+pub fn Station.free_unneeded_plates(edit self, kept: [Grams] = []) {
   claim identical(self, Station { ..old self, kit: @kit })
   claim is_part_of(@kit, old @kit)
   claim every turn in @queue {
@@ -615,7 +615,7 @@ pub fn Station.free_unneeded_plates(edit self) {
 
   claim is_reloaded(self, old self)
 
-  var needed = @on_bar()
+  var needed = plates.enough_for_either(@on_bar(), kept)
   for at, turn in @queue {
     invariant every earlier in @queue[..at] {
       if earlier.stack is some(stack) { is_part_of(stack, needed) }

@@ -27,6 +27,13 @@ pub fn share_out(edit stations: List<Station>, before: [Station], stock: [Grams]
       stations[at].come_closer(spare)
     }
 
+    // A bar may have found better plates than the first that it took.
+    for at in 0..stations.size {
+      invariant is_within(stations, stock) and are_reloaded(stations, old stations)
+
+      stations[at].free_unneeded_plates(kept: before[at].kit)
+    }
+
     stations = floor.share_spare_plates(stations, stock)
     if stations == were { break }
   }
