@@ -321,7 +321,11 @@ pub fn resume(begun: [Station], sets: [WorkSet], stock: [Grams]) -> List<Station
 
 // The same, for a plan whose targets are up to date, and which has given up some plates.
 pub fn share_spare_plates(stations: [Station], stock: [Grams]) -> List<Station> {
-  claim is_within(result, stock)
+  claim is_within(result, stock) and same_bars_and_records(result, stations)
+  claim every at, station in result {
+    has_same_sets(station, stations[at]) and serves(station, stations[at].sets_to_come())
+  }
+
   claim if is_within(stations, stock) { are_reloaded(result, stations) }
 
   shared =

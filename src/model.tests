@@ -805,13 +805,15 @@ fn check_strip(gym: Gym, was: [Station], now: [Station], bar: Size) {
   // If several bars held the only pair, the one that keeps it takes nothing from the others.
   expect has_disputed_plate(gym, was)
     or now.any(station => station.sources.any(source => source.bar == bar))
-
-  // A corrected skip's strip keeps the other cards as they are, and looks for no other plates.
-  if skips_in(now[bar]) < skips_in(was[bar]) { return }
-
   expect List.filled_by(now.size, at => at).any(at => {
     var unstripped = copy now
-    unstripped[bar].strips = was[bar].strips
+    for other, station in was {
+      // The strip for a corrected skip comes first, so it can't count on what a trade then frees.
+      if other == bar or skips_in(now[bar]) < skips_in(was[bar]) {
+        unstripped[other].strips = station.strips
+      }
+    }
+
     unstripped[at] = Station { bar: now[at].bar }
     totals = possible_loads(gym, unstripped, at)
     at != bar and now[at].queue.any(turn => turn.weight() is some(load) and not totals.has(load))
@@ -1053,8 +1055,8 @@ test "a bar that gains plates after an absence keeps its order" {
   _ = check_steps(lean_day(25_769_803_792))
 }
 
-test "a bar isn't stripped for a lifter who ends up with better plates" {
-  _ = check_steps(moving_day(94_489_280_530))
+test "a bar isn't stripped for a lifter who can use what another strip frees" {
+  _ = check_steps(moving_day(each(94_489_280_530, 12_329_464_283_746_148_027)))
 }
 
 test "a bar isn't stripped for one trade when the next has no use for its plates" {

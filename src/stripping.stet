@@ -4,7 +4,7 @@
 // it's never stripped for nothing.
 import ./floor { are_reloaded, is_within }
 import ./plates
-import ./station { Source, Station, WorkSet }
+import ./station { Source, Station, Turn, WorkSet, can_be_lifted }
 import ./sums { Sums }
 import ./units { Grams }
 
@@ -113,18 +113,60 @@ pub fn best_reach(stations: [Station], at: Size, sets: [WorkSet], stock: [Grams]
   reach(released(stations, left, left), at, sets, stock)
 }
 
-// A bar may have been stripped for a load that has since found better plates.
+// One strip or trade can make an earlier one needless, so each is tried again without.
 fn cancel_needless_strips(edit stations: List<Station>, before: [Station], stock: [Grams]) {
   claim if is_within(old stations, stock) { is_within(stations, stock) }
   claim are_reloaded(stations, old stations)
 
   for bar, was in before {
     if stations[bar].strips == was.strips { continue }
-    var kept = copy stations
-    kept[bar].strips = was.strips
-    kept[bar].kit = plates.enough_for_either(kept[bar].kit, plates.in_both(was.on_bar(), was.kit))
-    if floor.plates_fit(kept, stock) { stations = kept }
+    kept = unstripped(stations, before, bar, stock)
+    if not floor.plates_fit(kept, stock) { continue }
+    replanned = floor.share_spare_plates(kept, stock)
+    if are_no_lighter(replanned, stations) { stations = replanned }
   }
+}
+
+// That bar has what was on it `before`, and those that have gained its plates since give them back.
+fn unstripped(stations: [Station], before: [Station], bar: Size, stock: [Grams]) -> List<Station> {
+  claim result.size == stations.size and every at, station in result {
+    identical(station, Station { ..stations[at], kit: station.kit, strips: station.strips })
+  }
+
+  held = plates.in_both(before[bar].on_bar(), before[bar].kit)
+  var all = copy stations, owed = plates.without(held, floor.free_for(stations, bar, stock))
+  for at, edit station in all {
+    if at == bar {
+      station.strips = before[bar].strips
+      station.kit = plates.enough_for_either(station.kit, held)
+    } else {
+      returned = plates.in_both(owed, plates.without(station.kit, before[at].kit))
+      station.kit = plates.without(station.kit, returned)
+      owed = plates.without(owed, returned)
+    }
+  }
+
+  all
+}
+
+fn are_no_lighter(now: [Station], before: [Station]) -> Bool {
+  proved require every station in now {
+    every turn in station.queue { can_be_lifted(turn, station, station.kit) }
+  }
+
+  claim if result {
+    every at, station in now {
+      every was: Turn {
+        if before[at].can_match(was) { station.can_match(was) }
+      }
+    }
+  }
+
+  for at, station in now {
+    if station != before[at] and not station.is_no_lighter_than(before[at]) { return false }
+  }
+
+  true
 }
 
 // Tells each bar which of its new plates were on one that has been stripped since `before`.

@@ -184,15 +184,13 @@ fn Book.strip_rather_than_lighten(edit self, id: Int, bar: Size, member: Int) {
   if floor.plates_fit(@begun[id], @gym.pairs()) { return }
   unstripped = @plan(id)
   var saved = copy @begun[id], is_anyone_lighter = false
-  for at, edit station in saved {
+  for at, station in saved {
     var others = copy station
     others.queue.retain(turn => turn.set.member != member)
     if not unstripped[at].is_no_lighter_than(others) { is_anyone_lighter = true }
-    station.free_unneeded_plates()
   }
 
-  // It may be enough for the bars to give up what they don't need.
-  if not floor.plates_fit(saved, @gym.pairs()) { saved[bar].strip() }
+  saved[bar].strip()
   if not is_anyone_lighter or not floor.plates_fit(saved, @gym.pairs()) { return }
   @begun[id] = saved
   proof still_shown(old self, self)
