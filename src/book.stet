@@ -1055,7 +1055,7 @@ pub fn Book.move_lifter(edit self, id: Int, member: Int, destination: Destinatio
   stripping.share_out(edit stations, before, @gym.pairs())
 
   spec moved = stations
-  @keep_turns_without_a_best(id, edit stations)
+  if @awaits_a_best(id) { @keep_turns_without_a_best(id, edit stations) }
   proof floor.same_plates_fit(stations, moved, @gym.pairs())
   prove stations.size == seated.size and every at, station in stations {
     every lifter: Int, number: Int {
@@ -1067,6 +1067,15 @@ pub fn Book.move_lifter(edit self, id: Int, member: Int, destination: Destinatio
 
   prove every at, was in planned { moves.serves_the_others(stations[at], was, member) }
   @begun[id] = stations
+  prove every bar: Int, lifter: Int, number: Int {
+    @turns_to_come(id, bar, lifter, number)
+      == if 0 <= bar < seated.size and (old self).is_planned(id, lifter, number) {
+        seated[bar].waiting(lifter, number)
+      } else {
+        0
+      }
+  }
+
   proof others_can_be_given(planned, @begun[id], self, id, member, @gym.pairs())
   proof still_shown(old self, self)
   to

@@ -592,6 +592,10 @@ fn with_only_its_needs(station: Station) -> Station {
 fn check_left_plates_are_free(model: Model, id: Int, plan: [Station]) {
   // Rule 2 comes first. A bar that was stripped might be told to add a pair that's on another.
   if has_disputed_plate(model.gym, plan) { return }
+
+  // While an older book's turns wait for a best, their bar's stacks may change with each plan.
+  waiting = model.begun[id].flat_map(bar => bar.waiting).filter(name => model.groups.has(name.0))
+  if waiting.any(name => not model.bests.has((name.0, model.sessions[id].lift))) { return }
   check_loads(model.gym, List.filled_by(plan.size, at => {
     if model.begun[id][at].was_left { with_only_its_needs(plan[at]) } else { plan[at] }
   }))
@@ -1057,6 +1061,17 @@ test "a bar that gains plates after an absence keeps its order" {
 
 test "a bar isn't stripped for a lifter who can use what another strip frees" {
   _ = check_steps(moving_day(each(94_489_280_530, 12_329_464_283_746_148_027)))
+}
+
+test "a removed member's turns don't tie up plates after a move" {
+  _ = check_steps([
+    :record(0, 0, 5, :missed),
+    :move(0, 22, 0),
+    :add_pair(15),
+    :new_bars([1, 0, 2]),
+    :remove_member(18),
+    :move(0, 0, 1),
+  ])
 }
 
 test "a bar isn't stripped for one trade when the next has no use for its plates" {

@@ -84,6 +84,13 @@ fn Book.keep_plan(edit self, id: Int, take stations: List<Station>) {
   proof still_shown(old self, self)
 }
 
+// Someone who is still a member has turns there, and no best. A removed member's turns can go, and
+// while they stay, each plan loads their bar afresh.
+fn Book.awaits_a_best(self, id: Int) -> Bool {
+  lift = @session(id).lift
+  still_lifting(@begun[id]).any(member => @members.has(member) and @best(member, lift) is none)
+}
+
 // The plan leaves out a member who has lost her best, but her turns still wait for a new one.
 // So does any turn that the session has no set for, which only an edit by hand can add.
 fn Book.keep_turns_without_a_best(self, id: Int, edit stations: List<Station>) {
