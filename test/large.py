@@ -16,12 +16,16 @@ def grams(cell):
     return [] if cell == "-" else [int(Decimal(kg) * 1000) for kg in cell.split(", ")]
 
 
-def move_a_lifter():
-    """Skips the first set, to begin the session, and moves the next lifter to bar 2."""
+# The keys to type, and what the screen shows then. Each goes on to the next lifter at bar 1.
+MOVE = [(b"2sb\r", b"Moved")]
+MISS_AND_LEAVE = [(b"2m", b"Down"), (b"a", b"remaining"), (b"b\r", b"Moved")]
+
+
+def work_the_floor(steps):
     ours, theirs = pty.openpty()
     program = subprocess.Popen([os.environ["PROGRAM"], "large"], stdin=theirs, stdout=theirs)
     try:
-        for keys, expected in [(b"", b"Plates"), (b"2sb\r", b"Moved"), (b"q", b"\x1b[?1049l")]:
+        for keys, expected in [(b"", b"Plates"), *steps, (b"q", b"\x1b[?1049l")]:
             os.write(ours, keys)
             shown = b""
             while expected not in shown:
@@ -32,7 +36,7 @@ def move_a_lifter():
         program.kill()
 
 
-def check(bests, bars, plates_of_each, sets, permille, rises=0, moves=False):
+def check(bests, bars, plates_of_each, sets, permille, rises=0, steps=()):
     """Each member has had `rises` rises of 20%, one a week, whose ceiling is 1000 kg."""
     week = rises + 1
     adjustments = [
@@ -59,20 +63,25 @@ def check(bests, bars, plates_of_each, sets, permille, rises=0, moves=False):
     with open("large/book.json", "w") as file:
         json.dump(book, file)
 
-    if moves:
-        move_a_lifter()
+    if steps:
+        work_the_floor(steps)
 
     command = [os.environ["PROGRAM"], "large", "--cards", str(week)]
     printed = subprocess.run(command, capture_output=True, text=True, check=True).stdout
+    bests = list(bests)
     for _ in range(rises):
         bests = [min(best * 1200 // 1000, 1000000) for best in bests]
     needed, turns = collections.Counter(), collections.Counter()
     turns.update(re.findall(r"^skipped .* (M\d+)$", printed, re.M))
-    assert sum(turns.values()) == int(moves), turns
+    skips = sets if steps == MISS_AND_LEAVE else len(steps)
+    assert sum(turns.values()) == skips, turns
     for card in printed.split("Set aside")[1:]:
         end, most = [], collections.Counter()
-        for line in re.findall(r"^\[ \].*", card, re.M):
-            _, _, _, target, load, remove, add, _, name = re.split(r"  +", line)
+        for line in re.findall(r"^(?:\[ \]|missed|Strip).*", card, re.M):
+            if line.startswith("Strip"):
+                end, most = [], collections.Counter()
+                continue
+            mark, _, _, target, load, remove, add, _, name = re.split(r"  +", line)
             for plate in grams(remove):
                 assert end.pop() == plate, line
             end += grams(add)
@@ -81,6 +90,8 @@ def check(bests, bars, plates_of_each, sets, permille, rises=0, moves=False):
             assert grams(target) == [bests[int(name[1:])] * permille // 1000], line
             most |= collections.Counter(end + end)
             turns[name] += 1
+            if mark == "missed":
+                bests[int(name[1:])] = bests[int(name[1:])] * 950 // 1000
         needed += most
 
     assert max(needed.values()) <= plates_of_each, needed
@@ -93,5 +104,8 @@ check(club[:12], bars=2, plates_of_each=8, sets=999, permille=750)
 check(club[:12], bars=3, plates_of_each=999, sets=6, permille=750)
 check([1000000] * 12, bars=3, plates_of_each=21, sets=3, permille=2000)
 check(club[:12], bars=3, plates_of_each=21, sets=999, permille=750, rises=998)
-check(club, bars=30, plates_of_each=15, sets=6, permille=750, moves=True)
-check(club[:12], bars=2, plates_of_each=8, sets=999, permille=750, moves=True)
+check(club, bars=30, plates_of_each=15, sets=6, permille=750, steps=MOVE)
+check(club[:12], bars=2, plates_of_each=8, sets=999, permille=750, steps=MOVE)
+check(club, bars=30, plates_of_each=7, sets=6, permille=750, steps=MISS_AND_LEAVE)
+check(club[:12], bars=2, plates_of_each=2, sets=999, permille=750, steps=MISS_AND_LEAVE)
+check([1000000] * 12, bars=3, plates_of_each=21, sets=3, permille=2000, steps=MISS_AND_LEAVE)

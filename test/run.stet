@@ -23,6 +23,9 @@ const steps = [
   ("3h", "Cut of 5%, leaving a working best of 57 kg"),
   ("\x1b", "(now 58.425)"),
   ("1\x1b[Ap", "plates-data/cards-week-1.txt"),
+  ("4e\r\x1510x2, 2.5x2, 1.25x2\r2", "Strip bar 1."),
+  ("3e\r\r\x15Squat 60\r", "rises would go: Bench"),
+  ("\x1b", "Bench 37.5"),
 ]
 
 // Plays the program's output on `screen`, which is a terminal emulator, until that shows `text`.
