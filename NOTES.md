@@ -28,7 +28,8 @@
 10. A rise lowers no target, and changes only my targets in later sessions of that lift. Rules 2 to
     4 hold however targets rise.
 11. A move changes no target, no record and no other session.
-12. Nobody else changes bars, or gets a lighter load, because the coach moved me or marked me absent.
+12. Nobody else changes bars, or gets a lighter load, because the coach moved me or marked me
+    absent.
 13. No edit removes one of my lifts without warning the coach.
 14. Adding plates to a begun session gives nobody a lighter load.
 15. A bar is never stripped unless a load comes closer for it.
@@ -73,9 +74,11 @@
   offered to another, unless someone has left it or a miss calls for a trade.
 - If a correction leaves the bars holding more of a plate than the gym owns, the first bars keep it,
   and no bar is told to add one that it doesn't hold. Until the bars are back within the count, a
-  record may share the plates out again, and a bar isn't stripped if it would have to add such a plate.
+  record may share the plates out again, and a bar isn't stripped if it would have to add such a
+  plate.
 - Each bar has plates set aside for the whole session, so a pair that one bar needs once is never
-  lent to another, unless a lifter leaves that bar or a miss calls for a trade. Collars weigh nothing, and an odd plate isn't used.
+  lent to another, unless a lifter leaves that bar or a miss calls for a trade. Collars weigh
+  nothing, and an odd plate isn't used.
 - If a begun session's kits no longer fit the gym's plates, each bar keeps the plates that are on it,
   and the rest are shared out again. Taking a record back does that too, if the set before it used a
   plate that has since gone to another bar.
@@ -98,11 +101,11 @@
   Of the other bars, the lower-numbered have first pick of plates that have to be stripped.
 - After a later miss or take-back at her old bar, it can't count on a plate that it gave up, if
   another bar has it by then.
-- A bar is stripped whole, and its next turn is loaded from empty. Correcting or taking back a record
-  doesn't undo that.
-- A card says where its bar was stripped, or took plates from one that was, after the records that it
-  had then. The floor says "Strip bar 1" until a set is lifted on that bar, or on those that needed
-  its plates. It goes on saying so at that bar itself, if it has a turn to come.
+- A bar is stripped whole, and its next turn is loaded from empty. Correcting or taking back a
+  record doesn't undo that.
+- A card says where its bar was stripped, or took plates from one that was, after the records that
+  it had then. The floor says "Strip bar 1" until a set is lifted on that bar, or on those that
+  needed its plates. It goes on saying so at that bar itself, if it has a turn to come.
 - A set that's taken back gets its turn at the bar where she is now. If it was lifted at another,
   that one again gives up the plates that it no longer needs.
 - A move is saved, and is forgotten once the session has no records.
@@ -110,8 +113,8 @@
 - Everyone at a bar takes a set before anyone takes her next. A rest between her sets comes before
   saving plate changes, and so does getting closer to her target.
 - A set that's taken back goes to the front of its round. After that, or an absence, the turns at
-  that bar are put in order again only if fewer then come without a rest. If she was moved, that goes
-  for both the bar where it was lifted and the one where she is now.
+  that bar are put in order again only if fewer then come without a rest. If she was moved, that
+  goes for both the bar where it was lifted and the one where she is now.
 - Plates go on heaviest first, and an inner one comes off only after those outside it.
 - Sessions go by week, then day, then the order in which they were entered. Each has one lift.
 - A miss keeps the rule that held when it was recorded. A skipped set lowers nothing.
@@ -128,10 +131,10 @@
 - A member can't be saved without her best in a lift while she has a turn to come in a begun session
   of that lift. The form stays open, names the first such session and says that marking her absent
   frees her. Nothing changes, her cuts included.
-- The warning that lifts would be removed comes after every refusal, and is given again if any field
-  has changed since, or if a refusal came in between. Renaming a lift removes the old one.
 - If she has no best there already, as in an older book, her sets come back with a new best, unless
   one of the session's records was made or changed in between.
+- The warning that lifts would be removed comes after every refusal, and is given again if any field
+  has changed since, or if a refusal came in between. Renaming a lift removes the old one.
 - If the gym no longer owns a begun session's bar, and there are turns to come at it, it becomes one
   that the session isn't using: the heaviest that its lightest set to come allows, or else the
   lightest. Lower-numbered bars have first choice, also when two weighed the same and one is left.
@@ -141,14 +144,15 @@
 - The floor and the card say that a bar is gone, or give both weights of its latest change and any
   other bar that its records were lifted on. A finished bar isn't changed until a record at it is
   taken back.
-- A made set, or a single skipped one, doesn't reorder the session's other turns, and a miss replans only her bar, unless it calls for a trade.
-  The one exception is while the bars hold more of a plate than the gym owns, as above. In later
-  sessions, a miss or a rise may move other members' bars and rounding.
-- A miss calls for a trade if it would leave one of her loads in that session more than 10% under its
-  target, even where the cut starts from her next session. So does a record that's corrected to a
-  miss. Her bar then trades with another, if that brings such a load closer and makes no load lighter,
-  not even another of hers. Of the trades that are found, it takes the closest, and then the one that
-  strips fewest bars.
+- A made set, or a single skipped one, doesn't reorder the session's other turns, and a miss replans
+  only her bar, unless it calls for a trade. The one exception is while the bars hold more of a
+  plate than the gym owns, as above. In later sessions, a miss or a rise may move other members'
+  bars and rounding.
+- A miss calls for a trade if it would leave one of her loads in that session more than 10% under
+  its target, even where the cut starts from her next session. So does a record that's corrected to
+  a miss. Her bar then trades with another, if that brings such a load closer and makes no load
+  lighter, not even another of hers. Of the trades that are found, it takes the closest, and then
+  the one that strips fewest bars.
 - After a trade, both bars keep only the plates that they hold or need. Taking the miss back doesn't
   trade them back.
 - A member with no best in a session's lift is left out of it. The cards and the screens name anyone
