@@ -37,7 +37,6 @@ proof fn load_is_kept(book: Book, id: Int, bar: Int, was: Turn) {
   claim moves.is_no_lighter(book.plan(id)[bar], was) and book.plan(id)[bar].can_match(was)
 
   now = book.plan(id)
-  prove plates.is_part_of(book.begun[id][bar].kit, now[bar].kit)
   prove now[bar].waiting(was.set.member, was.set.number) > 0
   prove every turn in now[bar].queue {
     if is_named(turn.set, was.set.member, was.set.number) { turn.set == was.set }
