@@ -552,7 +552,7 @@ fn move(edit book: Book, edit model: Model, id: Int, member: Int, choice: u8) {
   to = book.move_lifter(id, member, destination)
   expect to == model.move(id, member, from, destination)
 
-  // Rules 11 and 12. `check_sets` sees to the targets, the records and who is at which bar.
+  // Rules 10 and 11. `check_sets` sees to the targets, the records and who is at which bar.
   for other in book.timetable() { expect other == id or book.plan(other) == before.plan(other) }
   (was, now) = (before.plan(id), book.plan(id))
   check_left_plates_are_free(model, id, now)
@@ -657,7 +657,7 @@ fn check_sets(model: Model, id: Int, plan: [Station]) {
   }
 }
 
-// Rule 9, from her records alone.
+// Rule 8, from her records alone.
 fn check_ceiling(model: Model, id: Int, plan: [Station]) {
   lift = model.sessions[id].lift
   earlier = model.begun.keys()
@@ -756,7 +756,7 @@ fn check_no_lighter(was: [Station], now: [Station], apart_from: Int? = none) {
   }
 }
 
-// Rule 14, for a step that wasn't taken at this session's bars, and that lost the gym no plate.
+// Rule 11, for a step that wasn't taken at this session's bars, and that lost the gym no plate.
 fn check_kits_are_kept(was: [Station], now: [Station]) {
   if was.all(station => station.queue.is_empty()) { return }
   check_no_lighter(was, now)
@@ -803,7 +803,7 @@ fn check_order(was: [Station], now: [Station]) {
   }
 }
 
-// Rule 15. Had the bar kept what was on it, some other bar couldn't make a load that it now has,
+// Rule 13. Had the bar kept what was on it, some other bar couldn't make a load that it now has,
 // and a card that has its plates says so.
 fn check_strip(gym: Gym, was: [Station], now: [Station], bar: Size) {
   // If several bars held the only pair, the one that keeps it takes nothing from the others.
