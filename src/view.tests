@@ -1301,3 +1301,86 @@ test "stripping and loading as the floor says gives each load, with the plates t
     }
   }
 }
+
+test "the bar of an absent member is stripped for another, until that one has lifted" {
+  var desk = bench_day([("Reem", "80"), ("Lama", "80")], "20, 20", "10x4", bars_to_use: 2)
+  _ = desk.press_at("Lama 1 at 40", " ")
+  expect desk.press_at("Lama 2", "a").contains("Strip bar 2.")
+  expect desk.card(2) == ["Lama 1 at 40 made", "Lama 2 at 40 skipped", "Lama 3 at 40 skipped"]
+  expect desk.printed(2)[3..] == [strip_it]
+  expect desk.loads_of("Reem") == "60, 60, 60"
+  expect desk.printed(1)[0] == "From bar 2 (kg x plates): 10 x 2"
+  expect not desk.press_at("Reem 1", " ").contains("Strip")
+}
+
+test "a trade stays when its miss is corrected to made" {
+  var desk = lama_and_sara_apart()
+  _ = desk.press_at("Lama 1 at 55", "m")
+  expect desk.press_at("Lama 1", "u ").contains("Strip bar 1.")
+  expect desk.printed(1)[1..]
+    == [strip_it, "[ ] 2 5 56.25 55 - 10, 10 10, 10 Lama", "[ ] 3 5 56.25 55 - - 10, 10 Lama"]
+  expect desk.printed(2)
+      .count(line => line.contains(" 75 75 ") and line.ends_with(" 20, 5, 2.5 Sara"))
+    == 3
+  expect row(cards.for_week(desk.app.book, 2), "Lama") == "[ ] 1 5 56.25 55 - 20 20 Lama"
+}
+
+test "a bar keeps the plates that a mistyped best set aside" {
+  var desk = bench_day([("Lama", "60"), ("Sara", "60")], "20, 20", "10x6, 2.5x4", bars_to_use: 2)
+  _ = desk.press_at("Lama 1 at 45", " ")
+  expect desk.card_row("Set aside") == "Set aside (kg x plates): 10 x 2, 2.5 x 2"
+  saras = desk.app.book.plan(desk.session_in(1))[1]
+  for (best, loads) in [("600", "65, 65"), ("60", "45, 45")] {
+    _ = desk.set_best(0, best)
+    expect desk.loads_of("Lama") == loads
+    expect desk.card_row("Set aside") == "Set aside (kg x plates): 10 x 4, 2.5 x 2"
+    expect desk.app.book.plan(desk.session_in(1))[1] == saras
+  }
+}
+
+test "a record that's corrected to a skip takes plates back from another bar, with no strip" {
+  var desk = bench_day([("Lama", "40"), ("Sara", "54")], plates: "10x6, 5x2")
+  for turn in ["Lama 1 at 30", "Sara 1 at 40"] { _ = desk.press_at(turn, " ") }
+  expect desk.press_at("Lama 2", "b\r").contains("═ 15 kg ═") and desk.loads_of("Lama") == "25, 25"
+  expect not desk.press_at("Sara 1", "us").contains("Strip")
+  expect not cards.for_week(desk.app.book, 1).contains("Strip")
+  expect desk.printed(1)[2] == "[ ] 2 5 40.5 40 5 10 10 Sara" and desk.loads_of("Lama") == "15, 15"
+}
+
+test "a new name and another lift keep her cut, and a renamed lift keeps her records" {
+  var desk = bench_day([("Lama", "50")])
+  screen = desk.press("m  3e{clear}Lamya\r\r{clear}bench 50, Row 30\r")
+  expect desk.app.form is none and screen.contains("Bench 50 (now 47.5), Row 30")
+  expect desk.weights(2) == "35.625: 35, 35.625: 35, 35.625: 35"
+  records = desk.printed(1)
+  expect lifts_warned_of(desk.press("e\r\r{clear}Bench Press 50, Row 30\r")) == ["Bench"]
+  _ = desk.press(save)
+  expect cards.for_week(desk.app.book, 2).contains("Left out, with no best Bench: Lamya")
+  expect records.size == 3 and desk.printed(1) == records
+}
+
+test "a member who joins after an absence is left out, until the skips are taken back" {
+  var desk = bench_day([("Lama", "50"), ("Sara", "60")])
+  _ = desk.press_at("Lama 1", "a3aHind\r\rBench 40\r2")
+  expect desk.card_row("Left out") == "Left out, since the session went on without her: Hind"
+  _ = desk.press("uu".repeat(3))
+  expect not cards.for_week(desk.app.book, 1).contains("Left out")
+  expect desk.loads_of("Hind") == "30, 30, 30"
+}
+
+test "two misses that count from her next session leave this one as it is" {
+  var desk = bench_day([("Lama", "80")])
+  _ = desk.press("4r{clear}10\r{clear}session{save}2mm")
+  expect desk.card(1) == ["Lama 1 at 60 missed", "Lama 2 at 60 missed", "Lama 3 at 60"]
+  expect desk.weights(2) == "48.6: 47.5, 48.6: 47.5, 48.6: 47.5"
+}
+
+test "a removed member's bar keeps its plates" {
+  var desk = bench_day([("Reem", "80"), ("Lama", "80")], "20, 20", "10x4", bars_to_use: 2)
+  _ = desk.press_at("Reem 1 at 40", " 3dy2")
+  screen = desk.press(right)
+  expect screen.contains("Nobody is left at this bar.") and desk.card(2) == []
+  expect cards.for_week(desk.app.book, 1)
+    .contains("Bar 2 of 2: the 20 kg bar\nSet aside (kg x plates): 10 x 2\n")
+  expect desk.loads_of("Reem") == "40, 40"
+}
