@@ -40,6 +40,9 @@ pub data Session {
   bars: Count,
 }
 
+// How many sets each of its members has.
+pub fn Session.set_count(self) -> Int { @blocks.sum(block => Int(block.sets)) }
+
 // Members and sessions are kept by an id, which is never used again.
 pub type Book {
   pub readonly gym: Gym = Gym {},
@@ -692,8 +695,7 @@ fn Book.rise_earned(self, id: Int, member: Int) -> Effect? {
       == rises.earned(@records_of(id, member), session.blocks.sum(block => Int(block.sets)), @rule)
   claim if result is some(:rise(_, some(estimate))) { @has_shown(id, member, estimate) }
 
-  sets = @session(id).blocks.sum(block => Int(block.sets))
-  rises.earned(@records_of(id, member), sets, @rule)
+  rises.earned(@records_of(id, member), @session(id).set_count(), @rule)
 }
 
 // Only her best in this lift has changed. The set has a cut just if it's a miss, by today's rule

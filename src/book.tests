@@ -264,8 +264,7 @@ fn session_for(bests: [(Int, Grams)], bars: Str, sets: Str = "3x5@75") -> Book {
 // The load and one end's plates, for each of a bar's records and then each of its turns to come.
 fn Book.loads(self, bar: Size) -> List<Text> {
   cards.lines(@plan(week_1)[bar]).map(line => {
-    cells = cards.cells(self, line)
-    "{cells[4]}: {cells[7]}"
+    "{cards.cell(self, line, :load)}: {cards.cell(self, line, :each_end)}"
   })
 }
 

@@ -137,7 +137,7 @@ pub fn left_out(book: Book, id: Int, stations: [Station]) -> List<Text> {
     for line in lines(station) { turns.increment(line.turn.set.member) }
   }
 
-  sets = session.blocks.sum(block => Int(block.sets))
+  sets = session.set_count()
   turns.filter_map((member, hers) => {
     if hers >= sets { return none }
     extent = if hers == 0 { "" } else { " of {(sets - hers).with_noun("set", "sets")}" }
@@ -172,9 +172,19 @@ fn for_session(book: Book, id: Int) -> Text {
   text
 }
 
-pub const headings: List<Text> = [
-  "", "Set", "Reps", "Target", "Load", "Remove", "Add", "Each end", "Lifter",
-]
+// A card's columns, from left to right. The name comes last, so that one written from right to left
+// can't reorder the numbers.
+pub table Column | heading: Str {
+  mark           | ""
+  set            | "Set"
+  reps           | "Reps"
+  target         | "Target"
+  load           | "Load"
+  remove         | "Remove"
+  add            | "Add"
+  each_end       | "Each end"
+  lifter         | "Lifter"
+}
 
 table mark(outcome: Outcome?) -> Str {
   none           => "[ ]"
@@ -183,25 +193,25 @@ table mark(outcome: Outcome?) -> Str {
   some(:skipped) => "skipped"
 }
 
-// The name comes last on a line, so that one written from right to left can't reorder the numbers.
-pub fn cells(book: Book, line: Line) -> List<Text> {
+pub fn cell(book: Book, line: Line, column: Column) -> Text {
   Line { turn, outcome, reps, change } = line
-  [
-    mark(outcome),
-    "{turn.set.number}",
-    reps_text(turn.set, reps),
-    kg(turn.set.target),
-    load_text(turn),
-    listed(change?.remove else []),
-    listed(change?.add else []),
-    listed(turn.stack else []),
-    book.member(turn.set.member).name,
-  ]
+  match column {
+    :mark => mark(outcome)
+    :set => "{turn.set.number}"
+    :reps => reps_text(turn.set, reps)
+    :target => kg(turn.set.target)
+    :load => load_text(turn)
+    :remove => listed(change?.remove else [])
+    :add => listed(change?.add else [])
+    :each_end => listed(turn.stack else [])
+    :lifter => book.member(turn.set.member).name
+  }
 }
 
 fn card(book: Book, station: Station) -> Text {
   all = lines(station)
-  rows = [headings] + all.map(line => cells(book, line))
+  headings = Column.all.map(column => Text(column.heading))
+  rows = [headings] + all.map(line => Column.all.map(column => cell(book, line, column)))
   var text: Text = if station.lacks_a_bar() { "no bar\n" } else { "the {kg(station.bar)} kg bar\n" }
   if bar_note(station) is some(note) { text.add("{note}\n") }
   text.add("Set aside (kg x plates): {kit_text(station)}\n")

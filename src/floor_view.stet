@@ -1,16 +1,16 @@
 // The screen for a session in progress: one bar's card, with the selected turn drawn large.
 part of view
 
-// Positions in `cards.headings`, and their widths. The picture stands in for "Each end".
-const card_columns: List<(Size, ui.Length)> = [
-  (0, :fixed(7)),
-  (1, :fit),
-  (2, :fit),
-  (3, :fit),
-  (4, :fit),
-  (5, :fill),
-  (6, :fill),
-  (8, :at_most(name_width)),
+// The card's columns that are shown, and their widths. The picture stands in for "Each end".
+const card_columns: List<(cards.Column, ui.Length)> = [
+  (:mark, :fixed(7)),
+  (:set, :fit),
+  (:reps, :fit),
+  (:target, :fit),
+  (:load, :fit),
+  (:remove, :fill),
+  (:add, :fill),
+  (:lifter, :at_most(name_width)),
 ]
 
 fn floor_screen(edit app: App) {
@@ -63,8 +63,7 @@ fn bar_panel(edit app: App) {
   turn_caption(app.book, station, lines[at.line], at.line)
   ui.separator()
 
-  columns =
-    card_columns.map(((cell, width)) => ui.TableColumn { title: cards.headings[cell], width })
+  columns = card_columns.map(((shown, width)) => ui.TableColumn { title: shown.heading, width })
   chosen = ui.table_list("card {at.bar}", columns, lines.size, at.line, (row, column) => {
     style = if lines[row].outcome == :missed {
       alarm
@@ -72,8 +71,8 @@ fn bar_panel(edit app: App) {
       Style { dim: row < station.done.size }
     }
 
-    (cell, width) = card_columns[column]
-    text = cards.cells(app.book, lines[row])[cell]
+    (shown, width) = card_columns[column]
+    text = cards.cell(app.book, lines[row], shown)
 
     // A list of plates wraps, and so does a name, since all of it has to be read.
     if width is :fill | :at_most(_) {

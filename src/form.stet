@@ -1,8 +1,7 @@
 // The forms that the coach fills in, and what each does to the book.
-import unicode
 import ./book { Book, Day, Member, Session }
 import ./gym { Gym }
-import ./notation { Unreadable }
+import ./notation { Unreadable, is_same_name }
 import ./targets { Cut, ExtraReps, Rule, Start }
 import ./units { Grams, kg, percent }
 
@@ -184,8 +183,6 @@ fn Form.submit_session(self, edit book: Book, id: Int?) -> Int {
     fail Problem { field: 0, message: refusal.message }
   }
 }
-
-fn is_same_name(a: Str, b: Str) -> Bool { unicode.name_key(a) == unicode.name_key(b) }
 
 // The book compares names exactly, so "squat" has to become the "Squat" that it already has.
 fn as_known(name: Str, known: [Text]) -> Text {

@@ -42,6 +42,8 @@ pub fn read_name(text: Str) -> Text {
   copy unicode.trim(visible)
 }
 
+pub fn is_same_name(a: Str, b: Str) -> Bool { unicode.name_key(a) == unicode.name_key(b) }
+
 pub fn read_number(text: Str) -> Int? { in_ascii(text).to_int() }
 
 pub fn read_count(text: Str) -> Count {
@@ -117,13 +119,13 @@ pub fn read_bests(text: Str, known: [Text] = []) -> List<(Text, Grams)> {
     (lift, some(weight)) = item.trim_suffix("kg").trim().cut_last(' ')
       else fail Unreadable { message: "\"{item}\" needs a lift and a weight, as in Squat 60." }
     if unicode.words(lift).first_where(word => is_bare_number(word)) is some(number)
-        and not known.any(other => unicode.name_key(other) == unicode.name_key(lift)) {
+        and not known.any(other => is_same_name(other, lift)) {
       fail Unreadable {
         message: "Is a comma missing after {number}? Type lifts as in Squat 60, Bench 37.5.",
       }
     }
 
-    if bests.any(best => unicode.name_key(best.0) == unicode.name_key(lift)) {
+    if bests.any(best => is_same_name(best.0, lift)) {
       fail Unreadable { message: "{lift} is listed twice." }
     }
 

@@ -115,7 +115,7 @@ fn Book.keep_turns_without_a_best(self, id: Int, edit stations: List<Station>) {
   }
 
   session = @session(id)
-  sets = session.blocks.sum(block => Int(block.sets))
+  sets = session.set_count()
   for at, was in @begun[id] {
     invariant every bar, station in stations {
       every member: Int, number: Int {

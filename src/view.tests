@@ -883,8 +883,10 @@ fn bench_day(
 // The lifter, set and load on each line of one of week 1's cards, and how it went.
 fn Desk.card(self, bar: Size) -> List<Text> {
   cards.lines(@app.book.plan(@session_in(1))[bar - 1]).map(line => {
-    cells = cards.cells(@app.book, line)
-    "{cells[8]} {cells[1]} at {cells[4]} {cells[0]}".trim_suffix(" [ ]")
+    columns: List<cards.Column> = [:lifter, :set, :load, :mark]
+    [lifter, set, load, mark] =
+      columns.map(column => cards.cell(@app.book, line, column)) else panic("there are four")
+    "{lifter} {set} at {load} {mark}".trim_suffix(" [ ]")
   })
 }
 
