@@ -71,7 +71,7 @@ pub type Book {
     readjust,
     keep_plan,
     keep_plans,
-    share_left_plates,
+    revisit_left_bars,
     trade_after_miss,
     strip_rather_than_lighten,
     reorder_after_take_back,
@@ -135,7 +135,7 @@ pub fn Book.set_gym(edit self, take gym: Gym) {
   spec edited = self
   @settle_bars()
   spec settled = self
-  @share_left_plates()
+  @revisit_left_bars()
   proof only_lost_bars_change(old @begun, edited.begun, settled.begun, @begun, @gym.bars)
   proof edit_keeps_loads(old self, kept, edited, settled, self)
 }
@@ -291,7 +291,7 @@ pub fn Book.save_member(
     }
   }
 
-  @share_left_plates()
+  @revisit_left_bars()
   proof reloading_keeps_turns(settled, self)
   proof only_lost_bars_change(old @begun, edited.begun, settled.begun, @begun, @gym.bars)
   proof edit_keeps_loads(old self, kept, edited, settled, self)
@@ -851,9 +851,9 @@ pub fn Book.mark_absent(edit self, id: Int, member: Int) {
   spec skipped = stations
   prove has_same_turns(skipped, before) and has_same_bars(skipped, before)
   rested = stations[bar].queue
-  stripping.share_out(edit stations, before, @gym.pairs())
+  stripping.hand_on_left_plates(edit stations, before, @gym.pairs())
   spec shared = stations
-  stations[bar].order_like(rested)  // It may have been loaded afresh, with another bar's plates.
+  stations[bar].restore_order(rested)  // It may have been loaded afresh, with another bar's plates.
   proof floor.same_plates_fit(stations, shared, @gym.pairs())
   @begun[id] = stations
   proof same_sets_keep_turns(@begun[id], skipped, before)
@@ -1054,7 +1054,7 @@ pub fn Book.move_lifter(edit self, id: Int, member: Int, destination: Destinatio
   before = stations
   moves.move_sets(edit stations, member, to, @gym.pairs())
   spec seated = stations
-  stripping.share_out(edit stations, before, @gym.pairs())
+  stripping.hand_on_left_plates(edit stations, before, @gym.pairs())
 
   spec moved = stations
   if @awaits_a_best(id) { @keep_turns_without_a_best(id, edit stations) }

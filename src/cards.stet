@@ -49,7 +49,7 @@ pub fn lines(station: Station) -> List<Line> {
 
   var all = List<Line>(), on_bar = Pile()
   for record in station.done {
-    change = reload(edit on_bar, record.stack_loaded())
+    change = change_to(edit on_bar, record.stack_loaded())
     all.push(Line { turn: record.turn, outcome: record.outcome, reps: record.reps(), change })
     if station.strips.has(all.size) { on_bar.clear() }
   }
@@ -58,14 +58,14 @@ pub fn lines(station: Station) -> List<Line> {
     // The turns to come go on from what the records left on the bar.
     invariant can_be_followed(all, station.strips) and on_bar == on_bar_after(all, station.strips)
 
-    all.push(Line { turn, outcome: none, change: reload(edit on_bar, turn.stack) })
+    all.push(Line { turn, outcome: none, change: change_to(edit on_bar, turn.stack) })
     if station.strips.has(all.size) { on_bar.clear() }
   }
 
   all
 }
 
-fn reload(edit on_bar: Pile, stack: Pile?) -> Change? {
+fn change_to(edit on_bar: Pile, stack: Pile?) -> Change? {
   next = try stack
   plates.change(replace(edit on_bar, next), next)
 }

@@ -319,8 +319,9 @@ pub fn resume(begun: [Station], sets: [WorkSet], stock: [Grams]) -> List<Station
   supply(within_stock(begun, stock), begun.map(station => still_to_lift(station, sets)), stock)
 }
 
-// The same, for a plan whose targets are up to date, and which has given up some plates.
-pub fn share_spare_plates(stations: [Station], stock: [Grams]) -> List<Station> {
+// Gives the plates that no bar has to those whose loads they bring closer. It's `resume` for a plan
+// whose targets are up to date.
+pub fn top_up_from_rack(stations: [Station], stock: [Grams]) -> List<Station> {
   claim is_within(result, stock) and same_bars_and_records(result, stations)
   claim every at, station in result {
     has_same_sets(station, stations[at]) and serves(station, stations[at].sets_to_come())
@@ -509,7 +510,7 @@ fn supply(before: [Station], wanted: [List<WorkSet>], stock: [Grams]) -> List<St
 
     spec was = stations
     left_over = spare_plates(stations, stock)
-    stations[at].catch_up(wanted[at], left_over)
+    stations[at].reload_if_stale(wanted[at], left_over)
 
     // Kits only grow, so no earlier bar has gained a plate that's free for it.
     prove every plate: Grams {
@@ -572,6 +573,6 @@ fn with_shares(before: [Station], wanted: [List<WorkSet>], shares: [Pile]) -> Li
   }
 
   var stations = copy before
-  for at, share in shares { stations[at].catch_up(wanted[at], share) }
+  for at, share in shares { stations[at].reload_if_stale(wanted[at], share) }
   stations
 }

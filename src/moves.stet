@@ -140,7 +140,7 @@ fn reorder_old_bar(
   claim floor.are_reloaded(stations, old stations)
 
   var reordered = copy stations
-  reordered[from].reorder()
+  reordered[from].reload_from_own_kit()
   if stripping.best_reach(reordered, to, sets, stock)
       >= stripping.best_reach(stations, to, sets, stock) {
     stations = reordered
@@ -148,7 +148,7 @@ fn reorder_old_bar(
   }
 
   _ = stripping.free_plates_for(edit stations, to, sets, stock)
-  stations[from].reorder()
+  stations[from].reload_from_own_kit()
 }
 
 // The set that was recorded at `bar` has its turn where its lifter was last moved to, or else

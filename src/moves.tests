@@ -28,7 +28,7 @@ test "of two bars that hold the only pairs, the one that she left is stripped, u
   left = Station { ..held, kit: [5000, 2500], queue: [turn_of(1, 35_000, [5000, 2500])] + staying }
   var stations: List<Station> = [left, held]
   move_sets(edit stations, 1, 1, left.kit)
-  stripping.share_out(edit stations, [left, held], left.kit)
+  stripping.hand_on_left_plates(edit stations, [left, held], left.kit)
   expect stations[0].strips.is_empty() != staying.is_empty()
   expect stations[1].queue[0].weight() == if staying.is_empty() { 35_000 } else { 20_000 }
 }

@@ -1,6 +1,6 @@
 // Divides the gym's plates among the bars of a session.
 //
-// The plates are dealt out evenly, and then bars trade them for as long as that brings the sets
+// The plates are dealt out evenly, and then bars swap them for as long as that brings the sets
 // closer to their targets. That's quick, but it may stop short of the best division.
 import ./plates { Pile, is_part_of }
 import ./sums { Sums }
@@ -28,7 +28,7 @@ pub fn divide(stock: [Grams], demands: [Demand]) -> List<Pile> {
         }
 
         (mine, theirs) =
-          best_trade(piles[first], piles[second], demands[first], demands[second]) else continue
+          best_swap(piles[first], piles[second], demands[first], demands[second]) else continue
         piles[first] = mine
         piles[second] = theirs
         is_settled = false
@@ -52,8 +52,8 @@ fn deal(stock: [Grams], count: Size) -> List<Pile> {
   piles
 }
 
-// Returns the two piles after the trade that helps most, or none if no trade helps.
-fn best_trade(
+// Returns the two piles after the swap that helps most, or none if no swap helps.
+fn best_swap(
   mine: [Grams],
   theirs: [Grams],
   my_demand: Demand,

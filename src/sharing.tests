@@ -34,7 +34,7 @@ fn least_shortfall(stock: [Grams], light: Demand, heavy: Demand) -> Int {
   least
 }
 
-test "in a small gym, trading nearly always finds the best division" {
+test "in a small gym, swapping nearly always finds the best division" {
   stock: Pile = [20_000, 15_000, 10_000, 10_000, 5000, 5000, 2500, 2500, 1250]
   var rng = random.new(1), best_found = 0
   for _ in 0..100 {

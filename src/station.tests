@@ -4,7 +4,7 @@ fn set_of(member: Int, number: Int, target: Int) -> WorkSet {
 
 fn loaded(sets: [WorkSet]) -> Station {
   var station = Station { bar: 15_000 }
-  station.load(sets, [2500, 5000, 10_000, 20_000])
+  station.reload(sets, [2500, 5000, 10_000, 20_000])
   station
 }
 
@@ -29,14 +29,14 @@ test "a skipped set leaves the bar as it was" {
 test "a new queue doesn't begin with whoever has just lifted" {
   var station = loaded([set_of(1, 1, 35_000)])
   station.record(0, each(Report.made, Report.missed, Report.counted(0)))
-  station.load([set_of(1, 2, 35_000), set_of(2, 2, 55_000)], [20_000, 10_000])
+  station.reload([set_of(1, 2, 35_000), set_of(2, 2, 55_000)], [20_000, 10_000])
   expect station.queue.map(turn => turn.set.member) == [2, 1]
 }
 
 test "a new queue builds on what's left on the bar" {
   var station = loaded([set_of(1, 1, 35_000)])
   station.record(0, :made)
-  station.load([set_of(1, 2, 45_000)], [15_000, 10_000, 5000])
+  station.reload([set_of(1, 2, 45_000)], [15_000, 10_000, 5000])
   expect station.queue[0].stack is some(stack) and stack == [10_000, 5000]
 }
 

@@ -8,9 +8,9 @@ import ./station { Source, Station, Turn, WorkSet, can_be_lifted }
 import ./sums { Sums }
 import ./units { Grams }
 
-// Shares out the spare plates and those left behind, until no load would come closer. `before` is
-// the plan that the coach last saw.
-pub fn share_out(edit stations: List<Station>, before: [Station], stock: [Grams]) {
+// Hands on the plates that were left behind, and any spare ones, until no load would come closer.
+// `before` is the plan that the coach last saw.
+pub fn hand_on_left_plates(edit stations: List<Station>, before: [Station], stock: [Grams]) {
   proved require is_within(stations, stock)
   claim is_within(stations, stock) and are_reloaded(stations, old stations)
 
@@ -24,7 +24,7 @@ pub fn share_out(edit stations: List<Station>, before: [Station], stock: [Grams]
       sets = stations[at].sets_to_come()
       if not free_plates_for(edit stations, at, sets, stock) { continue }
       spare = floor.spare_plates(stations, stock)
-      stations[at].come_closer(spare)
+      stations[at].reload_if_closer(spare)
     }
 
     // A bar may have found better plates than the first that it took.
@@ -34,7 +34,7 @@ pub fn share_out(edit stations: List<Station>, before: [Station], stock: [Grams]
       stations[at].free_unneeded_plates(kept: before[at].kit)
     }
 
-    stations = floor.share_spare_plates(stations, stock)
+    stations = floor.top_up_from_rack(stations, stock)
     if stations == were { break }
   }
 
@@ -122,7 +122,7 @@ fn cancel_needless_strips(edit stations: List<Station>, before: [Station], stock
     if stations[bar].strips == was.strips { continue }
     kept = unstripped(stations, before, bar, stock)
     if not floor.plates_fit(kept, stock) { continue }
-    replanned = floor.share_spare_plates(kept, stock)
+    replanned = floor.top_up_from_rack(kept, stock)
     if are_no_lighter(replanned, stations) { stations = replanned }
   }
 }

@@ -43,7 +43,7 @@ fn give(edit station: Station, pile: [Grams]) {
   claim is_reloaded(station, old station)
 
   before = copy station
-  station.exchange_kit(pile)
+  station.reload_from_new_kit(pile)
   if not station.is_no_lighter_than(before) { panic("a trade made a load lighter") }
 }
 

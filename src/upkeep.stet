@@ -150,7 +150,7 @@ fn Book.keep_turns_without_a_best(self, id: Int, edit stations: List<Station>) {
 }
 
 // Plates that were left behind stay free, so a later edit may find a use for them.
-fn Book.share_left_plates(edit self) {
+fn Book.revisit_left_bars(edit self) {
   claim @is_only_reloaded(old self) and @gives_as_much(old self, @gym.pairs())
 
   for id in @under_way() {
@@ -159,7 +159,7 @@ fn Book.share_left_plates(edit self) {
     if not @begun[id].any(station => station.was_left) { continue }
     before = @plan(id)
     var stations = before
-    stripping.share_out(edit stations, before, @gym.pairs())
+    stripping.hand_on_left_plates(edit stations, before, @gym.pairs())
     spec (last, shared) = (self, stations)
     @keep_plan(id, stations)
     proof reloading_gives_as_much(last, self, id, shared)
@@ -173,7 +173,7 @@ fn Book.trade_after_miss(edit self, id: Int, member: Int) {
   before = @plan(id)
   var stations = before
   if trading.trade_for(edit stations, member, @gym.pairs()) {
-    stations = floor.share_spare_plates(stations, @gym.pairs())
+    stations = floor.top_up_from_rack(stations, @gym.pairs())
     stripping.settle_strips(edit stations, before, @gym.pairs())
   }
 
@@ -214,8 +214,8 @@ fn Book.reorder_after_take_back(edit self, id: Int, bar: Size, member: Int) {
   var stations = @plan(id)
   for at, edit station in stations {
     if at != bar and not station.has_turn_for(member) { continue }
-    station.order_like(@begun[id][at].queue)
-    station.rest_better()
+    station.restore_order(@begun[id][at].queue)
+    station.reload_if_more_rest()
   }
 
   @keep_plan(id, stations)
