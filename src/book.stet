@@ -2,14 +2,16 @@
 //
 // `plan` works out the weights to come whenever it's asked, so they can't fall behind a change.
 import json { Json }
+import ./changes {
+  at_every_bar, has_same_work, has_same_work_and_records, is_reloaded, only_bar_changed,
+}
 import ./floor
 import ./gym { Gym }
 import ./moves { Destination }
 import ./plates { Pile }
 import ./rises
 import ./station {
-  Outcome, Record, Report, Station, Turn, WorkSet, can_be_lifted, copies, has_same_sets, is_named,
-  left_on_bar,
+  Outcome, Record, Report, Station, Turn, WorkSet, can_be_lifted, copies, is_named, left_on_bar,
 }
 import ./stripping
 import ./targets {
@@ -150,7 +152,7 @@ spec fn only_lost_bars_changed(
       before.get(id) is some(were)
         and stations.size == were.size
         and every at, station in stations {
-          has_same_sets(station, were[at])
+          has_same_work_and_records(station, Station { ..were[at], bar: station.bar })
             and (station.bar == were[at].bar or not floor.is_still_owned(were, at, bars))
         }
     } else {
@@ -163,7 +165,7 @@ spec fn only_lost_bars_changed(
 spec fn Book.has_settled(self, before: Book) -> Bool {
   every id, stations in @begun {
     before.begun.get(id) is some(were)
-      and floor.differ_only_in_bars(stations, were)
+      and at_every_bar(stations, were, only_bar_changed)
       and floor.keeps_its_bars(stations, @gym.bars)
       and every at, station in stations {
         not (station.is_gone and floor.is_still_owned(were, at, @gym.bars))
@@ -516,9 +518,7 @@ pub fn Book.plan(self, id: Int) -> List<Station> {
   claim floor.keeps_its_bars(result, @gym.bars) and floor.is_within(result, @gym.pairs())
 
   // Nor does a bar lose a plate, while the kits still fit.
-  claim if @begun.get(id) is some(before)
-      and floor.kits_fit(before, @gym.pairs())
-      and floor.nothing_is_lent(before, @gym.pairs()) {
+  claim if @begun.get(id) is some(before) and floor.is_within(before, @gym.pairs()) {
     floor.kits_are_kept(result, before)
   }
 
@@ -651,20 +651,6 @@ spec fn Book.records(self, id: Int, bar: Int) -> [Record] {
   if 0 <= bar < stations.size { stations[bar].done } else { [] }
 }
 
-spec fn has_same_turns(now: [Station], before: [Station]) -> Bool {
-  now.size == before.size and every bar, station in now {
-    every member: Int, number: Int {
-      station.turns(member, number) == before[bar].turns(member, number)
-    }
-  }
-}
-
-spec fn has_same_bars(now: [Station], before: [Station]) -> Bool {
-  now.size == before.size and every bar, station in now {
-    station.bar == before[bar].bar and station.moved_here == before[bar].moved_here
-  }
-}
-
 spec fn Book.has_record(self, id: Int, record: Record) -> Bool {
   @begun.get(id) is some(stations) and any station in stations { station.done.has(record) }
 }
@@ -765,9 +751,7 @@ pub fn Book.record(edit self, id: Int, bar: Size, turn: Size, report: Report) {
   // It's of the turn that was chosen, as it stood, and no set gains or loses a turn.
   claim @records(id, bar).last() is some(added)
     and added == (old self).plan(id)[bar].queue[turn].recorded_as(report)
-  claim @begun.get(id) is some(now)
-    and has_same_turns(now, (old self).plan(id))
-    and has_same_bars(now, (old self).plan(id))
+  claim @begun.get(id) is some(now) and at_every_bar(now, (old self).plan(id), has_same_work)
 
   // A miss gets its cut, and her last set may earn a rise.
   claim @records(id, bar).last() is some(added)
@@ -798,8 +782,7 @@ pub fn Book.record(edit self, id: Int, bar: Size, turn: Size, report: Report) {
     moves.serves_the_others(@begun[id][at], was, added.turn.set.member)
   }
 
-  prove has_same_turns(@begun[id], (old self).plan(id))
-    and has_same_bars(@begun[id], (old self).plan(id))
+  prove at_every_bar(@begun[id], (old self).plan(id), has_same_work)
   @readjust(id, added.turn.set, none, added.outcome)
   spec readjusted = self
   prove @is_readjusted(old self, id, added.turn.set, none, added.outcome)
@@ -833,9 +816,7 @@ pub fn Book.mark_absent(edit self, id: Int, member: Int) {
 
   // No set gains or loses a turn, and no bar changes.
   claim identical(self, old self)
-    or (@begun.get(id) is some(now)
-      and has_same_turns(now, (old self).plan(id))
-      and has_same_bars(now, (old self).plan(id)))
+    or (@begun.get(id) is some(now) and at_every_bar(now, (old self).plan(id), has_same_work))
 
   // The harm: nobody else gets a lighter load.
   claim if (old self).plan(id) returns planned and @plan(id) returns now {
@@ -849,7 +830,7 @@ pub fn Book.mark_absent(edit self, id: Int, member: Int) {
   var stations = before
   stations[bar].skip_sets_of(member)
   spec skipped = stations
-  prove has_same_turns(skipped, before) and has_same_bars(skipped, before)
+  prove at_every_bar(skipped, before, has_same_work)
   rested = stations[bar].queue
   stripping.hand_on_left_plates(edit stations, before, @gym.pairs())
   spec shared = stations
@@ -874,9 +855,7 @@ pub fn Book.correct(edit self, id: Int, bar: Size, record: Size, report: Report)
     (other == id and at == bar) or @records(other, at) == (old self).records(other, at)
   }
 
-  claim @begun.get(id) is some(now)
-    and has_same_turns(now, (old self).plan(id))
-    and has_same_bars(now, (old self).plan(id))
+  claim @begun.get(id) is some(now) and at_every_bar(now, (old self).plan(id), has_same_work)
 
   // Her cut and her rise follow the record, unless it's just as it was.
   claim (old self).records(id, bar).get(record) is some(was)
@@ -895,8 +874,7 @@ pub fn Book.correct(edit self, id: Int, bar: Size, record: Size, report: Report)
   @begun[id] = stations
   proof other_rises_stay_backed(old self, self, id, was.turn.set.member)
   spec corrected = self
-  prove has_same_turns(@begun[id], (old self).plan(id))
-    and has_same_bars(@begun[id], (old self).plan(id))
+  prove at_every_bar(@begun[id], (old self).plan(id), has_same_work)
   if now != was { @readjust(id, was.turn.set, was.outcome, now.outcome) }
   if now.outcome is :missed and was.outcome is not :missed {
     @strip_rather_than_lighten(id, bar, was.turn.set.member)
@@ -959,9 +937,9 @@ pub fn Book.take_back(edit self, id: Int, bar: Size, record: Size) {
   @settle_bars()
   if @has_begun(id) { @reorder_after_take_back(id, bar, taken.turn.set.member) }
   prove if @begun.get(id) is some(now) {
-    undone.begun.get(id) is some(were)
-      and now.size == were.size
-      and every at, station in now { has_same_sets(station, were[at]) }
+    undone.begun.get(id) is some(were) and now.size == were.size and every at, station in now {
+      has_same_work_and_records(station, Station { ..were[at], bar: station.bar })
+    }
   }
 }
 

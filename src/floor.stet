@@ -1,11 +1,12 @@
 // The plan for all of a session's bars together.
+import ./changes {
+  at_every_bar, has_same_work_and_records, is_reloaded, only_bar_changed,
+  only_kit_and_queue_changed,
+}
 import ./plates { Pile, is_part_of, one_end }
 import ./seating
 import ./sharing { Demand }
-import ./station {
-  Station, WorkSet, copies, has_same_bar, has_same_sets, has_turns_for, is_named, is_reloaded,
-  serves,
-}
+import ./station { Station, WorkSet, copies, has_turns_for, is_named, serves }
 import ./units { Grams }
 
 pub spec fn kits_fit(stations: [Station], stock: [Grams]) -> Bool {
@@ -31,17 +32,6 @@ pub spec fn owns_what_is_loaded(stations: [Station], stock: [Grams]) -> Bool {
   every plate: Grams {
     stations.sum(station => station.holds(plate)) <= stock.count_of(plate)
   }
-}
-
-pub spec fn have_same_sets(now: [Station], before: [Station]) -> Bool {
-  now.size == before.size and every at, station in now {
-    has_same_sets(station, before[at]) and station.bar == before[at].bar
-  }
-}
-
-// Only plates and the order of turns have changed, and no load is lighter.
-pub spec fn are_reloaded(now: [Station], before: [Station]) -> Bool {
-  now.size == before.size and every at, station in now { is_reloaded(station, before[at]) }
 }
 
 // The stack needs only the bar's own kit, and plates that no other bar has in its kit or on it.
@@ -135,7 +125,7 @@ pub proof fn loading_a_bar_fits(now: [Station], before: [Station], stock: [Grams
 
 // Plans a session that hasn't begun.
 pub fn start(sets: [WorkSet], bars: [Grams], bar_count: Int, stock: [Grams]) -> List<Station> {
-  claim kits_fit(result, stock) and nothing_is_lent(result, stock)
+  claim is_within(result, stock)
   claim every station in result {
     serves(station, sets) and station.done.is_empty() and not station.is_gone
   }
@@ -207,23 +197,9 @@ spec fn has_sets_left(station: Station, sets: [WorkSet]) -> Bool {
   any turn in station.queue { copies(sets, turn.set.member, turn.set.number) > 0 }
 }
 
-pub spec fn differ_only_in_bars(now: [Station], before: [Station]) -> Bool {
-  now.size == before.size and every at, station in now {
-    station.done == before[at].done
-      and station.queue == before[at].queue
-      and station.kit == before[at].kit
-      and station.moved_here == before[at].moved_here
-      and station.strips == before[at].strips
-  }
-}
-
-pub spec fn differ_only_in_turns(now: [Station], before: [Station]) -> Bool {
-  same_bars_and_records(now, before) and every at, station in now { station.kit == before[at].kit }
-}
-
 // Puts a session that has begun on the bars that the gym owns now. It doesn't load them.
 pub fn on_owned_bars(begun: [Station], sets: [WorkSet], bars: [Grams]) -> List<Station> {
-  claim differ_only_in_bars(result, begun)
+  claim at_every_bar(result, begun, only_bar_changed)
   claim every bar: Grams { in_use(result, bar) <= bars.count_of(bar) }
   claim every station in result {
     if station.is_gone and has_sets_left(station, sets) {
@@ -241,7 +217,7 @@ pub fn on_owned_bars(begun: [Station], sets: [WorkSet], bars: [Grams]) -> List<S
   var stations = copy begun, free = bars.sorted()
   for at in 0..stations.size {
     // This pass only marks the bars that are gone.
-    invariant differ_only_in_bars(stations, begun)
+    invariant at_every_bar(stations, begun, only_bar_changed)
     invariant every earlier in 0..at {
       stations[earlier].is_gone != is_still_owned(begun, earlier, bars)
     }
@@ -297,13 +273,13 @@ pub fn on_owned_bars(begun: [Station], sets: [WorkSet], bars: [Grams]) -> List<S
 // Brings a session that has begun up to date with the targets in `sets`, and with the stock.
 // Lifters stay at their bars, and a bar whose turns are still right is left exactly as it was.
 pub fn resume(begun: [Station], sets: [WorkSet], stock: [Grams]) -> List<Station> {
-  claim kits_fit(result, stock) and nothing_is_lent(result, stock)
+  claim is_within(result, stock)
   claim every station in result {
     serves(station, sets) and wastes_nothing(station, result, stock)
   }
 
-  claim same_bars_and_records(result, begun)
-  claim if kits_fit(begun, stock) and nothing_is_lent(begun, stock) { kits_are_kept(result, begun) }
+  claim at_every_bar(result, begun, only_kit_and_queue_changed)
+  claim if is_within(begun, stock) { kits_are_kept(result, begun) }
   claim every bar: Grams {
     loaded_bars(result, bar) <= in_use(result, bar) == in_use(begun, bar)
   }
@@ -322,12 +298,13 @@ pub fn resume(begun: [Station], sets: [WorkSet], stock: [Grams]) -> List<Station
 // Gives the plates that no bar has to those whose loads they bring closer. It's `resume` for a plan
 // whose targets are up to date.
 pub fn top_up_from_rack(stations: [Station], stock: [Grams]) -> List<Station> {
-  claim is_within(result, stock) and same_bars_and_records(result, stations)
+  claim is_within(result, stock) and at_every_bar(result, stations, only_kit_and_queue_changed)
   claim every at, station in result {
-    has_same_sets(station, stations[at]) and serves(station, stations[at].sets_to_come())
+    has_same_work_and_records(station, stations[at])
+      and serves(station, stations[at].sets_to_come())
   }
 
-  claim if is_within(stations, stock) { are_reloaded(result, stations) }
+  claim if is_within(stations, stock) { at_every_bar(result, stations, is_reloaded) }
 
   shared =
     supply(within_stock(stations, stock), stations.map(station => station.sets_to_come()), stock)
@@ -338,12 +315,6 @@ pub fn top_up_from_rack(stations: [Station], stock: [Grams]) -> List<Station> {
   }
 
   shared
-}
-
-pub spec fn same_bars_and_records(now: [Station], before: [Station]) -> Bool {
-  now.size == before.size and every at, station in now {
-    station.done == before[at].done and has_same_bar(station, before[at])
-  }
 }
 
 // The sets of the station's queue as they now stand. Those of a member who has left are gone.
@@ -431,10 +402,10 @@ pub fn plates_fit(stations: [Station], stock: [Grams]) -> Bool {
 
 // If the kits no longer fit the stock, each bar keeps only the plates that are on it.
 fn within_stock(begun: [Station], stock: [Grams]) -> List<Station> {
-  claim kits_fit(result, stock) and nothing_is_lent(result, stock)
-  claim same_bars_and_records(result, begun)
+  claim is_within(result, stock)
+  claim at_every_bar(result, begun, only_kit_and_queue_changed)
   claim every station in result { keeps_its_plates(station, result, stock) }
-  claim if kits_fit(begun, stock) and nothing_is_lent(begun, stock) { kits_are_kept(result, begun) }
+  claim if is_within(begun, stock) { kits_are_kept(result, begun) }
 
   still_fit = plates_fit(begun, stock)
   var stations = if still_fit {
@@ -445,7 +416,7 @@ fn within_stock(begun: [Station], stock: [Grams]) -> List<Station> {
 
   for at in 0..stations.size {
     // Each bar takes back only plates that no kit has, so the kits go on fitting.
-    invariant same_bars_and_records(stations, begun)
+    invariant at_every_bar(stations, begun, only_kit_and_queue_changed)
     invariant kits_fit(stations, stock)
 
     unclaimed = plates.without(stock, all_kits(stations))
@@ -458,10 +429,10 @@ fn within_stock(begun: [Station], stock: [Grams]) -> List<Station> {
 // Loads each bar that isn't ready for the sets that it wants, from its kit and the spare plates.
 fn supply(before: [Station], wanted: [List<WorkSet>], stock: [Grams]) -> List<Station> {
   require wanted.size == before.size
-  proved require kits_fit(before, stock) and nothing_is_lent(before, stock)
+  proved require is_within(before, stock)
   proved require every station in before { keeps_its_plates(station, before, stock) }
-  claim kits_fit(result, stock) and nothing_is_lent(result, stock)
-  claim same_bars_and_records(result, before) and kits_are_kept(result, before)
+  claim is_within(result, stock)
+  claim at_every_bar(result, before, only_kit_and_queue_changed) and kits_are_kept(result, before)
   claim every at, station in result {
     serves(station, wanted[at]) and has_turns_for(station, wanted[at])
   }
@@ -494,9 +465,9 @@ fn supply(before: [Station], wanted: [List<WorkSet>], stock: [Grams]) -> List<St
   }
 
   for at in 0..stations.size {
-    invariant same_bars_and_records(stations, before) and kits_are_kept(stations, before)
-    invariant kits_fit(stations, stock)
-    invariant nothing_is_lent(stations, stock)
+    invariant at_every_bar(stations, before, only_kit_and_queue_changed)
+      and kits_are_kept(stations, before)
+    invariant is_within(stations, stock)
     invariant every earlier in 0..at { serves(stations[earlier], wanted[earlier]) }
     invariant every earlier in 0..at { has_turns_for(stations[earlier], wanted[earlier]) }
     invariant every earlier in 0..at {
@@ -556,7 +527,7 @@ fn with_shares(before: [Station], wanted: [List<WorkSet>], shares: [Pile]) -> Li
       >= before.sum(station => station.kit.count_of(plate))
   }
 
-  claim same_bars_and_records(result, before)
+  claim at_every_bar(result, before, only_kit_and_queue_changed)
   claim every plate: Grams {
     result.sum(station => station.kit.count_of(plate))
       <= before.sum(station => station.kit.count_of(plate))

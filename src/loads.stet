@@ -138,7 +138,7 @@ proof fn saving_keeps_loads(
   stock: [Grams],
 ) {
   require before.has_sets_of(id, stations), floor.is_within(stations, stock)
-  require after.is_only_reloaded(before), after.has_saved(before, id, stations)
+  require after.has_same_work_and_records(before), after.has_saved(before, id, stations)
   claim every bar: Int, was: Turn {
     if before.shows(id, stations, bar, was) { after.can_give(id, bar, was, stock) }
   }
@@ -154,9 +154,9 @@ proof fn saving_keeps_loads(
 
 proof fn reloading_gives_as_much(before: Book, after: Book, id: Int, stations: [Station]) {
   require before.plan(id) returns _, before.gym.pairs() returns _, before.begun.has(id)
-  require floor.are_reloaded(stations, before.plan(id)),
+  require at_every_bar(stations, before.plan(id), is_reloaded),
     floor.is_within(stations, before.gym.pairs())
-  require after.is_only_reloaded(before), after.has_saved(before, id, stations)
+  require after.has_same_work_and_records(before), after.has_saved(before, id, stations)
   claim after.gives_as_much(before, before.gym.pairs())
 
   saving_keeps_loads(before, after, id, stations, before.gym.pairs())
@@ -170,7 +170,7 @@ proof fn reloading_gives_as_much(before: Book, after: Book, id: Int, stations: [
 }
 
 proof fn reloading_keeps_turns(before: Book, after: Book) {
-  require after.is_only_reloaded(before)
+  require after.has_same_work_and_records(before)
   claim every id: Int, bar: Int, member: Int, number: Int {
     after.turns_to_come(id, bar, member, number) == before.turns_to_come(id, bar, member, number)
   }
@@ -190,10 +190,9 @@ proof fn only_lost_bars_change(
 }
 
 proof fn same_sets_keep_turns(now: [Station], saved: [Station], planned: [Station]) {
-  require floor.have_same_sets(now, saved),
-    has_same_turns(saved, planned),
-    has_same_bars(saved, planned)
-  claim has_same_turns(now, planned) and has_same_bars(now, planned)
+  require at_every_bar(now, saved, has_same_work_and_records),
+    at_every_bar(saved, planned, has_same_work)
+  claim at_every_bar(now, planned, has_same_work)
 }
 
 // Each set of a begun session that has the same target, on a bar that the gym owned and still owns.
@@ -222,7 +221,7 @@ spec fn Book.keeps_bar(self, before: Book, id: Int, bar: Int) -> Bool {
 // The books are those before an edit, and after each of its steps.
 proof fn edit_keeps_loads(before: Book, kept: Book, edited: Book, settled: Book, after: Book) {
   require before.gym.pairs() returns _, after.gym.pairs() returns _
-  require kept.is_only_reloaded(before), identical(edited.begun, kept.begun)
+  require kept.has_same_work_and_records(before), identical(edited.begun, kept.begun)
   require every id: Int, bar: Int, was: Turn {
     if before.plan(id) returns planned and before.shows(id, planned, bar, was) {
       kept.can_give(id, bar, was, before.gym.pairs())
@@ -232,7 +231,7 @@ proof fn edit_keeps_loads(before: Book, kept: Book, edited: Book, settled: Book,
   require identical(settled, Book { ..edited, begun: settled.begun })
   require only_lost_bars_changed(settled.begun, edited.begun, edited.gym.bars)
   require settled.has_settled(edited)
-  require after.is_only_reloaded(settled), after.gives_as_much(settled, after.gym.pairs())
+  require after.has_same_work_and_records(settled), after.gives_as_much(settled, after.gym.pairs())
   claim if plates.is_part_of(before.gym.pairs(), after.gym.pairs()) {
     every id: Int {
       if before.plan(id) returns planned and after.plan(id) returns now {
@@ -276,7 +275,7 @@ proof fn record_keeps_loads(
   require before.plan(id) returns _, after.plan(id) returns _, before.gym.pairs() returns _
   require identical(recorded, Book { ..before, begun: recorded.begun }), recorded.begun.has(id)
   require floor.is_within(recorded.begun[id], before.gym.pairs())
-  require has_same_bars(recorded.begun[id], before.plan(id))
+  require at_every_bar(recorded.begun[id], before.plan(id), has_same_work)
   require every at, was in before.plan(id) {
     moves.serves_the_others(recorded.begun[id][at], was, member)
   }
@@ -292,7 +291,8 @@ proof fn record_keeps_loads(
     other == member or readjusted.best(other, lift) == before.best(other, lift)
   }
 
-  require after.is_only_reloaded(readjusted), after.gives_as_much(readjusted, before.gym.pairs())
+  require after.has_same_work_and_records(readjusted),
+    after.gives_as_much(readjusted, before.gym.pairs())
   claim moves.others_are_no_lighter(after.plan(id), before.plan(id), member)
 
   others_can_be_given(

@@ -1,4 +1,5 @@
 // Moving a lifter to another bar, in a session that has begun.
+import ./changes { at_every_bar, is_reloaded }
 import ./floor
 import ./plates { Pile }
 import ./station { Record, Station, Turn, WorkSet, can_be_lifted, copies, is_named }
@@ -84,11 +85,7 @@ pub fn move_sets(edit stations: List<Station>, member: Int, to: Size, stock: [Gr
   from = stations.find_where(station => station.has_turn_for(member))
   var hers = List<WorkSet>()
   for at in 0..stations.size {
-    invariant if floor.kits_fit(old stations, stock) { floor.kits_fit(stations, stock) }
-    invariant if floor.nothing_is_lent(old stations, stock) {
-      floor.nothing_is_lent(stations, stock)
-    }
-
+    invariant if floor.is_within(old stations, stock) { floor.is_within(stations, stock) }
     invariant every earlier, was in (old stations)[..at] {
       serves_the_others(stations[earlier], was, member)
     }
@@ -137,7 +134,7 @@ fn reorder_old_bar(
   stock: [Grams],
 ) {
   claim if floor.is_within(old stations, stock) { floor.is_within(stations, stock) }
-  claim floor.are_reloaded(stations, old stations)
+  claim at_every_bar(stations, old stations, is_reloaded)
 
   var reordered = copy stations
   reordered[from].reload_from_own_kit()

@@ -15,7 +15,7 @@ fn Station.reload(edit self, sets: [WorkSet], available: [Grams]) {
   claim every turn in @queue { is_rounded_closely(turn, @bar, available) }
   claim is_part_of(old @kit, @kit)
   claim if is_part_of(old @kit, available) { is_part_of(@kit, available) }
-  claim @done == old @done and has_same_bar(self, old self)
+  claim only_kit_and_queue_changed(self, old self)
 
   queue = @turns_for(sets, available)
   for turn in queue {
@@ -40,7 +40,7 @@ pub fn Station.reload_if_stale(edit self, sets: [WorkSet], offered: [Grams]) {
       <= (old @kit).count_of(plate) + offered.count_of(plate)
   }
 
-  claim @done == old @done and has_same_bar(self, old self)
+  claim only_kit_and_queue_changed(self, old self)
 
   if not @is_loaded_for(sets, offered) { @reload(sets, @kit + offered) }
 }
@@ -77,7 +77,7 @@ pub fn Station.reload_from_own_kit(edit self) {
 
 // Takes `pile` in place of its kit. The bar is stripped if that lacks a plate that's on it.
 pub fn Station.reload_from_new_kit(edit self, pile: [Grams]) {
-  claim has_same_sets(self, old self) and @bar == old @bar and @is_gone == old @is_gone
+  claim has_same_work_and_records(self, old self) and @is_gone == old @is_gone
   claim every turn in @queue { can_be_lifted(turn, self, @kit) }
 
   if not plates.can_build(plates.in_both(@on_bar(), @kit), pile) { @strip() }

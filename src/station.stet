@@ -1,5 +1,6 @@
 // One bar in a session: the plates set aside for it, its turns to come, and those that are over.
 import json { Json }
+import ./changes { has_same_work_and_records, is_reloaded, only_kit_and_queue_changed }
 import ./order
 import ./plates { Pile, is_closest, is_part_of }
 import ./sums { Sums }
@@ -118,13 +119,6 @@ pub spec fn can_be_lifted(turn: Turn, station: Station, kit: [Grams]) -> Bool {
     and turn.bar + 2 * stack.sum(plate => Int(plate)) <= turn.set.target
 }
 
-pub spec fn has_same_bar(now: Station, before: Station) -> Bool {
-  now.bar == before.bar
-    and now.is_gone == before.is_gone
-    and now.moved_here == before.moved_here
-    and now.strips == before.strips
-}
-
 // The queue holds only these sets, each within its target and the kit.
 pub spec fn serves(station: Station, sets: [WorkSet]) -> Bool {
   every turn in station.queue {
@@ -147,25 +141,6 @@ pub spec fn Station.can_match(self, was: Turn) -> Bool {
         and plates.one_end(had) <= plates.one_end(stack)
     }
   }
-}
-
-// It has the same records and the same sets to come, whatever their plates and their order.
-pub spec fn has_same_sets(now: Station, before: Station) -> Bool {
-  now.done == before.done
-    and now.moved_here == before.moved_here
-    and every member: Int, number: Int {
-      now.waiting(member, number) == before.waiting(member, number)
-    }
-}
-
-// Only its plates and its order have changed, and no load is lighter.
-pub spec fn is_reloaded(now: Station, before: Station) -> Bool {
-  has_same_sets(now, before)
-    and now.bar == before.bar
-    and now.is_gone == before.is_gone
-    and every was: Turn {
-      if before.can_match(was) { now.can_match(was) }
-    }
 }
 
 // Turns that come as close as they can, with all that the kit had, are no lighter than they were.
@@ -273,7 +248,7 @@ pub fn Station.keep_plates_on_bar(edit self, unclaimed: [Grams]) {
       == min((old self).ties_up(plate), (old @kit).count_of(plate) + unclaimed.count_of(plate))
   }
 
-  claim @done == old @done and has_same_bar(self, old self)
+  claim identical(self, Station { ..old self, kit: @kit })
 
   wanted = @tied_up()
   @kit = plates.without(wanted, plates.without(wanted, @kit + unclaimed))
@@ -305,7 +280,7 @@ pub fn Station.record(edit self, at: Size, report: Report) {
   require at < @queue.size
   claim @done == old @done + [(old @queue)[at].recorded_as(report)]
   claim @queue == (old @queue).without(at)
-  claim @kit == old @kit and has_same_bar(self, old self)
+  claim identical(self, Station { ..old self, done: @done, queue: @queue })
   claim if can_be_lifted((old @queue)[at], old self, @kit) {
     every plate: Grams { @ties_up(plate) <= (old self).ties_up(plate) }
   }
@@ -424,7 +399,8 @@ pub fn Station.skip_sets_of(edit self, member: Int) {
     == old @done + (old @queue)
       .filter(turn => turn.set.member == member)
       .map(turn => Record { turn, outcome: :skipped })
-  claim has_same_bar(self, old self) and is_part_of(@kit, old @kit)
+  claim only_kit_and_queue_changed(self, Station { ..old self, done: @done, was_left: true })
+  claim is_part_of(@kit, old @kit)
   claim every lifter: Int, number: Int {
     @turns(lifter, number) == (old self).turns(lifter, number)
   }

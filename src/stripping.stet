@@ -2,7 +2,8 @@
 //
 // Those that are on her old bar stay in its kit until a load would come closer for them, so that
 // it's never stripped for nothing.
-import ./floor { are_reloaded, is_within }
+import ./changes { at_every_bar, is_reloaded }
+import ./floor { is_within }
 import ./plates
 import ./station { Source, Station, Turn, WorkSet, can_be_lifted }
 import ./sums { Sums }
@@ -12,14 +13,14 @@ import ./units { Grams }
 // `before` is the plan that the coach last saw.
 pub fn hand_on_left_plates(edit stations: List<Station>, before: [Station], stock: [Grams]) {
   proved require is_within(stations, stock)
-  claim is_within(stations, stock) and are_reloaded(stations, old stations)
+  claim is_within(stations, stock) and at_every_bar(stations, old stations, is_reloaded)
 
   loop {
-    invariant is_within(stations, stock) and are_reloaded(stations, old stations)
+    invariant is_within(stations, stock) and at_every_bar(stations, old stations, is_reloaded)
 
     were = copy stations
     for at in 0..stations.size {
-      invariant is_within(stations, stock) and are_reloaded(stations, old stations)
+      invariant is_within(stations, stock) and at_every_bar(stations, old stations, is_reloaded)
 
       sets = stations[at].sets_to_come()
       if not free_plates_for(edit stations, at, sets, stock) { continue }
@@ -29,7 +30,7 @@ pub fn hand_on_left_plates(edit stations: List<Station>, before: [Station], stoc
 
     // A bar may have found better plates than the first that it took.
     for at in 0..stations.size {
-      invariant is_within(stations, stock) and are_reloaded(stations, old stations)
+      invariant is_within(stations, stock) and at_every_bar(stations, old stations, is_reloaded)
 
       stations[at].free_unneeded_plates(kept: before[at].kit)
     }
@@ -45,7 +46,7 @@ pub fn hand_on_left_plates(edit stations: List<Station>, before: [Station], stoc
 // still needs, and tells her card where those plates come from.
 pub fn settle_strips(edit stations: List<Station>, before: [Station], stock: [Grams]) {
   proved require is_within(stations, stock)
-  claim is_within(stations, stock) and are_reloaded(stations, old stations)
+  claim is_within(stations, stock) and at_every_bar(stations, old stations, is_reloaded)
 
   cancel_needless_strips(edit stations, before, stock)
   note_sources(edit stations, before)
@@ -61,7 +62,7 @@ pub fn free_plates_for(
 ) -> Bool {
   require to < stations.size
   claim if is_within(old stations, stock) { is_within(stations, stock) }
-  claim are_reloaded(stations, old stations)
+  claim at_every_bar(stations, old stations, is_reloaded)
 
   left = bars_left(stations, to)
   if left.is_empty() { return false }
@@ -87,7 +88,7 @@ fn bars_left(stations: [Station], to: Size) -> List<Size> {
 
 // The bars at `left` give up the plates that they don't need, and those at `stripped` come off.
 fn released(stations: [Station], left: [Size], stripped: [Size]) -> List<Station> {
-  claim are_reloaded(result, stations)
+  claim at_every_bar(result, stations, is_reloaded)
 
   var all = copy stations
   for at, edit station in all {
@@ -116,7 +117,7 @@ pub fn best_reach(stations: [Station], at: Size, sets: [WorkSet], stock: [Grams]
 // One strip or trade can make an earlier one needless, so each is tried again without.
 fn cancel_needless_strips(edit stations: List<Station>, before: [Station], stock: [Grams]) {
   claim if is_within(old stations, stock) { is_within(stations, stock) }
-  claim are_reloaded(stations, old stations)
+  claim at_every_bar(stations, old stations, is_reloaded)
 
   for bar, was in before {
     if stations[bar].strips == was.strips { continue }

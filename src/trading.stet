@@ -2,9 +2,10 @@
 //
 // It picks the stack that she'd like, and sees whether both bars can keep their loads with the
 // rest. That's quick, but it tries only one way to divide the rest, and never three bars at once.
-import ./floor { are_reloaded, is_within }
+import ./changes { at_every_bar, is_reloaded }
+import ./floor { is_within }
 import ./plates { Pile }
-import ./station { Station, Turn, is_reloaded }
+import ./station { Station, Turn }
 import ./sums { Sums }
 import ./units { Grams }
 
@@ -20,7 +21,7 @@ type Side { kit: [Grams], needs: List<Need>, kept: Pile }
 // Returns whether any plates were traded.
 pub fn trade_for(edit stations: List<Station>, member: Int, stock: [Grams]) -> Bool {
   claim if is_within(old stations, stock) { is_within(stations, stock) }
-  claim are_reloaded(stations, old stations)
+  claim at_every_bar(stations, old stations, is_reloaded)
 
   bar = stations.find_where(station => station.has_turn_for(member)) else return false
   var has_traded = false

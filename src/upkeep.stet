@@ -6,14 +6,14 @@ part of book
 spec fn only_plates_changed(now: Map<Int, List<Station>>, before: Map<Int, List<Station>>) -> Bool {
   every id: Int {
     if now.get(id) is some(stations) {
-      before.get(id) is some(were) and floor.have_same_sets(stations, were)
+      before.get(id) is some(were) and at_every_bar(stations, were, has_same_work_and_records)
     } else {
       not before.has(id)
     }
   }
 }
 
-spec fn Book.is_only_reloaded(self, before: Book) -> Bool {
+spec fn Book.has_same_work_and_records(self, before: Book) -> Bool {
   identical(self, Book { ..before, begun: @begun }) and only_plates_changed(@begun, before.begun)
 }
 
@@ -31,7 +31,7 @@ fn Book.under_way(self) -> List<Int> {
 // Stores the kits and turns that the coach sees now. Call it before any change to the plates or the
 // targets, or the next plan would share out afresh the plates that a card has already set aside.
 fn Book.keep_plans(edit self, apart_from: Int? = none) {
-  claim @is_only_reloaded(old self)
+  claim @has_same_work_and_records(old self)
   claim if apart_from is some(id) { identical(@begun.get(id), (old @begun).get(id)) }
 
   claim if apart_from is none {
@@ -67,7 +67,7 @@ fn Book.keep_plans(edit self, apart_from: Int? = none) {
 // Stores only plates and turns. Which bar each is on is left to `settle_bars`.
 fn Book.keep_plan(edit self, id: Int, take stations: List<Station>) {
   proved require @has_sets_of(id, stations)
-  claim @is_only_reloaded(old self) and @has_saved(old self, id, old stations)
+  claim @has_same_work_and_records(old self) and @has_saved(old self, id, old stations)
 
   @keep_turns_without_a_best(id, edit stations)
   kept = List.filled_by(stations.size, at => Station {
@@ -79,7 +79,7 @@ fn Book.keep_plan(edit self, id: Int, take stations: List<Station>) {
     queue: if stations[at].is_gone { copy @begun[id][at].queue } else { stations[at].queue },
   })
 
-  prove every at, station in kept { has_same_sets(station, @begun[id][at]) }
+  prove every at, station in kept { has_same_work_and_records(station, @begun[id][at]) }
   @begun[id] = kept
   proof still_shown(old self, self)
 }
@@ -95,7 +95,11 @@ fn Book.awaits_a_best(self, id: Int) -> Bool {
 // So does any turn that the session has no set for, which only an edit by hand can add.
 fn Book.keep_turns_without_a_best(self, id: Int, edit stations: List<Station>) {
   proved require @begun.has(id)
-  claim floor.differ_only_in_turns(stations, old stations)
+  claim at_every_bar(stations, old stations, (now, was) => identical(now, Station {
+    ..was,
+    queue: now.queue,
+  }))
+
   claim every at, station in stations {
     every member: Int, number: Int {
       station.waiting(member, number)
@@ -151,10 +155,10 @@ fn Book.keep_turns_without_a_best(self, id: Int, edit stations: List<Station>) {
 
 // Plates that were left behind stay free, so a later edit may find a use for them.
 fn Book.revisit_left_bars(edit self) {
-  claim @is_only_reloaded(old self) and @gives_as_much(old self, @gym.pairs())
+  claim @has_same_work_and_records(old self) and @gives_as_much(old self, @gym.pairs())
 
   for id in @under_way() {
-    invariant @is_only_reloaded(old self) and @gives_as_much(old self, @gym.pairs())
+    invariant @has_same_work_and_records(old self) and @gives_as_much(old self, @gym.pairs())
 
     if not @begun[id].any(station => station.was_left) { continue }
     before = @plan(id)
@@ -168,7 +172,7 @@ fn Book.revisit_left_bars(edit self) {
 
 fn Book.trade_after_miss(edit self, id: Int, member: Int) {
   proved require @begun.has(id)
-  claim @is_only_reloaded(old self) and @gives_as_much(old self, @gym.pairs())
+  claim @has_same_work_and_records(old self) and @gives_as_much(old self, @gym.pairs())
 
   before = @plan(id)
   var stations = before
@@ -186,7 +190,7 @@ fn Book.trade_after_miss(edit self, id: Int, member: Int) {
 // now.
 fn Book.strip_rather_than_lighten(edit self, id: Int, bar: Size, member: Int) {
   proved require @begun.has(id)
-  claim @is_only_reloaded(old self)
+  claim @has_same_work_and_records(old self)
 
   if floor.plates_fit(@begun[id], @gym.pairs()) { return }
   unstripped = @plan(id)
@@ -209,7 +213,7 @@ fn Book.strip_rather_than_lighten(edit self, id: Int, bar: Size, member: Int) {
 // The plan may have loaded those bars afresh, in any order. Only a better rest is a reason for one.
 fn Book.reorder_after_take_back(edit self, id: Int, bar: Size, member: Int) {
   proved require @begun.has(id)
-  claim @is_only_reloaded(old self)
+  claim @has_same_work_and_records(old self)
 
   var stations = @plan(id)
   for at, edit station in stations {
