@@ -7,6 +7,7 @@ import ./changes {
 }
 import ./floor
 import ./gym { Gym }
+import ./loads { can_match, is_no_lighter, keeps_loads, others_are_no_lighter }
 import ./moves { Destination }
 import ./plates { Pile }
 import ./rises
@@ -20,7 +21,7 @@ import ./targets {
 import ./trading
 import ./units { Grams, Permille }
 
-part backing, loads, upkeep
+part backing, load_proofs, upkeep
 
 pub type Count = Int where 1 <= it <= 999
 pub type Day = Int where 1 <= it <= 7
@@ -126,7 +127,7 @@ pub fn Book.set_gym(edit self, take gym: Gym) {
   claim if plates.is_part_of((old @gym).pairs(), @gym.pairs()) {
     every id: Int {
       if (old self).plan(id) returns planned and @plan(id) returns now {
-        @lightens_nobody(old self, id, planned, now)
+        @same_targets_are_no_lighter(old self, id, planned, now)
       }
     }
   }
@@ -239,7 +240,7 @@ pub fn Book.save_member(
   claim if succeeds {
     every session: Int {
       if (old self).plan(session) returns planned and @plan(session) returns now {
-        @lightens_nobody(old self, session, planned, now)
+        @same_targets_are_no_lighter(old self, session, planned, now)
       }
     }
   }
@@ -760,7 +761,7 @@ pub fn Book.record(edit self, id: Int, bar: Size, turn: Size, report: Report) {
   // The harm: while the gym owns all that's on the bars, nobody else gets a lighter load.
   claim if (old self).plan(id) returns planned and @plan(id) returns now {
     if floor.owns_what_is_loaded(planned, @gym.pairs()) {
-      moves.others_are_no_lighter(now, planned, planned[bar].queue[turn].set.member)
+      others_are_no_lighter(now, planned, planned[bar].queue[turn].set.member)
     }
   }
 
@@ -779,7 +780,7 @@ pub fn Book.record(edit self, id: Int, bar: Size, turn: Size, report: Report) {
   }
 
   prove every at, was in (old self).plan(id) {
-    moves.serves_the_others(@begun[id][at], was, added.turn.set.member)
+    keeps_loads(@begun[id][at], was, apart_from: added.turn.set.member)
   }
 
   prove at_every_bar(@begun[id], (old self).plan(id), has_same_work)
@@ -789,9 +790,9 @@ pub fn Book.record(edit self, id: Int, bar: Size, turn: Size, report: Report) {
   if added.outcome is :missed { @trade_after_miss(id, added.turn.set.member) }
   proof same_sets_keep_turns(@begun[id], recorded.begun[id], (old self).plan(id))
   prove if floor.owns_what_is_loaded((old self).plan(id), @gym.pairs()) and @plan(id) returns now {
-    moves.others_are_no_lighter(now, (old self).plan(id), added.turn.set.member)
+    others_are_no_lighter(now, (old self).plan(id), added.turn.set.member)
   } by {
-    record_keeps_loads(old self, recorded, readjusted, self, id, added.turn.set.member)
+    others_keep_their_loads(old self, readjusted, self, id, added.turn.set.member)
   }
 }
 
@@ -820,9 +821,9 @@ pub fn Book.mark_absent(edit self, id: Int, member: Int) {
 
   // The harm: nobody else gets a lighter load.
   claim if (old self).plan(id) returns planned and @plan(id) returns now {
-    identical(self, old self) or moves.others_are_no_lighter(now, planned, member)
+    identical(self, old self) or others_are_no_lighter(now, planned, member)
   } by {
-    if not identical(self, old self) { loads_are_kept((old self).plan(id), self, id, member) }
+    if not identical(self, old self) { others_keep_their_loads(old self, self, self, id, member) }
   }
 
   before = @plan(id)
@@ -838,7 +839,6 @@ pub fn Book.mark_absent(edit self, id: Int, member: Int) {
   proof floor.same_plates_fit(stations, shared, @gym.pairs())
   @begun[id] = stations
   proof same_sets_keep_turns(@begun[id], skipped, before)
-  proof others_can_be_given(before, @begun[id], self, id, member, @gym.pairs())
   proof still_shown(old self, self)
 }
 
@@ -992,9 +992,9 @@ pub fn Book.move_lifter(edit self, id: Int, member: Int, destination: Destinatio
 
   // The harm: nobody else gets a lighter load, in the plan that the coach sees next.
   claim if (old self).plan(id) returns before and @plan(id) returns now {
-    moves.others_are_no_lighter(now, before, member)
+    others_are_no_lighter(now, before, member)
   } by {
-    loads_are_kept((old self).plan(id), self, id, member)
+    others_keep_their_loads(old self, self, self, id, member)
   }
 
   var stations = @plan(id)
@@ -1045,7 +1045,7 @@ pub fn Book.move_lifter(edit self, id: Int, member: Int, destination: Destinatio
     }
   }
 
-  prove every at, was in planned { moves.serves_the_others(stations[at], was, member) }
+  prove every at, was in planned { keeps_loads(stations[at], was, apart_from: member) }
   @begun[id] = stations
   prove every bar: Int, lifter: Int, number: Int {
     @turns_to_come(id, bar, lifter, number)
@@ -1056,7 +1056,6 @@ pub fn Book.move_lifter(edit self, id: Int, member: Int, destination: Destinatio
       }
   }
 
-  proof others_can_be_given(planned, @begun[id], self, id, member, @gym.pairs())
   proof still_shown(old self, self)
   to
 }

@@ -1,4 +1,5 @@
 // What a step may change at a bar. Claims compare a bar before and after in these words.
+import ./loads { keeps_loads }
 import ./station { Station }
 
 // The session has as many bars as it had, and the comparison holds of each.
@@ -39,7 +40,5 @@ pub spec fn has_same_work_and_records(now: Station, before: Station) -> Bool {
 pub spec fn is_reloaded(now: Station, before: Station) -> Bool {
   has_same_work_and_records(now, before)
     and now.is_gone == before.is_gone
-    and every was: station.Turn {
-      if before.can_match(was) { now.can_match(was) }
-    }
+    and keeps_loads(now, before, apart_from: none)
 }

@@ -3,6 +3,7 @@ import ./changes {
   at_every_bar, has_same_work_and_records, is_reloaded, only_bar_changed,
   only_kit_and_queue_changed,
 }
+import ./loads
 import ./plates { Pile, is_part_of, one_end }
 import ./seating
 import ./sharing { Demand }
@@ -311,7 +312,7 @@ pub fn top_up_from_rack(stations: [Station], stock: [Grams]) -> List<Station> {
   prove every at in 0..shared.size {
     if is_within(stations, stock) { is_reloaded(shared[at], stations[at]) }
   } by {
-    station.closest_turns_match(shared[at], stations[at], stations[at].kit)
+    loads.closest_turns_keep_loads(shared[at], stations[at], stations[at].kit)
   }
 
   shared

@@ -1,8 +1,9 @@
 // Moving a lifter to another bar, in a session that has begun.
 import ./changes { at_every_bar, is_reloaded }
 import ./floor
-import ./plates { Pile }
-import ./station { Record, Station, Turn, WorkSet, can_be_lifted, copies, is_named }
+import ./loads { keeps_loads }
+import ./plates
+import ./station { Record, Station, WorkSet, copies, is_named }
 import ./stripping
 import ./units { Grams }
 
@@ -26,31 +27,6 @@ pub spec fn is_remembered(now: Station, before: Station, member: Int, is_hers: B
   every lifter: Int {
     now.moved_here.has(lifter)
       == if lifter == member { is_hers } else { before.moved_here.has(lifter) }
-  }
-}
-
-pub spec fn serves_the_others(now: Station, before: Station, member: Int) -> Bool {
-  every turn: Turn {
-    if turn.set.member != member and before.can_match(turn) { now.can_match(turn) }
-  }
-}
-
-// If that turn had a load, the same set has one at this bar that's at least as heavy.
-pub spec fn is_no_lighter(station: Station, was: Turn) -> Bool {
-  if was.stack is some(had) {
-    every turn in station.queue {
-      if is_named(turn.set, was.set.member, was.set.number) {
-        turn.bar == was.bar
-          and turn.stack is some(stack)
-          and plates.one_end(had) <= plates.one_end(stack)
-      }
-    }
-  }
-}
-
-pub spec fn others_are_no_lighter(now: [Station], before: [Station], member: Int) -> Bool {
-  before.size <= now.size and every bar, was in before {
-    every turn in was.queue { turn.set.member == member or is_no_lighter(now[bar], turn) }
   }
 }
 
@@ -80,14 +56,14 @@ pub fn move_sets(edit stations: List<Station>, member: Int, to: Size, stock: [Gr
 
   // No plate is counted twice, and everyone else's bar can still give her the load that she had.
   claim if floor.is_within(old stations, stock) { floor.is_within(stations, stock) }
-  claim every at, was in old stations { serves_the_others(stations[at], was, member) }
+  claim every at, was in old stations { keeps_loads(stations[at], was, apart_from: member) }
 
   from = stations.find_where(station => station.has_turn_for(member))
   var hers = List<WorkSet>()
   for at in 0..stations.size {
     invariant if floor.is_within(old stations, stock) { floor.is_within(stations, stock) }
     invariant every earlier, was in (old stations)[..at] {
-      serves_the_others(stations[earlier], was, member)
+      keeps_loads(stations[earlier], was, apart_from: member)
     }
 
     invariant stations.size == (old stations).size

@@ -1,3 +1,6 @@
+import ./plates { Pile }
+import ./station { Turn }
+
 fn turn_of(member: Int, target: Int, stack: Pile) -> Turn {
   set = WorkSet { member, number: 2, reps: 5, share_of_best: 750, target }
   Turn { set, bar: 20_000, stack }

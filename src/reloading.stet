@@ -48,7 +48,7 @@ pub fn Station.reload_if_stale(edit self, sets: [WorkSet], offered: [Grams]) {
 // Brings its own sets closer, if the plates in `offered` can.
 pub fn Station.reload_if_closer(edit self, offered: [Grams]) {
   claim is_reloaded(self, old self) and @strips == old @strips by {
-    closest_turns_match(self, old self, old @kit + offered)
+    loads.closest_turns_keep_loads(self, old self, old @kit + offered)
   }
 
   claim every plate: Grams {

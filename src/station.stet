@@ -1,6 +1,7 @@
 // One bar in a session: the plates set aside for it, its turns to come, and those that are over.
 import json { Json }
 import ./changes { has_same_work_and_records, is_reloaded, only_kit_and_queue_changed }
+import ./loads { keeps_loads }
 import ./order
 import ./plates { Pile, is_closest, is_part_of }
 import ./sums { Sums }
@@ -129,34 +130,6 @@ pub spec fn serves(station: Station, sets: [WorkSet]) -> Bool {
 // No stack from `available` would bring the turn closer to its target.
 pub spec fn is_rounded_closely(turn: Turn, bar: Int, available: [Grams]) -> Bool {
   if turn.stack is some(stack) { is_closest(stack, available, turn.set.target - bar) }
-}
-
-// If that turn has a load, its set has a turn here that's at least as heavy, from the kit.
-pub spec fn Station.can_match(self, was: Turn) -> Bool {
-  if was.stack is some(had) {
-    any turn in @queue {
-      turn.set == was.set
-        and can_be_lifted(turn, self, @kit)
-        and turn.stack is some(stack)
-        and plates.one_end(had) <= plates.one_end(stack)
-    }
-  }
-}
-
-// Turns that come as close as they can, with all that the kit had, are no lighter than they were.
-pub proof fn closest_turns_match(now: Station, before: Station, available: [Grams]) {
-  require now.bar == before.bar, now.is_gone == before.is_gone, is_part_of(before.kit, available)
-  require every had in before.queue {
-    any turn in now.queue {
-      turn.set == had.set
-        and can_be_lifted(turn, now, now.kit)
-        and is_rounded_closely(turn, now.bar, available)
-    }
-  }
-
-  claim every was: Turn {
-    if before.can_match(was) { now.can_match(was) }
-  }
 }
 
 // The weight of the bar and both its ends.
@@ -322,9 +295,7 @@ pub fn Station.remove_record(edit self, at: Size) -> Record {
 
 // Returns a turn to the queue, at the front of its round.
 pub fn Station.put_back(edit self, turn: Turn) {
-  claim every was: Turn {
-    if (old self).can_match(was) { @can_match(was) }
-  }
+  claim keeps_loads(self, old self, apart_from: none)
 
   claim identical(self, Station { ..old self, queue: @queue })
   claim every member: Int, number: Int {
@@ -366,25 +337,6 @@ pub fn Station.strip(edit self) {
   @free_unneeded_plates()
 }
 
-// Whether each set that had a load at `before` has one here that's at least as heavy.
-pub fn Station.is_no_lighter_than(self, before: Station) -> Bool {
-  proved require every turn in @queue { can_be_lifted(turn, self, @kit) }
-  claim if result {
-    every was: Turn {
-      if before.can_match(was) { @can_match(was) }
-    }
-  }
-
-  before.queue.all(was => {
-    had = was.stack else return true
-    @queue.any(
-      turn => turn.set == was.set
-        and turn.stack is some(stack)
-        and plates.weight(had) <= plates.weight(stack)
-    )
-  })
-}
-
 // She leaves the bar, whether she's absent or moved. Returns the turns that she had to come.
 fn Station.let_go(edit self, member: Int) -> List<Turn> {
   hers = @queue.filter(turn => turn.set.member == member)
@@ -411,9 +363,7 @@ pub fn Station.skip_sets_of(edit self, member: Int) {
       == if lifter == member { 0 } else { (old self).waiting(lifter, number) }
   }
 
-  claim every was: Turn {
-    if was.set.member != member and (old self).can_match(was) { @can_match(was) }
-  }
+  claim keeps_loads(self, old self, apart_from: member)
 
   hers = @let_go(member)
   proof skips_leave_the_bar(@done, hers.map(turn => turn.recorded_as(:skipped)), @strips)
@@ -441,9 +391,7 @@ pub fn Station.see_off(edit self, member: Int) -> List<WorkSet> {
   }
 
   claim is_part_of(@kit, old @kit)
-  claim every was: Turn {
-    if was.set.member != member and (old self).can_match(was) { @can_match(was) }
-  }
+  claim keeps_loads(self, old self, apart_from: member)
 
   @moved_here.retain(other => other != member)
   if not @has_turn_for(member) { return [] }
@@ -467,10 +415,8 @@ pub fn Station.take_in(edit self, member: Int, sets: [WorkSet], offered: [Grams]
       <= (old @kit).count_of(plate) + offered.count_of(plate)
   }
 
-  claim every was: Turn {
-    if (old self).can_match(was) { @can_match(was) }
-  } by {
-    closest_turns_match(self, old self, old @kit + offered)
+  claim keeps_loads(self, old self, apart_from: none) by {
+    loads.closest_turns_keep_loads(self, old self, old @kit + offered)
   }
 
   @moved_here.push(member)

@@ -4,8 +4,9 @@
 // it's never stripped for nothing.
 import ./changes { at_every_bar, is_reloaded }
 import ./floor { is_within }
+import ./loads { keeps_loads }
 import ./plates
-import ./station { Source, Station, Turn, WorkSet, can_be_lifted }
+import ./station { Source, Station, WorkSet, can_be_lifted }
 import ./sums { Sums }
 import ./units { Grams }
 
@@ -124,7 +125,7 @@ fn cancel_needless_strips(edit stations: List<Station>, before: [Station], stock
     kept = unstripped(stations, before, bar, stock)
     if not floor.plates_fit(kept, stock) { continue }
     replanned = floor.top_up_from_rack(kept, stock)
-    if are_no_lighter(replanned, stations) { stations = replanned }
+    if all_loads_are_kept(replanned, stations) { stations = replanned }
   }
 }
 
@@ -150,21 +151,17 @@ fn unstripped(stations: [Station], before: [Station], bar: Size, stock: [Grams])
   all
 }
 
-fn are_no_lighter(now: [Station], before: [Station]) -> Bool {
+fn all_loads_are_kept(now: [Station], before: [Station]) -> Bool {
   proved require every station in now {
     every turn in station.queue { can_be_lifted(turn, station, station.kit) }
   }
 
   claim if result {
-    every at, station in now {
-      every was: Turn {
-        if before[at].can_match(was) { station.can_match(was) }
-      }
-    }
+    every at, station in now { keeps_loads(station, before[at], apart_from: none) }
   }
 
   for at, station in now {
-    if station != before[at] and not station.is_no_lighter_than(before[at]) { return false }
+    if station != before[at] and not loads.are_kept(station, before[at]) { return false }
   }
 
   true

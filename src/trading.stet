@@ -4,6 +4,7 @@
 // rest. That's quick, but it tries only one way to divide the rest, and never three bars at once.
 import ./changes { at_every_bar, is_reloaded }
 import ./floor { is_within }
+import ./loads
 import ./plates { Pile }
 import ./station { Station, Turn }
 import ./sums { Sums }
@@ -45,7 +46,7 @@ fn give(edit station: Station, pile: [Grams]) {
 
   before = copy station
   station.reload_from_new_kit(pile)
-  if not station.is_no_lighter_than(before) { panic("a trade made a load lighter") }
+  if not loads.are_kept(station, before) { panic("a trade made a load lighter") }
 }
 
 fn is_far_under(turn: Turn) -> Bool {

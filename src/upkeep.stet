@@ -35,10 +35,8 @@ fn Book.keep_plans(edit self, apart_from: Int? = none) {
   claim if apart_from is some(id) { identical(@begun.get(id), (old @begun).get(id)) }
 
   claim if apart_from is none {
-    every id: Int, bar: Int, was: Turn {
-      if (old self).plan(id) returns planned and (old self).shows(id, planned, bar, was) {
-        @can_give(id, bar, was, @gym.pairs())
-      }
+    every id: Int {
+      if (old self).plan(id) returns planned { @can_match_plan(id, planned) }
     }
   }
 
@@ -48,26 +46,27 @@ fn Book.keep_plans(edit self, apart_from: Int? = none) {
     invariant every later in ids[done..] { identical(@begun.get(later), before.begun.get(later)) }
     invariant if apart_from is none {
       every earlier in ids[..done] {
-        before.plan(earlier) returns _ and every bar: Int, was: Turn {
-          if before.shows(earlier, before.plan(earlier), bar, was) {
-            @can_give(earlier, bar, was, @gym.pairs())
-          }
-        }
+        before.plan(earlier) returns _ and @can_match_plan(earlier, before.plan(earlier))
       }
     }
 
     if id == apart_from { continue }
-    spec last = self
     stations = before.plan(id)
     @keep_plan(id, stations)
-    proof saving_keeps_loads(last, self, id, before.plan(id), @gym.pairs())
   }
 }
 
 // Stores only plates and turns. Which bar each is on is left to `settle_bars`.
 fn Book.keep_plan(edit self, id: Int, take stations: List<Station>) {
   proved require @has_sets_of(id, stations)
-  claim @has_same_work_and_records(old self) and @has_saved(old self, id, old stations)
+  claim @has_same_work_and_records(old self)
+  claim every other: Int {
+    other == id or identical(@begun.get(other), (old @begun).get(other))
+  }
+
+  claim if floor.is_within(old stations, @gym.pairs()) { @can_match_plan(id, old stations) } by {
+    floor.same_plates_fit(@begun[id], old stations, @gym.pairs())
+  }
 
   @keep_turns_without_a_best(id, edit stations)
   kept = List.filled_by(stations.size, at => Station {
@@ -112,11 +111,7 @@ fn Book.keep_turns_without_a_best(self, id: Int, edit stations: List<Station>) {
     }
   }
 
-  claim every at, station in stations {
-    every was: Turn {
-      if (old stations)[at].can_match(was) { station.can_match(was) }
-    }
-  }
+  claim every at, station in stations { keeps_loads(station, (old stations)[at], apart_from: none) }
 
   session = @session(id)
   sets = session.set_count()
@@ -155,10 +150,10 @@ fn Book.keep_turns_without_a_best(self, id: Int, edit stations: List<Station>) {
 
 // Plates that were left behind stay free, so a later edit may find a use for them.
 fn Book.revisit_left_bars(edit self) {
-  claim @has_same_work_and_records(old self) and @gives_as_much(old self, @gym.pairs())
+  claim @is_reloaded(old self)
 
   for id in @under_way() {
-    invariant @has_same_work_and_records(old self) and @gives_as_much(old self, @gym.pairs())
+    invariant @is_reloaded(old self)
 
     if not @begun[id].any(station => station.was_left) { continue }
     before = @plan(id)
@@ -166,13 +161,13 @@ fn Book.revisit_left_bars(edit self) {
     stripping.hand_on_left_plates(edit stations, before, @gym.pairs())
     spec (last, shared) = (self, stations)
     @keep_plan(id, stations)
-    proof reloading_gives_as_much(last, self, id, shared)
+    proof saving_a_reloaded_plan(last, self, id, shared)
   }
 }
 
 fn Book.trade_after_miss(edit self, id: Int, member: Int) {
   proved require @begun.has(id)
-  claim @has_same_work_and_records(old self) and @gives_as_much(old self, @gym.pairs())
+  claim @is_reloaded(old self)
 
   before = @plan(id)
   var stations = before
@@ -183,7 +178,7 @@ fn Book.trade_after_miss(edit self, id: Int, member: Int) {
 
   spec traded = stations
   @keep_plan(id, stations)
-  proof reloading_gives_as_much(old self, self, id, traded)
+  proof saving_a_reloaded_plan(old self, self, id, traded)
 }
 
 // A skip that's corrected to a miss puts its plates on the bar, though another may have them by
@@ -198,7 +193,7 @@ fn Book.strip_rather_than_lighten(edit self, id: Int, bar: Size, member: Int) {
   for at, station in saved {
     var others = copy station
     others.queue.retain(turn => turn.set.member != member)
-    if not unstripped[at].is_no_lighter_than(others) { is_anyone_lighter = true }
+    if not loads.are_kept(unstripped[at], others) { is_anyone_lighter = true }
   }
 
   saved[bar].strip()

@@ -1,0 +1,210 @@
+// Carries loads.stet's promise through the changes to a book.
+part of book
+
+// The promise for an edit, which is anyone's. It covers a begun session's sets that have the same
+// target, on a bar that the gym owned and still owns.
+spec fn Book.same_targets_are_no_lighter(
+  self,
+  before: Book,
+  id: Int,
+  planned: [Station],
+  now: [Station],
+) -> Bool {
+  every bar, station in planned {
+    every turn in station.queue {
+      if before.has_bar_among(id, bar, before.gym.bars)
+          and before.has_bar_among(id, bar, @gym.bars)
+          and @is_current(id, turn.set) {
+        bar < now.size and is_no_lighter(now[bar], turn)
+      }
+    }
+  }
+}
+
+spec fn Book.has_bar_among(self, id: Int, bar: Int, bars: [Grams]) -> Bool {
+  @begun.get(id) is some(saved) and floor.is_still_owned(saved, bar, bars)
+}
+
+// What's saved of that bar can match the turn, with a bar and plates that the gym owns. The next
+// plan then won't count the bar as gone, even if it was saved as that.
+spec fn Book.can_match(self, id: Int, bar: Int, was: Turn) -> Bool {
+  @begun.get(id) is some(saved)
+    and floor.is_within(saved, @gym.pairs())
+    and floor.is_still_owned(saved, bar, @gym.bars)
+    and saved[bar].bar == was.bar
+    and can_match(Station { ..saved[bar], is_gone: false }, was)
+}
+
+// The same, of each load in `planned` that's on one of the session's saved bars.
+spec fn Book.can_match_plan(self, id: Int, planned: [Station]) -> Bool {
+  every bar: Int, was: Turn {
+    if @begun.get(id) is some(saved)
+        and floor.is_still_owned(saved, bar, @gym.bars)
+        and bar < planned.size
+        and saved[bar].bar == planned[bar].bar == was.bar
+        and can_match(planned[bar], was) {
+      @can_match(id, bar, was)
+    }
+  }
+}
+
+// Only plates and orders have changed, and no match is spoiled while its target stands.
+spec fn Book.is_reloaded(self, before: Book) -> Bool {
+  @has_same_work_and_records(before) and every id: Int, bar: Int, was: Turn {
+    if before.can_match(id, bar, was) and before.is_current(id, was.set) {
+      @can_match(id, bar, was)
+    }
+  }
+}
+
+// The next plan gives a turn that can be matched at least its load.
+proof fn a_match_is_no_lighter(book: Book, id: Int, bar: Int, was: Turn) {
+  require book.plan(id) returns _, book.gym.pairs() returns _
+  require book.can_match(id, bar, was), book.is_current(id, was.set)
+  claim 0 <= bar < book.plan(id).size
+  claim is_no_lighter(book.plan(id)[bar], was) and can_match(book.plan(id)[bar], was)
+
+  now = book.plan(id)
+  prove book.begun[id][bar].waiting(was.set.member, was.set.number) > 0
+  prove now[bar].waiting(was.set.member, was.set.number) > 0
+  prove every turn in now[bar].queue {
+    if is_named(turn.set, was.set.member, was.set.number) { turn.set == was.set }
+  }
+
+  prove floor.wastes_nothing(now[bar], now, book.gym.pairs())
+  prove is_no_lighter(now[bar], was)
+}
+
+// `saved` has come from the plan of `before` by steps that kept the others' loads and targets, and
+// has only been reloaded since.
+proof fn others_keep_their_loads(before: Book, saved: Book, after: Book, id: Int, member: Int) {
+  require before.plan(id) returns _, after.plan(id) returns _, before.gym.pairs() returns _
+  require identical(saved.gym, before.gym), identical(saved.sessions, before.sessions)
+  require every other: Int, lift: Text {
+    other == member or saved.best(other, lift) == before.best(other, lift)
+  }
+
+  require saved.begun.has(id), floor.is_within(saved.begun[id], before.gym.pairs())
+  require before.plan(id).size <= saved.begun[id].size
+  require every bar, was in before.plan(id) {
+    saved.begun[id][bar].bar == was.bar
+      and keeps_loads(saved.begun[id][bar], was, apart_from: member)
+  }
+
+  require after.is_reloaded(saved)
+  claim others_are_no_lighter(after.plan(id), before.plan(id), member)
+
+  (planned, now) = (before.plan(id), after.plan(id))
+  prove every bar in 0..planned.size {
+    every turn in planned[bar].queue {
+      if turn.set.member != member and turn.stack is not none { is_no_lighter(now[bar], turn) }
+    }
+  } by {
+    prove can_match(planned[bar], turn)
+    floor.same_bars_are_owned(saved.begun[id], planned, before.gym.bars, bar)
+    prove saved.can_match(id, bar, turn)
+    prove saved.is_current(id, turn.set) and after.is_current(id, turn.set)
+    a_match_is_no_lighter(after, id, bar, turn)
+  }
+}
+
+// `after` has saved `stations`, which is the plan of `before`, reloaded.
+proof fn saving_a_reloaded_plan(before: Book, after: Book, id: Int, stations: [Station]) {
+  require before.plan(id) returns _, before.gym.pairs() returns _, before.begun.has(id)
+  require at_every_bar(stations, before.plan(id), is_reloaded)
+  require after.has_same_work_and_records(before), after.can_match_plan(id, stations)
+  require every other: Int {
+    other == id or identical(after.begun.get(other), before.begun.get(other))
+  }
+
+  claim after.is_reloaded(before)
+
+  prove every bar: Int, was: Turn {
+    if before.can_match(id, bar, was) and before.is_current(id, was.set) {
+      after.can_match(id, bar, was)
+    }
+  } by {
+    a_match_is_no_lighter(before, id, bar, was)
+    floor.same_bars_are_owned(after.begun[id], before.begun[id], after.gym.bars, bar)
+  }
+}
+
+// The books are those before an edit, and after each of its steps.
+proof fn edit_keeps_loads(before: Book, kept: Book, edited: Book, settled: Book, after: Book) {
+  require before.gym.pairs() returns _, after.gym.pairs() returns _
+  require kept.has_same_work_and_records(before), identical(edited.begun, kept.begun)
+  require every id: Int {
+    if before.plan(id) returns planned { kept.can_match_plan(id, planned) }
+  }
+
+  require identical(settled, Book { ..edited, begun: settled.begun })
+  require settled.has_settled(edited),
+    only_lost_bars_changed(settled.begun, edited.begun, edited.gym.bars)
+  require after.is_reloaded(settled)
+  claim if plates.is_part_of(before.gym.pairs(), after.gym.pairs()) {
+    every id: Int {
+      if before.plan(id) returns planned and after.plan(id) returns now {
+        after.same_targets_are_no_lighter(before, id, planned, now)
+      }
+    }
+  }
+
+  prove every id: Int, bar: Int, was: Turn {
+    if plates.is_part_of(before.gym.pairs(), after.gym.pairs())
+        and before.plan(id) returns planned
+        and after.plan(id) returns now
+        and 0 <= bar < planned.size
+        and planned[bar].queue.has(was)
+        and was.stack is not none
+        and before.has_bar_among(id, bar, before.gym.bars)
+        and before.has_bar_among(id, bar, after.gym.bars)
+        and after.is_current(id, was.set) {
+      bar < now.size and is_no_lighter(now[bar], was)
+    }
+  } by {
+    prove can_match(before.plan(id)[bar], was)
+    floor.same_bars_are_owned(kept.begun[id], before.begun[id], before.gym.bars, bar)
+    prove kept.can_match(id, bar, was)
+    floor.same_bars_are_owned(kept.begun[id], before.begun[id], after.gym.bars, bar)
+    prove edited.can_match(id, bar, was)
+    floor.same_plates_fit(settled.begun[id], edited.begun[id], after.gym.pairs())
+    prove settled.can_match(id, bar, was)
+    prove settled.is_current(id, was.set)
+    a_match_is_no_lighter(after, id, bar, was)
+  }
+}
+
+// They have the session's records, and the sets that it has to come.
+spec fn Book.has_sets_of(self, id: Int, stations: [Station]) -> Bool {
+  @begun.get(id) is some(saved) and stations.size == saved.size and every bar, station in stations {
+    station.done == saved[bar].done and every member: Int, number: Int {
+      station.waiting(member, number) == @turns_to_come(id, bar, member, number)
+    }
+  }
+}
+
+proof fn reloading_keeps_turns(before: Book, after: Book) {
+  require after.has_same_work_and_records(before)
+  claim every id: Int, bar: Int, member: Int, number: Int {
+    after.turns_to_come(id, bar, member, number) == before.turns_to_come(id, bar, member, number)
+  }
+}
+
+// An edit keeps the plans, settles the bars, and shares out what was left behind.
+proof fn only_lost_bars_change(
+  before: Map<Int, List<Station>>,
+  kept: Map<Int, List<Station>>,
+  settled: Map<Int, List<Station>>,
+  shared: Map<Int, List<Station>>,
+  bars: [Grams],
+) {
+  require only_plates_changed(kept, before), only_lost_bars_changed(settled, kept, bars)
+  require only_plates_changed(shared, settled)
+  claim only_lost_bars_changed(shared, before, bars)
+}
+
+proof fn same_sets_keep_turns(now: [Station], saved: [Station], planned: [Station]) {
+  require at_every_bar(now, saved, has_same_work_and_records),
+    at_every_bar(saved, planned, has_same_work)
+  claim at_every_bar(now, planned, has_same_work)
+}
