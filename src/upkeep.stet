@@ -219,3 +219,50 @@ fn Book.reorder_after_take_back(edit self, id: Int, bar: Size, member: Int) {
 
   @keep_plan(id, stations)
 }
+
+spec fn only_lost_bars_changed(
+  now: Map<Int, List<Station>>,
+  before: Map<Int, List<Station>>,
+  bars: [Grams],
+) -> Bool {
+  every id: Int {
+    if now.get(id) is some(stations) {
+      before.get(id) is some(were)
+        and stations.size == were.size
+        and every at, station in stations {
+          has_same_work_and_records(station, Station { ..were[at], bar: station.bar })
+            and (station.bar == were[at].bar or not floor.is_still_owned(were, at, bars))
+        }
+    } else {
+      not before.has(id)
+    }
+  }
+}
+
+// Each begun session has only changed bars, and has lost none that the gym still owns.
+spec fn Book.has_settled(self, before: Book) -> Bool {
+  every id, stations in @begun {
+    before.begun.get(id) is some(were)
+      and at_every_bar(stations, were, only_bar_changed)
+      and floor.keeps_its_bars(stations, @gym.bars)
+      and every at, station in stations {
+        not (station.is_gone and floor.is_still_owned(were, at, @gym.bars))
+      }
+  }
+}
+
+// Stores the bars that `plan` would choose, so that it can't choose others later. Call it whenever
+// a begun session may have come to need a bar, or to find one free.
+pub fn Book.settle_bars(edit self) {
+  claim only_lost_bars_changed(@begun, old @begun, @gym.bars)
+  claim identical(self, Book { ..old self, begun: @begun })
+  claim @has_settled(old self)
+
+  ids = @begun.keys()
+  for done, id in ids {
+    invariant every later in ids[done..] { @begun.get(later) == (old @begun).get(later) }
+
+    sets = @sets_for(id, still_lifting(@begun[id]))
+    @begun[id] = floor.on_owned_bars(@begun[id], sets, @gym.bars)
+  }
+}
