@@ -47,6 +47,15 @@ spec fn Book.backs_other_rises(self, id: Int, her: Int) -> Bool {
   }
 }
 
+// Saving her as `member` would give her no new rise.
+spec fn Book.already_has_rises_of(self, id: Int, member: Member) -> Bool {
+  every lift: Text, place: Place, by: Rise, estimate: Grams {
+    if member.bests.get(lift) is some(best) and best.has_effect(place, :rise(by, estimate)) {
+      @has_rise(id, lift, place, by, estimate)
+    }
+  }
+}
+
 proof fn still_shown(before: Book, after: Book) {
   require every id: Int, record: Record {
     if before.has_record(id, record) { after.has_record(id, record) }

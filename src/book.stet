@@ -48,6 +48,7 @@ pub type Book {
     set_gym,
     save_member,
     remove_member,
+    apply_edit,
     settle_bars,
     readjust,
     keep_plan,
@@ -59,9 +60,15 @@ pub type Book {
   ] { identical(@begun, old @begun) }
   // Nor does a change to the gym, the rule or the timetable touch a best lift or its cuts and
   // rises.
-  claim every method except [record, correct, take_back, readjust, save_member, remove_member] {
-    identical(@members, old @members)
-  }
+  claim every method except [
+    record,
+    correct,
+    take_back,
+    readjust,
+    save_member,
+    remove_member,
+    apply_edit,
+  ] { identical(@members, old @members) }
   // No rise outlives the record that its estimate came from.
   claim every method {
     if (old self).backs_its_rises() { @backs_its_rises() }
@@ -103,15 +110,7 @@ pub fn Book.set_gym(edit self, take gym: Gym) {
     }
   }
 
-  @keep_plans()
-  spec kept = self
-  @gym = gym
-  spec edited = self
-  @settle_bars()
-  spec settled = self
-  @revisit_left_bars()
-  proof only_lost_bars_change(old @begun, edited.begun, settled.begun, @begun, @gym.bars)
-  proof edit_keeps_loads(old self, kept, edited, settled, self)
+  @apply_edit(:gym(gym))
 }
 
 pub fn Book.set_rule(edit self, rule: Rule) { @rule = rule }

@@ -183,13 +183,6 @@ spec fn Book.has_sets_of(self, id: Int, stations: [Station]) -> Bool {
   }
 }
 
-proof fn reloading_keeps_turns(before: Book, after: Book) {
-  require after.has_same_work_and_records(before)
-  claim every id: Int, bar: Int, member: Int, number: Int {
-    after.turns_to_come(id, bar, member, number) == before.turns_to_come(id, bar, member, number)
-  }
-}
-
 // An edit keeps the plans, settles the bars, and shares out what was left behind.
 proof fn only_lost_bars_change(
   before: Map<Int, List<Station>>,

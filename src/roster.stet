@@ -57,6 +57,8 @@ pub fn Book.save_member(
       (old self).turns_to_come(session, bar, member, number)
         <= @turns_to_come(session, bar, member, number)
     }
+  } by {
+    if succeeds and id is some(known) { needed_bests_keep_turns(old self, self, known) }
   }
 
   // Nor does it give anyone a lighter load for the same target.
@@ -72,56 +74,36 @@ pub fn Book.save_member(
     fail BestInUse { session }
   }
 
-  prove if id is some(known) {
-    every session: Int, bar: Int, number: Int {
-      if @turns_to_come(session, bar, known, number) > 0 { weights.has(@sessions[session].lift) }
-    }
+  member_id = id else @new_id()
+  @apply_edit(:member(member_id, Member {
+    name,
+    group,
+    bests: @reentered_bests(member_id, weights),
+  }))
+
+  member_id
+}
+
+fn Book.reentered_bests(self, id: Int, weights: Map<Text, Grams>) -> Map<Text, Best> {
+  claim every lift: Text {
+    is_reentered(@best(id, lift), weights.get(lift), result.get(lift))
   }
 
-  @keep_plans()
-  spec kept = self
-  proof reloading_keeps_turns(old self, self)
-  member_id = id else @new_id()
   var bests = Map<Text, Best>()
   for lift, weight in weights {
     invariant every key: Text {
       is_reentered(
-        @best(member_id, key),
+        @best(id, key),
         if _rest.has(key) { none } else { weights.get(key) },
         bests.get(key),
       )
     }
 
-    had = @best(member_id, lift)
+    had = @best(id, lift)
     bests[lift] = if had is some(best) and best.weight == weight { best } else { Best(weight) }
   }
 
-  @members[member_id] = Member { name, group, bests }
-  proof still_shown(kept, self)
-  prove if (old self).backs_its_rises() { @backs_its_rises() }
-  spec edited = self
-  prove if id is not none {
-    every session: Int, bar: Int, member: Int, number: Int {
-      if kept.turns_to_come(session, bar, member, number) > 0 {
-        @is_planned(session, member, number)
-      }
-    }
-  }
-
-  @settle_bars()  // A new best can bring her turns back.
-  spec settled = self
-  prove if id is not none {
-    every session: Int, bar: Int, member: Int, number: Int {
-      (old self).turns_to_come(session, bar, member, number)
-        <= @turns_to_come(session, bar, member, number)
-    }
-  }
-
-  @revisit_left_bars()
-  proof reloading_keeps_turns(settled, self)
-  proof only_lost_bars_change(old @begun, edited.begun, settled.begun, @begun, @gym.bars)
-  proof edit_keeps_loads(old self, kept, edited, settled, self)
-  member_id
+  bests
 }
 
 // The first session in which she needs a best that `weights` lacks.
@@ -136,6 +118,18 @@ fn Book.would_lose_turns(self, member: Int, id: Int, weights: Map<Text, Grams>) 
   @best(member, lift) is not none and not weights.has(lift) and still_lifting(stations).has(member)
 }
 
+proof fn needed_bests_keep_turns(before: Book, after: Book, her: Int) {
+  require only_lost_bars_changed(after.begun, before.begun, after.gym.bars)
+  require identical(after.sessions, before.sessions), after.has_other_members_of(before, her)
+  require every id: Int, bar: Int, number: Int {
+    if before.turns_to_come(id, bar, her, number) > 0 { after.is_planned(id, her, number) }
+  }
+
+  claim every id: Int, bar: Int, member: Int, number: Int {
+    before.turns_to_come(id, bar, member, number) <= after.turns_to_come(id, bar, member, number)
+  }
+}
+
 pub fn Book.remove_member(edit self, id: Int) {
   claim if succeeds { not @members.has(id) } else { identical(self, old self) }
   claim every other: Int {
@@ -144,8 +138,7 @@ pub fn Book.remove_member(edit self, id: Int) {
 
   has_lifted = @begun.any((_, stations) => stations.any(station => station.has_record_of(id)))
   if has_lifted { fail Refusal.member_lifted }
-  @keep_plans()
-  @members.retain((other, _) => other != id)
+  @apply_edit(:removal(id))
 }
 
 spec fn Book.is_in_group(self, id: Int, group: Str) -> Bool {

@@ -17,6 +17,52 @@ spec fn Book.has_same_work_and_records(self, before: Book) -> Bool {
   identical(self, Book { ..before, begun: @begun }) and only_plates_changed(@begun, before.begun)
 }
 
+// A change to the gym or to a member, which reaches every begun session.
+type Edit = gym(Gym) | member(Int, Member) | removal(Int)
+
+fn Book.apply_edit(edit self, take change: Edit) {
+  proved require if change is :member(id, member) { @already_has_rises_of(id, member) }
+  claim identical(@sessions, old @sessions)
+  claim identical(@gym, if old change is :gym(gym) { gym } else { old @gym })
+  claim match old change {
+    :gym(_) => identical(@members, old @members)
+    :member(id, member) =>
+      identical(@members.get(id), member) and @has_other_members_of(old self, id)
+    :removal(id) => not @members.has(id) and @has_other_members_of(old self, id)
+  }
+
+  claim if old change is not :removal(_) and plates.is_part_of((old @gym).pairs(), @gym.pairs()) {
+    every id: Int {
+      if (old self).plan(id) returns planned and @plan(id) returns now {
+        @same_targets_are_no_lighter(old self, id, planned, now)
+      }
+    }
+  }
+
+  @keep_plans()
+  spec kept = self
+  match take change {
+    :gym(gym) => @gym = gym
+    :member(id, member) => @members[id] = member
+    // No bar is lost or freed, and her own keeps its plates, as it would if she had finished.
+    :removal(id) => return @members.retain((other, _) => other != id)
+  }
+
+  proof still_shown(kept, self)
+  spec edited = self
+  @settle_bars()  // Bars may have come or gone, and a new best can bring her turns back.
+  spec settled = self
+  @revisit_left_bars()
+  proof edit_keeps_loads(old self, kept, edited, settled, self)
+  proof only_lost_bars_change(old @begun, edited.begun, settled.begun, @begun, @gym.bars)
+}
+
+spec fn Book.has_other_members_of(self, before: Book, id: Int) -> Bool {
+  every other: Int {
+    other == id or identical(@members.get(other), before.members.get(other))
+  }
+}
+
 // The begun sessions that have turns to come.
 fn Book.under_way(self) -> List<Int> {
   claim every id: Int {
