@@ -50,7 +50,7 @@ pub type Book {
     remove_member,
     apply_edit,
     settle_bars,
-    readjust,
+    follow_record,
     keep_plan,
     keep_plans,
     revisit_left_bars,
@@ -64,6 +64,7 @@ pub type Book {
     record,
     correct,
     take_back,
+    follow_record,
     readjust,
     save_member,
     remove_member,

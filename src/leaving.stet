@@ -43,7 +43,7 @@ pub fn Book.mark_absent(edit self, id: Int, member: Int) {
   stations[bar].restore_order(rested)  // It may have been loaded afresh, with another bar's plates.
   proof floor.same_plates_fit(stations, shared, @gym.pairs())
   @begun[id] = stations
-  proof same_sets_keep_turns(@begun[id], skipped, before)
+  proof work_stays_the_same(before, skipped, @begun[id])
   proof still_shown(old self, self)
 }
 

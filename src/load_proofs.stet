@@ -48,13 +48,20 @@ spec fn Book.can_match_plan(self, id: Int, planned: [Station]) -> Bool {
   }
 }
 
-// Only plates and orders have changed, and no match is spoiled while its target stands.
-spec fn Book.is_reloaded(self, before: Book) -> Bool {
-  @has_same_work_and_records(before) and every id: Int, bar: Int, was: Turn {
-    if before.can_match(id, bar, was) and before.is_current(id, was.set) {
-      @can_match(id, bar, was)
+// No match in that session is spoiled while its target stands, apart from that member's.
+spec fn Book.keeps_loads(self, before: Book, id: Int, apart_from: Int?) -> Bool {
+  every bar: Int, was: Turn {
+    if was.set.member != apart_from
+        and before.can_match(id, bar, was)
+        and before.is_current(id, was.set) {
+      @can_match(id, bar, was) and @is_current(id, was.set)
     }
   }
+}
+
+spec fn Book.is_reloaded(self, before: Book) -> Bool {
+  @has_same_work_and_records(before)
+    and every id: Int { @keeps_loads(before, id, apart_from: none) }
 }
 
 // The next plan gives a turn that can be matched at least its load.
@@ -75,15 +82,11 @@ proof fn a_match_is_no_lighter(book: Book, id: Int, bar: Int, was: Turn) {
   prove is_no_lighter(now[bar], was)
 }
 
-// `saved` has come from the plan of `before` by steps that kept the others' loads and targets, and
-// has only been reloaded since.
+// `saved` has the plan of `before`, after steps that kept the others' loads, and `after` still
+// does.
 proof fn others_keep_their_loads(before: Book, saved: Book, after: Book, id: Int, member: Int) {
   require before.plan(id) returns _, after.plan(id) returns _, before.gym.pairs() returns _
-  require identical(saved.gym, before.gym), identical(saved.sessions, before.sessions)
-  require every other: Int, lift: Text {
-    other == member or saved.best(other, lift) == before.best(other, lift)
-  }
-
+  require identical(saved, Book { ..before, begun: saved.begun }), identical(after.gym, before.gym)
   require saved.begun.has(id), floor.is_within(saved.begun[id], before.gym.pairs())
   require before.plan(id).size <= saved.begun[id].size
   require every bar, was in before.plan(id) {
@@ -91,7 +94,9 @@ proof fn others_keep_their_loads(before: Book, saved: Book, after: Book, id: Int
       and keeps_loads(saved.begun[id][bar], was, apart_from: member)
   }
 
-  require after.is_reloaded(saved)
+  require after.keeps_loads(saved, id, apart_from: member),
+    after.begun.has(id),
+    after.begun[id].size == saved.begun[id].size
   claim others_are_no_lighter(after.plan(id), before.plan(id), member)
 
   (planned, now) = (before.plan(id), after.plan(id))
@@ -105,6 +110,30 @@ proof fn others_keep_their_loads(before: Book, saved: Book, after: Book, id: Int
     prove saved.can_match(id, bar, turn)
     prove saved.is_current(id, turn.set) and after.is_current(id, turn.set)
     a_match_is_no_lighter(after, id, bar, turn)
+  }
+}
+
+// The books are those before a record, straight after it, and after what follows it.
+proof fn record_keeps_loads(before: Book, recorded: Book, after: Book, id: Int, member: Int) {
+  require before.plan(id) returns _, before.gym.pairs() returns _
+  require identical(recorded, Book { ..before, begun: recorded.begun }),
+    identical(after.gym, before.gym)
+  require recorded.begun.has(id), recorded.begun[id].size == before.plan(id).size
+  require every bar, was in before.plan(id) {
+    recorded.begun[id][bar].bar == was.bar
+      and recorded.begun[id][bar].kit == was.kit
+      and keeps_loads(recorded.begun[id][bar], was, apart_from: member)
+      and every plate: Grams { recorded.begun[id][bar].ties_up(plate) <= was.ties_up(plate) }
+  }
+
+  require only_plates_changed(after.begun, recorded.begun),
+    after.keeps_loads(recorded, id, apart_from: member)
+  claim if after.plan(id) returns now
+      and floor.owns_what_is_loaded(before.plan(id), before.gym.pairs()) {
+    others_are_no_lighter(now, before.plan(id), member)
+  } by {
+    floor.loading_a_bar_fits(recorded.begun[id], before.plan(id), before.gym.pairs())
+    others_keep_their_loads(before, recorded, after, id, member)
   }
 }
 
@@ -194,10 +223,4 @@ proof fn only_lost_bars_change(
   require only_plates_changed(kept, before), only_lost_bars_changed(settled, kept, bars)
   require only_plates_changed(shared, settled)
   claim only_lost_bars_changed(shared, before, bars)
-}
-
-proof fn same_sets_keep_turns(now: [Station], saved: [Station], planned: [Station]) {
-  require at_every_bar(now, saved, has_same_work_and_records),
-    at_every_bar(saved, planned, has_same_work)
-  claim at_every_bar(now, planned, has_same_work)
 }

@@ -65,29 +65,11 @@ pub fn Book.record(edit self, id: Int, bar: Size, turn: Size, report: Report) {
   stations[bar].record(turn, report)
   added = copy stations[bar].done[stations[bar].done.size - 1]
   @begun[id] = stations
-  proof other_rises_stay_backed(old self, self, id, added.turn.set.member)
   spec recorded = self
-  prove if floor.owns_what_is_loaded((old self).plan(id), @gym.pairs()) {
-    floor.is_within(@begun[id], @gym.pairs())
-  } by {
-    floor.loading_a_bar_fits(@begun[id], (old self).plan(id), @gym.pairs())
-  }
-
-  prove every at, was in (old self).plan(id) {
-    keeps_loads(@begun[id][at], was, apart_from: added.turn.set.member)
-  }
-
-  prove at_every_bar(@begun[id], (old self).plan(id), has_same_work)
-  @readjust(id, added.turn.set, none, added.outcome)
-  spec readjusted = self
-  prove @is_readjusted(old self, id, added.turn.set, none, added.outcome)
-  if added.outcome is :missed { @trade_after_miss(id, added.turn.set.member) }
-  proof same_sets_keep_turns(@begun[id], recorded.begun[id], (old self).plan(id))
-  prove if floor.owns_what_is_loaded((old self).plan(id), @gym.pairs()) and @plan(id) returns now {
-    others_are_no_lighter(now, (old self).plan(id), added.turn.set.member)
-  } by {
-    others_keep_their_loads(old self, readjusted, self, id, added.turn.set.member)
-  }
+  @follow_record(id, bar, added.turn.set, none, added.outcome)
+  proof other_rises_stay_backed(old self, recorded, id, added.turn.set.member)
+  proof work_stays_the_same((old self).plan(id), recorded.begun[id], @begun[id])
+  proof record_keeps_loads(old self, recorded, self, id, added.turn.set.member)
 }
 
 // Changes how a recorded set went. Taking it back and recording it again would be a new lift, at
@@ -120,16 +102,19 @@ pub fn Book.correct(edit self, id: Int, bar: Size, record: Size, report: Report)
   was = stations[bar].correct(record, report)
   now = copy stations[bar].done[record]
   @begun[id] = stations
-  proof other_rises_stay_backed(old self, self, id, was.turn.set.member)
   spec corrected = self
-  prove at_every_bar(@begun[id], (old self).plan(id), has_same_work)
-  if now != was { @readjust(id, was.turn.set, was.outcome, now.outcome) }
-  if now.outcome is :missed and was.outcome is not :missed {
-    @strip_rather_than_lighten(id, bar, was.turn.set.member)
-    @trade_after_miss(id, was.turn.set.member)
+  if now != was {
+    @follow_record(id, bar, was.turn.set, was.outcome, now.outcome)
   }
 
-  proof same_sets_keep_turns(@begun[id], corrected.begun[id], (old self).plan(id))
+  proof other_rises_stay_backed(old self, corrected, id, was.turn.set.member)
+  proof work_stays_the_same((old self).plan(id), corrected.begun[id], @begun[id])
+}
+
+proof fn work_stays_the_same(planned: [Station], saved: [Station], now: [Station]) {
+  require at_every_bar(saved, planned, has_same_work),
+    at_every_bar(now, saved, has_same_work_and_records)
+  claim at_every_bar(now, planned, has_same_work)
 }
 
 // Undoes a record that was made by mistake, and the cut or the rise that rested on it.
@@ -174,20 +159,28 @@ pub fn Book.take_back(edit self, id: Int, bar: Size, record: Size) {
     @begun[id] = stations
   }
 
-  proof other_rises_stay_backed(old self, self, id, taken.turn.set.member)
-  @readjust(id, taken.turn.set, taken.outcome, none)
   spec undone = self
-  prove if @begun.get(id) is some(now) {
-    moves.has_turn_again(now, (old self).plan(id), bar, taken.turn.set)
-      and any station in now { station.done.size > 0 }
+  @follow_record(id, bar, taken.turn.set, taken.outcome, none)
+  proof other_rises_stay_backed(old self, undone, id, taken.turn.set.member)
+  proof turn_stays_back((old self).plan(id), undone, self, id, bar, taken.turn.set)
+}
+
+proof fn turn_stays_back(
+  planned: [Station],
+  undone: Book,
+  after: Book,
+  id: Int,
+  bar: Int,
+  set: WorkSet,
+) {
+  require only_lost_bars_changed(after.begun, undone.begun, after.gym.bars)
+  require if undone.begun.get(id) is some(saved) {
+    moves.has_turn_again(saved, planned, bar, set)
+      and any station in saved { station.done.size > 0 }
   }
 
-  @settle_bars()
-  if @has_begun(id) { @reorder_after_take_back(id, bar, taken.turn.set.member) }
-  prove if @begun.get(id) is some(now) {
-    undone.begun.get(id) is some(were) and now.size == were.size and every at, station in now {
-      has_same_work_and_records(station, Station { ..were[at], bar: station.bar })
-    }
+  claim if after.begun.get(id) is some(now) {
+    moves.has_turn_again(now, planned, bar, set) and any station in now { station.done.size > 0 }
   }
 }
 
@@ -231,16 +224,12 @@ spec fn Book.is_readjusted(
   }
 }
 
-// Call it once that set's record has changed. An outcome is none if there was, or is, no record.
+// Brings her cut for that set, and her rise in the session, into line with the set's record.
 fn Book.readjust(edit self, id: Int, set: WorkSet, was: Outcome?, now: Outcome?) {
   claim @is_readjusted(old self, id, set, was, now)
-  claim identical(self, Book { ..old self, members: @members, begun: @begun })
-  claim only_plates_changed(@begun, old @begun)
-  claim identical(@begun.get(id), (old @begun).get(id))
+  claim identical(self, Book { ..old self, members: @members })
   claim if (old self).backs_other_rises(id, set.member) { @backs_its_rises() }
 
-  @keep_plans(apart_from: id)
-  spec before = self
   rise = if now == :made { @rise_earned(id, set.member) } else { none }
   session = copy @session(id)
   edit member = @members.get(set.member) else panic("a member with records isn't removed")
@@ -252,5 +241,5 @@ fn Book.readjust(edit self, id: Int, set: WorkSet, was: Outcome?, now: Outcome?)
   }
 
   best.adjust(session.place(id, whole_session), rise)
-  proof still_shown(before, self)
+  proof still_shown(old self, self)
 }

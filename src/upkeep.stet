@@ -63,6 +63,30 @@ spec fn Book.has_other_members_of(self, before: Book, id: Int) -> Bool {
   }
 }
 
+// Call it once that set's record has been saved at `bar`, changed or taken back. An outcome is none
+// if there was, or is, no record.
+fn Book.follow_record(edit self, id: Int, bar: Size, set: WorkSet, was: Outcome?, now: Outcome?) {
+  proved require now is none or @begun.has(id)
+  claim @is_readjusted(old self, id, set, was, now)
+  claim identical(self, Book { ..old self, members: @members, begun: @begun })
+  claim if now is not none { only_plates_changed(@begun, old @begun) }
+  claim if was is none and now is not none { @keeps_loads(old self, id, apart_from: set.member) }
+  claim if (old self).backs_other_rises(id, set.member) { @backs_its_rises() }
+
+  // Her targets are about to change in later sessions too, which may have begun.
+  @keep_plans(apart_from: id)
+  proof still_shown(old self, self)
+  @readjust(id, set, was, now)
+  prove if (old self).backs_other_rises(id, set.member) { @backs_its_rises() }
+  if now is none {
+    @settle_bars()  // A bar that had finished may need to be replaced now.
+    if @has_begun(id) { @reorder_after_take_back(id, bar, set.member) }
+  } else if now == :missed and was != :missed {
+    if was is not none { @strip_rather_than_lighten(id, bar, set.member) }
+    @trade_after_miss(id, set.member)
+  }
+}
+
 // The begun sessions that have turns to come.
 fn Book.under_way(self) -> List<Int> {
   claim every id: Int {
