@@ -31,19 +31,9 @@ pub fn Book.mark_absent(edit self, id: Int, member: Int) {
     if not identical(self, old self) { others_keep_their_loads(old self, self, self, id, member) }
   }
 
-  before = @plan(id)
-  bar = before.find_where(station => station.has_turn_for(member)) else return
-  var stations = before
-  stations[bar].skip_sets_of(member)
-  spec skipped = stations
-  prove at_every_bar(skipped, before, has_same_work)
-  rested = stations[bar].queue
-  stripping.hand_on_left_plates(edit stations, before, @gym.pairs())
-  spec shared = stations
-  stations[bar].restore_order(rested)  // It may have been loaded afresh, with another bar's plates.
-  proof floor.same_plates_fit(stations, shared, @gym.pairs())
-  @begun[id] = stations
-  proof work_stays_the_same(before, skipped, @begun[id])
+  planned = @plan(id)
+  bar = planned.find_where(station => station.has_turn_for(member)) else return
+  @begun[id] = moves.after_absence(planned, bar, member, @gym.pairs())
   proof still_shown(old self, self)
 }
 
@@ -101,65 +91,59 @@ pub fn Book.move_lifter(edit self, id: Int, member: Int, destination: Destinatio
     others_keep_their_loads(old self, self, self, id, member)
   }
 
-  var stations = @plan(id)
-  if not moves.destinations(stations, member, @gym.bars).has(destination) {
+  planned = @plan(id)
+  if not moves.destinations(planned, member, @gym.bars).has(destination) {
     panic("that bar wasn't offered")
   }
 
-  spec planned = stations
-  prove every number: Int {
-    @is_planned(id, member, number) or planned.sum(station => station.waiting(member, number)) == 0
-  } by {
-    prove @is_planned(id, member, number)
-      or every station in planned { station.waiting(member, number) == 0 }
-  }
-
-  to = match destination {
-    :bar(at) => at
-    :idle(bar) => {
-      stations.push(Station { bar })
-      stations.size - 1
-    }
-  }
-
-  prove every number: Int {
-    stations.sum(station => station.waiting(member, number))
-      == planned.sum(station => station.waiting(member, number))
-  }
-
-  prove every at, station in stations {
-    every lifter: Int, number: Int {
-      station.waiting(lifter, number) == @turns_to_come(id, at, lifter, number)
-    }
-  }
-
-  before = stations
-  moves.move_sets(edit stations, member, to, @gym.pairs())
-  spec seated = stations
-  stripping.hand_on_left_plates(edit stations, before, @gym.pairs())
-
+  var stations = moves.after_move(planned, member, destination, @gym.pairs())
   spec moved = stations
   if @awaits_a_best(id) { @keep_turns_without_a_best(id, edit stations) }
-  proof floor.same_plates_fit(stations, moved, @gym.pairs())
-  prove stations.size == seated.size and every at, station in stations {
+  @begun[id] = stations
+  proof floor.same_plates_fit(@begun[id], moved, @gym.pairs())
+  proof only_her_turns_move(old self, self, id, member, destination.position(planned), moved)
+  proof still_shown(old self, self)
+  destination.position(planned)
+}
+
+// `after` has saved `moved`, and any turns that wait for a best.
+proof fn only_her_turns_move(
+  before: Book,
+  after: Book,
+  id: Int,
+  member: Int,
+  to: Int,
+  moved: [Station],
+) {
+  require before.plan(id) returns _, before.begun.has(id)
+  require identical(after, Book { ..before, begun: after.begun })
+  require moves.has_her_turns_at(moved, before.plan(id), member, to)
+  require after.begun.has(id), after.begun[id].size == moved.size
+  require every bar, station in after.begun[id] {
     every lifter: Int, number: Int {
-      if @is_planned(id, lifter, number) {
-        station.waiting(lifter, number) == seated[at].waiting(lifter, number)
+      if before.is_planned(id, lifter, number) {
+        station.waiting(lifter, number) == moved[bar].waiting(lifter, number)
       }
     }
   }
 
-  prove every at, was in planned { keeps_loads(stations[at], was, apart_from: member) }
-  @begun[id] = stations
-  prove every bar: Int, lifter: Int, number: Int {
-    @turns_to_come(id, bar, lifter, number)
-      == if 0 <= bar < seated.size and (old self).is_planned(id, lifter, number) {
-        seated[bar].waiting(lifter, number)
+  claim every bar: Int, lifter: Int, number: Int {
+    after.turns_to_come(id, bar, lifter, number)
+      == if lifter != member {
+        before.turns_to_come(id, bar, lifter, number)
+      } else if bar == to {
+        before.plan(id).sum(station => station.waiting(member, number))
       } else {
         0
       }
   }
 
-  proof still_shown(old self, self)
-  to
+  planned = before.plan(id)
+  prove every number: Int {
+    before.is_planned(id, member, number)
+      or planned.sum(station => station.waiting(member, number)) == 0
+  } by {
+    prove before.is_planned(id, member, number)
+      or every station in planned { station.waiting(member, number) == 0 }
+  }
 }

@@ -1,5 +1,9 @@
-// Moving a lifter to another bar, in a session that has begun.
-import ./changes { at_every_bar, is_reloaded }
+// What happens at a session's bars when a lifter is absent or moved, or one of her sets is taken
+// back.
+//
+// An absence and a move go the same way. She leaves her bar, the turns that remain are put in
+// order, and the plates that she has left are handed on.
+import ./changes { at_every_bar, has_same_work, is_reloaded }
 import ./floor
 import ./loads { keeps_loads }
 import ./plates
@@ -9,6 +13,14 @@ import ./units { Grams }
 
 // The session's bar at this position, or one of this weight that the session isn't using.
 pub type Destination = bar(Size) | idle(Grams)
+
+// An idle bar takes the next position in the plan.
+pub fn Destination.position(self, planned: [Station]) -> Size {
+  match self {
+    :bar(at) => at
+    :idle(_) => planned.size
+  }
+}
 
 // The session's other bars in their order, and then the gym's idle ones, heaviest first.
 pub fn destinations(stations: [Station], member: Int, bars: [Grams]) -> List<Destination> {
@@ -30,9 +42,86 @@ pub spec fn is_remembered(now: Station, before: Station, member: Int, is_hers: B
   }
 }
 
+// All her sets to come are at the bar `to`, and everyone else's are where they were.
+pub spec fn has_her_turns_at(now: [Station], before: [Station], member: Int, to: Int) -> Bool {
+  before.size <= now.size and 0 <= to < now.size and every at, station in now {
+    every lifter: Int, number: Int {
+      station.waiting(lifter, number)
+        == if lifter == member {
+          if at == to { before.sum(was => was.waiting(lifter, number)) } else { 0 }
+        } else {
+          if at < before.size { before[at].waiting(lifter, number) } else { 0 }
+        }
+    }
+  }
+}
+
+// The plan once her sets to come at `bar` are skipped.
+pub fn after_absence(planned: [Station], bar: Size, member: Int, stock: [Grams]) -> List<Station> {
+  require bar < planned.size
+  proved require floor.is_within(planned, stock)
+  claim floor.is_within(result, stock) and at_every_bar(result, planned, has_same_work)
+  claim every at, was in planned { keeps_loads(result[at], was, apart_from: member) }
+  claim every at, was in planned {
+    result[at].done == if at == bar { was.done + was.skips_for(member) } else { was.done }
+  }
+
+  var stations = copy planned
+  stations[bar].skip_sets_of(member)
+  spec skipped = stations
+  prove at_every_bar(skipped, planned, has_same_work)
+
+  // Her bar may be reloaded with plates from another, but only a rest is a reason for a new order.
+  rested = stations[bar].queue
+  stripping.hand_on_left_plates(edit stations, planned, stock)
+  spec handed_on = stations
+  stations[bar].restore_order(rested)
+  proof floor.same_plates_fit(stations, handed_on, stock)
+  stations
+}
+
+// The plan once her sets to come are at `destination`.
+pub fn after_move(
+  planned: [Station],
+  member: Int,
+  destination: Destination,
+  stock: [Grams],
+) -> List<Station> {
+  proved require floor.is_within(planned, stock)
+  claim floor.is_within(result, stock)
+  claim has_her_turns_at(result, planned, member, destination.position(planned))
+  claim match destination {
+    :bar(_) => result.size == planned.size
+    :idle(bar) => result.size == planned.size + 1
+      and result[planned.size].bar == bar
+      and result[planned.size].done.is_empty()
+      and is_remembered(result[planned.size], Station { bar }, member, true)
+  }
+
+  claim every at, was in planned {
+    result[at].done == was.done
+      and result[at].bar == was.bar
+      and is_remembered(result[at], was, member, at == destination.position(planned))
+      and keeps_loads(result[at], was, apart_from: member)
+  }
+
+  var stations = copy planned
+  if destination is :idle(bar) { stations.push(Station { bar }) }
+  before = stations
+  prove every number: Int {
+    before.sum(station => station.waiting(member, number))
+      == planned.sum(station => station.waiting(member, number))
+  }
+
+  move_sets(edit stations, member, destination.position(planned), stock)
+  prove has_her_turns_at(stations, planned, member, destination.position(planned))
+  stripping.hand_on_left_plates(edit stations, before, stock)
+  stations
+}
+
 // Puts all her sets to come on the bar at `to`. It's loaded here, and not left to `floor.resume`,
 // so that it has first pick of the plates that her old bar gives up.
-pub fn move_sets(edit stations: List<Station>, member: Int, to: Size, stock: [Grams]) {
+fn move_sets(edit stations: List<Station>, member: Int, to: Size, stock: [Grams]) {
   require to < stations.size
   claim stations.size == (old stations).size
   claim every at, was in old stations {
@@ -41,18 +130,7 @@ pub fn move_sets(edit stations: List<Station>, member: Int, to: Size, stock: [Gr
       and is_remembered(stations[at], was, member, at == to)
   }
 
-  claim every at, was in old stations {
-    every lifter: Int, number: Int {
-      stations[at].waiting(lifter, number)
-        == if lifter != member {
-          was.waiting(lifter, number)
-        } else if at == to {
-          (old stations).sum(station => station.waiting(lifter, number))
-        } else {
-          0
-        }
-    }
-  }
+  claim has_her_turns_at(stations, old stations, member, to)
 
   // No plate is counted twice, and everyone else's bar can still give her the load that she had.
   claim if floor.is_within(old stations, stock) { floor.is_within(stations, stock) }

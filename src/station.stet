@@ -345,12 +345,13 @@ fn Station.let_go(edit self, member: Int) -> List<Turn> {
   hers
 }
 
+pub spec fn Station.skips_for(self, member: Int) -> [Record] {
+  @queue.filter(turn => turn.set.member == member).map(turn => Record { turn, outcome: :skipped })
+}
+
 // For an absence. Records her turns as skipped, and gives up the plates that only she needed.
 pub fn Station.skip_sets_of(edit self, member: Int) {
-  claim @done
-    == old @done + (old @queue)
-      .filter(turn => turn.set.member == member)
-      .map(turn => Record { turn, outcome: :skipped })
+  claim @done == old @done + (old self).skips_for(member)
   claim only_kit_and_queue_changed(self, Station { ..old self, done: @done, was_left: true })
   claim is_part_of(@kit, old @kit)
   claim every lifter: Int, number: Int {
