@@ -1,7 +1,8 @@
 // All that the coach has entered and recorded. Each kind of change has a part of its own.
 import json { Json }
 import ./changes {
-  at_every_bar, has_same_work, has_same_work_and_records, is_reloaded, only_bar_changed,
+  at_every_bar, has_same_work, has_same_work_and_records, in_every_session, is_reloaded,
+  only_bar_changed,
 }
 import ./floor
 import ./gym { Gym }
@@ -19,7 +20,7 @@ import ./targets {
 import ./trading
 import ./units { Grams, Permille }
 
-part roster, timetable, planning, records, leaving, upkeep, backing, load_proofs
+part roster, timetable, planning, records, leaving, upkeep, keeping, backing, load_proofs
 
 pub type Count = Int where 1 <= it <= 999
 pub type Day = Int where 1 <= it <= 7
@@ -55,7 +56,7 @@ pub type Book {
     keep_plans,
     revisit_left_bars,
     trade_after_miss,
-    strip_rather_than_lighten,
+    strip_after_correction,
     reorder_after_take_back,
   ] { identical(@begun, old @begun) }
   // Nor does a change to the gym, the rule or the timetable touch a best lift or its cuts and

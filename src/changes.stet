@@ -11,6 +11,21 @@ pub spec fn at_every_bar(
   now.size == before.size and every at, station in now { holds(station, before[at]) }
 }
 
+// The same, of all the sessions that have begun.
+pub spec fn in_every_session(
+  now: Map<Int, List<Station>>,
+  before: Map<Int, List<Station>>,
+  holds: fn(Station, Station) -> Bool,
+) -> Bool {
+  every id: Int {
+    if now.get(id) is some(stations) {
+      before.get(id) is some(were) and at_every_bar(stations, were, holds)
+    } else {
+      not before.has(id)
+    }
+  }
+}
+
 pub spec fn only_bar_changed(now: Station, before: Station) -> Bool {
   identical(now, Station {
     ..before,

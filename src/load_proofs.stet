@@ -126,7 +126,7 @@ proof fn record_keeps_loads(before: Book, recorded: Book, after: Book, id: Int, 
       and every plate: Grams { recorded.begun[id][bar].ties_up(plate) <= was.ties_up(plate) }
   }
 
-  require only_plates_changed(after.begun, recorded.begun),
+  require in_every_session(after.begun, recorded.begun, has_same_work_and_records),
     after.keeps_loads(recorded, id, apart_from: member)
   claim if after.plan(id) returns now
       and floor.owns_what_is_loaded(before.plan(id), before.gym.pairs()) {
@@ -201,26 +201,4 @@ proof fn edit_keeps_loads(before: Book, kept: Book, edited: Book, settled: Book,
     prove settled.is_current(id, was.set)
     a_match_is_no_lighter(after, id, bar, was)
   }
-}
-
-// They have the session's records, and the sets that it has to come.
-spec fn Book.has_sets_of(self, id: Int, stations: [Station]) -> Bool {
-  @begun.get(id) is some(saved) and stations.size == saved.size and every bar, station in stations {
-    station.done == saved[bar].done and every member: Int, number: Int {
-      station.waiting(member, number) == @turns_to_come(id, bar, member, number)
-    }
-  }
-}
-
-// An edit keeps the plans, settles the bars, and shares out what was left behind.
-proof fn only_lost_bars_change(
-  before: Map<Int, List<Station>>,
-  kept: Map<Int, List<Station>>,
-  settled: Map<Int, List<Station>>,
-  shared: Map<Int, List<Station>>,
-  bars: [Grams],
-) {
-  require only_plates_changed(kept, before), only_lost_bars_changed(settled, kept, bars)
-  require only_plates_changed(shared, settled)
-  claim only_lost_bars_changed(shared, before, bars)
 }

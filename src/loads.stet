@@ -1,9 +1,8 @@
 // The promise that a change leaves a load no lighter, and how it's kept.
 //
-// `is_no_lighter` is the promise, of the plan that the coach sees next. A change keeps it by
-// leaving her bar with a turn and a kit that `can_match` the old load, since the next plan comes as
-// close as it can with that kit. Each step of a change `keeps_loads`, which means that it spoils no
-// match.
+// - `is_no_lighter` is the promise, of the plan that the coach sees next.
+// - `can_match` is what a bar needs for that, since the next plan comes as close as its kit allows.
+// - `keeps_loads` is what each step of a change claims, which is that it spoils no match.
 import ./plates { is_part_of, one_end }
 import ./station { Station, Turn, can_be_lifted, is_named, is_rounded_closely }
 import ./units { Grams }
@@ -70,4 +69,19 @@ pub fn are_kept(now: Station, before: Station) -> Bool {
         and plates.weight(had) <= plates.weight(stack)
     )
   })
+}
+
+// The same test, of each bar's turns that aren't hers.
+pub fn others_are_kept(now: [Station], before: [Station], member: Int) -> Bool {
+  proved require every station in now {
+    every turn in station.queue { can_be_lifted(turn, station, station.kit) }
+  }
+
+  for at, station in before {
+    var others = copy station
+    others.queue.retain(turn => turn.set.member != member)
+    if not are_kept(now[at], others) { return false }
+  }
+
+  true
 }

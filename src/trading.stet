@@ -7,6 +7,7 @@ import ./floor { is_within }
 import ./loads
 import ./plates { Pile }
 import ./station { Station, Turn }
+import ./stripping
 import ./sums { Sums }
 import ./units { Grams }
 
@@ -19,8 +20,22 @@ type Need { least: Int, most: Size }
 // One of the two bars. It holds on to `kept`, which is either what's on it or nothing.
 type Side { kit: [Grams], needs: List<Need>, kept: Pile }
 
+// The plan after any trades that her miss calls for.
+pub fn after_miss(planned: [Station], member: Int, stock: [Grams]) -> List<Station> {
+  proved require is_within(planned, stock)
+  claim is_within(result, stock) and at_every_bar(result, planned, is_reloaded)
+
+  var stations = copy planned
+  if trade_for(edit stations, member, stock) {
+    stations = floor.top_up_from_rack(stations, stock)
+    stripping.settle_strips(edit stations, planned, stock)
+  }
+
+  stations
+}
+
 // Returns whether any plates were traded.
-pub fn trade_for(edit stations: List<Station>, member: Int, stock: [Grams]) -> Bool {
+fn trade_for(edit stations: List<Station>, member: Int, stock: [Grams]) -> Bool {
   claim if is_within(old stations, stock) { is_within(stations, stock) }
   claim at_every_bar(stations, old stations, is_reloaded)
 
