@@ -313,6 +313,10 @@ fn Model.note_new_id(edit self, id: Int) {
 
 fn choose(ids: [Int], choice: u8) -> Int? { ids.get(Int(choice) % max(ids.size, 1)) }
 
+fn Model.choose_session(self, choice: u8) -> Int? { choose(@sessions.keys(), choice) }
+
+fn Model.choose_member(self, choice: u8) -> Int? { choose(@groups.keys(), choice) }
+
 fn Model.choose_record(self, session: u8, bar_choice: u8, record_choice: u8) -> (Int, Int, Int)? {
   id = try choose(@begun.keys(), session)
   bar = Int(bar_choice) % @begun[id].size
@@ -322,189 +326,49 @@ fn Model.choose_record(self, session: u8, bar_choice: u8, record_choice: u8) -> 
 
 fn best_of(choice: u8) -> Grams { 1000 + Int(choice) * 500 }
 
-fn take_step(edit book: Book, edit model: Model, step: Step) {
-  (members, sessions) = (model.groups.keys(), model.sessions.keys())
+// A book and its model, which take the same steps.
+type Trial { book: Book = sample_book(), model: Model = Model {} }
+
+fn Trial.take_step(edit self, step: Step) {
   match step {
-    :record(session, bar, turn, report) => {
-      record(edit book, edit model, choose(sessions, session) else return, bar, turn, report)
-    }
-    :correct(session, bar_choice, record_choice, report) => {
-      (id, bar, at) = model.choose_record(session, bar_choice, record_choice) else return
-      plan = book.plan(id)
-      book.correct(id, bar, at, report)
-      model.correct(id, bar, at, report)
-      is_a_miss = model.begun[id][bar].records[at].outcome is :missed
-      if is_a_miss and not has_disputed_plate(model.gym, plan) {
-        check_no_lighter(plan, book.plan(id), apart_from: plan[bar].done[at].turn.set.member)
-      }
-    }
-    :take_back(session, bar_choice, record_choice) => {
-      (id, bar, at) = model.choose_record(session, bar_choice, record_choice) else return
-      lift = copy model.sessions[id].lift
-      if not model.bests.has((model.begun[id][bar].records[at].turn.set.member, lift)) {
-        before = book
-        expect book.take_back(id, bar, at) fails NoBest { .. }
-        expect book == before
-        return
-      }
-
-      plan = book.plan(id)
-      book.take_back(id, bar, at)
-      model.take_back(id, bar, at)
-      if book.has_begun(id) { check_order(plan, book.plan(id)) }
-    }
-    :absent(session, member_choice) => {
-      id = choose(sessions, session) else return
-      member = choose(members, member_choice) else return
-      plan = book.plan(id)
-      book.mark_absent(id, member)
-      check_order(plan, book.plan(id))
-      for bar, station in plan {
-        for turn in station.queue.filter(turn => turn.set.member == member) {
-          model.record(id, plan, bar, Record { turn, outcome: :skipped })
-          model.begun[id][bar].was_left = true
-        }
-      }
-
-      if book.plan(id) == plan { return }
-      check_no_lighter(plan, book.plan(id))
-      check_left_plates_are_free(model, id, book.plan(id))
-    }
-    :move(session, member, choice) => {
-      id = choose(sessions, session) else return
-      move(edit book, edit model, id, choose(members, member) else return, choice)
-    }
-    :add_member(group, best) => {
-      bests = Map.of_pairs([(lifts[0], best_of(best)), (lifts[2], best_of(best / 2))])
-      id = book.save_member(none, "Newcomer {model.ids_used.size}", groups[group], bests)
-      model.note_new_id(id)
-      model.groups[id] = groups[group]
-      for lift, grams in bests { model.set_best(id, lift, grams) }
-    }
-    :new_best(member, lift, best) => {
-      id = choose(members, member) else return
-      if best is none and model.first_session_awaiting(id, lifts[lift]) is some(first) {
-        var bests = model.bests_of(id)
-        _ = bests.swap_remove(lifts[lift])
-        before = book
-        expect book.save_member(id, "Refused", "", bests) fails BestInUse { session: first }
-        expect book == before
-        return
-      }
-
-      model.set_best(id, lifts[lift], best.map(choice => best_of(choice)))
-      expect book.save_member(id, "Lifter {id}", model.groups[id], model.bests_of(id)) == id
-    }
-    :slip_in_older_book(member) => {
-      id = choose(members.filter(other => model.bests.has((other, "Squat"))), member) else return
-      model.set_best(id, "Squat", none)
-      book = with_best_lost(book, id)
-    }
-    :new_group(member, group) => {
-      id = choose(members, member) else return
-      model.groups[id] = if group == 1 { "" } else { groups[group] }
-      expect book.save_member(id, "Moved {id}", model.groups[id], model.bests_of(id)) == id
-    }
-    :remove_member(member) => {
-      id = choose(members, member) else return
-      records = model.begun.values().flat_map(bars => bars.flat_map(bar => bar.records))
-      if records.any(made => made.turn.set.member == id) {
-        expect book.remove_member(id) fails :member_lifted
-      } else {
-        book.remove_member(id)
-        _ = model.groups.swap_remove(id)
-        model.bests.retain((key, _) => key.0 != id)
-      }
-    }
-    :save_session(choice, draft) => {
-      known = if choice is some(which) { choose(sessions, which) } else { none }
-      if known is some(id) and model.begun.has(id) {
-        expect book.save_session(id, session_of(draft)) fails :session_begun
-        return
-      }
-
-      id = book.save_session(known, session_of(draft))
-      if known is none { model.note_new_id(id) } else { expect id == known }
-      model.sessions[id] = session_of(draft)
-    }
-    :remove_session(session) => {
-      id = choose(sessions, session) else return
-      if model.begun.has(id) {
-        expect book.remove_session(id) fails :session_begun
-      } else {
-        book.remove_session(id)
-        _ = model.sessions.swap_remove(id)
-      }
-    }
-    :new_rule(cut, start, rise, extra_reps) => {
-      (model.cut, model.start, model.rise, model.extra_reps) = (cut, start, rise, extra_reps)
-      book.set_rule(Rule { cut, start, rise, extra_reps })
-    }
-    :new_plates(counts) => {
-      model.gym.plates.clear()
-      for at, plate in [20_000, 15_000, 5000, 2500, 1250] {
-        if counts[at] > 0 { model.gym.plates[plate] = counts[at] }
-      }
-
-      book.set_gym(model.gym)
-    }
-    :add_pair(choice) => {
-      plate = plate_sizes[Int(choice) % plate_sizes.size]
-      model.gym.plates[plate] = owned(model.gym, plate) + 2
-      book.set_gym(model.gym)
-    }
-    :new_bars(counts) => {
-      model.gym.bars.clear()
-      for at, bar in [20_000, 10_000, 15_000] { model.gym.bars.grow_by(counts[at], bar) }
-      book.set_gym(model.gym)
-    }
-    :reopen => {
-      reopened = json.decode_saved<Book>(json.encode(book))
-      expect reopened.has_valid_ids() and reopened == book
-      for id in sessions { expect reopened.plan(id) == book.plan(id) }
-      book = reopened
-    }
+    :record(session, bar, turn, report) => @record(session, bar, turn, report)
+    :correct(session, bar, record, report) => @correct(session, bar, record, report)
+    :take_back(session, bar, record) => @take_back(session, bar, record)
+    :absent(session, member) => @mark_absent(session, member)
+    :move(session, member, choice) => @move(session, member, choice)
+    :add_member(group, best) => @add_member(group, best)
+    :new_best(member, lift, best) => @set_best(member, lift, best)
+    :slip_in_older_book(member) => @slip_in_older_book(member)
+    :new_group(member, group) => @set_group(member, group)
+    :remove_member(member) => @remove_member(member)
+    :save_session(choice, draft) => @save_session(choice, draft)
+    :remove_session(session) => @remove_session(session)
+    :new_rule(cut, start, rise, extra_reps) => @set_rule(cut, start, rise, extra_reps)
+    :new_plates(counts) => @set_plates(counts)
+    :add_pair(choice) => @add_pair(choice)
+    :new_bars(counts) => @set_bars(counts)
+    :reopen => @reopen()
   }
 }
 
-fn session_of(draft: Draft) -> Session {
-  Session {
-    group: groups[draft.group],
-    week: 1 + draft.week,
-    day: 1 + draft.day,
-    lift: lifts[draft.lift],
-    blocks: [
-      Block { sets: 1, reps: 8, is_open: draft.are_open[0], share_of_best: draft.shares[0] },
-      Block { sets: 2, reps: 3, is_open: draft.are_open[1], share_of_best: draft.shares[1] },
-    ],
-    bars: 1 + draft.bars,
-  }
-}
-
-fn record(
-  edit book: Book,
-  edit model: Model,
-  id: Int,
-  bar_choice: u8,
-  turn_choice: u8,
-  report: Report,
-) {
-  before = book.plan(id)
+fn Trial.record(edit self, session: u8, bar_choice: u8, turn_choice: u8, report: Report) {
+  id = @model.choose_session(session) else return
+  before = @book.plan(id)
   if before.is_empty() { return }
   bar = Int(bar_choice) % before.size
   if before[bar].queue.is_empty() { return }
   at = Int(turn_choice) % before[bar].queue.size
   turn = before[bar].queue[at]
-  book.record(id, bar, at, report)
-  model.record(id, before, bar, record_of(turn, report))
+  @book.record(id, bar, at, report)
+  @model.record(id, before, bar, record_of(turn, report))
   outcome = record_of(turn, report).outcome
 
   // Rule 2 comes first while it's unknown which of the bars really has a pair.
-  if outcome is not :skipped and has_disputed_plate(model.gym, before) { return }
+  if outcome is not :skipped and has_disputed_plate(@model.gym, before) { return }
 
-  after = book.plan(id)
+  after = @book.plan(id)
   check_no_lighter(before, after)
-  if outcome is :missed and has_traded(model.gym, before, after[bar], bar, turn.set.member) {
+  if outcome is :missed and has_traded(@model.gym, before, after[bar], bar, turn.set.member) {
     return
   }
 
@@ -529,33 +393,83 @@ fn has_traded(gym: Gym, before: [Station], now: Station, bar: Size, member: Int)
   })
 }
 
-fn move(edit book: Book, edit model: Model, id: Int, member: Int, choice: u8) {
-  if not model.begun.has(id) {
-    expect book.destinations(id, member) fails :not_begun
+fn Trial.correct(edit self, session: u8, bar_choice: u8, record_choice: u8, report: Report) {
+  (id, bar, at) = @model.choose_record(session, bar_choice, record_choice) else return
+  plan = @book.plan(id)
+  @book.correct(id, bar, at, report)
+  @model.correct(id, bar, at, report)
+  is_a_miss = @model.begun[id][bar].records[at].outcome is :missed
+  if is_a_miss and not has_disputed_plate(@model.gym, plan) {
+    check_no_lighter(plan, @book.plan(id), apart_from: plan[bar].done[at].turn.set.member)
+  }
+}
+
+fn Trial.take_back(edit self, session: u8, bar_choice: u8, record_choice: u8) {
+  (id, bar, at) = @model.choose_record(session, bar_choice, record_choice) else return
+  lift = copy @model.sessions[id].lift
+  if not @model.bests.has((@model.begun[id][bar].records[at].turn.set.member, lift)) {
+    before = @book
+    expect @book.take_back(id, bar, at) fails NoBest { .. }
+    expect @book == before
     return
   }
 
-  from = model.bar_of(id, member) else {
-    expect book.destinations(id, member) fails :nothing_to_come
+  plan = @book.plan(id)
+  @book.take_back(id, bar, at)
+  @model.take_back(id, bar, at)
+  if @book.has_begun(id) { check_order(plan, @book.plan(id)) }
+}
+
+fn Trial.mark_absent(edit self, session: u8, member_choice: u8) {
+  id = @model.choose_session(session) else return
+  member = @model.choose_member(member_choice) else return
+  plan = @book.plan(id)
+  @book.mark_absent(id, member)
+  check_order(plan, @book.plan(id))
+  for bar, station in plan {
+    for turn in station.queue.filter(turn => turn.set.member == member) {
+      @model.record(id, plan, bar, Record { turn, outcome: :skipped })
+      @model.begun[id][bar].was_left = true
+    }
+  }
+
+  if @book.plan(id) == plan { return }
+  check_no_lighter(plan, @book.plan(id))
+  check_left_plates_are_free(@model, id, @book.plan(id))
+}
+
+fn Trial.move(edit self, session: u8, member_choice: u8, choice: u8) {
+  id = @model.choose_session(session) else return
+  member = @model.choose_member(member_choice) else return
+  if not @model.begun.has(id) {
+    expect @book.destinations(id, member) fails :not_begun
     return
   }
 
-  offered = model.destinations(id, from)
+  from = @model.bar_of(id, member) else {
+    expect @book.destinations(id, member) fails :nothing_to_come
+    return
+  }
+
+  offered = @model.destinations(id, from)
   if offered.is_empty() {
-    expect book.destinations(id, member) fails :no_other_bar
+    expect @book.destinations(id, member) fails :no_other_bar
     return
   }
 
-  expect book.destinations(id, member) == offered
+  expect @book.destinations(id, member) == offered
   destination = offered[Int(choice) % offered.size]
-  before = book
-  to = book.move_lifter(id, member, destination)
-  expect to == model.move(id, member, from, destination)
+  before = @book
+  to = @book.move_lifter(id, member, destination)
+  expect to == @model.move(id, member, from, destination)
 
   // Rules 10 and 11. `check_sets` sees to the targets, the records and who is at which bar.
-  for other in book.timetable() { expect other == id or book.plan(other) == before.plan(other) }
-  (was, now) = (before.plan(id), book.plan(id))
-  check_left_plates_are_free(model, id, now)
+  for other in @book.timetable() {
+    expect other == id or @book.plan(other) == before.plan(other)
+  }
+
+  (was, now) = (before.plan(id), @book.plan(id))
+  check_left_plates_are_free(@model, id, now)
   for at, station in was {
     for turn in station.queue.filter(turn => turn.set.member != member) {
       after = now[at].queue.first_where(next => next.set == turn.set) else panic("she has gone")
@@ -568,15 +482,132 @@ fn move(edit book: Book, edit model: Model, id: Int, member: Int, choice: u8) {
   others[from].queue.retain(turn => turn.set.member != member)
   others[from] = with_only_its_needs(others[from])
   if to == was.size { others.push(Station { bar: now[to].bar }) }
-  if has_disputed_plate(model.gym, was) {
+  if has_disputed_plate(@model.gym, was) {
     others[from] = Station { ..was[from], kit: others[from].kit }
   }
 
-  totals = possible_loads(model.gym, others, to)
+  totals = possible_loads(@model.gym, others, to)
   for turn in now[to].queue {
     closest = totals.filter(total => total <= turn.set.target).max() else continue
     expect turn.weight() is some(load) and load >= closest
   }
+}
+
+fn Trial.add_member(edit self, group: Choice, best: u8) {
+  bests = Map.of_pairs([(lifts[0], best_of(best)), (lifts[2], best_of(best / 2))])
+  id = @book.save_member(none, "Newcomer {@model.ids_used.size}", groups[group], bests)
+  @model.note_new_id(id)
+  @model.groups[id] = groups[group]
+  for lift, grams in bests { @model.set_best(id, lift, grams) }
+}
+
+fn Trial.set_best(edit self, member: u8, lift: Choice, best: u8?) {
+  id = @model.choose_member(member) else return
+  if best is none and @model.first_session_awaiting(id, lifts[lift]) is some(first) {
+    var bests = @model.bests_of(id)
+    _ = bests.swap_remove(lifts[lift])
+    before = @book
+    expect @book.save_member(id, "Refused", "", bests) fails BestInUse { session: first }
+    expect @book == before
+    return
+  }
+
+  @model.set_best(id, lifts[lift], best.map(choice => best_of(choice)))
+  expect @book.save_member(id, "Lifter {id}", @model.groups[id], @model.bests_of(id)) == id
+}
+
+fn Trial.slip_in_older_book(edit self, member: u8) {
+  id = choose(@model.groups.keys().filter(other => @model.bests.has((other, "Squat"))), member)
+    else return
+  @model.set_best(id, "Squat", none)
+  @book = with_best_lost(@book, id)
+}
+
+fn Trial.set_group(edit self, member: u8, group: Choice) {
+  id = @model.choose_member(member) else return
+  @model.groups[id] = if group == 1 { "" } else { groups[group] }
+  expect @book.save_member(id, "Moved {id}", @model.groups[id], @model.bests_of(id)) == id
+}
+
+fn Trial.remove_member(edit self, member: u8) {
+  id = @model.choose_member(member) else return
+  records = @model.begun.values().flat_map(bars => bars.flat_map(bar => bar.records))
+  if records.any(made => made.turn.set.member == id) {
+    expect @book.remove_member(id) fails :member_lifted
+  } else {
+    @book.remove_member(id)
+    _ = @model.groups.swap_remove(id)
+    @model.bests.retain((key, _) => key.0 != id)
+  }
+}
+
+fn Trial.save_session(edit self, choice: u8?, draft: Draft) {
+  known = if choice is some(which) { @model.choose_session(which) } else { none }
+  if known is some(id) and @model.begun.has(id) {
+    expect @book.save_session(id, session_of(draft)) fails :session_begun
+    return
+  }
+
+  id = @book.save_session(known, session_of(draft))
+  if known is none { @model.note_new_id(id) } else { expect id == known }
+  @model.sessions[id] = session_of(draft)
+}
+
+fn session_of(draft: Draft) -> Session {
+  Session {
+    group: groups[draft.group],
+    week: 1 + draft.week,
+    day: 1 + draft.day,
+    lift: lifts[draft.lift],
+    blocks: [
+      Block { sets: 1, reps: 8, is_open: draft.are_open[0], share_of_best: draft.shares[0] },
+      Block { sets: 2, reps: 3, is_open: draft.are_open[1], share_of_best: draft.shares[1] },
+    ],
+    bars: 1 + draft.bars,
+  }
+}
+
+fn Trial.remove_session(edit self, session: u8) {
+  id = @model.choose_session(session) else return
+  if @model.begun.has(id) {
+    expect @book.remove_session(id) fails :session_begun
+  } else {
+    @book.remove_session(id)
+    _ = @model.sessions.swap_remove(id)
+  }
+}
+
+fn Trial.set_rule(edit self, cut: Cut, start: Start, rise: Rise, extra_reps: Choice) {
+  (@model.cut, @model.start, @model.rise, @model.extra_reps) = (cut, start, rise, extra_reps)
+  @book.set_rule(Rule { cut, start, rise, extra_reps })
+}
+
+fn Trial.set_plates(edit self, counts: [Owned; 5]) {
+  @model.gym.plates.clear()
+  for at, plate in [20_000, 15_000, 5000, 2500, 1250] {
+    if counts[at] > 0 { @model.gym.plates[plate] = counts[at] }
+  }
+
+  @book.set_gym(@model.gym)
+}
+
+fn Trial.add_pair(edit self, choice: u8) {
+  plate = plate_sizes[Int(choice) % plate_sizes.size]
+  @model.gym.plates[plate] = owned(@model.gym, plate) + 2
+  @book.set_gym(@model.gym)
+}
+
+fn Trial.set_bars(edit self, counts: [Choice; 3]) {
+  @model.gym.bars.clear()
+  for at, bar in [20_000, 10_000, 15_000] { @model.gym.bars.grow_by(counts[at], bar) }
+  @book.set_gym(@model.gym)
+}
+
+fn Trial.reopen(edit self) {
+  reopened = json.decode_saved<Book>(json.encode(@book))
+  expect reopened.has_valid_ids() and reopened == @book
+  for id in @model.sessions.keys() { expect reopened.plan(id) == @book.plan(id) }
+  @book = reopened
 }
 
 // The bar with nothing on it, and no plates but those of its turns to come.
@@ -866,45 +897,42 @@ fn sets_in(plans: Map<Int, List<Station>>) -> Set<(Int, Int, Int)> {
   sets
 }
 
-// Returns whether a rise was ever earned.
-fn check_steps(steps: [Step]) -> Bool {
-  var has_risen = false
-  var book = sample_book(), model = Model {}
-  for step in steps {
-    (gym_before, before) = (book.gym, plans_under_way(book))
-    take_step(edit book, edit model, step)
-    after = plans_under_way(book)
-    for id, now in after {
-      if before.get(id) is some(was) { check_change(step, gym_before, book.gym, was, now) }
-    }
-
-    // Today, only removing her or taking a record back can cost a member a set that's under way.
-    if step is not :remove_member(_) | :take_back(_, _, _) | :slip_in_older_book(_) {
-      expect sets_in(after).has_all(sets_in(before))
-    }
-
-    for id in model.begun.keys() { model.replace_bars(id) }
-    expect book.timetable() == model.sessions.keys().sorted_by(id => model.rank(id))
-    expect book.members.keys().sorted() == model.groups.keys().sorted()
-    for id in book.timetable() {
-      plan = book.plan(id)
-      check_sets(model, id, plan)
-      check_ceiling(model, id, plan)
-      check_notes(book, model, id, plan)
-      check_plates(model.gym, plan)
-      check_bars(model.gym, plan)
-      check_loads(model.gym, plan)
-    }
-
-    if not model.rises.is_empty() { has_risen = true }
+// Takes the step, and then checks every session.
+fn Trial.check_step(edit self, step: Step) {
+  (gym_before, before) = (@book.gym, plans_under_way(@book))
+  @take_step(step)
+  after = plans_under_way(@book)
+  for id, now in after {
+    if before.get(id) is some(was) { check_change(step, gym_before, @book.gym, was, now) }
   }
 
-  has_risen
+  // Today, only removing her or taking a record back can cost a member a set that's under way.
+  if step is not :remove_member(_) | :take_back(_, _, _) | :slip_in_older_book(_) {
+    expect sets_in(after).has_all(sets_in(before))
+  }
+
+  for id in @model.begun.keys() { @model.replace_bars(id) }
+  expect @book.timetable() == @model.sessions.keys().sorted_by(id => @model.rank(id))
+  expect @book.members.keys().sorted() == @model.groups.keys().sorted()
+  for id in @book.timetable() {
+    plan = @book.plan(id)
+    check_sets(@model, id, plan)
+    check_ceiling(@model, id, plan)
+    check_notes(@book, @model, id, plan)
+    check_plates(@model.gym, plan)
+    check_bars(@model.gym, plan)
+    check_loads(@model.gym, plan)
+  }
+}
+
+fn check_steps(steps: [Step]) {
+  var trial = Trial {}
+  for step in steps { trial.check_step(step) }
 }
 
 type Steps = List<Step> where it.size <= 25
 
-test "whatever the coach does, the plan keeps the rules" (steps: Steps) { _ = check_steps(steps) }
+test "whatever the coach does, the plan keeps the rules" (steps: Steps) { check_steps(steps) }
 
 // Generated steps seldom get far into a session, so a third of these are records.
 fn busy_step(edit rng: random.Rng) -> Step {
@@ -954,7 +982,7 @@ fn busy_step(edit rng: random.Rng) -> Step {
 test "the plan keeps the rules through a busy week" (seed: u64) {
   set_time_limit(120s)
   var rng = random.new(seed)
-  _ = check_steps(List.filled_by(50, _ => busy_step(edit rng)))
+  check_steps(List.filled_by(50, _ => busy_step(edit rng)))
 }
 
 // A rise needs all of a member's sets made, so here one or two members mostly make their sets, in
@@ -989,12 +1017,23 @@ fn strong_weeks(seed: u64) -> List<Step> {
 
 test "the plan keeps the rules as targets rise" (seed: u64) {
   set_time_limit(120s)
-  _ = check_steps(strong_weeks(seed))
+  check_steps(strong_weeks(seed))
+}
+
+fn earns_a_rise(steps: [Step]) -> Bool {
+  var trial = Trial {}, has_risen = false
+  for step in steps {
+    trial.check_step(step)
+    if not trial.model.rises.is_empty() { has_risen = true }
+  }
+
+  has_risen
 }
 
 test "most of those runs have a rise" {
   set_time_limit(120s)
-  expect List.filled_by(20, seed => check_steps(strong_weeks(u64(seed)))).count(has => has) >= 15
+  expect List.filled_by(20, seed => strong_weeks(u64(seed))).count(steps => earns_a_rise(steps))
+    >= 15
 }
 
 // A move needs a begun session and a choice of bars, so these stay in week 1 of a gym with more.
@@ -1015,7 +1054,7 @@ fn moving_day(seed: u64) -> List<Step> {
 
 test "the plan keeps the rules as lifters are moved" (seed: u64) {
   set_time_limit(120s)
-  _ = check_steps(moving_day(seed))
+  check_steps(moving_day(seed))
 }
 
 // Bars compete for plates only when there are few, so here both weeks begin in a gym that has at
@@ -1046,25 +1085,25 @@ fn lean_day(seed: u64) -> List<Step> {
 
 test "the plan keeps the rules when plates are short" (seed: u64) {
   set_time_limit(120s)
-  _ = check_steps(lean_day(seed))
+  check_steps(lean_day(seed))
 }
 
 test "the plan keeps the rules when records are then corrected to misses" (seed: u64) {
   set_time_limit(120s)
   corrections = List.filled_by(6, at => Step.correct(1, u8(at), u8(seed % 8), :missed))
-  _ = check_steps(lean_day(seed).first_items(15) + corrections)
+  check_steps(lean_day(seed).first_items(15) + corrections)
 }
 
 test "a bar that gains plates after an absence keeps its order" {
-  _ = check_steps(lean_day(25_769_803_792))
+  check_steps(lean_day(25_769_803_792))
 }
 
 test "a bar isn't stripped for a lifter who can use what another strip frees" {
-  _ = check_steps(moving_day(each(94_489_280_530, 12_329_464_283_746_148_027)))
+  check_steps(moving_day(each(94_489_280_530, 12_329_464_283_746_148_027)))
 }
 
 test "a removed member's turns don't tie up plates after a move" {
-  _ = check_steps([
+  check_steps([
     :record(0, 0, 5, :missed),
     :move(0, 22, 0),
     :add_pair(15),
@@ -1075,7 +1114,7 @@ test "a removed member's turns don't tie up plates after a move" {
 }
 
 test "a bar isn't stripped for one trade when the next has no use for its plates" {
-  _ = check_steps(lean_day(2_600_291_070_504_551_119))
+  check_steps(lean_day(2_600_291_070_504_551_119))
 }
 
 test "turns that wait for a new best are still in their rounds after a move" {
@@ -1089,7 +1128,7 @@ test "turns that wait for a new best are still in their rounds after a move" {
     are_open: [false, false],
   }
 
-  _ = check_steps([
+  check_steps([
     :save_session(none, draft),
     :absent(1, 0),
     :slip_in_older_book(2),
