@@ -1,8 +1,8 @@
 import ./cards
 import ./notation
 import ./sample {
-  book_before_rises, lama, noura, older_book, reem, sample_book, sara, squats, week_1, week_2,
-  with_best_lost,
+  book_before_rises, lama, noura, older_book, reem, sample_book, sara, squats, usual_plates, week_1,
+  week_2, with_best_lost,
 }
 
 // The target and the weight on the bar, for each of her sets to come.
@@ -151,19 +151,44 @@ fn gym_of(bars: Str, plates: Str) -> Gym {
   Gym { bars: notation.read_bars(bars), plates: notation.read_plates(plates) }
 }
 
-// Reem and Sara have a bar each, and have made their first sets. Reem's has the only 1.25s on it.
-fn after_a_set_each() -> Book {
+// Only these members are in week 1, which has up to a bar for each unless `bars_to_use` says
+// otherwise. Those in `made` have made their first sets, in that order.
+fn book_for(
+  bests: [(Int, Grams)],
+  bars: Str,
+  plates: Str = usual_plates,
+  sets: Str = "3x5@75",
+  bars_to_use: Count? = none,
+  made: [Int] = [],
+) -> Book {
   var book = sample_book()
-  for member in [noura, lama] { book.remove_member(member) }
-  _ = book.save_member(reem, "Reem", "Morning", squat_of(55_000))
-  blocks = notation.read_blocks("1x5@60, 1x5@75")
-  _ = book.save_session(week_1, Session { ..squats(1), blocks })
-  for member in [reem, sara] { book.record_next(week_1, member, :made) }
+  book.set_gym(gym_of(bars, plates))
+  for member in book.members.keys() {
+    if bests.first_where(pair => pair.0 == member) is some((_, best)) {
+      _ = book.save_member(member, copy book.member(member).name, "Morning", squat_of(best))
+    } else {
+      book.remove_member(member)
+    }
+  }
+
+  blocks = notation.read_blocks(sets)
+  _ = book.save_session(week_1, Session {
+    ..squats(1),
+    blocks,
+    bars: bars_to_use else Count(bests.size),
+  })
+
+  for member in made { book.record_next(week_1, member, :made) }
   book
 }
 
+// Reem and Sara have a bar each, and have made their first sets. Reem's has the only 1.25s on it.
+fn reem_and_sara() -> Book {
+  book_for([(reem, 55_000), (sara, 100_000)], "20, 15", sets: "1x5@60, 1x5@75", made: [reem, sara])
+}
+
 test "when plates are lost, nobody is told to add a pair that's still on another bar" {
-  var book = after_a_set_each()
+  var book = reem_and_sara()
   book.set_gym(gym_of("20, 15", "20x2, 10x4, 5x4, 2.5x2, 1.25x2"))
   [light, heavy] = book.plan(week_1) else panic("two bars")
   expect light.on_bar() == [5000, 2500, 1250] and heavy.on_bar() == [20_000]
@@ -171,14 +196,14 @@ test "when plates are lost, nobody is told to add a pair that's still on another
 }
 
 test "a finished bar keeps the plates that were left on it" {
-  var book = after_a_set_each()
+  var book = reem_and_sara()
   book.record_next(week_1, reem, :skipped)
   book.set_gym(gym_of("20, 15", "20x2, 10x4, 5x4, 2.5x2, 1.25x2"))
   expect book.to_come(week_1, sara) == [(75_000, 70_000)]
 }
 
 test "taking a record back doesn't put a pair on one bar that another is about to add" {
-  var book = after_a_set_each()
+  var book = reem_and_sara()
   book.record_next(week_1, reem, :made)
   book.set_gym(gym_of("20, 15", "20x2, 10x4, 5x4, 2.5x2, 1.25x2"))
   expect book.to_come(week_1, sara) == [(75_000, 72_500)]
@@ -188,29 +213,15 @@ test "taking a record back doesn't put a pair on one bar that another is about t
 }
 
 test "a plate that the gym no longer owns comes off, and isn't used again" {
-  var book = after_a_set_each()
+  var book = reem_and_sara()
   book.set_gym(gym_of("20, 15", "10x6, 5x4, 2.5x4, 1.25x2"))
   heavy = book.plan(week_1)[1]
   expect heavy.on_bar() == [20_000] and not heavy.kit.has(20_000)
   expect book.to_come(week_1, sara) == [(75_000, 75_000)]
 }
 
-// Each of these members squats 100 kg at a bar of her own, and has made the first of three sets.
-fn short_of_plates(members: [Int], plates: Str) -> Book {
-  var book = sample_book()
-  book.set_gym(gym_of("20, 20", plates))
-  for member in [noura, reem, lama, sara] {
-    group = if members.has(member) { "Morning" } else { "" }
-    _ = book.save_member(member, "No. {member}", group, squat_of(100_000))
-  }
-
-  _ = book.save_session(week_1, Session { ..squats(1), blocks: notation.read_blocks("3x5@60") })
-  for member in members { book.record_next(week_1, member, :made) }
-  book
-}
-
 test "a begun session's remaining sets use plates that are added" {
-  var book = short_of_plates([sara], "10x2")
+  var book = book_for([(sara, 100_000)], "20, 20", "10x2", "3x5@60", made: [sara])
   expect book.to_come(week_1, sara) == [(60_000, 40_000), (60_000, 40_000)]
   book.set_gym(gym_of("20, 20", "10x4"))
   expect book.to_come(week_1, sara) == [(60_000, 60_000), (60_000, 60_000)]
@@ -218,13 +229,14 @@ test "a begun session's remaining sets use plates that are added" {
 }
 
 test "added plates are shared among the bars that are short" {
-  var book = short_of_plates([lama, sara], "5x4")
+  var book =
+    book_for([(lama, 100_000), (sara, 100_000)], "20, 20", "5x4", "3x5@60", made: [lama, sara])
   book.set_gym(gym_of("20, 20", "5x8"))
   expect book.to_come(week_1, each(lama, sara)) == [(60_000, 40_000), (60_000, 40_000)]
 }
 
 test "added plates that bring no set closer leave the cards as they were" {
-  var book = short_of_plates([sara], "10x4")
+  var book = book_for([(sara, 100_000)], "20, 20", "10x4", "3x5@60", made: [sara])
   before = book.plan(week_1)
   book.set_gym(gym_of("20, 20", "20x2, 10x6, 1.25x2"))
   expect book.plan(week_1) == before
@@ -240,26 +252,7 @@ test "taking back one of her misses keeps the others, and everyone else's" {
   expect book.to_come(week_2, sara)[0].0 == 60_000 and book.to_come(week_2, lama)[0].0 == 57_000
 }
 
-const usual_plates = "20x2, 10x4, 5x4, 2.5x4, 1.25x2"
-
 fn Book.set_bars(edit self, bars: Str) { @set_gym(gym_of(bars, usual_plates)) }
-
-// Only these members are in week 1, which has up to a bar for each.
-fn session_for(bests: [(Int, Grams)], bars: Str, sets: Str = "3x5@75") -> Book {
-  var book = sample_book()
-  book.set_bars(bars)
-  for member in book.members.keys() {
-    if bests.first_where(pair => pair.0 == member) is some((_, best)) {
-      _ = book.save_member(member, copy book.member(member).name, "Morning", squat_of(best))
-    } else {
-      book.remove_member(member)
-    }
-  }
-
-  blocks = notation.read_blocks(sets)
-  _ = book.save_session(week_1, Session { ..squats(1), blocks, bars: bests.size })
-  book
-}
 
 // The load and one end's plates, for each of a bar's records and then each of its turns to come.
 fn Book.loads(self, bar: Size) -> List<Text> {
@@ -269,8 +262,7 @@ fn Book.loads(self, bar: Size) -> List<Text> {
 }
 
 test "a corrected bar is loaded for its new weight, and its records stay" {
-  var book = session_for([(noura, 60_000)], "15")
-  book.record_next(week_1, noura, :made)
+  var book = book_for([(noura, 60_000)], "15", made: [noura])
   book.set_bars("20")
   expect book.loads(0) == ["45: 10, 5", "45: 10, 2.5", "45: 10, 2.5"]
   book.take_back(week_1, 0, 0)
@@ -279,8 +271,7 @@ test "a corrected bar is loaded for its new weight, and its records stay" {
 }
 
 test "a removed bar's sets have no bar until the gym has one free" {
-  var book = session_for([(noura, 60_000), (sara, 80_000)], "20, 15")
-  for member in [noura, sara] { book.record_next(week_1, member, :made) }
+  var book = book_for([(noura, 60_000), (sara, 80_000)], "20, 15", made: [noura, sara])
   saras = book.plan(week_1)[1]
   book.set_bars("20")
   expect book.loads(0) == ["45: 10, 5", "no bar: -", "no bar: -"] and book.plan(week_1)[1] == saras
@@ -290,8 +281,7 @@ test "a removed bar's sets have no bar until the gym has one free" {
 }
 
 test "a bar is replaced by the heaviest that its lightest set to come allows" {
-  var book = session_for([(noura, 25_000)], "15", "1x5@80, 2x5@70")
-  book.record_next(week_1, noura, :made)
+  var book = book_for([(noura, 25_000)], "15", sets: "1x5@80, 2x5@70", made: [noura])
   book.set_bars("20, 10")
   expect book.loads(0) == ["20: 2.5", "17.5: 2.5, 1.25", "17.5: 2.5, 1.25"]
 }
@@ -321,10 +311,8 @@ fn Book.bars(self) -> List<Grams?> {
 }
 
 // Noura is at the first bar and Sara at the second, and each has made one set of two.
-fn begun_on(bars: Str) -> Book {
-  var book = session_for([(noura, 60_000), (sara, 80_000)], bars, "2x5@75")
-  for member in [noura, sara] { book.record_next(week_1, member, :made) }
-  book
+fn noura_and_sara(bars: Str) -> Book {
+  book_for([(noura, 60_000), (sara, 80_000)], bars, sets: "2x5@75", made: [noura, sara])
 }
 
 test "a bar that the gym still owns stays, and the others choose in their order" {
@@ -336,13 +324,13 @@ test "a bar that the gym still owns stays, and the others choose in their order"
     ("20, 20", "20", [some(Grams(20_000)), none]),
     ("20, 20", "15, 20", [some(Grams(20_000)), 15_000]),
   )
-  var book = begun_on(before)
+  var book = noura_and_sara(before)
   book.set_bars(after)
   expect book.bars() == expected
 }
 
 test "a session keeps its new bar, whatever else changes" {
-  var book = begun_on("20, 15")
+  var book = noura_and_sara("20, 15")
   book.set_bars("20, 10, 12")
   book.set_bars("20, 10, 12, 15")
   _ = book.save_member(noura, "Noura", "Morning", squat_of(15_000))
@@ -350,15 +338,15 @@ test "a session keeps its new bar, whatever else changes" {
 }
 
 test "bars that are cleared and typed in again are as they were" {
-  var book = begun_on("20, 15")
+  var book = noura_and_sara("20, 15")
   book.set_bars("")
   expect book.bars() == [none, none]
   book.set_bars("20, 15")
-  expect book == begun_on("20, 15")
+  expect book == noura_and_sara("20, 15")
 }
 
 test "a finished bar is replaced only when a record is taken back, and then for good" {
-  var book = begun_on("20, 15")
+  var book = noura_and_sara("20, 15")
   book.record_next(week_1, noura, :made)
   book.set_bars("20, 10")
   expect book.plan(week_1)[0].bar == 15_000
@@ -368,13 +356,14 @@ test "a finished bar is replaced only when a record is taken back, and then for 
 }
 
 test "a bar that's gone takes no share of added plates" {
-  var book = short_of_plates([lama, sara], "5x4")
+  var book =
+    book_for([(lama, 100_000), (sara, 100_000)], "20, 20", "5x4", "3x5@60", made: [lama, sara])
   book.set_gym(gym_of("20", "5x8"))
   expect book.to_come(week_1, lama) == [(60_000, 50_000), (60_000, 50_000)]
 }
 
 test "she can go to the session's other bars, and then to each idle weight, heaviest first" {
-  var book = begun_on("20, 20")
+  var book = noura_and_sara("20, 20")
   book.set_bars("10, 20, 15, 20, 10, 20")
   expect book.destinations(week_1, noura) == [:bar(1), :idle(20_000), :idle(15_000), :idle(10_000)]
   book.set_bars("20, 20")
@@ -382,7 +371,7 @@ test "she can go to the session's other bars, and then to each idle weight, heav
 }
 
 test "a bar that has finished isn't idle, and one that's gone isn't offered" {
-  var book = begun_on("20, 15")
+  var book = noura_and_sara("20, 15")
   book.record_next(week_1, noura, :made)
   expect book.destinations(week_1, sara) == [:bar(0)]
   book.set_bars("20, 10")
@@ -390,7 +379,7 @@ test "a bar that has finished isn't idle, and one that's gone isn't offered" {
 }
 
 test "a move needs a begun session, a set to come and another bar" {
-  var book = begun_on("20, 15")
+  var book = noura_and_sara("20, 15")
   expect book.destinations(week_2, noura) fails :not_begun
   book.record_next(week_1, noura, :made)
   expect book.destinations(week_1, noura) fails :nothing_to_come
@@ -398,20 +387,13 @@ test "a move needs a begun session, a set to come and another bar" {
   expect book.destinations(week_1, sara) fails :no_other_bar
 }
 
-// Everyone shares one bar, and `first` has made her first set.
-fn sharing_a_bar(bests: [(Int, Grams)], bars: Str, plates: Str, first: Int) -> Book {
-  var book = session_for(bests, bars)
-  book.set_gym(gym_of(bars, plates))
-  _ = book.save_session(week_1, Session { ..book.session(week_1), bars: 1 })
-  book.record_next(week_1, first, :made)
-  book
-}
-
 const one_small_pair = "10x20, 5x20, 2.5x20, 1.25x2"
 
 // Sara has made her first set, at 45. Lama needs the only 1.25s, on the 20 kg bar or on the 15.
 fn lama_and_sara() -> Book {
-  sharing_a_bar([(lama, 50_000), (sara, 60_000)], "20, 15, 10", one_small_pair, sara)
+  book_for([(lama, 50_000), (sara, 60_000)], "20, 15, 10", one_small_pair, bars_to_use: 1, made: [
+    sara,
+  ])
 }
 
 fn Book.loads_of(self, member: Int) -> List<Int?> {
@@ -429,21 +411,33 @@ test "her new bar gets the plates that her old one no longer needs" {
 
 test "a pair that another lifter needs at her old bar stays with it" {
   (saras_best, first) = each((Grams(50_000), lama), (Grams(50_000), sara), (Grams(70_000), sara))
-  var book = sharing_a_bar([(lama, 50_000), (sara, saras_best)], "20, 15", one_small_pair, first)
+  var book = book_for(
+    [(lama, 50_000), (sara, saras_best)],
+    "20, 15",
+    one_small_pair,
+    bars_to_use: 1,
+    made: [first],
+  )
   saras = book.loads_of(sara)
   _ = book.move_lifter(week_1, lama, :idle(15_000))
   expect book.loads_of(lama).all(load => load == 35_000) and book.loads_of(sara) == saras
 }
 
 test "a pair that's on her old bar goes with her, if nobody needs it there" {
-  var book = sharing_a_bar([(lama, 50_000), (sara, 60_000)], "20, 15", one_small_pair, lama)
+  var book = book_for(
+    [(lama, 50_000), (sara, 60_000)],
+    "20, 15",
+    one_small_pair,
+    bars_to_use: 1,
+    made: [lama],
+  )
   _ = book.move_lifter(week_1, lama, :idle(15_000))
   expect book.loads_of(lama) == [37_500, 37_500] and book.loads_of(sara) == [45_000, 45_000, 45_000]
   expect book.plan(week_1).map(station => station.strips) == [[1], []]
 }
 
 test "what she left on a bar stays free for a later edit" {
-  var book = sharing_a_bar([(lama, 80_000)], "20, 20", "20x2, 10x4", lama)
+  var book = book_for([(lama, 80_000)], "20, 20", "20x2, 10x4", bars_to_use: 1, made: [lama])
   _ = book.move_lifter(week_1, lama, :idle(20_000))
   expect book.loads_of(lama) == [60_000, 60_000] and book.plan(week_1)[0].on_bar() == [20_000]
   if each(true, false) {
@@ -458,11 +452,12 @@ test "what she left on a bar stays free for a later edit" {
 }
 
 test "her new bar has first pick of those plates, though a third bar is short of them" {
-  var book = sharing_a_bar(
+  var book = book_for(
     [(noura, 30_000), (lama, 50_000), (sara, 60_000)],
     "20, 20, 15",
     one_small_pair,
-    sara,
+    bars_to_use: 1,
+    made: [sara],
   )
   _ = book.move_lifter(week_1, noura, :idle(20_000))
   expect book.loads_of(noura) == [20_000, 20_000, 20_000]
@@ -473,14 +468,14 @@ test "her new bar has first pick of those plates, though a third bar is short of
 
 test "those who stay behind still rest between their sets" {
   bests: List<(Int, Grams)> = [(noura, 40_000), (lama, 50_000), (sara, 60_000)]
-  var book = sharing_a_bar(bests, "20, 15", usual_plates, noura)
+  var book = book_for(bests, "20, 15", usual_plates, bars_to_use: 1, made: [noura])
   _ = book.move_lifter(week_1, each(lama, sara), :idle(15_000))
   lifters = cards.lines(book.plan(week_1)[0]).map(line => line.turn.set.member)
   expect lifters.size == 6 and lifters.chunks_by(member => member).size == 6
 }
 
 test "she can be moved off a bar that's gone" {
-  var book = begun_on("20, 15")
+  var book = noura_and_sara("20, 15")
   book.set_bars("20")
   _ = book.move_lifter(week_1, noura, :bar(1))
   expect book.loads_of(noura) == [45_000] and book.loads(0) == ["45: 10, 5"]

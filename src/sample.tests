@@ -12,6 +12,9 @@ pub const sara = 4
 pub const week_1 = 5
 pub const week_2 = 6
 
+// The plates of `sample_book`, as the coach would type them.
+pub const usual_plates = "20x2, 10x4, 5x4, 2.5x4, 1.25x2"
+
 pub fn squats(week: book.Count) -> Session {
   blocks: List<Block> = [Block { sets: 2, reps: 5, share_of_best: 750 }]
   Session { group: "Morning", week, day: 1, lift: "Squat", blocks, bars: 2 }

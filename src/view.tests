@@ -2,7 +2,9 @@
 import random
 import ./book { Book, Session }
 import ./gym { Gym }
-import ./sample { lama, noura, reem, sample_book, sara, squats, week_1, week_2, with_best_lost }
+import ./sample {
+  lama, noura, reem, sample_book, sara, squats, usual_plates, week_1, week_2, with_best_lost,
+}
 import ./station { Outcome, Record }
 
 type Desk { app: App, session: ui.Session = ui.Session.new((80, 24)) }
@@ -122,10 +124,13 @@ test "a member's misses are shown, and her records keep her in the book" {
   expect desk.app.book.members.has(sara) and not desk.press(down).contains("She has recorded")
 }
 
+fn single_spaced(text: Str) -> Text { text.words().list().join(" ") }
+
 // The words of the first line that has this text.
 fn row(screen: Str, text: Str) -> Text {
-  line = screen.lines().first_where(line => line.contains(text)) else panic("no {text} in {screen}")
-  line.words().list().join(" ")
+  single_spaced(
+    screen.lines().first_where(line => line.contains(text)) else panic("no {text} in {screen}")
+  )
 }
 
 test "the table has each member's heaviest load, and a copy goes to the next week" {
@@ -262,19 +267,27 @@ test "a bar that everyone has left doesn't hide the other bars" {
   expect desk.press(right).contains("Nobody is left at this bar.")
 }
 
-// Each member is her name and her best squat. They're all in one session, which is on the screen.
-fn desk_for(bars: Str, plates: Str, members: [(Str, Int)], sets: Str) -> Desk {
+// Each member is her name and her best in the lift. The weeks are alike, and the floor shows
+// week 1.
+fn desk_for(
+  members: [(Str, Str)],
+  bars: Str = "20, 15, 10",
+  plates: Str = "10x20, 5x20, 2.5x20, 1.25x20",
+  sets: Str = "3x5@75",
+  bars_to_use: Int = 1,
+  lift: Str = "Bench",
+  weeks: Int = 2,
+) -> Desk {
   var desk = desk_with(Book.new())
   _ = desk.press("e{bars}\r{plates}\r3")
-  for (name, best) in members { _ = desk.press("a{name}\r{clear}Morning\rSquat {best}\r") }
-  _ = desk.press("1a\r\r\r\r{sets}\r\r")
+  for (name, best) in members { _ = desk.press("a{name}\r{clear}Morning\r{lift} {best}\r") }
+  _ = desk.press("1a\r\r\r{clear}{lift}\r{sets}\r{clear}{bars_to_use}\r")
+  _ = desk.press("{"c{save}".repeat(weeks - 1)}{up.repeat(weeks - 1)}2")
   desk
 }
 
-const usual_plates = "20x2, 10x4, 5x4, 2.5x4, 1.25x2"
-
 test "the floor says that a bar was changed, and draws each set on its own bar" {
-  var desk = desk_for("15", usual_plates, [("Noura", 60)], "3x5@75")
+  var desk = desk_for([("Noura", "60")], "15", usual_plates)
   screen = desk.press("2 4e{clear}20{save}2")
   expect screen.contains("The 15 kg bar is now a 20 kg bar.") and screen.contains("═ 20 kg ═")
   expect screen.contains("Each end: remove 5, then add 2.5")
@@ -285,14 +298,14 @@ test "the floor says that a bar was changed, and draws each set on its own bar" 
 }
 
 test "the floor says that a bar is gone" {
-  var desk = desk_for("20, 15", usual_plates, [("Noura", 60), ("Sara", 80)], "3x5@75")
+  var desk = desk_for([("Noura", "60"), ("Sara", "80")], "20, 15", usual_plates, bars_to_use: 2)
   screen = desk.press("2 4e{clear}20{save}2")
   expect screen.contains("Bar 1: gone") and screen.contains("The 15 kg bar is gone")
   expect screen.contains("Next: no bar") and screen.contains("until the gym has one free")
 }
 
 test "a member keeps her best while she has a turn to come in a begun session" {
-  var desk = desk_for("20", usual_plates, [("Noura", 60), ("Sara", 80)], "3x5@75")
+  var desk = desk_for([("Noura", "60"), ("Sara", "80")], "20", usual_plates, lift: "Squat")
   turn = desk.app.book.plan(3)[0].queue.find_where(turn => turn.set.member == noura)
     else panic("no turn")
   _ = desk.press("2{down.repeat(turn)}m")
@@ -314,7 +327,7 @@ test "a member keeps her best while she has a turn to come in a begun session" {
 }
 
 test "a record isn't taken back while its member has no best in that lift" {
-  var desk = desk_for("20", usual_plates, [("Noura", 70)], "3x5@75")
+  var desk = desk_for([("Noura", "70")], "20", usual_plates, lift: "Squat")
   _ = desk.press("2a3e\r\r{clear}Bench 30\r\r")
   before = desk.app.book
   expect desk.press("2uu").contains("She has no best Squat") and desk.app.book == before
@@ -323,16 +336,16 @@ test "a record isn't taken back while its member has no best in that lift" {
   expect desk.app.book.plan(2)[0].done.size == 2
 }
 
-const nouras = [("Noura Al-Qahtani", 61), ("Noura Al-Qasim", 97), ("Noura Al-Otaibi", 113)]
+const nouras = [("Noura Al-Qahtani", "61"), ("Noura Al-Qasim", "97"), ("Noura Al-Otaibi", "113")]
 
 fn three_nouras() -> Desk {
   plates = "25x2, 20x2, 15x2, 10x4, 5x4, 2.5x4, 1.25x2, 1x2, 0.5x2, 0.25x2"
-  desk_for("20", plates, nouras, "1x5@50, 1x5@65, 2x5@82.5")
+  desk_for(nouras, "20", plates, "1x5@50, 1x5@65, 2x5@82.5")
 }
 
 test "members with like names are told apart in the plan" {
   var desk = three_nouras()
-  screen = desk.press("")
+  screen = desk.press("1")
   expect row(screen, "Week").ends_with("Noura Al-Qahtani Noura Al-Qasim Noura Al-Otaibi")
   expect screen.contains("2x5@82.5%")
 }
@@ -400,7 +413,7 @@ test "a member who has lost sets is named in full" {
   book.record(week_1, 0, 0, :made)
   _ = book.save_member(sara, name, "Morning", Map.of_pairs([("Squat", 100_000)]))
   var desk = desk_with(book)
-  expect desk.press(each("1", "2")).words().list().join(" ").contains("without her: {name}")
+  expect single_spaced(desk.press(each("1", "2"))).contains("without her: {name}")
 }
 
 type Kinds = Int where 1 <= it <= 12
@@ -414,7 +427,8 @@ test "the floor shows each kind of plate that's set aside, with its count" (
   for at in 0..kinds { gym.plates[1000 + 2000 * at + Int(extra_grams[at])] = 2 }
 
   // Her target is over all that the gym has, so her set takes every plate.
-  var desk = desk_for("20", notation.write_plates(gym.plates), [("Noura", 900)], "1x5@75")
+  var desk =
+    desk_for([("Noura", "900")], "20", notation.write_plates(gym.plates), "1x5@75", weeks: 1)
   screen = desk.press("2")
   for plate, _ in gym.plates { expect screen.contains(" {kg(plate)} x 2") }
 }
@@ -522,7 +536,7 @@ test "whoever has left, the floor's keys reach every turn and every record" (
 }
 
 // The coach has some turn taken, and may then correct a record from made to missed, or back.
-type Move { turn: u8, outcome: Outcome, corrected: u8? }
+type Attempt { turn: u8, outcome: Outcome, corrected: u8? }
 
 fn plates_in(list: Str) -> List<Grams> {
   list.split(',').map(plate => units.parse_kg(plate) else panic("that's no plate"))
@@ -545,24 +559,26 @@ fn Desk.select_line(edit self, line: Int) -> Text { @press(up.repeat(12) + down.
 fn Desk.station(self) -> Station { @app.book.plan(week_1)[0] }
 
 // Rules 3, 4 and 6.
-test "doing what the floor says puts the chosen turn's plates on the bar" (moves: [Move; 12]) {
+test "doing what the floor says puts the chosen turn's plates on the bar" (
+  attempts: [Attempt; 12],
+) {
   set_time_limit(120s)
   var book = sample_book()
   blocks = notation.read_blocks("1x5@60, 2x5@75")
   _ = book.save_session(week_1, Session { ..squats(1), blocks, bars: 1 })
   var desk = desk_with(book), end = List<Grams>()
   _ = desk.press("2")
-  for move in moves {
+  for attempt in attempts {
     Station { done, queue, .. } = desk.station()
-    at = Int(move.turn) % queue.size
+    at = Int(attempt.turn) % queue.size
     screen = desk.select_line(done.size + at)
-    if move.outcome is not :skipped and queue[at].stack is some(stack) {
+    if attempt.outcome is not :skipped and queue[at].stack is some(stack) {
       follow(screen, edit end)
       expect end == stack
     }
 
-    _ = desk.press(key_for(move.outcome))
-    if move.corrected is some(choice) { desk.correct(Int(choice) % (done.size + 1)) }
+    _ = desk.press(key_for(attempt.outcome))
+    if attempt.corrected is some(choice) { desk.correct(Int(choice) % (done.size + 1)) }
   }
 }
 
@@ -605,13 +621,9 @@ test "no keys break the view, or leave a book that can't be opened" (
   for id in desk.app.book.timetable() { expect desk.app.plan(id).value == desk.app.book.plan(id) }
 }
 
-const open_sets = "2x5@75, 1x5+@85"
-
-// Noura squats 70, and has these sets in weeks 1 to 3. The floor shows week 1.
+// Noura squats 70, and has these sets in weeks 1 to 3.
 fn noura_alone() -> Desk {
-  var desk = desk_for("20", usual_plates, [("Noura", 70)], open_sets)
-  _ = desk.press("c{save}c{save}{up}{up}2")
-  desk
+  desk_for([("Noura", "70")], "20", usual_plates, "2x5@75, 1x5+@85", lift: "Squat", weeks: 3)
 }
 
 fn Desk.session_in(self, week: Int) -> Int { @app.book.timetable()[week - 1] }
@@ -801,17 +813,17 @@ test "what a rise leaves doesn't count a later week's cut" {
   expect desk.press("3").contains("(now 68.162)")
 }
 
-// The words of each row inside the history's border, apart from its keys.
-fn history_in(screen: Str) -> List<Text> {
+// The words of each row inside the open dialog's border, apart from its keys and its scroll bar.
+fn dialog_rows(screen: Str) -> List<Text> {
   inside = screen.lines().filter_map(line => line.split_text("│").get(1))
-  rows = inside.map(line => line.words().list().join(" "))
-  rows.filter(text => not text.is_empty() and not text.contains("Esc close"))
+  rows = inside.map(line => single_spaced(line.replace("┃", "")))
+  rows.filter(text => not text.is_empty() and not text.contains("Esc "))
 }
 
 test "her history has the latest session first, with what each cut and rise leaves" {
   var desk = after_a_comeback()
   screen = desk.press("3h")
-  expect history_in(screen) == [
+  expect dialog_rows(screen) == [
     "Week 2, day 1: Squat",
     "Set 1 47.5 kg x 5 made",
     "Set 2 47.5 kg x 5 made",
@@ -829,7 +841,7 @@ test "her history has the latest session first, with what each cut and rise leav
 test "after a new best, her history has her sets and no rise" {
   var desk = after_a_light_week()
   expect desk.press("3h").count("leaving a working best of 71.75 kg") == 2
-  rows = history_in(desk.press("{escape}e\r\r{clear}Squat 72.5\rh"))
+  rows = dialog_rows(desk.press("{escape}e\r\r{clear}Squat 72.5\rh"))
   expect rows.size == 6 and rows.count(text => text.starts_with("Set")) == 4
 }
 
@@ -844,8 +856,8 @@ test "a history has only the chosen member's sets, in all her lifts" {
   book.record(bench, 0, 0, :missed)
   for _ in 0..2 { book.record(week_1, 1, 0, :made) }
   var desk = desk_with(book)
-  expect history_in(desk.press("3h")) == ["She has no recorded sets."]
-  expect history_in(desk.press("{escape}{down}{down}{down}h")) == [
+  expect dialog_rows(desk.press("3h")) == ["She has no recorded sets."]
+  expect dialog_rows(desk.press("{escape}{down}{down}{down}h")) == [
     "Week 1, day 2: Bench",
     "Set 1 no bar x 5 missed",
     "Cut of 5%, leaving a working best of 9.5 kg",
@@ -856,28 +868,13 @@ test "a history has only the chosen member's sets, in all her lifts" {
 }
 
 test "a long history scrolls to every row" {
-  var desk = desk_for("20", usual_plates, [("Noura", 70)], "40x5@75")
+  var desk = desk_for([("Noura", "70")], "20", usual_plates, "40x5@75")
   screen = desk.press("2a3h")
   expect screen.contains("History: Noura") and screen.contains("Esc close")
   expect screen.contains("Week 1, day 1") and not screen.contains("Set 40")
   var seen = screen
   for _ in 0..30 { seen.add(desk.press(down)) }
   for number in 1..=40 { expect seen.contains("Set {number} ") }
-}
-
-// Each member is her name and her best bench. Weeks 1 and 2 are alike, and the floor shows week 1.
-fn bench_day(
-  members: [(Str, Str)],
-  bars: Str = "20, 15, 10",
-  plates: Str = "10x20, 5x20, 2.5x20, 1.25x20",
-  sets: Str = "3x5@75",
-  bars_to_use: Int = 1,
-) -> Desk {
-  var desk = desk_with(Book.new())
-  _ = desk.press("e{bars}\r{plates}\r3")
-  for (name, best) in members { _ = desk.press("a{name}\r{clear}Morning\rBench {best}\r") }
-  _ = desk.press("1a\r\r\r{clear}Bench\r{sets}\r{clear}{bars_to_use}\rc{save}{up}2")
-  desk
 }
 
 // The lifter, set and load on each line of one of week 1's cards, and how it went.
@@ -897,15 +894,13 @@ fn Desk.choose(edit self, bar: Size, text: Str) {
 }
 
 fn bars_offered(screen: Str) -> List<Text> {
-  inside = screen.lines().filter_map(line => line.split_text("│").get(1))
-  rows = inside.filter(line => line.contains(" kg"))
-  rows.map(line => Text(line.replace("┃", "").trim()))  // A long list has a scroll bar.
+  dialog_rows(screen).filter(text => text.contains(" kg"))
 }
 
 const huda = [("Huda", "27.5")]
 
 test "a lifter whose sets have no bar is moved to an idle one" {
-  var desk = bench_day(huda)
+  var desk = desk_for(huda)
   _ = desk.press("m")
   before = desk.app.book
   expect desk.weights(1) == "20.625: 20, 19.593: no bar, 19.593: no bar"
@@ -924,7 +919,7 @@ test "a lifter whose sets have no bar is moved to an idle one" {
 }
 
 test "she can be moved back, and the move goes with the session's last record" {
-  var desk = bench_day(huda)
+  var desk = desk_for(huda)
   at_first = desk.app.book
 
   // It's the same from her record at bar 1, since she's at bar 2 now.
@@ -940,7 +935,7 @@ test "she can be moved back, and the move goes with the session's last record" {
 // Lama and Sara have made set 1 at bar 2, and Lama has been moved to Reem and Noura's bar 1.
 fn after_lama_moves() -> Desk {
   members = [("Reem", "30"), ("Noura", "40"), ("Lama", "50"), ("Sara", "60")]
-  var desk = bench_day(members, bars_to_use: 2)
+  var desk = desk_for(members, bars_to_use: 2)
   _ = desk.press("{right}  ")
   desk.choose(2, "Lama 2")
   expect bars_offered(desk.press("b")) == ["Bar 1: 15 kg", "An idle 10 kg bar"]
@@ -966,7 +961,7 @@ test "a miss at her new bar follows her back, and her history has both bars' set
   desk.choose(1, "Lama 3 at 35")
   _ = desk.press("b\r")
   expect desk.card(2).has("Lama 3 at 35") and not desk.card(1).has("Lama 3 at 35")
-  expect history_in(desk.press("3{up}h")) == [
+  expect dialog_rows(desk.press("3{up}h")) == [
     "Week 1, day 1: Bench",
     "Set 1 37.5 kg x 5 made",
     "Set 2 37.5 kg x 5 missed",
@@ -984,14 +979,14 @@ test "a set that's taken back at her old bar gets its turn at the new one" {
 }
 
 test "sets at two bars earn a rise together" {
-  var desk = bench_day([("Lama", "50")], sets: "1x5@75, 1x5+@85")
+  var desk = desk_for([("Lama", "50")], sets: "1x5@75, 1x5+@85")
   screen = desk.press(" b{down}\r")
   expect screen.contains("═ 10 kg ═") and screen.contains("Next: 42.5 kg for 5+ reps")
   expect desk.press(" 8\r").contains("Rise earned, leaving a working best of 51.25 kg")
 }
 
 test "she takes the only small pair with her" {
-  var desk = bench_day([("Lama", "50"), ("Sara", "60")], plates: "10x20, 5x20, 2.5x20, 1.25x2")
+  var desk = desk_for([("Lama", "50"), ("Sara", "60")], plates: "10x20, 5x20, 2.5x20, 1.25x2")
   desk.choose(1, "Sara 1")
   _ = desk.press(" ")
   desk.choose(1, "Lama 1")
@@ -1006,7 +1001,7 @@ test "a move is refused with its reason, and changes nothing" {
     ("20, 15, 10", "   ", "no set to come"),
     ("20", " ", "no other bar"),
   )
-  var desk = bench_day(huda, bars)
+  var desk = desk_for(huda, bars)
   _ = desk.press(keys)
   before = desk.app.book
   expect desk.press("b").contains(reason) and desk.app.move_question is none
@@ -1014,27 +1009,27 @@ test "a move is refused with its reason, and changes nothing" {
 }
 
 test "a long list of bars scrolls to its last" {
-  var desk = bench_day(huda, List.filled_by(40, at => "{at + 1}").join(", "))
+  var desk = desk_for(huda, List.filled_by(40, at => "{at + 1}").join(", "))
   screen = desk.press(" b{down.repeat(38)}")
   expect bars_offered(screen).last() == "An idle 1 kg bar" and screen.contains("Esc cancel")
   expect desk.press("\r").contains("═ 1 kg ═")
 }
 
 test "the table has her heaviest load and her miss, whichever bars they're at" {
-  var desk = bench_day([("Lama", "50")], sets: "1x5@75, 1x5@85")
+  var desk = desk_for([("Lama", "50")], sets: "1x5@75, 1x5@85")
   (keys, shown) = each((" b\r", "42.5"), (" b\rm", "42.5!"), ("mb\r", "40!"))
   expect row(desk.press("{keys}1"), "Bench").ends_with(shown)
 }
 
 test "marking her absent from her old bar skips her sets at the new one" {
-  var desk = bench_day(huda)
+  var desk = desk_for(huda)
   _ = desk.press("mb\r{left}a")
   expect desk.card(2) == ["Huda 2 at 17.5 skipped", "Huda 3 at 17.5 skipped"]
 }
 
 // Lama has missed set 1 of week 1 and made the others. Members is on the screen.
 fn lama_with_a_cut() -> Desk {
-  var desk = bench_day([("Lama", "40")])
+  var desk = desk_for([("Lama", "40")])
   _ = desk.press("3e\r\r{clear}Squat 60, Bench 40\r2m  3")
   desk
 }
@@ -1042,7 +1037,7 @@ fn lama_with_a_cut() -> Desk {
 // The lifts that the open form says would be removed.
 fn lifts_warned_of(screen: Str) -> List<Text> {
   (_, some(rest)) =
-    history_in(screen).join(" ").cut_text("their cuts and rises would go: ") else return []
+    dialog_rows(screen).join(" ").cut_text("their cuts and rises would go: ") else return []
   rest.cut_text(" Only a comma").0.split_text(", ").map(lift => Text(lift))
 }
 
@@ -1139,7 +1134,7 @@ fn Desk.set_best(edit self, row: Int, best: Str) -> Text {
 }
 
 test "a bar keeps the plates that were added, when more are added" {
-  var desk = bench_day([("Reem", "80"), ("Lama", "80")], "20, 20", "10x4", "1x5@60, 2x5@80", 2)
+  var desk = desk_for([("Reem", "80"), ("Lama", "80")], "20, 20", "10x4", "1x5@60, 2x5@80", 2)
   _ = desk.press_at("Reem 1", " ")
   _ = desk.set_plates("10x6")
   expect desk.loads_of("Lama") == "40, 60, 60"
@@ -1149,7 +1144,7 @@ test "a bar keeps the plates that were added, when more are added" {
 }
 
 test "a bar keeps the plates that were added, when another member's best is edited" {
-  var desk = bench_day([("Lama", "55"), ("Sara", "70")], "20, 20", "10x4, 5x4", bars_to_use: 2)
+  var desk = desk_for([("Lama", "55"), ("Sara", "70")], "20, 20", "10x4, 5x4", bars_to_use: 2)
   _ = desk.press_at("Lama 1", " ")
   _ = desk.set_plates("10x4, 5x4, 1.25x2")
   _ = desk.set_best(0, "57")
@@ -1163,14 +1158,14 @@ fn Desk.turns(self) -> Text {
 }
 
 test "a set that's taken back doesn't leave her two in a row" {
-  var desk = bench_day([("Lama", "50"), ("Sara", "60")])
+  var desk = desk_for([("Lama", "50"), ("Sara", "60")])
   for name in ["Lama", "Sara"] { _ = desk.press_at("{name} 1", " ") }
   _ = desk.press_at("Lama 1", "uu")
   expect desk.turns() == "Lama 1, Sara 2, Lama 2, Sara 3, Lama 3"
 }
 
 test "the others still alternate when one is absent" {
-  var desk = bench_day([("Reem", "30"), ("Noura", "40"), ("Lama", "50")])
+  var desk = desk_for([("Reem", "30"), ("Noura", "40"), ("Lama", "50")])
   _ = desk.press_at("Reem 1", "a")
   lifters = desk.turns().split_text(", ").map(turn => turn.cut(' ').0)
   expect lifters.size == 6 and lifters.chunks_by(name => name).size == 6
@@ -1186,7 +1181,7 @@ const one_pair_each = "20x2, 10x2, 5x2, 2.5x2, 1.25x2"
 const strip_it = "Strip this bar, since another needs its plates."
 
 test "the bar that she left is stripped for her new one" {
-  var desk = bench_day([("Lama", "100")], plates: one_pair_each, sets: "3x5@80")
+  var desk = desk_for([("Lama", "100")], plates: one_pair_each, sets: "3x5@80")
   screen = desk.press(" b\r")
   expect desk.loads_of("Lama") == "80, 80"
   expect screen.contains("Strip bar 1.") and screen.contains("From bar 1")
@@ -1202,13 +1197,13 @@ test "the bar that she left is stripped for her new one" {
 
 test "nothing is stripped if the rack has the plates" {
   plates = "20x20, 10x20, 5x20, 2.5x20, 1.25x20"
-  var desk = bench_day([("Lama", "100")], plates: plates, sets: "3x5@80")
+  var desk = desk_for([("Lama", "100")], plates: plates, sets: "3x5@80")
   expect not desk.press(" b\r").contains("Strip") and desk.loads_of("Lama") == "80, 80"
   expect not cards.for_week(desk.app.book, 1).contains("Strip")
 }
 
 test "a bar that was stripped is loaded from empty" {
-  var desk = bench_day([("Lama", "100"), ("Reem", "30")], plates: one_pair_each, sets: "3x5@80")
+  var desk = desk_for([("Lama", "100"), ("Reem", "30")], plates: one_pair_each, sets: "3x5@80")
   for name in ["Reem", "Lama"] { _ = desk.press_at("{name} 1", " ") }
   screen = desk.press_at("Lama 2", "b\r")
   expect desk.loads_of("Lama") == "80, 80" and desk.loads_of("Reem") == "22.5, 22.5"
@@ -1219,7 +1214,7 @@ test "a bar that was stripped is loaded from empty" {
 }
 
 test "an absent member's plates are free, until the session starts afresh" {
-  var desk = bench_day([("Reem", "80"), ("Lama", "80")], "20, 20", "10x4", bars_to_use: 2)
+  var desk = desk_for([("Reem", "80"), ("Lama", "80")], "20, 20", "10x4", bars_to_use: 2)
   expect not desk.press_at("Lama 1", "a").contains("Strip")
   expect desk.loads_of("Reem") == "60, 60, 60"
   _ = desk.press("uu")
@@ -1229,7 +1224,7 @@ test "an absent member's plates are free, until the session starts afresh" {
 }
 
 fn lama_and_sara_apart() -> Desk {
-  bench_day([("Lama", "75"), ("Sara", "100")], "20, 15", usual_plates, bars_to_use: 2)
+  desk_for([("Lama", "75"), ("Sara", "100")], "20, 15", usual_plates, bars_to_use: 2)
 }
 
 test "the bars trade plates when a miss would leave her far under her target" {
@@ -1257,7 +1252,7 @@ test "a record that's corrected to a miss trades too" {
 }
 
 test "a skip that's corrected to a miss doesn't take its plates back from another bar" {
-  var desk = bench_day([("Reem", "80"), ("Lama", "80")], "20, 20", "10x4", bars_to_use: 2)
+  var desk = desk_for([("Reem", "80"), ("Lama", "80")], "20, 20", "10x4", bars_to_use: 2)
   expect desk.press_at("Lama 1", "aum").contains("Strip bar 2.")
   expect desk.loads_of("Reem") == "60, 60, 60"
   expect desk.printed(1)[0] == "From bar 2 (kg x plates): 10 x 2"
@@ -1268,7 +1263,7 @@ test "a miss that leaves her within 10%, or that no trade helps, leaves the othe
     ("10x4, 2.5x2, 1.25x4", "60", "Sara 1 at 45", "40, 40"),
     ("20x4", "80", "Lama 1 at 60", "20, 20"),
   )
-  var desk = bench_day([("Lama", best), ("Sara", best)], "20, 20", plates, bars_to_use: 2)
+  var desk = desk_for([("Lama", best), ("Sara", best)], "20, 20", plates, bars_to_use: 2)
   name = missed.cut(' ').0
   others = desk.app.book.plan(desk.session_in(1))[Int(name == "Lama")]
   expect not desk.press_at(missed, "m").contains("Strip") and desk.loads_of(name) == loads
@@ -1283,7 +1278,7 @@ test "stripping and loading as the floor says gives each load, with the plates t
   var rng = random.new(seed), ends = List.filled(3, List<Grams>())
   members = [("Reem", "45"), ("Lama", "75"), ("Sara", "100")]
   owned = if rng.below(2) == 0 { usual_plates } else { one_pair_each }
-  var desk = bench_day(members, plates: owned, bars_to_use: 2)
+  var desk = desk_for(members, plates: owned, bars_to_use: 2)
   for _ in 0..8 {
     plan = desk.app.book.plan(desk.session_in(1))
     bar = rng.below(plan.size)
@@ -1305,7 +1300,7 @@ test "stripping and loading as the floor says gives each load, with the plates t
 }
 
 test "the bar of an absent member is stripped for another, until that one has lifted" {
-  var desk = bench_day([("Reem", "80"), ("Lama", "80")], "20, 20", "10x4", bars_to_use: 2)
+  var desk = desk_for([("Reem", "80"), ("Lama", "80")], "20, 20", "10x4", bars_to_use: 2)
   _ = desk.press_at("Lama 1 at 40", " ")
   expect desk.press_at("Lama 2", "a").contains("Strip bar 2.")
   expect desk.card(2) == ["Lama 1 at 40 made", "Lama 2 at 40 skipped", "Lama 3 at 40 skipped"]
@@ -1328,7 +1323,7 @@ test "a trade stays when its miss is corrected to made" {
 }
 
 test "a bar keeps the plates that a mistyped best set aside" {
-  var desk = bench_day([("Lama", "60"), ("Sara", "60")], "20, 20", "10x6, 2.5x4", bars_to_use: 2)
+  var desk = desk_for([("Lama", "60"), ("Sara", "60")], "20, 20", "10x6, 2.5x4", bars_to_use: 2)
   _ = desk.press_at("Lama 1 at 45", " ")
   expect desk.card_row("Set aside") == "Set aside (kg x plates): 10 x 2, 2.5 x 2"
   saras = desk.app.book.plan(desk.session_in(1))[1]
@@ -1341,7 +1336,7 @@ test "a bar keeps the plates that a mistyped best set aside" {
 }
 
 test "a record that's corrected to a skip takes plates back from another bar, with no strip" {
-  var desk = bench_day([("Lama", "40"), ("Sara", "54")], plates: "10x6, 5x2")
+  var desk = desk_for([("Lama", "40"), ("Sara", "54")], plates: "10x6, 5x2")
   for turn in ["Lama 1 at 30", "Sara 1 at 40"] { _ = desk.press_at(turn, " ") }
   expect desk.press_at("Lama 2", "b\r").contains("═ 15 kg ═") and desk.loads_of("Lama") == "25, 25"
   expect not desk.press_at("Sara 1", "us").contains("Strip")
@@ -1350,7 +1345,7 @@ test "a record that's corrected to a skip takes plates back from another bar, wi
 }
 
 test "a new name and another lift keep her cut, and a renamed lift keeps her records" {
-  var desk = bench_day([("Lama", "50")])
+  var desk = desk_for([("Lama", "50")])
   screen = desk.press("m  3e{clear}Lamya\r\r{clear}bench 50, Row 30\r")
   expect desk.app.form is none and screen.contains("Bench 50 (now 47.5), Row 30")
   expect desk.weights(2) == "35.625: 35, 35.625: 35, 35.625: 35"
@@ -1362,7 +1357,7 @@ test "a new name and another lift keep her cut, and a renamed lift keeps her rec
 }
 
 test "a member who joins after an absence is left out, until the skips are taken back" {
-  var desk = bench_day([("Lama", "50"), ("Sara", "60")])
+  var desk = desk_for([("Lama", "50"), ("Sara", "60")])
   _ = desk.press_at("Lama 1", "a3aHind\r\rBench 40\r2")
   expect desk.card_row("Left out") == "Left out, since the session went on without her: Hind"
   _ = desk.press("uu".repeat(3))
@@ -1371,14 +1366,14 @@ test "a member who joins after an absence is left out, until the skips are taken
 }
 
 test "two misses that count from her next session leave this one as it is" {
-  var desk = bench_day([("Lama", "80")])
+  var desk = desk_for([("Lama", "80")])
   _ = desk.press("4r{clear}10\r{clear}session{save}2mm")
   expect desk.card(1) == ["Lama 1 at 60 missed", "Lama 2 at 60 missed", "Lama 3 at 60"]
   expect desk.weights(2) == "48.6: 47.5, 48.6: 47.5, 48.6: 47.5"
 }
 
 test "a removed member's bar keeps its plates" {
-  var desk = bench_day([("Reem", "80"), ("Lama", "80")], "20, 20", "10x4", bars_to_use: 2)
+  var desk = desk_for([("Reem", "80"), ("Lama", "80")], "20, 20", "10x4", bars_to_use: 2)
   _ = desk.press_at("Reem 1 at 40", " 3dy2")
   screen = desk.press(right)
   expect screen.contains("Nobody is left at this bar.") and desk.card(2) == []
