@@ -1,8 +1,8 @@
 import ./cards
 import ./notation
 import ./sample {
-  book_before_rises, lama, noura, older_book, reem, sample_book, sara, squats, usual_plates, week_1,
-  week_2, with_best_lost,
+  book_before_rises, lama, noura, older_book, read_plan, reem, sample_book, sara, squats,
+  usual_plates, week_1, week_2, with_best_lost,
 }
 
 // The target and the weight on the bar, for each of her sets to come.
@@ -254,19 +254,14 @@ test "taking back one of her misses keeps the others, and everyone else's" {
 
 fn Book.set_bars(edit self, bars: Str) { @set_gym(gym_of(bars, usual_plates)) }
 
-// The load and one end's plates, for each of a bar's records and then each of its turns to come.
-fn Book.loads(self, bar: Size) -> List<Text> {
-  cards.lines(@plan(week_1)[bar]).map(line => {
-    "{cards.cell(self, line, :load)}: {cards.cell(self, line, :each_end)}"
-  })
-}
-
 test "a corrected bar is loaded for its new weight, and its records stay" {
   var book = book_for([(noura, 60_000)], "15", made: [noura])
   book.set_bars("20")
-  expect book.loads(0) == ["45: 10, 5", "45: 10, 2.5", "45: 10, 2.5"]
+  expect read_plan(book, week_1, "load: each_end", bar: 1)
+    == ["45: 10, 5", "45: 10, 2.5", "45: 10, 2.5"]
   book.take_back(week_1, 0, 0)
-  expect book.loads(0) == ["45: 10, 2.5", "45: 10, 2.5", "45: 10, 2.5"]
+  expect read_plan(book, week_1, "load: each_end", bar: 1)
+    == ["45: 10, 2.5", "45: 10, 2.5", "45: 10, 2.5"]
   expect book.plan(week_1)[0].on_bar() == []
 }
 
@@ -274,16 +269,20 @@ test "a removed bar's sets have no bar until the gym has one free" {
   var book = book_for([(noura, 60_000), (sara, 80_000)], "20, 15", made: [noura, sara])
   saras = book.plan(week_1)[1]
   book.set_bars("20")
-  expect book.loads(0) == ["45: 10, 5", "no bar: -", "no bar: -"] and book.plan(week_1)[1] == saras
+  expect read_plan(book, week_1, "load: each_end", bar: 1)
+      == ["45: 10, 5", "no bar: -", "no bar: -"]
+    and book.plan(week_1)[1] == saras
   book.set_bars("20, 10")
-  expect book.loads(0) == ["45: 10, 5", "45: 10, 5, 2.5", "45: 10, 5, 2.5"]
+  expect read_plan(book, week_1, "load: each_end", bar: 1)
+    == ["45: 10, 5", "45: 10, 5, 2.5", "45: 10, 5, 2.5"]
   expect book.plan(week_1)[1] == saras
 }
 
 test "a bar is replaced by the heaviest that its lightest set to come allows" {
   var book = book_for([(noura, 25_000)], "15", sets: "1x5@80, 2x5@70", made: [noura])
   book.set_bars("20, 10")
-  expect book.loads(0) == ["20: 2.5", "17.5: 2.5, 1.25", "17.5: 2.5, 1.25"]
+  expect read_plan(book, week_1, "load: each_end", bar: 1)
+    == ["20: 2.5", "17.5: 2.5, 1.25", "17.5: 2.5, 1.25"]
 }
 
 test "an older book's records are on the bar that their session had" {
@@ -352,7 +351,7 @@ test "a finished bar is replaced only when a record is taken back, and then for 
   expect book.plan(week_1)[0].bar == 15_000
   book.take_back(week_1, 0, 1)
   book.set_bars("20, 10, 15")
-  expect book.loads(0) == ["45: 10, 5", "45: 10, 5, 2.5"]
+  expect read_plan(book, week_1, "load: each_end", bar: 1) == ["45: 10, 5", "45: 10, 5, 2.5"]
 }
 
 test "a bar that's gone takes no share of added plates" {
@@ -403,8 +402,8 @@ fn Book.loads_of(self, member: Int) -> List<Int?> {
 test "her new bar gets the plates that her old one no longer needs" {
   var book = lama_and_sara()
   expect book.move_lifter(week_1, lama, :idle(15_000)) == 1 and book.bars() == [20_000, 15_000]
-  expect book.loads(0) == List.filled(3, "45: 5, 2.5, 2.5, 2.5")
-  expect book.loads(1) == List.filled(3, "37.5: 10, 1.25")
+  expect read_plan(book, week_1, "load: each_end", bar: 1) == List.filled(3, "45: 5, 2.5, 2.5, 2.5")
+  expect read_plan(book, week_1, "load: each_end", bar: 2) == List.filled(3, "37.5: 10, 1.25")
   expect book.plan(week_1).map(station => cards.kit_text(station))
     == ["5 x 2, 2.5 x 6", "10 x 2, 1.25 x 2"]
 }
@@ -478,14 +477,15 @@ test "she can be moved off a bar that's gone" {
   var book = noura_and_sara("20, 15")
   book.set_bars("20")
   _ = book.move_lifter(week_1, noura, :bar(1))
-  expect book.loads_of(noura) == [45_000] and book.loads(0) == ["45: 10, 5"]
+  expect book.loads_of(noura) == [45_000]
+    and read_plan(book, week_1, "load: each_end", bar: 1) == ["45: 10, 5"]
 }
 
 test "a move doesn't cost a member who has lost her best the turns that wait for a new one" {
   var book = with_best_lost(lama_and_sara(), sara)
   _ = book.move_lifter(week_1, lama, :idle(15_000))
   _ = book.save_member(sara, "Sara", "Morning", squat_of(60_000))
-  expect book.loads(0) == List.filled(3, "45: 5, 2.5, 2.5, 2.5")
+  expect read_plan(book, week_1, "load: each_end", bar: 1) == List.filled(3, "45: 5, 2.5, 2.5, 2.5")
 }
 
 fn Book.turns_at_each_bar(self, member: Int) -> List<Int> {

@@ -1,6 +1,7 @@
 // A small gym with one group, for the tests of other modules.
 import json
 import ./book { Block, Book, Session }
+import ./cards
 import ./gym { Gym }
 import ./station { Outcome, Report }
 import ./units
@@ -33,6 +34,34 @@ pub fn sample_book() -> Book {
 
   for week in 1..=2 { _ = sample.save_session(none, squats(week)) }
   sample
+}
+
+// Each line of a session's cards, written as `pattern` with the names of its columns filled in. So
+// "lifter set at load mark" gives "Lama 1 at 40 made", and then "Lama 2 at 40" for a turn to come.
+// It can be narrowed to one bar, numbered from 1, or to one lifter's turns to come.
+pub fn read_plan(
+  planned: Book,
+  id: Int,
+  pattern: Str,
+  bar: Size? = none,
+  to_come_for: Str? = none,
+) -> List<Text> {
+  plan = planned.plan(id)
+  stations = if bar is some(number) { plan[number - 1..number] } else { plan[..] }
+  var lines = stations.flat_map(station => cards.lines(station))
+  if to_come_for is some(name) {
+    lines.retain(line => line.outcome is none and cards.cell(planned, line, :lifter) == name)
+  }
+
+  lines.map(line => {
+    words = pattern.words().map(word => {
+      name = word.trim_suffix(":")
+      column = cards.Column.from_name(name) else return Text(word)
+      word.replace(name, cards.cell(planned, line, column))
+    })
+
+    Text(words.join(" ").trim_suffix(" [ ]"))
+  })
 }
 
 // The report that gives this outcome, without a count.

@@ -3,7 +3,8 @@ import random
 import ./book { Book, Session }
 import ./gym { Gym }
 import ./sample {
-  lama, noura, reem, sample_book, sara, squats, usual_plates, week_1, week_2, with_best_lost,
+  lama, noura, read_plan, reem, sample_book, sara, squats, usual_plates, week_1, week_2,
+  with_best_lost,
 }
 import ./station { Outcome, Record }
 
@@ -628,25 +629,33 @@ fn noura_alone() -> Desk {
 
 fn Desk.session_in(self, week: Int) -> Int { @app.book.timetable()[week - 1] }
 
-// The target and the load of each of the week's sets, in their order.
-fn Desk.weights(self, week: Int) -> Text {
-  lines = cards.lines(@app.book.plan(@session_in(week))[0])
-  turns = lines.map(line => line.turn).sorted_by(turn => turn.set.number)
-  turns.map(turn => "{kg(turn.set.target)}: {cards.load_text(turn)}").join(", ")
+// What the book has planned for that week. `read_plan` says what the other arguments do.
+fn Desk.plan(
+  self,
+  pattern: Str = "lifter set at load mark",
+  week: Int = 1,
+  bar: Size? = none,
+  to_come_for: Str? = none,
+) -> List<Text> {
+  read_plan(@app.book, @session_in(week), pattern, bar, to_come_for)
 }
 
-const at_70 = "52.5: 52.5, 52.5: 52.5, 59.5: 57.5"
+// What's printed on that bar's card in week 1, below its headings, with single spaces.
+fn Desk.printed(self, bar: Size) -> List<Text> {
+  card = cards.for_week(@app.book, 1).split_text("Lifter\n")[bar].cut_text("\n\n").0
+  card.lines().map(line => single_spaced(line))
+}
+
+const at_70: List<Text> = ["52.5: 52.5", "52.5: 52.5", "59.5: 57.5"]
 
 test "an open set is shown with its plus, and is loaded like any other" {
   var desk = noura_alone()
-  expect desk.weights(each(1, 2, 3)) == at_70
+  expect desk.plan("target: load", week: each(1, 2, 3)) == at_70
   expect desk.press("  ").contains("Next: 57.5 kg for 5+ reps at 85%")
   expect row(desk.press(""), "59.5").starts_with("[ ] 3 5+ 59.5 57.5")
-  expect row(cards.for_week(desk.app.book, 1), "59.5").starts_with("[ ] 3 5+ 59.5 57.5")
+  expect desk.printed(1)[2].starts_with("[ ] 3 5+ 59.5 57.5")
   expect desk.press("1").contains("2x5@75%, 1x5+@85%")
 }
-
-fn Desk.card_row(self, text: Str) -> Text { row(cards.for_week(@app.book, 1), text) }
 
 test "Space asks for the reps of an open set, and r for those of any" {
   var desk = noura_alone()
@@ -656,7 +665,7 @@ test "Space asks for the reps of an open set, and r for those of any" {
   screen = desk.press("{each("8", "٨")}\r")
   expect screen.contains("Recorded as made: 55 kg for 8/5+ reps")
   expect row(screen, "56.525").starts_with("made 3 8/5+")
-  expect desk.card_row("56.525").starts_with("made 3 8/5+")
+  expect desk.printed(1)[2].starts_with("made 3 8/5+ 56.525")
 }
 
 test "reps that aren't from 0 to 999 are refused, and Esc records nothing" {
@@ -674,7 +683,7 @@ test "no reps is a miss, and m and s record no count" {
   var desk = noura_alone()
   (keys, shown) = each((" 0\r", "missed 3 0/5+"), ("m", "missed 3 5+"), ("s", "skipped 3 5+"))
   _ = desk.press("  {keys}")
-  expect desk.card_row("59.5").starts_with(shown)
+  expect desk.printed(1)[2].starts_with("{shown} 59.5")
 }
 
 test "the same keys correct a record" {
@@ -687,11 +696,11 @@ test "the same keys correct a record" {
     ("s", "skipped 3 5+"),
   )
   _ = desk.press(keys)
-  expect desk.card_row("59.5").starts_with(shown)
+  expect desk.printed(1)[2].starts_with("{shown} 59.5")
   _ = desk.press("{up}{up}ur7\r")
-  expect desk.card_row("52.5").starts_with("made 1 7/5")
+  expect desk.printed(1)[0].starts_with("made 1 7/5 52.5")
   _ = desk.press("{up}{up}u ")
-  expect desk.card_row("52.5").starts_with("made 1 5 ")
+  expect desk.printed(1)[0].starts_with("made 1 5 52.5")
 }
 
 test "the floor lists all of its keys at 80 columns" {
@@ -701,9 +710,9 @@ test "the floor lists all of its keys at 80 columns" {
   expect keys.contains("r reps") and keys.contains("b bar") and keys.ends_with("q quit")
 }
 
-const at_71_75 = "53.812: 52.5, 53.812: 52.5, 60.987: 60"
-const at_70_916 = "53.187: 52.5, 53.187: 52.5, 60.278: 60"
-const at_68_162 = "51.121: 50, 51.121: 50, 57.937: 57.5"
+const at_71_75: List<Text> = ["53.812: 52.5", "53.812: 52.5", "60.987: 60"]
+const at_70_916: List<Text> = ["53.187: 52.5", "53.187: 52.5", "60.278: 60"]
+const at_68_162: List<Text> = ["51.121: 50", "51.121: 50", "57.937: 57.5"]
 
 fn Desk.open_week(edit self, week: Int) { _ = @press("1{up}{up}{down.repeat(week - 1)}\r") }
 
@@ -716,8 +725,9 @@ fn after_a_rise() -> Desk {
 
 test "beating an open set raises her later weeks" {
   var desk = after_a_rise()
-  expect desk.card_row("59.5").starts_with("made 3 8/5+")
-  expect desk.weights(1) == at_70 and desk.weights(each(2, 3)) == at_71_75
+  expect desk.printed(1)[2].starts_with("made 3 8/5+ 59.5")
+  expect desk.plan("target: load", week: 1) == at_70
+    and desk.plan("target: load", week: each(2, 3)) == at_71_75
   expect desk.press("3").contains("Squat 70 (now 71.75)")
   expect row(desk.press("1"), "0/3").ends_with("60")
 }
@@ -726,15 +736,15 @@ test "a rise stops at the estimate, and needs the extra reps and every set" {
   var desk = noura_alone()
   (keys, expected) = each(("   7\r", at_70_916), ("   6\r", at_70), ("s  10\r", at_70))
   _ = desk.press(keys)
-  expect desk.weights(2) == expected
+  expect desk.plan("target: load", week: 2) == expected
 }
 
 test "a rise waits for her last set" {
   var desk = noura_alone()
   _ = desk.press("{down}{down} 8\r ")
-  expect desk.weights(2) == at_70
+  expect desk.plan("target: load", week: 2) == at_70
   _ = desk.press(" ")
-  expect desk.weights(2) == at_71_75
+  expect desk.plan("target: load", week: 2) == at_71_75
 }
 
 // She has had a cut in week 1, and a rise in week 2.
@@ -742,7 +752,7 @@ fn after_a_comeback() -> Desk {
   var desk = noura_alone()
   _ = desk.press("r3\r  10\r")
   expect desk.press("3").contains("(now 66.5)")
-  expect desk.weights(2) == "49.875: 47.5, 49.875: 47.5, 56.525: 55"
+  expect desk.plan("target: load", week: 2) == ["49.875: 47.5", "49.875: 47.5", "56.525: 55"]
   desk.open_week(2)
   _ = desk.press("   7\r")
   desk
@@ -750,17 +760,20 @@ fn after_a_comeback() -> Desk {
 
 test "a rise wins back a cut, though her estimate is under her entered best" {
   var desk = after_a_comeback()
-  expect desk.weights(3) == at_68_162 and desk.press("3").contains("(now 68.162)")
+  expect desk.plan("target: load", week: 3) == at_68_162
+    and desk.press("3").contains("(now 68.162)")
 }
 
 test "a cut that's recorded late applies before a later week's rise" {
   var desk = noura_alone()
   desk.open_week(2)
   _ = desk.press("   7\r")
-  expect desk.weights(1) == at_70 and desk.weights(3) == at_70_916
+  expect desk.plan("target: load", week: 1) == at_70
+    and desk.plan("target: load", week: 3) == at_70_916
   desk.open_week(1)
   _ = desk.press("m")
-  expect desk.weights(2) == at_70 and desk.weights(3) == at_68_162
+  expect desk.plan("target: load", week: 2) == at_70
+    and desk.plan("target: load", week: 3) == at_68_162
 }
 
 test "a rise keeps its rule until one of its records changes" {
@@ -768,31 +781,31 @@ test "a rise keeps its rule until one of its records changes" {
   desk.open_week(2)
   _ = desk.press(" 4r\r\r{clear}5{save}")
   desk.open_week(1)
-  expect desk.weights(2) == at_71_75
+  expect desk.plan("target: load", week: 2) == at_71_75
   _ = desk.press("u 8\r{up}ur5\r")  // These leave the records as they were.
-  expect desk.weights(2) == at_71_75
+  expect desk.plan("target: load", week: 2) == at_71_75
   _ = desk.press("u 9\r")
-  expect desk.weights(2) == "53.812: 52.5, 55.125: 55, 62.475: 60"
+  expect desk.plan("target: load", week: 2) == ["53.812: 52.5", "55.125: 55", "62.475: 60"]
   _ = desk.press("ur4\r")
-  expect desk.weights(2) == "53.812: 52.5, 49.875: 47.5, 56.525: 55"
+  expect desk.plan("target: load", week: 2) == ["53.812: 52.5", "49.875: 47.5", "56.525: 55"]
   _ = desk.press("uu")
-  expect desk.weights(2) == "53.812: 52.5, 52.5: 52.5, 59.5: 57.5"
+  expect desk.plan("target: load", week: 2) == ["53.812: 52.5", "52.5: 52.5", "59.5: 57.5"]
 }
 
 // She has had a rise in week 1, and has made 12 reps in a light week 2.
 fn after_a_light_week() -> Desk {
   var desk = after_a_rise()
   _ = desk.press("1{down}e\r\r\r\r{clear}1x5+@50{save}")
-  expect desk.weights(2) == "35.875: 35"
+  expect desk.plan("target: load", week: 2) == ["35.875: 35"]
   _ = desk.press("2 12\r")
   desk
 }
 
 test "a light week leaves her working best, and a new best clears her rises" {
   var desk = after_a_light_week()
-  expect desk.weights(3) == at_71_75
+  expect desk.plan("target: load", week: 3) == at_71_75
   expect not desk.press("3e\r\r{clear}Squat 72.5\r").contains("now")
-  expect desk.weights(3) == "54.375: 52.5, 54.375: 52.5, 61.625: 60"
+  expect desk.plan("target: load", week: 3) == ["54.375: 52.5", "54.375: 52.5", "61.625: 60"]
 }
 
 test "the floor says when she earns a rise, and what it leaves" {
@@ -877,20 +890,12 @@ test "a long history scrolls to every row" {
   for number in 1..=40 { expect seen.contains("Set {number} ") }
 }
 
-// The lifter, set and load on each line of one of week 1's cards, and how it went.
-fn Desk.card(self, bar: Size) -> List<Text> {
-  cards.lines(@app.book.plan(@session_in(1))[bar - 1]).map(line => {
-    columns: List<cards.Column> = [:lifter, :set, :load, :mark]
-    [lifter, set, load, mark] =
-      columns.map(column => cards.cell(@app.book, line, column)) else panic("there are four")
-    "{lifter} {set} at {load} {mark}".trim_suffix(" [ ]")
-  })
-}
-
 // Puts the cursor on the line of that bar's card which begins with this text.
 fn Desk.choose(edit self, bar: Size, text: Str) {
   while @app.selected_bar() != bar - 1 { _ = @press(right) }
-  _ = @select_line(@card(bar).find_where(line => line.starts_with(text)) else panic("no {text}"))
+  _ = @select_line(
+    @plan(bar: bar).find_where(line => line.starts_with(text)) else panic("no {text}")
+  )
 }
 
 fn bars_offered(screen: Str) -> List<Text> {
@@ -903,7 +908,7 @@ test "a lifter whose sets have no bar is moved to an idle one" {
   var desk = desk_for(huda)
   _ = desk.press("m")
   before = desk.app.book
-  expect desk.weights(1) == "20.625: 20, 19.593: no bar, 19.593: no bar"
+  expect desk.plan("target: load", week: 1) == ["20.625: 20", "19.593: no bar", "19.593: no bar"]
   expect bars_offered(desk.press("b")) == ["An idle 15 kg bar", "An idle 10 kg bar"]
   expect bars_offered(desk.press("{down}{escape}")) == [] and desk.app.book == before
   expect desk.app.screen is :floor
@@ -911,10 +916,10 @@ test "a lifter whose sets have no bar is moved to an idle one" {
   screen = desk.press("b{each("", "{down}{up}")}\r")
   expect screen.contains("Moved to bar 2: Huda") and screen.contains("═ 15 kg ═")
   expect screen.contains("Each end: add 1.25")
-  expect desk.card_row("Bar 2") == "Bar 2 of 2: the 15 kg bar"
-  expect desk.card_row("[ ]") == "[ ] 2 5 19.593 17.5 - 1.25 1.25 Huda"
-  expect desk.card(1) == ["Huda 1 at 20 missed"]
-  expect desk.card(2) == ["Huda 2 at 17.5", "Huda 3 at 17.5"]
+  expect row(cards.for_week(desk.app.book, 1), "Bar 2") == "Bar 2 of 2: the 15 kg bar"
+  expect desk.printed(2)[0] == "[ ] 2 5 19.593 17.5 - 1.25 1.25 Huda"
+  expect desk.plan(bar: 1) == ["Huda 1 at 20 missed"]
+  expect desk.plan(bar: 2) == ["Huda 2 at 17.5", "Huda 3 at 17.5"]
   expect cards.for_week(desk.app.book, 2) == cards.for_week(before, 2)
 }
 
@@ -925,11 +930,12 @@ test "she can be moved back, and the move goes with the session's last record" {
   // It's the same from her record at bar 1, since she's at bar 2 now.
   expect bars_offered(desk.press("mb\r{each("", left)}b")) == ["Bar 1: 20 kg", "An idle 10 kg bar"]
   expect desk.press("\r").contains("Moved to bar 1: Huda")
-  expect desk.card(1) == ["Huda 1 at 20 missed", "Huda 2 at no bar", "Huda 3 at no bar"]
-  expect desk.card(2) == []
+  expect desk.plan(bar: 1) == ["Huda 1 at 20 missed", "Huda 2 at no bar", "Huda 3 at no bar"]
+  expect desk.plan(bar: 2) == []
   _ = desk.press("uu")
-  expect desk.app.book == at_first and desk.card_row("Bar 1") == "Bar 1 of 1: the 20 kg bar"
-  expect desk.card(1) == ["Huda 1 at 20", "Huda 2 at 20", "Huda 3 at 20"]
+  expect desk.app.book == at_first
+    and row(cards.for_week(desk.app.book, 1), "Bar 1") == "Bar 1 of 1: the 20 kg bar"
+  expect desk.plan(bar: 1) == ["Huda 1 at 20", "Huda 2 at 20", "Huda 3 at 20"]
 }
 
 // Lama and Sara have made set 1 at bar 2, and Lama has been moved to Reem and Noura's bar 1.
@@ -945,9 +951,9 @@ fn after_lama_moves() -> Desk {
 
 test "she joins the rounds at her new bar, and her records stay at the old one" {
   desk = after_lama_moves()
-  expect desk.card(2)[..2].sorted() == ["Lama 1 at 37.5 made", "Sara 1 at 45 made"]
-  expect desk.card(2)[2..] == ["Sara 2 at 45", "Sara 3 at 45"]
-  turns = desk.card(1)
+  expect desk.plan(bar: 2)[..2].sorted() == ["Lama 1 at 37.5 made", "Sara 1 at 45 made"]
+  expect desk.plan(bar: 2)[2..] == ["Sara 2 at 45", "Sara 3 at 45"]
+  turns = desk.plan(bar: 1)
   expect turns[..2].sorted() == ["Noura 1 at 30", "Reem 1 at 22.5"]
   expect turns[2..5].sorted() == ["Lama 2 at 37.5", "Noura 2 at 30", "Reem 2 at 22.5"]
   expect turns[5..].sorted() == ["Lama 3 at 37.5", "Noura 3 at 30", "Reem 3 at 22.5"]
@@ -957,10 +963,10 @@ test "a miss at her new bar follows her back, and her history has both bars' set
   var desk = after_lama_moves()
   desk.choose(1, "Lama 2")
   _ = desk.press("m")
-  expect desk.card_row("35.625").starts_with("[ ] 3 5 35.625 35 ")
+  expect desk.printed(1).any(line => line.starts_with("[ ] 3 5 35.625 35 "))
   desk.choose(1, "Lama 3 at 35")
   _ = desk.press("b\r")
-  expect desk.card(2).has("Lama 3 at 35") and not desk.card(1).has("Lama 3 at 35")
+  expect desk.plan(bar: 2).has("Lama 3 at 35") and not desk.plan(bar: 1).has("Lama 3 at 35")
   expect dialog_rows(desk.press("3{up}h")) == [
     "Week 1, day 1: Bench",
     "Set 1 37.5 kg x 5 made",
@@ -973,9 +979,9 @@ test "a set that's taken back at her old bar gets its turn at the new one" {
   var desk = after_lama_moves()
   desk.choose(2, "Lama 1")
   _ = desk.press("uu")
-  expect desk.card(1).filter(line => line.starts_with("Lama"))
+  expect desk.plan(bar: 1).filter(line => line.starts_with("Lama"))
     == ["Lama 1 at 37.5", "Lama 2 at 37.5", "Lama 3 at 37.5"]
-  expect desk.card(2) == ["Sara 1 at 45 made", "Sara 2 at 45", "Sara 3 at 45"]
+  expect desk.plan(bar: 2) == ["Sara 1 at 45 made", "Sara 2 at 45", "Sara 3 at 45"]
 }
 
 test "sets at two bars earn a rise together" {
@@ -991,8 +997,8 @@ test "she takes the only small pair with her" {
   _ = desk.press(" ")
   desk.choose(1, "Lama 1")
   expect desk.press("b\r").contains("═ 15 kg ═")
-  expect desk.card(1) == ["Sara 1 at 45 made", "Sara 2 at 45", "Sara 3 at 45"]
-  expect desk.card(2) == ["Lama 1 at 37.5", "Lama 2 at 37.5", "Lama 3 at 37.5"]
+  expect desk.plan(bar: 1) == ["Sara 1 at 45 made", "Sara 2 at 45", "Sara 3 at 45"]
+  expect desk.plan(bar: 2) == ["Lama 1 at 37.5", "Lama 2 at 37.5", "Lama 3 at 37.5"]
 }
 
 test "a move is refused with its reason, and changes nothing" {
@@ -1024,7 +1030,7 @@ test "the table has her heaviest load and her miss, whichever bars they're at" {
 test "marking her absent from her old bar skips her sets at the new one" {
   var desk = desk_for(huda)
   _ = desk.press("mb\r{left}a")
-  expect desk.card(2) == ["Huda 2 at 17.5 skipped", "Huda 3 at 17.5 skipped"]
+  expect desk.plan(bar: 2) == ["Huda 2 at 17.5 skipped", "Huda 3 at 17.5 skipped"]
 }
 
 // Lama has missed set 1 of week 1 and made the others. Members is on the screen.
@@ -1047,7 +1053,7 @@ test "a slip between two lifts is pointed out before it costs her the cut" {
   screen = desk.press("e\r\r{clear}Squat 65{each(";", "/", "؛")} Bench 40\r")
   expect lifts_warned_of(screen) == ["Squat", "Bench"] and desk.app.book == before
   expect desk.press("{clear}Squat 65, Bench 40\r").contains("Squat 65, Bench 40 (now 38)")
-  expect desk.app.form is none and desk.weights(2).starts_with("28.5:")
+  expect desk.app.form is none and desk.plan("target", week: 2)[0] == "28.5"
 }
 
 test "a lift is removed by saving twice, and Esc keeps it" {
@@ -1109,17 +1115,10 @@ test "whatever is typed, a lift goes only on the second save after it was named"
   }
 }
 
-// Each of her loads to come in week 1, in the order of her sets.
-fn Desk.loads_of(self, name: Str) -> Text {
-  turns = @app.book.plan(@session_in(1)).flat_map(station => station.queue)
-  hers = turns.filter(turn => @app.book.member(turn.set.member).name == name)
-  hers.map(turn => cards.load_text(turn)).join(", ")
-}
-
 // Presses the keys with the cursor on the line of any card that begins with this text.
 fn Desk.press_at(edit self, text: Str, keys: Str) -> Text {
   for bar in 1..=@app.book.plan(@session_in(1)).size {
-    if not @card(bar).any(line => line.starts_with(text)) { continue }
+    if not @plan(bar: bar).any(line => line.starts_with(text)) { continue }
     @choose(bar, text)
     return @press(keys)
   }
@@ -1137,10 +1136,10 @@ test "a bar keeps the plates that were added, when more are added" {
   var desk = desk_for([("Reem", "80"), ("Lama", "80")], "20, 20", "10x4", "1x5@60, 2x5@80", 2)
   _ = desk.press_at("Reem 1", " ")
   _ = desk.set_plates("10x6")
-  expect desk.loads_of("Lama") == "40, 60, 60"
+  expect desk.plan("load", to_come_for: "Lama") == ["40", "60", "60"]
   _ = desk.set_plates("10x6, 1.25x2")
   expect desk.app.book.plan(desk.session_in(1))[1].kit.count(plate => plate == 10_000) == 2
-  expect desk.loads_of("Lama") == "40, 60, 60"
+  expect desk.plan("load", to_come_for: "Lama") == ["40", "60", "60"]
 }
 
 test "a bar keeps the plates that were added, when another member's best is edited" {
@@ -1148,33 +1147,23 @@ test "a bar keeps the plates that were added, when another member's best is edit
   _ = desk.press_at("Lama 1", " ")
   _ = desk.set_plates("10x4, 5x4, 1.25x2")
   _ = desk.set_best(0, "57")
-  expect desk.loads_of("Sara") == "52.5, 52.5, 52.5" and desk.loads_of("Lama") == "40, 40"
-}
-
-// The lifter and the set of each turn to come at the first bar.
-fn Desk.turns(self) -> Text {
-  to_come = @card(1)[@app.book.plan(@session_in(1))[0].done.size..]
-  to_come.map(line => line.cut_text(" at ").0).join(", ")
+  expect desk.plan("load", to_come_for: "Sara") == ["52.5", "52.5", "52.5"]
+    and desk.plan("load", to_come_for: "Lama") == ["40", "40"]
 }
 
 test "a set that's taken back doesn't leave her two in a row" {
   var desk = desk_for([("Lama", "50"), ("Sara", "60")])
   for name in ["Lama", "Sara"] { _ = desk.press_at("{name} 1", " ") }
   _ = desk.press_at("Lama 1", "uu")
-  expect desk.turns() == "Lama 1, Sara 2, Lama 2, Sara 3, Lama 3"
+  expect desk.plan("lifter set mark")
+    == ["Sara 1 made", "Lama 1", "Sara 2", "Lama 2", "Sara 3", "Lama 3"]
 }
 
 test "the others still alternate when one is absent" {
   var desk = desk_for([("Reem", "30"), ("Noura", "40"), ("Lama", "50")])
   _ = desk.press_at("Reem 1", "a")
-  lifters = desk.turns().split_text(", ").map(turn => turn.cut(' ').0)
+  lifters = desk.plan("lifter mark").filter(lifter => lifter != "Reem skipped")
   expect lifters.size == 6 and lifters.chunks_by(name => name).size == 6
-}
-
-// Week 1's printed card for that bar, from the row after its headings, with single spaces.
-fn Desk.printed(self, bar: Size) -> List<Text> {
-  card = cards.for_week(@app.book, 1).split_text("Lifter\n")[bar].cut_text("\n\n").0
-  card.lines().map(line => line.words().list().join(" "))
 }
 
 const one_pair_each = "20x2, 10x2, 5x2, 2.5x2, 1.25x2"
@@ -1183,10 +1172,10 @@ const strip_it = "Strip this bar, since another needs its plates."
 test "the bar that she left is stripped for her new one" {
   var desk = desk_for([("Lama", "100")], plates: one_pair_each, sets: "3x5@80")
   screen = desk.press(" b\r")
-  expect desk.loads_of("Lama") == "80, 80"
+  expect desk.plan("load", to_come_for: "Lama") == ["80", "80"]
   expect screen.contains("Strip bar 1.") and screen.contains("From bar 1")
   expect desk.printed(1) == ["made 1 5 80 80 - 20, 10 20, 10 Lama", strip_it]
-  expect desk.card_row("Bar 1") == "Bar 1 of 2: the 20 kg bar"
+  expect row(cards.for_week(desk.app.book, 1), "Bar 1") == "Bar 1 of 2: the 20 kg bar"
   expect desk.printed(2) == [
     "From bar 1 (kg x plates): 20 x 2, 10 x 2",
     "[ ] 2 5 80 80 - 20, 10, 2.5 20, 10, 2.5 Lama",
@@ -1198,7 +1187,8 @@ test "the bar that she left is stripped for her new one" {
 test "nothing is stripped if the rack has the plates" {
   plates = "20x20, 10x20, 5x20, 2.5x20, 1.25x20"
   var desk = desk_for([("Lama", "100")], plates: plates, sets: "3x5@80")
-  expect not desk.press(" b\r").contains("Strip") and desk.loads_of("Lama") == "80, 80"
+  expect not desk.press(" b\r").contains("Strip")
+    and desk.plan("load", to_come_for: "Lama") == ["80", "80"]
   expect not cards.for_week(desk.app.book, 1).contains("Strip")
 }
 
@@ -1206,7 +1196,8 @@ test "a bar that was stripped is loaded from empty" {
   var desk = desk_for([("Lama", "100"), ("Reem", "30")], plates: one_pair_each, sets: "3x5@80")
   for name in ["Reem", "Lama"] { _ = desk.press_at("{name} 1", " ") }
   screen = desk.press_at("Lama 2", "b\r")
-  expect desk.loads_of("Lama") == "80, 80" and desk.loads_of("Reem") == "22.5, 22.5"
+  expect desk.plan("load", to_come_for: "Lama") == ["80", "80"]
+    and desk.plan("load", to_come_for: "Reem") == ["22.5", "22.5"]
   expect screen.contains("Strip bar 1.") and desk.press(left).contains("Each end: add 1.25")
   expect desk.printed(1)[2..4] == [strip_it, "[ ] 2 5 24 22.5 - 1.25 1.25 Reem"]
   expect not desk.press(" ").contains("Strip")
@@ -1216,11 +1207,12 @@ test "a bar that was stripped is loaded from empty" {
 test "an absent member's plates are free, until the session starts afresh" {
   var desk = desk_for([("Reem", "80"), ("Lama", "80")], "20, 20", "10x4", bars_to_use: 2)
   expect not desk.press_at("Lama 1", "a").contains("Strip")
-  expect desk.loads_of("Reem") == "60, 60, 60"
+  expect desk.plan("load", to_come_for: "Reem") == ["60", "60", "60"]
   _ = desk.press("uu")
-  expect desk.loads_of("Reem") == "60, 60, 60" and desk.loads_of("Lama") == "20"
+  expect desk.plan("load", to_come_for: "Reem") == ["60", "60", "60"]
+    and desk.plan("load", to_come_for: "Lama") == ["20"]
   _ = desk.press("uuuu")
-  expect desk.loads_of(each("Reem", "Lama")) == "40, 40, 40"
+  expect desk.plan("load", to_come_for: each("Reem", "Lama")) == ["40", "40", "40"]
 }
 
 fn lama_and_sara_apart() -> Desk {
@@ -1232,7 +1224,7 @@ test "the bars trade plates when a miss would leave her far under her target" {
   has_sara_lifted = each(false, true)
   if has_sara_lifted { _ = desk.press_at("Sara 1 at 75", " ") }
   screen = desk.press_at("Lama 1 at 55", "m")
-  expect desk.loads_of("Lama") == "52.5, 52.5"
+  expect desk.plan("load", to_come_for: "Lama") == ["52.5", "52.5"]
   expect row(screen, "Strip")
     == if has_sara_lifted { "Strip bar 1. Strip bar 2." } else { "Strip bar 1." }
   expect screen.contains("Each end: add 10, 5, 2.5, 1.25")
@@ -1248,25 +1240,25 @@ test "the bars trade plates when a miss would leave her far under her target" {
 test "a record that's corrected to a miss trades too" {
   var desk = lama_and_sara_apart()
   expect desk.press_at("Lama 1 at 55", " u{each("m", "r2\r")}").contains("Strip bar 1.")
-  expect desk.loads_of("Lama") == "52.5, 52.5" and desk.loads_of("Sara") == "75, 75, 75"
+  expect desk.plan("load", to_come_for: "Lama") == ["52.5", "52.5"]
+    and desk.plan("load", to_come_for: "Sara") == ["75", "75", "75"]
 }
 
 test "a skip that's corrected to a miss doesn't take its plates back from another bar" {
   var desk = desk_for([("Reem", "80"), ("Lama", "80")], "20, 20", "10x4", bars_to_use: 2)
   expect desk.press_at("Lama 1", "aum").contains("Strip bar 2.")
-  expect desk.loads_of("Reem") == "60, 60, 60"
+  expect desk.plan("load", to_come_for: "Reem") == ["60", "60", "60"]
   expect desk.printed(1)[0] == "From bar 2 (kg x plates): 10 x 2"
 }
 
 test "a miss that leaves her within 10%, or that no trade helps, leaves the other card alone" {
-  (plates, best, missed, loads) = each(
-    ("10x4, 2.5x2, 1.25x4", "60", "Sara 1 at 45", "40, 40"),
-    ("20x4", "80", "Lama 1 at 60", "20, 20"),
-  )
+  (plates, best, missed, load) =
+    each(("10x4, 2.5x2, 1.25x4", "60", "Sara 1 at 45", "40"), ("20x4", "80", "Lama 1 at 60", "20"))
   var desk = desk_for([("Lama", best), ("Sara", best)], "20, 20", plates, bars_to_use: 2)
   name = missed.cut(' ').0
   others = desk.app.book.plan(desk.session_in(1))[Int(name == "Lama")]
-  expect not desk.press_at(missed, "m").contains("Strip") and desk.loads_of(name) == loads
+  expect not desk.press_at(missed, "m").contains("Strip")
+  expect desk.plan("load", to_come_for: name) == [load, load]
   expect desk.app.book.plan(desk.session_in(1))[Int(name == "Lama")] == others
 }
 
@@ -1303,9 +1295,9 @@ test "the bar of an absent member is stripped for another, until that one has li
   var desk = desk_for([("Reem", "80"), ("Lama", "80")], "20, 20", "10x4", bars_to_use: 2)
   _ = desk.press_at("Lama 1 at 40", " ")
   expect desk.press_at("Lama 2", "a").contains("Strip bar 2.")
-  expect desk.card(2) == ["Lama 1 at 40 made", "Lama 2 at 40 skipped", "Lama 3 at 40 skipped"]
+  expect desk.plan(bar: 2) == ["Lama 1 at 40 made", "Lama 2 at 40 skipped", "Lama 3 at 40 skipped"]
   expect desk.printed(2)[3..] == [strip_it]
-  expect desk.loads_of("Reem") == "60, 60, 60"
+  expect desk.plan("load", to_come_for: "Reem") == ["60", "60", "60"]
   expect desk.printed(1)[0] == "From bar 2 (kg x plates): 10 x 2"
   expect not desk.press_at("Reem 1", " ").contains("Strip")
 }
@@ -1325,12 +1317,14 @@ test "a trade stays when its miss is corrected to made" {
 test "a bar keeps the plates that a mistyped best set aside" {
   var desk = desk_for([("Lama", "60"), ("Sara", "60")], "20, 20", "10x6, 2.5x4", bars_to_use: 2)
   _ = desk.press_at("Lama 1 at 45", " ")
-  expect desk.card_row("Set aside") == "Set aside (kg x plates): 10 x 2, 2.5 x 2"
+  expect row(cards.for_week(desk.app.book, 1), "Set aside")
+    == "Set aside (kg x plates): 10 x 2, 2.5 x 2"
   saras = desk.app.book.plan(desk.session_in(1))[1]
-  for (best, loads) in [("600", "65, 65"), ("60", "45, 45")] {
+  for (best, load) in [("600", "65"), ("60", "45")] {
     _ = desk.set_best(0, best)
-    expect desk.loads_of("Lama") == loads
-    expect desk.card_row("Set aside") == "Set aside (kg x plates): 10 x 4, 2.5 x 2"
+    expect desk.plan("load", to_come_for: "Lama") == [load, load]
+    expect row(cards.for_week(desk.app.book, 1), "Set aside")
+      == "Set aside (kg x plates): 10 x 4, 2.5 x 2"
     expect desk.app.book.plan(desk.session_in(1))[1] == saras
   }
 }
@@ -1338,17 +1332,19 @@ test "a bar keeps the plates that a mistyped best set aside" {
 test "a record that's corrected to a skip takes plates back from another bar, with no strip" {
   var desk = desk_for([("Lama", "40"), ("Sara", "54")], plates: "10x6, 5x2")
   for turn in ["Lama 1 at 30", "Sara 1 at 40"] { _ = desk.press_at(turn, " ") }
-  expect desk.press_at("Lama 2", "b\r").contains("═ 15 kg ═") and desk.loads_of("Lama") == "25, 25"
+  expect desk.press_at("Lama 2", "b\r").contains("═ 15 kg ═")
+    and desk.plan("load", to_come_for: "Lama") == ["25", "25"]
   expect not desk.press_at("Sara 1", "us").contains("Strip")
   expect not cards.for_week(desk.app.book, 1).contains("Strip")
-  expect desk.printed(1)[2] == "[ ] 2 5 40.5 40 5 10 10 Sara" and desk.loads_of("Lama") == "15, 15"
+  expect desk.printed(1)[2] == "[ ] 2 5 40.5 40 5 10 10 Sara"
+    and desk.plan("load", to_come_for: "Lama") == ["15", "15"]
 }
 
 test "a new name and another lift keep her cut, and a renamed lift keeps her records" {
   var desk = desk_for([("Lama", "50")])
   screen = desk.press("m  3e{clear}Lamya\r\r{clear}bench 50, Row 30\r")
   expect desk.app.form is none and screen.contains("Bench 50 (now 47.5), Row 30")
-  expect desk.weights(2) == "35.625: 35, 35.625: 35, 35.625: 35"
+  expect desk.plan("target: load", week: 2) == ["35.625: 35", "35.625: 35", "35.625: 35"]
   records = desk.printed(1)
   expect lifts_warned_of(desk.press("e\r\r{clear}Bench Press 50, Row 30\r")) == ["Bench"]
   _ = desk.press(save)
@@ -1359,25 +1355,26 @@ test "a new name and another lift keep her cut, and a renamed lift keeps her rec
 test "a member who joins after an absence is left out, until the skips are taken back" {
   var desk = desk_for([("Lama", "50"), ("Sara", "60")])
   _ = desk.press_at("Lama 1", "a3aHind\r\rBench 40\r2")
-  expect desk.card_row("Left out") == "Left out, since the session went on without her: Hind"
+  expect row(cards.for_week(desk.app.book, 1), "Left out")
+    == "Left out, since the session went on without her: Hind"
   _ = desk.press("uu".repeat(3))
   expect not cards.for_week(desk.app.book, 1).contains("Left out")
-  expect desk.loads_of("Hind") == "30, 30, 30"
+  expect desk.plan("load", to_come_for: "Hind") == ["30", "30", "30"]
 }
 
 test "two misses that count from her next session leave this one as it is" {
   var desk = desk_for([("Lama", "80")])
   _ = desk.press("4r{clear}10\r{clear}session{save}2mm")
-  expect desk.card(1) == ["Lama 1 at 60 missed", "Lama 2 at 60 missed", "Lama 3 at 60"]
-  expect desk.weights(2) == "48.6: 47.5, 48.6: 47.5, 48.6: 47.5"
+  expect desk.plan(bar: 1) == ["Lama 1 at 60 missed", "Lama 2 at 60 missed", "Lama 3 at 60"]
+  expect desk.plan("target: load", week: 2) == ["48.6: 47.5", "48.6: 47.5", "48.6: 47.5"]
 }
 
 test "a removed member's bar keeps its plates" {
   var desk = desk_for([("Reem", "80"), ("Lama", "80")], "20, 20", "10x4", bars_to_use: 2)
   _ = desk.press_at("Reem 1 at 40", " 3dy2")
   screen = desk.press(right)
-  expect screen.contains("Nobody is left at this bar.") and desk.card(2) == []
+  expect screen.contains("Nobody is left at this bar.") and desk.plan(bar: 2) == []
   expect cards.for_week(desk.app.book, 1)
     .contains("Bar 2 of 2: the 20 kg bar\nSet aside (kg x plates): 10 x 2\n")
-  expect desk.loads_of("Reem") == "40, 40"
+  expect desk.plan("load", to_come_for: "Reem") == ["40", "40"]
 }
