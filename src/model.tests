@@ -1,12 +1,14 @@
 // Runs a coach's steps on a Book, and on a plain model that's written from the rules in NOTES.md.
+import arrays
 import json
 import random
 import ./book { BestInUse, Block, Book, NoBest, Session }
 import ./cards
 import ./gym { Gym }
 import ./moves { Destination }
+import ./notation
 import ./sample {
-  lama, noura, plainly, reem, sample_book, sara, squats, week_1, week_2, with_best_lost,
+  lama, noura, plainly, read_plan, reem, sample_book, sara, squats, week_1, week_2, with_best_lost,
 }
 import ./station { Outcome, Record, Report, Reps, Station, Turn, WorkSet }
 import ./targets { Cut, Rise, Rule, Start }
@@ -47,6 +49,10 @@ type Draft {
 
 const groups: List<Text> = ["Morning", "Morning", "Evening"]
 const lifts: List<Text> = ["Squat", "Squat", "Bench"]
+
+// What `:new_plates` and `:new_bars` have counts of.
+const new_plate_sizes: [Grams; 5] = [20_000, 15_000, 5000, 2500, 1250]
+const new_bar_weights: [Grams; 3] = [20_000, 10_000, 15_000]
 
 type Missed { member: Int, session: Int, set: Int, cut: Int, start: Start }
 type Earned { member: Int, session: Int, rise: Int }
@@ -584,7 +590,7 @@ fn Trial.set_rule(edit self, cut: Cut, start: Start, rise: Rise, extra_reps: Cho
 
 fn Trial.set_plates(edit self, counts: [Owned; 5]) {
   @model.gym.plates.clear()
-  for at, plate in [20_000, 15_000, 5000, 2500, 1250] {
+  for at, plate in new_plate_sizes {
     if counts[at] > 0 { @model.gym.plates[plate] = counts[at] }
   }
 
@@ -599,7 +605,7 @@ fn Trial.add_pair(edit self, choice: u8) {
 
 fn Trial.set_bars(edit self, counts: [Choice; 3]) {
   @model.gym.bars.clear()
-  for at, bar in [20_000, 10_000, 15_000] { @model.gym.bars.grow_by(counts[at], bar) }
+  for at, bar in new_bar_weights { @model.gym.bars.grow_by(counts[at], bar) }
   @book.set_gym(@model.gym)
 }
 
@@ -1094,12 +1100,144 @@ test "the plan keeps the rules when records are then corrected to misses" (seed:
   check_steps(lean_day(seed).first_items(15) + corrections)
 }
 
+// The tests below keep old bugs, so they don't use the generators. Each of these helpers checks one
+// step in week 1, which it finds by name.
+fn Trial.own_bars(edit self, typed: Str) {
+  bars = notation.read_bars(typed)
+  @check_step(
+    :new_bars(arrays.map(new_bar_weights, weight => Choice(bars.count(bar => bar == weight))))
+  )
+}
+
+fn Trial.own_plates(edit self, typed: Str) {
+  plates = notation.read_plates(typed)
+  @check_step(:new_plates(arrays.map(new_plate_sizes, plate => Owned(plates.get(plate) else 0))))
+}
+
+fn Trial.buy_pair(edit self, plate: Grams) { @check_step(:add_pair(choice_of(plate, plate_sizes))) }
+
+fn Trial.enter_best(edit self, member: Int, best: Grams) {
+  choice = choice_of(best, List.filled_by(256, at => best_of(u8(at))))
+  @check_step(:new_best(choice_of(member, @model.groups.keys()), 0, choice))
+}
+
+fn Trial.report(edit self, member: Int, set: Int, report: Report) {
+  plan = @book.plan(week_1)
+  bar = plan.find_where(station => station.has_turn_for(member)) else panic("she has no turn")
+  @check_step(:record(0, u8(bar), choice_of((member, set), names_of(plan[bar])), report))
+}
+
+// Corrects that set's record, or with no report takes it back.
+fn Trial.undo(edit self, member: Int, set: Int, report: Report? = none) {
+  session = choice_of(week_1, @model.begun.keys())
+  for bar, station in @book.plan(week_1) {
+    at = station.done.find_where(
+      made => (made.turn.set.member, made.turn.set.number) == (member, set)
+    ) else continue
+    if report is some(now) { return @check_step(:correct(session, u8(bar), u8(at), now)) }
+    return @check_step(:take_back(session, u8(bar), u8(at)))
+  }
+
+  panic("that set has no record")
+}
+
+fn Trial.send_home(edit self, member: Int) {
+  @check_step(:absent(0, choice_of(member, @model.groups.keys())))
+}
+
+// A session's bar is given by its position, so `:bar(0)` is bar 1.
+fn Trial.send_to(edit self, member: Int, destination: Destination) {
+  choice = choice_of(destination, @book.destinations(week_1, member))
+  @check_step(:move(0, choice_of(member, @model.groups.keys()), choice))
+}
+
+fn choice_of<T: Equal>(wanted: T, all: [T]) -> u8 {
+  u8(all.find(wanted) else panic("that isn't on offer"))
+}
+
+fn Trial.loads_of(self, name: Str) -> List<Text> {
+  read_plan(@book, week_1, "load: each_end", to_come_for: name)
+}
+
+// How many times each bar has been stripped.
+fn Trial.strips(self) -> List<Int> { @book.plan(week_1).map(station => station.strips.size) }
+
 test "a bar that gains plates after an absence keeps its order" {
-  check_steps(lean_day(25_769_803_792))
+  var trial = Trial {}
+  trial.own_bars("20, 20, 15, 10")
+  trial.send_home(lama)
+  trial.report(noura, 1, :missed)
+  trial.report(sara, 1, :made)
+  trial.report(reem, 1, :missed)
+  trial.send_to(sara, :bar(0))
+  trial.enter_best(noura, 13_000)
+  trial.undo(lama, 1)
+  trial.own_plates("15x4, 5x4, 2.5x2, 1.25x7")
+  trial.report(lama, 1, :missed)
+  expect read_plan(trial.book, week_1, "load", bar: 1)[2..] == ["no bar", "35", "72.5"]
+
+  // Bar 1 is reloaded with a pair of 5s from bar 2, for Sara. Noura, with no bar, is still first.
+  trial.send_home(reem)
+  expect read_plan(trial.book, week_1, "load", bar: 1)[3..] == ["no bar", "75"]
+}
+
+test "a bar isn't stripped for a lifter who ends up with better plates" {
+  var trial = Trial {}
+  trial.own_bars("20, 20, 15, 10")
+  trial.report(reem, 1, :missed)
+  trial.send_to(sara, :idle(15_000))
+  trial.report(sara, 1, :missed)
+  trial.send_to(noura, :bar(2))
+  trial.report(lama, 2, :made)
+  trial.undo(sara, 1)
+  trial.report(lama, 1, :made)
+  expect trial.loads_of("Sara") == List.filled(2, "70: 10, 10, 5, 2.5")
+
+  // Sara could use plates from bar 1, but the 20s that Lama has finished with do better.
+  trial.send_to(noura, :idle(10_000))
+  expect trial.loads_of("Sara") == List.filled(2, "75: 20, 10") and trial.strips() == [0, 1, 0, 0]
 }
 
 test "a bar isn't stripped for a lifter who can use what another strip frees" {
-  check_steps(moving_day(each(94_489_280_530, 12_329_464_283_746_148_027)))
+  var trial = Trial {}
+  trial.own_bars("20, 20, 15, 15")
+  trial.report(reem, 2, :skipped)
+  for member in [lama, reem] { trial.send_to(member, :idle(15_000)) }
+  trial.send_to(lama, :bar(0))
+  trial.undo(reem, 2, :counted(6))
+  trial.send_to(sara, :bar(2))
+  trial.send_to(lama, :bar(3))
+  trial.report(sara, 2, :made)
+  trial.report(lama, 2, :missed)
+  trial.send_to(reem, :bar(0))
+  trial.report(sara, 1, :missed)
+  expect trial.strips() == [1, 0, 0, 0] and trial.loads_of("Lama") == ["60: 20, 2.5"]
+
+  // Bar 3 has to be stripped for Reem. That frees its 10s, so Lama can leave the 20s on bar 4.
+  trial.send_to(lama, :bar(1))
+  expect trial.strips() == [1, 0, 1, 0] and trial.loads_of("Lama") == ["60: 10, 10"]
+}
+
+test "a bar isn't stripped for one trade when the next has no use for its plates" {
+  var trial = Trial {}
+  trial.own_bars("20, 20, 15, 10")
+  trial.own_plates("20x1, 15x2, 2.5x1")
+  trial.report(noura, 1, :made)
+  trial.report(lama, 1, :missed)
+  trial.buy_pair(20_000)
+  trial.enter_best(noura, 120_500)
+  trial.report(reem, 1, :made)
+  trial.buy_pair(10_000)
+  trial.report(noura, 2, :made)
+  trial.buy_pair(1250)
+  trial.send_to(lama, :idle(15_000))
+  trial.report(reem, 2, :made)
+  expect trial.strips() == [0, 1, 0] and trial.loads_of("Sara") == List.filled(2, "60: 20")
+
+  // One trade strips bar 1 for its 1.25s. The next gives Sara the 15s and 10s, which don't need
+  // them.
+  trial.report(sara, 1, :missed)
+  expect trial.strips() == [0, 2, 0] and trial.loads_of("Sara") == ["70: 15, 10"]
 }
 
 test "a removed member's turns don't tie up plates after a move" {
@@ -1111,10 +1249,6 @@ test "a removed member's turns don't tie up plates after a move" {
     :remove_member(18),
     :move(0, 0, 1),
   ])
-}
-
-test "a bar isn't stripped for one trade when the next has no use for its plates" {
-  check_steps(lean_day(2_600_291_070_504_551_119))
 }
 
 test "turns that wait for a new best are still in their rounds after a move" {
