@@ -26,6 +26,29 @@ fn open(folder: Str = "") -> HostProcess {
   app
 }
 
+test "README.md's first session gives the card that it shows" with scenarios {
+  scenarios.run(main, autostart: false, () => {
+    app = open()
+    press(app, "4e20, 15\r20x2, 10x4, 5x4, 2.5x4, 1.25x2\r", "Bars: 20 kg, 15 kg")
+    press(app, "3aLama\rMorning\rSquat 80\raSara\r\rSquat 101\r", "Squat 101")
+    press(app, "1a\r\r\r\r2x5@75\r\x7f1\rp", "plates-data/cards-week-1.txt")
+    expect read_file("plates-data/cards-week-1.txt") is some(printed) and printed.starts_with("""
+      Week 1, day 1: Squat for Morning
+      Bar 1 of 1: the 20 kg bar
+      Set aside (kg x plates): 20 x 2, 5 x 2, 2.5 x 2
+      Start with an empty bar, and make each change at both ends.
+
+           Set  Reps  Target  Load  Remove  Add     Each end    Lifter
+      [ ]    1     5      60    60  -       20      20          Lama
+      [ ]    1     5   75.75    75  -       5, 2.5  20, 5, 2.5  Sara
+      [ ]    2     5      60    60  2.5, 5  -       20          Lama
+      [ ]    2     5   75.75    75  -       5, 2.5  20, 5, 2.5  Sara
+      """)
+    press(app, "2 m", "Down 5% from the next set: Sara")
+    expect screen(app).words().list().join(" ").contains("2 5 71.962 70 ")
+  })
+}
+
 test "a change outlives a power cut" with scenarios {
   scenarios.run(main, autostart: false, () => {
     press(open("gym"), "e20, 15\r10x4\r", "Bars: 20 kg, 15 kg")

@@ -1,6 +1,6 @@
 // Types into the built program, PROGRAM, on a terminal of its own, and checks what it draws.
 //
-// It follows the first steps in README.md. Whole screens are tested in src/view.tests.
+// It takes one member through each kind of change. Whole screens are tested in src/screens.
 import exec
 import net
 import settings
