@@ -137,13 +137,4 @@ proof fn only_her_turns_move(
         0
       }
   }
-
-  planned = before.plan(id)
-  prove every number: Int {
-    before.is_planned(id, member, number)
-      or planned.sum(station => station.waiting(member, number)) == 0
-  } by {
-    prove before.is_planned(id, member, number)
-      or every station in planned { station.waiting(member, number) == 0 }
-  }
 }

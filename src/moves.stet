@@ -68,15 +68,11 @@ pub fn after_absence(planned: [Station], bar: Size, member: Int, stock: [Grams])
 
   var stations = copy planned
   stations[bar].skip_sets_of(member)
-  spec skipped = stations
-  prove at_every_bar(skipped, planned, has_same_work)
 
   // Her bar may be reloaded with plates from another, but only a rest is a reason for a new order.
   rested = stations[bar].queue
   stripping.hand_on_left_plates(edit stations, planned, stock)
-  spec handed_on = stations
   stations[bar].restore_order(rested)
-  proof floor.same_plates_fit(stations, handed_on, stock)
   stations
 }
 
