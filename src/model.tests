@@ -1,5 +1,4 @@
 // Runs a coach's steps on a Book, and on a plain model that's written from the rules in NOTES.md.
-import arrays
 import json
 import random
 import ./book { BestInUse, Block, Book, NoBest, Session }
@@ -1103,15 +1102,18 @@ test "the plan keeps the rules when records are then corrected to misses" (seed:
 // The tests below keep old bugs, so they don't use the generators. Each of these helpers checks one
 // step in week 1, which it finds by name.
 fn Trial.own_bars(edit self, typed: Str) {
-  bars = notation.read_bars(typed)
-  @check_step(
-    :new_bars(arrays.map(new_bar_weights, weight => Choice(bars.count(bar => bar == weight))))
-  )
+  var counts: [Choice; 3] = [0; 3]
+  for bar in notation.read_bars(typed) { counts[choice_of(bar, new_bar_weights)] += 1 }
+  @check_step(:new_bars(counts))
 }
 
 fn Trial.own_plates(edit self, typed: Str) {
-  plates = notation.read_plates(typed)
-  @check_step(:new_plates(arrays.map(new_plate_sizes, plate => Owned(plates.get(plate) else 0))))
+  var counts: [Owned; 5] = [0; 5]
+  for plate, count in notation.read_plates(typed) {
+    counts[choice_of(plate, new_plate_sizes)] = Owned(count)
+  }
+
+  @check_step(:new_plates(counts))
 }
 
 fn Trial.buy_pair(edit self, plate: Grams) { @check_step(:add_pair(choice_of(plate, plate_sizes))) }
